@@ -1,5 +1,5 @@
 // The protocol's messages as bytes. PROTOCOL.md describes them.
-import ./blocks { FileSize, Summary }
+import ./blocks { FileSize, Summary, block_size }
 
 pub const magic = "mend/1\n"
 pub const summary_size = 40
@@ -51,4 +51,20 @@ pub fn encode(message: Message) -> List<u8> {
 
 fn frame(kind: Kind, body: [u8]) -> List<u8> {
   concat([[kind.code], u32(body.size).be_bytes(), body])
+}
+
+// The size of the body that follows a header.
+pub fn body_size(header: [u8]) -> Size fails Malformed {
+  size = header.be32(1) else fail Malformed {}
+  if size > 4 + max_blocks_per_message * block_size { fail Malformed {} }
+  size
+}
+
+pub fn decode(header: [u8], body: [u8]) -> Message fails Malformed {
+  kind = Kind.all.first_where(kind => kind.code == header.first()) else fail Malformed {}
+  match kind {
+    :blocks => :blocks(body.be32(0) else fail Malformed {}, body[4..])
+    :finish => :finish(decode_summary(body) else fail Malformed {})
+    :stop => :stop(Reason.all.first_where(reason => body == [reason.code]) else fail Malformed {})
+  }
 }

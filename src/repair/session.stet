@@ -1,0 +1,52 @@
+// The school's side of the conversation.
+import io
+import server/listener { Connection }
+import /share/blocks { Index, Summary, block_size }
+import /share/wire { Message }
+
+pub data Traffic { blocks: Int = 0, bytes_sent: Int = 0, bytes_received: Int = 0 }
+
+pub type Unfinished = stopped(wire.Reason) | cut_off(listener.EndReason)
+
+Unfinished is Shown {
+  fn text(self) -> LogLine {
+    match self {
+      :stopped(reason) => "{reason.text}"
+      :cut_off(reason) => "the connection ended early ({reason}): run the repair again to finish"
+    }
+  }
+}
+
+type Link { connection: Connection, traffic: Traffic = Traffic {} }
+
+fn Link.send(edit self, bytes: [u8]) {
+  @connection.send(bytes) catch reason { fail Unfinished.cut_off(reason) }
+  @traffic.bytes_sent += bytes.size
+}
+
+fn Link.read(edit self, size: Size) -> List<u8> {
+  bytes = @connection.read_exact(size) catch reason { fail Unfinished.cut_off(reason) }
+  @traffic.bytes_received += size
+  bytes
+}
+
+fn Link.receive(edit self) -> Message {
+  header = @read(wire.header_size)
+  wire.decode(header, @read(wire.body_size(header)))
+}
+
+// Writes the blocks that the server sends, and returns what the whole file should now be.
+pub fn run(take connection: Connection, file: io.File, index: Index) -> (Summary, Traffic) {
+  var link = Link { connection }
+  link.send(wire.hello(index.summary))
+  loop {
+    match link.receive() {
+      :blocks(first, bytes) => {
+        file.write_at(Int(first) * block_size, bytes)
+        link.traffic.blocks += bytes.size.ceil_div(block_size)
+      }
+      :finish(master) => return (master, link.traffic)
+      :stop(reason) => fail Unfinished.stopped(reason)
+    }
+  }
+}
