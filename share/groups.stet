@@ -13,6 +13,15 @@ pub type Grouping = scattered(Scatter) | singles(List<u32>)
 
 pub data Layer { seed: u64, grouping: Grouping }
 
+// One round: the checksums of some layers, over the first `block_count` blocks of the file.
+pub data Question { seed: u64, block_count: BlockCount, groupings: List<Grouping> }
+
+pub fn Question.layers(self) -> List<Layer> {
+  List.filled_by(@groupings.size, i => {
+    Layer { seed: splitmix.mix(@seed +% u64(i)), grouping: @groupings[i] }
+  })
+}
+
 pub fn Grouping.checks(self) -> Size {
   match self {
     :scattered(scatter) => scatter.asked

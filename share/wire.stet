@@ -1,13 +1,22 @@
 // The protocol's messages as bytes. PROTOCOL.md describes them.
-import ./blocks { FileSize, Summary, block_size }
+import cursor { Cursor }
+import leb128
+import ./blocks { BlockCount, FileSize, Summary, block_size }
+import ./groups { Grouping, Question, Scatter }
 
 pub const magic = "mend/1\n"
 pub const summary_size = 40
 pub const header_size = 5
+pub const checksum_size = 4
 pub const max_blocks_per_message = 16
+pub const max_layers = 64
 
 // What the server sends.
-pub type Message = blocks(first: u32, bytes: List<u8>) | finish(Summary) | stop(Reason)
+pub type Message =
+  | question(Question)
+  | blocks(first: u32, bytes: List<u8>)
+  | finish(Summary)
+  | stop(Reason)
 
 // Why the server gave up on a repair.
 pub table Reason | code: u8 | text: Literal {
@@ -16,6 +25,7 @@ pub table Reason | code: u8 | text: Literal {
 }
 
 table Kind | code: u8 {
+  question | 'Q'
   blocks   | 'B'
   finish   | 'F'
   stop     | 'S'
@@ -43,6 +53,7 @@ pub fn decode_summary(bytes: [u8]) -> Summary? {
 
 pub fn encode(message: Message) -> List<u8> {
   match message {
+    :question(question) => frame(:question, encode_question(question))
     :blocks(first, bytes) => frame(:blocks, concat([first.be_bytes(), bytes]))
     :finish(summary) => frame(:finish, encode_summary(summary))
     :stop(reason) => frame(:stop, [reason.code])
@@ -53,18 +64,120 @@ fn frame(kind: Kind, body: [u8]) -> List<u8> {
   concat([[kind.code], u32(body.size).be_bytes(), body])
 }
 
-// The size of the body that follows a header.
-pub fn body_size(header: [u8]) -> Size fails Malformed {
+// The size of the body that follows a header, for a school whose copy has `own_blocks` blocks.
+// A list of single blocks takes about a byte for each block of the file, at worst.
+pub fn body_size(header: [u8], own_blocks: BlockCount) -> Size fails Malformed {
   size = header.be32(1) else fail Malformed {}
-  if size > 4 + max_blocks_per_message * block_size { fail Malformed {} }
+  if size > 4 + max_blocks_per_message * block_size + own_blocks { fail Malformed {} }
   size
 }
 
-pub fn decode(header: [u8], body: [u8]) -> Message fails Malformed {
+pub fn decode(header: [u8], body: [u8], own_blocks: BlockCount) -> Message fails Malformed {
   kind = Kind.all.first_where(kind => kind.code == header.first()) else fail Malformed {}
   match kind {
+    :question => :question(decode_question(body, own_blocks) catch _ { fail Malformed {} })
     :blocks => :blocks(body.be32(0) else fail Malformed {}, body[4..])
     :finish => :finish(decode_summary(body) else fail Malformed {})
     :stop => :stop(Reason.all.first_where(reason => body == [reason.code]) else fail Malformed {})
   }
+}
+
+fn encode_question(question: Question) -> List<u8> {
+  var out = List<u8>()
+  out.put_be64(question.seed)
+  put_number(edit out, question.block_count)
+  for grouping in question.groupings {
+    match grouping {
+      :scattered(scatter) => {
+        put_number(edit out, scatter.groups)
+        put_number(edit out, scatter.asked)
+      }
+      :singles(listed) => {
+        put_number(edit out, 0)
+        put_runs(edit out, listed)
+      }
+    }
+  }
+
+  out
+}
+
+fn put_number(edit out: List<u8>, number: Size) { leb128.put(edit out, u64(number)) }
+
+// Writes each run of consecutive blocks as its length and the gap before it, and then a 0.
+fn put_runs(edit out: List<u8>, listed: [u32]) {
+  var at = 0, end = 0
+  while at < listed.size {
+    first = Int(listed[at])
+    var length = 1
+    while at + length < listed.size and listed[at + length] == first + length { length += 1 }
+
+    put_number(edit out, length)
+    put_number(edit out, first - end)
+    at += length
+    end = first + length
+  }
+
+  put_number(edit out, 0)
+}
+
+fn decode_question(body: [u8], own_blocks: BlockCount) -> Question {
+  var input = cursor.new(body), groupings = List<Grouping>()
+  seed = input.be64()
+  block_count = read_number(edit input, own_blocks)
+  while not input.is_at_end() {
+    if groupings.size == max_layers { fail Malformed {} }
+    groupings.push(read_grouping(edit input, block_count))
+  }
+
+  Question { seed, block_count, groupings }
+}
+
+fn read_number(edit input: Cursor, most: BlockCount) -> BlockCount {
+  number = input.varint_size()
+  if number > most { fail Malformed {} }
+  number
+}
+
+fn read_grouping(edit input: Cursor, block_count: BlockCount) -> Grouping {
+  group_count = read_number(edit input, block_count)
+  if group_count == 0 { return :singles(read_runs(edit input, block_count)) }
+
+  asked = read_number(edit input, group_count)
+  if asked == 0 { fail Malformed {} }
+  :scattered(Scatter { groups: group_count, asked })
+}
+
+fn read_runs(edit input: Cursor, block_count: BlockCount) -> List<u32> {
+  var listed = List<u32>(), end = 0
+  loop {
+    length = read_number(edit input, block_count)
+    if length == 0 { return listed }
+
+    first = end + read_number(edit input, block_count)
+    end = first + length
+    if end > block_count { fail Malformed {} }
+    for block in first..end { listed.push(u32(block)) }
+  }
+}
+
+// The school answers a question with the checksums of each layer in turn, and nothing else.
+pub fn encode_checksums(sums: [u32]) -> List<u8> {
+  var out = List<u8>()
+  for sum in sums { out.put_be32(sum) }
+  out
+}
+
+pub fn decode_checksums(bytes: [u8]) -> List<u32> {
+  List.filled_by(bytes.size / checksum_size, i => {
+    bytes.be32(i * checksum_size) else panic("a whole checksum is there")
+  })
+}
+
+// The bytes that a question and its answer put on the link.
+pub fn round_size(question: Question) -> Int {
+  claim result > 0
+
+  checks = question.groupings.sum(grouping => grouping.checks())
+  header_size + encode_question(question).size + checks * checksum_size
 }

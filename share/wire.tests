@@ -1,17 +1,62 @@
+const own_blocks = 256
+
 fn read_back(bytes: [u8]) -> Message {
   header = bytes[..header_size]
-  expect body_size(header) == bytes.size - header_size
-  decode(header, bytes[header_size..])
+  expect body_size(header, own_blocks) == bytes.size - header_size
+  decode(header, bytes[header_size..], own_blocks)
 }
 
-test "a message reads back as it was written" (message: Message) {
+test "a message reads back as it was written" (first: u32, bytes: List<u8>, summary: Summary) {
+  message: Message = each(:blocks(first, bytes), :finish(summary), :stop(each(Reason.all)))
   expect read_back(encode(message)) == message
+}
+
+test "a question reads back, and its round's size is known" (seed: u64, picks: List<u8>, n: u8) {
+  listed = Set.of(picks).keys().sorted().map(block => u32(block))
+  scatter = Scatter { groups: own_blocks, asked: Int(n) + 1 }
+  question = Question {
+    seed,
+    block_count: own_blocks,
+    groupings: [:singles(listed), :scattered(scatter)],
+  }
+
+  bytes = encode(:question(question))
+  expect read_back(bytes) == :question(question)
+
+  digests = List.filled(own_blocks, seed)
+  answers = question.layers().map(layer => encode_checksums(layer.checksums(digests)))
+  expect round_size(question) == bytes.size + answers.flatten().size
+}
+
+test "checksums read back" (sums: List<u32>) {
+  expect decode_checksums(encode_checksums(sums)) == sums
 }
 
 test "no message can make the school panic" (kind: Kind, body: List<u8>) {
   _ = read_back(frame(kind, body)) catch Malformed(_) { return }
 }
 
-expect body_size(['B', 0xff, 0xff, 0xff, 0xff]) fails Malformed {}
-expect decode(['?', 0, 0, 0, 0], []) fails Malformed {}
-expect decode(['S', 0, 0, 0, 1], [99]) fails Malformed {}
+fn question_of(numbers: [u8]) -> Message {
+  read_back(frame(:question, concat([[u8(0); 8], numbers])))
+}
+
+test "any question that's accepted can be answered" (numbers: List<u8>) {
+  :question(question) =
+    (question_of(numbers) catch Malformed(_) { return }) else panic("no question")
+  digests = List.filled(own_blocks, u64(0))[..question.block_count]
+  for layer in question.layers() { expect layer.checksums(digests).size <= own_blocks }
+}
+
+expect question_of([9, 4, 2, 0, 2, 1, 1, 5, 0]) == :question(Question {
+  seed: 0,
+  block_count: 9,
+  groupings: [:scattered(Scatter { groups: 4, asked: 2 }), :singles([1, 2, 8])],
+})
+
+expect question_of([0x81, 2]) fails Malformed {}        // more blocks than the school has
+expect question_of([9, 4, 5]) fails Malformed {}        // more groups asked for than there are
+expect question_of([9, 0, 2, 8, 0]) fails Malformed {}  // a run past the last block
+expect question_of(List.filled(1 + 2 * (max_layers + 1), u8(1))) fails Malformed {}
+expect body_size(['B', 0xff, 0xff, 0xff, 0xff], own_blocks) fails Malformed {}
+expect decode(['?', 0, 0, 0, 0], [], own_blocks) fails Malformed {}
+expect decode(['S', 0, 0, 0, 1], [99], own_blocks) fails Malformed {}

@@ -1,10 +1,10 @@
 // The school's side of the conversation.
 import io
 import server/listener { Connection }
-import /share/blocks { Index, Summary, block_size }
+import /share/blocks { BlockCount, Index, Summary, block_size }
 import /share/wire { Message }
 
-pub data Traffic { blocks: Int = 0, bytes_sent: Int = 0, bytes_received: Int = 0 }
+pub data Traffic { rounds: Int = 0, blocks: Int = 0, bytes_sent: Int = 0, bytes_received: Int = 0 }
 
 pub type Unfinished = stopped(wire.Reason) | cut_off(listener.EndReason)
 
@@ -30,17 +30,26 @@ fn Link.read(edit self, size: Size) -> List<u8> {
   bytes
 }
 
-fn Link.receive(edit self) -> Message {
+fn Link.receive(edit self, own_blocks: BlockCount) -> Message {
   header = @read(wire.header_size)
-  wire.decode(header, @read(wire.body_size(header)))
+  wire.decode(header, @read(wire.body_size(header, own_blocks)), own_blocks)
 }
 
-// Writes the blocks that the server sends, and returns what the whole file should now be.
+// Answers the server's questions and writes its blocks. Returns what the whole file should now be.
 pub fn run(take connection: Connection, file: io.File, index: Index) -> (Summary, Traffic) {
   var link = Link { connection }
   link.send(wire.hello(index.summary))
   loop {
-    match link.receive() {
+    match link.receive(index.digests.size) {
+      :question(question) => {
+        digests = index.digests[..question.block_count]
+
+        // This is one write, since a packet's headers are larger than a small layer's checksums.
+        link.send(
+          wire.encode_checksums(question.layers().flat_map(layer => layer.checksums(digests)))
+        )
+        link.traffic.rounds += 1
+      }
       :blocks(first, bytes) => {
         file.write_at(Int(first) * block_size, bytes)
         link.traffic.blocks += bytes.size.ceil_div(block_size)
