@@ -1,0 +1,127 @@
+// Designs each round of questions, and decides when to stop asking.
+import random
+import /share/blocks { BlockCount, block_size }
+import /share/groups { Grouping, Question, Scatter }
+import /share/wire { checksum_size, round_size }
+import ./estimate { Estimate, estimate }
+import ./search { Search }
+
+pub const max_rounds = 6
+
+// What a round trip's wait is worth in bytes. It's half a second at 64 kbit/s.
+const round_trip = 4096
+
+// All the rounds together get at most this many bytes for each block, which is 1/64 of its size.
+const allowance_per_block = 64
+
+// The survey checks this many groups of each size, and each size is a quarter of the last.
+const survey_width = 16
+
+// A block's checksum costs a thousandth of the block. If this many in a sample are all bad, a list
+// of the rest is unlikely to pay for itself.
+const sample_size = 2048
+
+pub type Planner { pub readonly rounds: Size = 0, pub readonly spent: Size = 0 }
+  claim @rounds <= max_rounds
+
+// Returns the next question, or none if it's time to replace the suspects. `propose` is only a
+// heuristic, and the limits here hold whatever it does.
+pub fn Planner.next(edit self, search: Search, seed: u64) -> Question? {
+  claim if result is some(question) {
+    @rounds == old @rounds + 1 and @spent == old @spent + round_size(question)
+  } else {
+    self == old self
+  }
+
+  // A round costs less than downloading every block that's still in doubt.
+  claim if result is some(question) {
+    round_size(question) < 4096 * search.cleared.count(is_cleared => not is_cleared)
+  }
+
+  // The rounds never add up to more than 1/64 of a plain download.
+  claim if result is not none { 64 * @spent <= 4096 * search.cleared.size }
+
+  if @rounds == max_rounds { return none }
+  groupings = try propose(search, seed, can_follow_up: @rounds + 1 < max_rounds)
+  question = Question { seed, block_count: search.cleared.size, groupings }
+  size = round_size(question)
+  if size + round_trip >= search.suspect_count() * block_size { return none }
+  if @spent + size > search.cleared.size * allowance_per_block { return none }
+
+  @rounds += 1
+  @spent += size
+  question
+}
+
+fn propose(search: Search, seed: u64, can_follow_up: Bool) -> List<Grouping>? {
+  block_count = search.cleared.size
+  if search.findings.is_empty() { return opening(search) }
+
+  // Groups can't tell a copy that's mostly bad from one that's all bad.
+  guess = estimate(search)
+  has_sampled = search.findings.any(finding => finding.layer.grouping is :singles(_))
+  if guess.damaged * 4 > block_count and not has_sampled { return [sample(block_count, seed)] }
+
+  match cheapest_move(guess, search.suspect_count(), block_count, can_follow_up) {
+    :replace => none
+    :list => [:singles(search.suspects())]
+    :scatter(layers, groups) => List.filled(layers, :scattered(Scatter { groups, asked: groups }))
+  }
+}
+
+// With no idea of the damage, this surveys a few groups of every size. The size at which they start
+// to match gives the damage away. A small file is listed instead, which saves a round trip.
+fn opening(search: Search) -> List<Grouping> {
+  var survey = List<Grouping>(), groups = 1
+  while groups <= search.cleared.size {
+    survey.push(:scattered(Scatter { groups, asked: min(groups, survey_width) }))
+    groups *= 4
+  }
+
+  extra_checks = search.cleared.size - survey.sum(grouping => grouping.checks())
+  if extra_checks * checksum_size > round_trip { survey } else { [:singles(search.suspects())] }
+}
+
+fn sample(block_count: BlockCount, seed: u64) -> Grouping {
+  var rng = random.new(seed), picked = Set<u32>()
+  while picked.size < min(sample_size, block_count) { picked.add(u32(rng.below(block_count))) }
+
+  :singles(picked.keys().sorted())
+}
+
+type Move = replace | list | scatter(layers: Size, groups: BlockCount)
+
+// Compares the moves by the bytes that they're expected to waste, counting round trips. The damaged
+// blocks have to be sent whichever is chosen.
+fn cheapest_move(guess: Estimate, suspects: Size, block_count: Size, can_follow_up: Bool) -> Move {
+  if guess.intact == 0.0 { return :replace }
+  var moves: List<(Move, F64)> = [
+    (:replace, replace_cost(guess.intact)),
+    (:list, list_cost(F64(suspects), block_count)),
+  ]
+
+  // A check tells the most when it's as likely to match as not.
+  damaged = F64(guess.damaged)
+  groups = (damaged / F64(2).ln()).ceil().to_int() else panic("a count is finite")
+  miss_chance = 1.0 - (1.0 - 1.0 / F64(groups)).pow(damaged)
+  if groups < suspects {
+    var intact = guess.intact
+    for layers in 1..=wire.max_layers {
+      intact *= miss_chance
+      var rest = replace_cost(intact)
+      if can_follow_up { rest = min(rest, list_cost(damaged + intact, block_count)) }
+      asking = round_trip + layers * (groups * checksum_size + 2)
+      moves.push((:scatter(layers, groups), F64(asking) + rest))
+    }
+  }
+
+  (moves.min_by(((_, cost)) => cost) else panic("there are two moves at least")).0
+}
+
+fn replace_cost(intact: F64) -> F64 { intact * F64(block_size) }
+
+// Naming a block takes about three bytes, unless it follows another suspect.
+fn list_cost(suspects: F64, block_count: Size) -> F64 {
+  naming = 3.0 * (1.0 - suspects / F64(block_count))
+  F64(round_trip) + suspects * (F64(checksum_size) + naming)
+}
