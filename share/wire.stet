@@ -22,6 +22,7 @@ pub type Message =
 pub table Reason | code: u8 | text: Literal {
   busy           | 1        | "the server is busy, so try again later"
   master_failed  | 2        | "the server's own file has changed or can't be read"
+  impossible     | 3        | "the server got answers that no copy could give"
 }
 
 table Kind | code: u8 {

@@ -19,7 +19,7 @@ fn main() {
   has_listened = listener.serve(
     address.host,
     address.port,
-    talk.options,
+    talk.options(good_copy.index.digests.size),
     port => Console.line("listening on {address.line_with_port(port)}"),
     connection => talk.repair(edit connection, good_copy),
     talk.send_goodbye,

@@ -1,5 +1,6 @@
 // These tests run the real server on a simulated network, disk and clock. Some play the school's
 // part byte by byte, and the others run its real program on another machine.
+import cursor
 import io
 import random
 import sha256
@@ -102,8 +103,13 @@ test "a copy of any size becomes the master" {
 test "a good copy costs under a hundred bytes" {
   file = library(5 * block_size)
   with_server(file, () => {
-    expect repair(file, file).lines()
-      == ["the copy is already good", "blocks replaced: 0", "bytes sent: 47", "bytes received: 45"]
+    expect repair(file, file).lines() == [
+      "the copy is already good",
+      "blocks replaced: 0",
+      "rounds of questions: 0",
+      "bytes sent: 47",
+      "bytes received: 45",
+    ]
   })
 }
 
@@ -130,5 +136,92 @@ test "a mistyped name doesn't start a download" {
   with_server(library(10), () => {
     expect run_repair().exit_code == 1
     expect host("school").read_file("copy") is none
+  })
+}
+
+fn figure(report: Str, name: Str) -> Int {
+  digits = report.lines().filter_map(line => line.strip_prefix("{name}: ")).first()
+  (digits else panic("the report lacks {name}")).to_int() else panic("it isn't a number")
+}
+
+// This is just over the size at which a full list stops being the cheapest opening.
+const many_blocks = 1200
+
+test "a few bad blocks are repaired for far less than a list of checksums" {
+  file = library(many_blocks * block_size - 7)
+  with_server(file, () => {
+    report = repair(damaged(file, [0, 500, many_blocks - 1]), file)
+    expect figure(report, "blocks replaced") == 3 and figure(report, "rounds of questions") == 2
+    expect figure(report, "bytes sent") < 800
+    expect figure(report, "bytes received") < 3 * block_size + 300
+  })
+}
+
+test "a copy that's cut short or too long gets only what it lacks" {
+  file = library(8 * block_size)
+  with_server(file, () => {
+    expect figure(repair(file[..5 * block_size + 9], file), "blocks replaced") == 3
+    expect figure(repair(concat([file, "junk"]), file), "blocks replaced") == 0
+    expect figure(repair(damaged(file, [1])[..7 * block_size], file), "blocks replaced") == 2
+  })
+}
+
+test "a copy that's all bad is downloaded" {
+  file = library(many_blocks * block_size)
+  with_server(file, () => {
+    report = repair(List.filled(file.size, u8(0)), file)
+    expect figure(report, "blocks replaced") == many_blocks
+    expect figure(report, "rounds of questions") == 2
+  })
+}
+
+test "schools that repair at once each get their own blocks" {
+  file = library(6 * block_size)
+  with_server(file, () => {
+    bad: List<List<Int>> = [[0], [1, 5], [2, 3, 4]]
+    reports = simulate(only: [], () => {
+      tasks.map_index(3, i => repair(damaged(file, bad[i]), file, "school-{i}"))
+    })
+
+    expect reports.map(report => figure(report, "blocks replaced")) == [1, 2, 3]
+  })
+}
+
+// Splits up what the server sent, which has to be whole messages.
+fn messages(bytes: [u8]) -> List<wire.Message> {
+  var input = cursor.new(bytes), found = List<wire.Message>()
+  while not input.is_at_end() {
+    header = input.bytes(wire.header_size)
+    found.push(wire.decode(header, input.bytes(wire.body_size(header, many_blocks)), many_blocks))
+  }
+
+  found
+}
+
+fn hello_for_size(size: Size) -> List<u8> { wire.hello(Summary { size, sha256: [0; 32] }) }
+
+test "answers that no copy could give are refused, and no block is sent" {
+  file = library(many_blocks * block_size)
+  with_server(file, () => {
+    [:question(survey)] =
+      messages(write_bytes("liar", hello_for_size(file.size), 1s).bytes()) else panic("no survey")
+
+    // Every group matches, so all is cleared, except for the groups that have no blocks.
+    digests = file.chunks(block_size).map(block => blocks.digest(block))
+    honest = survey.layers().flat_map(layer => layer.checksums(digests))
+    expect honest.has(0)
+    lies = wire.encode_checksums(honest.map(sum => max(sum, 1)))
+    expect messages(write_bytes("liar", lies, 1s).bytes()) == [:stop(:impossible)]
+  })
+}
+
+test "a school that never answers is dropped, and holds up nobody" {
+  file = library(6 * block_size)
+  with_server(file, () => {
+    expect messages(write_bytes("silent", hello_for_size(file.size), 1s).bytes()) is [:question(_)]
+    _ = repair(damaged(file, [3]), file)
+
+    expect not write_bytes("silent", [], 4m).is_closed()
+    expect write_bytes("silent", [], 2m).is_closed()
   })
 }

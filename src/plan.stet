@@ -24,6 +24,8 @@ const sample_size = 2048
 pub type Planner { pub readonly rounds: Size = 0, pub readonly spent: Size = 0 }
   claim @rounds <= max_rounds
 
+pub fn Planner.new() -> Planner { Planner {} }
+
 // Returns the next question, or none if it's time to replace the suspects. `propose` is only a
 // heuristic, and the limits here hold whatever it does.
 pub fn Planner.next(edit self, search: Search, seed: u64) -> Question? {

@@ -5,7 +5,7 @@ data Outcome { rounds: Int, question_bytes: Int, needless_blocks: Int }
 
 // Runs a whole search, which has to replace every bad block.
 fn run(copies: Copies, seed: Int = 0) -> Outcome {
-  var search = Search.new(copies.ours.size), planner = Planner {}, rng = random.new(seed)
+  var search = Search.new(copies.ours.size), planner = Planner.new(), rng = random.new(seed)
   while planner.next(search, rng.next()) is some(question) {
     for layer in question.layers() { copies.ask(edit search, layer) }
   }
@@ -66,7 +66,7 @@ test "any damage is found" (block_count: SmallCount, damaged: SmallCount, seed: 
 
 test "made-up answers can't drag the questions out" (size: SmallCount, odds: [u8; 6], seed: Int) {
   ours = List.filled(size, u64(0))
-  var search = Search.new(size), planner = Planner {}, rng = random.new(seed)
+  var search = Search.new(size), planner = Planner.new(), rng = random.new(seed)
   while planner.next(search, rng.next()) is some(question) {
     match_odds = odds[planner.rounds - 1]
     for layer in question.layers() {

@@ -1,22 +1,74 @@
 // One school's repair, from its hello to the final check.
+import cores
 import net
-import server/listener { Connection }
-import /share/blocks { Summary }
-import /share/wire
+import tasks
+import server/listener { Connection, EndReason }
+import /share/blocks { BlockCount, Summary, block_size }
+import /share/groups { Question }
+import /share/wire { checksum_size }
 import ./master { Master }
+import ./plan { Planner }
+import ./search { Impossible, Search, compare }
 
-pub const options: listener.Options = listener.Options {
-  shutdown_timeout: 4s,
-  files_per_connection: 0,
-  memory_per_connection: 256 << 10,
+// A school has to work through all of its digests for each layer before it can answer.
+const answer_timeout = 5m
+
+// A session's memory and work grow with the number of blocks, and are greatest when each is listed.
+pub fn options(block_count: BlockCount) -> listener.Options {
+  listener.Options {
+    shutdown_timeout: 4s,
+    files_per_connection: 0,
+    memory_per_connection: (256 << 10) + 48 * block_count,
+    limits: tasks.Limits { cpu: :per_slice(10s + 2us * block_count) },
+  }
 }
 
 pub fn repair(edit connection: Connection, master: Master) {
   connection.mark_idle()
   school = read_hello(edit connection) else return
-  wanted = List.filled(master.index.digests.size, school != master.index.summary)
-  if send_blocks(edit connection, master, wanted) {
-    connection.send(wire.encode(:finish(master.index.summary)))
+  connection.read_timeout = answer_timeout
+
+  // If the whole-file check matches already, it clears every block.
+  if school != master.index.summary {
+    wanted = find_damage(edit connection, master, school) catch Impossible(_) {
+      return connection.send(wire.encode(:stop(:impossible)))
+    }
+
+    if not send_blocks(edit connection, master, wanted) { return }
+  }
+
+  connection.send(wire.encode(:finish(master.index.summary)))
+}
+
+// How many blocks at the start of the file are the same size in both copies.
+fn comparable_blocks(ours: Summary, theirs: Summary) -> BlockCount {
+  if ours.size == theirs.size { return ours.size.ceil_div(block_size) }
+  min(ours.size, theirs.size) / block_size
+}
+
+// Says of each of the master's blocks whether the school needs it.
+fn find_damage(edit connection: Connection, master: Master, school: Summary) -> List<Bool> {
+  claim ask.calls.size <= 6
+
+  digests = master.index.digests[..comparable_blocks(master.index.summary, school)]
+  var search = Search.new(digests.size), planner = Planner.new()
+  while planner.next(search, u64(Random.below(Int.max_value()))) is some(question) {
+    invariant ask.calls.size == planner.rounds
+
+    ask(edit connection, question, digests, edit search)
+  }
+
+  var wanted = cores.compute(() => search.replacements()) else fail EndReason.full
+  wanted.grow_to(master.index.digests.size, true)
+  wanted
+}
+
+// One round trip.
+fn ask(edit connection: Connection, question: Question, digests: [u64], edit search: Search) {
+  connection.send(wire.encode(:question(question)))
+  for layer in question.layers() {
+    answers = wire.decode_checksums(connection.read_exact(layer.grouping.checks() * checksum_size))
+    search.record(cores.compute(() => compare(layer, digests, answers)) else fail EndReason.full)
   }
 }
 
@@ -46,7 +98,7 @@ fn send_blocks(edit connection: Connection, master: Master, wanted: [Bool]) -> B
 }
 
 // The listener calls this whenever a connection ends, unless `repair` returned normally.
-pub fn send_goodbye(socket: net.Conn, reason: listener.EndReason) {
+pub fn send_goodbye(socket: net.Conn, reason: EndReason) {
   match reason {
     :full | :draining => _ = Net.write(socket, wire.encode(:stop(:busy)))
     :idle | :too_long | :stopped(_) | :closed | :aborted => {}

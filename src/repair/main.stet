@@ -42,6 +42,7 @@ pub fn main() {
   }
 
   Console.line("blocks replaced: {traffic.blocks}")
+  Console.line("rounds of questions: {traffic.rounds}")
   Console.line("bytes sent: {traffic.bytes_sent}")
   Console.line("bytes received: {traffic.bytes_received}")
 }
