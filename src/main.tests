@@ -4,7 +4,10 @@ import cursor
 import io
 import random
 import sha256
-import server/scenarios { CommandResult, checkpoint, host, main_host, send_sigterm, write_bytes }
+import server/scenarios {
+  CommandResult, HostProcess, checkpoint, close, host, listen_at, main_host, send_sigterm,
+  start_command, write_bytes, write_file,
+}
 import /share/blocks { Summary, block_size }
 import /share/wire
 import ./repair/main as school
@@ -223,5 +226,88 @@ test "a school that never answers is dropped, and holds up nobody" {
 
     expect not write_bytes("silent", [], 4m).is_closed()
     expect write_bytes("silent", [], 2m).is_closed()
+  })
+}
+
+test "whatever fails, no good block is spoiled, and a second repair finishes the job" {
+  file = library(4 * block_size)
+  bad_copy = damaged(file, [1])[..3 * block_size]
+  with_server(file, () => {
+    host("school").write_file("copy", bad_copy)
+    result = simulate(() => run_repair())
+    host("school").power_loss()
+    host("school").start()
+
+    saved = saved_copy()
+    if result.exit_code == 0 { expect saved == file }
+    for block in [0, 2] {
+      expect saved.chunk(block, block_size) == file.chunk(block, block_size)
+    }
+
+    expect run_repair().exit_code == 0
+    expect saved_copy() == file
+  })
+}
+
+// Runs the school's program against a server that sends these bytes and hangs up.
+fn repair_from_script(bad_copy: [u8], script: [u8]) -> HostProcess {
+  write_file("copy", bad_copy)
+  listen_at("script", 9000)
+  process = start_command("--server 127.0.0.1:9000 --file copy", program: "repair")
+  expect write_bytes("script", [], 1s).bytes() == wire.hello(summary(bad_copy))
+  _ = write_bytes("script", script, 1s)
+  close("script")
+  expect process.wait_for_exit(1s) == 1
+  expect process.stdout() == ""
+  process
+}
+
+test "damage that was missed, or a block that was garbled on the way, fails the final check" {
+  file = library(2 * block_size)
+  garbled = wire.encode(:blocks(0, damaged(file, [0])[..block_size]))
+  script = concat([each(List<u8>(), garbled), wire.encode(:finish(summary(file)))])
+  with_server(file, () => {
+    process = repair_from_script(damaged(file, [0]), script)
+    expect process.stderr().contains("failed the whole-file check")
+  })
+}
+
+test "a download that's cut off keeps its whole blocks, and carries on from there" {
+  file = library(5 * block_size)
+  script = concat([
+    wire.encode(:blocks(0, file[..3 * block_size])),
+    wire.encode(:blocks(3, file[3 * block_size..]))[..5000],
+  ])
+  with_server(file, () => {
+    expect repair_from_script([], script).stderr().contains("the connection ended early")
+    expect saved_copy("server") == file[..3 * block_size]
+    expect figure(run_repair("server").stdout, "blocks replaced") == 2
+  })
+}
+
+test "a second repair of the same copy is refused while the first runs" {
+  with_server(library(10), () => {
+    write_file("copy", "bad")
+    listen_at("script", 9000)
+    _ = start_command("--server 127.0.0.1:9000 --file copy", program: "repair")
+    _ = write_bytes("script", [], 1s)
+    expect run_repair("server").exit_code == 1
+    expect saved_copy("server") == "bad"
+  })
+}
+
+test "a disk that fails to save is reported, and the repair works after a restart" {
+  file = library(3 * block_size)
+  with_server(file, () => {
+    machine = host("school")
+    machine.write_file("copy", damaged(file, [1]))
+    machine.set_disk_fault(:error)
+    result = run_repair()
+    expect result.exit_code == 1 and result.stderr.contains("restart this machine")
+
+    machine.set_disk_fault(:ok)
+    machine.power_loss()
+    machine.start()
+    expect run_repair().exit_code == 0 and saved_copy() == file
   })
 }

@@ -5,7 +5,7 @@ import net
 import settings
 import server/listener
 import /share/blocks { Summary }
-import ./session
+import ./session { Traffic }
 
 // The server may have other schools' answers to work through.
 const silence_limit = 10m
@@ -24,20 +24,61 @@ StillDamaged is Shown {
   }
 }
 
+// Until the machine restarts, the system may show the lost bytes as if they were on the disk, and a
+// second repair would find nothing wrong.
+data NotSaved { cause: io.Error }
+
+NotSaved is Shown {
+  fn text(self) -> LogLine {
+    "the disk didn't save the repair ({@cause}): restart this machine, and then run it again"
+  }
+}
+
 // The exit code is 2 for a bad option, and 1 for any other failure.
 pub fn main() {
+  claim before report(_, _) { mend returned _ }
+
   Options { server, file: name } = cli.read<Options>("repair")
   file = io.open_to_write(name.path(), create: false)
   file.lock(wait: 0s)
+  (was_good, traffic) = mend(server, file)
+  report(was_good, traffic)
+}
+
+// Returns whether the copy was good already. It only returns if the copy is good now.
+fn mend(server: settings.Peer, file: io.File) -> (Bool, Traffic) {
+  claim if succeeds {
+    io.File.sync returned _
+      and any talk_to returned told { last blocks.index returned found and found.summary == told.0 }
+  }
 
   // Reading a huge file takes minutes, so there's no connection open meanwhile.
   index = blocks.index(file)
   (master, traffic) = talk_to(server, file, index)
   if index.summary == master and traffic.blocks == 0 {
-    file.sync()  // An earlier repair may have been killed just before it did this.
+    save(file)  // An earlier repair may have been killed just before it did this.
+    return (true, traffic)
+  }
+
+  file.resize(master.size)
+  save(file)
+  if blocks.index(file).summary != master { fail StillDamaged {} }
+  (false, traffic)
+}
+
+fn save(file: io.File) {
+  file.sync() catch cause { fail NotSaved { cause } }
+}
+
+fn talk_to(server: settings.Peer, file: io.File, index: blocks.Index) -> (Summary, Traffic) {
+  socket = net.connect(server.host, server.port)
+  session.run(listener.wrap_outgoing(socket.id(), silence_limit), file, index)
+}
+
+fn report(was_good: Bool, traffic: Traffic) {
+  if was_good {
     Console.line("the copy is already good")
   } else {
-    save_and_check(file, master)
     Console.line("the copy is repaired, and passed the whole-file check")
   }
 
@@ -45,19 +86,4 @@ pub fn main() {
   Console.line("rounds of questions: {traffic.rounds}")
   Console.line("bytes sent: {traffic.bytes_sent}")
   Console.line("bytes received: {traffic.bytes_received}")
-}
-
-fn talk_to(
-  server: settings.Peer,
-  file: io.File,
-  index: blocks.Index,
-) -> (Summary, session.Traffic) {
-  socket = net.connect(server.host, server.port)
-  session.run(listener.wrap_outgoing(socket.id(), silence_limit), file, index)
-}
-
-fn save_and_check(file: io.File, master: Summary) {
-  file.resize(master.size)
-  file.sync()
-  if blocks.index(file).summary != master { fail StillDamaged {} }
 }
