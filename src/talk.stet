@@ -24,6 +24,11 @@ pub fn options(block_count: BlockCount) -> listener.Options {
 }
 
 pub fn repair(edit connection: Connection, master: Master) {
+  claim before send_final_check(_, _) {
+    (any read_hello returned hello { hello == master.index.summary })
+      or any find_damage returned wanted { send_blocks(_, _, wanted) returned true }
+  }
+
   connection.mark_idle()
   school = read_hello(edit connection) else return
   connection.read_timeout = answer_timeout
@@ -37,6 +42,10 @@ pub fn repair(edit connection: Connection, master: Master) {
     if not send_blocks(edit connection, master, wanted) { return }
   }
 
+  send_final_check(edit connection, master)
+}
+
+fn send_final_check(edit connection: Connection, master: Master) {
   connection.send(wire.encode(:finish(master.index.summary)))
 }
 
@@ -49,6 +58,9 @@ fn comparable_blocks(ours: Summary, theirs: Summary) -> BlockCount {
 // Says of each of the master's blocks whether the school needs it.
 fn find_damage(edit connection: Connection, master: Master, school: Summary) -> List<Bool> {
   claim ask.calls.size <= 6
+  claim if succeeds {
+    any Search.replacements returned chosen { result.starts_with(chosen) }
+  }
 
   digests = master.index.digests[..comparable_blocks(master.index.summary, school)]
   var search = Search.new(digests.size), planner = Planner.new()
@@ -79,21 +91,34 @@ fn read_hello(edit connection: Connection) -> Summary? {
 
 // Returns false, once it has told the school why, if the master couldn't supply a block.
 fn send_blocks(edit connection: Connection, master: Master, wanted: [Bool]) -> Bool {
+  claim if succeeds and result {
+    every block, is_wanted in wanted {
+      if is_wanted {
+        any send_run(_, _, from, size) returned true { from <= block < from + size }
+      }
+    }
+  }
+
   var next = 0
   while wanted[next..].find(true) is some(gap) {
     first = next + gap
     run = wanted[first..].first_items(wire.max_blocks_per_message)
     count = run.find(false) else run.size
-    bytes = master.read_blocks(first, count) catch e {
-      Log.line("can't use the master file: {e}")
-      connection.send(wire.encode(:stop(:master_failed)))
-      return false
-    }
-
-    connection.send(wire.encode(:blocks(u32(first), bytes)))
+    if not send_run(edit connection, master, first, count) { return false }
     next = first + count
   }
 
+  true
+}
+
+fn send_run(edit connection: Connection, master: Master, first: Size, count: Size) -> Bool {
+  bytes = master.read_blocks(first, count) catch e {
+    Log.line("can't use the master file: {e}")
+    connection.send(wire.encode(:stop(:master_failed)))
+    return false
+  }
+
+  connection.send(wire.encode(:blocks(u32(first), bytes)))
   true
 }
 
