@@ -68,7 +68,6 @@ pub fn Layer.checksums(self, digests: [u64]) -> List<u32> {
 
   var sums = List.filled(@grouping.checks(), u32(0))
   for block, digest in digests {
-    invariant sums.size == @grouping.checks()
     invariant every group, sum in sums { sum == checksum(self, group, digests, block) }
 
     if @group_of(block) is some(group) { sums[group] +%= @share(block, digest) }
