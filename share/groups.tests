@@ -43,3 +43,11 @@ test "each listed block is alone in its group" {
   layer = Layer { seed: 0, grouping: :singles([1, 2, 4]) }
   expect List.filled_by(6, block => layer.group_of(block)) == [none, 0, 1, none, 2, none]
 }
+
+// These were worked out from PROTOCOL.md. test/protocol.py checks the rest, on a smaller file.
+test "blocks far into the largest file are in the protocol's groups" {
+  layer = scattered(7, max_blocks, max_blocks)
+  expect layer.group_of(65_536) == 1_548_670_383
+  expect layer.group_of(1 << 31) == 283_321_612
+  expect layer.group_of(max_blocks - 1) == 3_409_677_324
+}

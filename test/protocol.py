@@ -1,0 +1,181 @@
+#!/usr/bin/env python3
+"""Plays each end against the other's built program, with code written from PROTOCOL.md alone.
+
+The two programs share their checksums and their wire format, so they'd agree on a slip in either.
+"""
+import hashlib
+import io
+import os
+import random
+import socket
+import struct
+import subprocess
+
+BLOCK = 4096
+MAGIC = b"mend/1\n"
+MASK = (1 << 64) - 1
+PORT = int(os.environ["PORT"])
+rng = random.Random(1)
+
+
+def mix(n):
+    n &= MASK
+    n = ((n ^ (n >> 30)) * 0xBF58476D1CE4E5B9) & MASK
+    n = ((n ^ (n >> 27)) * 0x94D049BB133111EB) & MASK
+    return n ^ (n >> 31)
+
+
+def answer(file, seed, block_count, layers):
+    """A layer is (groups, asked) if it's scattered, and a list of (length, gap) if it's singles."""
+    digests = [
+        int.from_bytes(hashlib.sha256(file[block * BLOCK : (block + 1) * BLOCK]).digest()[:8], "big")
+        for block in range(block_count)
+    ]
+    sums = []
+    for position, layer in enumerate(layers):
+        layer_seed = mix(seed + position)
+        noise = [mix(layer_seed + block * 0x9E3779B97F4A7C15) for block in range(block_count)]
+        if isinstance(layer, tuple):
+            groups, asked = layer
+            members = [[] for _ in range(groups)]
+            for block in range(block_count):
+                members[((noise[block] >> 32) * groups) >> 32].append(block)
+            members = members[:asked]
+        else:
+            members, end = [], 0
+            for length, gap in layer:
+                members += [[block] for block in range(end + gap, end + gap + length)]
+                end += gap + length
+        sums += [sum(mix(noise[block] ^ digests[block]) for block in group) for group in members]
+    return b"".join(struct.pack(">I", total & 0xFFFFFFFF) for total in sums)
+
+
+def varint(n):
+    return bytes([n]) if n < 128 else bytes([n & 127 | 128]) + varint(n >> 7)
+
+
+def read_varint(stream):
+    byte = stream.read(1)[0]
+    return byte if byte < 128 else byte & 127 | read_varint(stream) << 7
+
+
+def encode_question(seed, block_count, layers):
+    numbers = [block_count]
+    for layer in layers:
+        numbers += layer if isinstance(layer, tuple) else [0, *(n for run in layer for n in run), 0]
+    return struct.pack(">Q", seed) + b"".join(map(varint, numbers))
+
+
+def decode_question(body):
+    stream = io.BytesIO(body[8:])
+    block_count, layers = read_varint(stream), []
+    while stream.tell() < len(body) - 8:
+        if groups := read_varint(stream):
+            layers.append((groups, read_varint(stream)))
+        else:
+            layers.append([])
+            while length := read_varint(stream):
+                layers[-1].append((length, read_varint(stream)))
+    return int.from_bytes(body[:8], "big"), block_count, layers
+
+
+def summary(file):
+    return struct.pack(">Q", len(file)) + hashlib.sha256(file).digest()
+
+
+def frame(letter, body):
+    return letter + struct.pack(">I", len(body)) + body
+
+
+def read_frame(stream):
+    letter, length = struct.unpack(">cI", stream.read(5))
+    return letter, stream.read(length)
+
+
+def play_school(copy, master, hello):
+    """Repairs a copy from the real server. Returns the number of rounds, and the blocks it sent."""
+    repaired, rounds, sent = bytearray(copy), 0, []
+    with socket.create_connection(("127.0.0.1", PORT), timeout=60) as link:
+        stream = link.makefile("rb")
+        link.sendall(MAGIC + hello)
+        while True:
+            letter, body = read_frame(stream)
+            if letter == b"Q":
+                link.sendall(answer(copy, *decode_question(body)))
+                rounds += 1
+            elif letter == b"B":
+                first, blocks = int.from_bytes(body[:4], "big"), body[4:]
+                assert 0 < len(blocks) <= 16 * BLOCK
+                repaired[first * BLOCK : first * BLOCK + len(blocks)] = blocks
+                sent += range(first, first + (len(blocks) + BLOCK - 1) // BLOCK)
+            else:
+                assert (letter, body, stream.read()) == (b"F", summary(master), b"")
+                assert repaired == master
+                return rounds, sent
+
+
+def damaged(file, offsets):
+    copy = bytearray(file)
+    for offset in offsets:
+        copy[offset] ^= 1
+    return bytes(copy)
+
+
+def check_server(master):
+    with open("master", "wb") as file:
+        file.write(master)
+    command = [os.environ["PROGRAM"], "--listen", f"127.0.0.1:{PORT}", "--master", "master"]
+    server = subprocess.Popen(command, stdout=subprocess.PIPE)
+    try:
+        assert server.stdout.readline().startswith(b"listening on")
+
+        # A good copy is questioned if its hello has some other hash. Any checksum of the survey
+        # that differed from ours would have to be explained by a block.
+        assert play_school(master, master, summary(master)[:8] + bytes(32)) == (1, [])
+
+        # A copy this short has its blocks listed singly, so just the bad and the missing are sent.
+        copy = damaged(master, [BLOCK - 1, 7 * BLOCK])[: 200 * BLOCK]
+        assert play_school(copy, master, summary(copy)) == (1, [0, 7, *range(200, 1500)])
+
+        copy = damaged(master, [0, 700 * BLOCK - 1, len(master) - 1])
+        play_school(copy, master, summary(copy))
+    finally:
+        server.kill()
+        server.wait()
+
+
+def check_school(master):
+    copy = damaged(master, [300 * BLOCK - 1]) + b"junk"
+    with open("copy", "wb") as file:
+        file.write(copy)
+    questions = [
+        (MASK, 1500, [(1, 1), (4, 4), (1024, 16), [(2, 0), (200, 130), (1, 1167)], (1500, 1500)]),
+        (rng.getrandbits(64), 300, [(7, 7)] * 64),
+    ]
+    with socket.create_server(("127.0.0.1", 0)) as listener:
+        listener.settimeout(60)
+        address = f"127.0.0.1:{listener.getsockname()[1]}"
+        school = subprocess.Popen([os.environ["BIN"] + "/repair", "--server", address, "--file", "copy"])
+        try:
+            with listener.accept()[0] as link:
+                link.settimeout(60)
+                stream = link.makefile("rb")
+                assert stream.read(47) == MAGIC + summary(copy)
+                for question in questions:
+                    link.sendall(frame(b"Q", encode_question(*question)))
+                    expected = answer(copy, *question)
+                    assert stream.read(len(expected)) == expected
+                link.sendall(frame(b"B", struct.pack(">I", 290) + master[290 * BLOCK : 306 * BLOCK]))
+                link.sendall(frame(b"B", struct.pack(">I", 1499) + master[1499 * BLOCK :]))
+                link.sendall(frame(b"F", summary(master)))
+                assert stream.read() == b""
+            assert school.wait(timeout=60) == 0
+        finally:
+            school.kill()
+    with open("copy", "rb") as file:
+        assert file.read() == master
+
+
+library = rng.randbytes(1500 * BLOCK - 7)
+check_server(library)
+check_school(library)
