@@ -1,6 +1,6 @@
 // How a file is cut into blocks, and what both ends work out from their own file before they talk.
 import io
-import sha256 { Sha256 }
+import sha256 { Sha256, sha256_of }
 
 pub const block_size = 4096
 pub const max_blocks = (1 << 32) - 1
@@ -20,25 +20,107 @@ TooLarge is Shown {
   fn text(self) -> LogLine { "the file is too large: it has to be under 16 TiB" }
 }
 
+// A block's digest as PROTOCOL.md has it, which is taken over every byte.
+pub spec fn digest_of(block: [u8]) -> u64 { sha256_of(block).be64(0) else 0 }
+
+// One block of some bytes, as PROTOCOL.md cuts them.
+pub spec fn block_of(bytes: [u8], number: Int) -> [u8] {
+  if not 0 <= 4096 * number < bytes.size { return [] }
+  bytes[4096 * number..min(4096 * (number + 1), bytes.size)]
+}
+
+// Whether these are the digests of all the blocks of some bytes, in order.
+pub spec fn are_digests_of(digests: [u64], bytes: [u8]) -> Bool {
+  digests.size == (bytes.size + 4095) / 4096
+    and every number, digest in digests { digest == digest_of(block_of(bytes, number)) }
+}
+
 pub fn digest(block: [u8]) -> u64 {
+  claim result == digest_of(block)
+
   sha256.sha256(block).be64(0) else panic("a SHA-256 has 32 bytes")
+}
+
+// No byte is left out of the whole-file check, or out of its own block's digest.
+pub spec fn is_index_of(index: Index, contents: [u8]) -> Bool {
+  index.summary.size == contents.size
+    and index.summary.sha256 == sha256_of(contents)
+    and are_digests_of(index.digests, contents)
 }
 
 // Reads all of the file. Only its last block can be short.
 pub fn index(file: io.File) -> Index {
-  file.fail_if_changed(() => {
-    size = FileSize.of(file.size()) else fail TooLarge {}
-    var whole = Sha256.new(), digests = List<u64>()
-    var buffer = List.filled(min(size, 256 * block_size), u8(0)), at = 0
-    digests.reserve(size.ceil_div(block_size))
-    while at < size {
-      edit piece = buffer[..min(size - at, buffer.size)]
-      if file.read_at(at, edit piece) < piece.size { fail file.error(:changed) }
-      whole.add(piece)
-      for block in piece.chunks(block_size) { digests.push(digest(block)) }
-      at += piece.size
+  claim never uses files except [files.read]
+  claim every contents: List<u8> {
+    if succeeds and io.holds(file.name, contents) { is_index_of(result, contents) }
+  }
+
+  file.fail_if_changed(() => read_index(file))
+}
+
+fn read_index(file: io.File) -> Index {
+  claim every contents: List<u8> {
+    if succeeds and io.holds(file.name, contents) { is_index_of(result, contents) }
+  }
+
+  size = FileSize.of(file.size()) else fail TooLarge {}
+  var whole = Sha256.new(), digests = List<u64>()
+  var buffer = List.filled(min(size, 256 * block_size), u8(0)), at = 0
+  digests.reserve(size.ceil_div(block_size))
+  while at < size {
+    invariant 0 <= at <= size and (at == size or at % 4096 == 0)
+    invariant buffer.size == min(size, 256 * 4096)
+    invariant every contents: List<u8> {
+      if io.holds(file.name, contents) {
+        size == contents.size
+          and whole.has_input(contents[..at])
+          and are_digests_of(digests, contents[..at])
+      }
     }
 
-    Index { summary: Summary { size, sha256: whole.digest() }, digests }
+    edit piece = buffer[..min(size - at, buffer.size)]
+    if file.read_at(at, edit piece) < piece.size { fail file.error(:changed) }
+    spec was = whole
+    spec earlier = digests
+    whole.add(piece)
+    digests.append(block_digests(piece))
+    prove every contents: List<u8> {
+      if io.holds(file.name, contents) {
+        whole.has_input(contents[..at + piece.size])
+          and are_digests_of(digests, contents[..at + piece.size])
+      }
+    } by {
+      prove contents[..at + piece.size] == contents[..at] + piece
+      whole.add_appends_input(was, contents[..at], piece)
+      digests_join(earlier, contents[..at], digests[earlier.size..], piece)
+    }
+
+    at += piece.size
+  }
+
+  prove every contents: List<u8> {
+    if io.holds(file.name, contents) { whole.digest_spec() == sha256_of(contents) }
+  } by {
+    whole.digest_matches_spec(contents)
+  }
+
+  Index { summary: Summary { size, sha256: whole.digest() }, digests }
+}
+
+fn block_digests(bytes: [u8]) -> List<u64> {
+  claim are_digests_of(result, bytes)
+
+  List.filled_by(bytes.size.ceil_div(block_size), number => {
+    digest(bytes[number * block_size..].first_items(block_size))
   })
+}
+
+proof fn digests_join(first: [u64], front: [u8], second: [u64], back: [u8]) {
+  require are_digests_of(first, front), are_digests_of(second, back), front.size % 4096 == 0
+  claim are_digests_of(first + second, front + back)
+
+  prove every number in 0..first.size { block_of(front + back, number) == block_of(front, number) }
+  prove every number in first.size..first.size + second.size {
+    block_of(front + back, number) == block_of(back, number - first.size)
+  }
 }
