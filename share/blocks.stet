@@ -12,7 +12,8 @@ pub type FileSize = Int where 0 <= it <= max_blocks * block_size
 pub data Summary { size: FileSize, sha256: [u8; 32] }
 
 // A file's summary, and a digest of each of its blocks. The digests never cross the link.
-pub data Index { summary: Summary, digests: List<u64> } where digests.size <= max_blocks
+pub data Index { summary: Summary, digests: List<u64> }
+  where digests.size == summary.size.ceil_div(block_size)
 
 pub data TooLarge {}
 
@@ -107,7 +108,7 @@ fn read_index(file: io.File) -> Index {
   Index { summary: Summary { size, sha256: whole.digest() }, digests }
 }
 
-fn block_digests(bytes: [u8]) -> List<u64> {
+pub fn block_digests(bytes: [u8]) -> List<u64> {
   claim are_digests_of(result, bytes)
 
   List.filled_by(bytes.size.ceil_div(block_size), number => {

@@ -135,6 +135,25 @@ test "a master that has gone bad isn't passed on" {
   })
 }
 
+test "a change to the last byte of any block of a run stops that run from being sent" {
+  file = library(18 * block_size - 9)
+  changed = each(0..18)
+  with_server(file, () => {
+    at = min((changed + 1) * block_size, file.size) - 1
+    main_host().run_function(() => io.open_to_write("library").write_at(at, [~file[at]]))
+
+    since = checkpoint()
+    sent = messages(write_bytes("school", wire.hello(summary([])), 1s).bytes())
+    if changed < 16 {
+      expect sent == [:stop(:master_failed)]
+    } else {
+      expect sent == [:blocks(0, file[..16 * block_size]), :stop(:master_failed)]
+    }
+
+    expect since.was_logged("block {changed} has changed")
+  })
+}
+
 test "a mistyped name doesn't start a download" {
   with_server(library(10), () => {
     expect run_repair().exit_code == 1
