@@ -6,7 +6,7 @@ import random
 import sha256
 import server/scenarios {
   CommandResult, HostProcess, checkpoint, close, host, listen_at, main_host, send_sigterm,
-  start_command, write_bytes, write_file,
+  set_disk_fault, start_command, wait, write_bytes, write_file,
 }
 import /share/blocks { Summary, block_size }
 import /share/wire
@@ -21,9 +21,11 @@ fn library(size: Size) -> List<u8> {
 
 fn summary(file: [u8]) -> Summary { Summary { size: file.size, sha256: sha256.sha256(file) } }
 
-fn with_server(file: [u8], scene: fn()) {
+fn with_server(file: [u8], scene: fn()) { with_server_program(main, file, scene) }
+
+fn with_server_program(server: fn() -> u8, file: [u8], scene: fn()) {
   scenarios.run(
-    main,
+    server,
     settings: ["--listen", "0.0.0.0:8090", "--master", "library"],
     files: [("library", file)],
     other_programs: _ => school.main(),
@@ -85,12 +87,61 @@ test "a caller with some other protocol, or an impossible size, is sent nothing"
   })
 }
 
-test "a shutdown doesn't wait for a silent caller" {
+test "a shutdown doesn't wait for a silent caller, and tells it that the server is busy" {
   with_server(library(10), () => {
     _ = write_bytes("school", [], 1s)
     since = checkpoint()
     send_sigterm()
     expect since.exit_codes() == [0] and checkpoint().at - since.at < 1000
+    expect messages(write_bytes("school", [], 1s).bytes()) == [:stop(:busy)]
+  })
+}
+
+// The real server works out how many schools fit from its memory, which a scene doesn't limit.
+fn server_for_one_school() -> u8 {
+  good_copy = master.open("library") catch _ { return 1 }
+  _ = listener.serve(
+    "0.0.0.0",
+    8090,
+    listener.Options { ..talk.options(good_copy.index.digests.size), max_connections: 1 },
+    _ => {},
+    connection => talk.repair(edit connection, good_copy),
+    talk.send_goodbye,
+  )
+  0
+}
+
+test "a school that finds the server full is told to try later, and then can" {
+  file = library(3 * block_size)
+  with_server_program(server_for_one_school, file, () => {
+    expect messages(write_bytes("first", hello_for_size(file.size), 1s).bytes()) is [:question(_)]
+    host("school").write_file("copy", damaged(file, [1]))
+    result = run_repair()
+    expect result.exit_code == 1
+      and result.stderr.contains("the server is busy, so try again later")
+    expect saved_copy() == damaged(file, [1])
+
+    close("first")
+    expect run_repair().exit_code == 0 and saved_copy() == file
+  })
+}
+
+test "a shutdown that interrupts a read of the master doesn't blame the master" {
+  file = library(3 * block_size)
+  with_server(file, () => {
+    host("school").write_file("copy", damaged(file, [1]))
+    set_disk_fault(:stalled("library"))
+    since = checkpoint()
+    (result, _) = tasks.all(
+      () => run_repair(),
+      () => {
+        wait(1s)
+        send_sigterm()
+      },
+    )
+
+    expect result.exit_code == 1 and result.stderr.contains("the server is busy")
+    expect not since.was_logged("can't use the master")
   })
 }
 

@@ -113,8 +113,10 @@ fn send_blocks(edit connection: Connection, master: Master, wanted: [Bool]) -> B
 
 fn send_run(edit connection: Connection, master: Master, first: Size, count: Size) -> Bool {
   bytes = master.read_blocks(first, count) catch e {
-    Log.line("can't use the master file: {e}")
-    connection.send(wire.encode(:stop(:master_failed)))
+    // A shutdown cancels a read, which is no fault of the master's.
+    is_shutting_down = tasks.is_canceled()
+    if not is_shutting_down { Log.line("can't use the master file: {e}") }
+    connection.send(wire.encode(:stop(if is_shutting_down { :busy } else { :master_failed })))
     return false
   }
 
@@ -124,6 +126,10 @@ fn send_run(edit connection: Connection, master: Master, first: Size, count: Siz
 
 // The listener calls this whenever a connection ends, unless `repair` returned normally.
 pub fn send_goodbye(socket: net.Conn, reason: EndReason) {
+  // A school that's turned away is told that the server is busy, and is never blamed.
+  claim (Net.write called) == (reason is :full | :draining)
+  claim before Net.write(_, bytes) { bytes == wire.encode(:stop(:busy)) }
+
   match reason {
     :full | :draining => _ = Net.write(socket, wire.encode(:stop(:busy)))
     :idle | :too_long | :stopped(_) | :closed | :aborted => {}
