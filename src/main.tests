@@ -301,7 +301,7 @@ test "a school that never answers is dropped, and holds up nobody" {
 
 test "whatever fails, no good block is spoiled, and a second repair finishes the job" {
   file = library(4 * block_size)
-  bad_copy = damaged(file, [1])[..3 * block_size]
+  bad_copy = each(copy damaged(file, [1])[..3 * block_size], concat([damaged(file, [1]), "junk"]))
   with_server(file, () => {
     host("school").write_file("copy", bad_copy)
     result = simulate(() => run_repair())
@@ -315,6 +315,30 @@ test "whatever fails, no good block is spoiled, and a second repair finishes the
     }
 
     expect run_repair().exit_code == 0
+    expect saved_copy() == file
+  })
+}
+
+test "a copy that's reported as good is still good after a power cut" {
+  file = library(3 * block_size)
+  with_server(file, () => {
+    _ = repair(each(damaged(file, [1]), concat([file, "junk"]), copy file[..9]), file)
+    host("school").power_loss()
+    host("school").start()
+    expect saved_copy() == file
+  })
+}
+
+test "a copy that's good already is saved too, in case an earlier repair was killed" {
+  file = library(3 * block_size)
+  with_server(file, () => {
+    machine = host("school")
+    machine.write_file("copy", damaged(file, [1]))
+    machine.run_function(() => io.open_to_write("copy").write_at(0, file))
+    expect run_repair().stdout.starts_with("the copy is already good")
+
+    machine.power_loss()
+    machine.start()
     expect saved_copy() == file
   })
 }

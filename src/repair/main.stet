@@ -45,12 +45,27 @@ pub fn main() {
   report(was_good, traffic)
 }
 
+spec fn is_saved_and_read() -> Bool { io.File.sync returned _ and blocks.index returned _ }
+
 // Returns whether the copy was good already. It only returns if the copy is good now.
 fn mend(server: settings.Peer, file: io.File) -> (Bool, Traffic) {
   claim if succeeds {
     io.File.sync returned _
       and any talk_to returned told { last blocks.index returned found and found.summary == told.0 }
   }
+
+  // Every change is followed by a sync, and by a new reading of the whole copy.
+  claim never uses files except [files.read, io.File.write_at, io.File.resize, io.File.sync]
+  claim if succeeds {
+    after io.File.write_at(_, _, bytes) returned _ { bytes.is_empty() or is_saved_and_read() }
+  }
+
+  claim if succeeds {
+    after io.File.resize returned _ { is_saved_and_read() }
+  }
+
+  // A sync that follows a failed one may succeed without saving anything.
+  claim if succeeds { io.File.sync never failed }
 
   // Reading a huge file takes minutes, so there's no connection open meanwhile.
   index = blocks.index(file)

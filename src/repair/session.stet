@@ -37,9 +37,18 @@ fn Link.receive(edit self, own_blocks: BlockCount) -> Message {
 
 // Answers the server's questions and writes its blocks. Returns what the whole file should now be.
 pub fn run(take connection: Connection, file: io.File, index: Index) -> (Summary, Traffic) {
+  claim if succeeds {
+    every io.File.write_at(_, _, bytes) returned _ { bytes.is_empty() or result.1.blocks > 0 }
+  }
+
   var link = Link { connection }
   link.send(wire.hello(index.summary))
   loop {
+    invariant link.traffic.blocks >= 0
+    invariant every io.File.write_at(_, _, bytes) returned _ {
+      bytes.is_empty() or link.traffic.blocks > 0
+    }
+
     match link.receive(index.digests.size) {
       :question(question) => {
         digests = index.digests[..question.block_count]
