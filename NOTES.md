@@ -11,7 +11,7 @@
 3. However bad my copy is, the questions stop within a fixed number of rounds, and I just download the rest.
 4. I'm never asked questions that cost more than downloading the blocks in doubt.
 5. I'm told that my copy is good only if all of it, as it's saved, passes the whole-file check.
-6. A repair never makes my copy worse, even if it's cut off, or the server's file is changed meanwhile.
+6. A repair never makes my copy worse, even if it's cut off, a message is garbled on the way, or the server's file is changed meanwhile.
 
 ## Other rules
 - A server has one file, which has to be under 16 TiB. It reads all of it before it listens, and each end keeps 8 bytes in memory for each block.
@@ -20,6 +20,8 @@
 - A round trip is counted as 4096 bytes, so a good block is sometimes sent to save one.
 - If answers contradict each other, a mismatched group may have only cleared blocks. Then those of its blocks that the fewest checks cleared are replaced. If it has no blocks at all, the repair is refused.
 - If a block that's due to be sent has changed in the master, that repair stops, and the server logs it.
+- A message that's garbled on the way to the school ends that repair, and isn't sent again. The next run keeps the blocks that came before it.
+- The server hangs up on a program that speaks `mend/1`, whose messages had no CRC, so both ends have to be updated together.
 - A second repair of the same copy is refused while the first runs.
 - If the school's disk fails to save, the school is told to restart the machine before trying again. Until then, the system may show the lost bytes as if they were saved, and a repair would find nothing wrong.
 - A school may be silent for five minutes over an answer, and waits ten minutes for a silent server.

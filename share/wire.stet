@@ -1,12 +1,14 @@
 // The protocol's messages as bytes. PROTOCOL.md describes them.
+import crc
 import cursor { Cursor }
 import leb128
 import ./blocks { BlockCount, FileSize, Summary, block_size }
 import ./groups { Grouping, Question, Scatter }
 
-pub const magic = "mend/1\n"
+pub const magic = "mend/2\n"
 pub const summary_size = 40
 pub const header_size = 5
+const crc_size = 4
 pub const checksum_size = 4
 pub const max_blocks_per_message = 16
 pub const max_layers = 64
@@ -35,7 +37,9 @@ table Kind | code: u8 {
 pub data Malformed {}
 
 Malformed is Shown {
-  fn text(self) -> LogLine { "the other end isn't speaking this protocol" }
+  fn text(self) -> LogLine {
+    "a message was garbled on the way, or isn't in this protocol: run the repair again"
+  }
 }
 
 // The school's first message.
@@ -61,20 +65,33 @@ pub fn encode(message: Message) -> List<u8> {
   }
 }
 
+// The school acts on a message long before the final check, and TCP's own checksum is too weak to
+// trust with a block's number or the file's size. So each message ends with a CRC.
 fn frame(kind: Kind, body: [u8]) -> List<u8> {
-  concat([[kind.code], u32(body.size).be_bytes(), body])
+  var out = List<u8>()
+  out.reserve(header_size + body.size + crc_size)
+  out.push(kind.code)
+  out.put_be32(u32(body.size))
+  out.extend(body)
+  out.put_be32(crc.crc32(0, out))
+  out
 }
 
-// The size of the body that follows a header, for a school whose copy has `own_blocks` blocks.
+// How much of a message follows its header, for a school whose copy has `own_blocks` blocks.
 // A list of single blocks takes about a byte for each block of the file, at worst.
-pub fn body_size(header: [u8], own_blocks: BlockCount) -> Size fails Malformed {
+pub fn size_after(header: [u8], own_blocks: BlockCount) -> Size fails Malformed {
   size = header.be32(1) else fail Malformed {}
   if size > 4 + max_blocks_per_message * block_size + own_blocks { fail Malformed {} }
-  size
+  size + crc_size
 }
 
-pub fn decode(header: [u8], body: [u8], own_blocks: BlockCount) -> Message fails Malformed {
-  kind = Kind.all.first_where(kind => kind.code == header.first()) else fail Malformed {}
+// Reads one whole message, from its header to its CRC.
+pub fn decode(bytes: [u8], own_blocks: BlockCount) -> Message fails Malformed {
+  end = bytes.size - crc_size
+  if end < header_size or bytes.be32(end) != crc.crc32(0, bytes[..end]) { fail Malformed {} }
+
+  body = bytes[header_size..end]
+  kind = Kind.all.first_where(kind => kind.code == bytes[0]) else fail Malformed {}
   match kind {
     :question => :question(decode_question(body, own_blocks) catch _ { fail Malformed {} })
     :blocks => :blocks(body.be32(0) else fail Malformed {}, body[4..])
@@ -180,5 +197,5 @@ pub fn round_size(question: Question) -> Int {
   claim result > 0
 
   checks = question.groupings.sum(grouping => grouping.checks())
-  header_size + encode_question(question).size + checks * checksum_size
+  header_size + encode_question(question).size + crc_size + checks * checksum_size
 }

@@ -1,10 +1,11 @@
 const own_blocks = 256
 
 fn read_back(bytes: [u8]) -> Message {
-  header = bytes[..header_size]
-  expect body_size(header, own_blocks) == bytes.size - header_size
-  decode(header, bytes[header_size..], own_blocks)
+  expect size_after(bytes[..header_size], own_blocks) == bytes.size - header_size
+  decode(bytes, own_blocks)
 }
+
+fn with_crc(bytes: [u8]) -> List<u8> { concat([bytes, crc.crc32(0, bytes).be_bytes()]) }
 
 test "a message reads back as it was written" (first: u32, bytes: List<u8>, summary: Summary) {
   message: Message = each(:blocks(first, bytes), :finish(summary), :stop(each(Reason.all)))
@@ -57,6 +58,8 @@ expect question_of([0x81, 2]) fails Malformed {}        // more blocks than the 
 expect question_of([9, 4, 5]) fails Malformed {}        // more groups asked for than there are
 expect question_of([9, 0, 2, 8, 0]) fails Malformed {}  // a run past the last block
 expect question_of(List.filled(1 + 2 * (max_layers + 1), u8(1))) fails Malformed {}
-expect body_size(['B', 0xff, 0xff, 0xff, 0xff], own_blocks) fails Malformed {}
-expect decode(['?', 0, 0, 0, 0], [], own_blocks) fails Malformed {}
-expect decode(['S', 0, 0, 0, 1], [99], own_blocks) fails Malformed {}
+expect size_after(['B', 0xff, 0xff, 0xff, 0xff], own_blocks) fails Malformed {}
+expect decode(with_crc(['?', 0, 0, 0, 0]), own_blocks) fails Malformed {}
+expect decode(with_crc(['S', 0, 0, 0, 1, 99]), own_blocks) fails Malformed {}
+expect decode(with_crc(['S', 0, 0, 0, 1, 1]), own_blocks) == :stop(:busy)
+expect decode(with_crc([]), own_blocks) fails Malformed {}

@@ -1,5 +1,6 @@
 // These tests run the real server on a simulated network, disk and clock. Some play the school's
 // part byte by byte, and the others run its real program on another machine.
+import crc
 import cursor
 import io
 import random
@@ -56,12 +57,17 @@ fn repair(bad_copy: [u8], file: [u8], machine: Str = "school") -> Text {
   result.stdout
 }
 
+fn with_crc(parts: [[u8]]) -> List<u8> {
+  bytes = concat(parts)
+  concat([bytes, crc.crc32(0, bytes).be_bytes()])
+}
+
 test "a good copy gets only the final check" {
   file = library(3 * block_size)
   with_server(file, () => {
-    hello = concat(["mend/1\n", [0, 0, 0, 0, 0, 0, 0x30, 0], sha256.sha256(file)])
+    hello = concat(["mend/2\n", [0, 0, 0, 0, 0, 0, 0x30, 0], sha256.sha256(file)])
     reply = write_bytes("school", hello, 1s)
-    expect reply.bytes() == concat([['F', 0, 0, 0, 40], hello[7..]])
+    expect reply.bytes() == with_crc([['F', 0, 0, 0, 40], hello[7..]])
     expect reply.is_closed()
   })
 }
@@ -70,10 +76,8 @@ test "an empty copy gets every block, and then the final check" {
   file = library(17 * block_size + 5)
   with_server(file, () => {
     expect write_bytes("school", wire.hello(summary([])), 1s).bytes() == concat([
-      ['B', 0, 1, 0, 4, 0, 0, 0, 0],
-      file[..16 * block_size],
-      ['B', 0, 0, 0x10, 9, 0, 0, 0, 16],
-      file[16 * block_size..],
+      with_crc([['B', 0, 1, 0, 4, 0, 0, 0, 0], file[..16 * block_size]]),
+      with_crc([['B', 0, 0, 0x10, 9, 0, 0, 0, 16], file[16 * block_size..]]),
       wire.encode(:finish(summary(file))),
     ])
   })
@@ -82,7 +86,9 @@ test "an empty copy gets every block, and then the final check" {
 test "a caller with some other protocol, or an impossible size, is sent nothing" {
   with_server(library(10), () => {
     huge = concat([wire.magic, List.filled(wire.summary_size, u8(0xff))])
-    reply = write_bytes("stranger", each(copy "SSH-2.0-OpenSSH\r\n".bytes, huge), 1s)
+    earlier_version = concat(["mend/1\n", wire.hello(summary([]))[wire.magic.size..]])
+    reply =
+      write_bytes("stranger", each(copy "SSH-2.0-OpenSSH\r\n".bytes, earlier_version, huge), 1s)
     expect reply.bytes().is_empty() and reply.is_closed()
   })
 }
@@ -162,7 +168,7 @@ test "a good copy costs under a hundred bytes" {
       "blocks replaced: 0",
       "rounds of questions: 0",
       "bytes sent: 47",
-      "bytes received: 45",
+      "bytes received: 49",
     ]
   })
 }
@@ -265,7 +271,8 @@ fn messages(bytes: [u8]) -> List<wire.Message> {
   var input = cursor.new(bytes), found = List<wire.Message>()
   while not input.is_at_end() {
     header = input.bytes(wire.header_size)
-    found.push(wire.decode(header, input.bytes(wire.body_size(header, many_blocks)), many_blocks))
+    rest = input.bytes(wire.size_after(header, many_blocks))
+    found.push(wire.decode(concat([header, rest]), many_blocks))
   }
 
   found
@@ -356,13 +363,51 @@ fn repair_from_script(bad_copy: [u8], script: [u8]) -> HostProcess {
   process
 }
 
-test "damage that was missed, or a block that was garbled on the way, fails the final check" {
+test "damage that was missed, or a wrong block from the server, fails the final check" {
   file = library(2 * block_size)
-  garbled = wire.encode(:blocks(0, damaged(file, [0])[..block_size]))
-  script = concat([each(List<u8>(), garbled), wire.encode(:finish(summary(file)))])
+  wrong = wire.encode(:blocks(0, damaged(file, [0])[..block_size]))
+  script = concat([each(List<u8>(), wrong), wire.encode(:finish(summary(file)))])
   with_server(file, () => {
     process = repair_from_script(damaged(file, [0]), script)
     expect process.stderr().contains("failed the whole-file check")
+  })
+}
+
+// Overwrites some bytes of a message.
+fn garbled(message: wire.Message, at: Size, bytes: [u8]) -> List<u8> {
+  var sent = wire.encode(message)
+  sent[at..at + bytes.size].copy_from(bytes)
+  sent
+}
+
+test "a garbled block number or size neither overwrites, grows nor cuts the copy" {
+  file = library(5 * block_size)
+  repair_block: wire.Message = :blocks(2, file.chunk(2, block_size))
+  script = each(
+    garbled(repair_block, 5, u32(3).be_bytes()),
+    garbled(repair_block, 5, u32(1 << 28).be_bytes()),
+    garbled(:finish(summary(file)), 5, u64(block_size).be_bytes()),
+    garbled(:finish(summary(file)), 5, u64(1 << 40).be_bytes()),
+  )
+  with_server(file, () => {
+    process = repair_from_script(damaged(file, [2]), script)
+    expect saved_copy("server") == damaged(file, [2])
+    expect process.stderr().contains("garbled on the way")
+    expect run_repair("server").exit_code == 0 and saved_copy("server") == file
+  })
+}
+
+test "whichever byte from the server is garbled, only the messages before it take effect" {
+  file = library(2 * block_size + 3)
+  bad_copy = concat([damaged(file, [2]), "junk"])
+  last_block = wire.encode(:blocks(2, file[2 * block_size..]))
+  var script = concat([last_block, wire.encode(:finish(summary(file)))])
+  at = each(0..script.size)
+  script[at] ^= each(u8(0x01), 0x20)
+  with_server(file, () => {
+    _ = repair_from_script(bad_copy, script)
+    expect saved_copy("server")
+      == if at < last_block.size { bad_copy } else { concat([file, "junk"]) }
   })
 }
 

@@ -10,9 +10,10 @@ import random
 import socket
 import struct
 import subprocess
+import zlib
 
 BLOCK = 4096
-MAGIC = b"mend/1\n"
+MAGIC = b"mend/2\n"
 MASK = (1 << 64) - 1
 PORT = int(os.environ["PORT"])
 rng = random.Random(1)
@@ -84,12 +85,15 @@ def summary(file):
 
 
 def frame(letter, body):
-    return letter + struct.pack(">I", len(body)) + body
+    message = letter + struct.pack(">I", len(body)) + body
+    return message + struct.pack(">I", zlib.crc32(message))
 
 
 def read_frame(stream):
     letter, length = struct.unpack(">cI", stream.read(5))
-    return letter, stream.read(length)
+    body = stream.read(length)
+    assert stream.read(4) == frame(letter, body)[-4:]
+    return letter, body
 
 
 def play_school(copy, master, hello):

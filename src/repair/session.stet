@@ -32,7 +32,7 @@ fn Link.read(edit self, size: Size) -> List<u8> {
 
 fn Link.receive(edit self, own_blocks: BlockCount) -> Message {
   header = @read(wire.header_size)
-  wire.decode(header, @read(wire.body_size(header, own_blocks)), own_blocks)
+  wire.decode(concat([header, @read(wire.size_after(header, own_blocks))]), own_blocks)
 }
 
 // Answers the server's questions and writes its blocks. Returns what the whole file should now be.
