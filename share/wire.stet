@@ -68,6 +68,9 @@ pub fn encode(message: Message) -> List<u8> {
 // The school acts on a message long before the final check, and TCP's own checksum is too weak to
 // trust with a block's number or the file's size. So each message ends with a CRC.
 fn frame(kind: Kind, body: [u8]) -> List<u8> {
+  claim result.size == 9 + body.size and is_intact(result)
+  claim result[0] == kind.code and result.be32(1) == body.size and result[5..5 + body.size] == body
+
   var out = List<u8>()
   out.reserve(header_size + body.size + crc_size)
   out.push(kind.code)
@@ -85,8 +88,15 @@ pub fn size_after(header: [u8], own_blocks: BlockCount) -> Size fails Malformed 
   size + crc_size
 }
 
+// Whether a message's CRC is that of all the bytes before it.
+pub spec fn is_intact(bytes: [u8]) -> Bool {
+  bytes.size >= 9 and bytes.be32(bytes.size - 4) == crc.crc32_of(0, bytes[..bytes.size - 4])
+}
+
 // Reads one whole message, from its header to its CRC.
 pub fn decode(bytes: [u8], own_blocks: BlockCount) -> Message fails Malformed {
+  claim if succeeds { is_intact(bytes) }
+
   end = bytes.size - crc_size
   if end < header_size or bytes.be32(end) != crc.crc32(0, bytes[..end]) { fail Malformed {} }
 
@@ -98,6 +108,34 @@ pub fn decode(bytes: [u8], own_blocks: BlockCount) -> Message fails Malformed {
     :finish => :finish(decode_summary(body) else fail Malformed {})
     :stop => :stop(Reason.all.first_where(reason => body == [reason.code]) else fail Malformed {})
   }
+}
+
+// No message that's accepted would still be accepted with one of its bytes changed. A changed
+// length has the school read some other span of bytes, whose CRC is only very likely to be wrong.
+pub proof fn garbling_shows(bytes: [u8], at: Size, byte: u8) {
+  require is_intact(bytes), at < bytes.size, byte != bytes[at]
+  claim not is_intact(bytes.with_item_at(at, byte))
+
+  end = bytes.size - 4
+  garbled = bytes.with_item_at(at, byte)
+  if at < end {
+    prove garbled[..end] == bytes[..end].with_item_at(at, byte)
+    crc.crc32_shows_change(0, bytes[..end], at, byte)
+  } else {
+    prove garbled[..end] == bytes[..end]
+    prove garbled.be32(end) != bytes.be32(end)
+  }
+}
+
+// The messages that change a copy mean the same to the school as they did to the server.
+pub proof fn blocks_read_back(first: u32, bytes: List<u8>, own_blocks: BlockCount) {
+  claim if encode(:blocks(first, bytes)) returns sent {
+    decode(sent, own_blocks) == :blocks(first, bytes)
+  }
+}
+
+pub proof fn finish_reads_back(summary: Summary, own_blocks: BlockCount) {
+  claim decode(encode(:finish(summary)), own_blocks) == :finish(summary)
 }
 
 fn encode_question(question: Question) -> List<u8> {

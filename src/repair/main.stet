@@ -5,6 +5,7 @@ import net
 import settings
 import server/listener
 import /share/blocks { Summary }
+import /share/wire
 import ./session { Traffic }
 
 // The server may have other schools' answers to work through.
@@ -37,6 +38,17 @@ NotSaved is Shown {
 // The exit code is 2 for a bad option, and 1 for any other failure.
 pub fn main() {
   claim before report(_, _) { mend returned _ }
+  claim if succeeds { mend returned _ }
+
+  // The copy is only changed as a message says, and `decode` only returns one whose CRC is right.
+  claim never uses files except [files.read, io.open_to_write, io.File.lock, mend]
+  claim before io.File.write_at(_, at, written) {
+    last wire.decode returned :blocks(first, bytes) and at == 4096 * first and written == bytes
+  }
+
+  claim before io.File.resize(_, size) {
+    last wire.decode returned :finish(master) and size == master.size
+  }
 
   Options { server, file: name } = cli.read<Options>("repair")
   file = io.open_to_write(name.path(), create: false)

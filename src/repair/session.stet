@@ -31,12 +31,22 @@ fn Link.read(edit self, size: Size) -> List<u8> {
 }
 
 fn Link.receive(edit self, own_blocks: BlockCount) -> Message {
+  claim if succeeds {
+    any wire.decode(bytes, _) returned message {
+      result == message and @connection.consumed == old @connection.consumed + bytes
+    }
+  }
+
   header = @read(wire.header_size)
   wire.decode(concat([header, @read(wire.size_after(header, own_blocks))]), own_blocks)
 }
 
 // Answers the server's questions and writes its blocks. Returns what the whole file should now be.
 pub fn run(take connection: Connection, file: io.File, index: Index) -> (Summary, Traffic) {
+  claim if succeeds {
+    last Link.receive returned :finish(master) and result.0 == master
+  }
+
   claim if succeeds {
     every io.File.write_at(_, _, bytes) returned _ { bytes.is_empty() or result.1.blocks > 0 }
   }
