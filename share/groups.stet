@@ -17,6 +17,8 @@ pub data Layer { seed: u64, grouping: Grouping }
 pub data Question { seed: u64, block_count: BlockCount, groupings: List<Grouping> }
 
 pub fn Question.layers(self) -> List<Layer> {
+  claim result.map(layer => layer.grouping) == @groupings
+
   List.filled_by(@groupings.size, i => {
     Layer { seed: splitmix.mix(@seed +% u64(i)), grouping: @groupings[i] }
   })

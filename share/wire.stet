@@ -232,8 +232,9 @@ pub fn decode_checksums(bytes: [u8]) -> List<u32> {
 
 // The bytes that a question and its answer put on the link.
 pub fn round_size(question: Question) -> Int {
-  claim result > 0
+  claim result
+    == encode(:question(question)).size + 4 * question.groupings.sum(grouping => grouping.checks())
 
   checks = question.groupings.sum(grouping => grouping.checks())
-  header_size + encode_question(question).size + crc_size + checks * checksum_size
+  encode(:question(question)).size + checks * checksum_size
 }

@@ -26,6 +26,12 @@ pub type Planner { pub readonly rounds: Size = 0, pub readonly spent: Size = 0 }
 
 pub fn Planner.new() -> Planner { Planner {} }
 
+// Whether a round costs less than downloading every block that's still in doubt. One of those isn't
+// counted, since the file's last block may have just a byte.
+pub spec fn is_cheaper_than_download(round_bytes: Int, search: Search) -> Bool {
+  round_bytes < 4096 * (search.cleared.count(is_cleared => not is_cleared) - 1)
+}
+
 // Returns the next question, or none if it's time to replace the suspects. `propose` is only a
 // heuristic, and the limits here hold whatever it does.
 pub fn Planner.next(edit self, search: Search, seed: u64) -> Question? {
@@ -35,10 +41,7 @@ pub fn Planner.next(edit self, search: Search, seed: u64) -> Question? {
     self == old self
   }
 
-  // A round costs less than downloading every block that's still in doubt.
-  claim if result is some(question) {
-    round_size(question) < 4096 * search.cleared.count(is_cleared => not is_cleared)
-  }
+  claim if result is some(question) { is_cheaper_than_download(round_size(question), search) }
 
   // The rounds never add up to more than 1/64 of a plain download.
   claim if result is not none { 64 * @spent <= 4096 * search.cleared.size }

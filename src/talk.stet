@@ -57,7 +57,12 @@ fn comparable_blocks(ours: Summary, theirs: Summary) -> BlockCount {
 
 // Says of each of the master's blocks whether the school needs it.
 fn find_damage(edit connection: Connection, master: Master, school: Summary) -> List<Bool> {
+  claim never uses network except [ask]
   claim ask.calls.size <= 6
+  claim before ask(_, question, _, search) {
+    plan.is_cheaper_than_download(wire.round_size(question), search)
+  }
+
   claim if succeeds {
     any Search.replacements returned chosen { result.starts_with(chosen) }
   }
@@ -77,8 +82,20 @@ fn find_damage(edit connection: Connection, master: Master, school: Summary) -> 
 
 // One round trip.
 fn ask(edit connection: Connection, question: Question, digests: [u64], edit search: Search) {
+  // It sends and reads just the bytes that `wire.round_size` counts.
+  claim Connection.send.calls.size <= 1
+  claim before Connection.send(_, bytes) { bytes == wire.encode(:question(question)) }
+  claim if succeeds {
+    connection.consumed.size
+      == old connection.consumed.size + 4 * question.groupings.sum(grouping => grouping.checks())
+  }
+
   connection.send(wire.encode(:question(question)))
-  for layer in question.layers() {
+  for i, layer in question.layers() {
+    invariant connection.consumed.size
+      == old connection.consumed.size
+        + 4 * question.groupings[..i].sum(grouping => grouping.checks())
+
     answers = wire.decode_checksums(connection.read_exact(layer.grouping.checks() * checksum_size))
     search.record(cores.compute(() => compare(layer, digests, answers)) else fail EndReason.full)
   }
