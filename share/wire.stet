@@ -225,6 +225,9 @@ pub fn encode_checksums(sums: [u32]) -> List<u8> {
 }
 
 pub fn decode_checksums(bytes: [u8]) -> List<u32> {
+  claim result.size == bytes.size / 4
+  claim every i, sum in result { bytes.be32(4 * i) == sum }
+
   List.filled_by(bytes.size / checksum_size, i => {
     bytes.be32(i * checksum_size) else panic("a whole checksum is there")
   })

@@ -65,7 +65,7 @@ pub fn Search.suspects(self) -> List<u32> {
 // A group with no blocks in it mismatched, which no copy could cause.
 pub data Impossible {}
 
-spec fn has_member(layer: Layer, group: Int, chosen: [Bool]) -> Bool {
+pub spec fn has_member(layer: Layer, group: Int, chosen: [Bool]) -> Bool {
   any block in 0..chosen.size { chosen[block] and layer.group_of(block) == group }
 }
 

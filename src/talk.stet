@@ -4,11 +4,11 @@ import net
 import tasks
 import server/listener { Connection, EndReason }
 import /share/blocks { BlockCount, Summary, block_size }
-import /share/groups { Question }
+import /share/groups { Layer, Question, checksum }
 import /share/wire { checksum_size }
 import ./master { Master }
 import ./plan { Planner }
-import ./search { Impossible, Search, compare }
+import ./search { Finding, Impossible, Search, compare, has_member }
 
 // A school has to work through all of its digests for each layer before it can answer.
 const answer_timeout = 5m
@@ -55,22 +55,69 @@ fn comparable_blocks(ours: Summary, theirs: Summary) -> BlockCount {
   min(ours.size, theirs.size) / block_size
 }
 
+// Whether the school's own answers clear a block: it sent the master's checksum for a group that
+// includes the block.
+spec fn is_cleared_by_school(block: Size, ours: [u64]) -> Bool {
+  block < ours.size and any read_answers(_, layer) returned answers {
+    layer.group_of(block) is some(group)
+      and answers.get(group) == checksum(layer, group, ours, ours.size)
+  }
+}
+
+// Whether each answer that isn't the master's checksum has a wanted block in its group.
+spec fn explains_every_answer(wanted: [Bool], ours: [u64]) -> Bool {
+  every read_answers(_, layer) returned answers {
+    every group, answer in answers {
+      answer == checksum(layer, group, ours, ours.size) or has_member(layer, group, wanted)
+    }
+  }
+}
+
+spec fn is_finding_for(finding: Finding, layer: Layer, answers: [u32], ours: [u64]) -> Bool {
+  opaque
+  finding.layer == layer
+    and answers.size == finding.matched.size
+    and every group, matched in finding.matched {
+      matched == (answers[group] == checksum(layer, group, ours, ours.size))
+    }
+}
+
+// Whether the findings are those of the school's answers, with none made up and none left out.
+spec fn are_the_answers(findings: [Finding], ours: [u64]) -> Bool {
+  (every finding in findings {
+    any read_answers(_, layer) returned answers { is_finding_for(finding, layer, answers, ours) }
+  })
+    and every read_answers(_, layer) returned answers {
+      any finding in findings { is_finding_for(finding, layer, answers, ours) }
+    }
+}
+
 // Says of each of the master's blocks whether the school needs it.
 fn find_damage(edit connection: Connection, master: Master, school: Summary) -> List<Bool> {
+  spec ours = master.index.digests[..comparable_blocks(master.index.summary, school)]
+  claim if succeeds { result.size == master.index.digests.size }
+  claim if succeeds {
+    every block, is_wanted in result { is_wanted or is_cleared_by_school(block, ours) }
+  }
+
+  claim if succeeds { explains_every_answer(result[..ours.size], ours) }
+  claim if succeeds {
+    any Search.replacements returned chosen { result.starts_with(chosen) }
+  }
+
   claim never uses network except [ask]
   claim ask.calls.size <= 6
   claim before ask(_, question, _, search) {
-    plan.is_cheaper_than_download(wire.round_size(question), search)
-  }
-
-  claim if succeeds {
-    any Search.replacements returned chosen { result.starts_with(chosen) }
+    question.block_count == ours.size
+      and plan.is_cheaper_than_download(wire.round_size(question), search)
   }
 
   digests = master.index.digests[..comparable_blocks(master.index.summary, school)]
   var search = Search.new(digests.size), planner = Planner.new()
   while planner.next(search, u64(Random.below(Int.max_value()))) is some(question) {
     invariant ask.calls.size == planner.rounds
+    invariant search.cleared.size == digests.size
+    invariant are_the_answers(search.findings, digests)
 
     ask(edit connection, question, digests, edit search)
   }
@@ -90,15 +137,57 @@ fn ask(edit connection: Connection, question: Question, digests: [u64], edit sea
       == old connection.consumed.size + 4 * question.groupings.sum(grouping => grouping.checks())
   }
 
+  // Each answer is taken for the layer that was asked in its place.
+  claim before read_answers(_, layer) {
+    Connection.send returned _ and question.layers().get(read_answers.calls.size) == layer
+  }
+
+  claim search.cleared.size == old search.cleared.size
+  claim if succeeds {
+    search.findings.starts_with(old search.findings)
+      and are_the_answers(search.findings[old search.findings.size..], digests)
+  }
+
   connection.send(wire.encode(:question(question)))
   for i, layer in question.layers() {
     invariant connection.consumed.size
       == old connection.consumed.size
         + 4 * question.groupings[..i].sum(grouping => grouping.checks())
+    invariant read_answers.calls.size == i
+    invariant search.findings.starts_with(old search.findings)
+    invariant are_the_answers(search.findings[old search.findings.size..], digests)
 
-    answers = wire.decode_checksums(connection.read_exact(layer.grouping.checks() * checksum_size))
-    search.record(cores.compute(() => compare(layer, digests, answers)) else fail EndReason.full)
+    answers = read_answers(edit connection, layer)
+    finding = compare_aside(layer, digests, answers)
+    spec earlier = search.findings[old search.findings.size..]
+    prove is_finding_for(finding, layer, answers, digests)
+    prove any read_answers(_, asked) returned given {
+      is_finding_for(finding, asked, given, digests)
+    }
+
+    spec latest = finding
+    search.record(finding)
+    prove search.findings[old search.findings.size..] == earlier + [latest]
   }
+}
+
+// Compares on another thread, so that other schools aren't held up.
+fn compare_aside(layer: Layer, digests: [u64], answers: [u32]) -> Finding {
+  claim if succeeds { is_finding_for(result, layer, answers, digests) }
+
+  cores.compute(() => compare(layer, digests, answers)) else fail EndReason.full
+}
+
+// The school's checksums for one layer, which are the next bytes that it sent.
+fn read_answers(edit connection: Connection, layer: Layer) -> List<u32> {
+  spec start = old connection.consumed.size
+  claim if succeeds {
+    result.size == layer.grouping.checks()
+      and connection.consumed.size == start + 4 * result.size
+      and every group, answer in result { connection.consumed[start..].be32(4 * group) == answer }
+  }
+
+  wire.decode_checksums(connection.read_exact(layer.grouping.checks() * checksum_size))
 }
 
 fn read_hello(edit connection: Connection) -> Summary? {
