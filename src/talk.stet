@@ -5,7 +5,7 @@ import tasks
 import server/listener { Connection, EndReason }
 import /share/blocks { BlockCount, Summary, block_size }
 import /share/groups { Layer, Question, checksum }
-import /share/wire { checksum_size }
+import /share/wire { Message, checksum_size }
 import ./master { Master }
 import ./plan { Planner }
 import ./search { Finding, Impossible, Search, compare, has_member }
@@ -23,7 +23,24 @@ pub fn options(block_count: BlockCount) -> listener.Options {
   }
 }
 
+// Whether a message is true, and so can't harm a copy or blame the wrong party.
+spec fn is_true(message: Message, master: Master) -> Bool {
+  match message {
+    :question(_) => true
+    :blocks(first, bytes) => master.has_blocks(first, (bytes.size + 4095) / 4096, bytes)
+    :finish(summary) => summary == master.index.summary
+    :stop(:impossible) => find_damage failed Impossible(_)
+    :stop(:master_failed) | :stop(:busy) => Master.read_blocks failed _
+  }
+}
+
 pub fn repair(edit connection: Connection, master: Master) {
+  claim never uses network except [read_hello, find_damage, Connection.send]
+  claim find_damage.calls.size <= 1
+  claim before Connection.send(_, bytes) {
+    last wire.encode(message) returned encoded and bytes == encoded and is_true(message, master)
+  }
+
   claim before send_final_check(_, _) {
     (any read_hello returned hello { hello == master.index.summary })
       or any find_damage returned wanted { send_blocks(_, _, wanted) returned true }
@@ -218,6 +235,14 @@ fn send_blocks(edit connection: Connection, master: Master, wanted: [Bool]) -> B
 }
 
 fn send_run(edit connection: Connection, master: Master, first: Size, count: Size) -> Bool {
+  claim if succeeds and result {
+    last wire.encode(message) returned encoded
+      and message is :blocks(from, bytes)
+      and from == first
+      and master.has_blocks(first, count, bytes)
+      and Connection.send(_, encoded) returned _
+  }
+
   bytes = master.read_blocks(first, count) catch e {
     // A shutdown cancels a read, which is no fault of the master's.
     is_shutting_down = tasks.is_canceled()
