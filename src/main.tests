@@ -5,6 +5,7 @@ import cursor
 import io
 import random
 import sha256
+import sim
 import server/scenarios {
   CommandResult, HostProcess, checkpoint, close, host, listen_at, main_host, send_sigterm,
   set_disk_fault, start_command, wait, write_bytes, write_file,
@@ -208,6 +209,47 @@ test "a change to the last byte of any block of a run stops that run from being 
     }
 
     expect since.was_logged("block {changed} has changed")
+  })
+}
+
+fn is_called_good(file: [u8], caller: Str) -> Bool {
+  messages(write_bytes(caller, wire.hello(summary(file)), 1s).bytes()) == [:finish(summary(file))]
+}
+
+test "a master that's rewritten during startup isn't served as half old and half new" {
+  earlier = library(257 * block_size)  // This takes two reads.
+  later = damaged(earlier, [0, 256])
+  operation = each(1..=8)
+  scenarios.run(main, autostart: false, files: [("library", earlier)], () => {
+    // A change is noticed by the file's time, so it has to come later than the first write.
+    wait(1m)
+    (server, rewrite) = sim.pause_at_file_operation(
+      operation,
+      1m,
+      () => {
+        process = start_command("--listen 0.0.0.0:8090 --master library")
+        wait(1s)
+        process
+      },
+      _ => main_host().run_function(() => io.open_to_write("library").write_at(0, later)),
+    )
+
+    // So the pause works, and no operation was left out.
+    if operation is 1 | 8 { expect (rewrite is none) == (operation == 8) }
+
+    if server.stdout().starts_with("listening on") {
+      expect is_called_good(earlier, "first") or is_called_good(later, "second")
+    } else {
+      expect server.wait_for_exit(1s) == 1 and server.stderr().contains("changed")
+    }
+  })
+}
+
+test "a new master that's put in the old one's place doesn't disturb a running server" {
+  file = library(3 * block_size)
+  with_server(file, () => {
+    main_host().run_function(() => io.save("library", library(5)))
+    _ = repair(damaged(file, [1]), file)
   })
 }
 
