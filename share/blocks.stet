@@ -70,7 +70,6 @@ fn read_index(file: io.File) -> Index {
   digests.reserve(size.ceil_div(block_size))
   while at < size {
     invariant 0 <= at <= size and (at == size or at % 4096 == 0)
-    invariant buffer.size == min(size, 256 * 4096)
     invariant every contents: List<u8> {
       if io.holds(file.name, contents) {
         size == contents.size
@@ -81,28 +80,9 @@ fn read_index(file: io.File) -> Index {
 
     edit piece = buffer[..min(size - at, buffer.size)]
     if file.read_at(at, edit piece) < piece.size { fail file.error(:changed) }
-    spec was = whole
-    spec earlier = digests
     whole.add(piece)
     digests.append(block_digests(piece))
-    prove every contents: List<u8> {
-      if io.holds(file.name, contents) {
-        whole.has_input(contents[..at + piece.size])
-          and are_digests_of(digests, contents[..at + piece.size])
-      }
-    } by {
-      prove contents[..at + piece.size] == contents[..at] + piece
-      whole.add_appends_input(was, contents[..at], piece)
-      digests_join(earlier, contents[..at], digests[earlier.size..], piece)
-    }
-
     at += piece.size
-  }
-
-  prove every contents: List<u8> {
-    if io.holds(file.name, contents) { whole.digest_spec() == sha256_of(contents) }
-  } by {
-    whole.digest_matches_spec(contents)
   }
 
   Index { summary: Summary { size, sha256: whole.digest() }, digests }
@@ -114,14 +94,4 @@ pub fn block_digests(bytes: [u8]) -> List<u64> {
   List.filled_by(bytes.size.ceil_div(block_size), number => {
     digest(bytes[number * block_size..].first_items(block_size))
   })
-}
-
-proof fn digests_join(first: [u64], front: [u8], second: [u64], back: [u8]) {
-  require are_digests_of(first, front), are_digests_of(second, back), front.size % 4096 == 0
-  claim are_digests_of(first + second, front + back)
-
-  prove every number in 0..first.size { block_of(front + back, number) == block_of(front, number) }
-  prove every number in first.size..first.size + second.size {
-    block_of(front + back, number) == block_of(back, number - first.size)
-  }
 }

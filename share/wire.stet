@@ -117,14 +117,7 @@ pub proof fn garbling_shows(bytes: [u8], at: Size, byte: u8) {
   claim not is_intact(bytes.with_item_at(at, byte))
 
   end = bytes.size - 4
-  garbled = bytes.with_item_at(at, byte)
-  if at < end {
-    prove garbled[..end] == bytes[..end].with_item_at(at, byte)
-    crc.crc32_shows_change(0, bytes[..end], at, byte)
-  } else {
-    prove garbled[..end] == bytes[..end]
-    prove garbled.be32(end) != bytes.be32(end)
-  }
+  if at < end { crc.crc32_shows_change(0, bytes[..end], at, byte) }
 }
 
 // The messages that change a copy mean the same to the school as they did to the server.
