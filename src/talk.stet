@@ -23,12 +23,17 @@ pub fn options(block_count: BlockCount) -> listener.Options {
   }
 }
 
+spec fn has_sent_all_it_needs(master: Master) -> Bool {
+  (any read_hello returned hello { hello == master.index.summary })
+    or any find_damage returned wanted { send_blocks(_, _, wanted) returned true }
+}
+
 // Whether a message is true, and so can't harm a copy or blame the wrong party.
 spec fn is_true(message: Message, master: Master) -> Bool {
   match message {
     :question(_) => true
     :blocks(first, bytes) => master.has_blocks(first, (bytes.size + 4095) / 4096, bytes)
-    :finish(summary) => summary == master.index.summary
+    :finish(summary) => summary == master.index.summary and has_sent_all_it_needs(master)
     :stop(:impossible) => find_damage failed Impossible(_)
     :stop(:master_failed) | :stop(:busy) => Master.read_blocks failed _
   }
@@ -39,11 +44,6 @@ pub fn repair(edit connection: Connection, master: Master) {
   claim find_damage.calls.size <= 1
   claim before Connection.send(_, bytes) {
     last wire.encode(message) returned encoded and bytes == encoded and is_true(message, master)
-  }
-
-  claim before send_final_check(_, _) {
-    (any read_hello returned hello { hello == master.index.summary })
-      or any find_damage returned wanted { send_blocks(_, _, wanted) returned true }
   }
 
   connection.mark_idle()

@@ -98,6 +98,10 @@ fn save(file: io.File) {
 }
 
 fn talk_to(server: settings.Peer, file: io.File, index: blocks.Index) -> (Summary, Traffic) {
+  claim if succeeds {
+    last wire.decode returned :finish(master) and result.0 == master
+  }
+
   socket = net.connect(server.host, server.port)
   session.run(listener.wrap_outgoing(socket.id(), silence_limit), file, index)
 }
