@@ -492,3 +492,18 @@ test "a disk that fails to save is reported, and the repair works after a restar
     expect run_repair().exit_code == 0 and saved_copy() == file
   })
 }
+
+test "a good copy that's cut short while the school waits for the server isn't called good" {
+  file = library(3 * block_size)
+  with_server(file, () => {
+    write_file("copy", file)
+    listen_at("script", 9000)
+    process = start_command("--server 127.0.0.1:9000 --file copy", program: "repair")
+    expect write_bytes("script", [], 1s).bytes() == wire.hello(summary(file))
+
+    main_host().run_function(() => io.open_to_write("copy").resize(5))
+    _ = write_bytes("script", wire.encode(:finish(summary(file))), 1s)
+    expect process.wait_for_exit(1s) == 1 and process.stdout() == ""
+    expect process.stderr().contains("another program changed the copy")
+  })
+}
