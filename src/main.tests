@@ -507,3 +507,38 @@ test "a good copy that's cut short while the school waits for the server isn't c
     expect process.stderr().contains("another program changed the copy")
   })
 }
+
+type Meddling = overwrite | cut | replace | remove
+
+fn meddle_with_copy(meddling: Meddling, file: [u8]) {
+  wait(1s)  // A change is noticed by the file's time, so it has to come later than the last one.
+  host("school").run_function(() => match meddling {
+    :overwrite => io.open_to_write("copy").write_at(0, [~file[0]])
+    :cut => io.open_to_write("copy").resize(5)
+    :replace => io.save("copy", damaged(file, [0]))
+    :remove => io.remove("copy")
+  })
+}
+
+test "whenever another program spoils the copy during a repair, it isn't called good" {
+  file = library(3 * block_size)
+  bad_blocks: List<Int> = each([], [1])
+  meddling = each(Meddling.all)
+  with_server(file, () => {
+    var operation = 1
+    loop {
+      host("school").write_file("copy", damaged(file, bad_blocks))
+      (result, meddled) = sim.pause_at_file_operation(
+        operation,
+        1m,
+        () => run_repair(),
+        _ => meddle_with_copy(meddling, file),
+      )
+      if meddled is none { break }
+      expect result.exit_code == if host("school").read_file_bytes("copy") == file { 0 } else { 1 }
+      operation += 1
+    }
+
+    expect operation > 7  // So the pauses work.
+  })
+}
