@@ -24,5 +24,6 @@
 - A message that's garbled on the way to the school ends that repair, and isn't sent again. The next run keeps the blocks that came before it.
 - The server hangs up on a program that speaks `mend/1`, whose messages had no CRC, so both ends have to be updated together.
 - A second repair of the same copy is refused while the first runs.
+- If another program changes, replaces or removes the copy after the reading that passed the whole-file check has begun, the repair fails. As with the master, a change that keeps the file's size and time is missed.
 - If the school's disk fails to save, the school is told to restart the machine before trying again. Until then, the system may show the lost bytes as if they were saved, and a repair would find nothing wrong.
 - A school may be silent for five minutes over an answer, and waits ten minutes for a silent server.

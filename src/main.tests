@@ -536,6 +536,7 @@ test "whenever another program spoils the copy during a repair, it isn't called 
       )
       if meddled is none { break }
       expect result.exit_code == if host("school").read_file_bytes("copy") == file { 0 } else { 1 }
+      expect not result.stderr.contains("restart this machine")
       operation += 1
     }
 

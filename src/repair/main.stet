@@ -35,6 +35,14 @@ NotSaved is Shown {
   }
 }
 
+data Disturbed {}
+
+Disturbed is Shown {
+  fn text(self) -> LogLine {
+    "another program changed the copy during the repair: stop it, and run the repair again"
+  }
+}
+
 // The exit code is 2 for a bad option, and 1 for any other failure.
 pub fn main() {
   claim before report(_, _) { mend returned _ }
@@ -53,14 +61,14 @@ pub fn main() {
   Options { server, file: name } = cli.read<Options>("repair")
   file = io.open_to_write(name.path(), create: false)
   file.lock(wait: 0s)
-  (was_good, traffic) = mend(server, file)
+  (was_good, traffic) = mend(server, name.path(), file)
   report(was_good, traffic)
 }
 
 spec fn is_saved_and_read() -> Bool { io.File.sync returned _ and blocks.index returned _ }
 
 // Returns whether the copy was good already. It only returns if the copy is good now.
-fn mend(server: settings.Peer, file: io.File) -> (Bool, Traffic) {
+fn mend(server: settings.Peer, path: Path, file: io.File) -> (Bool, Traffic) {
   claim if succeeds {
     io.File.sync returned _
       and any talk_to returned told { last blocks.index returned found and found.summary == told.0 }
@@ -80,21 +88,33 @@ fn mend(server: settings.Peer, file: io.File) -> (Bool, Traffic) {
   claim if succeeds { io.File.sync never failed }
 
   // Reading a huge file takes minutes, so there's no connection open meanwhile.
+  at_start = file.stat()
   index = blocks.index(file)
   (master, traffic) = talk_to(server, file, index)
   if index.summary == master and traffic.blocks == 0 {
     save(file)  // An earlier repair may have been killed just before it did this.
+    confirm_unchanged(path, at_start)
     return (true, traffic)
   }
 
   file.resize(master.size)
   save(file)
+  as_saved = file.stat()
   if blocks.index(file).summary != master { fail StillDamaged {} }
+  confirm_unchanged(path, as_saved)
   (false, traffic)
 }
 
 fn save(file: io.File) {
-  file.sync() catch cause { fail NotSaved { cause } }
+  file.sync() catch cause {
+    if cause.reason is :missing { fail Disturbed {} }
+    fail NotSaved { cause }
+  }
+}
+
+// The lock only keeps other repairs out, so the copy's name may no longer lead to what was read.
+fn confirm_unchanged(path: Path, as_read: io.Stat) {
+  if io.stat(path) != as_read { fail Disturbed {} }
 }
 
 fn talk_to(server: settings.Peer, file: io.File, index: blocks.Index) -> (Summary, Traffic) {
