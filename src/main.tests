@@ -337,6 +337,22 @@ test "answers that no copy could give are refused, and no block is sent" {
   })
 }
 
+test "one garbled checksum doesn't have most of a good copy sent again" {
+  file = library(many_blocks * block_size)
+  with_server(file, () => {
+    [:question(survey)] =
+      messages(write_bytes("school", hello_for_size(file.size), 1s).bytes()) else panic("no survey")
+
+    digests = file.chunks(block_size).map(block => blocks.digest(block))
+    var answers = survey.layers().flat_map(layer => layer.checksums(digests))
+    answers[0] ^= 1  // This is the checksum of the whole file.
+    sent = messages(write_bytes("school", wire.encode_checksums(answers), 1s).bytes())
+    expect sent.sum(message => if message is :blocks(_, bytes) { bytes.size } else { 0 })
+      == block_size
+    expect sent.last() == :finish(summary(file))
+  })
+}
+
 test "a school that never answers is dropped, and holds up nobody" {
   file = library(6 * block_size)
   with_server(file, () => {
