@@ -1,13 +1,20 @@
 import ./helpers { Copies, burst_damage, scattered_damage }
-import ./search { compare }
+import ./search { Impossible, compare }
 
 data Outcome { rounds: Int, question_bytes: Int, needless_blocks: Int }
 
-// Runs a whole search, which has to replace every bad block.
-fn run(copies: Copies, seed: Int = 0) -> Outcome {
+// Runs a whole search, which has to replace every bad block. `garbled` is a checksum's position
+// among all that the school sends.
+fn run(copies: Copies, seed: Int = 0, garbled: Size? = none) -> Outcome {
   var search = Search.new(copies.ours.size), planner = Planner.new(), rng = random.new(seed)
+  var sent = 0
   while planner.next(search, rng.next()) is some(question) {
-    for layer in question.layers() { copies.ask(edit search, layer) }
+    for layer in question.layers() {
+      var answers = layer.checksums(copies.theirs)
+      if garbled is some(at) and sent <= at < sent + answers.size { answers[at - sent] ^= 1 }
+      sent += answers.size
+      search.record(compare(layer, copies.ours, answers))
+    }
   }
 
   var needless_blocks = 0
@@ -62,6 +69,12 @@ type SmallCount = Int where 0 <= it <= 3000
 test "any damage is found" (block_count: SmallCount, damaged: SmallCount, seed: Int) {
   outcome = run(scattered_damage(block_count, damaged, seed), seed)
   expect outcome.rounds <= 4 and outcome.needless_blocks <= 16
+}
+
+test "whichever checksum is garbled, few good blocks are sent because of it" {
+  copies = scattered_damage(2000, each(0, 1, 5))
+  outcome = run(copies, garbled: each(0..120)) catch Impossible(_) { return }
+  expect outcome.needless_blocks <= 3
 }
 
 test "made-up answers can't drag the questions out" (size: SmallCount, odds: [u8; 6], seed: Int) {

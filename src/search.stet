@@ -78,6 +78,14 @@ pub spec fn is_explained(finding: Finding, wanted: [Bool]) -> Bool {
   every group, matched in finding.matched { matched or has_member(finding.layer, group, wanted) }
 }
 
+// How many groups mismatched, though all of their blocks are cleared.
+spec fn contradictions(finding: Finding, cleared: [Bool]) -> Int {
+  suspects = cleared.map(is_cleared => not is_cleared)
+  range_list(0, finding.matched.size).count(group => {
+    not (finding.matched[group] or has_member(finding.layer, group, suspects))
+  })
+}
+
 spec fn is_impossible(finding: Finding, block_count: Size) -> Bool {
   any group, matched in finding.matched {
     not matched and is_empty_group(finding.layer, group, block_count)
@@ -97,6 +105,13 @@ pub fn Search.replacements(self) -> List<Bool> fails Impossible {
 
   claim if succeeds {
     every finding in @findings { is_explained(finding, result) }
+  }
+
+  // Beyond the suspects, an answer that they don't explain costs one block at most.
+  claim if succeeds {
+    result.count(is_replaced => is_replaced)
+      <= @cleared.count(is_cleared => not is_cleared)
+        + @findings.sum(finding => contradictions(finding, @cleared))
   }
 
   claim if fails {
