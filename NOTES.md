@@ -18,7 +18,7 @@
 - The copy has to exist, so that a mistyped name doesn't start a download. An empty file gets everything.
 - A copy that's too short gets the missing blocks without questions, and one that's too long is cut to size. Blocks are only compared with those at the same place, so inserted bytes count as damage to all that follows.
 - A round trip is counted as 4096 bytes, so a good block is sometimes sent to save one.
-- If answers contradict each other, a mismatched group may have only cleared blocks. Then those of its blocks that the fewest checks cleared are replaced. If it has no blocks at all, the repair is refused.
+- If answers contradict each other, a mismatched group may have only cleared blocks. Then one of its blocks is replaced, which is one that the fewest checks cleared. If it has no blocks at all, the repair is refused.
 - If the master changes while the server reads it at startup, the server exits with 1. It goes by the file's size and time, so it misses a change that keeps both.
 - If a block that's due to be sent has changed in the master, that repair stops, and the server logs it.
 - A message that's garbled on the way to the school ends that repair, and isn't sent again. The next run keeps the blocks that came before it.

@@ -73,6 +73,8 @@ test "any damage is found" (block_count: SmallCount, damaged: SmallCount, seed: 
 
 test "whichever checksum is garbled, few good blocks are sent because of it" {
   copies = scattered_damage(2000, each(0, 1, 5))
+
+  // The repair is refused if the checksum's group has no blocks.
   outcome = run(copies, garbled: each(0..120)) catch Impossible(_) { return }
   expect outcome.needless_blocks <= 3
 }

@@ -78,13 +78,14 @@ pub spec fn is_explained(finding: Finding, wanted: [Bool]) -> Bool {
   every group, matched in finding.matched { matched or has_member(finding.layer, group, wanted) }
 }
 
-// How many groups mismatched, though all of their blocks are cleared.
-spec fn contradictions(finding: Finding, cleared: [Bool]) -> Int {
-  suspects = cleared.map(is_cleared => not is_cleared)
+// How many groups mismatched, though they include no suspect.
+spec fn contradictions(finding: Finding, suspects: [Bool]) -> Int {
   range_list(0, finding.matched.size).count(group => {
     not (finding.matched[group] or has_member(finding.layer, group, suspects))
   })
 }
+
+spec fn count_true(flags: [Bool]) -> Int { flags.count(flag => flag) }
 
 spec fn is_impossible(finding: Finding, block_count: Size) -> Bool {
   any group, matched in finding.matched {
@@ -95,8 +96,8 @@ spec fn is_impossible(finding: Finding, block_count: Size) -> Bool {
 // Says of each block whether to replace it.
 //
 // The suspects normally explain every mismatch. They may not if a damaged group matched by chance,
-// or an answer was garbled. An unexplained group can be half of the file, so only those of its
-// blocks that the fewest checks vouch for are added. The final check catches a wrong guess.
+// or an answer was garbled. An unexplained group can be the whole file, so only one of its blocks
+// is added, which is one that the fewest checks vouch for. The final check catches a wrong guess.
 pub fn Search.replacements(self) -> List<Bool> fails Impossible {
   claim if succeeds { result.size == @cleared.size }
   claim if succeeds {
@@ -108,22 +109,23 @@ pub fn Search.replacements(self) -> List<Bool> fails Impossible {
   }
 
   // Beyond the suspects, an answer that they don't explain costs one block at most.
+  spec in_doubt = @cleared.map(is_cleared => not is_cleared)
   claim if succeeds {
-    result.count(is_replaced => is_replaced)
-      <= @cleared.count(is_cleared => not is_cleared)
-        + @findings.sum(finding => contradictions(finding, @cleared))
+    count_true(result)
+      <= count_true(in_doubt) + @findings.sum(finding => contradictions(finding, in_doubt))
   }
 
   claim if fails {
     any finding in @findings { is_impossible(finding, @cleared.size) }
   }
 
-  var wanted = @cleared.map(is_cleared => not is_cleared)
-  if @findings.all(finding => not finding.unexplained(wanted).has(true)) { return wanted }
+  suspects = @cleared.map(is_cleared => not is_cleared)
+  if @findings.all(finding => not finding.unexplained(suspects).has(true)) { return suspects }
 
   votes =
-    List<Size>.filled_by(wanted.size, block => @findings.count(finding => finding.clears(block)))
-  for finding in @findings { finding.explain(votes, edit wanted) }
+    List<Size>.filled_by(suspects.size, block => @findings.count(finding => finding.clears(block)))
+  var wanted = copy suspects
+  for finding in @findings { finding.explain(suspects, votes, edit wanted) }
 
   wanted
 }
@@ -164,28 +166,21 @@ fn Finding.weakest_members(self, votes: [Size]) -> List<Size?> {
   weakest
 }
 
-fn Finding.explain(self, votes: [Size], edit wanted: [Bool]) fails Impossible {
-  require votes.size == wanted.size
+fn Finding.explain(self, suspects: [Bool], votes: [Size], edit wanted: [Bool]) fails Impossible {
+  require votes.size == wanted.size, suspects.size == wanted.size
+  proved require every block, is_suspect in suspects {
+    if is_suspect { wanted[block] }
+  }
+
   claim every block, was_wanted in old wanted {
     if was_wanted { wanted[block] }
   }
 
   claim if succeeds { is_explained(self, wanted) } else { is_impossible(self, wanted.size) }
+  claim count_true(wanted) <= count_true(old wanted) + contradictions(self, suspects)
 
-  open = @unexplained(wanted)
   weakest = @weakest_members(votes)
-  for group, is_open in open {
-    if is_open and weakest[group] is none { fail Impossible {} }
-  }
-
-  for block, count in votes {
-    invariant every group, member in weakest {
-      if open[group] and member is some(other) and other < block { wanted[other] }
-    }
-
-    group = @layer.group_of(block) else continue
-    if open[group] and weakest[group] is some(other) and count == votes[other] {
-      wanted[block] = true
-    }
+  for group, is_open in @unexplained(suspects) {
+    if is_open { wanted[weakest[group] else fail Impossible {}] = true }
   }
 }
