@@ -364,6 +364,17 @@ test "a school that never answers is dropped, and holds up nobody" {
   })
 }
 
+// Behind a tunnel, the server may only see a school's reading in steps of 360 KB. At 16 kbit/s,
+// those are three minutes apart.
+test "a school on a slow link isn't cut off in the middle of its download" {
+  file = library(100 * block_size)
+  with_server(file, () => {
+    expect write_bytes("school", wire.hello(summary([])), 0s).bytes().is_empty()
+    wait(3m)
+    expect messages(write_bytes("school", [], 1s).bytes()).last() == :finish(summary(file))
+  })
+}
+
 test "whatever fails, no good block is spoiled, and a second repair finishes the job" {
   file = library(4 * block_size)
   bad_copy = each(copy damaged(file, [1])[..3 * block_size], concat([damaged(file, [1]), "junk"]))
