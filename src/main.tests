@@ -11,6 +11,7 @@ import server/scenarios {
   set_disk_fault, start_command, wait, write_bytes, write_file,
 }
 import /share/blocks { Summary, block_size }
+import /share/groups { Grouping, Question, Scatter }
 import /share/wire
 import ./repair/main as school
 
@@ -372,6 +373,33 @@ test "a school on a slow link isn't cut off in the middle of its download" {
     expect write_bytes("school", wire.hello(summary([])), 0s).bytes().is_empty()
     wait(3m)
     expect messages(write_bytes("school", [], 1s).bytes()).last() == :finish(summary(file))
+  })
+}
+
+test "a school that stops reading has a quarter of an hour to carry on, and is then dropped" {
+  file = library(100 * block_size)
+  (pause, is_dropped) = each((6m, false), (14m, false), (16m, true))
+  with_server(file, () => {
+    expect write_bytes("school", wire.hello(summary([])), 0s).bytes().is_empty()
+    wait(pause)
+    received = write_bytes("school", [], 1s).bytes()
+    expect received.ends_with(wire.encode(:finish(summary(file)))) == not is_dropped
+  })
+}
+
+test "a school's ten minutes only start once its answer could have crossed a link of 8 kbit/s" {
+  file = library(1000 * block_size)
+  layer: Grouping = :scattered(Scatter { groups: 1000, asked: 1000 })
+  question = Question { seed: 0, block_count: 1000, groupings: List.filled(each(1, 10, 64), layer) }
+  with_server([], () => {
+    write_file("copy", file)
+    listen_at("script", 9000)
+    process = start_command("--server 127.0.0.1:9000 --file copy", program: "repair")
+    expect write_bytes("script", [], 1s).bytes() == wire.hello(summary(file))
+
+    answer = write_bytes("script", wire.encode(:question(question)), 1s).bytes()
+    expect process.wait_for_exit(10m + 1s * answer.size / 1000 - 2s) is none
+    expect process.wait_for_exit(4s) == 1
   })
 }
 

@@ -159,6 +159,12 @@ fn ask(edit connection: Connection, question: Question, digests: [u64], edit sea
     Connection.send returned _ and question.layers().get(read_answers.calls.size) == layer
   }
 
+  // The school's five minutes only start once the question could have crossed a link of 8 kbit/s.
+  claim before read_answers(link, _) {
+    link.read_timeout is some(limit)
+      and limit.ms() >= 300_000 + wire.encode(:question(question)).size
+  }
+
   claim search.cleared.size == old search.cleared.size
   claim if succeeds {
     search.findings.starts_with(old search.findings)
