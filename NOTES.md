@@ -26,4 +26,4 @@
 - A second repair of the same copy is refused while the first runs.
 - If another program changes, replaces or removes the copy after the reading that passed the whole-file check has begun, the repair fails. As with the master, a change that keeps the file's size and time is missed.
 - If the school's disk fails to save, the school is told to restart the machine before trying again. Until then, the system may show the lost bytes as if they were saved, and a repair would find nothing wrong.
-- A school may be silent for five minutes over an answer, and waits ten minutes for a silent server.
+- Links as slow as 8 kbit/s are allowed for. A school may be silent for five minutes over an answer, and waits ten minutes for a silent server, each counted from when the last message would have crossed such a link. A download may stall for fifteen minutes.

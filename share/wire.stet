@@ -226,6 +226,10 @@ pub fn decode_checksums(bytes: [u8]) -> List<u32> {
   })
 }
 
+// How long some bytes take to cross the slowest link that's allowed for, which is 8 kbit/s. A
+// tunnel takes megabytes at once, so a peer may only have them this long after they were sent.
+pub fn travel_time(size: Size) -> Duration { Duration.from_ms(size) }
+
 // The bytes that a question and its answer put on the link.
 pub fn round_size(question: Question) -> Int {
   claim result

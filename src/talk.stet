@@ -13,9 +13,16 @@ import ./search { Finding, Impossible, Search, compare, has_member }
 // A school has to work through all of its digests for each layer before it can answer.
 const answer_timeout = 5m
 
+// The system may only report a school's reading in steps of 360 KB, which are six minutes apart on
+// the slowest link.
+const download_timeout = 15m
+
 // A session's memory and work grow with the number of blocks, and are greatest when each is listed.
 pub fn options(block_count: BlockCount) -> listener.Options {
   listener.Options {
+    write_timeout: download_timeout,
+    // Once the socket is closed, the system soon gives up on the last blocks that it still holds.
+    close_wait: download_timeout,
     shutdown_timeout: 4s,
     files_per_connection: 0,
     memory_per_connection: (256 << 10) + 48 * block_count,
@@ -48,7 +55,6 @@ pub fn repair(edit connection: Connection, master: Master) {
 
   connection.mark_idle()
   school = read_hello(edit connection) else return
-  connection.read_timeout = answer_timeout
 
   // If the whole-file check matches already, it clears every block.
   if school != master.index.summary {
@@ -171,7 +177,9 @@ fn ask(edit connection: Connection, question: Question, digests: [u64], edit sea
       and are_the_answers(search.findings[old search.findings.size..], digests)
   }
 
-  connection.send(wire.encode(:question(question)))
+  message = wire.encode(:question(question))
+  connection.read_timeout = answer_timeout + wire.travel_time(message.size)
+  connection.send(message)
   for i, layer in question.layers() {
     invariant connection.consumed.size
       == old connection.consumed.size

@@ -20,12 +20,14 @@ Unfinished is Shown {
 type Link { connection: Connection, traffic: Traffic = Traffic {} }
 
 fn Link.send(edit self, bytes: [u8]) {
+  @connection.read_timeout = @connection.idle_timeout + wire.travel_time(bytes.size)
   @connection.send(bytes) catch reason { fail Unfinished.cut_off(reason) }
   @traffic.bytes_sent += bytes.size
 }
 
 fn Link.read(edit self, size: Size) -> List<u8> {
   bytes = @connection.read_exact(size) catch reason { fail Unfinished.cut_off(reason) }
+  @connection.read_timeout = none  // The server only speaks once it has all that was sent.
   @traffic.bytes_received += size
   bytes
 }
