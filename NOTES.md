@@ -4,6 +4,10 @@
 - The spec asks for a server, and gives no protocol. A school needs something that speaks it, so the project has the school's program too.
 - The spec doesn't say who may ask for a repair. Anyone who can reach the server may, and can download the whole file that way. The school trusts the server that it names.
 - The spec doesn't say what follows a final check that fails. The school is told, and can run the repair again. A download of everything isn't started, since the likeliest cause is the school's own disk.
+- Should the school refuse a master that looks wrong? Today its copy becomes whatever the server has, with no warning. A master that's empty or half copied cuts every school's good copy to its own size, and a wrong `--file` or `--server` overwrites an unrelated file. The alternative is to ask for a flag before shrinking a copy or replacing most of it.
+- Should a sector that can't be read count as a bad block? Today it ends the repair before any question is asked, so such a copy can't be repaired. The alternative is to overwrite it, which may hide a dying disk.
+- Should the school's hello have a CRC? If its size is garbled to a smaller one, everything past that size is downloaded, which may be the whole file. A CRC would change the protocol, so every school would have to be updated.
+- Should one caller's share of the server be limited? A server with 1 GB and a 16 GiB master takes two schools at once, so two strangers who send a hello can have everyone told "busy" for five minutes, or for fifteen by stalling a download.
 
 ## Rules that must always hold
 1. A block of mine is taken for good only if a check that included it matched.
@@ -14,7 +18,7 @@
 6. A repair never makes my copy worse, even if it's cut off, a message is garbled on the way, or the server's file is changed meanwhile.
 
 ## Other rules
-- A server has one file, which has to be under 16 TiB. It reads all of it before it listens, and each end keeps 8 bytes in memory for each block.
+- A server has one file, which has to be under 16 TiB. It reads all of it before it listens, and each end keeps 8 bytes in memory for each block. The server sets aside 48 more for each block and school, and takes as many schools at once as fit in half of its memory.
 - The copy has to exist, so that a mistyped name doesn't start a download. An empty file gets everything.
 - A copy that's too short gets the missing blocks without questions, and one that's too long is cut to size. Blocks are only compared with those at the same place, so inserted bytes count as damage to all that follows.
 - A round trip is counted as 4096 bytes, so a good block is sometimes sent to save one.
@@ -24,6 +28,6 @@
 - A message that's garbled on the way to the school ends that repair, and isn't sent again. The next run keeps the blocks that came before it.
 - The server hangs up on a program that speaks `mend/1`, whose messages had no CRC, so both ends have to be updated together.
 - A second repair of the same copy is refused while the first runs.
-- If another program changes, replaces or removes the copy after the reading that passed the whole-file check has begun, the repair fails. As with the master, a change that keeps the file's size and time is missed.
+- If another program changes, replaces or removes the copy while it's being checked, or before the result is printed, the repair fails. As with the master, a change that keeps the file's size and time is missed.
 - If the school's disk fails to save, the school is told to restart the machine before trying again. Until then, the system may show the lost bytes as if they were saved, and a repair would find nothing wrong.
 - Links as slow as 8 kbit/s are allowed for. A school may be silent for five minutes over an answer, and waits ten minutes for a silent server, each counted from when the last message would have crossed such a link. A download may stall for fifteen minutes.
