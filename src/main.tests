@@ -95,6 +95,16 @@ test "a caller with some other protocol, or an impossible size, is sent nothing"
   })
 }
 
+test "a hello whose size is garbled to 0 doesn't start a download" {
+  file = library(16 * block_size)
+  with_server(file, () => {
+    var hello = wire.hello(summary(damaged(file, [1])))
+    hello[wire.magic.size + 5] ^= 1
+    reply = write_bytes("school", hello, 1s)
+    expect reply.bytes().size == 0 and reply.is_closed()
+  })
+}
+
 test "a shutdown doesn't wait for a silent caller, and tells it that the server is busy" {
   with_server(library(10), () => {
     _ = write_bytes("school", [], 1s)
