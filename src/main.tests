@@ -518,6 +518,30 @@ test "whichever byte from the server is garbled, only the messages before it tak
   })
 }
 
+test "whichever bit of the hello is flipped, nothing is sent, and the school is told to try again" {
+  file = library(16 * block_size)
+  bad_copy = damaged(file, [1])
+  with_server(file, () => {
+    write_file("copy", bad_copy)
+    for bit in 0..8 * wire.hello(summary(bad_copy)).size {
+      listen_at("near", 9000)
+      process = start_command("--server 127.0.0.1:9000 --file copy", program: "repair")
+      var hello = copy write_bytes("near", [], 1s).bytes()
+      hello[bit / 8] ^= u8(1 << (bit % 8))
+      reply = write_bytes("far", hello, 1s)
+      expect reply.bytes().size == 0 and reply.is_closed()
+
+      close("far")
+      close("near")
+      expect process.wait_for_exit(1s) == 1 and process.stdout() == ""
+      expect process.stderr().contains("run the repair again")
+      expect saved_copy("server") == bad_copy
+    }
+
+    expect run_repair("server").exit_code == 0 and saved_copy("server") == file
+  })
+}
+
 test "a download that's cut off keeps its whole blocks, and carries on from there" {
   file = library(5 * block_size)
   script = concat([

@@ -49,6 +49,9 @@ spec fn is_true(message: Message, master: Master) -> Bool {
 pub fn repair(edit connection: Connection, master: Master) {
   claim never uses network except [read_hello, find_damage, Connection.send]
   claim find_damage.calls.size <= 1
+
+  // Nothing at all is sent until a hello has been accepted.
+  claim before Connection.send(_, _) { read_hello returned some(_) }
   claim before Connection.send(_, bytes) {
     last wire.encode(message) returned encoded and bytes == encoded and is_true(message, master)
   }
@@ -222,6 +225,11 @@ fn read_answers(edit connection: Connection, layer: Layer) -> List<u32> {
 }
 
 fn read_hello(edit connection: Connection) -> Summary? {
+  // All that was read is under the CRC, so `wire.garbling_shows` applies to it.
+  claim if succeeds and result is not none {
+    wire.is_intact(connection.consumed[old connection.consumed.size..])
+  }
+
   if connection.read_exact(wire.magic.size) != wire.magic { return none }
   wire.decode_summary(connection.read_exact(wire.summary_size))
 }
