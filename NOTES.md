@@ -6,7 +6,6 @@
 - The spec doesn't say what follows a final check that fails. The school is told, and can run the repair again. A download of everything isn't started, since the likeliest cause is the school's own disk.
 - Should the school refuse a master that looks wrong? Today its copy becomes whatever the server has, with no warning. A master that's empty or half copied cuts every school's good copy to its own size, and a wrong `--file` or `--server` overwrites an unrelated file. The alternative is to ask for a flag before shrinking a copy or replacing most of it.
 - Should a sector that can't be read count as a bad block? Today it ends the repair before any question is asked, so such a copy can't be repaired. The alternative is to overwrite it, which may hide a dying disk.
-- Should the school's hello have a CRC? If its size is garbled to a smaller one, everything past that size is downloaded, which may be the whole file. A CRC would change the protocol, so every school would have to be updated.
 - Should one caller's share of the server be limited? A server with 1 GB and a 16 GiB master takes two schools at once, so two strangers who send a hello can have everyone told "busy" for five minutes, or for fifteen by stalling a download.
 
 ## Rules that must always hold
@@ -26,7 +25,8 @@
 - If the master changes while the server reads it at startup, the server exits with 1. It goes by the file's size and time, so it misses a change that keeps both.
 - If a block that's due to be sent has changed in the master, that repair stops, and the server logs it.
 - A message that's garbled on the way to the school ends that repair, and isn't sent again. The next run keeps the blocks that came before it.
-- The server hangs up on a program that speaks `mend/1`, whose messages had no CRC, so both ends have to be updated together.
+- A hello that's garbled gets no question and no block. The server hangs up, so the school is told that the connection ended early, and to run the repair again.
+- The server also hangs up on a program that speaks an earlier version of the protocol, so both ends have to be updated together.
 - A second repair of the same copy is refused while the first runs.
 - If another program changes, replaces or removes the copy while it's being checked, or before the result is printed, the repair fails. As with the master, a change that keeps the file's size and time is missed.
 - If the school's disk fails to save, the school is told to restart the machine before trying again. Until then, the system may show the lost bytes as if they were saved, and a repair would find nothing wrong.

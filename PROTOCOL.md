@@ -1,9 +1,11 @@
 # The protocol
 One TCP connection is one repair. Fixed-size numbers are big-endian, and a *varint* is unsigned LEB128. A file is cut into blocks of 4096 bytes, numbered from 0, and the last may be short. A *summary* is a file's size in 8 bytes, and then its SHA-256.
 
-The school begins with `mend/2\n` and its copy's summary. After that it only answers questions. Each of the server's messages is a letter, a 4-byte length, a body of that length, and the CRC-32 (as in gzip) of all of those, in 4 bytes. If the CRC is wrong, the school gives up without acting on the message.
+The school begins with its *hello*: `mend/3\n`, its copy's summary, and the CRC-32 (as in gzip) of those, in 4 bytes. If the version or the CRC is wrong, the server hangs up without sending anything. After that the school only answers questions.
 
-What the school sends has no CRC. Garbling it can waste bytes or fail the repair, but the server still sends only the master's own blocks and summary.
+Each of the server's messages is a letter, a 4-byte length, a body of that length, and the CRC-32 of all of those. If the CRC is wrong, the school gives up without acting on the message.
+
+The school's answers have no CRC. Garbling them can waste bytes or fail the repair, but the server still sends only the master's own blocks and summary.
 
 | Letter | Body | What the school does |
 |-|-|-|

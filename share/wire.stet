@@ -5,10 +5,11 @@ import leb128
 import ./blocks { BlockCount, FileSize, Summary, block_size }
 import ./groups { Grouping, Question, Scatter }
 
-pub const magic = "mend/2\n"
-pub const summary_size = 40
+pub const magic = "mend/3\n"
+const summary_size = 40
 pub const header_size = 5
 const crc_size = 4
+pub const hello_size = magic.size + summary_size + crc_size
 pub const checksum_size = 4
 pub const max_blocks_per_message = 16
 pub const max_layers = 64
@@ -42,14 +43,23 @@ Malformed is Shown {
   }
 }
 
-// The school's first message.
-pub fn hello(copy_summary: Summary) -> List<u8> { concat([magic, encode_summary(copy_summary)]) }
+// The school's first message. It has a CRC, since everything past the size in it is downloaded.
+pub fn hello(copy_summary: Summary) -> List<u8> {
+  with_crc(concat([magic, encode_summary(copy_summary)]))
+}
+
+pub fn decode_hello(bytes: [u8]) -> Summary? {
+  claim if result is not none { is_intact(bytes) }
+
+  checked = try without_crc(bytes)
+  decode_summary(try checked.strip_prefix(magic))
+}
 
 fn encode_summary(summary: Summary) -> List<u8> {
   concat([u64(summary.size).be_bytes(), summary.sha256])
 }
 
-pub fn decode_summary(bytes: [u8]) -> Summary? {
+fn decode_summary(bytes: [u8]) -> Summary? {
   if bytes.size != summary_size { return none }
   var sha256 = [u8(0); 32]
   sha256.copy_from(bytes[8..])
@@ -76,8 +86,19 @@ fn frame(kind: Kind, body: [u8]) -> List<u8> {
   out.push(kind.code)
   out.put_be32(u32(body.size))
   out.extend(body)
-  out.put_be32(crc.crc32(0, out))
-  out
+  with_crc(out)
+}
+
+fn with_crc(take bytes: List<u8>) -> List<u8> {
+  bytes.put_be32(crc.crc32(0, bytes))
+  bytes
+}
+
+// The bytes before a message's CRC, or none if that's wrong.
+fn without_crc(bytes: [u8]) -> [u8]? {
+  end = bytes.size - crc_size
+  if end < header_size or bytes.be32(end) != crc.crc32(0, bytes[..end]) { return none }
+  bytes[..end]
 }
 
 // How much of a message follows its header, for a school whose copy has `own_blocks` blocks.
@@ -97,10 +118,8 @@ pub spec fn is_intact(bytes: [u8]) -> Bool {
 pub fn decode(bytes: [u8], own_blocks: BlockCount) -> Message fails Malformed {
   claim if succeeds { is_intact(bytes) }
 
-  end = bytes.size - crc_size
-  if end < header_size or bytes.be32(end) != crc.crc32(0, bytes[..end]) { fail Malformed {} }
-
-  body = bytes[header_size..end]
+  checked = without_crc(bytes) else fail Malformed {}
+  body = checked[header_size..]
   kind = Kind.all.first_where(kind => kind.code == bytes[0]) else fail Malformed {}
   match kind {
     :question => :question(decode_question(body, own_blocks) catch _ { fail Malformed {} })

@@ -5,7 +5,9 @@ fn read_back(bytes: [u8]) -> Message {
   decode(bytes, own_blocks)
 }
 
-fn with_crc(bytes: [u8]) -> List<u8> { concat([bytes, crc.crc32(0, bytes).be_bytes()]) }
+test "a hello reads back as it was written" (summary: Summary) {
+  expect hello(summary).size == hello_size and decode_hello(hello(summary)) == summary
+}
 
 test "a message reads back as it was written" (first: u32, bytes: List<u8>, summary: Summary) {
   message: Message = each(:blocks(first, bytes), :finish(summary), :stop(each(Reason.all)))

@@ -67,9 +67,9 @@ fn with_crc(parts: [[u8]]) -> List<u8> {
 test "a good copy gets only the final check" {
   file = library(3 * block_size)
   with_server(file, () => {
-    hello = concat(["mend/2\n", [0, 0, 0, 0, 0, 0, 0x30, 0], sha256.sha256(file)])
-    reply = write_bytes("school", hello, 1s)
-    expect reply.bytes() == with_crc([['F', 0, 0, 0, 40], hello[7..]])
+    whole_file = concat([[0, 0, 0, 0, 0, 0, 0x30, 0], sha256.sha256(file)])
+    reply = write_bytes("school", with_crc(["mend/3\n", whole_file]), 1s)
+    expect reply.bytes() == with_crc([['F', 0, 0, 0, 40], whole_file])
     expect reply.is_closed()
   })
 }
@@ -87,8 +87,8 @@ test "an empty copy gets every block, and then the final check" {
 
 test "a caller with some other protocol, or an impossible size, is sent nothing" {
   with_server(library(10), () => {
-    huge = concat([wire.magic, List.filled(wire.summary_size, u8(0xff))])
-    earlier_version = concat(["mend/1\n", wire.hello(summary([]))[wire.magic.size..]])
+    huge = with_crc([wire.magic, [u8(0xff); 40]])
+    earlier_version = concat([each("mend/1\n", "mend/2\n"), [u8(0); 8], sha256.sha256([])])
     reply =
       write_bytes("stranger", each(copy "SSH-2.0-OpenSSH\r\n".bytes, earlier_version, huge), 1s)
     expect reply.bytes().is_empty() and reply.is_closed()
@@ -172,14 +172,14 @@ test "a copy of any size becomes the master" {
   })
 }
 
-test "a good copy costs under a hundred bytes" {
+test "a good copy costs about a hundred bytes" {
   file = library(5 * block_size)
   with_server(file, () => {
     expect repair(file, file).lines() == [
       "the copy is already good",
       "blocks replaced: 0",
       "rounds of questions: 0",
-      "bytes sent: 47",
+      "bytes sent: 51",
       "bytes received: 49",
     ]
   })

@@ -230,8 +230,9 @@ fn read_hello(edit connection: Connection) -> Summary? {
     wire.is_intact(connection.consumed[old connection.consumed.size..])
   }
 
-  if connection.read_exact(wire.magic.size) != wire.magic { return none }
-  wire.decode_summary(connection.read_exact(wire.summary_size))
+  // A caller with some other protocol may never send as much as a hello.
+  if connection.peek(wire.magic.size) != wire.magic { return none }
+  wire.decode_hello(connection.read_exact(wire.hello_size))
 }
 
 // Returns false, once it has told the school why, if the master couldn't supply a block.

@@ -13,7 +13,7 @@ import subprocess
 import zlib
 
 BLOCK = 4096
-MAGIC = b"mend/2\n"
+MAGIC = b"mend/3\n"
 MASK = (1 << 64) - 1
 PORT = int(os.environ["PORT"])
 rng = random.Random(1)
@@ -84,9 +84,12 @@ def summary(file):
     return struct.pack(">Q", len(file)) + hashlib.sha256(file).digest()
 
 
-def frame(letter, body):
-    message = letter + struct.pack(">I", len(body)) + body
+def with_crc(message):
     return message + struct.pack(">I", zlib.crc32(message))
+
+
+def frame(letter, body):
+    return with_crc(letter + struct.pack(">I", len(body)) + body)
 
 
 def read_frame(stream):
@@ -101,7 +104,7 @@ def play_school(copy, master, hello):
     repaired, rounds, sent = bytearray(copy), 0, []
     with socket.create_connection(("127.0.0.1", PORT), timeout=60) as link:
         stream = link.makefile("rb")
-        link.sendall(MAGIC + hello)
+        link.sendall(with_crc(MAGIC + hello))
         while True:
             letter, body = read_frame(stream)
             if letter == b"Q":
@@ -164,7 +167,7 @@ def check_school(master):
             with listener.accept()[0] as link:
                 link.settimeout(60)
                 stream = link.makefile("rb")
-                assert stream.read(47) == MAGIC + summary(copy)
+                assert stream.read(51) == with_crc(MAGIC + summary(copy))
                 for question in questions:
                     link.sendall(frame(b"Q", encode_question(*question)))
                     expected = answer(copy, *question)
