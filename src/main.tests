@@ -298,6 +298,21 @@ test "a copy that's cut short or too long gets only what it lacks" {
   })
 }
 
+// The size of the library in the ticket's cases, which is 64 MiB.
+const full_size = 16_384 * block_size
+
+test "a half-copied or empty master doesn't cut a copy, or change it at all" {
+  file = library(full_size)
+  master_size = each(full_size / 2, 0)
+  with_server(file[..master_size], () => {
+    host("school").write_file("copy", damaged(file, [5]))
+    result = run_repair()
+    expect (result.exit_code, result.stdout) == (1, "")
+    expect ["67108864", " {master_size}", "--shrink"].all(word => result.stderr.contains(word))
+    expect saved_copy() == damaged(file, [5])
+  })
+}
+
 test "a copy that's all bad is downloaded" {
   file = library(many_blocks * block_size)
   with_server(file, () => {
