@@ -495,6 +495,16 @@ test "damage that was missed, or a wrong block from the server, fails the final 
   })
 }
 
+test "a final check for a shorter file takes no byte from the copy, even if it's right" {
+  file = library(2 * block_size + 3)
+  size = each(0, 1, block_size, 2 * block_size, file.size - 1)
+  with_server(file, () => {
+    process = repair_from_script(file, wire.encode(:finish(summary(file[..size]))))
+    expect process.stderr().contains("--shrink")
+    expect saved_copy("server") == file
+  })
+}
+
 // Overwrites some bytes of a message.
 fn garbled(message: wire.Message, at: Size, bytes: [u8]) -> List<u8> {
   var sent = wire.encode(message)

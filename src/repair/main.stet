@@ -15,6 +15,7 @@ const silence_limit = 10m
 data Options is cli.Cli {
   server: settings.Peer,  // the server's HOST:PORT
   file: cli.File,         // the copy to repair
+  shrink: Bool,           // cut the copy if it's longer than the server's file
 }
 
 data StillDamaged {}
@@ -58,7 +59,12 @@ pub fn main() {
     last wire.decode returned :finish(master) and size == master.size
   }
 
-  Options { server, file: name } = cli.read<Options>("repair")
+  // Nothing that the server sends can make the copy shorter, unless the user asked for that.
+  claim before io.File.resize(_, _) {
+    any cli.read<Options>(_, _, _, _, _) returned options { options.shrink }
+  }
+
+  Options { server, file: name, .. } = cli.read<Options>("repair")
   file = io.open_to_write(name.path(), create: false)
   file.lock(wait: 0s)
   (was_good, traffic) = mend(server, name.path(), file)
