@@ -4,7 +4,6 @@
 - The spec asks for a server, and gives no protocol. A school needs something that speaks it, so the project has the school's program too.
 - The spec doesn't say who may ask for a repair. Anyone who can reach the server may, and can download the whole file that way. The school trusts the server that it names.
 - The spec doesn't say what follows a final check that fails. The school is told, and can run the repair again. A download of everything isn't started, since the likeliest cause is the school's own disk.
-- Should the school refuse a master that looks wrong? Today its copy becomes whatever the server has, with no warning. A master that's empty or half copied cuts every school's good copy to its own size, and a wrong `--file` or `--server` overwrites an unrelated file. The alternative is to ask for a flag before shrinking a copy or replacing most of it.
 - Should a sector that can't be read count as a bad block? Today it ends the repair before any question is asked, so such a copy can't be repaired. The alternative is to overwrite it, which may hide a dying disk.
 - Should one caller's share of the server be limited? A server with 1 GB and a 16 GiB master takes two schools at once, so two strangers who send a hello can have everyone told "busy" for five minutes, or for fifteen by stalling a download.
 
@@ -15,11 +14,12 @@
 4. I'm never asked questions that cost more than downloading the blocks in doubt.
 5. I'm told that my copy is good only if all of it, as it's saved, passes the whole-file check.
 6. A repair never makes my copy worse, even if it's cut off, a message is garbled on the way, or the server's file is changed meanwhile.
+7. My copy never gets shorter unless I gave `--shrink`, whatever the server sends.
 
 ## Other rules
 - A server has one file, which has to be under 16 TiB. It reads all of it before it listens, and each end keeps 8 bytes in memory for each block. The server sets aside 48 more for each block and school, and takes as many schools at once as fit in half of its memory.
 - The copy has to exist, so that a mistyped name doesn't start a download. An empty file gets everything.
-- A copy that's too short gets the missing blocks without questions, and one that's too long is cut to size. Blocks are only compared with those at the same place, so inserted bytes count as damage to all that follows.
+- A copy that's too short gets the missing blocks without questions. Blocks are only compared with those at the same place, so inserted bytes count as damage to all that follows.
 - A round trip is counted as 4096 bytes, so a good block is sometimes sent to save one.
 - If answers contradict each other, a mismatched group may have only cleared blocks. Then one of its blocks is replaced, which is one that the fewest checks cleared. If it has no blocks at all, the repair is refused.
 - If the master changes while the server reads it at startup, the server exits with 1. It goes by the file's size and time, so it misses a change that keeps both.

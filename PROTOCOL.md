@@ -1,7 +1,7 @@
 # The protocol
 One TCP connection is one repair. Fixed-size numbers are big-endian, and a *varint* is unsigned LEB128. A file is cut into blocks of 4096 bytes, numbered from 0, and the last may be short. A *summary* is a file's size in 8 bytes, and then its SHA-256.
 
-The school begins with its *hello*: `mend/3\n`, its copy's summary, and the CRC-32 (as in gzip) of those, in 4 bytes. If the version or the CRC is wrong, the server hangs up without sending anything. After that the school only answers questions.
+The school begins with its *hello*: `mend/3\n`, its copy's summary, a byte that's 1 if the copy may be cut and otherwise 0, and the CRC-32 (as in gzip) of those, in 4 bytes. If the version, that byte or the CRC is wrong, the server hangs up without sending anything. After that the school only answers questions.
 
 Each of the server's messages is a letter, a 4-byte length, a body of that length, and the CRC-32 of all of those. If the CRC is wrong, the school gives up without acting on the message.
 
@@ -11,8 +11,10 @@ The school's answers have no CRC. Garbling them can waste bytes or fail the repa
 |-|-|-|
 | `Q` | a question | Sends a 4-byte checksum for each group that's asked for, layer by layer, with no framing |
 | `B` | a block's number in 4 bytes, and up to 16 blocks | Writes them, starting at that block |
-| `F` | the master's summary | Cuts its copy to that size, saves it, and checks all of it. This is the last message |
+| `F` | the master's summary | Cuts its copy if that's longer, or gives up if it mayn't. Then it saves the copy, and checks all of it. This is the last message |
 | `S` | one byte: 1 busy, 2 the master has changed or can't be read, 3 impossible answers | Gives up. This is the last message |
+
+If the copy is longer than the master and mayn't be cut, the server sends `F` at once, so that the school gives up with nothing changed.
 
 ## A question
 It has an 8-byte seed, a varint that says how many blocks at the start of the file take part, and then up to 64 layers. A layer is one of these:

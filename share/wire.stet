@@ -9,10 +9,13 @@ pub const magic = "mend/3\n"
 const summary_size = 40
 pub const header_size = 5
 const crc_size = 4
-pub const hello_size = magic.size + summary_size + crc_size
+pub const hello_size = magic.size + summary_size + 1 + crc_size
 pub const checksum_size = 4
 pub const max_blocks_per_message = 16
 pub const max_layers = 64
+
+// What the school begins with: its copy's summary, and whether the copy may be cut.
+pub data Hello { summary: Summary, may_shrink: Bool }
 
 // What the server sends.
 pub type Message =
@@ -44,15 +47,19 @@ Malformed is Shown {
 }
 
 // The school's first message. It has a CRC, since everything past the size in it is downloaded.
-pub fn hello(copy_summary: Summary) -> List<u8> {
-  with_crc(concat([magic, encode_summary(copy_summary)]))
+pub fn hello(copy_summary: Summary, may_shrink: Bool = false) -> List<u8> {
+  flag: u8 = if may_shrink { 1 } else { 0 }
+  with_crc(concat([magic, encode_summary(copy_summary), [flag]]))
 }
 
-pub fn decode_hello(bytes: [u8]) -> Summary? {
+pub fn decode_hello(bytes: [u8]) -> Hello? {
   claim if result is not none { is_intact(bytes) }
 
   checked = try without_crc(bytes)
-  decode_summary(try checked.strip_prefix(magic))
+  body = try checked.strip_prefix(magic)
+  flag = try body.last()
+  if flag > 1 { return none }
+  Hello { summary: try decode_summary(body[..body.size - 1]), may_shrink: flag == 1 }
 }
 
 fn encode_summary(summary: Summary) -> List<u8> {
@@ -139,11 +146,15 @@ pub proof fn garbling_shows(bytes: [u8], at: Size, byte: u8) {
   if at < end { crc.crc32_shows_change(0, bytes[..end], at, byte) }
 }
 
-// The messages that change a copy mean the same to the school as they did to the server.
+// The messages that decide how a copy changes mean the same at both ends.
 pub proof fn blocks_read_back(first: u32, bytes: List<u8>, own_blocks: BlockCount) {
   claim if encode(:blocks(first, bytes)) returns sent {
     decode(sent, own_blocks) == :blocks(first, bytes)
   }
+}
+
+pub proof fn hello_reads_back(summary: Summary, may_shrink: Bool) {
+  claim decode_hello(hello(summary, may_shrink)) == Hello { summary, may_shrink }
 }
 
 pub proof fn finish_reads_back(summary: Summary, own_blocks: BlockCount) {

@@ -5,8 +5,9 @@ fn read_back(bytes: [u8]) -> Message {
   decode(bytes, own_blocks)
 }
 
-test "a hello reads back as it was written" (summary: Summary) {
-  expect hello(summary).size == hello_size and decode_hello(hello(summary)) == summary
+test "a hello reads back as it was written" (sent: Hello) {
+  bytes = hello(sent.summary, sent.may_shrink)
+  expect bytes.size == hello_size and decode_hello(bytes) == sent
 }
 
 test "a message reads back as it was written" (first: u32, bytes: List<u8>, summary: Summary) {

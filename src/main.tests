@@ -42,8 +42,8 @@ fn damaged(file: [u8], bad_blocks: [Int]) -> List<u8> {
   bytes
 }
 
-fn run_repair(machine: Str = "school") -> CommandResult {
-  host(machine).run_command("--server server:8090 --file copy", program: "repair")
+fn run_repair(machine: Str = "school", flags: Str = "") -> CommandResult {
+  host(machine).run_command("--server server:8090 --file copy {flags}", program: "repair")
 }
 
 fn saved_copy(machine: Str = "school") -> List<u8> {
@@ -51,12 +51,16 @@ fn saved_copy(machine: Str = "school") -> List<u8> {
 }
 
 // Repairs a copy, which has to end up the same as `file`, and returns what the program printed.
-fn repair(bad_copy: [u8], file: [u8], machine: Str = "school") -> Text {
+fn repair(bad_copy: [u8], file: [u8], machine: Str = "school", flags: Str = "") -> Text {
   host(machine).write_file("copy", bad_copy)
-  result = run_repair(machine)
+  result = run_repair(machine, flags)
   expect (result.exit_code, result.stderr) == (0, "")
   expect saved_copy(machine) == file
   result.stdout
+}
+
+fn shrink_if_longer(bad_copy: [u8], file: [u8]) -> Text {
+  if bad_copy.size > file.size { "--shrink" } else { "" }
 }
 
 fn with_crc(parts: [[u8]]) -> List<u8> {
@@ -68,7 +72,7 @@ test "a good copy gets only the final check" {
   file = library(3 * block_size)
   with_server(file, () => {
     whole_file = concat([[0, 0, 0, 0, 0, 0, 0x30, 0], sha256.sha256(file)])
-    reply = write_bytes("school", with_crc(["mend/3\n", whole_file]), 1s)
+    reply = write_bytes("school", with_crc(["mend/3\n", whole_file, [0]]), 1s)
     expect reply.bytes() == with_crc([['F', 0, 0, 0, 40], whole_file])
     expect reply.is_closed()
   })
@@ -87,10 +91,14 @@ test "an empty copy gets every block, and then the final check" {
 
 test "a caller with some other protocol, or an impossible size, is sent nothing" {
   with_server(library(10), () => {
-    huge = with_crc([wire.magic, [u8(0xff); 40]])
+    huge = with_crc([wire.magic, [u8(0xff); 40], [0]])
+    unknown_flag = with_crc([wire.magic, [u8(0); 40], [2]])
     earlier_version = concat([each("mend/1\n", "mend/2\n"), [u8(0); 8], sha256.sha256([])])
-    reply =
-      write_bytes("stranger", each(copy "SSH-2.0-OpenSSH\r\n".bytes, earlier_version, huge), 1s)
+    reply = write_bytes(
+      "stranger",
+      each(copy "SSH-2.0-OpenSSH\r\n".bytes, earlier_version, huge, unknown_flag),
+      1s,
+    )
     expect reply.bytes().is_empty() and reply.is_closed()
   })
 }
@@ -168,7 +176,9 @@ test "a copy of any size becomes the master" {
   longest = library(3 * block_size + 1)
   file = longest[..sizes[each(0..5)]]
   with_server(file, () => {
-    for size in sizes { _ = repair(longest[..size], file) }
+    for size in sizes {
+      _ = repair(longest[..size], file, flags: shrink_if_longer(longest[..size], file))
+    }
   })
 }
 
@@ -179,7 +189,7 @@ test "a good copy costs about a hundred bytes" {
       "the copy is already good",
       "blocks replaced: 0",
       "rounds of questions: 0",
-      "bytes sent: 51",
+      "bytes sent: 52",
       "bytes received: 49",
     ]
   })
@@ -293,7 +303,7 @@ test "a copy that's cut short or too long gets only what it lacks" {
   file = library(8 * block_size)
   with_server(file, () => {
     expect figure(repair(file[..5 * block_size + 9], file), "blocks replaced") == 3
-    expect figure(repair(concat([file, "junk"]), file), "blocks replaced") == 0
+    expect figure(repair(concat([file, "junk"]), file, flags: "--shrink"), "blocks replaced") == 0
     expect figure(repair(damaged(file, [1])[..7 * block_size], file), "blocks replaced") == 2
   })
 }
@@ -310,6 +320,34 @@ test "a half-copied or empty master doesn't cut a copy, or change it at all" {
     expect (result.exit_code, result.stdout) == (1, "")
     expect ["67108864", " {master_size}", "--shrink"].all(word => result.stderr.contains(word))
     expect saved_copy() == damaged(file, [5])
+  })
+}
+
+test "a copy that's one byte too long is refused, and is cut with --shrink" {
+  file = library(full_size)
+  too_long = concat([file, "x"])
+  with_server(file, () => {
+    host("school").write_file("copy", too_long)
+    expect run_repair().exit_code == 1 and saved_copy() == too_long
+    expect figure(repair(too_long, file, flags: "--shrink"), "blocks replaced") == 0
+    expect run_repair(flags: "--shrink").stdout.starts_with("the copy is already good")
+  })
+}
+
+test "a copy that's too long, and mayn't be cut, is sent the final check and nothing else" {
+  file = library(3 * block_size)
+  with_server(file, () => {
+    reply = write_bytes("school", hello_for_size(file.size + 1), 1s)
+    expect messages(reply.bytes()) == [:finish(summary(file))] and reply.is_closed()
+  })
+}
+
+test "--shrink does nothing for a copy that isn't longer" {
+  file = library(3 * block_size)
+  with_server(file, () => {
+    for bad_copy in [copy file, damaged(file, [1]), copy file[..block_size + 9]] {
+      expect repair(bad_copy, file, flags: "--shrink") == repair(bad_copy, file)
+    }
   })
 }
 
@@ -433,7 +471,8 @@ test "whatever fails, no good block is spoiled, and a second repair finishes the
   bad_copy = each(copy damaged(file, [1])[..3 * block_size], concat([damaged(file, [1]), "junk"]))
   with_server(file, () => {
     host("school").write_file("copy", bad_copy)
-    result = simulate(() => run_repair())
+    flags = shrink_if_longer(bad_copy, file)
+    result = simulate(() => run_repair(flags: flags))
     host("school").power_loss()
     host("school").start()
 
@@ -443,7 +482,7 @@ test "whatever fails, no good block is spoiled, and a second repair finishes the
       expect saved.chunk(block, block_size) == file.chunk(block, block_size)
     }
 
-    expect run_repair().exit_code == 0
+    expect run_repair(flags: flags).exit_code == 0
     expect saved_copy() == file
   })
 }
@@ -451,7 +490,8 @@ test "whatever fails, no good block is spoiled, and a second repair finishes the
 test "a copy that's reported as good is still good after a power cut" {
   file = library(3 * block_size)
   with_server(file, () => {
-    _ = repair(each(damaged(file, [1]), concat([file, "junk"]), copy file[..9]), file)
+    bad_copy = each(damaged(file, [1]), concat([file, "junk"]), copy file[..9])
+    _ = repair(bad_copy, file, flags: shrink_if_longer(bad_copy, file))
     host("school").power_loss()
     host("school").start()
     expect saved_copy() == file
@@ -473,11 +513,11 @@ test "a copy that's good already is saved too, in case an earlier repair was kil
 }
 
 // Runs the school's program against a server that sends these bytes and hangs up.
-fn repair_from_script(bad_copy: [u8], script: [u8]) -> HostProcess {
+fn repair_from_script(bad_copy: [u8], script: [u8], flags: Str = "") -> HostProcess {
   write_file("copy", bad_copy)
   listen_at("script", 9000)
-  process = start_command("--server 127.0.0.1:9000 --file copy", program: "repair")
-  expect write_bytes("script", [], 1s).bytes() == wire.hello(summary(bad_copy))
+  process = start_command("--server 127.0.0.1:9000 --file copy {flags}", program: "repair")
+  expect write_bytes("script", [], 1s).bytes() == wire.hello(summary(bad_copy), flags == "--shrink")
   _ = write_bytes("script", script, 1s)
   close("script")
   expect process.wait_for_exit(1s) == 1
@@ -522,7 +562,7 @@ test "a garbled block number or size neither overwrites, grows nor cuts the copy
     garbled(:finish(summary(file)), 5, u64(1 << 40).be_bytes()),
   )
   with_server(file, () => {
-    process = repair_from_script(damaged(file, [2]), script)
+    process = repair_from_script(damaged(file, [2]), script, flags: "--shrink")
     expect saved_copy("server") == damaged(file, [2])
     expect process.stderr().contains("garbled on the way")
     expect run_repair("server").exit_code == 0 and saved_copy("server") == file
@@ -537,7 +577,7 @@ test "whichever byte from the server is garbled, only the messages before it tak
   at = each(0..script.size)
   script[at] ^= each(u8(0x01), 0x20)
   with_server(file, () => {
-    _ = repair_from_script(bad_copy, script)
+    _ = repair_from_script(bad_copy, script, flags: "--shrink")
     expect saved_copy("server")
       == if at < last_block.size { bad_copy } else { concat([file, "junk"]) }
   })

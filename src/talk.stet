@@ -5,7 +5,7 @@ import tasks
 import server/listener { Connection, EndReason }
 import /share/blocks { BlockCount, Summary, block_size }
 import /share/groups { Layer, Question, checksum }
-import /share/wire { Message, checksum_size }
+import /share/wire { Hello, Message, checksum_size }
 import ./master { Master }
 import ./plan { Planner }
 import ./search { Finding, Impossible, Search, compare, has_member }
@@ -30,8 +30,15 @@ pub fn options(block_count: BlockCount) -> listener.Options {
   }
 }
 
+// Whether the school's copy is longer than the master, and mayn't be cut.
+spec fn is_refused(master: Master) -> Bool {
+  any read_hello returned some(hello) {
+    hello.summary.size > master.index.summary.size and not hello.may_shrink
+  }
+}
+
 spec fn has_sent_all_it_needs(master: Master) -> Bool {
-  (any read_hello returned hello { hello == master.index.summary })
+  (any read_hello returned some(hello) { hello.summary == master.index.summary })
     or any find_damage returned wanted { send_blocks(_, _, wanted) returned true }
 }
 
@@ -40,7 +47,8 @@ spec fn is_true(message: Message, master: Master) -> Bool {
   match message {
     :question(_) => true
     :blocks(first, bytes) => master.has_blocks(first, (bytes.size + 4095) / 4096, bytes)
-    :finish(summary) => summary == master.index.summary and has_sent_all_it_needs(master)
+    :finish(summary) =>
+      summary == master.index.summary and (is_refused(master) or has_sent_all_it_needs(master))
     :stop(:impossible) => find_damage failed Impossible(_)
     :stop(:master_failed) | :stop(:busy) => Master.read_blocks failed _
   }
@@ -56,8 +64,20 @@ pub fn repair(edit connection: Connection, master: Master) {
     last wire.encode(message) returned encoded and bytes == encoded and is_true(message, master)
   }
 
+  // A copy that's refused is asked nothing, and is sent no block.
+  claim before Connection.send(_, _) {
+    if is_refused(master) {
+      last wire.encode(message) returned _ and message is :finish(_)
+    }
+  }
+
   connection.mark_idle()
-  school = read_hello(edit connection) else return
+  Hello { summary: school, may_shrink } = read_hello(edit connection) else return
+
+  // The final check tells the school the master's size, and it then refuses the repair itself.
+  if school.size > master.index.summary.size and not may_shrink {
+    return send_final_check(edit connection, master)
+  }
 
   // If the whole-file check matches already, it clears every block.
   if school != master.index.summary {
@@ -224,7 +244,7 @@ fn read_answers(edit connection: Connection, layer: Layer) -> List<u32> {
   wire.decode_checksums(connection.read_exact(layer.grouping.checks() * checksum_size))
 }
 
-fn read_hello(edit connection: Connection) -> Summary? {
+fn read_hello(edit connection: Connection) -> Hello? {
   // All that was read is under the CRC, so `wire.garbling_shows` applies to it.
   claim if succeeds and result is not none {
     wire.is_intact(connection.consumed[old connection.consumed.size..])

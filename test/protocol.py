@@ -99,12 +99,12 @@ def read_frame(stream):
     return letter, body
 
 
-def play_school(copy, master, hello):
+def play_school(copy, master, hello, may_shrink=False):
     """Repairs a copy from the real server. Returns the number of rounds, and the blocks it sent."""
     repaired, rounds, sent = bytearray(copy), 0, []
     with socket.create_connection(("127.0.0.1", PORT), timeout=60) as link:
         stream = link.makefile("rb")
-        link.sendall(with_crc(MAGIC + hello))
+        link.sendall(with_crc(MAGIC + hello + bytes([may_shrink])))
         while True:
             letter, body = read_frame(stream)
             if letter == b"Q":
@@ -117,7 +117,7 @@ def play_school(copy, master, hello):
                 sent += range(first, first + (len(blocks) + BLOCK - 1) // BLOCK)
             else:
                 assert (letter, body, stream.read()) == (b"F", summary(master), b"")
-                assert repaired == master
+                assert repaired == master + copy[len(master) :]
                 return rounds, sent
 
 
@@ -146,6 +146,11 @@ def check_server(master):
 
         copy = damaged(master, [0, 700 * BLOCK - 1, len(master) - 1])
         play_school(copy, master, summary(copy))
+
+        # A longer copy is only questioned if it may be cut. Its last block isn't the master's size.
+        copy = master + b"junk"
+        assert play_school(copy, master, summary(copy)) == (0, [])
+        assert play_school(copy, master, summary(copy), may_shrink=True) == (1, [1499])
     finally:
         server.kill()
         server.wait()
@@ -162,12 +167,13 @@ def check_school(master):
     with socket.create_server(("127.0.0.1", 0)) as listener:
         listener.settimeout(60)
         address = f"127.0.0.1:{listener.getsockname()[1]}"
-        school = subprocess.Popen([os.environ["BIN"] + "/repair", "--server", address, "--file", "copy"])
+        command = [os.environ["BIN"] + "/repair", "--server", address, "--file", "copy", "--shrink"]
+        school = subprocess.Popen(command)
         try:
             with listener.accept()[0] as link:
                 link.settimeout(60)
                 stream = link.makefile("rb")
-                assert stream.read(51) == with_crc(MAGIC + summary(copy))
+                assert stream.read(52) == with_crc(MAGIC + summary(copy) + b"\x01")
                 for question in questions:
                     link.sendall(frame(b"Q", encode_question(*question)))
                     expected = answer(copy, *question)

@@ -55,7 +55,7 @@ try:
     # The server's groups are random, so the limits leave room for bad luck. A full list of
     # checksums would be 262,144 bytes.
     cases = [
-        ("good", 0, 0, 100),
+        ("good", 0, 0, 101),
         ("few", 5, 4, 30_000),
         ("many", 1000, 5, 130_000),
         ("half", BLOCKS // 2, 4, 516_000),

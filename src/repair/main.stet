@@ -18,6 +18,14 @@ data Options is cli.Cli {
   shrink: Bool,           // cut the copy if it's longer than the server's file
 }
 
+data TooLong { copy_size: Size, master_size: Size }
+
+TooLong is Shown {
+  fn text(self) -> LogLine {
+    "the copy has {@copy_size} bytes, and the server's file only {@master_size}: if that's the right file, and all of it, add --shrink to cut the copy"
+  }
+}
+
 data StillDamaged {}
 
 StillDamaged is Shown {
@@ -64,17 +72,17 @@ pub fn main() {
     any cli.read<Options>(_, _, _, _, _) returned options { options.shrink }
   }
 
-  Options { server, file: name, .. } = cli.read<Options>("repair")
+  Options { server, file: name, shrink } = cli.read<Options>("repair")
   file = io.open_to_write(name.path(), create: false)
   file.lock(wait: 0s)
-  (was_good, traffic) = mend(server, name.path(), file)
+  (was_good, traffic) = mend(server, name.path(), file, shrink)
   report(was_good, traffic)
 }
 
 spec fn is_saved_and_read() -> Bool { io.File.sync returned _ and blocks.index returned _ }
 
 // Returns whether the copy was good already. It only returns if the copy is good now.
-fn mend(server: settings.Peer, path: Path, file: io.File) -> (Bool, Traffic) {
+fn mend(server: settings.Peer, path: Path, file: io.File, may_shrink: Bool) -> (Bool, Traffic) {
   claim if succeeds {
     io.File.sync returned _
       and any talk_to returned told { last blocks.index returned found and found.summary == told.0 }
@@ -96,14 +104,22 @@ fn mend(server: settings.Peer, path: Path, file: io.File) -> (Bool, Traffic) {
   // Reading a huge file takes minutes, so there's no connection open meanwhile.
   at_start = file.stat()
   index = blocks.index(file)
-  (master, traffic) = talk_to(server, file, index)
+  (master, traffic) = talk_to(server, file, index, may_shrink)
   if index.summary == master and traffic.blocks == 0 {
     save(file)  // An earlier repair may have been killed just before it did this.
     confirm_unchanged(path, at_start)
     return (true, traffic)
   }
 
-  file.resize(master.size)
+  // A short copy has grown already, as its missing blocks were written.
+  if index.summary.size > master.size {
+    if not may_shrink {
+      fail TooLong { copy_size: index.summary.size, master_size: master.size }
+    }
+
+    file.resize(master.size)
+  }
+
   save(file)
   as_saved = file.stat()
   if blocks.index(file).summary != master { fail StillDamaged {} }
@@ -123,13 +139,18 @@ fn confirm_unchanged(path: Path, as_read: io.Stat) {
   if io.stat(path) != as_read { fail Disturbed {} }
 }
 
-fn talk_to(server: settings.Peer, file: io.File, index: blocks.Index) -> (Summary, Traffic) {
+fn talk_to(
+  server: settings.Peer,
+  file: io.File,
+  index: blocks.Index,
+  may_shrink: Bool,
+) -> (Summary, Traffic) {
   claim if succeeds {
     last wire.decode returned :finish(master) and result.0 == master
   }
 
   socket = net.connect(server.host, server.port)
-  session.run(listener.wrap_outgoing(socket.id(), silence_limit), file, index)
+  session.run(listener.wrap_outgoing(socket.id(), silence_limit), file, index, may_shrink)
 }
 
 fn report(was_good: Bool, traffic: Traffic) {

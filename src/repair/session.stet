@@ -44,7 +44,12 @@ fn Link.receive(edit self, own_blocks: BlockCount) -> Message {
 }
 
 // Answers the server's questions and writes its blocks. Returns what the whole file should now be.
-pub fn run(take connection: Connection, file: io.File, index: Index) -> (Summary, Traffic) {
+pub fn run(
+  take connection: Connection,
+  file: io.File,
+  index: Index,
+  may_shrink: Bool,
+) -> (Summary, Traffic) {
   claim if succeeds {
     last Link.receive returned :finish(master) and result.0 == master
   }
@@ -54,7 +59,7 @@ pub fn run(take connection: Connection, file: io.File, index: Index) -> (Summary
   }
 
   var link = Link { connection }
-  link.send(wire.hello(index.summary))
+  link.send(wire.hello(index.summary, may_shrink))
   loop {
     invariant link.traffic.blocks >= 0
     invariant every io.File.write_at(_, _, bytes) returned _ {
