@@ -6,6 +6,7 @@ import io
 import random
 import sha256
 import sim
+import system { FsError, OpenFile }
 import server/scenarios {
   CommandResult, HostProcess, checkpoint, close, host, listen_at, main_host, send_sigterm,
   set_disk_fault, start_command, wait, write_bytes, write_file,
@@ -15,7 +16,7 @@ import /share/groups { Grouping, Question, Scatter }
 import /share/wire
 import ./repair/main as school
 
-with scenarios
+with scenarios, Sectors = BadSectors {}
 
 fn library(size: Size) -> List<u8> {
   var rng = random.new(size)
@@ -31,7 +32,7 @@ fn with_server_program(server: fn() -> u8, file: [u8], scene: fn()) {
     server,
     settings: ["--listen", "0.0.0.0:8090", "--master", "library"],
     files: [("library", file)],
-    other_programs: _ => school.main(),
+    other_programs: _ => with Disk = SchoolDisk {} { school.main() },
     scene,
   )
 }
@@ -695,5 +696,74 @@ test "whenever another program spoils the copy during a repair, it isn't called 
     }
 
     expect operation > 7  // So the pauses work.
+  })
+}
+
+shared port Sectors = BadSectors { spoil, read_error, note_write, blocks_written }
+
+// The blocks of a school's copy that can't be read. Each reads again once all of it is written.
+type BadSectors { bad: Set<Int> = Set(), written: List<Int> = [] }
+
+fn BadSectors.spoil(edit self, numbers: [Int]) { @bad.extend(numbers) }
+
+fn BadSectors.read_error(edit self, at: Int, size: Size) -> FsError? {
+  for block in at / block_size..(at + size).ceil_div(block_size) {
+    if @bad.has(block) { return :other }
+  }
+
+  none
+}
+
+fn BadSectors.note_write(edit self, at: Int, size: Size, file_size: Int) {
+  for block in at / block_size..(at + size).ceil_div(block_size) {
+    @written.push(block)
+    if at + size >= min((block + 1) * block_size, file_size) { @bad.swap_remove(block) }
+  }
+}
+
+fn BadSectors.blocks_written(self) -> List<Int> { @written }
+
+// The simulated disk has no bad sectors, so the school's program reaches it through this.
+type SchoolDisk {}
+
+SchoolDisk is Disk {
+  forward open, open_like, open_to_change, open_above, save_target, draft, draft_in_turn, draft_like
+  forward create_to_replace, publish, copy_range, sync, sync_yielding, resize, reserve, size
+  forward truncate_and_reopen, stat_file, lock, is_locked, sync_parent, unlink, keep_open
+  forward free_space, close, real_path
+
+  fn read_at(self, f: OpenFile, at: Int, edit into: [u8]) -> Disk.read_at {
+    if Sectors.read_error(at, into.size) is some(reason) { return :failed(reason) }
+    Disk.read_at(f, at, edit into)
+  }
+
+  fn read_at_yielding(self, f: OpenFile, at: Int, edit into: [u8]) -> Disk.read_at_yielding {
+    if Sectors.read_error(at, into.size) is some(reason) { return :failed(reason) }
+    Disk.read_at_yielding(f, at, edit into)
+  }
+
+  fn write_at(self, f: OpenFile, at: Int, data: [u8]) -> Disk.write_at {
+    result = Disk.write_at(f, at, data)
+    if result is :done and Disk.size(f) is :ok(size) { Sectors.note_write(at, data.size, size) }
+    result
+  }
+}
+
+const disk_warning = "the disk may be failing"
+
+test "a bad sector is mended along with other damage, and the disk is reported just that once" {
+  file = library(full_size)
+  with_server(file, () => {
+    host("school").write_file("copy", damaged(file, [9000]))
+    Sectors.spoil([1220])
+    first = run_repair()
+    expect first.exit_code == 0 and saved_copy() == file
+    expect first.stdout.ends_with("\nunreadable blocks: 1\n")
+      and first.stderr.contains(disk_warning)
+    expect figure(first.stdout, "bytes received") < 30_000
+
+    second = run_repair()
+    expect second.stdout.starts_with("the copy is already good")
+    expect not second.stdout.contains("unreadable") and second.stderr == ""
   })
 }
