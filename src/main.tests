@@ -699,16 +699,19 @@ test "whenever another program spoils the copy during a repair, it isn't called 
   })
 }
 
-shared port Sectors = BadSectors { spoil, read_error, note_write, blocks_written }
+shared port Sectors = BadSectors { spoil, spoil_once, read_error, note_write, blocks_written }
 
 // The blocks of a school's copy that can't be read. Each reads again once all of it is written.
-type BadSectors { bad: Set<Int> = Set(), written: List<Int> = [] }
+// A weak one only fails once.
+type BadSectors { bad: Set<Int> = Set(), weak: Set<Int> = Set(), written: List<Int> = [] }
 
 fn BadSectors.spoil(edit self, numbers: [Int]) { @bad.extend(numbers) }
 
+fn BadSectors.spoil_once(edit self, numbers: [Int]) { @weak.extend(numbers) }
+
 fn BadSectors.read_error(edit self, at: Int, size: Size) -> FsError? {
   for block in at / block_size..(at + size).ceil_div(block_size) {
-    if @bad.has(block) { return :other }
+    if @bad.has(block) or @weak.swap_remove(block) { return :other }
   }
 
   none
@@ -765,5 +768,39 @@ test "a bad sector is mended along with other damage, and the disk is reported j
     second = run_repair()
     expect second.stdout.starts_with("the copy is already good")
     expect not second.stdout.contains("unreadable") and second.stderr == ""
+  })
+}
+
+type BlockState = good | changed | unreadable | weak
+
+// The copy is short enough for each of its blocks to be checked singly, so no good one is sent.
+type BlockStates = List<BlockState> where it.size <= 12
+
+fn numbers_of(states: [BlockState], wanted: [BlockState]) -> List<Int> {
+  List.filled_by(states.size, block => block).filter(block => wanted.has(states[block]))
+}
+
+test "whatever a bad sector holds and wherever it is, just the bad blocks are written" (
+  first: BlockState,
+  middle: BlockStates,
+  last: BlockState,
+  is_blank: Bool,
+  has_short_end: Bool,
+) {
+  states = [first] + middle + [last]
+  size = states.size * block_size - if has_short_end { 7 } else { 0 }
+  file = if is_blank { List.filled(size, u8(0)) } else { library(size) }
+  with_server(file, () => {
+    host("school").write_file("copy", damaged(file, numbers_of(states, [:changed])))
+    Sectors.spoil(numbers_of(states, [:unreadable]))
+    Sectors.spoil_once(numbers_of(states, [:weak]))
+    result = run_repair()
+    expect result.exit_code == 0 and saved_copy() == file
+    expect Sectors.blocks_written() == numbers_of(states, [:changed, :unreadable, :weak])
+
+    unread = numbers_of(states, [:unreadable, :weak]).size
+    expect result.stdout.lines()[5..]
+      == if unread > 0 { ["unreadable blocks: {unread}"] } else { [] }
+    expect result.stderr.contains(disk_warning) == (unread > 0)
   })
 }
