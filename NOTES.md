@@ -4,7 +4,6 @@
 - The spec asks for a server, and gives no protocol. A school needs something that speaks it, so the project has the school's program too.
 - The spec doesn't say who may ask for a repair. Anyone who can reach the server may, and can download the whole file that way. The school trusts the server that it names.
 - The spec doesn't say what follows a final check that fails. The school is told, and can run the repair again. A download of everything isn't started, since the likeliest cause is the school's own disk.
-- Should a sector that can't be read count as a bad block? Today it ends the repair before any question is asked, so such a copy can't be repaired. The alternative is to overwrite it, which may hide a dying disk.
 - Should one caller's share of the server be limited? A server with 1 GB and a 16 GiB master takes two schools at once, so two strangers who send a hello can have everyone told "busy" for five minutes, or for fifteen by stalling a download.
 
 ## Rules that must always hold
@@ -20,6 +19,8 @@
 - A server has one file, which has to be under 16 TiB. It reads all of it before it listens, and each end keeps 8 bytes in memory for each block. The server sets aside 48 more for each block and school, and takes as many schools at once as fit in half of its memory.
 - The copy has to exist, so that a mistyped name doesn't start a download. An empty file gets everything.
 - A copy that's too short gets the missing blocks without questions. Blocks are only compared with those at the same place, so inserted bytes count as damage to all that follows.
+- One I/O error makes a block unreadable, even if a second try would have read it. A few rarer errors, such as a corrupt file system's, can't be told from an I/O error, and count as one. A refusal or a timeout doesn't.
+- The warning that the disk may be failing is printed before connecting, so it's there even if the repair then fails. `unreadable blocks` also counts any that `--shrink` cut off.
 - A round trip is counted as 4096 bytes, so a good block is sometimes sent to save one.
 - If answers contradict each other, a mismatched group may have only cleared blocks. Then one of its blocks is replaced, which is one that the fewest checks cleared. If it has no blocks at all, the repair is refused.
 - If the master changes while the server reads it at startup, the server exits with 1. It goes by the file's size and time, so it misses a change that keeps both.

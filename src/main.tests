@@ -8,8 +8,8 @@ import sha256
 import sim
 import system { FsError, OpenFile }
 import server/scenarios {
-  CommandResult, HostProcess, checkpoint, close, host, listen_at, main_host, send_sigterm,
-  set_disk_fault, start_command, wait, write_bytes, write_file,
+  CommandResult, HostProcess, checkpoint, close, host, listen_at, main_host, run_command,
+  send_sigterm, set_disk_fault, start_command, wait, write_bytes, write_file,
 }
 import /share/blocks { Summary, block_size }
 import /share/groups { Grouping, Question, Scatter }
@@ -32,7 +32,7 @@ fn with_server_program(server: fn() -> u8, file: [u8], scene: fn()) {
     server,
     settings: ["--listen", "0.0.0.0:8090", "--master", "library"],
     files: [("library", file)],
-    other_programs: _ => with Disk = SchoolDisk {} { school.main() },
+    other_programs: _ => with Disk = WornDisk {} { school.main() },
     scene,
   )
 }
@@ -459,7 +459,7 @@ test "a school's ten minutes only start once its answer could have crossed a lin
     write_file("copy", file)
     listen_at("script", 9000)
     process = start_command("--server 127.0.0.1:9000 --file copy", program: "repair")
-    expect write_bytes("script", [], 1s).bytes() == wire.hello(summary(file))
+    expect write_bytes("script", [], 5s).bytes() == wire.hello(summary(file))
 
     answer = write_bytes("script", wire.encode(:question(question)), 1s).bytes()
     expect process.wait_for_exit(10m + 1s * answer.size / 1000 - 2s) is none
@@ -699,18 +699,26 @@ test "whenever another program spoils the copy during a repair, it isn't called 
   })
 }
 
-shared port Sectors = BadSectors { spoil, spoil_once, read_error, note_write, blocks_written }
+shared port Sectors = BadSectors { spoil, spoil_once, ruin, read_error, note_write, blocks_written }
 
-// The blocks of a school's copy that can't be read. Each reads again once all of it is written.
-// A weak one only fails once.
-type BadSectors { bad: Set<Int> = Set(), weak: Set<Int> = Set(), written: List<Int> = [] }
+// The blocks of a file that can't be read. Each reads again once all of it is written.
+// A weak one only fails once, and a ruined one always does, with its own error.
+type BadSectors {
+  bad: Set<Int> = Set(),
+  weak: Set<Int> = Set(),
+  ruined: Map<Int, FsError> = Map(),
+  written: List<Int> = [],
+}
 
 fn BadSectors.spoil(edit self, numbers: [Int]) { @bad.extend(numbers) }
 
 fn BadSectors.spoil_once(edit self, numbers: [Int]) { @weak.extend(numbers) }
 
+fn BadSectors.ruin(edit self, block: Int, reason: FsError) { @ruined[block] = reason }
+
 fn BadSectors.read_error(edit self, at: Int, size: Size) -> FsError? {
   for block in at / block_size..(at + size).ceil_div(block_size) {
+    if @ruined.get(block) is some(reason) { return reason }
     if @bad.has(block) or @weak.swap_remove(block) { return :other }
   }
 
@@ -726,10 +734,10 @@ fn BadSectors.note_write(edit self, at: Int, size: Size, file_size: Int) {
 
 fn BadSectors.blocks_written(self) -> List<Int> { @written }
 
-// The simulated disk has no bad sectors, so the school's program reaches it through this.
-type SchoolDisk {}
+// The simulated disk has no bad sectors, so a program reaches it through this.
+type WornDisk {}
 
-SchoolDisk is Disk {
+WornDisk is Disk {
   forward open, open_like, open_to_change, open_above, save_target, draft, draft_in_turn, draft_like
   forward create_to_replace, publish, copy_range, sync, sync_yielding, resize, reserve, size
   forward truncate_and_reopen, stat_file, lock, is_locked, sync_parent, unlink, keep_open
@@ -753,6 +761,7 @@ SchoolDisk is Disk {
 }
 
 const disk_warning = "the disk may be failing"
+const bad_disk_error = "the disk can't be read and should be replaced"
 
 test "a bad sector is mended along with other damage, and the disk is reported just that once" {
   file = library(full_size)
@@ -802,5 +811,71 @@ test "whatever a bad sector holds and wherever it is, just the bad blocks are wr
     expect result.stdout.lines()[5..]
       == if unread > 0 { ["unreadable blocks: {unread}"] } else { [] }
     expect result.stderr.contains(disk_warning) == (unread > 0)
+  })
+}
+
+test "a bad sector in a file of zeros is written, and fails the repair if it still can't be read" {
+  file = List.filled(full_size, u8(0))
+  stays_bad = each(false, true)
+  with_server(file, () => {
+    host("school").write_file("copy", file)
+    if stays_bad { Sectors.ruin(7, :other) } else { Sectors.spoil([7]) }
+    result = run_repair()
+    expect Sectors.blocks_written().has(7) and result.stderr.contains(disk_warning)
+    if stays_bad {
+      expect (result.exit_code, result.stdout) == (1, "") and result.stderr.contains(bad_disk_error)
+    } else {
+      expect result.exit_code == 0 and result.stdout.starts_with("the copy is repaired")
+    }
+  })
+}
+
+test "4,096 unreadable blocks are mended" {
+  file = library(full_size)
+  numbers = List.filled_by(4096, i => 100 + i)
+  with_server(file, () => {
+    host("school").write_file("copy", file)
+    Sectors.spoil(numbers)
+    result = run_repair()
+    expect result.exit_code == 0 and result.stdout.ends_with("\nunreadable blocks: 4096\n")
+    expect Sectors.blocks_written() == numbers and saved_copy() == file
+  })
+}
+
+test "4,097 unreadable blocks end the repair before it connects" {
+  with_server([], () => {
+    write_file("copy", library(full_size))
+    Sectors.spoil(List.filled_by(4097, i => 100 + i))
+    listen_at("script", 9000)
+    result = run_command("--server 127.0.0.1:9000 --file copy --shrink", program: "repair")
+    expect (result.exit_code, result.stdout) == (1, "") and result.stderr.contains(bad_disk_error)
+    expect Sectors.blocks_written().is_empty() and saved_copy("server") == library(full_size)
+
+    heard = write_bytes("script", [], 1s)
+    expect heard.bytes().is_empty() and not heard.is_closed()
+  })
+}
+
+test "a read that fails in some other way isn't taken for a bad sector" {
+  file = library(3 * block_size)
+  with_server(file, () => {
+    host("school").write_file("copy", damaged(file, [2]))
+    Sectors.ruin(1, each(FsError.denied, :busy, :invalid))
+    result = run_repair()
+    expect (result.exit_code, result.stdout) == (1, "") and not result.stderr.contains("the disk")
+    expect saved_copy() == damaged(file, [2])
+  })
+}
+
+fn server_on_bad_disk() -> u8 {
+  with Disk = WornDisk {} { main() }
+}
+
+test "a master with a bad sector isn't served" {
+  scenarios.run(server_on_bad_disk, autostart: false, files: [("library", library(9000))], () => {
+    Sectors.spoil([1])
+    result = run_command("--listen 0.0.0.0:8090 --master library")
+    expect (result.exit_code, result.stdout) == (1, "")
+    expect result.stderr.contains("the system reported an error")
   })
 }

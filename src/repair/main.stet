@@ -11,6 +11,9 @@ import ./session { Traffic }
 // The server may have other schools' answers to work through.
 const silence_limit = 10m
 
+// A disk with more bad blocks than this isn't worth repairing a copy on.
+const max_unreadable_blocks = 4096
+
 // Repairs a damaged copy of a file, from a server that has a good one.
 data Options is cli.Cli {
   server: settings.Peer,  // the server's HOST:PORT
@@ -34,6 +37,12 @@ StillDamaged is Shown {
   }
 }
 
+data BadDisk {}
+
+BadDisk is Shown {
+  fn text(self) -> LogLine { "the disk can't be read and should be replaced" }
+}
+
 // Until the machine restarts, the system may show the lost bytes as if they were on the disk, and a
 // second repair would find nothing wrong.
 data NotSaved { cause: io.Error }
@@ -54,7 +63,7 @@ Disturbed is Shown {
 
 // The exit code is 2 for a bad option, and 1 for any other failure.
 pub fn main() {
-  claim before report(_, _) { mend returned _ }
+  claim before report(_) { mend returned _ }
   claim if succeeds { mend returned _ }
 
   // The copy is only changed as a message says, and `decode` only returns one whose CRC is right.
@@ -75,14 +84,15 @@ pub fn main() {
   Options { server, file: name, shrink } = cli.read<Options>("repair")
   file = io.open_to_write(name.path(), create: false)
   file.lock(wait: 0s)
-  (was_good, traffic) = mend(server, name.path(), file, shrink)
-  report(was_good, traffic)
+  report(mend(server, name.path(), file, shrink))
 }
 
 spec fn is_saved_and_read() -> Bool { io.File.sync returned _ and blocks.index returned _ }
 
-// Returns whether the copy was good already. It only returns if the copy is good now.
-fn mend(server: settings.Peer, path: Path, file: io.File, may_shrink: Bool) -> (Bool, Traffic) {
+data Outcome { was_good: Bool, traffic: Traffic, unreadable_blocks: Size }
+
+// It only returns if the copy is good now.
+fn mend(server: settings.Peer, path: Path, file: io.File, may_shrink: Bool) -> Outcome {
   claim if succeeds {
     io.File.sync returned _
       and any talk_to returned told { last blocks.index returned found and found.summary == told.0 }
@@ -103,12 +113,19 @@ fn mend(server: settings.Peer, path: Path, file: io.File, may_shrink: Bool) -> (
 
   // Reading a huge file takes minutes, so there's no connection open meanwhile.
   at_start = file.stat()
-  index = blocks.index(file)
+  index = read_copy(file, max_unreadable_blocks)
+  unreadable_blocks = index.unreadable.size
+
+  // This can't wait for the report, since a repair that fails may still have rewritten them.
+  if unreadable_blocks > 0 {
+    Log.line("warning: some of the copy couldn't be read, so the disk may be failing")
+  }
+
   (master, traffic) = talk_to(server, file, index, may_shrink)
   if index.summary == master and traffic.blocks == 0 {
     save(file)  // An earlier repair may have been killed just before it did this.
     confirm_unchanged(path, at_start)
-    return (true, traffic)
+    return Outcome { was_good: true, traffic, unreadable_blocks }
   }
 
   // A short copy has grown already, as its missing blocks were written.
@@ -122,9 +139,16 @@ fn mend(server: settings.Peer, path: Path, file: io.File, may_shrink: Bool) -> (
 
   save(file)
   as_saved = file.stat()
-  if blocks.index(file).summary != master { fail StillDamaged {} }
+  if read_copy(file, max_unreadable: 0).summary != master { fail StillDamaged {} }
   confirm_unchanged(path, as_saved)
-  (false, traffic)
+  Outcome { was_good: false, traffic, unreadable_blocks }
+}
+
+fn read_copy(file: io.File, max_unreadable: Size) -> blocks.Index {
+  blocks.index(file, max_unreadable) catch io.Error(cause) {
+    if blocks.is_io_error(cause) { fail BadDisk {} }
+    fail cause
+  }
 }
 
 fn save(file: io.File) {
@@ -153,7 +177,8 @@ fn talk_to(
   session.run(listener.wrap_outgoing(socket.id(), silence_limit), file, index, may_shrink)
 }
 
-fn report(was_good: Bool, traffic: Traffic) {
+fn report(outcome: Outcome) {
+  Outcome { was_good, traffic, unreadable_blocks } = outcome
   if was_good {
     Console.line("the copy is already good")
   } else {
@@ -164,4 +189,5 @@ fn report(was_good: Bool, traffic: Traffic) {
   Console.line("rounds of questions: {traffic.rounds}")
   Console.line("bytes sent: {traffic.bytes_sent}")
   Console.line("bytes received: {traffic.bytes_received}")
+  if unreadable_blocks > 0 { Console.line("unreadable blocks: {unreadable_blocks}") }
 }
