@@ -879,3 +879,17 @@ test "a master with a bad sector isn't served" {
     expect result.stderr.contains("the system reported an error")
   })
 }
+
+test "a bad sector that the master ends in is mended when the copy is cut, and so is one past it" {
+  longer = library(5 * block_size)
+  file = longer[..2 * block_size + each(1, block_size - 1, block_size)]
+  with_server(file, () => {
+    host("school").write_file("copy", longer)
+    Sectors.spoil([2, 3])
+    expect run_repair().stderr.contains("--shrink") and Sectors.blocks_written().is_empty()
+
+    result = run_repair(flags: "--shrink")
+    expect result.exit_code == 0 and result.stdout.ends_with("\nunreadable blocks: 2\n")
+    expect Sectors.blocks_written() == [2] and saved_copy() == file
+  })
+}

@@ -61,6 +61,13 @@ Disturbed is Shown {
   }
 }
 
+// Whether the copy's bytes in this range are all in one block, which couldn't be read.
+spec fn is_unreadable(from: Int, to: Int) -> Bool {
+  any blocks.index returned found {
+    found.unreadable.has(from / 4096) and to <= min(4096 * (from / 4096 + 1), found.summary.size)
+  }
+}
+
 // The exit code is 2 for a bad option, and 1 for any other failure.
 pub fn main() {
   claim before report(_) { mend returned _ }
@@ -69,7 +76,10 @@ pub fn main() {
   // The copy is only changed as a message says, and `decode` only returns one whose CRC is right.
   claim never uses files except [files.read, io.open_to_write, io.File.lock, mend]
   claim before io.File.write_at(_, at, written) {
-    last wire.decode returned :blocks(first, bytes) and at == 4096 * first and written == bytes
+    last wire.decode returned :blocks(first, bytes)
+      and at == 4096 * first
+      and written.starts_with(bytes)
+      and (written.size == bytes.size or is_unreadable(at + bytes.size, at + written.size))
   }
 
   claim before io.File.resize(_, size) {

@@ -77,11 +77,24 @@ pub fn run(
         link.traffic.rounds += 1
       }
       :blocks(first, bytes) => {
-        file.write_at(Int(first) * block_size, bytes)
+        write_blocks(file, index, first, bytes)
         link.traffic.blocks += bytes.size.ceil_div(block_size)
       }
       :finish(master) => return (master, link.traffic)
       :stop(reason) => fail Unfinished.stopped(reason)
     }
+  }
+}
+
+// A disk has to read a block in order to change a part of it. So if the master ends inside one
+// that's unreadable, the rest of that is written too, as zeros that are cut off later.
+fn write_blocks(file: io.File, index: Index, first: u32, bytes: [u8]) {
+  at = Int(first) * block_size
+  end = at + bytes.size
+  block_end = min(end.round_up(block_size), index.summary.size)
+  if end < block_end and index.unreadable.has(end / block_size) {
+    file.write_at(at, concat([bytes, List.filled(block_end - end, u8(0))]))
+  } else {
+    file.write_at(at, bytes)
   }
 }
