@@ -14,12 +14,14 @@
 5. I'm told that my copy is good only if all of it, as it's saved, passes the whole-file check.
 6. A repair never makes my copy worse, even if it's cut off, a message is garbled on the way, or the server's file is changed meanwhile.
 7. My copy never gets shorter unless I gave `--shrink`, whatever the server sends.
+8. A block that my disk couldn't read is never taken for good until it has been replaced and read back.
 
 ## Other rules
 - A server has one file, which has to be under 16 TiB. It reads all of it before it listens, and each end keeps 8 bytes in memory for each block. The server sets aside 48 more for each block and school, and takes as many schools at once as fit in half of its memory.
 - The copy has to exist, so that a mistyped name doesn't start a download. An empty file gets everything.
 - A copy that's too short gets the missing blocks without questions. Blocks are only compared with those at the same place, so inserted bytes count as damage to all that follows.
 - One I/O error makes a block unreadable, even if a second try would have read it. A few rarer errors, such as a corrupt file system's, can't be told from an I/O error, and count as one. A refusal or a timeout doesn't.
+- If the server doesn't send an unreadable block, the repair fails, even if that block reads well by then. Nothing is remembered from one run to the next.
 - The warning that the disk may be failing is printed before connecting, so it's there even if the repair then fails. `unreadable blocks` also counts any that `--shrink` cut off.
 - A round trip is counted as 4096 bytes, so a good block is sometimes sent to save one.
 - If answers contradict each other, a mismatched group may have only cleared blocks. Then one of its blocks is replaced, which is one that the fewest checks cleared. If it has no blocks at all, the repair is refused.

@@ -61,6 +61,16 @@ pub spec fn is_index_of(index: Index, contents: [u8]) -> Bool {
     and are_digests_as_read(index.digests, contents, index.unreadable)
 }
 
+// Whether these are the blocks whose reads failed, each by itself and with an I/O error.
+spec fn lists_failed_reads(unreadable: [Size]) -> Bool {
+  (every io.File.read_at(_, at, into) failed error {
+    error.reason is :other and at % 4096 == 0 and into.size <= 4096 and unreadable.has(at / 4096)
+  })
+    and every number in unreadable {
+      any io.File.read_at(_, at, _) failed _ { at == 4096 * number }
+    }
+}
+
 // std has no reason of its own for an I/O error, so a few rarer errors count as one too.
 pub fn is_io_error(error: io.Error) -> Bool { error.reason is :other }
 
@@ -68,7 +78,10 @@ pub fn is_io_error(error: io.Error) -> Bool { error.reason is :other }
 // that give an I/O error, and fails with the error of the next.
 pub fn index(file: io.File, max_unreadable: Size = 0) -> Index {
   claim never uses files except [files.read]
-  claim if succeeds { result.unreadable.size <= max_unreadable }
+  claim if succeeds {
+    result.unreadable.size <= max_unreadable and lists_failed_reads(result.unreadable)
+  }
+
   claim every contents: List<u8> {
     if succeeds and io.holds(file.name, contents) { is_index_of(result, contents) }
   }
@@ -77,7 +90,10 @@ pub fn index(file: io.File, max_unreadable: Size = 0) -> Index {
 }
 
 fn read_index(file: io.File, max_unreadable: Size) -> Index {
-  claim if succeeds { result.unreadable.size <= max_unreadable }
+  claim if succeeds {
+    result.unreadable.size <= max_unreadable and lists_failed_reads(result.unreadable)
+  }
+
   claim every contents: List<u8> {
     if succeeds and io.holds(file.name, contents) { is_index_of(result, contents) }
   }
@@ -94,6 +110,7 @@ fn read_index(file: io.File, max_unreadable: Size) -> Index {
     invariant 0 <= at <= size and (at == size or at % 4096 == 0)
     invariant digests.size == (at + 4095) / 4096 and unreadable.size <= max_unreadable
     invariant every number in unreadable { number < digests.size }
+    invariant lists_failed_reads(unreadable)
     invariant every contents: List<u8> {
       if io.holds(file.name, contents) {
         size == contents.size

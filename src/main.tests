@@ -893,3 +893,24 @@ test "a bad sector that the master ends in is mended when the copy is cut, and s
     expect Sectors.blocks_written() == [2] and saved_copy() == file
   })
 }
+
+// An honest server leaves one out only if a check matches by chance.
+test "a block that failed once isn't taken for good if the server leaves it out" {
+  file = library(3 * block_size)
+  as_read = Summary { ..summary(file[..block_size] + file[2 * block_size..]), size: file.size }
+  script = concat([
+    each(List<u8>(), wire.encode(:blocks(0, file[..block_size])), wire.encode(:blocks(1, []))),
+    wire.encode(:finish(each(summary(file), as_read))),
+  ])
+  with_server(file, () => {
+    write_file("copy", file)
+    Sectors.spoil_once([1])
+    listen_at("script", 9000)
+    process = start_command("--server 127.0.0.1:9000 --file copy", program: "repair")
+    expect write_bytes("script", [], 1s).bytes() == wire.hello(as_read)
+
+    _ = write_bytes("script", script, 1s)
+    expect process.wait_for_exit(1s) == 1 and process.stdout() == ""
+    expect process.stderr().contains("block 1 couldn't be read, and wasn't replaced")
+  })
+}

@@ -4,9 +4,9 @@ import io
 import net
 import settings
 import server/listener
-import /share/blocks { Summary }
+import /share/blocks { block_size }
 import /share/wire
-import ./session { Traffic }
+import ./session { Ending, Traffic }
 
 // The server may have other schools' answers to work through.
 const silence_limit = 10m
@@ -41,6 +41,14 @@ data BadDisk {}
 
 BadDisk is Shown {
   fn text(self) -> LogLine { "the disk can't be read and should be replaced" }
+}
+
+data NotReplaced { block: Size }
+
+NotReplaced is Shown {
+  fn text(self) -> LogLine {
+    "block {@block} couldn't be read, and wasn't replaced: run the repair again"
+  }
 }
 
 // Until the machine restarts, the system may show the lost bytes as if they were on the disk, and a
@@ -104,8 +112,22 @@ data Outcome { was_good: Bool, traffic: Traffic, unreadable_blocks: Size }
 // It only returns if the copy is good now.
 fn mend(server: settings.Peer, path: Path, file: io.File, may_shrink: Bool) -> Outcome {
   claim if succeeds {
-    io.File.sync returned _
-      and any talk_to returned told { last blocks.index returned found and found.summary == told.0 }
+    io.File.sync returned _ and any talk_to returned told {
+      last blocks.index returned found
+        and found.summary == told.master
+        and found.unreadable.is_empty()
+    }
+  }
+
+  // Each block that couldn't be read has been rewritten, unless it's past the master's end.
+  claim if succeeds {
+    any talk_to returned told {
+      after blocks.index returned found {
+        every block in found.unreadable {
+          4096 * block >= told.master.size or session.is_rewritten(block, found)
+        }
+      }
+    }
   }
 
   // Every change is followed by a sync, and by a new reading of the whole copy.
@@ -131,7 +153,17 @@ fn mend(server: settings.Peer, path: Path, file: io.File, may_shrink: Bool) -> O
     Log.line("warning: some of the copy couldn't be read, so the disk may be failing")
   }
 
-  (master, traffic) = talk_to(server, file, index, may_shrink)
+  Ending { master, traffic, unreplaced } = talk_to(server, file, index, may_shrink)
+  is_too_long = index.summary.size > master.size
+  if is_too_long and not may_shrink {
+    fail TooLong { copy_size: index.summary.size, master_size: master.size }
+  }
+
+  // The final check isn't enough for such a block, since a weak sector may read well next time.
+  if unreplaced.first_where(block => block * block_size < master.size) is some(block) {
+    fail NotReplaced { block }
+  }
+
   if index.summary == master and traffic.blocks == 0 {
     save(file)  // An earlier repair may have been killed just before it did this.
     confirm_unchanged(path, at_start)
@@ -139,14 +171,7 @@ fn mend(server: settings.Peer, path: Path, file: io.File, may_shrink: Bool) -> O
   }
 
   // A short copy has grown already, as its missing blocks were written.
-  if index.summary.size > master.size {
-    if not may_shrink {
-      fail TooLong { copy_size: index.summary.size, master_size: master.size }
-    }
-
-    file.resize(master.size)
-  }
-
+  if is_too_long { file.resize(master.size) }
   save(file)
   as_saved = file.stat()
   if read_copy(file, max_unreadable: 0).summary != master { fail StillDamaged {} }
@@ -173,14 +198,9 @@ fn confirm_unchanged(path: Path, as_read: io.Stat) {
   if io.stat(path) != as_read { fail Disturbed {} }
 }
 
-fn talk_to(
-  server: settings.Peer,
-  file: io.File,
-  index: blocks.Index,
-  may_shrink: Bool,
-) -> (Summary, Traffic) {
+fn talk_to(server: settings.Peer, file: io.File, index: blocks.Index, may_shrink: Bool) -> Ending {
   claim if succeeds {
-    last wire.decode returned :finish(master) and result.0 == master
+    last wire.decode returned :finish(master) and result.master == master
   }
 
   socket = net.connect(server.host, server.port)

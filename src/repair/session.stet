@@ -6,6 +6,10 @@ import /share/wire { Message }
 
 pub data Traffic { rounds: Int = 0, blocks: Int = 0, bytes_sent: Int = 0, bytes_received: Int = 0 }
 
+// `master` is what the whole file should now be. `unreplaced` lists the unreadable blocks that the
+// server didn't send.
+pub data Ending { master: Summary, traffic: Traffic, unreplaced: List<Size> }
+
 pub type Unfinished = stopped(wire.Reason) | cut_off(listener.EndReason)
 
 Unfinished is Shown {
@@ -43,27 +47,37 @@ fn Link.receive(edit self, own_blocks: BlockCount) -> Message {
   wire.decode(concat([header, @read(wire.size_after(header, own_blocks))]), own_blocks)
 }
 
-// Answers the server's questions and writes its blocks. Returns what the whole file should now be.
-pub fn run(
-  take connection: Connection,
-  file: io.File,
-  index: Index,
-  may_shrink: Bool,
-) -> (Summary, Traffic) {
+// Whether one write covered every byte that the copy had in this block.
+pub spec fn is_rewritten(block: Int, index: Index) -> Bool {
+  any io.File.write_at(_, at, bytes) returned _ {
+    at <= 4096 * block and min(4096 * (block + 1), index.summary.size) <= at + bytes.size
+  }
+}
+
+// Answers the server's questions and writes its blocks.
+pub fn run(take connection: Connection, file: io.File, index: Index, may_shrink: Bool) -> Ending {
   claim if succeeds {
-    last Link.receive returned :finish(master) and result.0 == master
+    last Link.receive returned :finish(master) and result.master == master
   }
 
   claim if succeeds {
-    every io.File.write_at(_, _, bytes) returned _ { bytes.is_empty() or result.1.blocks > 0 }
+    every io.File.write_at(_, _, bytes) returned _ { bytes.is_empty() or result.traffic.blocks > 0 }
   }
 
-  var link = Link { connection }
+  claim if succeeds {
+    every block in index.unreadable { result.unreplaced.has(block) or is_rewritten(block, index) }
+  }
+
+  var link = Link { connection }, unreplaced = copy index.unreadable
   link.send(wire.hello(index.summary, may_shrink))
   loop {
     invariant link.traffic.blocks >= 0
     invariant every io.File.write_at(_, _, bytes) returned _ {
       bytes.is_empty() or link.traffic.blocks > 0
+    }
+
+    invariant every block in index.unreadable {
+      unreplaced.has(block) or is_rewritten(block, index)
     }
 
     match link.receive(index.digests.size) {
@@ -78,9 +92,11 @@ pub fn run(
       }
       :blocks(first, bytes) => {
         write_blocks(file, index, first, bytes)
-        link.traffic.blocks += bytes.size.ceil_div(block_size)
+        count = bytes.size.ceil_div(block_size)
+        unreplaced.retain(block => not first <= block < first + count)
+        link.traffic.blocks += count
       }
-      :finish(master) => return (master, link.traffic)
+      :finish(master) => return Ending { master, traffic: link.traffic, unreplaced }
       :stop(reason) => fail Unfinished.stopped(reason)
     }
   }
