@@ -19,6 +19,9 @@ const download_timeout = 15m
 
 // A session's memory and work grow with the number of blocks, and are greatest when each is listed.
 pub fn options(block_count: BlockCount) -> listener.Options {
+  // A download may stall for fifteen minutes, before or after its last block is handed over.
+  claim result.write_timeout >= 15m and result.close_wait >= 15m
+
   listener.Options {
     write_timeout: download_timeout,
     // Once the socket is closed, the system soon gives up on the last blocks that it still holds.
