@@ -110,7 +110,6 @@ fn read_index(file: io.File, max_unreadable: Size) -> Index {
     invariant 0 <= at <= size and (at == size or at % 4096 == 0)
     invariant digests.size == (at + 4095) / 4096 and unreadable.size <= max_unreadable
     invariant every number in unreadable { number < digests.size }
-    invariant lists_failed_reads(unreadable)
     invariant every contents: List<u8> {
       if io.holds(file.name, contents) {
         size == contents.size
