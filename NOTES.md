@@ -1,10 +1,7 @@
 # Notes
 
 ## Open questions
-- The spec asks for a server, and gives no protocol. A school needs something that speaks it, so the project has the school's program too.
-- The spec doesn't say who may ask for a repair. Anyone who can reach the server may, and can download the whole file that way. The school trusts the server that it names.
-- The spec doesn't say what follows a final check that fails. The school is told, and can run the repair again. A download of everything isn't started, since the likeliest cause is the school's own disk.
-- Should one caller's share of the server be limited? A server with 1 GB and a 16 GiB master takes two schools at once, so two strangers who send a hello can have everyone told "busy" for five minutes, or for fifteen by stalling a download.
+None.
 
 ## Rules that must always hold
 1. A block of mine is taken for good only if a check that included it matched.
@@ -18,9 +15,11 @@
 
 ## Other rules
 - A server has one file, which has to be under 16 TiB. It reads all of it before it listens, and each end keeps 8 bytes in memory for each block. The server sets aside 48 more for each block and school, and takes as many schools at once as fit in half of its memory.
+- The school trusts the server that it names.
+- A final check that fails starts no download, since the likeliest cause is the school's own disk. The school is told, and can run the repair again.
 - The copy has to exist, so that a mistyped name doesn't start a download. An empty file gets everything.
 - A copy that's too short gets the missing blocks without questions. Blocks are only compared with those at the same place, so inserted bytes count as damage to all that follows.
-- One I/O error makes a block unreadable, even if a second try would have read it. A few rarer errors, such as a corrupt file system's, can't be told from an I/O error, and count as one. A refusal or a timeout doesn't.
+- One I/O error makes a block unreadable, even if a second try would have read it. A few rarer errors, such as a corrupt file system's, can't be told from an I/O error, and count as one. Any other, such as denied access, ends the repair.
 - If the server doesn't send an unreadable block, the repair fails, even if that block reads well by then. Nothing is remembered from one run to the next.
 - The warning that the disk may be failing is printed before connecting, so it's there even if the repair then fails. `unreadable blocks` also counts any that `--shrink` cut off.
 - A round trip is counted as 4096 bytes, so a good block is sometimes sent to save one.
@@ -33,4 +32,4 @@
 - A second repair of the same copy is refused while the first runs.
 - If another program changes, replaces or removes the copy while it's being checked, or before the result is printed, the repair fails. As with the master, a change that keeps the file's size and time is missed.
 - If the school's disk fails to save, the school is told to restart the machine before trying again. Until then, the system may show the lost bytes as if they were saved, and a repair would find nothing wrong.
-- Links as slow as 8 kbit/s are allowed for. A school may be silent for five minutes over an answer, and waits ten minutes for a silent server, each counted from when the last message would have crossed such a link. A download may stall for fifteen minutes.
+- Links as slow as 8 kbit/s are allowed for. A school may be silent for five minutes over an answer, and waits ten minutes for a silent server, each counted from when the last message would have crossed such a link. A download may stall for fifteen minutes, even after the server has handed over its last block.
