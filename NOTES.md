@@ -4,20 +4,27 @@
 None.
 
 ## Rules that must always hold
+A copy is a file or a folder. For a folder, the rules are about the master's files in it, taken together.
+
 1. A block of mine is taken for good only if a check that included it matched.
 2. Every check that didn't match has one of its blocks replaced before my repair ends.
 3. However bad my copy is, the questions stop within a fixed number of rounds, and I just download the rest.
-4. I'm never asked questions that cost more than downloading the blocks in doubt.
+4. I'm never asked questions that cost more than downloading the blocks in doubt, at their real sizes. The four rounds that may go on a folder's names aren't weighed.
 5. I'm told that my copy is good only if all of it, as it's saved, passes the whole-file check.
 6. A repair never makes my copy worse, even if it's cut off, a message is garbled on the way, or the server's file is changed meanwhile.
 7. My copy never gets shorter unless I gave `--shrink`, whatever the server sends.
 8. A block that my disk couldn't read is never taken for good until it has been replaced and read back.
+9. A repair never creates or changes anything outside my folder, and never removes a file, whatever the server sends.
+10. The server never sends anything from outside its folder, whatever a caller sends.
+11. I'm told that my folder is good only if every one of the master's files is in it, whole and saved.
+12. Files that the master lacks are mine. They're left alone, even with `--shrink`, and are no part of the final check.
+13. A folder is refused before any change if a file is longer than the master's without `--shrink`, or if something of the wrong kind stands where the master has a file, or on the way to it.
 
 ## Other rules
-- A server has one file, which has to be under 16 TiB. It reads all of it before it listens, and each end keeps 8 bytes in memory for each block. The server sets aside 48 more for each block and school, and takes as many schools at once as fit in half of its memory.
+- A server has one file or one folder, which has to be under 16 TiB, with each file counted in whole blocks. It reads all of it before it listens, and each end keeps 8 bytes in memory for each block. The server sets aside 48 more for each block and school, and takes as many schools at once as fit in half of its memory.
 - The school trusts the server that it names.
 - A final check that fails starts no download, since the likeliest cause is the school's own disk. The school is told, and can run the repair again.
-- The copy has to exist, so that a mistyped name doesn't start a download. An empty file gets everything.
+- The copy has to exist, so that a mistyped name doesn't start a download. An empty file or folder gets everything.
 - A copy that's too short gets the missing blocks without questions. Blocks are only compared with those at the same place, so inserted bytes count as damage to all that follows.
 - One I/O error makes a block unreadable, even if a second try would have read it. A few rarer errors, such as a corrupt file system's, can't be told from an I/O error, and count as one. Any other, such as denied access, ends the repair.
 - If the server doesn't send an unreadable block, the repair fails, even if that block reads well by then. Nothing is remembered from one run to the next.
