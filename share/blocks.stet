@@ -6,6 +6,7 @@ pub const block_size = 4096
 pub const max_blocks = (1 << 32) - 1
 
 pub type BlockCount = Int where 0 <= it <= max_blocks
+pub type BlockSize = u16 where it <= block_size
 pub type FileSize = Int where 0 <= it <= max_blocks * block_size
 
 // The whole-file check.

@@ -1,14 +1,24 @@
+import /share/blocks { block_size }
 import ./helpers { Copies, burst_damage, scattered_damage }
 import ./search { Impossible, compare }
 
 data Outcome { rounds: Int, question_bytes: Int, needless_blocks: Int }
 
+fn all_of_size(count: Size, size: BlockSize = block_size) -> List<BlockSize> {
+  List.filled(count, size)
+}
+
 // Runs a whole search, which has to replace every bad block. `garbled` is a checksum's position
 // among all that the school sends.
-fn run(copies: Copies, seed: Int = 0, garbled: Size? = none) -> Outcome {
+fn run(
+  copies: Copies,
+  seed: Int = 0,
+  garbled: Size? = none,
+  size: BlockSize = block_size,
+) -> Outcome {
   var search = Search.new(copies.ours.size), planner = Planner.new(), rng = random.new(seed)
   var sent = 0
-  while planner.next(search, rng.next()) is some(question) {
+  while planner.next(search, all_of_size(copies.ours.size, size), rng.next()) is some(question) {
     for layer in question.layers() {
       var answers = layer.checksums(copies.theirs)
       if garbled is some(at) and sent <= at < sent + answers.size { answers[at - sent] ^= 1 }
@@ -64,6 +74,30 @@ test "nothing is asked if a round would cost more than the file" {
   expect run(burst_damage(each(0, 1), 1)).rounds == 0
 }
 
+test "tiny blocks are sent if that's cheaper than asking about them" {
+  expect run(scattered_damage(1000, 1), size: each(BlockSize(1), 8)).rounds == 0
+  expect run(scattered_damage(1000, 1), size: 9).rounds == 1
+}
+
+test "a few bad blocks among many tiny ones are found for far less than a download" {
+  outcome = run(scattered_damage(20_000, each(1, 20, 200)), each(0..4), size: 20)
+  expect outcome.question_bytes + 20 * outcome.needless_blocks < 16_000
+}
+
+test "a large block that's cleared doesn't pay for questions about tiny ones" {
+  copies = burst_damage(1000, 0)
+  sizes = all_of_size(10) + all_of_size(990, 1)
+  var search = Search.new(1000), planner = Planner.new()
+  expect planner.next(search, sizes, 0) is not none
+
+  copies.ask(edit search, groups.Layer {
+    seed: 0,
+    grouping: :singles(List.filled_by(10, i => u32(i))),
+  })
+
+  expect planner.next(search, sizes, 0) is none
+}
+
 type SmallCount = Int where 0 <= it <= 3000
 
 test "any damage is found" (block_count: SmallCount, damaged: SmallCount, seed: Int) {
@@ -82,7 +116,7 @@ test "whichever checksum is garbled, few good blocks are sent because of it" {
 test "made-up answers can't drag the questions out" (size: SmallCount, odds: [u8; 6], seed: Int) {
   ours = List.filled(size, u64(0))
   var search = Search.new(size), planner = Planner.new(), rng = random.new(seed)
-  while planner.next(search, rng.next()) is some(question) {
+  while planner.next(search, all_of_size(size), rng.next()) is some(question) {
     match_odds = odds[planner.rounds - 1]
     for layer in question.layers() {
       answers =
@@ -98,13 +132,15 @@ test "made-up answers can't drag the questions out" (size: SmallCount, odds: [u8
 test "the questions stop at the last round, or when their allowance is spent" {
   search = Search.new(5000)
   var planner = each(Planner { rounds: max_rounds }, Planner { spent: 5000 * 64 })
-  expect planner.next(search, 0) is none
+  expect planner.next(search, all_of_size(5000), 0) is none
 }
 
 test "the last round leaves nothing for a later one" {
   guess = Estimate { damaged: 1000, intact: 100_000.0 }
-  expect cheapest_move(guess, 101_000, 1_000_000, can_follow_up: true) is :scatter(few, _)
+  expect cheapest_move(guess, 101_000, 101_000 * block_size, 1_000_000, can_follow_up: true)
+      is :scatter(few, _)
     and few < 8
-  expect cheapest_move(guess, 101_000, 1_000_000, can_follow_up: false) is :scatter(many, _)
+  expect cheapest_move(guess, 101_000, 101_000 * block_size, 1_000_000, can_follow_up: false)
+      is :scatter(many, _)
     and many > 12
 }

@@ -3,7 +3,7 @@ import cores
 import net
 import tasks
 import server/listener { Connection, EndReason }
-import /share/blocks { BlockCount, Summary, block_size }
+import /share/blocks { BlockCount, BlockSize, Summary, block_size }
 import /share/groups { Layer, Question, checksum }
 import /share/wire { Hello, Message, checksum_size }
 import ./master { Master }
@@ -158,12 +158,17 @@ fn find_damage(edit connection: Connection, master: Master, school: Summary) -> 
   claim ask.calls.size <= 6
   claim before ask(_, question, _, search) {
     question.block_count == ours.size
-      and plan.is_cheaper_than_download(wire.round_size(question), search)
+      and plan.is_cheaper_than_download(
+        wire.round_size(question),
+        search,
+        List.filled(ours.size, 4096),
+      )
   }
 
   digests = master.index.digests[..comparable_blocks(master.index.summary, school)]
+  sizes = List<BlockSize>.filled(digests.size, block_size)
   var search = Search.new(digests.size), planner = Planner.new()
-  while planner.next(search, u64(Random.below(Int.max_value()))) is some(question) {
+  while planner.next(search, sizes, u64(Random.below(Int.max_value()))) is some(question) {
     invariant ask.calls.size == planner.rounds
     invariant search.cleared.size == digests.size
     invariant are_the_answers(search.findings, digests)
