@@ -1,0 +1,83 @@
+// The files of a library that's a folder, and how their blocks are numbered.
+import cursor
+import leb128
+import sha256
+import ./blocks { BlockCount, FileSize, Summary, TooLarge, block_size }
+
+// A path below the folder, with the system's own bytes, which needn't be UTF-8.
+pub type FilePath = List<u8> where is_inside(it)
+
+fn is_inside(path: [u8]) -> Bool {
+  not path.has(0) and path.split('/').all(name => name != "" and name != "." and name != "..")
+}
+
+pub data Entry { path: FilePath, size: FileSize }
+
+pub fn Entry.encode(self) -> List<u8> {
+  var out = List<u8>()
+  cursor.put_length_prefixed(edit out, @path)
+  leb128.put(edit out, u64(@size))
+  out
+}
+
+pub fn encode_entries(entries: [Entry]) -> List<u8> { entries.flat_map(entry => entry.encode()) }
+
+pub fn decode_entries(bytes: [u8]) -> List<Entry>? {
+  var input = cursor.new(bytes), entries = List<Entry>()
+  while not input.is_at_end() {
+    path = input.length_prefixed() catch _ { return none }
+    size = input.varint_size() catch _ { return none }
+    entries.push(Entry { path: try FilePath.of(copy path), size: try FileSize.of(size) })
+  }
+
+  entries
+}
+
+// The check of some files' names and sizes.
+pub fn names_summary(entries: [Entry]) -> Summary { summary_of(encode_entries(entries)) }
+
+pub fn summary_of(bytes: [u8]) -> Summary {
+  Summary {
+    size: FileSize.of(bytes.size) else panic("it's in memory"),
+    sha256: sha256.sha256(bytes),
+  }
+}
+
+// The master's files. Each has its own blocks, which are numbered on from the last file's.
+pub type Catalog {
+  pub readonly entries: List<Entry>,
+  pub readonly first_blocks: List<BlockCount>,
+  pub readonly block_count: BlockCount,
+}
+  claim @first_blocks.size == @entries.size
+
+pub fn Catalog.new(take entries: List<Entry>) -> Catalog fails TooLarge {
+  claim if succeeds { result.entries == entries }
+
+  var first_blocks = List<BlockCount>(), block_count: BlockCount = 0
+  for entry in entries {
+    first_blocks.push(block_count)
+    block_count = BlockCount.of(block_count + entry.size.ceil_div(block_size)) else fail TooLarge {}
+  }
+
+  Catalog { entries, first_blocks, block_count }
+}
+
+// Where a block is: which file has it, its number in that file, and the bytes from there to the
+// end.
+pub data Place { file: Size, block: BlockCount, bytes_left: FileSize }
+
+pub fn Catalog.place_of(self, number: Size) -> Place? {
+  claim if result is some(place) {
+    place.file < @entries.size
+      and number == @first_blocks[place.file] + place.block
+      and 4096 * place.block + place.bytes_left == @entries[place.file].size
+  }
+
+  if number >= @block_count { return none }
+
+  // An empty file begins at the same number as the file after it.
+  file = @first_blocks.partition_point(first => first <= number) - 1
+  block = number - @first_blocks[file]
+  Place { file, block, bytes_left: @entries[file].size - block * block_size }
+}

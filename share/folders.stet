@@ -1,0 +1,43 @@
+// Reading a folder. `io.Folder` follows no link, opens only regular files and can't be led outside.
+import io
+import system
+import ./blocks { Index, Summary }
+import ./catalog { Entry, FilePath }
+
+// A path as `io.Folder` takes it.
+pub fn name_of(path: [u8]) -> Text { system.decode_file_name(path) }
+
+// Everything below the folder, in the byte order of its paths. A subfolder that can't be listed is
+// passed to `on_failure`.
+pub fn list<E>(
+  folder: io.Folder,
+  on_failure: fn([u8], io.Error) fails E | io.Error,
+) -> Map<FilePath, io.Stat> {
+  found = folder.walk(
+    enter: _ => true,
+    on_failure: (name, error) => on_failure(system.raw_name_bytes(name), error),
+  )
+
+  var pairs = found.map(one => {
+    (FilePath.of(system.raw_name_bytes(one.name)) else panic("a walk stays inside"), one.stat)
+  })
+
+  pairs.sort_by(pair => pair.0[..])
+  Map.of_pairs(pairs)
+}
+
+// A file as it was when it was read.
+pub data Reading { entry: Entry, sha256: [u8; 32], stat: io.Stat }
+
+pub fn read_file(folder: io.Folder, path: FilePath, max_unreadable: Size = 0) -> (Reading, Index) {
+  file = folder.open(name_of(path))
+  stat = file.stat()
+  index = blocks.index(file, max_unreadable)
+  entry = Entry { path, size: index.summary.size }
+  (Reading { entry, sha256: index.summary.sha256, stat }, index)
+}
+
+// The final check of a folder, which covers the name, size and bytes of each of these files.
+pub fn contents_summary(files: [Reading]) -> Summary {
+  catalog.summary_of(files.flat_map(file => concat([file.entry.encode(), file.sha256])))
+}
