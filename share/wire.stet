@@ -29,6 +29,7 @@ pub table Reason | code: u8 | text: Literal {
   busy           | 1        | "the server is busy, so try again later"
   master_failed  | 2        | "the server's own file has changed or can't be read"
   impossible     | 3        | "the server got answers that no copy could give"
+  has_folder     | 4        | "the server has a folder, so use --folder"
 }
 
 table Kind | code: u8 {

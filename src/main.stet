@@ -1,4 +1,5 @@
-// The server, which keeps a good copy of a file and repairs the schools' copies from it.
+// The server, which keeps a good copy of a file or a folder, and repairs the schools' copies from
+// it.
 import cli
 import net
 import tasks
@@ -6,10 +7,10 @@ import server/listener
 import ./master
 import ./talk
 
-// Finds and replaces the damaged blocks in schools' copies of a file.
+// Finds and replaces the damaged blocks in schools' copies of a file or a folder.
 data Options is cli.Cli {
   listen: net.Address,  // where schools connect
-  master: cli.File,     // the good copy of the file
+  master: cli.File,     // the good copy of the file or folder
 }
 
 // The exit code is 2 for a bad option, and 1 for any other failure.
@@ -19,7 +20,7 @@ fn main() {
   has_listened = listener.serve(
     address.host,
     address.port,
-    talk.options(good_copy.index.digests.size),
+    talk.options(good_copy.digests.size),
     port => Console.line("listening on {address.line_with_port(port)}"),
     connection => talk.repair(edit connection, good_copy),
     talk.send_goodbye,

@@ -130,7 +130,7 @@ fn server_for_one_school() -> u8 {
   _ = listener.serve(
     "0.0.0.0",
     8090,
-    listener.Options { ..talk.options(good_copy.index.digests.size), max_connections: 1 },
+    listener.Options { ..talk.options(good_copy.digests.size), max_connections: 1 },
     _ => {},
     connection => talk.repair(edit connection, good_copy),
     talk.send_goodbye,
@@ -241,7 +241,7 @@ fn is_called_good(file: [u8], caller: Str) -> Bool {
 test "a master that's rewritten during startup isn't served as half old and half new" {
   earlier = library(257 * block_size)  // This takes two reads.
   later = damaged(earlier, [0, 256])
-  operation = each(1..=8)
+  operation = each(1..=9)
   scenarios.run(main, autostart: false, files: [("library", earlier)], () => {
     // A change is noticed by the file's time, so it has to come later than the first write.
     wait(1m)
@@ -257,7 +257,7 @@ test "a master that's rewritten during startup isn't served as half old and half
     )
 
     // So the pause works, and no operation was left out.
-    if operation is 1 | 8 { expect (rewrite is none) == (operation == 8) }
+    if operation is 1 | 9 { expect (rewrite is none) == (operation == 9) }
 
     if server.stdout().starts_with("listening on") {
       expect is_called_good(earlier, "first") or is_called_good(later, "second")
@@ -912,5 +912,52 @@ test "a block that failed once isn't taken for good if the server leaves it out"
     _ = write_bytes("script", script, 1s)
     expect process.wait_for_exit(1s) == 1 and process.stdout() == ""
     expect process.stderr().contains("block 1 couldn't be read, and wasn't replaced")
+  })
+}
+
+// The rest of these tests are about a library that's a folder.
+type Files = List<(Text, List<u8>)>
+
+fn put_files(machine: scenarios.TestHost, top: Path, files: Files) {
+  machine.run_function(() => {
+    folder = io.Folder.open_or_create(top)
+    for (name, bytes) in files {
+      if name.cut_last('/') is (parent, some(_)) { folder.make_folders(parent, durable: false) }
+      folder.open_to_write(name, durable: false).write_at(0, bytes)
+    }
+
+    folder.sync_tree()
+  })
+}
+
+fn start_folder_server() -> HostProcess {
+  process = start_command("--listen 0.0.0.0:8090 --master library")
+  wait(1s)
+  process
+}
+
+fn with_folder_server(files: Files, scene: fn()) {
+  scenarios.run(
+    main,
+    autostart: false,
+    other_programs: _ => with Disk = WornDisk {} { school.main() },
+    () => {
+      put_files(main_host(), "library", files)
+      expect start_folder_server().stdout().starts_with("listening on")
+      scene()
+    },
+  )
+}
+
+fn few_files() -> Files {
+  [(".hidden/empty", []), ("a.txt", library(5)), ("é b/c.bin", library(block_size + 1))]
+}
+
+test "a school with a file is told that the server has a folder" {
+  with_folder_server(few_files(), () => {
+    host("school").write_file("copy", library(5))
+    result = run_repair(flags: each("", "--shrink"))
+    expect (result.exit_code, result.stdout) == (1, "") and saved_copy() == library(5)
+    expect result.stderr.contains("the server has a folder")
   })
 }

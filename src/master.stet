@@ -1,42 +1,104 @@
-// The server's good copy of the file.
+// The server's good copy, which is a file or a folder.
 import io
-import /share/blocks { Index, are_digests_of, block_size }
+import /share/blocks { Summary, are_digests_of, block_size }
+import /share/catalog { Catalog }
+import /share/folders { Reading }
 
-// The file stays open, so putting a new one in its place doesn't disturb a running server.
-pub type Master { file: io.File, pub readonly index: Index }
+// `summary` is the final check. A folder's `digests` are those of each of its files in turn.
+pub type Master { source: Source, pub readonly summary: Summary, pub readonly digests: List<u64> }
 
-pub data Changed { block: Int }
+// It stays open, so putting a new one in its place doesn't disturb a running server.
+type Source = file(io.File) | folder(io.Folder, Library)
+
+// What a folder held at startup. There's one of `files` for each of the catalog's entries.
+pub type Library { pub readonly catalog: Catalog, files: List<Reading> }
+
+pub data Changed { file: Text, block: Int }
 
 Changed is Shown {
-  fn text(self) -> LogLine { "block {@block} has changed since the server started" }
+  fn text(self) -> LogLine {
+    "{@file}: block {@block} has changed since the server started"
+  }
 }
 
 pub fn open(path: Path) -> Master {
+  if io.stat(path)?.kind == :folder { return open_folder(io.Folder.open_to_read(path)) }
+
   file = io.open(path)
   index = blocks.index(file)
-  Master { file, index }
+  Master { source: :file(file), summary: index.summary, digests: index.digests }
 }
 
-// Whether the bytes are `count` whole blocks from `first` on, each with its digest from startup.
+fn open_folder(take folder: io.Folder) -> Master {
+  listed = list_files(folder)
+  var files = List<Reading>(), digests = List<u64>()
+  for path, _ in listed {
+    (file, index) = folders.read_file(folder, path)
+    files.push(file)
+    digests.extend(index.digests)
+  }
+
+  if list_files(folder) != listed { fail folder.error("", :changed) }
+
+  summary = folders.contents_summary(files)
+  library = Library { catalog: Catalog.new(files.map(file => file.entry)), files }
+  Master { source: :folder(folder, library), summary, digests }
+}
+
+fn list_files(folder: io.Folder) -> Map<catalog.FilePath, io.Stat> {
+  folders.list(folder, (_, error) => fail error).filter((_, stat) => stat.kind is :file)
+}
+
+// None if the master is a single file.
+pub fn Master.library(self) -> read Library? {
+  if @source is :folder(_, library) { library } else { none }
+}
+
+// The bytes from the start of a block to the end of its file.
+pub fn Master.bytes_left(self, block: Size) -> Int {
+  library = @library() else return @summary.size - block * block_size
+  library.catalog.place_of(block)?.bytes_left else 0
+}
+
+// Whether the bytes are `count` whole blocks of one file from `first` on, each with its digest from
+// startup.
 pub spec fn Master.has_blocks(self, first: Int, count: Int, bytes: [u8]) -> Bool {
-  0 <= first < first + count <= @index.digests.size
-    and bytes.size == min(4096 * count, @index.summary.size - 4096 * first)
-    and are_digests_of(@index.digests[first..first + count], bytes)
+  0 <= first < first + count <= @digests.size
+    and bytes.size == min(4096 * count, @bytes_left(first))
+    and are_digests_of(@digests[first..first + count], bytes)
 }
 
-// Reads `count` blocks, and fails unless they're still the ones that were indexed. Otherwise a
-// fault in the server's own disk would be copied to every school.
+// Reads `count` blocks of one file, and fails unless they're still the ones that were indexed.
+// Otherwise a fault in the server's own disk would be copied to every school.
 pub fn Master.read_blocks(self, first: Size, count: Size) -> List<u8> {
-  require count > 0, first + count <= @index.digests.size
+  require count > 0, first + count <= @digests.size, (count - 1) * block_size < @bytes_left(first)
   claim if succeeds { @has_blocks(first, count, result) }
 
-  start = first * block_size
-  var bytes = List.filled(min(count * block_size, @index.summary.size - start), u8(0))
-  size = @file.read_at(start, edit bytes)
-  if size < bytes.size { fail Changed { block: first + size / block_size } }
+  digests = @digests[first..first + count]
+  size = min(count * block_size, @bytes_left(first))
+  match @source {
+    :file(file) => read_unchanged(file, first, size, digests)
+    :folder(folder, library) => {
+      place = library.catalog.place_of(first) else panic("the catalog has every block")
+      file = folder.open(folders.name_of(library.catalog.entries[place.file].path))
+      read_unchanged(file, place.block, size, digests)
+    }
+  }
+}
+
+// `first` is a block's number in this file.
+fn read_unchanged(file: io.File, first: Size, size: Size, digests: [u64]) -> List<u8> {
+  require digests.size == size.ceil_div(block_size)
+  claim if succeeds { result.size == size and are_digests_of(digests, result) }
+
+  var bytes = List.filled(size, u8(0))
+  size_read = file.read_at(first * block_size, edit bytes)
+  if size_read < size {
+    fail Changed { file: file.name, block: first + size_read / block_size }
+  }
 
   for i, digest in blocks.block_digests(bytes) {
-    if digest != @index.digests[first + i] { fail Changed { block: first + i } }
+    if digest != digests[i] { fail Changed { file: file.name, block: first + i } }
   }
 
   bytes

@@ -35,13 +35,13 @@ pub fn options(block_count: BlockCount) -> listener.Options {
 
 // Whether the school's copy is longer than the master, and mayn't be cut.
 spec fn is_refused(master: Master) -> Bool {
-  any read_hello returned some(hello) {
-    hello.summary.size > master.index.summary.size and not hello.may_shrink
+  master.library() is none and any read_hello returned some(hello) {
+    hello.summary.size > master.summary.size and not hello.may_shrink
   }
 }
 
 spec fn has_sent_all_it_needs(master: Master) -> Bool {
-  (any read_hello returned some(hello) { hello.summary == master.index.summary })
+  (any read_hello returned some(hello) { hello.summary == master.summary })
     or any find_damage returned wanted { send_blocks(_, _, wanted) returned true }
 }
 
@@ -51,9 +51,10 @@ spec fn is_true(message: Message, master: Master) -> Bool {
     :question(_) => true
     :blocks(first, bytes) => master.has_blocks(first, (bytes.size + 4095) / 4096, bytes)
     :finish(summary) =>
-      summary == master.index.summary and (is_refused(master) or has_sent_all_it_needs(master))
+      summary == master.summary and (is_refused(master) or has_sent_all_it_needs(master))
     :stop(:impossible) => find_damage failed Impossible(_)
     :stop(:master_failed) | :stop(:busy) => Master.read_blocks failed _
+    :stop(:has_folder) => master.library() is not none
   }
 }
 
@@ -76,14 +77,15 @@ pub fn repair(edit connection: Connection, master: Master) {
 
   connection.mark_idle()
   Hello { summary: school, may_shrink } = read_hello(edit connection) else return
+  if master.library() is not none { return connection.send(wire.encode(:stop(:has_folder))) }
 
   // The final check tells the school the master's size, and it then refuses the repair itself.
-  if school.size > master.index.summary.size and not may_shrink {
+  if school.size > master.summary.size and not may_shrink {
     return send_final_check(edit connection, master)
   }
 
   // If the whole-file check matches already, it clears every block.
-  if school != master.index.summary {
+  if school != master.summary {
     wanted = find_damage(edit connection, master, school) catch Impossible(_) {
       return connection.send(wire.encode(:stop(:impossible)))
     }
@@ -95,7 +97,7 @@ pub fn repair(edit connection: Connection, master: Master) {
 }
 
 fn send_final_check(edit connection: Connection, master: Master) {
-  connection.send(wire.encode(:finish(master.index.summary)))
+  connection.send(wire.encode(:finish(master.summary)))
 }
 
 // How many blocks at the start of the file are the same size in both copies.
@@ -143,8 +145,8 @@ spec fn are_the_answers(findings: [Finding], ours: [u64]) -> Bool {
 
 // Says of each of the master's blocks whether the school needs it.
 fn find_damage(edit connection: Connection, master: Master, school: Summary) -> List<Bool> {
-  spec ours = master.index.digests[..comparable_blocks(master.index.summary, school)]
-  claim if succeeds { result.size == master.index.digests.size }
+  spec ours = master.digests[..comparable_blocks(master.summary, school)]
+  claim if succeeds { result.size == master.digests.size }
   claim if succeeds {
     every block, is_wanted in result { is_wanted or is_cleared_by_school(block, ours) }
   }
@@ -165,7 +167,7 @@ fn find_damage(edit connection: Connection, master: Master, school: Summary) -> 
       )
   }
 
-  digests = master.index.digests[..comparable_blocks(master.index.summary, school)]
+  digests = master.digests[..comparable_blocks(master.summary, school)]
   sizes = List<BlockSize>.filled(digests.size, block_size)
   var search = Search.new(digests.size), planner = Planner.new()
   while planner.next(search, sizes, u64(Random.below(Int.max_value()))) is some(question) {
@@ -177,7 +179,7 @@ fn find_damage(edit connection: Connection, master: Master, school: Summary) -> 
   }
 
   var wanted = cores.compute(() => search.replacements()) else fail EndReason.full
-  wanted.grow_to(master.index.digests.size, true)
+  wanted.grow_to(master.digests.size, true)
   wanted
 }
 
@@ -276,7 +278,8 @@ fn send_blocks(edit connection: Connection, master: Master, wanted: [Bool]) -> B
   var next = 0
   while wanted[next..].find(true) is some(gap) {
     first = next + gap
-    run = wanted[first..].first_items(wire.max_blocks_per_message)
+    left_in_file = master.bytes_left(first).ceil_div(block_size)
+    run = wanted[first..].first_items(min(wire.max_blocks_per_message, left_in_file))
     count = run.find(false) else run.size
     if not send_run(edit connection, master, first, count) { return false }
     next = first + count
@@ -297,7 +300,7 @@ fn send_run(edit connection: Connection, master: Master, first: Size, count: Siz
   bytes = master.read_blocks(first, count) catch e {
     // A shutdown cancels a read, which is no fault of the master's.
     is_shutting_down = tasks.is_canceled()
-    if not is_shutting_down { Log.line("can't use the master file: {e}") }
+    if not is_shutting_down { Log.line("can't use the master: {e}") }
     connection.send(wire.encode(:stop(if is_shutting_down { :busy } else { :master_failed })))
     return false
   }
