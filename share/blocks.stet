@@ -25,6 +25,12 @@ TooLarge is Shown {
   fn text(self) -> LogLine { "the file is too large: it has to be under 16 TiB" }
 }
 
+// How many blocks at the start of a file are the same size in both copies.
+pub fn comparable_count(ours: FileSize, theirs: FileSize) -> BlockCount {
+  if ours == theirs { return ours.ceil_div(block_size) }
+  min(ours, theirs) / block_size
+}
+
 // A block's digest as PROTOCOL.md has it, which is taken over every byte.
 pub spec fn digest_of(block: [u8]) -> u64 { sha256_of(block).be64(0) else 0 }
 

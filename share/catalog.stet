@@ -2,7 +2,7 @@
 import cursor
 import leb128
 import sha256
-import ./blocks { BlockCount, FileSize, Summary, TooLarge, block_size }
+import ./blocks { BlockCount, BlockSize, FileSize, Summary, TooLarge, block_size }
 
 // A path below the folder, with the system's own bytes, which needn't be UTF-8.
 pub type FilePath = List<u8> where is_inside(it)
@@ -80,4 +80,22 @@ pub fn Catalog.place_of(self, number: Size) -> Place? {
   file = @first_blocks.partition_point(first => first <= number) - 1
   block = number - @first_blocks[file]
   Place { file, block, bytes_left: @entries[file].size - block * block_size }
+}
+
+pub data Comparable { number: u32, size: BlockSize }
+
+// The blocks that are the same size in a school's copy, which are the ones that questions are
+// about. `held` has the copy's size for each file, or none if that's missing.
+pub fn Catalog.comparable_blocks(self, held: [FileSize?]) -> List<Comparable> {
+  require held.size == @entries.size
+
+  var comparable = List<Comparable>()
+  for file, entry in @entries {
+    for block in 0..blocks.comparable_count(entry.size, held[file] else continue) {
+      size = min(entry.size - block * block_size, block_size)
+      comparable.push(Comparable { number: u32(@first_blocks[file] + block), size: u16(size) })
+    }
+  }
+
+  comparable
 }

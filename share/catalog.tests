@@ -39,3 +39,10 @@ test "a folder may have as many blocks as a file" {
   expect Catalog.new([almost, entry("b", 1)]).block_count == blocks.max_blocks
   expect Catalog.new([almost, entry("b", 1), entry("c", 1)]) fails TooLarge {}
 }
+
+test "a file that's missing or the wrong size leaves the others' blocks to be compared" {
+  library = Catalog.new(["a", "b", "c", "d"].map(path => entry(path, block_size + 5)))
+  comparable = library.comparable_blocks([none, block_size + 4, block_size + 5, 9 * block_size])
+  expect comparable.map(block => (block.number, block.size))
+    == [(2, 4096), (4, 4096), (5, 5), (6, 4096)]
+}

@@ -6,21 +6,34 @@ import ./blocks { BlockCount, FileSize, Summary, block_size }
 import ./groups { Grouping, Question, Scatter }
 
 pub const magic = "mend/3\n"
+pub const folder_magic = "tree/1\n"
 const summary_size = 40
 pub const header_size = 5
 const crc_size = 4
 pub const hello_size = magic.size + summary_size + 1 + crc_size
+pub const folder_hello_size = folder_magic.size + 2 * summary_size + crc_size
 pub const checksum_size = 4
 pub const max_blocks_per_message = 16
+pub const max_names_size = max_blocks_per_message * block_size
 pub const max_layers = 64
 
 // What the school begins with: its copy's summary, and whether the copy may be cut.
 pub data Hello { summary: Summary, may_shrink: Bool }
 
+// What a school with a folder begins with. It can't tell which files are its own yet, so both
+// checks are of all that it could read.
+pub data FolderHello { names: Summary, contents: Summary }
+
+// The school's reply to a list of names. `sizes` has its own size for each, or none if it lacks the
+// file. `contents` is the final check of all of the master's files that it has.
+pub data Holdings { contents: Summary, sizes: List<FileSize?> }
+
 // What the server sends.
 pub type Message =
   | question(Question)
   | blocks(first: u32, bytes: List<u8>)
+  | names(List<u8>)
+  | names_end(Summary)
   | finish(Summary)
   | stop(Reason)
 
@@ -30,13 +43,17 @@ pub table Reason | code: u8 | text: Literal {
   master_failed  | 2        | "the server's own file has changed or can't be read"
   impossible     | 3        | "the server got answers that no copy could give"
   has_folder     | 4        | "the server has a folder, so use --folder"
+  has_file       | 5        | "the server has a single file, so use --file"
 }
 
-table Kind | code: u8 {
-  question | 'Q'
-  blocks   | 'B'
-  finish   | 'F'
-  stop     | 'S'
+table Kind  | code: u8 {
+  question  | 'Q'
+  blocks    | 'B'
+  names     | 'N'
+  names_end | 'E'
+  holdings  | 'H'
+  finish    | 'F'
+  stop      | 'S'
 }
 
 pub data Malformed {}
@@ -63,6 +80,48 @@ pub fn decode_hello(bytes: [u8]) -> Hello? {
   Hello { summary: try decode_summary(body[..body.size - 1]), may_shrink: flag == 1 }
 }
 
+pub fn folder_hello(sent: FolderHello) -> List<u8> {
+  with_crc(concat([folder_magic, encode_summary(sent.names), encode_summary(sent.contents)]))
+}
+
+pub fn decode_folder_hello(bytes: [u8]) -> FolderHello? {
+  claim if result is not none { is_intact(bytes) }
+
+  checked = try without_crc(bytes)
+  body = try checked.strip_prefix(folder_magic)
+  names = try decode_summary(body.first_items(summary_size))
+  FolderHello { names, contents: try decode_summary(body[summary_size..]) }
+}
+
+// These have a CRC for the same reason as the hello.
+pub fn encode_holdings(held: Holdings) -> List<u8> {
+  var body = encode_summary(held.contents)
+  for size in held.sizes { put_number(edit body, size.map(bytes => bytes + 1) else 0) }
+
+  frame(:holdings, body)
+}
+
+// The whole size of the holdings that begin with this header. A file's size takes 7 bytes at most.
+pub fn holdings_size(header: [u8], file_count: Size) -> Size? {
+  size = try header.be32(1)
+  if header[0] != Kind.holdings.code or size > summary_size + 7 * file_count { return none }
+  header_size + Int(size) + crc_size
+}
+
+pub fn decode_holdings(bytes: [u8], file_count: Size) -> Holdings? {
+  claim if result is some(held) { is_intact(bytes) and held.sizes.size == file_count }
+
+  body = (try without_crc(bytes))[header_size..]
+  contents = try decode_summary(body.first_items(summary_size))
+  var input = cursor.new(body[summary_size..]), sizes = List<FileSize?>()
+  for _ in 0..file_count {
+    number = input.varint_size() catch _ { return none }
+    sizes.push(if number == 0 { none } else { try FileSize.of(number - 1) })
+  }
+
+  if input.is_at_end() { Holdings { contents, sizes } } else { none }
+}
+
 fn encode_summary(summary: Summary) -> List<u8> {
   concat([u64(summary.size).be_bytes(), summary.sha256])
 }
@@ -78,6 +137,8 @@ pub fn encode(message: Message) -> List<u8> {
   match message {
     :question(question) => frame(:question, encode_question(question))
     :blocks(first, bytes) => frame(:blocks, concat([first.be_bytes(), bytes]))
+    :names(bytes) => frame(:names, bytes)
+    :names_end(summary) => frame(:names_end, encode_summary(summary))
     :finish(summary) => frame(:finish, encode_summary(summary))
     :stop(reason) => frame(:stop, [reason.code])
   }
@@ -132,6 +193,9 @@ pub fn decode(bytes: [u8], own_blocks: BlockCount) -> Message fails Malformed {
   match kind {
     :question => :question(decode_question(body, own_blocks) catch _ { fail Malformed {} })
     :blocks => :blocks(body.be32(0) else fail Malformed {}, body[4..])
+    :names => :names(body)
+    :names_end => :names_end(decode_summary(body) else fail Malformed {})
+    :holdings => fail Malformed {}
     :finish => :finish(decode_summary(body) else fail Malformed {})
     :stop => :stop(Reason.all.first_where(reason => body == [reason.code]) else fail Malformed {})
   }

@@ -10,8 +10,31 @@ test "a hello reads back as it was written" (sent: Hello) {
   expect bytes.size == hello_size and decode_hello(bytes) == sent
 }
 
+test "a folder's hello reads back as it was written" (sent: FolderHello) {
+  bytes = folder_hello(sent)
+  expect bytes.size == folder_hello_size and decode_folder_hello(bytes) == sent
+}
+
+test "holdings read back as they were written, for just that many files" (held: Holdings) {
+  bytes = encode_holdings(held)
+  expect holdings_size(bytes[..header_size], held.sizes.size) == bytes.size
+  expect decode_holdings(bytes, held.sizes.size) == held
+  expect decode_holdings(bytes, held.sizes.size + 1) is none
+}
+
+test "no holdings can make the server panic" (summary: Summary, sizes: List<u8>, file_count: u8) {
+  bytes = frame(:holdings, concat([each(encode_summary(summary), []), sizes]))
+  if decode_holdings(bytes, Int(file_count)) is some(held) { expect held.sizes.size == file_count }
+}
+
 test "a message reads back as it was written" (first: u32, bytes: List<u8>, summary: Summary) {
-  message: Message = each(:blocks(first, bytes), :finish(summary), :stop(each(Reason.all)))
+  message: Message = each(
+    :blocks(first, bytes),
+    :names(bytes),
+    :names_end(summary),
+    :finish(summary),
+    :stop(each(Reason.all)),
+  )
   expect read_back(encode(message)) == message
 }
 

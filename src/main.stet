@@ -20,7 +20,7 @@ fn main() {
   has_listened = listener.serve(
     address.host,
     address.port,
-    talk.options(good_copy.digests.size),
+    talk.options(good_copy),
     port => Console.line("listening on {address.line_with_port(port)}"),
     connection => talk.repair(edit connection, good_copy),
     talk.send_goodbye,

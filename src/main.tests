@@ -12,6 +12,7 @@ import server/scenarios {
   send_sigterm, set_disk_fault, start_command, wait, write_bytes, write_file,
 }
 import /share/blocks { Summary, block_size }
+import /share/catalog { Entry }
 import /share/groups { Grouping, Question, Scatter }
 import /share/wire
 import ./repair/main as school
@@ -130,7 +131,7 @@ fn server_for_one_school() -> u8 {
   _ = listener.serve(
     "0.0.0.0",
     8090,
-    listener.Options { ..talk.options(good_copy.digests.size), max_connections: 1 },
+    listener.Options { ..talk.options(good_copy), max_connections: 1 },
     _ => {},
     connection => talk.repair(edit connection, good_copy),
     talk.send_goodbye,
@@ -959,5 +960,61 @@ test "a school with a file is told that the server has a folder" {
     result = run_repair(flags: each("", "--shrink"))
     expect (result.exit_code, result.stdout) == (1, "") and saved_copy() == library(5)
     expect result.stderr.contains("the server has a folder")
+  })
+}
+
+fn entries_of(files: Files) -> List<Entry> {
+  files.map(((name, bytes)) => Entry { path: copy name.bytes, size: bytes.size })
+}
+
+fn names_of(files: Files) -> Summary { catalog.names_summary(entries_of(files)) }
+
+fn contents_of(files: Files) -> Summary {
+  entries = entries_of(files)
+  summary(
+    List
+      .filled_by(files.size, i => concat([entries[i].encode(), sha256.sha256(files[i].1)]))
+      .flatten()
+  )
+}
+
+fn hello_for(files: Files) -> List<u8> {
+  wire.folder_hello(wire.FolderHello { names: names_of(files), contents: contents_of(files) })
+}
+
+test "a good folder gets only the two checks" {
+  files = few_files()
+  with_folder_server(files, () => {
+    reply = write_bytes("school", hello_for(files), 1s)
+    expect messages(reply.bytes()) == [:names_end(names_of(files)), :finish(contents_of(files))]
+    expect reply.is_closed()
+  })
+}
+
+test "an empty folder gets the names, and then each file's blocks by themselves" {
+  files = few_files()
+  with_folder_server(files, () => {
+    expect messages(write_bytes("school", hello_for([]), 1s).bytes())
+      == [:names(catalog.encode_entries(entries_of(files))), :names_end(names_of(files))]
+
+    held = wire.Holdings { contents: contents_of([]), sizes: [none, none, none] }
+    expect messages(write_bytes("school", wire.encode_holdings(held), 1s).bytes())
+      == [:blocks(0, files[1].1), :blocks(1, files[2].1), :finish(contents_of(files))]
+  })
+}
+
+test "whichever byte of a folder's hello or holdings is garbled, no block is sent" {
+  files = few_files()
+  hello = hello_for([])
+  held = wire.encode_holdings(wire.Holdings { contents: contents_of([]), sizes: [0, 4, none] })
+  with_folder_server(files, () => {
+    for at in 0..hello.size + held.size {
+      var sent = hello + held
+      sent[at] ^= 1
+      reply = write_bytes("school", sent, 6m)
+      expect reply.is_closed()
+        and messages(reply.bytes()).size == if at < hello.size { 0 } else { 2 }
+      close("school")
+    }
   })
 }

@@ -10,8 +10,13 @@ pub type Master { source: Source, pub readonly summary: Summary, pub readonly di
 // It stays open, so putting a new one in its place doesn't disturb a running server.
 type Source = file(io.File) | folder(io.Folder, Library)
 
-// What a folder held at startup. There's one of `files` for each of the catalog's entries.
-pub type Library { pub readonly catalog: Catalog, files: List<Reading> }
+// What a folder held at startup. There's one of `files` for each of the catalog's entries, and
+// `names` is the check of their names and sizes.
+pub type Library {
+  pub readonly catalog: Catalog,
+  pub readonly names: Summary,
+  files: List<Reading>,
+}
 
 pub data Changed { file: Text, block: Int }
 
@@ -41,7 +46,8 @@ fn open_folder(take folder: io.Folder) -> Master {
   if list_files(folder) != listed { fail folder.error("", :changed) }
 
   summary = folders.contents_summary(files)
-  library = Library { catalog: Catalog.new(files.map(file => file.entry)), files }
+  entries = files.map(file => file.entry)
+  library = Library { names: catalog.names_summary(entries), catalog: Catalog.new(entries), files }
   Master { source: :folder(folder, library), summary, digests }
 }
 

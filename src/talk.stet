@@ -3,63 +3,76 @@ import cores
 import net
 import tasks
 import server/listener { Connection, EndReason }
-import /share/blocks { BlockCount, BlockSize, Summary, block_size }
+import /share/blocks { BlockSize, Summary, block_size }
+import /share/catalog { Comparable }
 import /share/groups { Layer, Question, checksum }
-import /share/wire { Hello, Message, checksum_size }
-import ./master { Master }
+import /share/wire { FolderHello, Hello, Message, checksum_size }
+import ./master { Library, Master }
+import ./naming
 import ./plan { Planner }
 import ./search { Finding, Impossible, Search, compare, has_member }
 
 // A school has to work through all of its digests for each layer before it can answer.
-const answer_timeout = 5m
+pub const answer_timeout = 5m
 
 // The system may only report a school's reading in steps of 360 KB, which are six minutes apart on
 // the slowest link.
 const download_timeout = 15m
 
 // A session's memory and work grow with the number of blocks, and are greatest when each is listed.
-pub fn options(block_count: BlockCount) -> listener.Options {
+pub fn options(master: Master) -> listener.Options {
   // A download may stall for fifteen minutes, before or after its last block is handed over.
   claim result.write_timeout >= 15m and result.close_wait >= 15m
+
+  block_count = master.digests.size
+  var memory = (256 << 10) + 50 * block_count
+  if master.library() is some(library) {
+    memory += 24 * block_count + 64 * library.catalog.entries.size + 2 * library.names.size
+  }
 
   listener.Options {
     write_timeout: download_timeout,
     // Once the socket is closed, the system soon gives up on the last blocks that it still holds.
     close_wait: download_timeout,
     shutdown_timeout: 4s,
-    files_per_connection: 0,
-    memory_per_connection: (256 << 10) + 48 * block_count,
+    files_per_connection: if master.library() is none { 0 } else { 1 },
+    memory_per_connection: memory,
     limits: tasks.Limits { cpu: :per_slice(10s + 2us * block_count) },
   }
 }
 
 // Whether the school's copy is longer than the master, and mayn't be cut.
 spec fn is_refused(master: Master) -> Bool {
-  master.library() is none and any read_hello returned some(hello) {
+  master.library() is none and any read_hello returned some(:file(hello)) {
     hello.summary.size > master.summary.size and not hello.may_shrink
   }
 }
 
 spec fn has_sent_all_it_needs(master: Master) -> Bool {
-  (any read_hello returned some(hello) { hello.summary == master.summary })
-    or any find_damage returned wanted { send_blocks(_, _, wanted) returned true }
+  (any read_hello returned some(:file(hello)) { hello.summary == master.summary })
+    or (any naming.compare_names returned some(held) { held.contents == master.summary })
+    or (any find_file_damage returned wanted { send_blocks(_, _, wanted) returned true })
+    or any find_folder_damage returned wanted { send_blocks(_, _, wanted) returned true }
 }
 
 // Whether a message is true, and so can't harm a copy or blame the wrong party.
 spec fn is_true(message: Message, master: Master) -> Bool {
   match message {
     :question(_) => true
+    :names(_) => master.library() is not none
+    :names_end(names) => master.library() is some(library) and names == library.names
     :blocks(first, bytes) => master.has_blocks(first, (bytes.size + 4095) / 4096, bytes)
     :finish(summary) =>
       summary == master.summary and (is_refused(master) or has_sent_all_it_needs(master))
     :stop(:impossible) => find_damage failed Impossible(_)
     :stop(:master_failed) | :stop(:busy) => Master.read_blocks failed _
     :stop(:has_folder) => master.library() is not none
+    :stop(:has_file) => master.library() is none
   }
 }
 
 pub fn repair(edit connection: Connection, master: Master) {
-  claim never uses network except [read_hello, find_damage, Connection.send]
+  claim never uses network except [read_hello, naming.compare_names, find_damage, Connection.send]
   claim find_damage.calls.size <= 1
 
   // Nothing at all is sent until a hello has been accepted.
@@ -76,20 +89,49 @@ pub fn repair(edit connection: Connection, master: Master) {
   }
 
   connection.mark_idle()
-  Hello { summary: school, may_shrink } = read_hello(edit connection) else return
-  if master.library() is not none { return connection.send(wire.encode(:stop(:has_folder))) }
+  greeting = read_hello(edit connection) else return
+  repair_copy(edit connection, master, greeting) catch Impossible(_) {
+    connection.send(wire.encode(:stop(:impossible)))
+  }
+}
 
+type Greeting = file(Hello) | folder(FolderHello)
+
+fn repair_copy(edit connection: Connection, master: Master, greeting: Greeting) {
+  match (greeting, master.library()) {
+    (:file(hello), none) => repair_file(edit connection, master, hello)
+    (:file(_), some(_)) => connection.send(wire.encode(:stop(:has_folder)))
+    (:folder(hello), some(library)) => repair_folder(edit connection, master, library, hello)
+    (:folder(_), none) => connection.send(wire.encode(:stop(:has_file)))
+  }
+}
+
+fn repair_file(edit connection: Connection, master: Master, hello: Hello) {
   // The final check tells the school the master's size, and it then refuses the repair itself.
-  if school.size > master.summary.size and not may_shrink {
+  if hello.summary.size > master.summary.size and not hello.may_shrink {
     return send_final_check(edit connection, master)
   }
 
   // If the whole-file check matches already, it clears every block.
-  if school != master.summary {
-    wanted = find_damage(edit connection, master, school) catch Impossible(_) {
-      return connection.send(wire.encode(:stop(:impossible)))
-    }
+  if hello.summary != master.summary {
+    wanted = find_file_damage(edit connection, master, hello.summary)
+    if not send_blocks(edit connection, master, wanted) { return }
+  }
 
+  send_final_check(edit connection, master)
+}
+
+// A school that refuses the repair hangs up as soon as it has the names.
+fn repair_folder(
+  edit connection: Connection,
+  master: Master,
+  library: Library,
+  hello: FolderHello,
+) {
+  held = naming.compare_names(edit connection, library, hello) else return
+  if held.contents != master.summary {
+    comparable = library.catalog.comparable_blocks(held.sizes)
+    wanted = find_folder_damage(edit connection, master, comparable)
     if not send_blocks(edit connection, master, wanted) { return }
   }
 
@@ -98,12 +140,6 @@ pub fn repair(edit connection: Connection, master: Master) {
 
 fn send_final_check(edit connection: Connection, master: Master) {
   connection.send(wire.encode(:finish(master.summary)))
-}
-
-// How many blocks at the start of the file are the same size in both copies.
-fn comparable_blocks(ours: Summary, theirs: Summary) -> BlockCount {
-  if ours.size == theirs.size { return ours.size.ceil_div(block_size) }
-  min(ours.size, theirs.size) / block_size
 }
 
 // Whether the school's own answers clear a block: it sent the master's checksum for a group that
@@ -144,8 +180,8 @@ spec fn are_the_answers(findings: [Finding], ours: [u64]) -> Bool {
 }
 
 // Says of each of the master's blocks whether the school needs it.
-fn find_damage(edit connection: Connection, master: Master, school: Summary) -> List<Bool> {
-  spec ours = master.digests[..comparable_blocks(master.summary, school)]
+fn find_file_damage(edit connection: Connection, master: Master, school: Summary) -> List<Bool> {
+  spec ours = master.digests[..blocks.comparable_count(master.summary.size, school.size)]
   claim if succeeds { result.size == master.digests.size }
   claim if succeeds {
     every block, is_wanted in result { is_wanted or is_cleared_by_school(block, ours) }
@@ -156,31 +192,55 @@ fn find_damage(edit connection: Connection, master: Master, school: Summary) -> 
     any Search.replacements returned chosen { result.starts_with(chosen) }
   }
 
+  digests = master.digests[..blocks.comparable_count(master.summary.size, school.size)]
+  var wanted = find_damage(edit connection, digests, List.filled(digests.size, block_size))
+  wanted.grow_to(master.digests.size, true)
+  wanted
+}
+
+// The same for a folder, where the questions number the comparable blocks from 0.
+fn find_folder_damage(
+  edit connection: Connection,
+  master: Master,
+  comparable: [Comparable],
+) -> List<Bool> {
+  digests = comparable.map(block => master.digests[Int(block.number)])
+  chosen = find_damage(edit connection, digests, comparable.map(block => block.size))
+  var wanted = List.filled(master.digests.size, true)
+  for i, block in comparable { wanted[Int(block.number)] = chosen[i] }
+
+  wanted
+}
+
+// Says whether to replace each of the blocks that both ends have, whose digests here are `ours`.
+fn find_damage(edit connection: Connection, ours: [u64], sizes: [BlockSize]) -> List<Bool> {
+  claim if succeeds { result.size == ours.size }
+  claim if succeeds {
+    every block, is_wanted in result { is_wanted or is_cleared_by_school(block, ours) }
+  }
+
+  claim if succeeds { explains_every_answer(result, ours) }
+  claim if succeeds {
+    any Search.replacements returned chosen { result == chosen }
+  }
+
   claim never uses network except [ask]
   claim ask.calls.size <= 6
   claim before ask(_, question, _, search) {
     question.block_count == ours.size
-      and plan.is_cheaper_than_download(
-        wire.round_size(question),
-        search,
-        List.filled(ours.size, 4096),
-      )
+      and plan.is_cheaper_than_download(wire.round_size(question), search, sizes)
   }
 
-  digests = master.digests[..comparable_blocks(master.summary, school)]
-  sizes = List<BlockSize>.filled(digests.size, block_size)
-  var search = Search.new(digests.size), planner = Planner.new()
+  var search = Search.new(ours.size), planner = Planner.new()
   while planner.next(search, sizes, u64(Random.below(Int.max_value()))) is some(question) {
     invariant ask.calls.size == planner.rounds
-    invariant search.cleared.size == digests.size
-    invariant are_the_answers(search.findings, digests)
+    invariant search.cleared.size == ours.size
+    invariant are_the_answers(search.findings, ours)
 
-    ask(edit connection, question, digests, edit search)
+    ask(edit connection, question, ours, edit search)
   }
 
-  var wanted = cores.compute(() => search.replacements()) else fail EndReason.full
-  wanted.grow_to(master.digests.size, true)
-  wanted
+  cores.compute(() => search.replacements()) else fail EndReason.full
 }
 
 // One round trip.
@@ -254,15 +314,21 @@ fn read_answers(edit connection: Connection, layer: Layer) -> List<u32> {
   wire.decode_checksums(connection.read_exact(layer.grouping.checks() * checksum_size))
 }
 
-fn read_hello(edit connection: Connection) -> Hello? {
+fn read_hello(edit connection: Connection) -> Greeting? {
   // All that was read is under the CRC, so `wire.garbling_shows` applies to it.
   claim if succeeds and result is not none {
     wire.is_intact(connection.consumed[old connection.consumed.size..])
   }
 
   // A caller with some other protocol may never send as much as a hello.
-  if connection.peek(wire.magic.size) != wire.magic { return none }
-  wire.decode_hello(connection.read_exact(wire.hello_size))
+  magic = connection.peek(wire.magic.size)
+  if magic == wire.magic {
+    :file(try wire.decode_hello(connection.read_exact(wire.hello_size)))
+  } else if magic == wire.folder_magic {
+    :folder(try wire.decode_folder_hello(connection.read_exact(wire.folder_hello_size)))
+  } else {
+    none
+  }
 }
 
 // Returns false, once it has told the school why, if the master couldn't supply a block.
