@@ -4,6 +4,9 @@ import server/listener { Connection }
 import /share/blocks { BlockCount, Index, Summary, block_size }
 import /share/wire { Message }
 
+// The server may have other schools' answers to work through.
+pub const silence_limit = 10m
+
 pub data Traffic { rounds: Int = 0, blocks: Int = 0, bytes_sent: Int = 0, bytes_received: Int = 0 }
 
 // `master` is what the whole file should now be. `unreplaced` lists the unreadable blocks that the
