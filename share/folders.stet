@@ -29,8 +29,7 @@ pub fn list<E>(
 // A file as it was when it was read.
 pub data Reading { entry: Entry, sha256: [u8; 32], stat: io.Stat }
 
-pub fn read_file(folder: io.Folder, path: FilePath, max_unreadable: Size = 0) -> (Reading, Index) {
-  file = folder.open(name_of(path))
+pub fn read_file(file: io.File, path: FilePath, max_unreadable: Size = 0) -> (Reading, Index) {
   stat = file.stat()
   index = blocks.index(file, max_unreadable)
   entry = Entry { path, size: index.summary.size }

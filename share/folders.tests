@@ -6,7 +6,7 @@ with Fs, Disk, FileInfo, FileControl = FakeDisk.new()
 fn summary_of_folder(name: Path) -> Summary {
   folder = io.Folder.open_to_read(name)
   files = list(folder, (_, error) => fail error).filter((_, stat) => stat.kind is :file)
-  contents_summary(files.keys().map(path => read_file(folder, path).0))
+  contents_summary(files.keys().map(path => read_file(folder.open(name_of(path)), path).0))
 }
 
 test "paths are listed in byte order, whether or not they're UTF-8, and no link is followed" {

@@ -38,7 +38,7 @@ fn open_folder(take folder: io.Folder) -> Master {
   listed = list_files(folder)
   var files = List<Reading>(), digests = List<u64>()
   for path, _ in listed {
-    (file, index) = folders.read_file(folder, path)
+    (file, index) = folders.read_file(folder.open(folders.name_of(path)), path)
     files.push(file)
     digests.extend(index.digests)
   }

@@ -1,0 +1,123 @@
+// What's in the school's folder before the repair, and whether the master's files may go there.
+import io
+import /share/blocks { FileSize, Index }
+import /share/catalog { Entry, FilePath }
+import /share/folders { Reading, name_of }
+import ./outcome { max_unreadable_blocks }
+
+// An error is kept until it's known whether the master has a file there.
+type Item =
+  | file(Reading, Index)
+  | unread_file(io.Error)
+  | folder
+  | unlisted_folder(io.Error)
+  | special  // a link, a pipe, a socket or a device
+
+// The items are in the byte order of their paths.
+pub type Stock { items: Map<FilePath, Item>, pub readonly unreadable_blocks: Size }
+
+// Reads every file, since nothing says yet which are the school's own.
+pub fn scan(folder: io.Folder) -> Stock {
+  var unlisted = Map<List<u8>, io.Error>()
+  listed = folders.list(folder, (path, error) => unlisted[path] = error)
+
+  var items = Map<FilePath, Item>(), unreadable_blocks = 0
+  for path, stat in listed {
+    item: Item = match stat.kind {
+      :file => read_item(folder, path, max_unreadable_blocks - unreadable_blocks)
+      :folder => if unlisted.get(path) is some(error) { :unlisted_folder(error) } else { :folder }
+      :link | :pipe | :socket | :char_device | :block_device | :unknown => :special
+    }
+
+    if item is :file(_, index) { unreadable_blocks += index.unreadable.size }
+    items[path] = item
+  }
+
+  Stock { items, unreadable_blocks }
+}
+
+fn read_item(folder: io.Folder, path: FilePath, max_unreadable: Size) -> Item {
+  file = folder.open(name_of(path)) catch error { return :unread_file(error) }
+  (reading, index) = folders.read_file(file, path, max_unreadable) catch e {
+    match e {
+      io.Error(error) if blocks.is_io_error(error) => fail outcome.BadDisk {}
+      io.Error(error) => return :unread_file(error)
+      blocks.TooLarge(_) => return :unread_file(file.error(:too_large))
+    }
+  }
+
+  :file(reading, index)
+}
+
+// The files that could be read.
+pub fn Stock.readings(self) -> List<Reading> {
+  @items.filter_map((_, item) => if item is :file(reading, _) { reading } else { none })
+}
+
+// The regular files that could be listed, whether or not they could be read.
+pub fn Stock.file_count(self) -> Size {
+  @items.count((_, item) => item is :file(_, _) | :unread_file(_))
+}
+
+pub fn Stock.reading(self, path: FilePath) -> read Reading? {
+  if @items.get(path) is some(:file(reading, _)) { reading } else { none }
+}
+
+pub fn Stock.index(self, path: FilePath) -> read Index? {
+  if @items.get(path) is some(:file(_, index)) { index } else { none }
+}
+
+pub data Refusal { path: List<u8>, cause: Cause }
+
+pub type Cause =
+  | too_long(own: FileSize, master: FileSize)
+  | not_file
+  | not_folder
+  | unusable(io.Error)
+
+Refusal is Shown {
+  fn text(self) -> LogLine {
+    name = name_of(@path)
+    match @cause {
+      :too_long(own, master) => "{name} has {own} bytes, and the server's file only {master}: if that's the right library, and all of it, add --shrink to cut the file"
+      :not_file => "{name} isn't a regular file, and the server has one there: move it away"
+      :not_folder => "{name} isn't a real folder, and the server has files in it: move it away"
+      :unusable(error) => "{error}"
+    }
+  }
+}
+
+// Fails with the first path, in byte order, that stands in the way of one of the master's files.
+pub fn Stock.check(self, master: [Entry], may_shrink: Bool) fails Refusal {
+  refusals = master.filter_map(entry => @refusal(entry, may_shrink))
+  if refusals.min_by(refusal => refusal.path[..]) is some(first) { fail first }
+}
+
+fn Stock.refusal(self, entry: Entry, may_shrink: Bool) -> Refusal? {
+  path = entry.path
+  for end, byte in path {
+    if byte == '/' and folder_refusal(@items.get(path[..end])) is some(cause) {
+      return Refusal { path: path[..end], cause }
+    }
+  }
+
+  Refusal { path, cause: try file_refusal(@items.get(path), entry.size, may_shrink) }
+}
+
+fn folder_refusal(item: read Item?) -> Cause? {
+  match try item {
+    :folder => none
+    :unlisted_folder(error) => :unusable(error)
+    :file(_, _) | :unread_file(_) | :special => :not_folder
+  }
+}
+
+fn file_refusal(item: read Item?, master_size: FileSize, may_shrink: Bool) -> Cause? {
+  match try item {
+    :file(own, _) if own.entry.size > master_size and not may_shrink =>
+      :too_long(own.entry.size, master_size)
+    :file(_, _) => none
+    :unread_file(error) => :unusable(error)
+    :folder | :unlisted_folder(_) | :special => :not_file
+  }
+}
