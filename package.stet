@@ -7,4 +7,4 @@ limits src/main.stet
 
 limits src/repair/main.stet
   may connect to $--server
-  may edit $--file
+  may edit $--file, $--folder

@@ -36,6 +36,13 @@ pub fn decode_entries(bytes: [u8]) -> List<Entry>? {
 // The check of some files' names and sizes.
 pub fn names_summary(entries: [Entry]) -> Summary { summary_of(encode_entries(entries)) }
 
+// One check of many blocks, which saves searching them if they're all good.
+pub fn digests_summary(digests: [u64]) -> Summary {
+  var bytes = List<u8>()
+  for digest in digests { bytes.put_be64(digest) }
+  summary_of(bytes)
+}
+
 pub fn summary_of(bytes: [u8]) -> Summary {
   Summary {
     size: FileSize.of(bytes.size) else panic("it's in memory"),

@@ -22,11 +22,11 @@ pub data Hello { summary: Summary, may_shrink: Bool }
 
 // What a school with a folder begins with. It can't tell which files are its own yet, so both
 // checks are of all that it could read.
-pub data FolderHello { names: Summary, contents: Summary }
+pub data FolderHello { names: Summary, digests: Summary }
 
 // The school's reply to a list of names. `sizes` has its own size for each, or none if it lacks the
-// file. `contents` is the final check of all of the master's files that it has.
-pub data Holdings { contents: Summary, sizes: List<FileSize?> }
+// file. `digests` is the check of all of its blocks that can be compared with the master's.
+pub data Holdings { digests: Summary, sizes: List<FileSize?> }
 
 // What the server sends.
 pub type Message =
@@ -81,7 +81,7 @@ pub fn decode_hello(bytes: [u8]) -> Hello? {
 }
 
 pub fn folder_hello(sent: FolderHello) -> List<u8> {
-  with_crc(concat([folder_magic, encode_summary(sent.names), encode_summary(sent.contents)]))
+  with_crc(concat([folder_magic, encode_summary(sent.names), encode_summary(sent.digests)]))
 }
 
 pub fn decode_folder_hello(bytes: [u8]) -> FolderHello? {
@@ -90,12 +90,12 @@ pub fn decode_folder_hello(bytes: [u8]) -> FolderHello? {
   checked = try without_crc(bytes)
   body = try checked.strip_prefix(folder_magic)
   names = try decode_summary(body.first_items(summary_size))
-  FolderHello { names, contents: try decode_summary(body[summary_size..]) }
+  FolderHello { names, digests: try decode_summary(body[summary_size..]) }
 }
 
 // These have a CRC for the same reason as the hello.
 pub fn encode_holdings(held: Holdings) -> List<u8> {
-  var body = encode_summary(held.contents)
+  var body = encode_summary(held.digests)
   for size in held.sizes { put_number(edit body, size.map(bytes => bytes + 1) else 0) }
 
   frame(:holdings, body)
@@ -112,14 +112,14 @@ pub fn decode_holdings(bytes: [u8], file_count: Size) -> Holdings? {
   claim if result is some(held) { is_intact(bytes) and held.sizes.size == file_count }
 
   body = (try without_crc(bytes))[header_size..]
-  contents = try decode_summary(body.first_items(summary_size))
+  digests = try decode_summary(body.first_items(summary_size))
   var input = cursor.new(body[summary_size..]), sizes = List<FileSize?>()
   for _ in 0..file_count {
     number = input.varint_size() catch _ { return none }
     sizes.push(if number == 0 { none } else { try FileSize.of(number - 1) })
   }
 
-  if input.is_at_end() { Holdings { contents, sizes } } else { none }
+  if input.is_at_end() { Holdings { digests, sizes } } else { none }
 }
 
 fn encode_summary(summary: Summary) -> List<u8> {

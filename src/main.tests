@@ -2,6 +2,7 @@
 // part byte by byte, and the others run its real program on another machine.
 import crc
 import cursor
+import file_details
 import io
 import random
 import sha256
@@ -978,8 +979,12 @@ fn contents_of(files: Files) -> Summary {
   )
 }
 
+fn digests_of(files: Files) -> Summary {
+  catalog.digests_summary(files.flat_map(((_, bytes)) => blocks.block_digests(bytes)))
+}
+
 fn hello_for(files: Files) -> List<u8> {
-  wire.folder_hello(wire.FolderHello { names: names_of(files), contents: contents_of(files) })
+  wire.folder_hello(wire.FolderHello { names: names_of(files), digests: digests_of(files) })
 }
 
 test "a good folder gets only the two checks" {
@@ -997,7 +1002,7 @@ test "an empty folder gets the names, and then each file's blocks by themselves"
     expect messages(write_bytes("school", hello_for([]), 1s).bytes())
       == [:names(catalog.encode_entries(entries_of(files))), :names_end(names_of(files))]
 
-    held = wire.Holdings { contents: contents_of([]), sizes: [none, none, none] }
+    held = wire.Holdings { digests: digests_of([]), sizes: [none, none, none] }
     expect messages(write_bytes("school", wire.encode_holdings(held), 1s).bytes())
       == [:blocks(0, files[1].1), :blocks(1, files[2].1), :finish(contents_of(files))]
   })
@@ -1006,7 +1011,7 @@ test "an empty folder gets the names, and then each file's blocks by themselves"
 test "whichever byte of a folder's hello or holdings is garbled, no block is sent" {
   files = few_files()
   hello = hello_for([])
-  held = wire.encode_holdings(wire.Holdings { contents: contents_of([]), sizes: [0, 4, none] })
+  held = wire.encode_holdings(wire.Holdings { digests: digests_of([]), sizes: [0, 4, none] })
   with_folder_server(files, () => {
     for at in 0..hello.size + held.size {
       var sent = hello + held
@@ -1016,5 +1021,90 @@ test "whichever byte of a folder's hello or holdings is garbled, no block is sen
         and messages(reply.bytes()).size == if at < hello.size { 0 } else { 2 }
       close("school")
     }
+  })
+}
+
+fn run_folder_repair(flags: Str = "", machine: Str = "school") -> CommandResult {
+  host(machine).run_command("--server server:8090 --folder copy {flags}", program: "repair")
+}
+
+// The regular files below a folder, in order.
+fn saved_files(machine: Str = "school", top: Path = "copy") -> Files {
+  host(machine).run_function(() => {
+    folder = io.Folder.open_to_read(top)
+    found = folder.walk(enter: _ => true, on_failure: (_, _) => {})
+    found.filter(one => one.stat.kind is :file).map(one => (one.name, folder.read(one.name)))
+  })
+}
+
+fn on_school(work: fn()) { host("school").run_function(work) }
+
+fn repair_folder(flags: Str = "", machine: Str = "school") -> Text {
+  result = run_folder_repair(flags, machine)
+  expect (result.exit_code, result.stderr) == (0, "")
+  result.stdout
+}
+
+// How many files were repaired, added and extra.
+fn file_counts(report: Str) -> (Int, Int, Int) {
+  (figure(report, "files repaired"), figure(report, "files added"), figure(report, "extra files"))
+}
+
+test "a good folder costs no question, and under 200 bytes" {
+  files = each(few_files(), [])
+  with_folder_server(files, () => {
+    put_files(host("school"), "copy", files)
+    expect repair_folder().lines() == [
+      "the copy is already good",
+      "blocks replaced: 0",
+      "rounds of questions: 0",
+      "bytes sent: 91",
+      "bytes received: 98",
+      "files repaired: 0",
+      "files added: 0",
+      "extra files: 0",
+    ]
+  })
+}
+
+test "a school gives a file or a folder, and the folder has to exist" {
+  with_folder_server(few_files(), () => {
+    expect run_folder_repair("--file copy").exit_code == 2
+    expect host("school").run_command("--server server:8090", program: "repair").exit_code == 2
+    expect run_folder_repair().exit_code == 1
+    on_school(() => { expect not io.exists("copy") })
+  })
+}
+
+test "a school with a folder is told that the server has a file" {
+  with_server(library(5), () => {
+    put_files(host("school"), "copy", few_files())
+    result = run_folder_repair(each("", "--shrink"))
+    expect (result.exit_code, result.stdout) == (1, "") and saved_files() == few_files()
+    expect result.stderr.contains("the server has a single file")
+  })
+}
+
+test "an empty folder gets just the regular files, and an empty file is added like any other" {
+  scenarios.run(main, autostart: false, other_programs: _ => school.main(), () => {
+    put_files(main_host(), "library", few_files())
+    write_file("outside", "secret")
+    main_host().run_function(() => {
+      io.make_folders("library/empty")
+      file_details.make_pipe("library/pipe", 0o600)
+      file_details.make_symlink("../outside", "library/link")
+    })
+
+    _ = start_folder_server()
+    put_files(host("school"), "copy", [])
+    first = repair_folder()
+    expect figure(first, "blocks replaced") == 3 and file_counts(first) == (0, 3, 0)
+    expect saved_files() == few_files()
+    on_school(() => { expect io.list_names("copy") == [".hidden", "a.txt", "é b"] })
+
+    on_school(() => io.remove("copy/.hidden/empty"))
+    second = repair_folder()
+    expect second.starts_with("the copy is repaired") and saved_files() == few_files()
+    expect figure(second, "blocks replaced") == 0 and file_counts(second) == (0, 1, 0)
   })
 }

@@ -18,7 +18,7 @@ pub fn compare_names(
   var sizes = List<FileSize?>.filled_by(entries.size, file => entries[file].size)
   if hello.names == library.names {
     connection.send(wire.encode(:names_end(library.names)))
-    return Holdings { contents: hello.contents, sizes }
+    return Holdings { digests: hello.digests, sizes }
   }
 
   in_doubt = List<Size>.filled_by(entries.size, file => file)
@@ -26,7 +26,7 @@ pub fn compare_names(
   reply = try read_holdings(edit connection, in_doubt.size)
   for i, file in in_doubt { sizes[file] = reply.sizes[i] }
 
-  Holdings { contents: reply.contents, sizes }
+  Holdings { digests: reply.digests, sizes }
 }
 
 fn send_names(edit connection: Connection, library: Library, files: [Size]) {

@@ -50,7 +50,6 @@ spec fn is_refused(master: Master) -> Bool {
 
 spec fn has_sent_all_it_needs(master: Master) -> Bool {
   (any read_hello returned some(:file(hello)) { hello.summary == master.summary })
-    or (any naming.compare_names returned some(held) { held.contents == master.summary })
     or (any find_file_damage returned wanted { send_blocks(_, _, wanted) returned true })
     or any find_folder_damage returned wanted { send_blocks(_, _, wanted) returned true }
 }
@@ -129,13 +128,9 @@ fn repair_folder(
   hello: FolderHello,
 ) {
   held = naming.compare_names(edit connection, library, hello) else return
-  if held.contents != master.summary {
-    comparable = library.catalog.comparable_blocks(held.sizes)
-    wanted = find_folder_damage(edit connection, master, comparable)
-    if not send_blocks(edit connection, master, wanted) { return }
-  }
-
-  send_final_check(edit connection, master)
+  comparable = library.catalog.comparable_blocks(held.sizes)
+  wanted = find_folder_damage(edit connection, master, comparable, held.digests)
+  if send_blocks(edit connection, master, wanted) { send_final_check(edit connection, master) }
 }
 
 fn send_final_check(edit connection: Connection, master: Master) {
@@ -198,14 +193,22 @@ fn find_file_damage(edit connection: Connection, master: Master, school: Summary
   wanted
 }
 
-// The same for a folder, where the questions number the comparable blocks from 0.
+// The same for a folder, where the questions number the comparable blocks from 0. `school` is its
+// check of all of those.
 fn find_folder_damage(
   edit connection: Connection,
   master: Master,
   comparable: [Comparable],
+  school: Summary,
 ) -> List<Bool> {
   digests = comparable.map(block => master.digests[Int(block.number)])
-  chosen = find_damage(edit connection, digests, comparable.map(block => block.size))
+  ours = cores.compute(() => catalog.digests_summary(digests)) else fail EndReason.full
+  chosen = if school == ours {
+    List.filled(digests.size, false)
+  } else {
+    find_damage(edit connection, digests, comparable.map(block => block.size))
+  }
+
   var wanted = List.filled(master.digests.size, true)
   for i, block in comparable { wanted[Int(block.number)] = chosen[i] }
 

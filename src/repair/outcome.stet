@@ -6,7 +6,15 @@ import ./session { Traffic }
 // A disk with more bad blocks than this isn't worth repairing a copy on.
 pub const max_unreadable_blocks = 4096
 
-pub data Outcome { was_good: Bool, traffic: Traffic, unreadable_blocks: Size }
+pub data FileCounts { repaired: Size, added: Size, extra: Size }
+
+// Only a folder has `files`.
+pub data Outcome {
+  was_good: Bool,
+  traffic: Traffic,
+  files: FileCounts? = none,
+  unreadable_blocks: Size,
+}
 
 pub data StillDamaged {}
 
@@ -58,7 +66,7 @@ pub fn warn_of_unreadable(block_count: Size) {
 }
 
 pub fn report(outcome: Outcome) {
-  Outcome { was_good, traffic, unreadable_blocks } = outcome
+  Outcome { was_good, traffic, files, unreadable_blocks } = outcome
   if was_good {
     Console.line("the copy is already good")
   } else {
@@ -69,5 +77,11 @@ pub fn report(outcome: Outcome) {
   Console.line("rounds of questions: {traffic.rounds}")
   Console.line("bytes sent: {traffic.bytes_sent}")
   Console.line("bytes received: {traffic.bytes_received}")
+  if files is some(counts) {
+    Console.line("files repaired: {counts.repaired}")
+    Console.line("files added: {counts.added}")
+    Console.line("extra files: {counts.extra}")
+  }
+
   if unreadable_blocks > 0 { Console.line("unreadable blocks: {unreadable_blocks}") }
 }

@@ -2,6 +2,7 @@
 import io
 import server/listener { Connection }
 import /share/blocks { BlockCount, Index, Summary, block_size }
+import /share/groups { Question }
 import /share/wire { Message }
 
 // The server may have other schools' answers to work through.
@@ -24,9 +25,9 @@ Unfinished is Shown {
   }
 }
 
-type Link { connection: Connection, traffic: Traffic = Traffic {} }
+pub type Link { pub connection: Connection, pub traffic: Traffic = Traffic {} }
 
-fn Link.send(edit self, bytes: [u8]) {
+pub fn Link.send(edit self, bytes: [u8]) {
   @connection.read_timeout = @connection.idle_timeout + wire.travel_time(bytes.size)
   @connection.send(bytes) catch reason { fail Unfinished.cut_off(reason) }
   @traffic.bytes_sent += bytes.size
@@ -39,7 +40,7 @@ fn Link.read(edit self, size: Size) -> List<u8> {
   bytes
 }
 
-fn Link.receive(edit self, own_blocks: BlockCount) -> Message {
+pub fn Link.receive(edit self, own_blocks: BlockCount) -> Message {
   claim if succeeds {
     any wire.decode(bytes, _) returned message {
       result == message and @connection.consumed == old @connection.consumed + bytes
@@ -48,6 +49,14 @@ fn Link.receive(edit self, own_blocks: BlockCount) -> Message {
 
   header = @read(wire.header_size)
   wire.decode(concat([header, @read(wire.size_after(header, own_blocks))]), own_blocks)
+}
+
+pub fn Link.answer(edit self, question: Question, own_digests: [u64]) {
+  digests = own_digests[..question.block_count]
+
+  // This is one write, since a packet's headers are larger than a small layer's checksums.
+  @send(wire.encode_checksums(question.layers().flat_map(layer => layer.checksums(digests))))
+  @traffic.rounds += 1
 }
 
 // Whether one write covered every byte that the copy had in this block.
@@ -84,15 +93,7 @@ pub fn run(take connection: Connection, file: io.File, index: Index, may_shrink:
     }
 
     match link.receive(index.digests.size) {
-      :question(question) => {
-        digests = index.digests[..question.block_count]
-
-        // This is one write, since a packet's headers are larger than a small layer's checksums.
-        link.send(
-          wire.encode_checksums(question.layers().flat_map(layer => layer.checksums(digests)))
-        )
-        link.traffic.rounds += 1
-      }
+      :question(question) => link.answer(question, index.digests)
       :blocks(first, bytes) => {
         write_blocks(file, index, first, bytes)
         count = bytes.size.ceil_div(block_size)
@@ -108,7 +109,7 @@ pub fn run(take connection: Connection, file: io.File, index: Index, may_shrink:
 
 // A disk has to read a block in order to change a part of it. So if the master ends inside one
 // that's unreadable, the rest of that is written too, as zeros that are cut off later.
-fn write_blocks(file: io.File, index: Index, first: u32, bytes: [u8]) {
+pub fn write_blocks(file: io.File, index: Index, first: u32, bytes: [u8]) {
   at = Int(first) * block_size
   end = at + bytes.size
   block_end = min(end.round_up(block_size), index.summary.size)

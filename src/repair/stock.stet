@@ -14,14 +14,14 @@ type Item =
   | special  // a link, a pipe, a socket or a device
 
 // The items are in the byte order of their paths.
-pub type Stock { items: Map<FilePath, Item>, pub readonly unreadable_blocks: Size }
+pub type Stock { items: Map<List<u8>, Item>, pub readonly unreadable_blocks: Size }
 
 // Reads every file, since nothing says yet which are the school's own.
 pub fn scan(folder: io.Folder) -> Stock {
   var unlisted = Map<List<u8>, io.Error>()
   listed = folders.list(folder, (path, error) => unlisted[path] = error)
 
-  var items = Map<FilePath, Item>(), unreadable_blocks = 0
+  var items = Map<List<u8>, Item>(), unreadable_blocks = 0
   for path, stat in listed {
     item: Item = match stat.kind {
       :file => read_item(folder, path, max_unreadable_blocks - unreadable_blocks)
@@ -50,8 +50,13 @@ fn read_item(folder: io.Folder, path: FilePath, max_unreadable: Size) -> Item {
 }
 
 // The files that could be read.
-pub fn Stock.readings(self) -> List<Reading> {
-  @items.filter_map((_, item) => if item is :file(reading, _) { reading } else { none })
+pub fn Stock.entries(self) -> List<Entry> {
+  @items.filter_map((_, item) => if item is :file(reading, _) { reading.entry } else { none })
+}
+
+// Those of them that are among the master's.
+pub fn Stock.readings_of(self, master: [Entry]) -> List<Reading> {
+  master.filter_map(entry => @reading(entry.path).map(file => copy file))
 }
 
 // The regular files that could be listed, whether or not they could be read.
@@ -59,11 +64,11 @@ pub fn Stock.file_count(self) -> Size {
   @items.count((_, item) => item is :file(_, _) | :unread_file(_))
 }
 
-pub fn Stock.reading(self, path: FilePath) -> read Reading? {
+pub fn Stock.reading(self, path: [u8]) -> read Reading? {
   if @items.get(path) is some(:file(reading, _)) { reading } else { none }
 }
 
-pub fn Stock.index(self, path: FilePath) -> read Index? {
+pub fn Stock.index(self, path: [u8]) -> read Index? {
   if @items.get(path) is some(:file(_, index)) { index } else { none }
 }
 
@@ -97,7 +102,7 @@ fn Stock.refusal(self, entry: Entry, may_shrink: Bool) -> Refusal? {
   path = entry.path
   for end, byte in path {
     if byte == '/' and folder_refusal(@items.get(path[..end])) is some(cause) {
-      return Refusal { path: path[..end], cause }
+      return Refusal { path: copy path[..end], cause }
     }
   }
 

@@ -26,7 +26,7 @@ fn refusal_of(master: [(Str, FileSize)], may_shrink: Bool) -> (Text, Cause)? {
 
 test "only regular files are read, and one that can't be is still counted" {
   found = stock()
-  expect found.readings().map(file => name_of(file.entry.path)) == ["a.txt", "sub/b"]
+  expect found.entries().map(entry => name_of(entry.path)) == ["a.txt", "sub/b"]
   expect found.file_count() == 3
 }
 

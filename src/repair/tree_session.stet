@@ -1,0 +1,120 @@
+// The school's side of the conversation about a folder.
+import io
+import server/listener { Connection }
+import /share/blocks { Summary, block_size }
+import /share/catalog { Catalog, Entry }
+import /share/folders { name_of }
+import /share/wire { FolderHello, Holdings, Malformed }
+import ./session { Link, Traffic, Unfinished }
+import ./stock { Stock }
+
+// `entries` are the master's files, and `master` is their final check.
+pub data Ending { entries: List<Entry>, master: Summary, traffic: Traffic }
+
+pub fn run(take connection: Connection, folder: io.Folder, own: Stock, may_shrink: Bool) -> Ending {
+  var link = Link { connection }
+  library = learn_names(edit link, own, may_shrink)
+  digests = comparable_digests(own, library.entries)
+  var created = Set<Size>()
+  loop {
+    match link.receive(digests.size) {
+      :question(question) => link.answer(question, digests)
+      :blocks(first, bytes) => {
+        write_run(folder, own, library, edit created, first, bytes)
+        link.traffic.blocks += bytes.size.ceil_div(block_size)
+      }
+      :names(_) | :names_end(_) => fail Malformed {}
+      :finish(master) => return Ending { entries: library.entries, master, traffic: link.traffic }
+      :stop(reason) => fail Unfinished.stopped(reason)
+    }
+  }
+}
+
+// Returns the master's names and sizes, unless the repair has to be refused because of them.
+fn learn_names(edit link: Link, own: Stock, may_shrink: Bool) -> Catalog {
+  own_entries = own.entries()
+  own_names = catalog.names_summary(own_entries)
+  digests = catalog.digests_summary(comparable_digests(own, own_entries))
+  link.send(wire.folder_hello(FolderHello { names: own_names, digests }))
+
+  var listing = List<u8>()
+  loop {
+    match link.receive(0) {
+      :names(bytes) => listing.extend(bytes)
+      :names_end(names) => {
+        listed = catalog.decode_entries(listing) else fail Malformed {}
+        library = assemble(if names == own_names { own_entries } else { listed }, names)
+        own.check(library.entries, may_shrink)
+        if names != own_names { send_holdings(edit link, own, library, listed) }
+        return library
+      }
+      :question(_) | :blocks(_, _) | :finish(_) => fail Malformed {}
+      :stop(reason) => fail Unfinished.stopped(reason)
+    }
+  }
+}
+
+// Blocks are placed by these names and sizes, so they have to be exactly the server's.
+fn assemble(take entries: List<Entry>, names: Summary) -> Catalog fails Malformed {
+  entries.sort_by(entry => entry.path[..])
+  entries.dedup_by(entry => entry.path[..])
+  if catalog.names_summary(entries) != names { fail Malformed {} }
+  Catalog.new(entries) catch _ { fail Malformed {} }
+}
+
+fn send_holdings(edit link: Link, own: Stock, library: Catalog, listed: [Entry]) {
+  digests = catalog.digests_summary(comparable_digests(own, library.entries))
+  sizes = listed.map(entry => own.reading(entry.path)?.entry.size)
+  link.send(wire.encode_holdings(Holdings { digests, sizes }))
+  link.traffic.rounds += 1
+}
+
+// The digests of the blocks that are the same size as the master's, which the questions are about.
+fn comparable_digests(own: Stock, entries: [Entry]) -> List<u64> {
+  var digests = List<u64>()
+  for entry in entries {
+    index = own.index(entry.path) else continue
+    digests.extend(index.digests[..blocks.comparable_count(entry.size, index.summary.size)])
+  }
+
+  digests
+}
+
+// `created` has the files that were missing, and have been begun.
+fn write_run(
+  folder: io.Folder,
+  own: Stock,
+  library: Catalog,
+  edit created: Set<Size>,
+  first: u32,
+  bytes: [u8],
+) {
+  place = library.place_of(Int(first)) else fail Malformed {}
+  count = bytes.size.ceil_div(block_size)
+  if bytes.size != min(count * block_size, place.bytes_left) { fail Malformed {} }
+
+  path = library.entries[place.file].path
+  if own.index(path) is some(index) {
+    // Good blocks are sometimes sent to save a round. They mustn't need a good file to be writable.
+    if index.digests.slice(place.block, place.block + count) == blocks.block_digests(bytes) {
+      return
+    }
+
+    session.write_blocks(reopen(folder, path), index, u32(place.block), bytes)
+  } else {
+    file = if created.has(place.file) { reopen(folder, path) } else { create(folder, path) }
+    created.add(place.file)
+    file.write_at(place.block * block_size, bytes)
+  }
+}
+
+pub fn reopen(folder: io.Folder, path: [u8]) -> io.File {
+  folder.open_to_write(name_of(path), create: false)
+}
+
+// This fails if the name is taken by now, as it is by another spelling on a disk that ignores case.
+// Nothing is synced until the end.
+pub fn create(folder: io.Folder, path: [u8]) -> io.File {
+  if path.find_last('/') is some(end) { folder.make_folders(name_of(path[..end]), durable: false) }
+  folder.create_new(name_of(path), replacing: none)
+}
