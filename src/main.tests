@@ -4,6 +4,7 @@ import crc
 import cursor
 import file_details
 import io
+import leb128
 import random
 import sha256
 import sim
@@ -934,7 +935,7 @@ fn put_files(machine: scenarios.TestHost, top: Path, files: Files) {
 
 fn start_folder_server() -> HostProcess {
   process = start_command("--listen 0.0.0.0:8090 --master library")
-  wait(1s)
+  wait(1m)  // Each file takes a few simulated milliseconds to read.
   process
 }
 
@@ -1106,5 +1107,220 @@ test "an empty folder gets just the regular files, and an empty file is added li
     second = repair_folder()
     expect second.starts_with("the copy is repaired") and saved_files() == few_files()
     expect figure(second, "blocks replaced") == 0 and file_counts(second) == (0, 1, 0)
+  })
+}
+
+// The ticket's library, with fewer files in each subfolder. test/folders.py has all of it.
+fn shelves() -> Files {
+  var rng = random.new(1), files = Files()
+  for shelf in 0..200 {
+    for number in 100 * shelf..100 * shelf + 2 {
+      files.push(("s{shelf.zero_pad(3)}/f{number.zero_pad(5)}.bin", rng.bytes(8192)))
+    }
+  }
+
+  files
+}
+
+fn spoil(name: Str, at: Size = 0) {
+  file = io.Folder.open_to_edit("copy").open_to_write(name, create: false)
+  file.write_at(at, [~file.read_all()[at]])
+}
+
+fn expect_refusal(flags: Str, words: [Str]) {
+  before = saved_files()
+  result = run_folder_repair(flags)
+  expect (result.exit_code, result.stdout) == (1, "") and saved_files() == before
+  for word in words { expect result.stderr.contains(word) }
+}
+
+test "missing, short and damaged files are mended, and the school's own is left alone" {
+  files = shelves()
+  with_folder_server(files, () => {
+    own: Files = [("notes.txt", copy "mine".bytes)]
+    put_files(host("school"), "copy", own + files)
+    on_school(() => {
+      io.remove("copy/s050/f05000.bin")
+      io.open_to_write("copy/s100/f10000.bin").resize(5000)
+      spoil("s150/f15000.bin")
+    })
+
+    first = repair_folder()
+    expect file_counts(first) == (2, 1, 1) and figure(first, "blocks replaced") == 4
+    expect saved_files() == own + files
+
+    second = repair_folder("--shrink")
+    expect second.starts_with("the copy is already good") and file_counts(second) == (0, 0, 1)
+    expect saved_files() == own + files
+  })
+}
+
+test "a file that's too long has the whole folder refused, and is cut with --shrink" {
+  files = shelves()
+  with_folder_server(files, () => {
+    put_files(host("school"), "copy", files[1..])
+    on_school(() => {
+      io.open_to_write("copy/s000/f00001.bin").write_at(8192, "x")
+      io.open_to_write("copy/s199/f19901.bin").write_at(8192, "x")
+    })
+
+    expect_refusal("", ["s000/f00001.bin", "8193", "8192", "--shrink"])
+    expect file_counts(repair_folder("--shrink")) == (2, 1, 0) and saved_files() == files
+  })
+}
+
+test "a link on the way to a file has the whole folder refused" {
+  files = shelves()
+  with_folder_server(files, () => {
+    put_files(host("school"), "copy", files)
+    on_school(() => {
+      io.remove_tree("copy/s007")
+      io.make_folders("outside")
+      file_details.make_symlink("../outside", "copy/s007")
+      spoil("s000/f00000.bin")
+    })
+
+    expect_refusal(each("", "--shrink"), ["s007"])
+    expect saved_files(top: "outside").is_empty()
+  })
+}
+
+// Runs the school's program on the folder `copy`, against a server that sends these and hangs up.
+fn repair_folder_from_script(script: [wire.Message], flags: Str = "") -> HostProcess {
+  listen_at("script", 9000)
+  process = start_command("--server 127.0.0.1:9000 --folder copy {flags}", program: "repair")
+  _ = write_bytes("script", [], 1s)
+  _ = write_bytes("script", script.flat_map(message => wire.encode(message)), 1s)
+  close("script")
+  expect process.wait_for_exit(1s) == 1 and process.stdout() == ""
+  process
+}
+
+// The messages that announce some files, whatever their names are.
+fn announcing(files: Files) -> List<wire.Message> {
+  var listing = List<u8>()
+  for (name, bytes) in files {
+    cursor.put_length_prefixed(edit listing, name)
+    leb128.put(edit listing, u64(bytes.size))
+  }
+
+  [:names(listing), :names_end(summary(listing))]
+}
+
+test "no name from the server has anything written outside the folder" {
+  name = each("../x", "/here/x", "s007/x", "a/../../x", "../outside/x", "link", "", ".")
+  bytes = each(copy "evil".bytes, [])
+  with_server([], () => {
+    put_files(main_host(), "outside", [])
+    put_files(main_host(), "copy", [])
+    main_host().run_function(() => {
+      file_details.make_symlink("../outside", "copy/s007")
+      file_details.make_symlink("../x", "copy/link")
+    })
+
+    before = saved_files("server", ".")
+    script = announcing([(name, bytes)]) + [:blocks(0, bytes), :finish(summary([]))]
+    _ = repair_folder_from_script(script.filter(message => message != :blocks(0, [])), "--shrink")
+    expect saved_files("server", ".") == before
+  })
+}
+
+test "a block has to be a whole one of a file that was announced" {
+  files = few_files()
+  stray: wire.Message = each(
+    :blocks(3, "x"),
+    :blocks(0, "1234"),
+    :blocks(0, "123456"),
+    :blocks(1, library(2 * block_size)),
+  )
+  with_server([], () => {
+    put_files(main_host(), "copy", files)
+    process = repair_folder_from_script([:names_end(names_of(files)), stray])
+    expect process.stderr().contains("garbled") and saved_files("server") == files
+  })
+}
+
+test "names that don't add up to the server's check of them have nothing written" {
+  files = few_files()
+  with_server([], () => {
+    put_files(main_host(), "copy", [])
+    process = repair_folder_from_script([
+      announcing(files[2..])[0],
+      :names_end(names_of(files)),
+      :blocks(0, files[2].1),
+    ])
+    expect process.stderr().contains("garbled") and saved_files("server").is_empty()
+  })
+}
+
+test "a file that the server leaves out, or gets wrong, fails the final check" {
+  files = few_files()
+  blocks_sent: List<wire.Message> = each([], [:blocks(0, "wrong")])
+  with_server([], () => {
+    put_files(main_host(), "copy", [files[0], files[2]])
+    _ = repair_folder_from_script(announcing(files) + blocks_sent + [:finish(contents_of(files))])
+  })
+}
+
+test "a good file that can only be read isn't written to, though its blocks are sent" {
+  files = few_files()
+  with_folder_server(files, () => {
+    put_files(host("school"), "copy", files)
+    on_school(() => {
+      file_details.chmod("copy/é b/c.bin", 0o444)
+      spoil("a.txt")
+    })
+
+    report = repair_folder()
+    expect figure(report, "blocks replaced") == 3 and file_counts(report) == (1, 0, 0)
+    expect saved_files() == files
+  })
+}
+
+type FileState = same | changed | shorter | longer | missing | own
+type SizeKind = empty | tiny | one_block | ragged
+type FileStates = List<(FileState, SizeKind)> where it.size <= 10
+
+table size_of(kind: SizeKind) -> Size {
+  :empty     => 0
+  :tiny      => 3
+  :one_block => 4096
+  :ragged    => 9000
+}
+
+test "whatever state each file is in, the folder ends up with the master's and its own" (
+  states: FileStates,
+) {
+  var master_files = Files(), bad_copy = Files(), wanted = Files()
+  var repaired = 0, added = 0, extra = 0
+  for i, (state, kind) in states {
+    name = ["a.b", "a/b", "a/c/d", "b"][i / 3] + "{i}"
+    bytes = copy library(9000 + i)[..size_of(kind)]
+    wanted.push((name, bytes))
+    if state is not :own { master_files.push((name, bytes)) }
+
+    held: List<u8> = match state {
+      :same | :own => bytes
+      :changed => bytes.map(byte => ~byte)
+      :shorter => bytes[..bytes.size / 2]
+      :longer => concat([bytes, "x"])
+      :missing => {
+        added += 1
+        continue
+      }
+    }
+
+    bad_copy.push((name, held))
+    if held != bytes { repaired += 1 }
+    if state is :own { extra += 1 }
+  }
+
+  with_folder_server(master_files, () => {
+    put_files(host("school"), "copy", bad_copy)
+    if states.any(((state, _)) => state is :longer) { expect_refusal("", ["--shrink"]) }
+
+    report = repair_folder("--shrink")
+    expect saved_files() == wanted and file_counts(report) == (repaired, added, extra)
+    expect report.starts_with("the copy is already good") == (repaired + added == 0)
   })
 }
