@@ -933,24 +933,23 @@ fn put_files(machine: scenarios.TestHost, top: Path, files: Files) {
   })
 }
 
-fn start_folder_server() -> HostProcess {
-  process = start_command("--listen 0.0.0.0:8090 --master library")
-  wait(1m)  // Each file takes a few simulated milliseconds to read.
-  process
-}
-
-fn with_folder_server(files: Files, scene: fn()) {
+fn with_folder_server(files: Files, add_more: fn() = add_nothing, scene: fn()) {
   scenarios.run(
     main,
     autostart: false,
+    settings: ["--listen", "0.0.0.0:8090", "--master", "library"],
     other_programs: _ => with Disk = WornDisk {} { school.main() },
     () => {
       put_files(main_host(), "library", files)
-      expect start_folder_server().stdout().starts_with("listening on")
+      main_host().run_function(add_more)
+      scenarios.start([])
+      wait(1m)  // Each file takes a few simulated milliseconds to read.
       scene()
     },
   )
 }
+
+fn add_nothing() {}
 
 fn few_files() -> Files {
   [(".hidden/empty", []), ("a.txt", library(5)), ("é b/c.bin", library(block_size + 1))]
@@ -1086,28 +1085,30 @@ test "a school with a folder is told that the server has a file" {
   })
 }
 
+fn add_other_things() {
+  io.save("outside", "secret")
+  io.make_folders("library/empty")
+  file_details.make_pipe("library/pipe", 0o600)
+  file_details.make_symlink("../outside", "library/link")
+}
+
 test "an empty folder gets just the regular files, and an empty file is added like any other" {
-  scenarios.run(main, autostart: false, other_programs: _ => school.main(), () => {
-    put_files(main_host(), "library", few_files())
-    write_file("outside", "secret")
-    main_host().run_function(() => {
-      io.make_folders("library/empty")
-      file_details.make_pipe("library/pipe", 0o600)
-      file_details.make_symlink("../outside", "library/link")
-    })
+  with_folder_server(
+    few_files(),
+    () => add_other_things(),
+    () => {
+      put_files(host("school"), "copy", [])
+      first = repair_folder()
+      expect figure(first, "blocks replaced") == 3 and file_counts(first) == (0, 3, 0)
+      expect saved_files() == few_files()
+      on_school(() => { expect io.list_names("copy") == [".hidden", "a.txt", "é b"] })
 
-    _ = start_folder_server()
-    put_files(host("school"), "copy", [])
-    first = repair_folder()
-    expect figure(first, "blocks replaced") == 3 and file_counts(first) == (0, 3, 0)
-    expect saved_files() == few_files()
-    on_school(() => { expect io.list_names("copy") == [".hidden", "a.txt", "é b"] })
-
-    on_school(() => io.remove("copy/.hidden/empty"))
-    second = repair_folder()
-    expect second.starts_with("the copy is repaired") and saved_files() == few_files()
-    expect figure(second, "blocks replaced") == 0 and file_counts(second) == (0, 1, 0)
-  })
+      on_school(() => io.remove("copy/.hidden/empty"))
+      second = repair_folder()
+      expect second.starts_with("the copy is repaired") and saved_files() == few_files()
+      expect figure(second, "blocks replaced") == 0 and file_counts(second) == (0, 1, 0)
+    },
+  )
 }
 
 // The ticket's library, with fewer files in each subfolder. test/folders.py has all of it.
@@ -1322,5 +1323,147 @@ test "whatever state each file is in, the folder ends up with the master's and i
     report = repair_folder("--shrink")
     expect saved_files() == wanted and file_counts(report) == (repaired, added, extra)
     expect report.starts_with("the copy is already good") == (repaired + added == 0)
+  })
+}
+
+fn cut_power() {
+  host("school").power_loss()
+  host("school").start()
+}
+
+test "a folder that's reported as good is still good after a power cut, new names and all" {
+  // Beyond 32 names, the whole disk is synced in place of each.
+  files = few_files()[..2] + shelves()[..each(2, 40)]
+  has_mount = each(false, true)
+  with_folder_server(files, () => {
+    put_files(host("school"), "copy", [("a.txt", library(each(3, 9))), ("s000/f00000.bin", [])])
+    if has_mount { host("school").edit_disk(disk => disk.mount("copy/s000")) }
+
+    _ = repair_folder("--shrink")
+    cut_power()
+    expect saved_files() == files
+  })
+}
+
+test "a folder that's good already is saved too, in case an earlier repair was killed" {
+  files = few_files()
+  with_folder_server(files, () => {
+    put_files(host("school"), "copy", files[..2])
+    on_school(() => {
+      io.make_folders("copy/é b", durable: false)
+      io.create_new("copy/é b/c.bin", replacing: none).add(files[2].1)
+    })
+
+    expect repair_folder().starts_with("the copy is already good")
+    cut_power()
+    expect saved_files() == files
+  })
+}
+
+test "a disk that fails to save a folder is reported" {
+  files = few_files()
+  with_folder_server(files, () => {
+    put_files(host("school"), "copy", files[each(0, 1)..])
+    host("school").edit_disk(disk => { disk.syncs_before_failure = 0 })
+    result = run_folder_repair()
+    expect (result.exit_code, result.stdout) == (1, "")
+      and result.stderr.contains("restart this machine")
+  })
+}
+
+test "whatever fails, no good file is spoiled, and a second repair finishes the folder" {
+  files = few_files() + [("ü", library(2 * block_size))]
+  own: Files = [("ü.own", library(7))]
+  with_folder_server(files, () => {
+    put_files(host("school"), "copy", [files[1], ("ü", damaged(files[3].1, [1]) + [0])] + own)
+    result = simulate(() => run_folder_repair("--shrink"))
+    cut_power()
+    wait(1m)  // The server may be starting again.
+
+    saved = saved_files()
+    if result.exit_code == 0 { expect saved == files + own }
+    expect saved.has(files[1]) and saved.has(own[0])
+    expect saved.any(((name, bytes)) => name == "ü" and bytes.starts_with(files[3].1[..block_size]))
+
+    expect run_folder_repair("--shrink").exit_code == 0 and saved_files() == files + own
+  })
+}
+
+test "a folder's download that's cut off keeps what arrived, and carries on from there" {
+  files = few_files()
+  with_folder_server(files, () => {
+    put_files(main_host(), "copy", [])
+    script = announcing(files) + [:blocks(0, files[1].1), :blocks(1, files[2].1[..block_size])]
+    expect repair_folder_from_script(script).stderr().contains("the connection ended early")
+
+    report = repair_folder(machine: "server")
+    expect figure(report, "blocks replaced") == 1 and file_counts(report) == (1, 1, 0)
+    expect saved_files("server") == files
+  })
+}
+
+test "a second repair of the same folder is refused while the first runs" {
+  with_folder_server(few_files(), () => {
+    put_files(main_host(), "copy", [])
+    listen_at("script", 9000)
+    _ = start_command("--server 127.0.0.1:9000 --folder copy", program: "repair")
+    _ = write_bytes("script", [], 1s)
+    expect run_folder_repair(machine: "server").exit_code == 1 and saved_files("server").is_empty()
+  })
+}
+
+test "schools that repair their folders at once each get their own files" {
+  files = shelves()[..4]
+  with_folder_server(files, () => {
+    for i in 0..3 { put_files(host("school-{i}"), "copy", files[i + 1..]) }
+
+    reports =
+      simulate(only: [], () => tasks.map_index(3, i => repair_folder(machine: "school-{i}")))
+    expect reports.map(report => file_counts(report)) == [(0, 1, 0), (0, 2, 0), (0, 3, 0)]
+    for i in 0..3 { expect saved_files("school-{i}") == files }
+  })
+}
+
+type FolderMeddling = overwrite | cut | replace | remove | swap_folder | edit_own
+
+fn meddle_with_folder(meddling: FolderMeddling) {
+  wait(1s)  // A change is noticed by the file's time, so it has to come later than the last one.
+  on_school(() => match meddling {
+    :overwrite => io.open_to_write("copy/a").write_at(0, "bad")
+    :cut => io.open_to_write("copy/a").resize(2)
+    :replace => io.save("copy/a", library(6)[..5])
+    :remove => io.remove("copy/a")
+    :swap_folder => {
+      io.rename("copy", "moved")
+      io.make_folders("copy")
+    }
+    :edit_own => io.open_to_write("copy/own").add("more")
+  })
+}
+
+test "a folder isn't called good if another program spoils it, and the school's own files are free" {
+  files: Files = [("a", library(5))]
+  held = each(library(5), damaged(library(5), [0]))
+  meddling = each(FolderMeddling.all)
+  with_folder_server(files, () => {
+    var operation = 1, missed = List<Int>()
+    loop {
+      on_school(() => io.remove_tree("moved"))
+      put_files(host("school"), "copy", [("a", held), ("own", library(7))])
+      (result, meddled) = sim.pause_at_file_operation(
+        operation,
+        1m,
+        () => run_folder_repair(),
+        _ => meddle_with_folder(meddling),
+      )
+      if meddled is none { break }
+      if result.exit_code == 0 and not saved_files().has(files[0]) { missed.push(operation) }
+      if meddling is :edit_own { expect result.exit_code == 0 }
+      operation += 1
+    }
+
+    // The last look opens the folder by its name, and then takes two operations to list it.
+    expect missed == if meddling is :swap_folder { [operation - 2, operation - 1] } else { [] }
+    expect operation > 12  // So the pauses work.
   })
 }

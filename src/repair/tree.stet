@@ -31,7 +31,7 @@ pub fn repair(server: settings.Peer, path: Path, may_shrink: Bool) -> Outcome {
     if not passes_final_check(files, entries, master) { fail StillDamaged {} }
   }
 
-  confirm_unchanged(path, folder, files)
+  confirm_unchanged(path, files)
   counts = count_files(own, files)
   Outcome {
     was_good: counts.repaired == 0 and counts.added == 0,
@@ -94,14 +94,15 @@ fn read_back(folder: io.Folder, entries: [Entry]) -> List<Reading> {
   files
 }
 
-// The lock only keeps other repairs out, so a name may no longer lead to what was read.
-fn confirm_unchanged(path: Path, folder: io.Folder, files: [Reading]) {
+// The lock only keeps other repairs out, so a name may no longer lead to what was read. That goes
+// for the folder's own name too.
+fn confirm_unchanged(path: Path, files: [Reading]) {
+  folder = io.Folder.open_to_read(path) catch io.Error { reason: :missing, .. } {
+    fail Disturbed {}
+  }
+
   listed = folders.list(folder, (_, _) => {})
   if files.any(file => listed.get(file.entry.path) != file.stat) { fail Disturbed {} }
-
-  opened = folder.stat() else fail Disturbed {}
-  named = io.stat(path) else fail Disturbed {}
-  if not named.is_same_file(opened) { fail Disturbed {} }
 }
 
 // `files` are the master's. One with an unreadable block was hashed without it, so it differed.
