@@ -4,6 +4,7 @@ import cursor { Cursor }
 import leb128
 import ./blocks { BlockCount, FileSize, Summary, block_size }
 import ./groups { Grouping, Question, Scatter }
+import ./name_groups { NameCheck }
 
 pub const magic = "mend/3\n"
 pub const folder_magic = "tree/1\n"
@@ -32,6 +33,7 @@ pub data Holdings { digests: Summary, sizes: List<FileSize?> }
 pub type Message =
   | question(Question)
   | blocks(first: u32, bytes: List<u8>)
+  | name_check(NameCheck)
   | names(List<u8>)
   | names_end(Summary)
   | finish(Summary)
@@ -46,14 +48,15 @@ pub table Reason | code: u8 | text: Literal {
   has_file       | 5        | "the server has a single file, so use --file"
 }
 
-table Kind  | code: u8 {
-  question  | 'Q'
-  blocks    | 'B'
-  names     | 'N'
-  names_end | 'E'
-  holdings  | 'H'
-  finish    | 'F'
-  stop      | 'S'
+table Kind   | code: u8 {
+  question   | 'Q'
+  blocks     | 'B'
+  name_check | 'C'
+  names      | 'N'
+  names_end  | 'E'
+  holdings   | 'H'
+  finish     | 'F'
+  stop       | 'S'
 }
 
 pub data Malformed {}
@@ -137,6 +140,8 @@ pub fn encode(message: Message) -> List<u8> {
   match message {
     :question(question) => frame(:question, encode_question(question))
     :blocks(first, bytes) => frame(:blocks, concat([first.be_bytes(), bytes]))
+    :name_check(check) =>
+      frame(:name_check, concat([check.seed.be_bytes(), encode_checksums(check.sums)]))
     :names(bytes) => frame(:names, bytes)
     :names_end(summary) => frame(:names_end, encode_summary(summary))
     :finish(summary) => frame(:finish, encode_summary(summary))
@@ -193,6 +198,7 @@ pub fn decode(bytes: [u8], own_blocks: BlockCount) -> Message fails Malformed {
   match kind {
     :question => :question(decode_question(body, own_blocks) catch _ { fail Malformed {} })
     :blocks => :blocks(body.be32(0) else fail Malformed {}, body[4..])
+    :name_check => :name_check(decode_name_check(body) else fail Malformed {})
     :names => :names(body)
     :names_end => :names_end(decode_summary(body) else fail Malformed {})
     :holdings => fail Malformed {}
@@ -319,6 +325,27 @@ pub fn decode_checksums(bytes: [u8]) -> List<u32> {
   List.filled_by(bytes.size / checksum_size, i => {
     bytes.be32(i * checksum_size) else panic("a whole checksum is there")
   })
+}
+
+fn decode_name_check(body: [u8]) -> NameCheck? {
+  seed = try body.be64(0)
+  sums = decode_checksums(body[8..])
+  if body.size % checksum_size != 0 or not 1 <= sums.size <= name_groups.max_groups { return none }
+  NameCheck { seed, sums }
+}
+
+// The school answers a check of names with a bit for each group, which is set if that matched.
+pub fn encode_matches(matched: [Bool]) -> List<u8> {
+  var bytes = List.filled(matched.size.ceil_div(8), u8(0))
+  for group, is_same in matched {
+    if is_same { bytes[group / 8] |= u8(1 << (group % 8)) }
+  }
+
+  bytes
+}
+
+pub fn decode_matches(bytes: [u8], groups: Size) -> List<Bool> {
+  List.filled_by(groups, group => ((bytes[group / 8] >> (group % 8)) & 1) == 1)
 }
 
 // How long some bytes take to cross the slowest link that's allowed for, which is 8 kbit/s. A

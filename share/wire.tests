@@ -55,6 +55,17 @@ test "a question reads back, and its round's size is known" (seed: u64, picks: L
   expect round_size(question) == bytes.size + answers.flatten().size
 }
 
+test "a check of names reads back, up to the largest" (seed: u64, sum: u32) {
+  check = NameCheck { seed, sums: List.filled(each(1, 3, name_groups.max_groups), sum) }
+  bytes = encode(:name_check(check))
+  expect size_after(bytes[..header_size], 0) == bytes.size - header_size
+  expect decode(bytes, 0) == :name_check(check)
+}
+
+test "matches read back" (matched: List<Bool>) {
+  expect decode_matches(encode_matches(matched), matched.size) == matched
+}
+
 test "checksums read back" (sums: List<u32>) {
   expect decode_checksums(encode_checksums(sums)) == sums
 }

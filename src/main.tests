@@ -1153,6 +1153,7 @@ test "missing, short and damaged files are mended, and the school's own is left 
     second = repair_folder("--shrink")
     expect second.starts_with("the copy is already good") and file_counts(second) == (0, 0, 1)
     expect saved_files() == own + files
+    expect figure(second, "bytes received") < names_of(files).size / 8
   })
 }
 
@@ -1251,6 +1252,24 @@ test "names that don't add up to the server's check of them have nothing written
       :blocks(0, files[2].1),
     ])
     expect process.stderr().contains("garbled") and saved_files("server").is_empty()
+  })
+}
+
+test "a garbled answer about names either costs a few more of them, or ends the repair unharmed" {
+  files = shelves()[..40]
+  answer = each(u8(0), 0xff)  // It says that no group matched, or that all did.
+  with_folder_server(files, () => {
+    put_files(main_host(), "copy", files[1..])
+    listen_at("near", 9000)
+    process = start_command("--server 127.0.0.1:9000 --folder copy", program: "repair")
+    check = write_bytes("far", write_bytes("near", [], 5s).bytes(), 1s).bytes()
+    var sent = write_bytes("near", check, 1s).bytes().map(_ => answer)
+    for _ in 0..2 {
+      sent = write_bytes("near", write_bytes("far", sent, 1s).bytes(), 1s).bytes()
+    }
+
+    expect process.wait_for_exit(5s) == if answer == 0 { 0 } else { 1 }
+    expect saved_files("server") == if answer == 0 { files } else { files[1..] }
   })
 }
 

@@ -3,6 +3,7 @@ import io
 import /share/blocks { Summary, are_digests_of, block_size }
 import /share/catalog { Catalog }
 import /share/folders { Reading }
+import /share/name_groups { Doubt }
 
 // `summary` is the final check. A folder's `digests` are those of each of its files in turn.
 pub type Master { source: Source, pub readonly summary: Summary, pub readonly digests: List<u64> }
@@ -11,10 +12,11 @@ pub type Master { source: Source, pub readonly summary: Summary, pub readonly di
 type Source = file(io.File) | folder(io.Folder, Library)
 
 // What a folder held at startup. There's one of `files` for each of the catalog's entries, and
-// `names` is the check of their names and sizes.
+// `names` is the check of their names and sizes. Each school's checks of those begin with `doubts`.
 pub type Library {
   pub readonly catalog: Catalog,
   pub readonly names: Summary,
+  pub readonly doubts: List<Doubt>,
   files: List<Reading>,
 }
 
@@ -47,7 +49,13 @@ fn open_folder(take folder: io.Folder) -> Master {
 
   summary = folders.contents_summary(files)
   entries = files.map(file => file.entry)
-  library = Library { names: catalog.names_summary(entries), catalog: Catalog.new(entries), files }
+  library = Library {
+    names: catalog.names_summary(entries),
+    doubts: name_groups.doubt_all(entries),
+    catalog: Catalog.new(entries),
+    files,
+  }
+
   Master { source: :folder(folder, library), summary, digests }
 }
 

@@ -1,9 +1,17 @@
 // Finds which of a folder's names and sizes differ in a school's copy.
 import server/listener { Connection }
 import /share/blocks { FileSize }
+import /share/name_groups { Doubt, NameCheck }
 import /share/wire { FolderHello, Holdings }
 import ./master { Library }
+import ./plan { round_trip }
 import ./talk { answer_timeout }
+
+// Listing the names that are still in doubt takes one more round.
+const max_checks = 3
+
+// A check has up to this many groups for each that mismatched in the one before.
+const groups_per_mismatch = 32
 
 // Returns what the school has of each of the master's files, or none if its reply was garbled. By
 // then the school knows all of the master's names and sizes.
@@ -14,23 +22,75 @@ pub fn compare_names(
 ) -> Holdings? {
   claim if succeeds and result is some(held) { held.sizes.size == library.catalog.entries.size }
 
+  // There are four rounds at most, whatever the school answers.
+  claim never uses network except [ask, send_names, read_holdings]
+  claim ask.calls.size <= 3 and read_holdings.calls.size <= 1
+
   entries = library.catalog.entries
   var sizes = List<FileSize?>.filled_by(entries.size, file => entries[file].size)
   if hello.names == library.names {
-    connection.send(wire.encode(:names_end(library.names)))
+    send_names(edit connection, library, [])
     return Holdings { digests: hello.digests, sizes }
   }
 
-  in_doubt = List<Size>.filled_by(entries.size, file => file)
-  send_names(edit connection, library, in_doubt)
-  reply = try read_holdings(edit connection, in_doubt.size)
-  for i, file in in_doubt { sizes[file] = reply.sizes[i] }
+  var doubts = copy library.doubts, narrowing = Narrowing.new(library.names.size, hello.names.size)
+  while narrowing.next_group_count(listing(library, doubts).size) is some(groups) {
+    seed = u64(Random.below(Int.max_value()))
+    matched =
+      ask(edit connection, NameCheck { seed, sums: name_groups.checksums(doubts, seed, groups) })
+    name_groups.clear(edit doubts, seed, matched)
+    narrowing.record(matched)
+  }
+
+  send_names(edit connection, library, listing(library, doubts))
+  reply = try read_holdings(edit connection, doubts.size)
+  for i, doubt in doubts { sizes[doubt.file] = reply.sizes[i] }
 
   Holdings { digests: reply.digests, sizes }
 }
 
-fn send_names(edit connection: Connection, library: Library, files: [Size]) {
-  bytes = files.flat_map(file => library.catalog.entries[file].encode())
+fn listing(library: Library, doubts: [Doubt]) -> List<u8> {
+  doubts.flat_map(doubt => library.catalog.entries[doubt.file].encode())
+}
+
+// Decides on each check. `differences` is a guess at how many there are, and is none if the copy
+// lacks so many names that checks wouldn't pay.
+type Narrowing { checks: Size = 0, differences: Size? }
+
+// The sizes are those of the two ends' whole listings.
+fn Narrowing.new(master_size: Size, copy_size: Size) -> Narrowing {
+  Narrowing { differences: if 2 * copy_size < master_size { none } else { 2 } }
+}
+
+fn Narrowing.record(edit self, matched: [Bool]) {
+  @checks += 1
+  @differences = matched.count(is_same => not is_same)
+}
+
+// Returns none if it's time to list what's in doubt, which takes `list_size` bytes.
+fn Narrowing.next_group_count(self, list_size: Size) -> Size? {
+  differences = try @differences
+  if @checks >= max_checks { return none }
+
+  // Each difference keeps one group in doubt, so `cheapest` balances those against the checksums.
+  cheapest = (differences * list_size / wire.checksum_size).isqrt()
+  groups = min(min(cheapest, groups_per_mismatch * differences), name_groups.max_groups)
+  if groups <= differences { return none }
+
+  // The first check only has to save bytes, so that a few differences never cost every name.
+  cost = groups * wire.checksum_size + if @checks == 0 { 0 } else { round_trip }
+  if cost < list_size - list_size * differences / groups { groups } else { none }
+}
+
+// Says of each group whether it matched.
+fn ask(edit connection: Connection, check: NameCheck) -> List<Bool> {
+  message = wire.encode(:name_check(check))
+  connection.read_timeout = answer_timeout + wire.travel_time(message.size)
+  connection.send(message)
+  wire.decode_matches(connection.read_exact(check.sums.size.ceil_div(8)), check.sums.size)
+}
+
+fn send_names(edit connection: Connection, library: Library, bytes: [u8]) {
   connection.read_timeout = answer_timeout + wire.travel_time(bytes.size)
   for piece in bytes.chunks(wire.max_names_size) { connection.send(wire.encode(:names(piece))) }
 

@@ -9,7 +9,7 @@ import ./search { Search }
 pub const max_rounds = 6
 
 // What a round trip's wait is worth in bytes. It's half a second at 64 kbit/s.
-const round_trip = 4096
+pub const round_trip = 4096
 
 // All the rounds together get at most this many bytes for each block, which is 1/64 of a full one.
 const allowance_per_block = 64

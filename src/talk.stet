@@ -58,7 +58,7 @@ spec fn has_sent_all_it_needs(master: Master) -> Bool {
 spec fn is_true(message: Message, master: Master) -> Bool {
   match message {
     :question(_) => true
-    :names(_) => master.library() is not none
+    :name_check(_) | :names(_) => master.library() is not none
     :names_end(names) => master.library() is some(library) and names == library.names
     :blocks(first, bytes) => master.has_blocks(first, (bytes.size + 4095) / 4096, bytes)
     :finish(summary) =>

@@ -100,7 +100,7 @@ pub fn run(take connection: Connection, file: io.File, index: Index, may_shrink:
         unreplaced.retain(block => not first <= block < first + count)
         link.traffic.blocks += count
       }
-      :names(_) | :names_end(_) => fail wire.Malformed {}
+      :name_check(_) | :names(_) | :names_end(_) => fail wire.Malformed {}
       :finish(master) => return Ending { master, traffic: link.traffic, unreplaced }
       :stop(reason) => fail Unfinished.stopped(reason)
     }

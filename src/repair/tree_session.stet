@@ -4,6 +4,7 @@ import server/listener { Connection }
 import /share/blocks { Summary, block_size }
 import /share/catalog { Catalog, Entry }
 import /share/folders { name_of }
+import /share/name_groups { Doubt }
 import /share/wire { FolderHello, Holdings, Malformed }
 import ./session { Link, Traffic, Unfinished }
 import ./stock { Stock }
@@ -23,7 +24,7 @@ pub fn run(take connection: Connection, folder: io.Folder, own: Stock, may_shrin
         write_run(folder, own, library, edit created, first, bytes)
         link.traffic.blocks += bytes.size.ceil_div(block_size)
       }
-      :names(_) | :names_end(_) => fail Malformed {}
+      :name_check(_) | :names(_) | :names_end(_) => fail Malformed {}
       :finish(master) => return Ending { entries: library.entries, master, traffic: link.traffic }
       :stop(reason) => fail Unfinished.stopped(reason)
     }
@@ -37,13 +38,25 @@ fn learn_names(edit link: Link, own: Stock, may_shrink: Bool) -> Catalog {
   digests = catalog.digests_summary(comparable_digests(own, own_entries))
   link.send(wire.folder_hello(FolderHello { names: own_names, digests }))
 
-  var listing = List<u8>()
+  var doubts = name_groups.doubt_all(own_entries), listing = List<u8>()
   loop {
     match link.receive(0) {
+      :name_check(check) => {
+        matched = check.compare(doubts)
+        name_groups.clear(edit doubts, check.seed, matched)
+        link.send(wire.encode_matches(matched))
+        link.traffic.rounds += 1
+      }
       :names(bytes) => listing.extend(bytes)
       :names_end(names) => {
         listed = catalog.decode_entries(listing) else fail Malformed {}
-        library = assemble(if names == own_names { own_entries } else { listed }, names)
+        entries = if names == own_names {
+          own_entries
+        } else {
+          cleared(own_entries, doubts) + listed
+        }
+
+        library = assemble(entries, names)
         own.check(library.entries, may_shrink)
         if names != own_names { send_holdings(edit link, own, library, listed) }
         return library
@@ -52,6 +65,16 @@ fn learn_names(edit link: Link, own: Stock, may_shrink: Bool) -> Catalog {
       :stop(reason) => fail Unfinished.stopped(reason)
     }
   }
+}
+
+fn cleared(entries: [Entry], doubts: [Doubt]) -> List<Entry> {
+  in_doubt = Set.of(doubts.map(doubt => doubt.file))
+  var kept = List<Entry>()
+  for file, entry in entries {
+    if not in_doubt.has(file) { kept.push(entry) }
+  }
+
+  kept
 }
 
 // Blocks are placed by these names and sizes, so they have to be exactly the server's.
