@@ -702,15 +702,26 @@ test "whenever another program spoils the copy during a repair, it isn't called 
   })
 }
 
-shared port Sectors = BadSectors { spoil, spoil_once, ruin, read_error, note_write, blocks_written }
+shared port Sectors = BadSectors {
+  spoil,
+  spoil_once,
+  ruin,
+  read_error,
+  note_write,
+  blocks_written,
+  place,
+  starts,
+}
 
 // The blocks of a file that can't be read. Each reads again once all of it is written.
 // A weak one only fails once, and a ruined one always does, with its own error.
+// In a folder, a file is first given a place of its own on the disk.
 type BadSectors {
   bad: Set<Int> = Set(),
   weak: Set<Int> = Set(),
   ruined: Map<Int, FsError> = Map(),
   written: List<Int> = [],
+  start_by_inode: Map<Int, Int> = Map(),
 }
 
 fn BadSectors.spoil(edit self, numbers: [Int]) { @bad.extend(numbers) }
@@ -737,6 +748,21 @@ fn BadSectors.note_write(edit self, at: Int, size: Size, file_size: Int) {
 
 fn BadSectors.blocks_written(self) -> List<Int> { @written }
 
+// Returns the number of the file's first block.
+fn BadSectors.place(edit self, inode: Int) -> Int {
+  next = 10_000 * (@start_by_inode.size + 1)
+  @start_by_inode.get_or_insert(inode, next)
+}
+
+fn BadSectors.starts(self) -> Map<Int, Int> { @start_by_inode }
+
+fn start_of(file: OpenFile) -> Int {
+  starts = Sectors.starts()
+  if starts.is_empty() { return 0 }
+  :ok(stat) = Disk.stat_file(file) else return 0
+  (starts.get(stat.inode) else 0) * block_size
+}
+
 // The simulated disk has no bad sectors, so a program reaches it through this.
 type WornDisk {}
 
@@ -747,18 +773,21 @@ WornDisk is Disk {
   forward free_space, close, real_path
 
   fn read_at(self, f: OpenFile, at: Int, edit into: [u8]) -> Disk.read_at {
-    if Sectors.read_error(at, into.size) is some(reason) { return :failed(reason) }
+    if Sectors.read_error(start_of(f) + at, into.size) is some(reason) { return :failed(reason) }
     Disk.read_at(f, at, edit into)
   }
 
   fn read_at_yielding(self, f: OpenFile, at: Int, edit into: [u8]) -> Disk.read_at_yielding {
-    if Sectors.read_error(at, into.size) is some(reason) { return :failed(reason) }
+    if Sectors.read_error(start_of(f) + at, into.size) is some(reason) { return :failed(reason) }
     Disk.read_at_yielding(f, at, edit into)
   }
 
   fn write_at(self, f: OpenFile, at: Int, data: [u8]) -> Disk.write_at {
     result = Disk.write_at(f, at, data)
-    if result is :done and Disk.size(f) is :ok(size) { Sectors.note_write(at, data.size, size) }
+    if result is :done and Disk.size(f) is :ok(size) {
+      Sectors.note_write(start_of(f) + at, data.size, start_of(f) + size)
+    }
+
     result
   }
 }
@@ -1484,5 +1513,98 @@ test "a folder isn't called good if another program spoils it, and the school's 
     // The last look opens the folder by its name, and then takes two operations to list it.
     expect missed == if meddling is :swap_folder { [operation - 2, operation - 1] } else { [] }
     expect operation > 12  // So the pauses work.
+  })
+}
+
+// Where some blocks of a file in the copy are on the disk.
+fn sectors_of(name: Str, numbers: [Int], machine: Str = "school") -> List<Int> {
+  stat = host(machine).run_function(() => io.Folder.open_to_read("copy").stat(name))
+  start = Sectors.place(stat?.inode else panic("there's no {name}"))
+  numbers.map(block => start + block)
+}
+
+test "a folder's bad sectors are mended, and a subfolder that may not be opened is passed over" {
+  files = shelves()
+  with_folder_server(files, () => {
+    put_files(host("school"), "copy", files + [("lost+found/x", library(3))])
+    on_school(() => file_details.chmod("copy/lost+found", 0))
+    bad = sectors_of("s001/f00100.bin", [0]) + sectors_of("s002/f00200.bin", [1])
+    Sectors.spoil(bad)
+
+    first = run_folder_repair()
+    expect first.exit_code == 0 and first.stderr.contains(disk_warning)
+    expect first.stdout.lines()[5..]
+      == ["files repaired: 2", "files added: 0", "extra files: 0", "unreadable blocks: 2"]
+    expect Sectors.blocks_written() == bad and saved_files() == files
+    expect figure(repair_folder(), "rounds of questions") == 0
+  })
+}
+
+test "a file that may not be opened is the school's own, unless the master has it" {
+  files = few_files()
+  with_folder_server(files, () => {
+    put_files(host("school"), "copy", files + [("own", library(3))])
+    on_school(() => file_details.chmod("copy/own", 0))
+    expect file_counts(repair_folder()) == (0, 0, 1)
+
+    name = each("a.txt", "é b")
+    on_school(() => {
+      io.remove("copy/.hidden/empty")
+      file_details.chmod("copy/{name}", 0)
+    })
+
+    result = run_folder_repair()
+    expect (result.exit_code, result.stdout) == (1, "") and result.stderr.contains(name)
+    on_school(() => { expect not io.exists("copy/.hidden/empty") })
+  })
+}
+
+test "the school's own files count toward the 4,096 unreadable blocks, and are left as they are" {
+  files: Files = [("a", library(block_size)), ("z", library(block_size))]
+  own_bad_blocks = each(4094, 4095)
+  with_folder_server(files, () => {
+    put_files(host("school"), "copy", files + [("own", library(4095 * block_size))])
+    mendable = sectors_of("a", [0]) + sectors_of("z", [0])
+    Sectors.spoil(mendable + sectors_of("own", List.filled_by(own_bad_blocks, block => block)))
+    result = run_folder_repair()
+    if own_bad_blocks == 4095 {
+      expect (result.exit_code, result.stdout) == (1, "") and result.stderr.contains(bad_disk_error)
+      expect Sectors.blocks_written().is_empty()
+    } else {
+      expect result.exit_code == 0 and result.stdout.ends_with("\nunreadable blocks: 4096\n")
+      expect file_counts(result.stdout) == (2, 0, 1) and Sectors.blocks_written() == mendable
+    }
+  })
+}
+
+test "a bad sector that one of the master's files ends in is mended, unless it stays bad" {
+  longer = library(4 * block_size)
+  files: Files = [("a", library(3)), ("b", longer[..block_size + 1])]
+  stays_bad = each(false, true)
+  with_folder_server(files, () => {
+    put_files(host("school"), "copy", [files[0], ("b", longer)])
+    bad = sectors_of("b", [1, 3])
+    Sectors.spoil(bad)
+    if stays_bad { Sectors.ruin(bad[0], :other) }
+
+    result = run_folder_repair("--shrink")
+    expect result.exit_code == if stays_bad { 1 } else { 0 }
+    expect result.stderr.contains(bad_disk_error) == stays_bad
+    expect Sectors.blocks_written() == [bad[0]] and saved_files() == files
+  })
+}
+
+test "a folder's block that failed once isn't taken for good if the server leaves it out" {
+  files = few_files()
+  with_server([], () => {
+    put_files(main_host(), "copy", files)
+    Sectors.spoil_once(sectors_of("é b/c.bin", [1], "server"))
+    process = repair_folder_from_script([
+      :names_end(names_of(files)),
+      :blocks(each(u32(1), 2), []),
+      :finish(contents_of(files)),
+    ])
+    expect process.stderr()
+      .contains("block 1 of \"é b/c.bin\" couldn't be read, and wasn't replaced")
   })
 }

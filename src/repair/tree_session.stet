@@ -12,20 +12,42 @@ import ./stock { Stock }
 // `entries` are the master's files, and `master` is their final check.
 pub data Ending { entries: List<Entry>, master: Summary, traffic: Traffic }
 
+// `block` is its number in that file.
+data NotReplaced { path: List<u8>, block: Size }
+
+NotReplaced is Shown {
+  fn text(self) -> LogLine {
+    "block {@block} of {name_of(@path)} couldn't be read, and wasn't replaced: run the repair again"
+  }
+}
+
 pub fn run(take connection: Connection, folder: io.Folder, own: Stock, may_shrink: Bool) -> Ending {
   var link = Link { connection }
   library = learn_names(edit link, own, may_shrink)
   digests = comparable_digests(own, library.entries)
-  var created = Set<Size>()
+  var created = Set<Size>(), unreplaced = unreadable_blocks(own, library)
   loop {
     match link.receive(digests.size) {
       :question(question) => link.answer(question, digests)
       :blocks(first, bytes) => {
-        write_run(folder, own, library, edit created, first, bytes)
-        link.traffic.blocks += bytes.size.ceil_div(block_size)
+        count = bytes.size.ceil_div(block_size)
+        if write_run(folder, own, library, edit created, first, bytes) {
+          unreplaced.retain(number => not first <= number < first + count)
+        }
+
+        link.traffic.blocks += count
       }
       :name_check(_) | :names(_) | :names_end(_) => fail Malformed {}
-      :finish(master) => return Ending { entries: library.entries, master, traffic: link.traffic }
+      :finish(master) => {
+        // The final check isn't enough for such a block, since a weak sector may read well next
+        // time.
+        if unreplaced.first() is some(number) {
+          place = library.place_of(number) else panic("it's one of the master's blocks")
+          fail NotReplaced { path: library.entries[place.file].path, block: place.block }
+        }
+
+        return Ending { entries: library.entries, master, traffic: link.traffic }
+      }
       :stop(reason) => fail Unfinished.stopped(reason)
     }
   }
@@ -103,7 +125,22 @@ fn comparable_digests(own: Stock, entries: [Entry]) -> List<u64> {
   digests
 }
 
-// `created` has the files that were missing, and have been begun.
+// The master's numbers for the blocks that couldn't be read. One that's past the end of the
+// master's file is cut off, and one in a file of the school's own is left alone.
+fn unreadable_blocks(own: Stock, library: Catalog) -> List<Size> {
+  var numbers = List<Size>()
+  for file, entry in library.entries {
+    index = own.index(entry.path) else continue
+    for block in index.unreadable {
+      if block * block_size < entry.size { numbers.push(library.first_blocks[file] + block) }
+    }
+  }
+
+  numbers
+}
+
+// Returns false if the file had those blocks already. `created` has the files that were missing,
+// and have been begun.
 fn write_run(
   folder: io.Folder,
   own: Stock,
@@ -111,7 +148,7 @@ fn write_run(
   edit created: Set<Size>,
   first: u32,
   bytes: [u8],
-) {
+) -> Bool {
   place = library.place_of(Int(first)) else fail Malformed {}
   count = bytes.size.ceil_div(block_size)
   if bytes.size != min(count * block_size, place.bytes_left) { fail Malformed {} }
@@ -120,7 +157,7 @@ fn write_run(
   if own.index(path) is some(index) {
     // Good blocks are sometimes sent to save a round. They mustn't need a good file to be writable.
     if index.digests.slice(place.block, place.block + count) == blocks.block_digests(bytes) {
-      return
+      return false
     }
 
     session.write_blocks(reopen(folder, path), index, u32(place.block), bytes)
@@ -129,6 +166,8 @@ fn write_run(
     created.add(place.file)
     file.write_at(place.block * block_size, bytes)
   }
+
+  true
 }
 
 pub fn reopen(folder: io.Folder, path: [u8]) -> io.File {
