@@ -1608,3 +1608,85 @@ test "a folder's block that failed once isn't taken for good if the server leave
       .contains("block 1 of \"é b/c.bin\" couldn't be read, and wasn't replaced")
   })
 }
+
+type MasterChange = rot | growth | removal | link_to_outside
+
+fn change_master(change: MasterChange, name: Str) {
+  main_host().run_function(() => {
+    folder = io.Folder.open_to_edit("library")
+    bytes = folder.read(name)
+    match change {
+      :rot => folder.save(name, if bytes.is_empty() { [0] } else { damaged(bytes, [0]) })
+      :growth => folder.open_to_write(name).add("more")
+      :removal => folder.remove(name)
+      :link_to_outside => {
+        io.save("outside", bytes)
+        folder.remove(name)
+        file_details.make_symlink("../outside", "library/{name}")
+      }
+    }
+  })
+}
+
+test "a master's file that changes or vanishes stops a repair that needs it, and no other" {
+  files: Files = [("a", library(5)), ("empty", []), ("long", library(block_size + 1))]
+  position = each(1, 2)
+  (name, bytes) = files[position]
+  with_folder_server(files, () => {
+    change_master(each(MasterChange.all), name)
+    put_files(host("other"), "copy", files[1..])
+    expect file_counts(repair_folder(machine: "other")) == (0, 1, 0)
+
+    // The long file only lacks its last block, which is still the same in the master.
+    held: Files = if name == "long" {
+      files[..2] + [(name, bytes[..block_size])]
+    } else {
+      [files[0], files[2]]
+    }
+
+    put_files(host("school"), "copy", held)
+    since = checkpoint()
+    result = run_folder_repair()
+    expect result.exit_code == 1 and result.stderr.contains("the server's own file has changed")
+    expect saved_files() == held and since.was_logged("library/{name}")
+
+    main_host().run_function(() => {
+      io.remove("library/{name}")
+      io.save("library/{name}", bytes)
+    })
+
+    expect run_folder_repair().exit_code == 0 and saved_files() == files
+  })
+}
+
+test "a folder that changes during startup isn't served as half old and half new" {
+  earlier: Files = [("a", library(5)), ("b", library(6))]
+  later: Files = [("a", damaged(library(5), [0])), ("b", damaged(library(6), [0]))]
+  operation = each(1..=30)
+  scenarios.run(main, autostart: false, () => {
+    put_files(main_host(), "library", earlier)
+    wait(1m)
+    (server, rewrite) = sim.pause_at_file_operation(
+      operation,
+      1m,
+      () => {
+        process = start_command("--listen 0.0.0.0:8090 --master library")
+        wait(5s)
+        process
+      },
+      _ => put_files(main_host(), "library", later),
+    )
+
+    // So the pause works, and no operation was left out.
+    if operation is 1 | 30 { expect (rewrite is none) == (operation == 30) }
+
+    if server.stdout().starts_with("listening on") {
+      expect [earlier, later].any(files => {
+        sent = messages(write_bytes("school-{files[0].1[0]}", hello_for(files), 1s).bytes())
+        sent.last() == :finish(contents_of(files))
+      })
+    } else {
+      expect server.wait_for_exit(1s) == 1 and server.stderr().contains("changed")
+    }
+  })
+}

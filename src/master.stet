@@ -28,6 +28,12 @@ Changed is Shown {
   }
 }
 
+pub data FileChanged { file: Text }
+
+FileChanged is Shown {
+  fn text(self) -> LogLine { "{@file} has changed since the server started" }
+}
+
 pub fn open(path: Path) -> Master {
   if io.stat(path)?.kind == :folder { return open_folder(io.Folder.open_to_read(path)) }
 
@@ -97,6 +103,21 @@ pub fn Master.read_blocks(self, first: Size, count: Size) -> List<u8> {
       file = folder.open(folders.name_of(library.catalog.entries[place.file].path))
       read_unchanged(file, place.block, size, digests)
     }
+  }
+}
+
+// Fails if one of a folder's files has vanished or changed. Its blocks alone wouldn't show that of
+// a file that was empty, or that has grown.
+pub fn Master.confirm_file(self, position: Size) {
+  :folder(folder, library) = @source else panic("only a folder has files")
+  was = library.files[position]
+  file = folder.open(folders.name_of(was.entry.path))
+  stat = file.stat()
+  if stat == was.stat { return }
+
+  // It may only have been touched, or put back as it was.
+  if stat.size != was.entry.size or blocks.index(file).summary.sha256 != was.sha256 {
+    fail FileChanged { file: file.name }
   }
 }
 

@@ -64,7 +64,8 @@ spec fn is_true(message: Message, master: Master) -> Bool {
     :finish(summary) =>
       summary == master.summary and (is_refused(master) or has_sent_all_it_needs(master))
     :stop(:impossible) => find_damage failed Impossible(_)
-    :stop(:master_failed) | :stop(:busy) => Master.read_blocks failed _
+    :stop(:master_failed) | :stop(:busy) =>
+      Master.read_blocks failed _ or Master.confirm_file failed _
     :stop(:has_folder) => master.library() is not none
     :stop(:has_file) => master.library() is none
   }
@@ -130,6 +131,17 @@ fn repair_folder(
   held = naming.compare_names(edit connection, library, hello) else return
   comparable = library.catalog.comparable_blocks(held.sizes)
   wanted = find_folder_damage(edit connection, master, comparable, held.digests)
+
+  // The school creates an empty file itself, so it needs those that it lacks too.
+  for file, size in held.sizes {
+    first = library.catalog.first_blocks[file]
+    count = library.catalog.entries[file].size.ceil_div(block_size)
+    if size is none or wanted[first..first + count].has(true) {
+      master.confirm_file(file) catch e { return send_master_failure(edit connection, "{e}") }
+      _ = tasks.yield_now()
+    }
+  }
+
   if send_blocks(edit connection, master, wanted) { send_final_check(edit connection, master) }
 }
 
@@ -367,15 +379,19 @@ fn send_run(edit connection: Connection, master: Master, first: Size, count: Siz
   }
 
   bytes = master.read_blocks(first, count) catch e {
-    // A shutdown cancels a read, which is no fault of the master's.
-    is_shutting_down = tasks.is_canceled()
-    if not is_shutting_down { Log.line("can't use the master: {e}") }
-    connection.send(wire.encode(:stop(if is_shutting_down { :busy } else { :master_failed })))
+    send_master_failure(edit connection, "{e}")
     return false
   }
 
   connection.send(wire.encode(:blocks(u32(first), bytes)))
   true
+}
+
+fn send_master_failure(edit connection: Connection, cause: LogLine) {
+  // A shutdown cancels a read, which is no fault of the master's.
+  is_shutting_down = tasks.is_canceled()
+  if not is_shutting_down { Log.line("can't use the master: {cause}") }
+  connection.send(wire.encode(:stop(if is_shutting_down { :busy } else { :master_failed })))
 }
 
 // The listener calls this whenever a connection ends, unless `repair` returned normally.
