@@ -12,7 +12,7 @@ The school's answers have no CRC. Garbling them can waste bytes or fail the repa
 | `Q` | a question | Sends a 4-byte checksum for each group that's asked for, layer by layer, with no framing |
 | `B` | a block's number in 4 bytes, and up to 16 blocks | Writes them, starting at that block |
 | `F` | the master's summary | Cuts its copy if that's longer, or gives up if it mayn't. Then it saves the copy, and checks all of it. This is the last message |
-| `S` | one byte: 1 busy, 2 the master has changed or can't be read, 3 impossible answers | Gives up. This is the last message |
+| `S` | one byte: 1 busy, 2 the master has changed or can't be read, 3 impossible answers, 4 the server has a folder, 5 it has a single file | Gives up. This is the last message |
 
 If the copy is longer than the master and mayn't be cut, the server sends `F` at once, so that the school gives up with nothing changed.
 
@@ -28,6 +28,37 @@ With arithmetic that wraps at 64 bits, and SplitMix64's output function as `mix`
     noise      = mix(layer_seed + block * 0x9e3779b97f4a7c15)
     digest     = the first 8 bytes of the block's SHA-256
     checksum   = the low 32 bits of the sum of mix(noise ^ digest) over the group's blocks
+
+## A folder
+A *path* is the system's own bytes, with `/` between names. It has no zero byte, and no name in it is empty, `.` or `..`. An *entry* is a path's length as a varint, the path, and the file's size as a varint. Files are always taken in the byte order of their paths. There are three checks, each of which is the summary of some bytes:
+
+- **Names:** the entries.
+- **Digests:** the 8-byte digests of some blocks, which are defined above.
+- **Contents:** each file's entry, followed by its SHA-256. This is what `F` has.
+
+The school's hello is `tree/1\n`, the names check and the digests check of all the files that it could read, and the CRC-32 of those. The server first tells it the master's names:
+
+| Letter | Body | What the school does |
+|-|-|-|
+| `C` | an 8-byte seed, and a 4-byte checksum for each of 1 to 16,000 groups | Sends a bit for each group, lowest first and padded to a byte, which is 1 if its own checksum is the same. Each end then *clears* its entries in those groups |
+| `N` | up to 65,536 more bytes of the *list*, which is the master's entries that weren't cleared | Keeps them |
+| `E` | the master's names check | Gives up, unless that's the check of its cleared entries and the list together. It also gives up if it has to refuse the repair. Otherwise it sends its holdings |
+
+Only the entries that aren't cleared yet take part in a `C`, and there are three of those at most:
+
+    noise    = mix(seed + the first 8 bytes of the entry's SHA-256)
+    group    = ((noise >> 32) * groups) >> 32
+    checksum = the low 32 bits of the sum of the group's noise
+
+The *holdings* are framed like the server's messages, with the letter `H`. They have the digests check of the school's *comparable* blocks, and then a varint for each file in the list: 0 if the school lacks it, and otherwise its own size plus 1. If they're garbled, the server hangs up. All of a file's blocks are comparable if it's the same size at both ends. Otherwise it's the full blocks that both have.
+
+If the hello has the master's names check, the server sends `E` at once, and the school sends no holdings, since its hello has said it all.
+
+Then come `Q`, `B` and `F`, as for a file, but there's no `Q` if the digests check matched.
+
+- A question is about the comparable blocks alone, which it numbers from 0, file after file.
+- `B` numbers all of the master's blocks, file after file. Its blocks are whole, and are all of one file, which the school creates if it has to.
+- At `F`, the school also creates the empty files that it lacks, and cuts those that are too long.
 
 ## What the server asks
 A school needn't rely on any of this.

@@ -26,12 +26,17 @@ def mix(n):
     return n ^ (n >> 31)
 
 
-def answer(file, seed, block_count, layers):
+def digest(block):
+    return int.from_bytes(hashlib.sha256(block).digest()[:8], "big")
+
+
+def blocks_of(file):
+    return [file[at : at + BLOCK] for at in range(0, len(file), BLOCK)]
+
+
+def answer(blocks, seed, block_count, layers):
     """A layer is (groups, asked) if it's scattered, and a list of (length, gap) if it's singles."""
-    digests = [
-        int.from_bytes(hashlib.sha256(file[block * BLOCK : (block + 1) * BLOCK]).digest()[:8], "big")
-        for block in range(block_count)
-    ]
+    digests = [digest(block) for block in blocks]
     sums = []
     for position, layer in enumerate(layers):
         layer_seed = mix(seed + position)
@@ -108,7 +113,7 @@ def play_school(copy, master, hello, may_shrink=False):
         while True:
             letter, body = read_frame(stream)
             if letter == b"Q":
-                link.sendall(answer(copy, *decode_question(body)))
+                link.sendall(answer(blocks_of(copy), *decode_question(body)))
                 rounds += 1
             elif letter == b"B":
                 first, blocks = int.from_bytes(body[:4], "big"), body[4:]
@@ -176,7 +181,7 @@ def check_school(master):
                 assert stream.read(52) == with_crc(MAGIC + summary(copy) + b"\x01")
                 for question in questions:
                     link.sendall(frame(b"Q", encode_question(*question)))
-                    expected = answer(copy, *question)
+                    expected = answer(blocks_of(copy), *question)
                     assert stream.read(len(expected)) == expected
                 link.sendall(frame(b"B", struct.pack(">I", 290) + master[290 * BLOCK : 306 * BLOCK]))
                 link.sendall(frame(b"B", struct.pack(">I", 1499) + master[1499 * BLOCK :]))
@@ -189,6 +194,154 @@ def check_school(master):
         assert file.read() == master
 
 
+def entries(folder):
+    """A folder is a dictionary from each path's bytes to the file's."""
+    return [varint(len(path)) + path + varint(len(folder[path])) for path in sorted(folder)]
+
+
+def names_check(folder):
+    return summary(b"".join(entries(folder)))
+
+
+def digests_check(blocks):
+    return summary(b"".join(struct.pack(">Q", digest(block)) for block in blocks))
+
+
+def contents_check(folder):
+    hashes = [hashlib.sha256(folder[path]).digest() for path in sorted(folder)]
+    return summary(b"".join(entry + sha for entry, sha in zip(entries(folder), hashes)))
+
+
+def comparable(copy, master):
+    found = []
+    for path in sorted(master.keys() & copy.keys()):
+        sizes = len(copy[path]), len(master[path])
+        found += blocks_of(copy[path])[: None if sizes[0] == sizes[1] else min(sizes) // BLOCK]
+    return found
+
+
+def folder_hello(copy):
+    return with_crc(b"tree/1\n" + names_check(copy) + digests_check(comparable(copy, copy)))
+
+
+def name_check(doubts, seed, groups):
+    """Returns each entry's group, and each group's checksum."""
+    group_of, sums = {}, [0] * groups
+    for entry in doubts:
+        noise = mix(seed + digest(entry))
+        group_of[entry] = ((noise >> 32) * groups) >> 32
+        sums[group_of[entry]] += noise
+    return group_of, [total & 0xFFFFFFFF for total in sums]
+
+
+def compare_names(ours, theirs, seed, groups):
+    """Returns the server's message, the school's answer, and what each end still has in doubt."""
+    (our_groups, our_sums), (their_groups, their_sums) = (name_check(end, seed, groups) for end in (ours, theirs))
+    matched = [one == other for one, other in zip(our_sums, their_sums)]
+    return (
+        struct.pack(f">Q{groups}I", seed, *our_sums),
+        sum(bit << group for group, bit in enumerate(matched)).to_bytes((groups + 7) // 8, "little"),
+        [entry for entry in ours if not matched[our_groups[entry]]],
+        [entry for entry in theirs if not matched[their_groups[entry]]],
+    )
+
+
+def holdings(copy, master, listed):
+    paths = [path for path, entry in zip(sorted(master), entries(master)) if entry in listed]
+    sizes = b"".join(varint(len(copy[path]) + 1 if path in copy else 0) for path in paths)
+    return frame(b"H", digests_check(comparable(copy, master)) + sizes)
+
+
+def write_folder(top, folder):
+    for path, contents in folder.items():
+        os.makedirs(os.path.dirname(top + b"/" + path), exist_ok=True)
+        with open(top + b"/" + path, "wb") as file:
+            file.write(contents)
+
+
+def check_folder_server(master, copy, wanted):
+    write_folder(b"master-folder", master)
+    command = [os.environ["PROGRAM"], "--listen", f"127.0.0.1:{PORT}", "--master", "master-folder"]
+    server = subprocess.Popen(command, stdout=subprocess.PIPE)
+    try:
+        assert server.stdout.readline().startswith(b"listening on")
+        with socket.create_connection(("127.0.0.1", PORT), timeout=60) as link:
+            stream = link.makefile("rb")
+            link.sendall(folder_hello(copy))
+            ours, theirs = entries(master), entries(copy)
+            while (message := read_frame(stream))[0] == b"C":
+                seed, groups = int.from_bytes(message[1][:8], "big"), len(message[1]) // 4 - 2
+                body, bits, ours, theirs = compare_names(ours, theirs, seed, groups)
+                assert message[1] == body
+                link.sendall(bits)
+            assert len(ours) < len(master) / 2 and message == (b"N", b"".join(ours))
+            assert read_frame(stream) == (b"E", names_check(master))
+            link.sendall(holdings(copy, master, ours))
+
+            letter, body = read_frame(stream)
+            assert letter == b"Q"
+            link.sendall(answer(comparable(copy, master), *decode_question(body)))
+            for body in wanted:
+                assert read_frame(stream) == (b"B", body)
+            assert read_frame(stream) == (b"F", contents_check(master))
+    finally:
+        server.kill()
+        server.wait()
+
+
+def check_folder_school(master, copy, wanted):
+    write_folder(b"copy-folder", copy)
+    with socket.create_server(("127.0.0.1", 0)) as listener:
+        listener.settimeout(60)
+        address = f"127.0.0.1:{listener.getsockname()[1]}"
+        command = [os.environ["BIN"] + "/repair", "--server", address, "--folder", "copy-folder", "--shrink"]
+        school = subprocess.Popen(command)
+        try:
+            with listener.accept()[0] as link:
+                link.settimeout(60)
+                stream = link.makefile("rb")
+                assert stream.read(91) == folder_hello(copy)
+                ours, theirs = entries(master), entries(copy)
+                for seed, groups in [(MASK, 13), (7, 40)]:
+                    body, bits, ours, theirs = compare_names(ours, theirs, seed, groups)
+                    link.sendall(frame(b"C", body))
+                    assert stream.read(len(bits)) == bits
+
+                listing = b"".join(ours)
+                link.sendall(frame(b"N", listing[:3]) + frame(b"N", listing[3:]) + frame(b"E", names_check(master)))
+                expected = holdings(copy, master, ours)
+                assert stream.read(len(expected)) == expected
+
+                question = (5, len(comparable(copy, master)), [(7, 7), [(3, 1)]])
+                link.sendall(frame(b"Q", encode_question(*question)))
+                expected = answer(comparable(copy, master), *question)
+                assert stream.read(len(expected)) == expected
+                link.sendall(b"".join(frame(b"B", body) for body in wanted) + frame(b"F", contents_check(master)))
+                assert stream.read() == b""
+            assert school.wait(timeout=60) == 0
+        finally:
+            school.kill()
+    for path, contents in {**copy, **master}.items():
+        with open(b"copy-folder/" + path, "rb") as file:
+            assert file.read() == contents
+
+
+def check_folders():
+    master = {b"a/%03d" % n: rng.randbytes(BLOCK + 9) for n in range(300)}
+    master.update({b"a.empty": b"", b"a.txt": b"tiny", b"\xff": b"last"})
+    copy = {**master, b"a/100": master[b"a/100"][:-1], b"a/200": master[b"a/200"] + b"x", b"own": b"mine"}
+    copy[b"a/250"] = damaged(copy[b"a/250"], [0])
+    del copy[b"a.empty"], copy[b"a/000"]
+
+    # Block 0 is a.txt, and then each file has two.
+    blocks = [block for path in sorted(master) for block in blocks_of(master[path])]
+    runs = [(1, 2), (202, 1), (402, 1), (501, 1)]
+    wanted = [struct.pack(">I", first) + b"".join(blocks[first : first + count]) for first, count in runs]
+    check_folder_server(master, copy, wanted)
+    check_folder_school(master, copy, wanted)
+
+
 library = rng.randbytes(1500 * BLOCK - 7)
 check_server(library)
 check_school(library)
+check_folders()
