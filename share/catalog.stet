@@ -57,6 +57,12 @@ pub type Catalog {
   pub readonly block_count: BlockCount,
 }
   claim @first_blocks.size == @entries.size
+  // No two files share a number, and no number is left out.
+  claim if @entries.is_empty() { @block_count == 0 } else { @first_blocks[0] == 0 }
+  claim every file, entry in @entries {
+    @first_blocks[file] + (entry.size + 4095) / 4096
+      == (@first_blocks.get(file + 1) else @block_count)
+  }
 
 pub fn Catalog.new(take entries: List<Entry>) -> Catalog fails TooLarge {
   claim if succeeds { result.entries == entries }
@@ -91,10 +97,25 @@ pub fn Catalog.place_of(self, number: Size) -> Place? {
 
 pub data Comparable { number: u32, size: BlockSize }
 
+pub spec fn are_in_order(comparable: [Comparable]) -> Bool {
+  every j in 0..comparable.size {
+    every i in 0..j { comparable[i].number < comparable[j].number }
+  }
+}
+
 // The blocks that are the same size in a school's copy, which are the ones that questions are
 // about. `held` has the copy's size for each file, or none if that's missing.
 pub fn Catalog.comparable_blocks(self, held: [FileSize?]) -> List<Comparable> {
   require held.size == @entries.size
+  claim are_in_order(result)
+
+  // Each is weighed at its real size.
+  claim every block in result {
+    any file, entry in @entries {
+      at = 4096 * (block.number - @first_blocks[file])
+      0 <= at < entry.size and block.size == min(4096, entry.size - at)
+    }
+  }
 
   var comparable = List<Comparable>()
   for file, entry in @entries {

@@ -1,5 +1,6 @@
 // Reading a folder. `io.Folder` follows no link, opens only regular files and can't be led outside.
 import io
+import sha256 { sha256_of }
 import system
 import ./blocks { Index, Summary }
 import ./catalog { Entry, FilePath }
@@ -30,6 +31,15 @@ pub fn list<E>(
 pub data Reading { entry: Entry, sha256: [u8; 32], stat: io.Stat }
 
 pub fn read_file(file: io.File, path: FilePath, max_unreadable: Size = 0) -> (Reading, Index) {
+  claim never uses files except [files.read]
+  claim every contents: List<u8> {
+    if succeeds and max_unreadable == 0 and io.holds(file.name, contents) {
+      result.0.entry.path == path
+        and result.0.entry.size == contents.size
+        and result.0.sha256 == sha256_of(contents)
+    }
+  }
+
   stat = file.stat()
   index = blocks.index(file, max_unreadable)
   entry = Entry { path, size: index.summary.size }

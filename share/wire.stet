@@ -228,6 +228,10 @@ pub proof fn hello_reads_back(summary: Summary, may_shrink: Bool) {
   claim decode_hello(hello(summary, may_shrink)) == Hello { summary, may_shrink }
 }
 
+pub proof fn folder_hello_reads_back(sent: FolderHello) {
+  claim decode_folder_hello(folder_hello(sent)) == sent
+}
+
 pub proof fn finish_reads_back(summary: Summary, own_blocks: BlockCount) {
   claim decode(encode(:finish(summary)), own_blocks) == :finish(summary)
 }

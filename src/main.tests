@@ -1260,6 +1260,7 @@ test "a block has to be a whole one of a file that was announced" {
   files = few_files()
   stray: wire.Message = each(
     :blocks(3, "x"),
+    :blocks(0, []),
     :blocks(0, "1234"),
     :blocks(0, "123456"),
     :blocks(1, library(2 * block_size)),
@@ -1601,7 +1602,7 @@ test "a folder's block that failed once isn't taken for good if the server leave
     Sectors.spoil_once(sectors_of("é b/c.bin", [1], "server"))
     process = repair_folder_from_script([
       :names_end(names_of(files)),
-      :blocks(each(u32(1), 2), []),
+      :blocks(1, files[2].1[..block_size]),
       :finish(contents_of(files)),
     ])
     expect process.stderr()

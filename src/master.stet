@@ -43,6 +43,16 @@ pub fn open(path: Path) -> Master {
 }
 
 fn open_folder(take folder: io.Folder) -> Master {
+  // Only the folder's own methods reach a file, and they follow no link.
+  claim never uses files except [
+    io.Folder.walk,
+    io.Folder.open,
+    io.File.stat,
+    io.File.size,
+    io.File.read_at,
+    io.File.fail_if_changed,
+  ]
+
   listed = list_files(folder)
   var files = List<Reading>(), digests = List<u64>()
   for path, _ in listed {
@@ -93,6 +103,7 @@ pub spec fn Master.has_blocks(self, first: Int, count: Int, bytes: [u8]) -> Bool
 pub fn Master.read_blocks(self, first: Size, count: Size) -> List<u8> {
   require count > 0, first + count <= @digests.size, (count - 1) * block_size < @bytes_left(first)
   claim if succeeds { @has_blocks(first, count, result) }
+  claim never uses files except [io.Folder.open, io.File.read_at]
 
   digests = @digests[first..first + count]
   size = min(count * block_size, @bytes_left(first))
@@ -109,6 +120,14 @@ pub fn Master.read_blocks(self, first: Size, count: Size) -> List<u8> {
 // Fails if one of a folder's files has vanished or changed. Its blocks alone wouldn't show that of
 // a file that was empty, or that has grown.
 pub fn Master.confirm_file(self, position: Size) {
+  claim never uses files except [
+    io.Folder.open,
+    io.File.stat,
+    io.File.size,
+    io.File.read_at,
+    io.File.fail_if_changed,
+  ]
+
   :folder(folder, library) = @source else panic("only a folder has files")
   was = library.files[position]
   file = folder.open(folders.name_of(was.entry.path))

@@ -4,7 +4,7 @@ import net
 import tasks
 import server/listener { Connection, EndReason }
 import /share/blocks { BlockSize, Summary, block_size }
-import /share/catalog { Comparable }
+import /share/catalog { Comparable, are_in_order }
 import /share/groups { Layer, Question, checksum }
 import /share/wire { FolderHello, Hello, Message, checksum_size }
 import ./master { Library, Master }
@@ -73,7 +73,8 @@ spec fn is_true(message: Message, master: Master) -> Bool {
 
 pub fn repair(edit connection: Connection, master: Master) {
   claim never uses network except [read_hello, naming.compare_names, find_damage, Connection.send]
-  claim find_damage.calls.size <= 1
+  claim never uses files except [Master.read_blocks, Master.confirm_file]
+  claim find_damage.calls.size <= 1 and naming.compare_names.calls.size <= 1
 
   // Nothing at all is sent until a hello has been accepted.
   claim before Connection.send(_, _) { read_hello returned some(_) }
@@ -205,6 +206,13 @@ fn find_file_damage(edit connection: Connection, master: Master, school: Summary
   wanted
 }
 
+// Whether the school's one check of all of these blocks is the master's.
+fn all_match(school: Summary, ours: [u64]) -> Bool {
+  claim if succeeds { result == (school == catalog.digests_summary(ours)) }
+
+  school == (cores.compute(() => catalog.digests_summary(ours)) else fail EndReason.full)
+}
+
 // The same for a folder, where the questions number the comparable blocks from 0. `school` is its
 // check of all of those.
 fn find_folder_damage(
@@ -213,16 +221,62 @@ fn find_folder_damage(
   comparable: [Comparable],
   school: Summary,
 ) -> List<Bool> {
+  proved require are_in_order(comparable)
+  spec compared = comparable.map(block => master.digests.get(Int(block.number)) else 0)
+  claim if succeeds { result.size == master.digests.size }
+  claim if succeeds {
+    every number, is_wanted in result {
+      is_wanted or any i, block in comparable {
+        block.number == number
+          and (all_match(school, compared) returned true or is_cleared_by_school(i, compared))
+      }
+    }
+  }
+
+  claim if succeeds {
+    every find_damage returned chosen {
+      every i, block in comparable { result.get(Int(block.number)) == chosen.get(i) }
+    }
+  }
+
+  claim before find_damage(_, ours, sizes) {
+    ours == compared and sizes == comparable.map(block => block.size)
+  }
+
   digests = comparable.map(block => master.digests[Int(block.number)])
-  ours = cores.compute(() => catalog.digests_summary(digests)) else fail EndReason.full
-  chosen = if school == ours {
+  chosen = if all_match(school, digests) {
     List.filled(digests.size, false)
   } else {
     find_damage(edit connection, digests, comparable.map(block => block.size))
   }
 
-  var wanted = List.filled(master.digests.size, true)
-  for i, block in comparable { wanted[Int(block.number)] = chosen[i] }
+  prove digests == compared
+  prove every i, is_chosen in chosen {
+    is_chosen or all_match(school, compared) returned true or is_cleared_by_school(i, compared)
+  }
+
+  spread(chosen, comparable, master.digests.size)
+}
+
+// Goes from the questions' numbers to the master's. A block that couldn't be compared is wanted.
+fn spread(chosen: [Bool], comparable: [Comparable], block_count: Size) -> List<Bool> {
+  require chosen.size == comparable.size
+  proved require are_in_order(comparable)
+  claim result.size == block_count
+  claim every i, block in comparable { result.get(Int(block.number)) == chosen[i] }
+  claim every number, is_wanted in result {
+    is_wanted or any i, block in comparable { block.number == number and not chosen[i] }
+  }
+
+  var wanted = List.filled(block_count, true)
+  for i, block in comparable {
+    invariant every j in 0..i { wanted.get(Int(comparable[j].number)) == chosen[j] }
+    invariant every number, is_wanted in wanted {
+      is_wanted or any other in comparable { other.number == number }
+    }
+
+    wanted[Int(block.number)] = chosen[i]
+  }
 
   wanted
 }

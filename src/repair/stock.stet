@@ -92,13 +92,30 @@ Refusal is Shown {
   }
 }
 
+// Whether a file of the master's may go there: only real folders are on the way, and nothing is in
+// its place but a regular file that could be read, and that's no longer or may be cut.
+pub spec fn Stock.has_room_for(self, entry: Entry, may_shrink: Bool) -> Bool {
+  (every end, byte in entry.path {
+    byte != '/' or @items.get(entry.path[..end]) is none | some(:folder)
+  })
+    and match @items.get(entry.path) {
+      none => true
+      some(:file(own, _)) => may_shrink or own.entry.size <= entry.size
+      some(_) => false
+    }
+}
+
 // Fails with the first path, in byte order, that stands in the way of one of the master's files.
 pub fn Stock.check(self, master: [Entry], may_shrink: Bool) fails Refusal {
+  claim succeeds == every entry in master { @has_room_for(entry, may_shrink) }
+
   refusals = master.filter_map(entry => @refusal(entry, may_shrink))
   if refusals.min_by(refusal => refusal.path[..]) is some(first) { fail first }
 }
 
 fn Stock.refusal(self, entry: Entry, may_shrink: Bool) -> Refusal? {
+  claim (result is none) == @has_room_for(entry, may_shrink)
+
   path = entry.path
   for end, byte in path {
     if byte == '/' and folder_refusal(@items.get(path[..end])) is some(cause) {

@@ -6,15 +6,77 @@ import server/listener
 import /share/blocks { Summary }
 import /share/catalog { Entry }
 import /share/folders { Reading, name_of }
+import /share/wire
 import ./tree_session { Ending }
 import ./outcome { Disturbed, FileCounts, Outcome, StillDamaged }
 import ./session
 import ./stock { Stock }
 
-// It only returns if each of the master's files is good now.
+// Whether this is one of the master's files, none of which was refused.
+spec fn is_accepted(name: Str, may_shrink: Bool) -> Bool {
+  any Stock.check(_, entries, shrink) returned _ {
+    shrink == may_shrink and any entry in entries { name == name_of(entry.path) }
+  }
+}
+
 pub fn repair(server: settings.Peer, path: Path, may_shrink: Bool) -> Outcome {
+  claim if succeeds { mend returned _ }
+
+  // Every change goes through the one folder that the user named, whose methods can't leave it.
+  // None of these removes or renames anything.
+  claim before io.Folder.open_to_edit(opened) { opened == path }
+  claim never uses files except [
+    files.read,
+    io.Folder.open_to_edit,
+    io.Folder.lock,
+    io.Folder.make_folders,
+    io.Folder.create_new,
+    io.Folder.open_to_write,
+    io.File.write_at,
+    io.File.resize,
+    io.Folder.sync_all,
+  ]
+
+  // Nothing changes until the refusals are past, and then only the master's files do.
+  claim before io.Folder.make_folders(_, _, _, _) { Stock.check returned _ }
+  claim before io.Folder.create_new(_, name, _, _, _) { is_accepted(name, may_shrink) }
+  claim before io.Folder.open_to_write(_, name, _, _, _) { is_accepted(name, may_shrink) }
+
   folder = io.Folder.open_to_edit(path)
   _lock = folder.lock(wait: 0s)
+  mend(server, path, folder, may_shrink)
+}
+
+// Whether the folder has been synced, and then all of the master's files have been read.
+spec fn is_saved_and_read() -> Bool { io.Folder.sync_all returned _ and read_back returned _ }
+
+// It only returns if each of the master's files is good now.
+fn mend(server: settings.Peer, path: Path, folder: io.Folder, may_shrink: Bool) -> Outcome {
+  claim if succeeds {
+    any talk_to returned told {
+      save(_, told.entries) returned _ and any confirm_unchanged(_, files) returned _ {
+        files.map(file => file.entry) == told.entries
+          and folders.contents_summary(files) == told.master
+          and (read_back returned files
+            or any stock.scan returned own { files == own.readings_of(told.entries) })
+      }
+    }
+  }
+
+  // Every change is followed by a sync, and by a new reading.
+  claim if succeeds {
+    after io.File.write_at(_, _, bytes) returned _ { bytes.is_empty() or is_saved_and_read() }
+  }
+
+  claim if succeeds {
+    after io.File.resize returned _ { is_saved_and_read() }
+  }
+
+  claim if succeeds {
+    after io.Folder.create_new returned _ { is_saved_and_read() }
+  }
+
+  claim if succeeds { io.Folder.sync_all never failed }
 
   // Reading a huge library takes minutes, so there's no connection open meanwhile.
   own = stock.scan(folder)
@@ -42,6 +104,10 @@ pub fn repair(server: settings.Peer, path: Path, may_shrink: Bool) -> Outcome {
 }
 
 fn talk_to(server: settings.Peer, folder: io.Folder, own: Stock, may_shrink: Bool) -> Ending {
+  claim if succeeds {
+    last wire.decode returned :finish(master) and result.master == master
+  }
+
   socket = net.connect(server.host, server.port)
   connection = listener.wrap_outgoing(socket.id(), session.silence_limit)
   tree_session.run(connection, folder, own, may_shrink)
@@ -53,6 +119,11 @@ fn passes_final_check(files: [Reading], entries: [Entry], master: Summary) -> Bo
 
 // Does what no block could: cuts the files that are too long, and creates the empty ones.
 fn settle_sizes(folder: io.Folder, own: Stock, entries: [Entry], may_shrink: Bool) {
+  claim before io.File.resize(_, size) {
+    last tree_session.reopen(_, path) returned _
+      and any entry in entries { entry.path == path and size == entry.size }
+  }
+
   for entry in entries {
     if own.reading(entry.path) is some(file) {
       if may_shrink and file.entry.size > entry.size {
@@ -64,18 +135,46 @@ fn settle_sizes(folder: io.Folder, own: Stock, entries: [Entry], may_shrink: Boo
   }
 }
 
-// Syncs each of the files, and each folder on the way to one, since that's what saves a new name.
 fn save(folder: io.Folder, entries: [Entry]) {
-  var names = Set<Text>.of([""])
-  for entry in entries {
-    for end, byte in entry.path {
-      if byte == '/' { names.add(name_of(entry.path[..end])) }
-    }
-
-    names.add(name_of(entry.path))
+  claim if succeeds {
+    io.Folder.sync_all never failed
+      and any io.Folder.sync_all(_, synced) returned _ { synced == names_to_sync(entries) }
   }
 
-  folder.sync_all(names.keys()) catch cause { outcome.fail_to_save(cause) }
+  folder.sync_all(names_to_sync(entries)) catch cause { outcome.fail_to_save(cause) }
+}
+
+// Each of the files, and each folder on the way to one, since that's what saves a new name.
+fn names_to_sync(entries: [Entry]) -> List<Text> {
+  claim result.has("") and every entry in entries { has_whole_way(result, entry.path) }
+
+  var names = Set<Text>.of([""])
+  for i, entry in entries {
+    invariant names.has("")
+      and every earlier in entries[..i] { has_whole_way(names.keys(), earlier.path) }
+
+    add_whole_way(edit names, entry.path)
+  }
+
+  names.keys()
+}
+
+spec fn has_whole_way(names: [Text], path: [u8]) -> Bool {
+  names.has(name_of(path))
+    and every end, byte in path { byte != '/' or names.has(name_of(path[..end])) }
+}
+
+fn add_whole_way(edit names: Set<Text>, path: [u8]) {
+  claim has_whole_way(names.keys(), path) and every name in old names { names.has(name) }
+
+  for end, byte in path {
+    invariant every name in old names { names.has(name) }
+    invariant every at in 0..end { path[at] != '/' or names.has(name_of(path[..at])) }
+
+    if byte == '/' { names.add(name_of(path[..end])) }
+  }
+
+  names.add(name_of(path))
 }
 
 fn read_back(folder: io.Folder, entries: [Entry]) -> List<Reading> {

@@ -21,12 +21,51 @@ NotReplaced is Shown {
   }
 }
 
+spec fn is_written(number: Int) -> Bool {
+  any write_run(_, _, _, _, first, bytes) returned true {
+    first <= number < first + (bytes.size + 4095) / 4096
+  }
+}
+
 pub fn run(take connection: Connection, folder: io.Folder, own: Stock, may_shrink: Bool) -> Ending {
+  claim if succeeds {
+    last Link.receive returned :finish(master) and result.master == master
+  }
+
+  claim if succeeds {
+    any Stock.check(_, entries, shrink) returned _ {
+      entries == result.entries and shrink == may_shrink
+    }
+  }
+
+  claim if succeeds and result.traffic.blocks == 0 {
+    io.File.write_at never called and io.Folder.create_new never called
+  }
+
+  // A file is only written as a message says, and `decode` only returns one whose CRC is right.
+  claim never uses files except [write_run]
+  claim before write_run(_, _, _, _, first, bytes) {
+    last wire.decode returned :blocks(first, bytes)
+  }
+
+  // Each of the master's blocks that couldn't be read has been written.
+  claim if succeeds {
+    any unreadable_blocks returned numbers {
+      every number in numbers { is_written(number) }
+    }
+  }
+
   var link = Link { connection }
   library = learn_names(edit link, own, may_shrink)
   digests = comparable_digests(own, library.entries)
   var created = Set<Size>(), unreplaced = unreadable_blocks(own, library)
+  spec numbers = unreplaced
   loop {
+    invariant link.traffic.blocks >= 0
+      and (link.traffic.blocks > 0
+        or (io.File.write_at never called and io.Folder.create_new never called))
+    invariant every number in numbers { unreplaced.has(number) or is_written(number) }
+
     match link.receive(digests.size) {
       :question(question) => link.answer(question, digests)
       :blocks(first, bytes) => {
@@ -55,6 +94,17 @@ pub fn run(take connection: Connection, folder: io.Folder, own: Stock, may_shrin
 
 // Returns the master's names and sizes, unless the repair has to be refused because of them.
 fn learn_names(edit link: Link, own: Stock, may_shrink: Bool) -> Catalog {
+  claim link.traffic.blocks == old link.traffic.blocks
+  claim if succeeds {
+    any Stock.check(_, entries, shrink) returned _ {
+      entries == result.entries and shrink == may_shrink
+    }
+  }
+
+  claim if succeeds {
+    last Link.receive returned :names_end(names) and catalog.names_summary(result.entries) == names
+  }
+
   own_entries = own.entries()
   own_names = catalog.names_summary(own_entries)
   digests = catalog.digests_summary(comparable_digests(own, own_entries))
@@ -101,6 +151,8 @@ fn cleared(entries: [Entry], doubts: [Doubt]) -> List<Entry> {
 
 // Blocks are placed by these names and sizes, so they have to be exactly the server's.
 fn assemble(take entries: List<Entry>, names: Summary) -> Catalog fails Malformed {
+  claim if succeeds { catalog.names_summary(result.entries) == names }
+
   entries.sort_by(entry => entry.path[..])
   entries.dedup_by(entry => entry.path[..])
   if catalog.names_summary(entries) != names { fail Malformed {} }
@@ -128,6 +180,14 @@ fn comparable_digests(own: Stock, entries: [Entry]) -> List<u64> {
 // The master's numbers for the blocks that couldn't be read. One that's past the end of the
 // master's file is cut off, and one in a file of the school's own is left alone.
 fn unreadable_blocks(own: Stock, library: Catalog) -> List<Size> {
+  claim every file, entry in library.entries {
+    if own.index(entry.path) is some(index) {
+      every block in index.unreadable {
+        4096 * block >= entry.size or result.has(library.first_blocks[file] + block)
+      }
+    }
+  }
+
   var numbers = List<Size>()
   for file, entry in library.entries {
     index = own.index(entry.path) else continue
@@ -149,9 +209,23 @@ fn write_run(
   first: u32,
   bytes: [u8],
 ) -> Bool {
+  claim before io.File.write_at(file, at, written) {
+    library.place_of(Int(first)) is some(place)
+      and file.name == folder.name_of(name_of(library.entries[place.file].path))
+      and at == 4096 * place.block
+      and bytes.size <= place.bytes_left
+      and written.starts_with(bytes)
+      and (written.size == bytes.size
+        or own.index(library.entries[place.file].path) is some(index)
+          and index.unreadable.has((at + bytes.size) / 4096)
+          and at + written.size <= min(4096 * ((at + bytes.size) / 4096 + 1), index.summary.size))
+  }
+
+  claim if succeeds { bytes.size > 0 and result == (io.File.write_at returned _) }
+
   place = library.place_of(Int(first)) else fail Malformed {}
   count = bytes.size.ceil_div(block_size)
-  if bytes.size != min(count * block_size, place.bytes_left) { fail Malformed {} }
+  if count == 0 or bytes.size != min(count * block_size, place.bytes_left) { fail Malformed {} }
 
   path = library.entries[place.file].path
   if own.index(path) is some(index) {
