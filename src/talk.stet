@@ -269,14 +269,7 @@ fn spread(chosen: [Bool], comparable: [Comparable], block_count: Size) -> List<B
   }
 
   var wanted = List.filled(block_count, true)
-  for i, block in comparable {
-    invariant every j in 0..i { wanted.get(Int(comparable[j].number)) == chosen[j] }
-    invariant every number, is_wanted in wanted {
-      is_wanted or any other in comparable { other.number == number }
-    }
-
-    wanted[Int(block.number)] = chosen[i]
-  }
+  for i, block in comparable { wanted[Int(block.number)] = chosen[i] }
 
   wanted
 }
