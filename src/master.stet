@@ -24,7 +24,7 @@ pub data Changed { file: Text, block: Int }
 
 Changed is Shown {
   fn text(self) -> LogLine {
-    "{@file}: block {@block} has changed since the server started"
+    "block {@block} has changed since the server started, in {@file}"
   }
 }
 

@@ -139,7 +139,7 @@ fn repair_folder(
     count = library.catalog.entries[file].size.ceil_div(block_size)
     if size is none or wanted[first..first + count].has(true) {
       master.confirm_file(file) catch e { return send_master_failure(edit connection, "{e}") }
-      _ = tasks.yield_now()
+      if not tasks.yield_now() { fail EndReason.draining }
     }
   }
 
@@ -437,7 +437,7 @@ fn send_run(edit connection: Connection, master: Master, first: Size, count: Siz
 fn send_master_failure(edit connection: Connection, cause: LogLine) {
   // A shutdown cancels a read, which is no fault of the master's.
   is_shutting_down = tasks.is_canceled()
-  if not is_shutting_down { Log.line("can't use the master: {cause}") }
+  if not is_shutting_down { Log.line("can't use the master file: {cause}") }
   connection.send(wire.encode(:stop(if is_shutting_down { :busy } else { :master_failed })))
 }
 
