@@ -21,22 +21,29 @@ A copy is a file or a folder. For a folder, the rules are about the master's fil
 13. A folder is refused before any change if a file is longer than the master's without `--shrink`, or if something of the wrong kind stands where the master has a file, or on the way to it.
 
 ## Other rules
-- A server has one file or one folder, which has to be under 16 TiB, with each file counted in whole blocks. It reads all of it before it listens, and each end keeps 8 bytes in memory for each block. The server sets aside 48 more for each block and school, and takes as many schools at once as fit in half of its memory.
-- The school trusts the server that it names.
+- A server has one file or one folder, which has to be under 16 TiB, with each file counted in whole blocks. It reads all of it before it listens, and each end keeps 8 bytes in memory for each block. The server sets aside 50 more for each block and school, and takes as many schools at once as fit in half of its memory.
+- A folder takes more: under 1 KB for each file at each end, if paths are of a usual length. For each school, the server sets aside 74 bytes for each block, 64 for each file, and twice the list of names.
+- The school trusts the server that it names. A server that lists a file of the school's own has it overwritten.
 - A final check that fails starts no download, since the likeliest cause is the school's own disk. The school is told, and can run the repair again.
 - The copy has to exist, so that a mistyped name doesn't start a download. An empty file or folder gets everything.
 - A copy that's too short gets the missing blocks without questions. Blocks are only compared with those at the same place, so inserted bytes count as damage to all that follows.
 - One I/O error makes a block unreadable, even if a second try would have read it. A few rarer errors, such as a corrupt file system's, can't be told from an I/O error, and count as one. Any other, such as denied access, ends the repair.
 - If the server doesn't send an unreadable block, the repair fails, even if that block reads well by then. Nothing is remembered from one run to the next.
 - The warning that the disk may be failing is printed before connecting, so it's there even if the repair then fails. `unreadable blocks` also counts any that `--shrink` cut off.
-- A round trip is counted as 4096 bytes, so a good block is sometimes sent to save one.
+- A round trip is counted as 4096 bytes, so a good block is sometimes sent to save one. In a folder of tiny files that can be many, at 13 bytes each besides their own. They count in `blocks replaced`, but a good file is never written to, and doesn't count as repaired.
 - If answers contradict each other, a mismatched group may have only cleared blocks. Then one of its blocks is replaced, which is one that the fewest checks cleared. If it has no blocks at all, the repair is refused.
-- If the master changes while the server reads it at startup, the server exits with 1. It goes by the file's size and time, so it misses a change that keeps both.
+- If the master changes while the server reads it at startup, the server exits with 1. It goes by each file's size and time, so it misses a change that keeps both. It also exits with 1 if any file or subfolder of the master can't be read.
 - If a block that's due to be sent has changed in the master, that repair stops, and the server logs it.
+- A repair needs a file of the master's folder if the school lacks it, or is due any of its blocks. If one of those has vanished, or has a new size or time and other bytes, the repair stops before any block is sent. One that was only touched, or was put back as it was, is still served. Files that are added after startup aren't.
 - A message that's garbled on the way to the school ends that repair, and isn't sent again. The next run keeps the blocks that came before it.
 - A hello that's garbled gets no question and no block. The server hangs up, so the school is told that the connection ended early, and to run the repair again.
-- The server also hangs up on a program that speaks an earlier version of the protocol, so both ends have to be updated together.
-- A second repair of the same copy is refused while the first runs.
-- If another program changes, replaces or removes the copy while it's being checked, or before the result is printed, the repair fails. As with the master, a change that keeps the file's size and time is missed.
+- The server also hangs up on a program that speaks an earlier version of the protocol, so both ends have to be updated together. A single file's protocol is the same as before there were folders.
+- A second repair of the same copy is refused while the first runs. A repair of a file or a subfolder inside a folder isn't kept out by one of that folder.
+- If another program changes, replaces or removes the copy while it's being checked, or before the result is printed, the repair fails. As with the master, a change that keeps the file's size and time is missed. In a folder, so is a change to a file that the last listing has already passed. The school's own files may change freely.
 - If the school's disk fails to save, the school is told to restart the machine before trying again. Until then, the system may show the lost bytes as if they were saved, and a repair would find nothing wrong.
+- A folder's offending path is that of the thing in the way, such as `s007` for a link on the way to `s007/x`. A file or subfolder that can't be read, where the master has a file, is refused along with those, before any change. A damaged file that can be read but not written only ends the repair when its turn comes.
+- An unreadable block in one of the school's own files is counted and warned of, and stays as it is. The folder can still be "already good".
+- Empty files are created, and long ones cut, at the end, so a repair that's cut off does neither.
+- A missing file is never created over one that has appeared meanwhile, or over another spelling of its name on a disk that ignores case. The repair fails.
+- To save more than 32 files and folders, the school syncs the whole disk that they're on.
 - Links as slow as 8 kbit/s are allowed for. A school may be silent for five minutes over an answer, and waits ten minutes for a silent server, each counted from when the last message would have crossed such a link. A download may stall for fifteen minutes, even after the server has handed over its last block.
