@@ -39,6 +39,8 @@ with serving(library):
     repair(files=(0, 0, 0), most_rounds=0, under_bytes=200)
     expect_error(run(copy=("--file", "copy/s000/f00000.bin")), "the server has a folder")
 
+    # The server's groups are random. About one search in 3,000 sends the four good blocks that it
+    # would take to go over this limit.
     for n in range(0, 20_000, 1000):
         spoil(f"s{n // 100:03}/f{n:05}.bin")
     repair(files=(20, 0, 0), most_rounds=6, under_bytes=100_000)

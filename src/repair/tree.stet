@@ -7,10 +7,10 @@ import /share/blocks { Summary }
 import /share/catalog { Entry }
 import /share/folders { Reading, name_of }
 import /share/wire
-import ./tree_session { Ending }
 import ./outcome { Disturbed, FileCounts, Outcome, StillDamaged }
 import ./session
 import ./stock { Stock }
+import ./tree_session { Ending }
 
 // Whether this is one of the master's files, none of which was refused.
 spec fn is_accepted(name: Str, may_shrink: Bool) -> Bool {
@@ -61,6 +61,11 @@ fn mend(server: settings.Peer, path: Path, folder: io.Folder, may_shrink: Bool) 
             or any stock.scan returned own { files == own.readings_of(told.entries) })
       }
     }
+  }
+
+  claim never uses io.File.resize except [settle_sizes]
+  claim before settle_sizes(_, _, entries, _) {
+    any talk_to returned told { entries == told.entries }
   }
 
   // Every change is followed by a sync, and by a new reading.
@@ -178,6 +183,13 @@ fn add_whole_way(edit names: Set<Text>, path: [u8]) {
 }
 
 fn read_back(folder: io.Folder, entries: [Entry]) -> List<Reading> {
+  claim before folders.read_file(_, _, max_unreadable) { max_unreadable == 0 }
+  claim if succeeds {
+    every file in result {
+      any folders.read_file returned found { found.0 == file }
+    }
+  }
+
   var files = List<Reading>()
   for entry in entries {
     (file, _) = folders.read_file(

@@ -44,8 +44,9 @@ pub fn run(take connection: Connection, folder: io.Folder, own: Stock, may_shrin
 
   // A file is only written as a message says, and `decode` only returns one whose CRC is right.
   claim never uses files except [write_run]
-  claim before write_run(_, _, _, _, first, bytes) {
+  claim before write_run(_, _, library, _, first, bytes) {
     last wire.decode returned :blocks(first, bytes)
+      and any learn_names returned learned { learned == library }
   }
 
   // Each of the master's blocks that couldn't be read has been written.
