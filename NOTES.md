@@ -4,7 +4,7 @@
 None.
 
 ## Rules that must always hold
-A copy is a file or a folder. For a folder, the rules are about the master's files in it, taken together.
+A copy is a file or a folder. For a folder, the rules are about the master's files in it, taken together. With `--retries`, a repair may take several connections. Rules 2, 3, 4 and 13 are then about each of them, and the others are about the whole run.
 
 1. A block of mine is taken for good only if a check that included it matched.
 2. Every check that didn't match has one of its blocks replaced before my repair ends.
@@ -19,6 +19,8 @@ A copy is a file or a folder. For a folder, the rules are about the master's fil
 11. I'm told that my folder is good only if every one of the master's files is in it, whole and saved.
 12. Files that the master lacks are mine. They're left alone, even with `--shrink`, and are no part of the final check.
 13. A folder is refused before any change if a file is longer than the master's without `--shrink`, or if something of the wrong kind stands where the master has a file, or on the way to it.
+14. I never wait through more than `--retries` retries in a row that bring no new block.
+15. Only trouble with the link, or a busy server, is tried again.
 
 ## Other rules
 - A server has one file or one folder, which has to be under 16 TiB, with each file counted in whole blocks. It reads all of it before it listens, and each end keeps 8 bytes in memory for each block. The server sets aside 50 more for each block and school, and takes as many schools at once as fit in half of its memory.
@@ -35,10 +37,15 @@ A copy is a file or a folder. For a folder, the rules are about the master's fil
 - If the master changes while the server reads it at startup, the server exits with 1. It goes by each file's size and time, so it misses a change that keeps both. It also exits with 1 if any file or subfolder of the master can't be read.
 - If a block that's due to be sent has changed in the master, that repair stops, and the server logs it.
 - A repair needs a file of the master's folder if the school lacks it, or is due any of its blocks. If one of those has vanished, or has a new size or time and other bytes, the repair stops before any block is sent. One that was only touched, or was put back as it was, is still served. Files that are added after startup aren't.
-- A message that's garbled on the way to the school ends that repair, and isn't sent again. The next run keeps the blocks that came before it.
-- A hello that's garbled gets no question and no block. The server hangs up, so the school is told that the connection ended early, and to run the repair again.
-- The server also hangs up on a program that speaks an earlier version of the protocol, so both ends have to be updated together. A single file's protocol is the same as before there were folders.
-- A second repair of the same copy is refused while the first runs. A repair of a file or a subfolder inside a folder isn't kept out by one of that folder.
+- A message that's garbled on the way to the school ends that connection. A retry, or the next run, keeps the blocks that came before it.
+- A hello that's garbled gets no question and no block. The server hangs up, so to the school it's a connection that ended early.
+- The server also hangs up on a program that speaks an earlier version of the protocol, so both ends have to be updated together. A school can't tell that from a dropped link, and uses up its retries on it.
+- Any connection that can't be made is tried again, even if the server's name is mistyped or a firewall forbids it.
+- A block is new if this run hasn't yet received one for that place in that file, whatever its bytes are. It only counts once its whole message, of up to 64 KiB, has arrived with the right CRC. Names and questions restore no retries.
+- A retry doesn't read the copy again. It goes by the first reading and by what the run has written since, so a block that couldn't be read stays in doubt until it's replaced. The search for the remaining damage starts afresh.
+- If the server is restarted with another master between two connections, the copy is repaired to the new one. The refusals go by the copy as it is by then, with what the run has added. A file that the run added for the old master is left there, and isn't counted.
+- `blocks replaced` counts a block each time that it's sent, and `bytes received` includes messages that were cut short or garbled.
+- A second repair of the same copy is refused while the first runs or waits. A repair of a file or a subfolder inside a folder isn't kept out by one of that folder.
 - If another program changes, replaces or removes the copy while it's being checked, or before the result is printed, the repair fails. As with the master, a change that keeps the file's size and time is missed. In a folder, so is a change to a file that the last listing has already passed. The school's own files may change freely.
 - If the school's disk fails to save, the school is told to restart the machine before trying again. Until then, the system may show the lost bytes as if they were saved, and a repair would find nothing wrong.
 - A folder's offending path is that of the thing in the way, such as `s007` for a link on the way to `s007/x`. A file or subfolder that can't be read, where the master has a file, is refused along with those, before any change. A damaged file that can be read but not written only ends the repair when its turn comes.
