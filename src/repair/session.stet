@@ -1,18 +1,18 @@
 // The school's side of the conversation.
 import io
 import server/listener { Connection }
-import /share/blocks { BlockCount, Index, Summary, block_size }
+import /share/blocks { BlockCount, Summary, block_size }
 import /share/groups { Question }
 import /share/wire { Message }
+import ./held { Held, is_rewritten }
 
 // The server may have other schools' answers to work through.
 pub const silence_limit = 10m
 
 pub data Traffic { rounds: Int = 0, blocks: Int = 0, bytes_sent: Int = 0, bytes_received: Int = 0 }
 
-// `master` is what the whole file should now be. `unreplaced` lists the unreadable blocks that the
-// server didn't send.
-pub data Ending { master: Summary, traffic: Traffic, unreplaced: List<Size> }
+// `master` is what the whole file should now be.
+pub data Ending { master: Summary, traffic: Traffic }
 
 pub type Unfinished = stopped(wire.Reason) | cut_off(listener.EndReason)
 
@@ -59,15 +59,8 @@ pub fn Link.answer(edit self, question: Question, own_digests: [u64]) {
   @traffic.rounds += 1
 }
 
-// Whether one write covered every byte that the copy had in this block.
-pub spec fn is_rewritten(block: Int, index: Index) -> Bool {
-  any io.File.write_at(_, at, bytes) returned _ {
-    at <= 4096 * block and min(4096 * (block + 1), index.summary.size) <= at + bytes.size
-  }
-}
-
 // Answers the server's questions and writes its blocks.
-pub fn run(take connection: Connection, file: io.File, index: Index, may_shrink: Bool) -> Ending {
+pub fn run(take connection: Connection, file: io.File, edit own: Held, may_shrink: Bool) -> Ending {
   claim if succeeds {
     last Link.receive returned :finish(master) and result.master == master
   }
@@ -77,45 +70,32 @@ pub fn run(take connection: Connection, file: io.File, index: Index, may_shrink:
   }
 
   claim if succeeds {
-    every block in index.unreadable { result.unreplaced.has(block) or is_rewritten(block, index) }
+    every block in old own.unreplaced {
+      own.unreplaced.has(block) or is_rewritten(block, own.found_size)
+    }
   }
 
-  var link = Link { connection }, unreplaced = copy index.unreadable
-  link.send(wire.hello(index.summary, may_shrink))
+  var link = Link { connection }
+  link.send(wire.hello(own.summary, may_shrink))
   loop {
     invariant link.traffic.blocks >= 0
     invariant every io.File.write_at(_, _, bytes) returned _ {
       bytes.is_empty() or link.traffic.blocks > 0
     }
 
-    invariant every block in index.unreadable {
-      unreplaced.has(block) or is_rewritten(block, index)
+    invariant every block in old own.unreplaced {
+      own.unreplaced.has(block) or is_rewritten(block, own.found_size)
     }
 
-    match link.receive(index.digests.size) {
-      :question(question) => link.answer(question, index.digests)
+    match link.receive(own.digests.size) {
+      :question(question) => link.answer(question, own.digests)
       :blocks(first, bytes) => {
-        write_blocks(file, index, first, bytes)
-        count = bytes.size.ceil_div(block_size)
-        unreplaced.retain(block => not first <= block < first + count)
-        link.traffic.blocks += count
+        own.write(file, first, bytes)
+        link.traffic.blocks += bytes.size.ceil_div(block_size)
       }
       :name_check(_) | :names(_) | :names_end(_) => fail wire.Malformed {}
-      :finish(master) => return Ending { master, traffic: link.traffic, unreplaced }
+      :finish(master) => return Ending { master, traffic: link.traffic }
       :stop(reason) => fail Unfinished.stopped(reason)
     }
-  }
-}
-
-// A disk has to read a block in order to change a part of it. So if the master ends inside one
-// that's unreadable, the rest of that is written too, as zeros that are cut off later.
-pub fn write_blocks(file: io.File, index: Index, first: u32, bytes: [u8]) {
-  at = Int(first) * block_size
-  end = at + bytes.size
-  block_end = min(end.round_up(block_size), index.summary.size)
-  if end < block_end and index.unreadable.has(end / block_size) {
-    file.write_at(at, concat([bytes, List.filled(block_end - end, u8(0))]))
-  } else {
-    file.write_at(at, bytes)
   }
 }

@@ -3,8 +3,9 @@ import io
 import net
 import settings
 import server/listener
-import /share/blocks { block_size }
+import /share/blocks
 import /share/wire
+import ./held { Held, is_rewritten }
 import ./outcome { Disturbed, Outcome, StillDamaged, max_unreadable_blocks }
 import ./session { Ending }
 
@@ -69,7 +70,7 @@ fn mend(server: settings.Peer, path: Path, file: io.File, may_shrink: Bool) -> O
     any talk_to returned told {
       after blocks.index returned found {
         every block in found.unreadable {
-          4096 * block >= told.master.size or session.is_rewritten(block, found)
+          4096 * block >= told.master.size or is_rewritten(block, found.summary.size)
         }
       }
     }
@@ -91,21 +92,21 @@ fn mend(server: settings.Peer, path: Path, file: io.File, may_shrink: Bool) -> O
   // Reading a huge file takes minutes, so there's no connection open meanwhile.
   at_start = file.stat()
   index = read_copy(file, max_unreadable_blocks)
+  found = index.summary
   unreadable_blocks = index.unreadable.size
   outcome.warn_of_unreadable(unreadable_blocks)
 
-  Ending { master, traffic, unreplaced } = talk_to(server, file, index, may_shrink)
-  is_too_long = index.summary.size > master.size
+  var own = Held.new(index)
+  Ending { master, traffic } = talk_to(server, file, edit own, may_shrink)
+  is_too_long = own.summary.size > master.size
   if is_too_long and not may_shrink {
-    fail TooLong { copy_size: index.summary.size, master_size: master.size }
+    fail TooLong { copy_size: own.summary.size, master_size: master.size }
   }
 
   // The final check isn't enough for such a block, since a weak sector may read well next time.
-  if unreplaced.first_where(block => block * block_size < master.size) is some(block) {
-    fail NotReplaced { block }
-  }
+  if own.first_unreplaced(master.size) is some(block) { fail NotReplaced { block } }
 
-  if index.summary == master and traffic.blocks == 0 {
+  if found == master and traffic.blocks == 0 {
     save(file)  // An earlier repair may have been killed just before it did this.
     confirm_unchanged(path, at_start)
     return Outcome { was_good: true, traffic, unreadable_blocks }
@@ -133,11 +134,16 @@ fn confirm_unchanged(path: Path, as_read: io.Stat) {
   if io.stat(path) != as_read { fail Disturbed {} }
 }
 
-fn talk_to(server: settings.Peer, file: io.File, index: blocks.Index, may_shrink: Bool) -> Ending {
+fn talk_to(server: settings.Peer, file: io.File, edit own: Held, may_shrink: Bool) -> Ending {
   claim if succeeds {
     last wire.decode returned :finish(master) and result.master == master
   }
 
   socket = net.connect(server.host, server.port)
-  session.run(listener.wrap_outgoing(socket.id(), session.silence_limit), file, index, may_shrink)
+  session.run(
+    listener.wrap_outgoing(socket.id(), session.silence_limit),
+    file,
+    edit own,
+    may_shrink,
+  )
 }

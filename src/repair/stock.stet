@@ -1,19 +1,20 @@
-// What's in the school's folder before the repair, and whether the master's files may go there.
+// What's in the school's folder, and whether the master's files may go there.
 import io
-import /share/blocks { FileSize, Index }
+import /share/blocks { FileSize }
 import /share/catalog { Entry, FilePath }
 import /share/folders { Reading, name_of }
+import ./held { Held }
 import ./outcome { max_unreadable_blocks }
 
-// An error is kept until it's known whether the master has a file there.
+// A file's reading is from before the repair, so one that the repair has begun has none. An error
+// is kept until it's known whether the master has a file there.
 type Item =
-  | file(Reading, Index)
+  | file(Reading?, Held)
   | unread_file(io.Error)
   | folder
   | unlisted_folder(io.Error)
   | special  // a link, a pipe, a socket or a device
 
-// The items are in the byte order of their paths.
 pub type Stock { items: Map<List<u8>, Item>, pub readonly unreadable_blocks: Size }
 
 // Reads every file, since nothing says yet which are the school's own.
@@ -29,7 +30,7 @@ pub fn scan(folder: io.Folder) -> Stock {
       :link | :pipe | :socket | :char_device | :block_device | :unknown => :special
     }
 
-    if item is :file(_, index) { unreadable_blocks += index.unreadable.size }
+    if item is :file(_, own) { unreadable_blocks += own.unreadable.size }
     items[path] = item
   }
 
@@ -46,30 +47,45 @@ fn read_item(folder: io.Folder, path: FilePath, max_unreadable: Size) -> Item {
     }
   }
 
-  :file(reading, index)
+  :file(reading, Held.new(index))
 }
 
-// The files that could be read.
+// Takes in a file that the repair has just created, and the folders on its way.
+pub fn Stock.add(edit self, path: FilePath, take begun: Held) {
+  for end, byte in path {
+    if byte == '/' { @items[path[..end]] = :folder }
+  }
+
+  @items[path] = :file(none, begun)
+}
+
+// The files that could be read or have been begun, as they are now, in the byte order of their
+// paths.
 pub fn Stock.entries(self) -> List<Entry> {
-  @items.filter_map((_, item) => if item is :file(reading, _) { reading.entry } else { none })
+  var found = @items.filter_map((path, item) => {
+    if item is :file(_, own) { Entry { path, size: own.summary.size } } else { none }
+  })
+
+  found.sort_by(entry => entry.path[..])
+  found
 }
 
-// Those of them that are among the master's.
+// The master's files that were there before the repair, as they were then.
 pub fn Stock.readings_of(self, master: [Entry]) -> List<Reading> {
   master.filter_map(entry => @reading(entry.path).map(file => copy file))
 }
 
-// The regular files that could be listed, whether or not they could be read.
+// The regular files that could be listed before the repair, whether or not they could be read.
 pub fn Stock.file_count(self) -> Size {
-  @items.count((_, item) => item is :file(_, _) | :unread_file(_))
+  @items.count((_, item) => item is :file(some(_), _) | :unread_file(_))
 }
 
 pub fn Stock.reading(self, path: [u8]) -> read Reading? {
-  if @items.get(path) is some(:file(reading, _)) { reading } else { none }
+  if @items.get(path) is some(:file(some(reading), _)) { reading } else { none }
 }
 
-pub fn Stock.index(self, path: [u8]) -> read Index? {
-  if @items.get(path) is some(:file(_, index)) { index } else { none }
+pub fn Stock.held(self, path: [u8]) -> edit Held? {
+  if edit @items.get(path) is some(:file(_, own)) { own } else { none }
 }
 
 pub data Refusal { path: List<u8>, cause: Cause }
@@ -100,7 +116,7 @@ pub spec fn Stock.has_room_for(self, entry: Entry, may_shrink: Bool) -> Bool {
   })
     and match @items.get(entry.path) {
       none => true
-      some(:file(own, _)) => may_shrink or own.entry.size <= entry.size
+      some(:file(_, own)) => may_shrink or own.summary.size <= entry.size
       some(_) => false
     }
 }
@@ -136,8 +152,8 @@ fn folder_refusal(item: read Item?) -> Cause? {
 
 fn file_refusal(item: read Item?, master_size: FileSize, may_shrink: Bool) -> Cause? {
   match try item {
-    :file(own, _) if own.entry.size > master_size and not may_shrink =>
-      :too_long(own.entry.size, master_size)
+    :file(_, own) if own.summary.size > master_size and not may_shrink =>
+      :too_long(own.summary.size, master_size)
     :file(_, _) => none
     :unread_file(error) => :unusable(error)
     :folder | :unlisted_folder(_) | :special => :not_file

@@ -60,3 +60,16 @@ test "what can't be opened is refused if the master has a file there" {
 test "the first offending path is named, though the file that it blocks comes later" {
   expect refusal_of([("a.txt", 1), ("a/x", 1), ("pipe", 1)], false) == ("a", :not_folder)
 }
+
+test "a file that the repair has begun takes part from then on, but wasn't there before" {
+  var found = stock(), begun = Held.empty()
+  begun.write(io.open_to_write("elsewhere"), 0, "123")
+  found.add(copy "new/c".bytes, begun)
+  expect found.entries().map(entry => (name_of(entry.path), entry.size))
+    == [("a.txt", 5), ("new/c", 3), ("sub/b", 5)]
+  expect found.file_count() == 3 and found.reading("new/c") is none
+
+  (path, cause) =
+    each(("new/c", Cause.too_long(3, 2)), ("new", :not_file), ("new/c/d", :not_folder))
+  expect found.check([Entry { path: copy path.bytes, size: 2 }], false) fails Refusal { cause, .. }
+}

@@ -84,10 +84,10 @@ fn mend(server: settings.Peer, path: Path, folder: io.Folder, may_shrink: Bool) 
   claim if succeeds { io.Folder.sync_all never failed }
 
   // Reading a huge library takes minutes, so there's no connection open meanwhile.
-  own = stock.scan(folder)
+  var own = stock.scan(folder)
   outcome.warn_of_unreadable(own.unreadable_blocks)
 
-  Ending { entries, master, traffic } = talk_to(server, folder, own, may_shrink)
+  Ending { entries, master, traffic } = talk_to(server, folder, edit own, may_shrink)
   var files = own.readings_of(entries)
   if traffic.blocks == 0 and passes_final_check(files, entries, master) {
     save(folder, entries)  // An earlier repair may have been killed just before it did this.
@@ -108,14 +108,14 @@ fn mend(server: settings.Peer, path: Path, folder: io.Folder, may_shrink: Bool) 
   }
 }
 
-fn talk_to(server: settings.Peer, folder: io.Folder, own: Stock, may_shrink: Bool) -> Ending {
+fn talk_to(server: settings.Peer, folder: io.Folder, edit own: Stock, may_shrink: Bool) -> Ending {
   claim if succeeds {
     last wire.decode returned :finish(master) and result.master == master
   }
 
   socket = net.connect(server.host, server.port)
   connection = listener.wrap_outgoing(socket.id(), session.silence_limit)
-  tree_session.run(connection, folder, own, may_shrink)
+  tree_session.run(connection, folder, edit own, may_shrink)
 }
 
 fn passes_final_check(files: [Reading], entries: [Entry], master: Summary) -> Bool {
@@ -130,8 +130,8 @@ fn settle_sizes(folder: io.Folder, own: Stock, entries: [Entry], may_shrink: Boo
   }
 
   for entry in entries {
-    if own.reading(entry.path) is some(file) {
-      if may_shrink and file.entry.size > entry.size {
+    if own.held(entry.path) is some(file) {
+      if may_shrink and file.summary.size > entry.size {
         tree_session.reopen(folder, entry.path).resize(entry.size)
       }
     } else if entry.size == 0 {

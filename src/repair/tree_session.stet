@@ -6,6 +6,7 @@ import /share/catalog { Catalog, Entry }
 import /share/folders { name_of }
 import /share/name_groups { Doubt }
 import /share/wire { FolderHello, Holdings, Malformed }
+import ./held { Held, is_rewritten }
 import ./session { Link, Traffic, Unfinished }
 import ./stock { Stock }
 
@@ -21,13 +22,12 @@ NotReplaced is Shown {
   }
 }
 
-spec fn is_written(number: Int) -> Bool {
-  any write_run(_, _, _, _, first, bytes) returned true {
-    first <= number < first + (bytes.size + 4095) / 4096
-  }
-}
-
-pub fn run(take connection: Connection, folder: io.Folder, own: Stock, may_shrink: Bool) -> Ending {
+pub fn run(
+  take connection: Connection,
+  folder: io.Folder,
+  edit own: Stock,
+  may_shrink: Bool,
+) -> Ending {
   claim if succeeds {
     last Link.receive returned :finish(master) and result.master == master
   }
@@ -44,48 +44,39 @@ pub fn run(take connection: Connection, folder: io.Folder, own: Stock, may_shrin
 
   // A file is only written as a message says, and `decode` only returns one whose CRC is right.
   claim never uses files except [write_run]
-  claim before write_run(_, _, library, _, first, bytes) {
+  claim before write_run(_, _, library, first, bytes) {
     last wire.decode returned :blocks(first, bytes)
       and any learn_names returned learned { learned == library }
   }
 
   // Each of the master's blocks that couldn't be read has been written.
   claim if succeeds {
-    any unreadable_blocks returned numbers {
-      every number in numbers { is_written(number) }
+    every entry in result.entries {
+      if (old own).held(entry.path) is some(file) {
+        every block in file.unreplaced {
+          4096 * block >= entry.size or is_rewritten(block, file.found_size)
+        }
+      }
     }
   }
 
   var link = Link { connection }
   library = learn_names(edit link, own, may_shrink)
   digests = comparable_digests(own, library.entries)
-  var created = Set<Size>(), unreplaced = unreadable_blocks(own, library)
-  spec numbers = unreplaced
   loop {
     invariant link.traffic.blocks >= 0
       and (link.traffic.blocks > 0
         or (io.File.write_at never called and io.Folder.create_new never called))
-    invariant every number in numbers { unreplaced.has(number) or is_written(number) }
 
     match link.receive(digests.size) {
       :question(question) => link.answer(question, digests)
       :blocks(first, bytes) => {
-        count = bytes.size.ceil_div(block_size)
-        if write_run(folder, own, library, edit created, first, bytes) {
-          unreplaced.retain(number => not first <= number < first + count)
-        }
-
-        link.traffic.blocks += count
+        write_run(folder, edit own, library, first, bytes)
+        link.traffic.blocks += bytes.size.ceil_div(block_size)
       }
       :name_check(_) | :names(_) | :names_end(_) => fail Malformed {}
       :finish(master) => {
-        // The final check isn't enough for such a block, since a weak sector may read well next
-        // time.
-        if unreplaced.first() is some(number) {
-          place = library.place_of(number) else panic("it's one of the master's blocks")
-          fail NotReplaced { path: library.entries[place.file].path, block: place.block }
-        }
-
+        confirm_replaced(own, library.entries)
         return Ending { entries: library.entries, master, traffic: link.traffic }
       }
       :stop(reason) => fail Unfinished.stopped(reason)
@@ -162,7 +153,7 @@ fn assemble(take entries: List<Entry>, names: Summary) -> Catalog fails Malforme
 
 fn send_holdings(edit link: Link, own: Stock, library: Catalog, listed: [Entry]) {
   digests = catalog.digests_summary(comparable_digests(own, library.entries))
-  sizes = listed.map(entry => own.reading(entry.path)?.entry.size)
+  sizes = listed.map(entry => own.held(entry.path)?.summary.size)
   link.send(wire.encode_holdings(Holdings { digests, sizes }))
   link.traffic.rounds += 1
 }
@@ -171,45 +162,25 @@ fn send_holdings(edit link: Link, own: Stock, library: Catalog, listed: [Entry])
 fn comparable_digests(own: Stock, entries: [Entry]) -> List<u64> {
   var digests = List<u64>()
   for entry in entries {
-    index = own.index(entry.path) else continue
-    digests.extend(index.digests[..blocks.comparable_count(entry.size, index.summary.size)])
+    file = own.held(entry.path) else continue
+    digests.extend(file.digests[..blocks.comparable_count(entry.size, file.summary.size)])
   }
 
   digests
 }
 
-// The master's numbers for the blocks that couldn't be read. One that's past the end of the
-// master's file is cut off, and one in a file of the school's own is left alone.
-fn unreadable_blocks(own: Stock, library: Catalog) -> List<Size> {
-  claim every file, entry in library.entries {
-    if own.index(entry.path) is some(index) {
-      every block in index.unreadable {
-        4096 * block >= entry.size or result.has(library.first_blocks[file] + block)
-      }
+// The final check isn't enough for a block that couldn't be read, since a weak sector may read well
+// next time. One in a file of the school's own is left alone.
+fn confirm_replaced(own: Stock, entries: [Entry]) {
+  for entry in entries {
+    file = own.held(entry.path) else continue
+    if file.first_unreplaced(entry.size) is some(block) {
+      fail NotReplaced { path: entry.path, block }
     }
   }
-
-  var numbers = List<Size>()
-  for file, entry in library.entries {
-    index = own.index(entry.path) else continue
-    for block in index.unreadable {
-      if block * block_size < entry.size { numbers.push(library.first_blocks[file] + block) }
-    }
-  }
-
-  numbers
 }
 
-// Returns false if the file had those blocks already. `created` has the files that were missing,
-// and have been begun.
-fn write_run(
-  folder: io.Folder,
-  own: Stock,
-  library: Catalog,
-  edit created: Set<Size>,
-  first: u32,
-  bytes: [u8],
-) -> Bool {
+fn write_run(folder: io.Folder, edit own: Stock, library: Catalog, first: u32, bytes: [u8]) {
   claim before io.File.write_at(file, at, written) {
     library.place_of(Int(first)) is some(place)
       and file.name == folder.name_of(name_of(library.entries[place.file].path))
@@ -217,32 +188,30 @@ fn write_run(
       and bytes.size <= place.bytes_left
       and written.starts_with(bytes)
       and (written.size == bytes.size
-        or own.index(library.entries[place.file].path) is some(index)
-          and index.unreadable.has((at + bytes.size) / 4096)
-          and at + written.size <= min(4096 * ((at + bytes.size) / 4096 + 1), index.summary.size))
+        or (old own).held(library.entries[place.file].path) is some(was)
+          and was.unreadable.has((at + bytes.size) / 4096)
+          and at + written.size <= min(4096 * ((at + bytes.size) / 4096 + 1), was.found_size))
   }
 
-  claim if succeeds { bytes.size > 0 and result == (io.File.write_at returned _) }
+  claim if succeeds { bytes.size > 0 }
 
   place = library.place_of(Int(first)) else fail Malformed {}
   count = bytes.size.ceil_div(block_size)
   if count == 0 or bytes.size != min(count * block_size, place.bytes_left) { fail Malformed {} }
 
   path = library.entries[place.file].path
-  if own.index(path) is some(index) {
+  block = u32(place.block)
+  if edit own.held(path) is some(held) {
     // Good blocks are sometimes sent to save a round. They mustn't need a good file to be writable.
-    if index.digests.slice(place.block, place.block + count) == blocks.block_digests(bytes) {
-      return false
+    if held.digests.slice(place.block, place.block + count) != blocks.block_digests(bytes) {
+      held.write(reopen(folder, path), block, bytes)
     }
-
-    session.write_blocks(reopen(folder, path), index, u32(place.block), bytes)
   } else {
-    file = if created.has(place.file) { reopen(folder, path) } else { create(folder, path) }
-    created.add(place.file)
-    file.write_at(place.block * block_size, bytes)
+    file = create(folder, path)
+    var begun = Held.empty()
+    begun.write(file, block, bytes)
+    own.add(path, begun)
   }
-
-  true
 }
 
 pub fn reopen(folder: io.Folder, path: [u8]) -> io.File {
