@@ -11,7 +11,7 @@ import sim
 import system { FsError, OpenFile }
 import server/scenarios {
   CommandResult, HostProcess, checkpoint, close, host, listen_at, main_host, run_command,
-  send_sigterm, set_disk_fault, start_command, wait, write_bytes, write_file,
+  send_sigterm, set_disk_fault, start_command, wait, write_bytes, write_bytes_until, write_file,
 }
 import /share/blocks { Summary, block_size }
 import /share/catalog { Entry }
@@ -1689,5 +1689,142 @@ test "a folder that changes during startup isn't served as half old and half new
     } else {
       expect server.wait_for_exit(1s) == 1 and server.stderr().contains("changed")
     }
+  })
+}
+
+// The rest of these tests are about trying again. The school is on the server's machine, so that
+// the test can stand between the two. test/retries.py has the ticket's cases at their full size.
+fn start_relayed(flags: Str) -> HostProcess {
+  start_command("--server 127.0.0.1:9000 {flags}", program: "repair")
+}
+
+// Takes the school's next connection, and returns its hello.
+fn accept_school() -> List<u8> {
+  listen_at("near", 9000)
+  hello = write_bytes_until("near", [], 2m, reply => not reply.bytes().is_empty()).bytes()
+  expect not hello.is_empty()
+  hello
+}
+
+// Answers the school's next connection with these bytes, and hangs up.
+fn play_server(script: [u8]) {
+  _ = accept_school()
+  _ = write_bytes("near", script, 100ms)
+  close("near")
+}
+
+data Carried { up: Size = 0, down: Size = 0 }
+
+// Carries the school's next connection, up to `limit` bytes of what the server sends.
+fn relay(edit carried: Carried, limit: Size = 1 << 40, garbles_end: Bool = false) {
+  var upward = accept_school(), left = limit
+  loop {
+    reply = write_bytes("far", upward, 1s)
+    var downward = copy reply.bytes().first_items(left)
+    if garbles_end and reply.is_closed() { downward[downward.size - 1] ^= 1 }
+    carried.up += upward.size
+    carried.down += downward.size
+    left -= downward.size
+
+    is_over = reply.is_closed() or left == 0
+    answer = write_bytes("near", downward, if is_over { 100ms } else { 1s })
+    if is_over or answer.is_closed() { break }
+    upward = answer.bytes()
+  }
+
+  close("far")
+  close("near")
+}
+
+// The seconds that each line about trying again gives.
+fn waits(stderr: Str) -> List<Int> {
+  stderr.lines().filter_map(
+    line => (try (try line.cut_text(": trying again in ").1).strip_suffix(" s")).to_int()
+  )
+}
+
+fn expect_totals(report: Str, carried: Carried) {
+  expect (figure(report, "bytes sent"), figure(report, "bytes received"))
+    == (carried.up, carried.down)
+}
+
+const ended_early = `the connection ended early ("the peer closed the session")`
+
+test "without retries, a dropped connection ends the run" {
+  with_server(library(40 * block_size), () => {
+    write_file("copy", [])
+    process = start_relayed("--file copy {each("", "--retries 0")}")
+    var carried = Carried {}
+    relay(edit carried, 100_000)
+    expect process.wait_for_exit(1s) == 1 and process.stdout() == ""
+    expect process.stderr() == "error: {ended_early}: run the repair again to finish\n"
+  })
+}
+
+test "one retry gets a download through any number of drops, and the report has the totals" {
+  file = library(100 * block_size - 7)
+  drops = each(1, 2, 3)
+  limit = each(70_000, 2 * 65_549 - 1)
+  with_server(file, () => {
+    write_file("copy", [])
+    process = start_relayed("--file copy --retries 1")
+    var carried = Carried {}
+    for _ in 0..drops { relay(edit carried, limit) }
+    relay(edit carried)
+
+    expect process.wait_for_exit(1s) == 0 and saved_copy("server") == file
+    expect process.stderr() == "{ended_early}: trying again in 1 s\n".repeat(drops)
+    report = process.stdout()
+    expect report.lines().size == 5 and figure(report, "blocks replaced") == 100
+    expect figure(report, "rounds of questions") == drops
+    expect_totals(report, carried)
+  })
+}
+
+test "if nothing listens, the waits double until the retries run out, and the copy stays locked" {
+  with_server([], () => {
+    write_file("copy", [])
+    process = start_relayed("--file copy --retries 3")
+    wait(2s)
+    second = start_relayed("--file copy --retries 3")
+    expect second.wait_for_exit(100ms) == 1 and not second.stderr().contains("trying again")
+
+    expect process.wait_for_exit(4800ms) is none
+    expect process.wait_for_exit(500ms) == 1 and process.stdout() == ""
+    expect process.stderr().lines() == [
+      "couldn't connect to \"127.0.0.1:9000\": refused: trying again in 1 s",
+      "couldn't connect to \"127.0.0.1:9000\": refused: trying again in 2 s",
+      "couldn't connect to \"127.0.0.1:9000\": refused: trying again in 4 s",
+      "error: \"127.0.0.1:9000\": refused",
+    ]
+  })
+}
+
+test "a garbled final check is tried again, and the copy is still reported as it was found" {
+  file = library(3 * block_size)
+  is_good = each(false, true)
+  with_server(file, () => {
+    write_file("copy", if is_good { file } else { damaged(file, [1]) })
+    process = start_relayed("--file copy --retries 1")
+    var carried = Carried {}
+    relay(edit carried, garbles_end: true)
+    relay(edit carried)
+
+    expect process.wait_for_exit(1s) == 0 and saved_copy("server") == file
+    expect process.stderr() == "a message was garbled on the way: trying again in 1 s\n"
+    expect process.stdout().starts_with("the copy is already good") == is_good
+    expect figure(process.stdout(), "blocks replaced") == if is_good { 0 } else { 1 }
+    expect_totals(process.stdout(), carried)
+  })
+}
+
+test "the number of retries is from 0 to 100" {
+  with_server([], () => {
+    host("school").write_file("copy", [])
+    for count in ["101", "-1", "x", "1.5"] {
+      expect run_repair(flags: "--retries {count}").exit_code == 2
+    }
+
+    expect run_repair(flags: "--retries 100").exit_code == 0
   })
 }

@@ -15,6 +15,7 @@ pub type Held {
   pub readonly summary: Summary,
   pub readonly digests: List<u64>,
   pub readonly unreplaced: List<Size>,
+  is_received: List<Bool> = [],
 }
 
 pub fn Held.new(take found: Index) -> Held {
@@ -55,6 +56,17 @@ pub fn Held.write(edit self, file: io.File, first: u32, bytes: [u8]) {
   @digests.grow_to(next, blocks.digest([]))
   @digests[Int(first)..next].copy_from(blocks.block_digests(bytes))
   @unreplaced.retain(block => not first <= block < next)
+}
+
+// Returns how many of these blocks the run hadn't yet received.
+pub fn Held.mark_received(edit self, first: u32, count: Size) -> Size {
+  if count == 0 { return 0 }
+
+  @is_received.grow_to(first + count, false)
+  edit marks = @is_received[Int(first)..first + count]
+  new_count = marks.count(was_received => not was_received)
+  marks.fill(true)
+  new_count
 }
 
 // An unreadable block that's still to be replaced, if the master's file has this size. One that's

@@ -3,15 +3,17 @@ import cli
 import io
 import settings
 import ./outcome { report }
+import ./patience { RetryCount }
 import ./single
 import ./tree
 
 // Repairs a damaged copy of a file or a folder, from a server that has a good one.
 data Options is cli.Cli {
-  server: settings.Peer,  // the server's HOST:PORT
-  file: cli.File?,        // the copy to repair, if it's a file
-  folder: cli.File?,      // the copy to repair, if it's a folder
-  shrink: Bool,           // cut any file that's longer than the server's
+  server: settings.Peer,    // the server's HOST:PORT
+  file: cli.File?,          // the copy to repair, if it's a file
+  folder: cli.File?,        // the copy to repair, if it's a folder
+  shrink: Bool,             // cut any file that's longer than the server's
+  retries: RetryCount = 0,  // how often to try again without getting a new block, up to 100
 } where (file is none) != (folder is none), "give either --file or --folder"
 
 // The exit code is 2 for a bad option, and 1 for any other failure.
@@ -25,10 +27,10 @@ pub fn main() {
     any cli.read<Options>(_, _, _, _, _) returned options { options.shrink }
   }
 
-  Options { server, file, folder, shrink } = cli.read<Options>("repair")
+  Options { server, file, folder, shrink, retries } = cli.read<Options>("repair")
   report(match (file, folder) {
-    (some(name), _) => single.repair(server, name.path(), shrink)
-    (none, some(name)) => tree.repair(server, name.path(), shrink)
+    (some(name), _) => single.repair(server, retries, name.path(), shrink)
+    (none, some(name)) => tree.repair(server, retries, name.path(), shrink)
     (none, none) => panic("the options have one or the other")
   })
 }

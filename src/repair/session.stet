@@ -1,4 +1,5 @@
 // The school's side of the conversation.
+import error
 import io
 import server/listener { Connection }
 import /share/blocks { BlockCount, Summary, block_size }
@@ -9,19 +10,44 @@ import ./held { Held, is_rewritten }
 // The server may have other schools' answers to work through.
 pub const silence_limit = 10m
 
-pub data Traffic { rounds: Int = 0, blocks: Int = 0, bytes_sent: Int = 0, bytes_received: Int = 0 }
+// `blocks` counts each time that one came, and `new_blocks` only the first.
+pub data Traffic {
+  rounds: Int = 0,
+  blocks: Int = 0,
+  new_blocks: Int = 0,
+  bytes_sent: Int = 0,
+  bytes_received: Int = 0,
+}
 
-// `master` is what the whole file should now be.
-pub data Ending { master: Summary, traffic: Traffic }
-
-pub type Unfinished = stopped(wire.Reason) | cut_off(listener.EndReason)
+pub type Unfinished =
+  | unreachable(error.Error)
+  | cut_off(listener.EndReason)
+  | garbled
+  | stopped(wire.Reason)
 
 Unfinished is Shown {
   fn text(self) -> LogLine {
     match self {
-      :stopped(reason) => "{reason.text}"
+      :unreachable(cause) => "{cause}"
       :cut_off(reason) => "the connection ended early ({reason}): run the repair again to finish"
+      :garbled => "{wire.Malformed {}}"
+      :stopped(reason) => "{reason.text}"
     }
+  }
+}
+
+// The cause without any advice, or none if it's nothing to try again after.
+pub fn Unfinished.link_trouble(self) -> LogLine? {
+  match self {
+    :unreachable(cause) => "couldn't connect to {cause}"
+    :cut_off(reason) => match reason {
+      :closed | :aborted | :idle => "the connection ended early ({reason})"
+      :full | :too_long | :draining | :stopped(_) => none  // These are this machine's own doing.
+    }
+    :garbled => "a message was garbled on the way"
+    :stopped(:busy) => "the server is busy"
+    :stopped(:impossible) => "{wire.Reason.impossible.text}"
+    :stopped(:master_failed | :has_folder | :has_file) => none
   }
 }
 
@@ -33,10 +59,19 @@ pub fn Link.send(edit self, bytes: [u8]) {
   @traffic.bytes_sent += bytes.size
 }
 
+// It's read in pieces, so that the bytes of a message that's cut short are counted too.
 fn Link.read(edit self, size: Size) -> List<u8> {
-  bytes = @connection.read_exact(size) catch reason { fail Unfinished.cut_off(reason) }
-  @connection.read_timeout = none  // The server only speaks once it has all that was sent.
-  @traffic.bytes_received += size
+  var bytes = List<u8>()
+  while bytes.size < size {
+    piece = @connection.read_some(size - bytes.size) catch reason {
+      fail Unfinished.cut_off(reason)
+    }
+
+    @connection.read_timeout = none  // The server only speaks once it has all that was sent.
+    @traffic.bytes_received += piece.size
+    bytes.append(piece)
+  }
+
   bytes
 }
 
@@ -59,14 +94,20 @@ pub fn Link.answer(edit self, question: Question, own_digests: [u64]) {
   @traffic.rounds += 1
 }
 
-// Answers the server's questions and writes its blocks.
-pub fn run(take connection: Connection, file: io.File, edit own: Held, may_shrink: Bool) -> Ending {
+// `first` is a block's number in the file that `own` describes.
+pub fn Link.count_blocks(edit self, edit own: Held, first: u32, count: Size) {
+  @traffic.blocks += count
+  @traffic.new_blocks += own.mark_received(first, count)
+}
+
+// Answers the server's questions and writes its blocks. Returns what the whole file should now be.
+pub fn run(edit link: Link, file: io.File, edit own: Held, may_shrink: Bool) -> Summary {
   claim if succeeds {
-    last Link.receive returned :finish(master) and result.master == master
+    last Link.receive returned :finish(master) and result == master
   }
 
   claim if succeeds {
-    every io.File.write_at(_, _, bytes) returned _ { bytes.is_empty() or result.traffic.blocks > 0 }
+    every io.File.write_at(_, _, bytes) returned _ { bytes.is_empty() or link.traffic.blocks > 0 }
   }
 
   claim if succeeds {
@@ -75,7 +116,6 @@ pub fn run(take connection: Connection, file: io.File, edit own: Held, may_shrin
     }
   }
 
-  var link = Link { connection }
   link.send(wire.hello(own.summary, may_shrink))
   loop {
     invariant link.traffic.blocks >= 0
@@ -91,10 +131,10 @@ pub fn run(take connection: Connection, file: io.File, edit own: Held, may_shrin
       :question(question) => link.answer(question, own.digests)
       :blocks(first, bytes) => {
         own.write(file, first, bytes)
-        link.traffic.blocks += bytes.size.ceil_div(block_size)
+        link.count_blocks(edit own, first, bytes.size.ceil_div(block_size))
       }
       :name_check(_) | :names(_) | :names_end(_) => fail wire.Malformed {}
-      :finish(master) => return Ending { master, traffic: link.traffic }
+      :finish(master) => return master
       :stop(reason) => fail Unfinished.stopped(reason)
     }
   }

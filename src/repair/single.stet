@@ -1,13 +1,16 @@
 // Repairs a copy that's a single file.
 import io
-import net
 import settings
-import server/listener
-import /share/blocks
+import /share/blocks { Summary }
 import /share/wire
 import ./held { Held, is_rewritten }
 import ./outcome { Disturbed, Outcome, StillDamaged, max_unreadable_blocks }
-import ./session { Ending }
+import ./patience { RetryCount }
+import ./retry
+import ./session { Traffic }
+
+// `master` is what the whole file should now be.
+data Ending { master: Summary, traffic: Traffic }
 
 data TooLong { copy_size: Size, master_size: Size }
 
@@ -32,7 +35,7 @@ spec fn is_unreadable(from: Int, to: Int) -> Bool {
   }
 }
 
-pub fn repair(server: settings.Peer, path: Path, may_shrink: Bool) -> Outcome {
+pub fn repair(server: settings.Peer, retries: RetryCount, path: Path, may_shrink: Bool) -> Outcome {
   claim if succeeds { mend returned _ }
 
   // The copy is only changed as a message says, and `decode` only returns one whose CRC is right.
@@ -50,13 +53,19 @@ pub fn repair(server: settings.Peer, path: Path, may_shrink: Bool) -> Outcome {
 
   file = io.open_to_write(path, create: false)
   file.lock(wait: 0s)
-  mend(server, path, file, may_shrink)
+  mend(server, retries, path, file, may_shrink)
 }
 
 spec fn is_saved_and_read() -> Bool { io.File.sync returned _ and blocks.index returned _ }
 
 // It only returns if the copy is good now.
-fn mend(server: settings.Peer, path: Path, file: io.File, may_shrink: Bool) -> Outcome {
+fn mend(
+  server: settings.Peer,
+  retries: RetryCount,
+  path: Path,
+  file: io.File,
+  may_shrink: Bool,
+) -> Outcome {
   claim if succeeds {
     io.File.sync returned _ and any talk_to returned told {
       last blocks.index returned found
@@ -97,7 +106,7 @@ fn mend(server: settings.Peer, path: Path, file: io.File, may_shrink: Bool) -> O
   outcome.warn_of_unreadable(unreadable_blocks)
 
   var own = Held.new(index)
-  Ending { master, traffic } = talk_to(server, file, edit own, may_shrink)
+  Ending { master, traffic } = talk_to(server, retries, file, edit own, may_shrink)
   is_too_long = own.summary.size > master.size
   if is_too_long and not may_shrink {
     fail TooLong { copy_size: own.summary.size, master_size: master.size }
@@ -118,7 +127,7 @@ fn mend(server: settings.Peer, path: Path, file: io.File, may_shrink: Bool) -> O
   as_saved = file.stat()
   if read_copy(file, max_unreadable: 0).summary != master { fail StillDamaged {} }
   confirm_unchanged(path, as_saved)
-  Outcome { was_good: false, traffic, unreadable_blocks }
+  Outcome { was_good: found == master, traffic, unreadable_blocks }
 }
 
 fn read_copy(file: io.File, max_unreadable: Size) -> blocks.Index {
@@ -134,16 +143,21 @@ fn confirm_unchanged(path: Path, as_read: io.Stat) {
   if io.stat(path) != as_read { fail Disturbed {} }
 }
 
-fn talk_to(server: settings.Peer, file: io.File, edit own: Held, may_shrink: Bool) -> Ending {
+fn talk_to(
+  server: settings.Peer,
+  retries: RetryCount,
+  file: io.File,
+  edit own: Held,
+  may_shrink: Bool,
+) -> Ending {
   claim if succeeds {
     last wire.decode returned :finish(master) and result.master == master
   }
 
-  socket = net.connect(server.host, server.port)
-  session.run(
-    listener.wrap_outgoing(socket.id(), session.silence_limit),
-    file,
-    edit own,
-    may_shrink,
+  (master, traffic) = retry.until_finished(
+    server,
+    retries,
+    link => session.run(edit link, file, edit own, may_shrink),
   )
+  Ending { master, traffic }
 }

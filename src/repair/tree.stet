@@ -1,16 +1,19 @@
 // Repairs a copy that's a folder.
 import io
-import net
 import settings
-import server/listener
 import /share/blocks { Summary }
 import /share/catalog { Entry }
 import /share/folders { Reading, name_of }
 import /share/wire
 import ./outcome { Disturbed, FileCounts, Outcome, StillDamaged }
-import ./session
+import ./patience { RetryCount }
+import ./retry
+import ./session { Traffic }
 import ./stock { Stock }
-import ./tree_session { Ending }
+import ./tree_session
+
+// `entries` are the master's files, and `master` is their final check.
+data Ending { entries: List<Entry>, master: Summary, traffic: Traffic }
 
 // Whether this is one of the master's files, none of which was refused.
 spec fn is_accepted(name: Str, may_shrink: Bool) -> Bool {
@@ -19,7 +22,7 @@ spec fn is_accepted(name: Str, may_shrink: Bool) -> Bool {
   }
 }
 
-pub fn repair(server: settings.Peer, path: Path, may_shrink: Bool) -> Outcome {
+pub fn repair(server: settings.Peer, retries: RetryCount, path: Path, may_shrink: Bool) -> Outcome {
   claim if succeeds { mend returned _ }
 
   // Every change goes through the one folder that the user named, whose methods can't leave it.
@@ -44,14 +47,20 @@ pub fn repair(server: settings.Peer, path: Path, may_shrink: Bool) -> Outcome {
 
   folder = io.Folder.open_to_edit(path)
   _lock = folder.lock(wait: 0s)
-  mend(server, path, folder, may_shrink)
+  mend(server, retries, path, folder, may_shrink)
 }
 
 // Whether the folder has been synced, and then all of the master's files have been read.
 spec fn is_saved_and_read() -> Bool { io.Folder.sync_all returned _ and read_back returned _ }
 
 // It only returns if each of the master's files is good now.
-fn mend(server: settings.Peer, path: Path, folder: io.Folder, may_shrink: Bool) -> Outcome {
+fn mend(
+  server: settings.Peer,
+  retries: RetryCount,
+  path: Path,
+  folder: io.Folder,
+  may_shrink: Bool,
+) -> Outcome {
   claim if succeeds {
     any talk_to returned told {
       save(_, told.entries) returned _ and any confirm_unchanged(_, files) returned _ {
@@ -87,7 +96,7 @@ fn mend(server: settings.Peer, path: Path, folder: io.Folder, may_shrink: Bool) 
   var own = stock.scan(folder)
   outcome.warn_of_unreadable(own.unreadable_blocks)
 
-  Ending { entries, master, traffic } = talk_to(server, folder, edit own, may_shrink)
+  Ending { entries, master, traffic } = talk_to(server, retries, folder, edit own, may_shrink)
   var files = own.readings_of(entries)
   if traffic.blocks == 0 and passes_final_check(files, entries, master) {
     save(folder, entries)  // An earlier repair may have been killed just before it did this.
@@ -108,14 +117,23 @@ fn mend(server: settings.Peer, path: Path, folder: io.Folder, may_shrink: Bool) 
   }
 }
 
-fn talk_to(server: settings.Peer, folder: io.Folder, edit own: Stock, may_shrink: Bool) -> Ending {
+fn talk_to(
+  server: settings.Peer,
+  retries: RetryCount,
+  folder: io.Folder,
+  edit own: Stock,
+  may_shrink: Bool,
+) -> Ending {
   claim if succeeds {
     last wire.decode returned :finish(master) and result.master == master
   }
 
-  socket = net.connect(server.host, server.port)
-  connection = listener.wrap_outgoing(socket.id(), session.silence_limit)
-  tree_session.run(connection, folder, edit own, may_shrink)
+  ((entries, master), traffic) = retry.until_finished(
+    server,
+    retries,
+    link => tree_session.run(edit link, folder, edit own, may_shrink),
+  )
+  Ending { entries, master, traffic }
 }
 
 fn passes_final_check(files: [Reading], entries: [Entry], master: Summary) -> Bool {

@@ -1,17 +1,13 @@
 // The school's side of the conversation about a folder.
 import io
-import server/listener { Connection }
 import /share/blocks { Summary, block_size }
-import /share/catalog { Catalog, Entry }
+import /share/catalog { Catalog, Entry, Place }
 import /share/folders { name_of }
 import /share/name_groups { Doubt }
 import /share/wire { FolderHello, Holdings, Malformed }
 import ./held { Held, is_rewritten }
-import ./session { Link, Traffic, Unfinished }
+import ./session { Link, Unfinished }
 import ./stock { Stock }
-
-// `entries` are the master's files, and `master` is their final check.
-pub data Ending { entries: List<Entry>, master: Summary, traffic: Traffic }
 
 // `block` is its number in that file.
 data NotReplaced { path: List<u8>, block: Size }
@@ -22,23 +18,22 @@ NotReplaced is Shown {
   }
 }
 
+// Returns the master's files, and their final check.
 pub fn run(
-  take connection: Connection,
+  edit link: Link,
   folder: io.Folder,
   edit own: Stock,
   may_shrink: Bool,
-) -> Ending {
+) -> (List<Entry>, Summary) {
   claim if succeeds {
-    last Link.receive returned :finish(master) and result.master == master
+    last Link.receive returned :finish(master) and result.1 == master
   }
 
   claim if succeeds {
-    any Stock.check(_, entries, shrink) returned _ {
-      entries == result.entries and shrink == may_shrink
-    }
+    any Stock.check(_, entries, shrink) returned _ { entries == result.0 and shrink == may_shrink }
   }
 
-  claim if succeeds and result.traffic.blocks == 0 {
+  claim if succeeds and link.traffic.blocks == 0 {
     io.File.write_at never called and io.Folder.create_new never called
   }
 
@@ -51,7 +46,7 @@ pub fn run(
 
   // Each of the master's blocks that couldn't be read has been written.
   claim if succeeds {
-    every entry in result.entries {
+    every entry in result.0 {
       if (old own).held(entry.path) is some(file) {
         every block in file.unreplaced {
           4096 * block >= entry.size or is_rewritten(block, file.found_size)
@@ -60,7 +55,6 @@ pub fn run(
     }
   }
 
-  var link = Link { connection }
   library = learn_names(edit link, own, may_shrink)
   digests = comparable_digests(own, library.entries)
   loop {
@@ -71,13 +65,14 @@ pub fn run(
     match link.receive(digests.size) {
       :question(question) => link.answer(question, digests)
       :blocks(first, bytes) => {
-        write_run(folder, edit own, library, first, bytes)
-        link.traffic.blocks += bytes.size.ceil_div(block_size)
+        place = write_run(folder, edit own, library, first, bytes)
+        edit file = own.held(library.entries[place.file].path) else panic("it was just written")
+        link.count_blocks(edit file, u32(place.block), bytes.size.ceil_div(block_size))
       }
       :name_check(_) | :names(_) | :names_end(_) => fail Malformed {}
       :finish(master) => {
         confirm_replaced(own, library.entries)
-        return Ending { entries: library.entries, master, traffic: link.traffic }
+        return (library.entries, master)
       }
       :stop(reason) => fail Unfinished.stopped(reason)
     }
@@ -180,7 +175,14 @@ fn confirm_replaced(own: Stock, entries: [Entry]) {
   }
 }
 
-fn write_run(folder: io.Folder, edit own: Stock, library: Catalog, first: u32, bytes: [u8]) {
+// Returns where the blocks belong.
+fn write_run(
+  folder: io.Folder,
+  edit own: Stock,
+  library: Catalog,
+  first: u32,
+  bytes: [u8],
+) -> Place {
   claim before io.File.write_at(file, at, written) {
     library.place_of(Int(first)) is some(place)
       and file.name == folder.name_of(name_of(library.entries[place.file].path))
@@ -212,6 +214,8 @@ fn write_run(folder: io.Folder, edit own: Stock, library: Catalog, first: u32, b
     begun.write(file, block, bytes)
     own.add(path, begun)
   }
+
+  place
 }
 
 pub fn reopen(folder: io.Folder, path: [u8]) -> io.File {
