@@ -1828,3 +1828,166 @@ test "the number of retries is from 0 to 100" {
     expect run_repair(flags: "--retries 100").exit_code == 0
   })
 }
+
+fn stop(reason: wire.Reason) -> List<u8> { wire.encode(:stop(reason)) }
+
+test "each kind of trouble with the link is tried again, and so is a busy server" {
+  file = library(3 * block_size)
+  (script, cause) = each(
+    (List<u8>(), ended_early),
+    (copy stop(:busy)[..7], ended_early),
+    (garbled(:finish(summary(file)), 1, [0xff]), "a message was garbled on the way"),
+    (stop(:impossible), "the server got answers that no copy could give"),
+    (stop(:busy), "the server is busy"),
+  )
+  with_server(file, () => {
+    write_file("copy", damaged(file, [1]))
+    process = start_relayed("--file copy --retries 1")
+    play_server(script)
+    var carried = Carried {}
+    relay(edit carried)
+    expect process.wait_for_exit(1s) == 0 and saved_copy("server") == file
+    expect process.stderr() == "{cause}: trying again in 1 s\n"
+  })
+}
+
+test "a silent server is hung up on before the wait, and the run ends with its last error" {
+  with_server([], () => {
+    write_file("copy", [])
+    process = start_relayed("--file copy --retries 1")
+    _ = accept_school()
+    expect not write_bytes("near", [], 10m - 1s).is_closed() and process.stderr() == ""
+    expect write_bytes("near", [], 1s).is_closed() and waits(process.stderr()) == [1]
+
+    close("near")
+    play_server(stop(:busy))
+    expect process.wait_for_exit(1s) == 1 and process.stdout() == ""
+    expect process.stderr().lines()[1..] == ["error: the server is busy, so try again later"]
+  })
+}
+
+test "any other failure ends the run at once, as it does without retries" {
+  file = library(2 * block_size)
+  script = each(
+    stop(:master_failed),
+    stop(:has_folder),
+    stop(:has_file),
+    wire.encode(:finish(summary(file[1..]))),  // The copy is too long.
+    wire.encode(:finish(summary(damaged(file, [0])))),
+  )
+  with_server([], () => {
+    error = repair_from_script(file, script).stderr()
+    expect repair_from_script(file, script, "--retries 5").stderr() == error
+    expect error.lines().size == 1
+  })
+}
+
+test "a disk that fails during the download isn't tried again" {
+  file = library(3 * block_size)
+  with_server(file, () => {
+    host("school").write_file("copy", [])
+    host("school").set_disk_fault(each(scenarios.DiskFault.full, :error))
+    result = run_repair(flags: "--retries 5")
+    expect result.exit_code == 1 and not result.stderr.contains("trying again")
+  })
+}
+
+test "only a block that the run hadn't yet received restores the retries" {
+  file = library(3 * block_size)
+  first = wire.encode(:blocks(0, file[..block_size]))
+  both = wire.encode(:blocks(0, file[..2 * block_size]))
+  nothing_new = each(first, wire.encode(:blocks(2, [])), copy both[..both.size - 1])
+  with_server(file, () => {
+    write_file("copy", each(List<u8>(), file))
+    process = start_relayed("--file copy --retries 2")
+    for script in [first, nothing_new, both, nothing_new, both] { play_server(script) }
+
+    expect process.wait_for_exit(1s) == 1 and process.stdout() == ""
+    expect waits(process.stderr()) == [1, 2, 1, 2]
+  })
+}
+
+test "a block that failed once is still replaced after a drop, and is reported once" {
+  file = library(40 * block_size)
+  with_server(file, () => {
+    write_file("copy", file)
+    Sectors.spoil_once([1, 30])
+    process = start_relayed("--file copy --retries 1")
+    var carried = Carried {}
+    relay(edit carried, each(1, 5000))
+    relay(edit carried)
+
+    expect process.wait_for_exit(1s) == 0 and Sectors.blocks_written() == [1, 30]
+    expect process.stdout().starts_with("the copy is repaired")
+      and process.stdout().ends_with("\nunreadable blocks: 2\n")
+    expect process.stderr().count(disk_warning) == 1
+  })
+}
+
+test "a copy that has grown past a new master is refused, and is cut with --shrink" {
+  file = library(block_size + 5)
+  flag = each("", "--shrink")
+  with_server(file, () => {
+    write_file("copy", [])
+    process = start_relayed("--file copy --retries 5 {flag}")
+    play_server(wire.encode(:blocks(0, library(3 * block_size))))
+    var carried = Carried {}
+    relay(edit carried)
+
+    if flag == "" {
+      expect process.wait_for_exit(1s) == 1 and process.stderr().contains("has 12288 bytes")
+      expect saved_copy("server") == library(3 * block_size)
+    } else {
+      expect process.wait_for_exit(1s) == 0 and saved_copy("server") == file
+    }
+  })
+}
+
+test "a copy that another program spoils during a wait isn't called good" {
+  file = library(3 * block_size)
+  with_server(file, () => {
+    write_file("copy", each(file, damaged(file, [1])))
+    process = start_relayed("--file copy --retries 5")
+    play_server([])
+    main_host().run_function(() => io.open_to_write("copy").write_at(0, [~file[0]]))
+    var carried = Carried {}
+    relay(edit carried)
+    expect process.wait_for_exit(1s) == 1 and waits(process.stderr()) == [1]
+  })
+}
+
+test "whatever fails, a run with retries spoils no good block, and only succeeds with a good copy" {
+  file = library(4 * block_size)
+  with_server(file, () => {
+    host("school").write_file("copy", damaged(file, [1])[..3 * block_size])
+    result = simulate(() => run_repair(flags: "--retries 3"))
+    cut_power()
+
+    saved = saved_copy()
+    if result.exit_code == 0 { expect saved == file }
+    for block in [0, 2] {
+      expect saved.chunk(block, block_size) == file.chunk(block, block_size)
+    }
+  })
+}
+
+test "schools that find the server full take their turns by themselves" {
+  file = library(6 * block_size)
+  with_server_program(server_for_one_school, file, () => {
+    expect messages(write_bytes("first", hello_for_size(file.size), 1s).bytes()) is [:question(_)]
+    for i in 0..3 { host("school-{i}").write_file("copy", damaged(file, [i])) }
+
+    (results, _) = tasks.all(
+      () => tasks.map_index(3, i => run_repair("school-{i}", "--retries 10")),
+      () => {
+        wait(2s)
+        close("first")
+      },
+    )
+
+    for i, result in results {
+      expect result.exit_code == 0 and saved_copy("school-{i}") == file
+      expect result.stderr.starts_with("the server is busy: trying again in 1 s\n")
+    }
+  })
+}
