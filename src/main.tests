@@ -1216,12 +1216,14 @@ test "a link on the way to a file has the whole folder refused" {
   })
 }
 
+fn encoded(script: [wire.Message]) -> List<u8> { script.flat_map(message => wire.encode(message)) }
+
 // Runs the school's program on the folder `copy`, against a server that sends these and hangs up.
 fn repair_folder_from_script(script: [wire.Message], flags: Str = "") -> HostProcess {
   listen_at("script", 9000)
   process = start_command("--server 127.0.0.1:9000 --folder copy {flags}", program: "repair")
   _ = write_bytes("script", [], 1s)
-  _ = write_bytes("script", script.flat_map(message => wire.encode(message)), 1s)
+  _ = write_bytes("script", encoded(script), 1s)
   close("script")
   expect process.wait_for_exit(1s) == 1 and process.stdout() == ""
   process
@@ -1989,5 +1991,128 @@ test "schools that find the server full take their turns by themselves" {
       expect result.exit_code == 0 and saved_copy("school-{i}") == file
       expect result.stderr.starts_with("the server is busy: trying again in 1 s\n")
     }
+  })
+}
+
+test "wherever a folder's connection drops, its files are counted as the run first found them" {
+  files: Files = [
+    ("a/new", library(17 * block_size + 1)),
+    ("a/new and empty", []),
+    ("damaged", library(2 * block_size)),
+    ("good", library(block_size)),
+    ("long", library(block_size + 9)),
+    ("short", library(3 * block_size)),
+  ]
+  own: Files = [("the school's", library(7))]
+  held: Files = [
+    ("damaged", damaged(files[2].1, [1])),
+    files[3],
+    ("long", files[4].1 + [0]),
+    ("short", files[5].1[..5000]),
+  ]
+  limit = each(1, 100, 1000, 66_500, 70_500, 75_000, 80_000)
+  with_folder_server(files, () => {
+    put_files(main_host(), "copy", held + own)
+    process = start_relayed("--folder copy --shrink --retries 1")
+    var carried = Carried {}
+    relay(edit carried, limit)
+    relay(edit carried)
+
+    expect process.wait_for_exit(1s) == 0 and saved_files("server") == files + own
+    expect waits(process.stderr()) == [1] and file_counts(process.stdout()) == (3, 2, 1)
+    expect_totals(process.stdout(), carried)
+  })
+}
+
+test "a folder's garbled final check is tried again, and nothing that arrived is sent twice" {
+  files = few_files()[1..]
+  missing = each(0, 2)
+  with_folder_server(files, () => {
+    put_files(main_host(), "copy", files[missing..])
+    process = start_relayed("--folder copy --retries 1")
+    var carried = Carried {}
+    relay(edit carried, garbles_end: true)
+    relay(edit carried)
+
+    expect process.wait_for_exit(1s) == 0 and saved_files("server") == files
+    report = process.stdout()
+    expect report.starts_with("the copy is already good") == (missing == 0)
+    expect figure(report, "blocks replaced") == if missing == 0 { 0 } else { 3 }
+    expect file_counts(report) == (0, missing, 0)
+  })
+}
+
+test "a folder's block is known by its file and place, whatever number it has" {
+  files: Files = [("a", library(5)), ("b", library(6))]
+  only_b = announcing(files[1..]) + [:blocks(0, files[1].1)]
+  with_server([], () => {
+    put_files(main_host(), "copy", each(Files(), files[1..]))
+    process = start_relayed("--folder copy --retries 2")
+    play_server(encoded(only_b))
+    play_server(encoded(announcing(files) + [:blocks(1, files[1].1)]))
+    play_server(encoded(announcing(files) + [:blocks(0, files[0].1)]))
+    for _ in 0..2 { play_server(encoded(announcing(files))) }
+
+    expect process.wait_for_exit(1s) == 1 and waits(process.stderr()) == [1, 2, 1, 2]
+    expect saved_files("server") == files
+  })
+}
+
+test "a folder's block that failed once is still replaced after a drop, and is reported once" {
+  files = shelves()[..4]
+  with_folder_server(files, () => {
+    put_files(main_host(), "copy", files)
+    weak = sectors_of(files[0].0, [1], "server") + sectors_of(files[3].0, [0], "server")
+    Sectors.spoil_once(weak)
+    process = start_relayed("--folder copy --retries 1")
+    var carried = Carried {}
+    relay(edit carried, each(1, 5000))
+    relay(edit carried)
+
+    expect process.wait_for_exit(1s) == 0 and Sectors.blocks_written() == weak
+    expect process.stdout().lines()[5..]
+      == ["files repaired: 2", "files added: 0", "extra files: 0", "unreadable blocks: 2"]
+    expect process.stderr().count(disk_warning) == 1
+  })
+}
+
+test "a folder's refusal isn't tried again, and goes by what the run has added" {
+  files: Files = [("a", library(5)), ("b", library(6))]
+  added: Files = [each(("b", library(7)), ("b/c", library(7)))]
+  with_folder_server(files, () => {
+    put_files(main_host(), "copy", [])
+    process = start_relayed("--folder copy --retries 5")
+    play_server(encoded(announcing(added) + [:blocks(0, added[0].1)]))
+    var carried = Carried {}
+    relay(edit carried)
+
+    expect process.wait_for_exit(1s) == 1 and waits(process.stderr()) == [1]
+    expect process.stderr().contains("error: \"b\" ") and saved_files("server") == added
+  })
+}
+
+fn time_of(path: Path) -> system.FileTime? {
+  host("school").run_function(() => io.stat(path)?.modified)
+}
+
+test "whatever fails, a run with retries spoils no good file, and only succeeds with a good folder" {
+  files = few_files() + [("ü", library(2 * block_size))]
+  with_folder_server(files, () => {
+    put_files(host("school"), "copy", [files[1], ("ü", damaged(files[3].1, [1]))])
+    as_found = time_of("copy/a.txt")
+    wait(1s)
+    result = simulate(() => run_folder_repair("--retries 3"))
+    cut_power()
+
+    saved = saved_files()
+    if result.exit_code == 0 {
+      // The good file is only written if the disk failed to read it, and then it counts.
+      repaired = if time_of("copy/a.txt") == as_found { 1 } else { 2 }
+      expect saved == files and file_counts(result.stdout) == (repaired, 2, 0)
+      expect repaired == 1 or result.stderr.contains(disk_warning)
+    }
+
+    expect saved.has(files[1])
+    expect saved.any(((name, bytes)) => name == "ü" and bytes.starts_with(files[3].1[..block_size]))
   })
 }
