@@ -17,8 +17,11 @@ pub type Held {
   pub readonly unreplaced: List<Size>,
   is_received: List<Bool> = [],
 }
+  claim every block in @unreplaced { @unreadable.has(block) }
 
 pub fn Held.new(take found: Index) -> Held {
+  claim result.unreplaced == found.unreadable and result.found_size == found.summary.size
+
   Index { summary, digests, unreadable } = take found
   Held { found_size: summary.size, unreadable, summary, digests, unreplaced: unreadable }
 }
@@ -27,11 +30,22 @@ pub fn Held.empty() -> Held {
   Held.new(Index { summary: catalog.summary_of([]), digests: [], unreadable: [] })
 }
 
-// Whether one write covered every byte that the file had in this block when it was found.
-pub spec fn is_rewritten(block: Int, found_size: Int) -> Bool {
-  any io.File.write_at(_, at, bytes) returned _ {
-    at <= 4096 * block and min(4096 * (block + 1), found_size) <= at + bytes.size
+// Whether one write to a file covered every byte that it had in this block when it was found.
+pub spec fn is_rewritten(name: Str, block: Int, found_size: Int) -> Bool {
+  any io.File.write_at(file, at, bytes) returned _ {
+    file.name == name
+      and at <= 4096 * block
+      and min(4096 * (block + 1), found_size) <= at + bytes.size
   }
+}
+
+// Whether each block that was still to be replaced still is, unless it has been written over.
+pub spec fn forgets_nothing(was: Held, now: Held, name: Str) -> Bool {
+  now.found_size == was.found_size
+    and now.unreadable == was.unreadable
+    and every block in was.unreplaced {
+      now.unreplaced.has(block) or is_rewritten(name, block, was.found_size)
+    }
 }
 
 // Writes some blocks to the file that this describes.
@@ -39,6 +53,8 @@ pub spec fn is_rewritten(block: Int, found_size: Int) -> Bool {
 // A disk has to read a block in order to change a part of it. So if the master ends inside one
 // that's unreadable, the rest of that is written too, as zeros that are cut off later.
 pub fn Held.write(edit self, file: io.File, first: u32, bytes: [u8]) {
+  claim forgets_nothing(old self, self, file.name)
+
   if bytes.is_empty() { return }
 
   at = Int(first) * block_size
@@ -58,8 +74,16 @@ pub fn Held.write(edit self, file: io.File, first: u32, bytes: [u8]) {
   @unreplaced.retain(block => not first <= block < next)
 }
 
+spec fn Held.has_received(self, block: Int) -> Bool { @is_received.get(block) == true }
+
 // Returns how many of these blocks the run hadn't yet received.
 pub fn Held.mark_received(edit self, first: u32, count: Size) -> Size {
+  claim (result > 0)
+    == any block in Int(first)..first + count { not (old self).has_received(block) }
+  claim every block: Int {
+    @has_received(block) == ((old self).has_received(block) or first <= block < first + count)
+  }
+
   if count == 0 { return 0 }
 
   @is_received.grow_to(first + count, false)
@@ -72,5 +96,7 @@ pub fn Held.mark_received(edit self, first: u32, count: Size) -> Size {
 // An unreadable block that's still to be replaced, if the master's file has this size. One that's
 // past its end is cut off.
 pub fn Held.first_unreplaced(self, master_size: FileSize) -> Size? {
+  claim (result is none) == every block in @unreplaced { 4096 * block >= master_size }
+
   @unreplaced.first_where(block => block * block_size < master_size).map(block => block)
 }

@@ -1,9 +1,11 @@
 // The school's program, which repairs its copy in place.
 import cli
 import io
+import net
 import settings
 import ./outcome { report }
 import ./patience { RetryCount }
+import ./retry
 import ./single
 import ./tree
 
@@ -26,6 +28,13 @@ pub fn main() {
   claim before io.File.resize(_, _) {
     any cli.read<Options>(_, _, _, _, _) returned options { options.shrink }
   }
+
+  claim before retry.until_finished(_, limit, _) {
+    any cli.read<Options>(_, _, _, _, _) returned options { limit == options.retries }
+  }
+
+  claim never uses net.connect except [retry.until_finished]
+  claim retry.until_finished.calls.size <= 1
 
   Options { server, file, folder, shrink, retries } = cli.read<Options>("repair")
   report(match (file, folder) {

@@ -5,7 +5,7 @@ import server/listener { Connection }
 import /share/blocks { BlockCount, Summary, block_size }
 import /share/groups { Question }
 import /share/wire { Message }
-import ./held { Held, is_rewritten }
+import ./held { Held, forgets_nothing }
 
 // The server may have other schools' answers to work through.
 pub const silence_limit = 10m
@@ -13,8 +13,8 @@ pub const silence_limit = 10m
 // `blocks` counts each time that one came, and `new_blocks` only the first.
 pub data Traffic {
   rounds: Int = 0,
-  blocks: Int = 0,
-  new_blocks: Int = 0,
+  blocks: Size = 0,
+  new_blocks: Size = 0,
   bytes_sent: Int = 0,
   bytes_received: Int = 0,
 }
@@ -36,8 +36,19 @@ Unfinished is Shown {
   }
 }
 
+// A connection that can't be made, ends early or times out, a garbled message, answers that the
+// server calls impossible, and a busy server.
+pub spec fn Unfinished.is_worth_retrying(self) -> Bool {
+  self is :unreachable(_)
+    | :cut_off(:closed | :aborted | :idle)
+    | :garbled
+    | :stopped(:impossible | :busy)
+}
+
 // The cause without any advice, or none if it's nothing to try again after.
 pub fn Unfinished.link_trouble(self) -> LogLine? {
+  claim (result is not none) == @is_worth_retrying()
+
   match self {
     :unreachable(cause) => "couldn't connect to {cause}"
     :cut_off(reason) => match reason {
@@ -61,8 +72,12 @@ pub fn Link.send(edit self, bytes: [u8]) {
 
 // It's read in pieces, so that the bytes of a message that's cut short are counted too.
 fn Link.read(edit self, size: Size) -> List<u8> {
+  claim if succeeds { @connection.consumed == old @connection.consumed + result }
+
   var bytes = List<u8>()
   while bytes.size < size {
+    invariant @connection.consumed == old @connection.consumed + bytes
+
     piece = @connection.read_some(size - bytes.size) catch reason {
       fail Unfinished.cut_off(reason)
     }
@@ -100,32 +115,25 @@ pub fn Link.count_blocks(edit self, edit own: Held, first: u32, count: Size) {
   @traffic.new_blocks += own.mark_received(first, count)
 }
 
+pub spec fn has_changed_nothing() -> Bool {
+  io.File.write_at never returned _ and io.Folder.create_new never called
+}
+
 // Answers the server's questions and writes its blocks. Returns what the whole file should now be.
 pub fn run(edit link: Link, file: io.File, edit own: Held, may_shrink: Bool) -> Summary {
   claim if succeeds {
     last Link.receive returned :finish(master) and result == master
   }
 
-  claim if succeeds {
-    every io.File.write_at(_, _, bytes) returned _ { bytes.is_empty() or link.traffic.blocks > 0 }
-  }
-
-  claim if succeeds {
-    every block in old own.unreplaced {
-      own.unreplaced.has(block) or is_rewritten(block, own.found_size)
-    }
-  }
+  claim link.traffic.blocks >= old link.traffic.blocks
+  claim link.traffic.blocks > 0 or has_changed_nothing()
+  claim forgets_nothing(old own, own, file.name)
 
   link.send(wire.hello(own.summary, may_shrink))
   loop {
-    invariant link.traffic.blocks >= 0
-    invariant every io.File.write_at(_, _, bytes) returned _ {
-      bytes.is_empty() or link.traffic.blocks > 0
-    }
-
-    invariant every block in old own.unreplaced {
-      own.unreplaced.has(block) or is_rewritten(block, own.found_size)
-    }
+    invariant link.traffic.blocks > 0 or has_changed_nothing()
+    invariant link.traffic.blocks >= old link.traffic.blocks
+    invariant forgets_nothing(old own, own, file.name)
 
     match link.receive(own.digests.size) {
       :question(question) => link.answer(question, own.digests)

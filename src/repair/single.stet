@@ -3,11 +3,11 @@ import io
 import settings
 import /share/blocks { Summary }
 import /share/wire
-import ./held { Held, is_rewritten }
+import ./held { Held, forgets_nothing, is_rewritten }
 import ./outcome { Disturbed, Outcome, StillDamaged, max_unreadable_blocks }
 import ./patience { RetryCount }
 import ./retry
-import ./session { Traffic }
+import ./session { Traffic, has_changed_nothing }
 
 // `master` is what the whole file should now be.
 data Ending { master: Summary, traffic: Traffic }
@@ -79,7 +79,7 @@ fn mend(
     any talk_to returned told {
       after blocks.index returned found {
         every block in found.unreadable {
-          4096 * block >= told.master.size or is_rewritten(block, found.summary.size)
+          4096 * block >= told.master.size or is_rewritten(file.name, block, found.summary.size)
         }
       }
     }
@@ -153,6 +153,9 @@ fn talk_to(
   claim if succeeds {
     last wire.decode returned :finish(master) and result.master == master
   }
+
+  claim if succeeds { forgets_nothing(old own, own, file.name) }
+  claim if succeeds { result.traffic.blocks > 0 or has_changed_nothing() }
 
   (master, traffic) = retry.until_finished(
     server,

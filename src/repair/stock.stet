@@ -6,38 +6,50 @@ import /share/folders { Reading, name_of }
 import ./held { Held }
 import ./outcome { max_unreadable_blocks }
 
-// A file's reading is from before the repair, so one that the repair has begun has none. An error
-// is kept until it's known whether the master has a file there.
+// An error is kept until it's known whether the master has a file there.
 type Item =
-  | file(Reading?, Held)
+  | file(Held)
   | unread_file(io.Error)
   | folder
   | unlisted_folder(io.Error)
   | special  // a link, a pipe, a socket or a device
 
-pub type Stock { items: Map<List<u8>, Item>, pub readonly unreadable_blocks: Size }
+// `items` follows the repair, and the rest stays as the run first found it. `file_count` has the
+// regular files that could be listed, whether or not they could be read.
+pub type Stock {
+  items: Map<List<u8>, Item>,
+  readings: Map<List<u8>, Reading>,
+  pub readonly file_count: Size,
+  pub readonly unreadable_blocks: Size,
+}
 
 // Reads every file, since nothing says yet which are the school's own.
 pub fn scan(folder: io.Folder) -> Stock {
   var unlisted = Map<List<u8>, io.Error>()
   listed = folders.list(folder, (path, error) => unlisted[path] = error)
 
-  var items = Map<List<u8>, Item>(), unreadable_blocks = 0
+  var items = Map<List<u8>, Item>(), readings = Map<List<u8>, Reading>(), unreadable_blocks = 0
   for path, stat in listed {
     item: Item = match stat.kind {
-      :file => read_item(folder, path, max_unreadable_blocks - unreadable_blocks)
+      :file => read_item(folder, path, max_unreadable_blocks - unreadable_blocks, edit readings)
       :folder => if unlisted.get(path) is some(error) { :unlisted_folder(error) } else { :folder }
       :link | :pipe | :socket | :char_device | :block_device | :unknown => :special
     }
 
-    if item is :file(_, own) { unreadable_blocks += own.unreadable.size }
+    if item is :file(own) { unreadable_blocks += own.unreadable.size }
     items[path] = item
   }
 
-  Stock { items, unreadable_blocks }
+  file_count = listed.count((_, stat) => stat.kind is :file)
+  Stock { items, readings, file_count, unreadable_blocks }
 }
 
-fn read_item(folder: io.Folder, path: FilePath, max_unreadable: Size) -> Item {
+fn read_item(
+  folder: io.Folder,
+  path: FilePath,
+  max_unreadable: Size,
+  edit readings: Map<List<u8>, Reading>,
+) -> Item {
   file = folder.open(name_of(path)) catch error { return :unread_file(error) }
   (reading, index) = folders.read_file(file, path, max_unreadable) catch e {
     match e {
@@ -47,23 +59,26 @@ fn read_item(folder: io.Folder, path: FilePath, max_unreadable: Size) -> Item {
     }
   }
 
-  :file(reading, Held.new(index))
+  readings[path] = reading
+  :file(Held.new(index))
 }
 
 // Takes in a file that the repair has just created, and the folders on its way.
 pub fn Stock.add(edit self, path: FilePath, take begun: Held) {
+  claim every other: List<u8> { other == path or @held(other) == (old self).held(other) }
+
   for end, byte in path {
-    if byte == '/' { @items[path[..end]] = :folder }
+    if byte == '/' { _ = @items.get_or_insert(path[..end], :folder) }
   }
 
-  @items[path] = :file(none, begun)
+  @items[path] = :file(begun)
 }
 
 // The files that could be read or have been begun, as they are now, in the byte order of their
 // paths.
 pub fn Stock.entries(self) -> List<Entry> {
   var found = @items.filter_map((path, item) => {
-    if item is :file(_, own) { Entry { path, size: own.summary.size } } else { none }
+    if item is :file(own) { Entry { path, size: own.summary.size } } else { none }
   })
 
   found.sort_by(entry => entry.path[..])
@@ -75,17 +90,10 @@ pub fn Stock.readings_of(self, master: [Entry]) -> List<Reading> {
   master.filter_map(entry => @reading(entry.path).map(file => copy file))
 }
 
-// The regular files that could be listed before the repair, whether or not they could be read.
-pub fn Stock.file_count(self) -> Size {
-  @items.count((_, item) => item is :file(some(_), _) | :unread_file(_))
-}
-
-pub fn Stock.reading(self, path: [u8]) -> read Reading? {
-  if @items.get(path) is some(:file(some(reading), _)) { reading } else { none }
-}
+pub fn Stock.reading(self, path: [u8]) -> read Reading? { @readings.get(path) }
 
 pub fn Stock.held(self, path: [u8]) -> edit Held? {
-  if edit @items.get(path) is some(:file(_, own)) { own } else { none }
+  if edit @items.get(path) is some(:file(own)) { own } else { none }
 }
 
 pub data Refusal { path: List<u8>, cause: Cause }
@@ -116,7 +124,7 @@ pub spec fn Stock.has_room_for(self, entry: Entry, may_shrink: Bool) -> Bool {
   })
     and match @items.get(entry.path) {
       none => true
-      some(:file(_, own)) => may_shrink or own.summary.size <= entry.size
+      some(:file(own)) => may_shrink or own.summary.size <= entry.size
       some(_) => false
     }
 }
@@ -146,15 +154,15 @@ fn folder_refusal(item: read Item?) -> Cause? {
   match try item {
     :folder => none
     :unlisted_folder(error) => :unusable(error)
-    :file(_, _) | :unread_file(_) | :special => :not_folder
+    :file(_) | :unread_file(_) | :special => :not_folder
   }
 }
 
 fn file_refusal(item: read Item?, master_size: FileSize, may_shrink: Bool) -> Cause? {
   match try item {
-    :file(_, own) if own.summary.size > master_size and not may_shrink =>
+    :file(own) if own.summary.size > master_size and not may_shrink =>
       :too_long(own.summary.size, master_size)
-    :file(_, _) => none
+    :file(_) => none
     :unread_file(error) => :unusable(error)
     :folder | :unlisted_folder(_) | :special => :not_file
   }

@@ -27,7 +27,7 @@ fn refusal_of(master: [(Str, FileSize)], may_shrink: Bool) -> (Text, Cause)? {
 test "only regular files are read, and one that can't be is still counted" {
   found = stock()
   expect found.entries().map(entry => name_of(entry.path)) == ["a.txt", "sub/b"]
-  expect found.file_count() == 3
+  expect found.file_count == 3
 }
 
 test "what the master doesn't have is never in the way" {
@@ -67,7 +67,7 @@ test "a file that the repair has begun takes part from then on, but wasn't there
   found.add(copy "new/c".bytes, begun)
   expect found.entries().map(entry => (name_of(entry.path), entry.size))
     == [("a.txt", 5), ("new/c", 3), ("sub/b", 5)]
-  expect found.file_count() == 3 and found.reading("new/c") is none
+  expect found.file_count == 3 and found.reading("new/c") is none
 
   (path, cause) =
     each(("new/c", Cause.too_long(3, 2)), ("new", :not_file), ("new/c/d", :not_folder))

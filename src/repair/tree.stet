@@ -8,9 +8,9 @@ import /share/wire
 import ./outcome { Disturbed, FileCounts, Outcome, StillDamaged }
 import ./patience { RetryCount }
 import ./retry
-import ./session { Traffic }
+import ./session { Traffic, has_changed_nothing }
 import ./stock { Stock }
-import ./tree_session
+import ./tree_session { are_all_replaced, forgets_no_block }
 
 // `entries` are the master's files, and `master` is their final check.
 data Ending { entries: List<Entry>, master: Summary, traffic: Traffic }
@@ -128,6 +128,14 @@ fn talk_to(
     last wire.decode returned :finish(master) and result.master == master
   }
 
+  // Each of the master's blocks that couldn't be read has been written, on one connection or
+  // another.
+  claim if succeeds {
+    forgets_no_block(old own, own, folder) and are_all_replaced(own, result.entries)
+  }
+
+  claim if succeeds { result.traffic.blocks > 0 or has_changed_nothing() }
+
   ((entries, master), traffic) = retry.until_finished(
     server,
     retries,
@@ -242,5 +250,5 @@ fn count_files(own: Stock, files: [Reading]) -> FileCounts {
       and (was.entry, was.sha256) != (file.entry, file.sha256)
   })
 
-  FileCounts { repaired, added, extra: own.file_count() - (files.size - added) }
+  FileCounts { repaired, added, extra: own.file_count - (files.size - added) }
 }

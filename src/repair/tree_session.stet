@@ -5,7 +5,7 @@ import /share/catalog { Catalog, Entry, Place }
 import /share/folders { name_of }
 import /share/name_groups { Doubt }
 import /share/wire { FolderHello, Holdings, Malformed }
-import ./held { Held, is_rewritten }
+import ./held { Held, forgets_nothing }
 import ./session { Link, Unfinished }
 import ./stock { Stock }
 
@@ -15,6 +15,25 @@ data NotReplaced { path: List<u8>, block: Size }
 NotReplaced is Shown {
   fn text(self) -> LogLine {
     "block {@block} of {name_of(@path)} couldn't be read, and wasn't replaced: run the repair again"
+  }
+}
+
+// Whether each file's unreadable blocks are still to be replaced, unless they've been written over.
+pub spec fn forgets_no_block(was: Stock, now: Stock, folder: io.Folder) -> Bool {
+  every path: List<u8> {
+    if was.held(path) is some(earlier) {
+      now.held(path) is some(later)
+        and forgets_nothing(earlier, later, folder.name_of(name_of(path)))
+    }
+  }
+}
+
+// Whether none of the master's blocks is still to be replaced.
+pub spec fn are_all_replaced(own: Stock, entries: [Entry]) -> Bool {
+  every entry in entries {
+    if own.held(entry.path) is some(file) {
+      every block in file.unreplaced { 4096 * block >= entry.size }
+    }
   }
 }
 
@@ -30,10 +49,15 @@ pub fn run(
   }
 
   claim if succeeds {
+    last wire.decode returned :finish(master) and result.1 == master
+  }
+
+  claim if succeeds {
     any Stock.check(_, entries, shrink) returned _ { entries == result.0 and shrink == may_shrink }
   }
 
-  claim if succeeds and link.traffic.blocks == 0 {
+  claim link.traffic.blocks >= old link.traffic.blocks
+  claim if link.traffic.blocks == 0 and (succeeds or fails Unfinished(_) or fails Malformed(_)) {
     io.File.write_at never called and io.Folder.create_new never called
   }
 
@@ -44,23 +68,16 @@ pub fn run(
       and any learn_names returned learned { learned == library }
   }
 
-  // Each of the master's blocks that couldn't be read has been written.
-  claim if succeeds {
-    every entry in result.0 {
-      if (old own).held(entry.path) is some(file) {
-        every block in file.unreplaced {
-          4096 * block >= entry.size or is_rewritten(block, file.found_size)
-        }
-      }
-    }
-  }
+  claim forgets_no_block(old own, own, folder)
+  claim if succeeds { are_all_replaced(own, result.0) }
 
   library = learn_names(edit link, own, may_shrink)
   digests = comparable_digests(own, library.entries)
   loop {
-    invariant link.traffic.blocks >= 0
-      and (link.traffic.blocks > 0
-        or (io.File.write_at never called and io.Folder.create_new never called))
+    invariant link.traffic.blocks > 0
+      or (io.File.write_at never called and io.Folder.create_new never called)
+    invariant link.traffic.blocks >= old link.traffic.blocks
+    invariant forgets_no_block(old own, own, folder)
 
     match link.receive(digests.size) {
       :question(question) => link.answer(question, digests)
@@ -167,6 +184,8 @@ fn comparable_digests(own: Stock, entries: [Entry]) -> List<u64> {
 // The final check isn't enough for a block that couldn't be read, since a weak sector may read well
 // next time. One in a file of the school's own is left alone.
 fn confirm_replaced(own: Stock, entries: [Entry]) {
+  claim if succeeds { are_all_replaced(own, entries) }
+
   for entry in entries {
     file = own.held(entry.path) else continue
     if file.first_unreplaced(entry.size) is some(block) {
@@ -196,6 +215,7 @@ fn write_run(
   }
 
   claim if succeeds { bytes.size > 0 }
+  claim forgets_no_block(old own, own, folder)
 
   place = library.place_of(Int(first)) else fail Malformed {}
   count = bytes.size.ceil_div(block_size)
