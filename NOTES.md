@@ -23,7 +23,7 @@ A copy is a file or a folder. For a folder, the rules are about the master's fil
 15. Only trouble with the link, or a busy server, is tried again.
 
 ## Other rules
-- A server has one file or one folder, which has to be under 16 TiB, with each file counted in whole blocks. It reads all of it before it listens, and each end keeps 8 bytes in memory for each block. The server sets aside 50 more for each block and school, and takes as many schools at once as fit in half of its memory.
+- A server has one file or one folder, which has to be under 16 TiB, with each file counted in whole blocks. It reads all of it before it listens, and each end keeps 8 bytes in memory for each block. The school keeps 1 more, and another 8 during the final check. The server sets aside 50 more for each block and school, and takes as many schools at once as fit in half of its memory.
 - A folder takes more: under 1 KB for each file at each end, if paths are of a usual length. For each school, the server sets aside 74 bytes for each block, 64 for each file, and twice the list of names.
 - The school trusts the server that it names. A server that lists a file of the school's own has it overwritten.
 - A final check that fails starts no download, since the likeliest cause is the school's own disk. The school is told, and can run the repair again.

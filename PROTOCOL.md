@@ -1,7 +1,9 @@
 # The protocol
-One TCP connection is one repair. Fixed-size numbers are big-endian, and a *varint* is unsigned LEB128. A file is cut into blocks of 4096 bytes, numbered from 0, and the last may be short. A *summary* is a file's size in 8 bytes, and then its SHA-256. A block that the school's disk can't read is hashed as if it had no bytes, both there and in its digest, so it never matches the master's.
+One TCP connection is one try at a repair, and the server keeps nothing from one to the next. Fixed-size numbers are big-endian, and a *varint* is unsigned LEB128. A file is cut into blocks of 4096 bytes, numbered from 0, and the last may be short. A *summary* is a file's size in 8 bytes, and then its SHA-256. A block that the school's disk can't read is hashed as if it had no bytes, both there and in its digest, so it never matches the master's.
 
 The school begins with its *hello*: `mend/3\n`, its copy's summary, a byte that's 1 if the copy may be cut and otherwise 0, and the CRC-32 (as in gzip) of those, in 4 bytes. If the version, that byte or the CRC is wrong, the server hangs up without sending anything. After that the school only answers questions.
+
+A school that tries again describes its copy as it is by then, with the blocks that it has written. If there are any, it doesn't know the file's SHA-256, and sends 32 zeros in its place. Those match no master, so the server searches as it would in a damaged copy.
 
 Each of the server's messages is a letter, a 4-byte length, a body of that length, and the CRC-32 of all of those. If the CRC is wrong, the school gives up without acting on the message.
 
