@@ -947,7 +947,7 @@ test "a block that failed once isn't taken for good if the server leaves it out"
   })
 }
 
-// The rest of these tests are about a library that's a folder.
+// The next tests are about a library that's a folder.
 type Files = List<(Text, List<u8>)>
 
 fn put_files(machine: scenarios.TestHost, top: Path, files: Files) {
@@ -1694,7 +1694,7 @@ test "a folder that changes during startup isn't served as half old and half new
   })
 }
 
-// The rest of these tests are about trying again. The school is on the server's machine, so that
+// The next tests are about trying again. The school is on the server's machine, so that
 // the test can stand between the two. test/retries.py has the ticket's cases at their full size.
 fn start_relayed(flags: Str) -> HostProcess {
   start_command("--server 127.0.0.1:9000 {flags}", program: "repair")
@@ -2114,5 +2114,53 @@ test "whatever fails, a run with retries spoils no good file, and only succeeds 
 
     expect saved.has(files[1])
     expect saved.any(((name, bytes)) => name == "ü" and bytes.starts_with(files[3].1[..block_size]))
+  })
+}
+
+// The next tests are about a school's files that have more than one name.
+fn two_books() -> Files { [("a", library(9000)), ("b", copy library(9001)[..9000])] }
+
+fn link(from: Path, at: Path) { on_school(() => file_details.make_hard_link(from, at)) }
+
+fn expect_hard_link_error(result: CommandResult, name: Str) {
+  expect (result.exit_code, result.stdout) == (1, "") and result.stderr.lines().size == 1
+  expect ["\"{name}\"", "hard link", "plain copy"].all(words => result.stderr.contains(words))
+}
+
+test "a file with other names is neither written to nor cut, until it's a plain copy" {
+  files = two_books()
+  (mine, flags) = each((copy library(9002)[..9000], ""), (files[0].1 + [1, 2, 3, 4], "--shrink"))
+  with_folder_server(files, () => {
+    put_files(host("school"), "copy", [("a", mine), files[1]])
+    link("copy/a", "copy/mine")
+    link("copy/a", "outside")
+    expect_hard_link_error(run_folder_repair("--retries 3 {flags}"), "a")
+    expect saved_files() == [("a", mine), files[1], ("mine", mine)]
+    expect host("school").read_file_bytes("outside") == mine
+
+    on_school(() => io.save("copy/a", mine))
+    expect file_counts(repair_folder(flags)) == (1, 0, 1)
+    expect saved_files() == files + [("mine", mine)]
+  })
+}
+
+test "a good file isn't spoiled through another of the master's names" {
+  files = two_books()
+  with_folder_server(files, () => {
+    put_files(host("school"), "copy", files[..1])
+    link("copy/a", "copy/b")
+    expect_hard_link_error(run_folder_repair(), "b")
+    expect saved_files() == [files[0], ("b", files[0].1)]
+  })
+}
+
+test "a linked file that's good stops nothing" {
+  files = two_books()
+  with_folder_server(files, () => {
+    put_files(host("school"), "copy", files)
+    link("copy/a", "copy/mine")
+    on_school(() => spoil("b", 8999))
+    expect file_counts(repair_folder()) == (1, 0, 1)
+    expect saved_files() == files + [("mine", files[0].1)]
   })
 }
