@@ -1340,6 +1340,17 @@ table size_of(kind: SizeKind) -> Size {
   :ragged    => 9000
 }
 
+// What the school has of a file.
+fn as_held(bytes: [u8], state: FileState) -> List<u8>? {
+  match state {
+    :same | :own => bytes
+    :changed => bytes.map(byte => ~byte)
+    :shorter => bytes[..bytes.size / 2]
+    :longer => concat([bytes, "x"])
+    :missing => none
+  }
+}
+
 test "whatever state each file is in, the folder ends up with the master's and its own" (
   states: FileStates,
 ) {
@@ -1351,15 +1362,9 @@ test "whatever state each file is in, the folder ends up with the master's and i
     wanted.push((name, bytes))
     if state is not :own { master_files.push((name, bytes)) }
 
-    held: List<u8> = match state {
-      :same | :own => bytes
-      :changed => bytes.map(byte => ~byte)
-      :shorter => bytes[..bytes.size / 2]
-      :longer => concat([bytes, "x"])
-      :missing => {
-        added += 1
-        continue
-      }
+    held = as_held(bytes, state) else {
+      added += 1
+      continue
     }
 
     bad_copy.push((name, held))
@@ -2163,4 +2168,51 @@ test "a linked file that's good stops nothing" {
     expect file_counts(repair_folder()) == (1, 0, 1)
     expect saved_files() == files + [("mine", files[0].1)]
   })
+}
+
+type OtherName = no_other | inside | outside
+type LinkedFiles = List<(FileState, SizeKind, OtherName)> where it.size <= 4
+
+test "whichever files have other names, those keep their bytes, and only a bad one stops a repair" (
+  states: LinkedFiles,
+  is_linked_late: Bool,
+) {
+  var master_files: Files = [("first", library(5))], bad_copy = Files()
+  var links = List<(Text, Text, List<u8>)>(), in_the_way = List<Text>()
+  for i, (state, kind, other) in states {
+    name = "shelf/{i}"
+    bytes = copy library(9000 + i)[..size_of(kind)]
+    if state is not :own { master_files.push((name, bytes)) }
+    held = as_held(bytes, state) else continue
+    bad_copy.push((name, held))
+    if other is :no_other { continue }
+
+    links.push((name, if other is :inside { "copy/mine-{i}" } else { "outside-{i}" }, held))
+    if held != bytes { in_the_way.push(name) }
+  }
+
+  with_folder_server(master_files, () => {
+    put_files(main_host(), "copy", bad_copy)
+    if not is_linked_late { make_links(links) }
+    process = start_relayed("--folder copy --shrink --retries 1")
+    _ = accept_school()
+    if is_linked_late { make_links(links) }
+    close("near")
+    var carried = Carried {}
+    relay(edit carried)
+
+    expect process.wait_for_exit(1s) == if in_the_way.is_empty() { 0 } else { 1 }
+    expect in_the_way.is_empty()
+      or in_the_way.any(name => process.stderr().contains("\"{name}\" is a hard link"))
+    saved = saved_files("server", ".")
+    for (_, other, held) in links { expect saved.has((other, held)) }
+  })
+}
+
+fn make_links(links: [(Text, Text, List<u8>)]) {
+  main_host().run_function(
+    () => for (name, other, _) in links {
+      file_details.make_hard_link_in(io.Folder.open_to_edit("."), "copy/{name}", other)
+    }
+  )
 }

@@ -1,4 +1,5 @@
 // Repairs a copy that's a folder.
+import file_details
 import io
 import settings
 import /share/blocks { Summary }
@@ -20,6 +21,14 @@ spec fn is_accepted(name: Str, may_shrink: Bool) -> Bool {
   any Stock.check(_, entries, shrink) returned _ {
     shrink == may_shrink and any entry in entries { name == name_of(entry.path) }
   }
+}
+
+// Whether the repair created this file, or has found that it has no other name.
+spec fn has_one_name(name: Str) -> Bool {
+  (any io.Folder.create_new returned created { created.name == name })
+    or any file_details.metadata_of<io.File>(file) returned found {
+      file.name == name and found.links <= 1
+    }
 }
 
 pub fn repair(server: settings.Peer, retries: RetryCount, path: Path, may_shrink: Bool) -> Outcome {
@@ -44,6 +53,10 @@ pub fn repair(server: settings.Peer, retries: RetryCount, path: Path, may_shrink
   claim before io.Folder.make_folders(_, _, _, _) { Stock.check returned _ }
   claim before io.Folder.create_new(_, name, _, _, _) { is_accepted(name, may_shrink) }
   claim before io.Folder.open_to_write(_, name, _, _, _) { is_accepted(name, may_shrink) }
+
+  // No file changes under any other name.
+  claim before io.File.write_at(file, _, _) { has_one_name(file.name) }
+  claim before io.File.resize(file, _) { has_one_name(file.name) }
 
   folder = io.Folder.open_to_edit(path)
   _lock = folder.lock(wait: 0s)
