@@ -21,6 +21,7 @@ A copy is a file or a folder. For a folder, the rules are about the master's fil
 13. A folder is refused before any change if a file is longer than the master's without `--shrink`, or if something of the wrong kind stands where the master has a file, or on the way to it.
 14. I never wait through more than `--retries` retries in a row that bring no new block.
 15. Only trouble with the link, or a busy server, is tried again.
+16. Repairing my folder never changes a file under any other name.
 
 ## Other rules
 - A server has one file or one folder, which has to be under 16 TiB, with each file counted in whole blocks. It reads all of it before it listens, and each end keeps 8 bytes in memory for each block. The school keeps 1 more, and another 8 during the final check. The server sets aside 50 more for each block and school, and takes as many schools at once as fit in half of its memory.
@@ -49,6 +50,7 @@ A copy is a file or a folder. For a folder, the rules are about the master's fil
 - If another program changes, replaces or removes the copy while it's being checked, or before the result is printed, the repair fails. As with the master, a change that keeps the file's size and time is missed. In a folder, so is a change to a file that the last listing has already passed. The school's own files may change freely.
 - If the school's disk fails to save, the school is told to restart the machine before trying again. Until then, the system may show the lost bytes as if they were saved, and a repair would find nothing wrong.
 - A folder's offending path is that of the thing in the way, such as `s007` for a link on the way to `s007/x`. A file or subfolder that can't be read, where the master has a file, is refused along with those, before any change. A damaged file that can be read but not written only ends the repair when its turn comes.
+- A file's names are counted each time that it's opened to be written or cut, so a hard link only ends the repair when its turn comes. It does so even if all of its names are the master's, and should have the same bytes.
 - An unreadable block in one of the school's own files is counted and warned of, and stays as it is. The folder can still be "already good".
 - Empty files are created, and long ones cut, at the end, so a repair that's cut off does neither.
 - A missing file is never created over one that has appeared meanwhile, or over another spelling of its name on a disk that ignores case. The repair fails.

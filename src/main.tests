@@ -2141,7 +2141,7 @@ test "a file with other names is neither written to nor cut, until it's a plain 
     link("copy/a", "outside")
     expect_hard_link_error(run_folder_repair("--retries 3 {flags}"), "a")
     expect saved_files() == [("a", mine), files[1], ("mine", mine)]
-    expect host("school").read_file_bytes("outside") == mine
+    on_school(() => { expect io.read("outside") == mine })
 
     on_school(() => io.save("copy/a", mine))
     expect file_counts(repair_folder(flags)) == (1, 0, 1)
@@ -2154,6 +2154,7 @@ test "a good file isn't spoiled through another of the master's names" {
   with_folder_server(files, () => {
     put_files(host("school"), "copy", files[..1])
     link("copy/a", "copy/b")
+    on_school(() => file_details.chmod("copy/b", each(0o644, 0o444)))
     expect_hard_link_error(run_folder_repair(), "b")
     expect saved_files() == [files[0], ("b", files[0].1)]
   })

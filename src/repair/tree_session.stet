@@ -1,4 +1,5 @@
 // The school's side of the conversation about a folder.
+import file_details
 import io
 import /share/blocks { Summary, block_size }
 import /share/catalog { Catalog, Entry, Place }
@@ -15,6 +16,14 @@ data NotReplaced { path: List<u8>, block: Size }
 NotReplaced is Shown {
   fn text(self) -> LogLine {
     "block {@block} of {name_of(@path)} couldn't be read, and wasn't replaced: run the repair again"
+  }
+}
+
+data HardLink { path: List<u8> }
+
+HardLink is Shown {
+  fn text(self) -> LogLine {
+    "{name_of(@path)} is a hard link, so mending it would change its other names too: put a plain copy in its place"
   }
 }
 
@@ -238,8 +247,20 @@ fn write_run(
   place
 }
 
+// Opens a file to change it. Its names are counted each time, since it may gain one during the run.
 pub fn reopen(folder: io.Folder, path: [u8]) -> io.File {
-  folder.open_to_write(name_of(path), create: false)
+  file = folder.open_to_write(name_of(path), create: false) catch error {
+    // A link is often read-only, and making it writable wouldn't help.
+    if error.reason is :denied { confirm_one_name(folder.open(name_of(path)), path) }
+    fail error
+  }
+
+  confirm_one_name(file, path)
+  file
+}
+
+fn confirm_one_name(file: io.File, path: [u8]) {
+  if file_details.metadata_of(file).links > 1 { fail HardLink { path } }
 }
 
 // This fails if the name is taken by now, as it is by another spelling on a disk that ignores case.
