@@ -2217,3 +2217,71 @@ fn make_links(links: [(Text, Text, List<u8>)]) {
     }
   )
 }
+
+// The next tests are about a master whose size changes after startup.
+table Shape | flag: Str       | master: Str    | school: Str {
+  single    | "--file copy"   | "library"      | "copy"
+  in_folder | "--folder copy" | "library/book" | "copy/book"
+}
+
+// Serves a file by itself or in a folder, to a school on the server's machine that has `held`.
+fn with_book(shape: Shape, file: [u8], held: [u8], scene: fn()) {
+  match shape {
+    :single => with_server(file, () => {
+      write_file("copy", held)
+      scene()
+    })
+    :in_folder => with_folder_server([("book", file)], () => {
+      put_files(main_host(), "copy", [("book", held)])
+      scene()
+    })
+  }
+}
+
+fn Shape.saved(self) -> List<u8> {
+  main_host().run_function(() => io.Folder.open_to_read(".").read(@school))
+}
+
+fn Shape.append_to_master(self, bytes: [u8]) {
+  main_host().run_function(() => io.Folder.open_to_edit(".").open_to_write(@master).add(bytes))
+}
+
+const master_error = "the server's own file has changed"
+
+test "a whole copy isn't cut to the part of the master that the server started on" {
+  file = library(50_000)
+  shape = each(Shape.all)
+  start = each(20_480, 20_000, 0)
+  with_book(shape, file[..start], file, () => {
+    shape.append_to_master(file[start..])
+    since = checkpoint()
+    command = "--server server:8090 {shape.flag} --shrink"
+    result = run_command(command, program: "repair")
+    expect (result.exit_code, result.stdout) == (1, "") and result.stderr.contains(master_error)
+    expect shape.saved() == file and since.was_logged(shape.master)
+
+    scenarios.start([])
+    wait(1s)
+    expect run_command(command, program: "repair").stdout.starts_with("the copy is already good")
+  })
+}
+
+test "a copy isn't cut if the master grows while the school waits to try again" {
+  file = library(1_000_000)
+  shape = each(Shape.all)
+  has_grown = each(false, true)
+  with_book(shape, file, List.filled(2_000_000, u8(0)), () => {
+    process = start_relayed("{shape.flag} --shrink --retries 1")
+    var carried = Carried {}
+    relay(edit carried, 300_000)
+    if has_grown { shape.append_to_master("x") }
+    relay(edit carried)
+
+    if has_grown {
+      expect process.wait_for_exit(1s) == 1 and process.stderr().contains(master_error)
+      expect shape.saved().size == 2_000_000
+    } else {
+      expect process.wait_for_exit(1s) == 0 and shape.saved() == file
+    }
+  })
+}
