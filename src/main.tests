@@ -2285,3 +2285,57 @@ test "a copy isn't cut if the master grows while the school waits to try again" 
     }
   })
 }
+
+// Carries the school's next connection. Before each of the server's turns, it lets the server get
+// as far as it can, and calls `meanwhile` with the number of that turn.
+fn relay_by_turns(meanwhile: fn(Size)) {
+  var upward = accept_school(), turn = 0
+  loop {
+    expect write_bytes("far", upward, 0s).bytes().is_empty()
+    wait(1s)
+    meanwhile(turn)
+    reply = write_bytes("far", [], 1s)
+    upward = write_bytes("near", reply.bytes(), 1s).bytes()
+    turn += 1
+    if reply.is_closed() { break }
+  }
+
+  close("far")
+  close("near")
+}
+
+type SizeChange = grown | last_byte_lost | replaced_by_longer | put_back | removed
+
+fn Shape.change_master(self, change: SizeChange, file: [u8]) {
+  main_host().run_function(() => {
+    top = io.Folder.open_to_edit(".")
+    match change {
+      :grown => top.open_to_write(@master).add("x")
+      :last_byte_lost => top.open_to_write(@master).resize(file.size - 1)
+      :replaced_by_longer => top.save(@master, concat([file, "x"]))
+      :put_back => top.save(@master, file)
+      :removed => top.remove(@master)
+    }
+  })
+}
+
+test "however and whenever the master changes, a copy is only cut to a size that it still has" {
+  file = library(100 * block_size)
+  shape = each(Shape.all)
+  change = each(SizeChange.all)
+
+  // The last turn is the download, which is too long to be handed over at once.
+  moment = each(0..if shape is :single { 2 } else { 3 })
+  held = List.filled(99 * block_size, u8(0)) + file[99 * block_size..] + [1, 2, 3]
+  with_book(shape, file, held, () => {
+    process = start_relayed("{shape.flag} --shrink")
+    relay_by_turns(turn => if turn == moment { shape.change_master(change, file) })
+
+    if change is :put_back {
+      expect process.wait_for_exit(1s) == 0 and shape.saved() == file
+    } else {
+      expect process.wait_for_exit(1s) == 1 and process.stderr().contains(master_error)
+      expect shape.saved().size == held.size
+    }
+  })
+}
