@@ -22,6 +22,7 @@ A copy is a file or a folder. For a folder, the rules are about the master's fil
 14. I never wait through more than `--retries` retries in a row that bring no new block.
 15. Only trouble with the link, or a busy server, is tried again.
 16. Repairing my folder never changes a file under any other name.
+17. My copy is never cut to a size that the master's file has outgrown.
 
 ## Other rules
 - A server has one file or one folder, which has to be under 16 TiB, with each file counted in whole blocks. It reads all of it before it listens, and each end keeps 8 bytes in memory for each block. The school keeps 1 more, and another 8 during the final check. The server sets aside 50 more for each block and school, and takes as many schools at once as fit in half of its memory.
@@ -38,6 +39,7 @@ A copy is a file or a folder. For a folder, the rules are about the master's fil
 - If the master changes while the server reads it at startup, the server exits with 1. It goes by each file's size and time, so it misses a change that keeps both. It also exits with 1 if any file or subfolder of the master can't be read.
 - If a block that's due to be sent has changed in the master, that repair stops, and the server logs it.
 - A repair needs a file of the master's folder if the school lacks it, or is due any of its blocks. If one of those has vanished, or has a new size or time and other bytes, the repair stops before any block is sent. One that was only touched, or was put back as it was, is still served. Files that are added after startup aren't.
+- If a file is to be cut, the server looks at its own file's size before the first block, and again just before the final check. Growth after that, while the last messages cross the link, is missed. It goes by the name, so a file that has shrunk, vanished or been replaced by one of another size stops the repair too. Without a cut, a single master that's replaced is still served as it was.
 - A message that's garbled on the way to the school ends that connection. A retry, or the next run, keeps the blocks that came before it.
 - A hello that's garbled gets no question and no block. The server hangs up, so to the school it's a connection that ended early.
 - The server also hangs up on a program that speaks an earlier version of the protocol, so both ends have to be updated together. A school can't tell that from a dropped link, and uses up its retries on it.

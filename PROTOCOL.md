@@ -16,7 +16,7 @@ The school's answers have no CRC. Garbling them can waste bytes or fail the repa
 | `F` | the master's summary | Cuts its copy if that's longer, or gives up if it mayn't. Then it saves the copy, and checks all of it. This is the last message |
 | `S` | one byte: 1 busy, 2 the master has changed or can't be read, 3 impossible answers, 4 the server has a folder, 5 it has a single file | Gives up. This is the last message |
 
-If the copy is longer than the master and mayn't be cut, the server sends `F` at once, so that the school gives up with nothing changed.
+If the copy is longer than the master and mayn't be cut, the server sends `F` at once, so that the school gives up with nothing changed. If it may be cut, the server sends `S` in place of `F` unless the master still has that size. So it does for each file of a folder.
 
 ## A question
 It has an 8-byte seed, a varint that says how many blocks at the start of the file take part, and then up to 64 layers. A layer is one of these:

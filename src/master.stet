@@ -8,8 +8,8 @@ import /share/name_groups { Doubt }
 // `summary` is the final check. A folder's `digests` are those of each of its files in turn.
 pub type Master { source: Source, pub readonly summary: Summary, pub readonly digests: List<u64> }
 
-// It stays open, so putting a new one in its place doesn't disturb a running server.
-type Source = file(io.File) | folder(io.Folder, Library)
+// It stays open, so a running server still has its blocks if a new one is put in its place.
+type Source = file(io.File, Path) | folder(io.Folder, Library)
 
 // What a folder held at startup. There's one of `files` for each of the catalog's entries, and
 // `names` is the check of their names and sizes. Each school's checks of those begin with `doubts`.
@@ -39,7 +39,7 @@ pub fn open(path: Path) -> Master {
 
   file = io.open(path)
   index = blocks.index(file)
-  Master { source: :file(file), summary: index.summary, digests: index.digests }
+  Master { source: :file(file, path), summary: index.summary, digests: index.digests }
 }
 
 fn open_folder(take folder: io.Folder) -> Master {
@@ -108,7 +108,7 @@ pub fn Master.read_blocks(self, first: Size, count: Size) -> List<u8> {
   digests = @digests[first..first + count]
   size = min(count * block_size, @bytes_left(first))
   match @source {
-    :file(file) => read_unchanged(file, first, size, digests)
+    :file(file, _) => read_unchanged(file, first, size, digests)
     :folder(folder, library) => {
       place = library.catalog.place_of(first) else panic("the catalog has every block")
       file = folder.open(folders.name_of(library.catalog.entries[place.file].path))
@@ -138,6 +138,30 @@ pub fn Master.confirm_file(self, position: Size) {
   if stat.size != was.entry.size or blocks.index(file).summary.sha256 != was.sha256 {
     fail FileChanged { file: file.name }
   }
+}
+
+// Fails unless a file still has its size from startup. A single file's position is 0.
+//
+// This goes by the name, since the rest of a half-copied file may arrive as a new one in its place.
+pub fn Master.confirm_size(self, position: Size) {
+  claim never uses files except [io.stat, io.Folder.stat]
+
+  match @source {
+    :file(file, path) => if not is_file_of_size(io.stat(path), @summary.size) {
+      fail FileChanged { file: file.name }
+    }
+    :folder(folder, library) => {
+      entry = library.catalog.entries[position]
+      name = folders.name_of(entry.path)
+      if not is_file_of_size(folder.stat(name), entry.size) {
+        fail FileChanged { file: folder.name_of(name) }
+      }
+    }
+  }
+}
+
+fn is_file_of_size(stat: io.Stat?, size: Size) -> Bool {
+  stat is some(found) and found.kind is :file and found.size == size
 }
 
 // `first` is a block's number in this file.

@@ -65,7 +65,7 @@ spec fn is_true(message: Message, master: Master) -> Bool {
       summary == master.summary and (is_refused(master) or has_sent_all_it_needs(master))
     :stop(:impossible) => find_damage failed Impossible(_)
     :stop(:master_failed) | :stop(:busy) =>
-      Master.read_blocks failed _ or Master.confirm_file failed _
+      Master.read_blocks failed _ or Master.confirm_file failed _ or Master.confirm_size failed _
     :stop(:has_folder) => master.library() is not none
     :stop(:has_file) => master.library() is none
   }
@@ -73,7 +73,7 @@ spec fn is_true(message: Message, master: Master) -> Bool {
 
 pub fn repair(edit connection: Connection, master: Master) {
   claim never uses network except [read_hello, naming.compare_names, find_damage, Connection.send]
-  claim never uses files except [Master.read_blocks, Master.confirm_file]
+  claim never uses files except [Master.read_blocks, Master.confirm_file, Master.confirm_size]
   claim find_damage.calls.size <= 1 and naming.compare_names.calls.size <= 1
 
   // Nothing at all is sent until a hello has been accepted.
@@ -114,12 +114,10 @@ fn repair_file(edit connection: Connection, master: Master, hello: Hello) {
   }
 
   // If the whole-file check matches already, it clears every block.
-  if hello.summary != master.summary {
-    wanted = find_file_damage(edit connection, master, hello.summary)
-    if not send_blocks(edit connection, master, wanted) { return }
-  }
+  if hello.summary == master.summary { return send_final_check(edit connection, master) }
 
-  send_final_check(edit connection, master)
+  wanted = find_file_damage(edit connection, master, hello.summary)
+  deliver(edit connection, master, wanted, too_long: [hello.summary.size > master.summary.size])
 }
 
 // A school that refuses the repair hangs up as soon as it has the names.
@@ -143,7 +141,38 @@ fn repair_folder(
     }
   }
 
-  if send_blocks(edit connection, master, wanted) { send_final_check(edit connection, master) }
+  too_long = List.filled_by(held.sizes.size, file => {
+    held.sizes[file] is some(size) and size > library.catalog.entries[file].size
+  })
+
+  deliver(edit connection, master, wanted, too_long)
+}
+
+// Sends the blocks and the final check, at which the school cuts each file that's `too_long`.
+//
+// The sizes are confirmed first so that a repair that can't end changes nothing, and again because
+// a download can take days.
+fn deliver(edit connection: Connection, master: Master, wanted: [Bool], too_long: [Bool]) {
+  if confirm_sizes(edit connection, master, too_long)
+      and send_blocks(edit connection, master, wanted)
+      and confirm_sizes(edit connection, master, too_long) {
+    send_final_check(edit connection, master)
+  }
+}
+
+// Returns false, once it has told the school why, if the master's file has another size by now.
+fn confirm_sizes(edit connection: Connection, master: Master, too_long: [Bool]) -> Bool {
+  for file, is_too_long in too_long {
+    if not is_too_long { continue }
+    master.confirm_size(file) catch e {
+      send_master_failure(edit connection, "{e}")
+      return false
+    }
+
+    if not tasks.yield_now() { fail EndReason.draining }
+  }
+
+  true
 }
 
 fn send_final_check(edit connection: Connection, master: Master) {
