@@ -2339,3 +2339,67 @@ test "however and whenever the master changes, a copy is only cut to a size that
     }
   })
 }
+
+// The next tests are about what a master folder has in place of regular files.
+type Thing = book | empty_book | shelf | symlink | pipe
+
+// Starts the server on a folder that has just these.
+fn with_things(things: [(Text, Thing)], scene: fn(HostProcess)) {
+  scenarios.run(
+    main,
+    autostart: false,
+    other_programs: _ => with Disk = WornDisk {} { school.main() },
+    () => {
+      main_host().run_function(() => make_things(things))
+      server = start_command("--listen 0.0.0.0:8090 --master library")
+      wait(1s)
+      scene(server)
+    },
+  )
+}
+
+fn make_things(things: [(Text, Thing)]) {
+  io.save("outside", "a book")
+  top = io.Folder.open_or_create("library")
+  for (name, thing) in things {
+    if name.cut_last('/') is (parent, some(_)) { top.make_folders(parent) }
+    path = Path.inside("library", name) else panic("it's inside")
+    match thing {
+      :book => top.save(name, "a book")
+      :empty_book => top.save(name, "")
+      :shelf => top.make_folders(name)
+      :symlink => file_details.make_symlink("../outside", path)
+      :pipe => file_details.make_pipe(path, 0o600)
+    }
+  }
+}
+
+fn lines_about_leaving_out(server: HostProcess) -> List<Text> {
+  server.stderr().lines().filter(line => line.contains("left out")).map(line => "{line}")
+}
+
+test "a master folder with no regular file isn't served" {
+  things: List<(Text, Thing)> = each([], [("d", :shelf)], [("link", :symlink)])
+  with_things(things, server => {
+    expect server.wait_for_exit(1s) == 1 and server.stdout() == ""
+    expect server.stderr().contains("no files")
+  })
+}
+
+test "one empty file is enough to serve" {
+  with_things([("a", :empty_book)], server => {
+    expect server.stdout().starts_with("listening on")
+      and lines_about_leaving_out(server).is_empty()
+  })
+}
+
+test "the server says what it leaves out of its folder" {
+  with_things([("a", :book), ("d/link", :symlink), ("pipe", :pipe)], server => {
+    expect lines_about_leaving_out(server) is [line]
+      and line.contains(" 2 ")
+      and line.contains("d/link")
+    put_files(host("school"), "copy", [])
+    _ = repair_folder()
+    expect saved_files() == [("a", copy "a book".bytes)]
+  })
+}
