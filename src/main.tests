@@ -2403,3 +2403,27 @@ test "the server says what it leaves out of its folder" {
     expect saved_files() == [("a", copy "a book".bytes)]
   })
 }
+
+type Things = List<Thing> where it.size <= 5
+
+test "whatever a master folder has, some file is served and the rest is owned up to, or none is" (
+  drawn: Things,
+) {
+  names = ["z", "d/e/deep", "d.x", "d/b", "d\nnewline"]
+  things = List.filled_by(drawn.size, i => ("{names[i]}", drawn[i]))
+  left_out = things.filter(one => one.1 is :symlink | :pipe).map(one => one.0).sorted()
+  with_things(things, server => {
+    if not drawn.any(thing => thing is :book | :empty_book) {
+      expect server.wait_for_exit(1s) == 1 and server.stdout() == ""
+      expect server.stderr().contains("no files")
+      return
+    }
+
+    expect server.stdout().starts_with("listening on")
+    lines = lines_about_leaving_out(server)
+    expect lines.size == min(left_out.size, 1)
+    for line in lines {
+      expect line.contains(" {left_out.size} ") and line.contains(left_out[0].replace("\n", `\n`))
+    }
+  })
+}

@@ -19,6 +19,8 @@ pub type Library {
   pub readonly doubts: List<Doubt>,
   files: List<Reading>,
 }
+  // Any copy at all would pass the final check of no files.
+  claim @catalog.entries.size > 0
 
 pub data Changed { file: Text, block: Int }
 
