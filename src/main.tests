@@ -1080,7 +1080,7 @@ fn file_counts(report: Str) -> (Int, Int, Int) {
 }
 
 test "a good folder costs no question, and under 200 bytes" {
-  files = each(few_files(), [])
+  files = each(few_files(), few_files()[..1])
   with_folder_server(files, () => {
     put_files(host("school"), "copy", files)
     expect repair_folder().lines() == [
@@ -1372,6 +1372,7 @@ test "whatever state each file is in, the folder ends up with the master's and i
     if state is :own { extra += 1 }
   }
 
+  if master_files.is_empty() { return }  // The server refuses such a folder.
   with_folder_server(master_files, () => {
     put_files(host("school"), "copy", bad_copy)
     if states.any(((state, _)) => state is :longer) { expect_refusal("", ["--shrink"]) }
@@ -2423,7 +2424,7 @@ test "whatever a master folder has, some file is served and the rest is owned up
     lines = lines_about_leaving_out(server)
     expect lines.size == min(left_out.size, 1)
     for line in lines {
-      expect line.contains(" {left_out.size} ") and line.contains(left_out[0].replace("\n", `\n`))
+      expect line.contains(" {left_out.size} ") and line.contains(left_out[0].replace("\n", `\x0a`))
     }
   })
 }

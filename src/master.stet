@@ -36,6 +36,14 @@ FileChanged is Shown {
   fn text(self) -> LogLine { "{@file} has changed since the server started" }
 }
 
+pub data NoFiles { folder: Text }
+
+NoFiles is Shown {
+  fn text(self) -> LogLine {
+    "{@folder} has no files: check that its disk is mounted, and that its books aren't symbolic links"
+  }
+}
+
 pub fn open(path: Path) -> Master {
   if io.stat(path)?.kind == :folder { return open_folder(io.Folder.open_to_read(path)) }
 
@@ -55,7 +63,8 @@ fn open_folder(take folder: io.Folder) -> Master {
     io.File.fail_if_changed,
   ]
 
-  listed = list_files(folder)
+  everything = list_all(folder)
+  listed = regular_files(everything)
   var files = List<Reading>(), digests = List<u64>()
   for path, _ in listed {
     (file, index) = folders.read_file(folder.open(folders.name_of(path)), path)
@@ -63,7 +72,8 @@ fn open_folder(take folder: io.Folder) -> Master {
     digests.extend(index.digests)
   }
 
-  if list_files(folder) != listed { fail folder.error("", :changed) }
+  if regular_files(list_all(folder)) != listed { fail folder.error("", :changed) }
+  if files.is_empty() { fail NoFiles { folder: folder.name } }
 
   summary = folders.contents_summary(files)
   entries = files.map(file => file.entry)
@@ -74,11 +84,22 @@ fn open_folder(take folder: io.Folder) -> Master {
     files,
   }
 
+  warn_of_left_out(everything)
   Master { source: :folder(folder, library), summary, digests }
 }
 
-fn list_files(folder: io.Folder) -> Map<catalog.FilePath, io.Stat> {
-  folders.list(folder, (_, error) => fail error).filter((_, stat) => stat.kind is :file)
+type Listing = Map<catalog.FilePath, io.Stat>
+
+fn list_all(folder: io.Folder) -> Listing { folders.list(folder, (_, error) => fail error) }
+
+fn regular_files(listing: Listing) -> Listing { listing.filter((_, stat) => stat.kind is :file) }
+
+fn warn_of_left_out(listing: Listing) {
+  paths = listing.filter((_, stat) => stat.kind is not :file | :folder).keys()
+  first = folders.name_of(paths.first() else return)
+  Log.line(
+    "warning: left out {paths.size} of the folder's names, as symbolic links, pipes, sockets or devices: the first is {first}"
+  )
 }
 
 // None if the master is a single file.
