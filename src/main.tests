@@ -2428,3 +2428,46 @@ test "whatever a master folder has, some file is served and the rest is owned up
     }
   })
 }
+
+// The next tests are about carrying on after a drop. test/retries.py has the ticket's cases.
+test "a copy that's all bad gets new blocks on each connection, and is only searched once" {
+  file = library(many_blocks * block_size)
+  shape = each(Shape.all)
+  with_book(shape, file, List.filled(file.size, u8(0)), () => {
+    process = start_relayed("{shape.flag} --retries 1")
+    var carried = Carried {}
+    for drop in 0..4 {
+      relay(edit carried, 300_000)
+      if drop == 1 and each(false, true) { scenarios.start([]) }
+    }
+
+    relay(edit carried)
+    expect process.wait_for_exit(1s) == 0 and shape.saved() == file
+    expect figure(process.stdout(), "blocks replaced") == many_blocks
+    expect figure(process.stdout(), "rounds of questions") == 2
+    expect_totals(process.stdout(), carried)
+  })
+}
+
+test "a server that's restarted on another master of the same size gives the school that one" {
+  file = library(100 * block_size)
+  other = file.map(byte => ~byte)
+  shape = each(Shape.all)
+  with_book(shape, file, List.filled(file.size, u8(0)), () => {
+    process = start_relayed("{shape.flag} --retries 1")
+    var carried = Carried {}
+    for drop in 0..4 {
+      relay(edit carried, 70_000)
+      if drop == 1 { shape.serve_instead(other) }
+    }
+
+    relay(edit carried)
+    expect process.wait_for_exit(1s) == 0 and shape.saved() == other
+    expect figure(process.stdout(), "blocks replaced") == 32 + 100
+  })
+}
+
+fn Shape.serve_instead(self, file: [u8]) {
+  @change_master(:put_back, file)
+  scenarios.start([])
+}
