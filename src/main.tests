@@ -378,14 +378,22 @@ test "schools that repair at once each get their own blocks" {
 
 // Splits up what the server sent, which has to be whole messages.
 fn messages(bytes: [u8]) -> List<wire.Message> {
-  var input = cursor.new(bytes), found = List<wire.Message>()
-  while not input.is_at_end() {
-    header = input.bytes(wire.header_size)
-    rest = input.bytes(wire.size_after(header, many_blocks))
-    found.push(wire.decode(concat([header, rest]), many_blocks))
+  (found, size) = whole_messages(bytes)
+  expect size == bytes.size
+  found
+}
+
+// The messages before the first that's cut short or garbled, and their size.
+fn whole_messages(bytes: [u8]) -> (List<wire.Message>, Size) {
+  var found = List<wire.Message>(), at = 0
+  while bytes.slice(at, at + wire.header_size) is some(header) {
+    end = at + header.size + wire.size_after(header, many_blocks)
+    whole = bytes.slice(at, end) else break
+    found.push(wire.decode(whole, many_blocks) catch _ { break })
+    at = end
   }
 
-  found
+  (found, at)
 }
 
 fn hello_for_size(size: Size) -> List<u8> { wire.hello(Summary { size, sha256: [0; 32] }) }
@@ -1721,11 +1729,12 @@ fn play_server(script: [u8]) {
   close("near")
 }
 
-data Carried { up: Size = 0, down: Size = 0 }
+// `arrived` has the whole messages that the school got.
+data Carried { up: Size = 0, down: Size = 0, arrived: List<wire.Message> = [] }
 
 // Carries the school's next connection, up to `limit` bytes of what the server sends.
 fn relay(edit carried: Carried, limit: Size = 1 << 40, garbles_end: Bool = false) {
-  var upward = accept_school(), left = limit
+  var upward = accept_school(), left = limit, passed = List<u8>()
   loop {
     reply = write_bytes("far", upward, 1s)
     var downward = copy reply.bytes().first_items(left)
@@ -1733,6 +1742,7 @@ fn relay(edit carried: Carried, limit: Size = 1 << 40, garbles_end: Bool = false
     carried.up += upward.size
     carried.down += downward.size
     left -= downward.size
+    passed.extend(downward)
 
     is_over = reply.is_closed() or left == 0
     answer = write_bytes("near", downward, if is_over { 100ms } else { 1s })
@@ -1740,6 +1750,7 @@ fn relay(edit carried: Carried, limit: Size = 1 << 40, garbles_end: Bool = false
     upward = answer.bytes()
   }
 
+  carried.arrived.append(whole_messages(passed).0)
   close("far")
   close("near")
 }
@@ -2430,15 +2441,37 @@ test "whatever a master folder has, some file is served and the rest is owned up
 }
 
 // The next tests are about carrying on after a drop. test/retries.py has the ticket's cases.
+
+// Restarting the scene's own server would end the school too, so these tests start their own.
+type OwnServer { process: HostProcess }
+
+fn OwnServer.new() -> OwnServer {
+  send_sigterm()
+  OwnServer { process: start_server() }
+}
+
+fn start_server() -> HostProcess {
+  process = start_command("--listen 0.0.0.0:8090 --master library")
+  while process.stdout() == "" { expect process.wait_for_exit(10ms) is none }
+  process
+}
+
+fn OwnServer.restart(edit self) {
+  @process.signal(:term)
+  expect @process.wait_for_exit(1s) == 0
+  @process = start_server()
+}
+
 test "a copy that's all bad gets new blocks on each connection, and is only searched once" {
   file = library(many_blocks * block_size)
   shape = each(Shape.all)
   with_book(shape, file, List.filled(file.size, u8(0)), () => {
+    var server = OwnServer.new()
     process = start_relayed("{shape.flag} --retries 1")
     var carried = Carried {}
     for drop in 0..4 {
       relay(edit carried, 300_000)
-      if drop == 1 and each(false, true) { scenarios.start([]) }
+      if drop == 1 and each(false, true) { server.restart() }
     }
 
     relay(edit carried)
@@ -2454,11 +2487,15 @@ test "a server that's restarted on another master of the same size gives the sch
   other = file.map(byte => ~byte)
   shape = each(Shape.all)
   with_book(shape, file, List.filled(file.size, u8(0)), () => {
+    var server = OwnServer.new()
     process = start_relayed("{shape.flag} --retries 1")
     var carried = Carried {}
     for drop in 0..4 {
       relay(edit carried, 70_000)
-      if drop == 1 { shape.serve_instead(other) }
+      if drop == 1 {
+        shape.change_master(:put_back, other)
+        server.restart()
+      }
     }
 
     relay(edit carried)
@@ -2467,7 +2504,64 @@ test "a server that's restarted on another master of the same size gives the sch
   })
 }
 
-fn Shape.serve_instead(self, file: [u8]) {
-  @change_master(:put_back, file)
-  scenarios.start([])
+// A connection is cut after `limit` bytes, or has its last message garbled if it's shorter.
+data Drop { limit: DropLimit, restarts_server: Bool }
+type DropLimit = Int where 1 <= it <= 40_000
+type Drops = List<Drop> where it.size <= 4
+
+// Sees a repair through these drops, and checks that it never started over.
+fn expect_no_repeats(flags: Str, drops: [Drop]) {
+  var server = OwnServer.new(), carried = Carried {}
+  process = start_relayed("{flags} --retries 4")
+  for drop in drops {
+    relay(edit carried, drop.limit, garbles_end: true)
+    if drop.restarts_server { server.restart() }
+  }
+
+  relay(edit carried)
+  expect process.wait_for_exit(1s) == 0
+
+  var received = Set<Int>()
+  for message in carried.arrived {
+    if message is :question(_) | :name_check(_) { expect received.is_empty() }
+    :blocks(first, bytes) = message else continue
+    for block in Int(first)..first + bytes.size.ceil_div(block_size) { expect received.add(block) }
+  }
+
+  expect figure(process.stdout(), "blocks replaced") == received.size
+}
+
+test "wherever a file's connections drop, no question follows a block, and no block comes twice" (
+  states: BlockStates,
+  missing: SizeKind,
+  drops: Drops,
+) {
+  file = library(states.size * block_size + size_of(missing))
+  with_server(file, () => {
+    write_file("copy", damaged(file, numbers_of(states, [:changed]))[..states.size * block_size])
+    Sectors.spoil(numbers_of(states, [:unreadable]))
+    Sectors.spoil_once(numbers_of(states, [:weak]))
+    expect_no_repeats("--file copy", drops)
+    expect saved_copy("server") == file
+  })
+}
+
+test "wherever a folder's connections drop, no question follows a block, and no block comes twice" (
+  states: FileStates,
+  drops: Drops,
+) {
+  var master_files: Files = [("first", library(5))], bad_copy = Files(), wanted = copy master_files
+  for i, (state, kind) in states {
+    name = "shelf/{i}"
+    bytes = copy library(9000 + i)[..size_of(kind)]
+    wanted.push((name, bytes))
+    if state is not :own { master_files.push((name, bytes)) }
+    if as_held(bytes, state) is some(held) { bad_copy.push((name, held)) }
+  }
+
+  with_folder_server(master_files, () => {
+    put_files(main_host(), "copy", bad_copy)
+    expect_no_repeats("--folder copy --shrink", drops)
+    expect saved_files("server") == wanted
+  })
 }
