@@ -44,7 +44,7 @@ A copy is a file or a folder. For a folder, the rules are about the master's fil
 - A hello that's garbled gets no question and no block. The server hangs up, so to the school it's a connection that ended early.
 - The server also hangs up on a program that speaks an earlier version of the protocol, so both ends have to be updated together. A school can't tell that from a dropped link, and uses up its retries on it.
 - Any connection that can't be made is tried again, even if the server's name is mistyped or a firewall forbids it.
-- A block is new if this run hasn't yet received one for that place in that file, whatever its bytes are. It only counts once its whole message, of up to 64 KiB, has arrived with the right CRC. Names and questions restore no retries.
+- A block is new if this run hasn't yet received it from that master. So a different master's blocks restore the retries, but two masters that take turns can't do so for ever. It only counts once its whole message, of up to 64 KiB, has arrived with the right CRC. Names and questions restore no retries.
 - A retry doesn't read the copy again. It goes by the first reading and by what the run has written since, so a block that couldn't be read stays in doubt until it's replaced. The search for the remaining damage starts afresh.
 - If the server is restarted with another master between two connections, the copy is repaired to the new one. The refusals go by the copy as it is by then, with what the run has added. A file that the run added for the old master is left there, and isn't counted.
 - `blocks replaced` counts a block each time that it's sent, and `bytes received` includes messages that were cut short or garbled.

@@ -1,7 +1,9 @@
 # The protocol
 One TCP connection is one try at a repair, and the server keeps nothing from one to the next. Fixed-size numbers are big-endian, and a *varint* is unsigned LEB128. A file is cut into blocks of 4096 bytes, numbered from 0, and the last may be short. A *summary* is a file's size in 8 bytes, and then its SHA-256. A block that the school's disk can't read is hashed as if it had no bytes, both there and in its digest, so it never matches the master's.
 
-The school begins with its *hello*: `mend/3\n`, its copy's summary, a byte that's 1 if the copy may be cut and otherwise 0, and the CRC-32 (as in gzip) of those, in 4 bytes. If the version, that byte or the CRC is wrong, the server hangs up without sending anything. After that the school only answers questions.
+*Flags* are a varint that says how many there are, and then whichever of these is shorter, or the first if neither is: a 0 and the runs that are set, as in a layer of singles but without its first 0; or a 1 and a bit for each flag, lowest first and padded to a byte.
+
+The school begins with its *hello*: `mend/4\n`, its copy's summary, a byte that's 1 if the copy may be cut and otherwise 0, and the CRC-32 (as in gzip) of those, in 4 bytes. If the version, that byte or the CRC is wrong, the server hangs up without sending anything. After that the school only answers questions.
 
 A school that tries again describes its copy as it is by then, with the blocks that it has written. If there are any, it doesn't know the file's SHA-256, and sends 32 zeros in its place. Those match no master, so the server searches as it would in a damaged copy.
 
@@ -12,6 +14,7 @@ The school's answers have no CRC. Garbling them can waste bytes or fail the repa
 | Letter | Body | What the school does |
 |-|-|-|
 | `Q` | a question | Sends a 4-byte checksum for each group that's asked for, layer by layer, with no framing |
+| `D` | the master's summary, and flags for the blocks at the start of the file | Notes that the flagged blocks are *due*, and so are all after them. This comes before the first `B`, and is left out if no block is due |
 | `B` | a block's number in 4 bytes, and up to 16 blocks | Writes them, starting at that block |
 | `F` | the master's summary | Cuts its copy if that's longer, or gives up if it mayn't. Then it saves the copy, and checks all of it. This is the last message |
 | `S` | one byte: 1 busy, 2 the master has changed or can't be read, 3 impossible answers, 4 the server has a folder, 5 it has a single file | Gives up. This is the last message |
@@ -38,7 +41,7 @@ A *path* is the system's own bytes, with `/` between names. It has no zero byte,
 - **Digests:** the 8-byte digests of some blocks, which are defined above.
 - **Contents:** each file's entry, followed by its SHA-256. This is what `F` has.
 
-The school's hello is `tree/1\n`, the names check and the digests check of all the files that it could read, and the CRC-32 of those. The server first tells it the master's names:
+The school's hello is `tree/2\n`, the names check and the digests check of all the files that it could read, and the CRC-32 of those. The server first tells it the master's names:
 
 | Letter | Body | What the school does |
 |-|-|-|
@@ -56,9 +59,10 @@ The *holdings* are framed like the server's messages, with the letter `H`. They 
 
 If the hello has the master's names check, the server sends `E` at once, and the school sends no holdings, since its hello has said it all.
 
-Then come `Q`, `B` and `F`, as for a file, but there's no `Q` if the digests check matched.
+Then come `Q`, `D`, `B` and `F`, as for a file, but there's no `Q` if the digests check matched.
 
 - A question is about the comparable blocks alone, which it numbers from 0, file after file.
+- `D` has the contents check, and flags for the comparable blocks, in the same order. All other blocks are due.
 - `B` numbers all of the master's blocks, file after file. Its blocks are whole, and are all of one file, which the school creates if it has to.
 - At `F`, the school also creates the empty files that it lacks, and cuts those that are too long.
 

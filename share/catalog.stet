@@ -127,3 +127,19 @@ pub fn Catalog.comparable_blocks(self, held: [FileSize?]) -> List<Comparable> {
 
   comparable
 }
+
+// Goes from the questions' numbers to the master's. A block that couldn't be compared is wanted.
+pub fn spread(chosen: [Bool], comparable: [Comparable], block_count: Size) -> List<Bool> {
+  require chosen.size == comparable.size
+  proved require are_in_order(comparable)
+  claim result.size == block_count
+  claim every i, block in comparable { result.get(Int(block.number)) == chosen[i] }
+  claim every number, is_wanted in result {
+    is_wanted or any i, block in comparable { block.number == number and not chosen[i] }
+  }
+
+  var wanted = List.filled(block_count, true)
+  for i, block in comparable { wanted[Int(block.number)] = chosen[i] }
+
+  wanted
+}

@@ -6,8 +6,8 @@ import ./blocks { BlockCount, FileSize, Summary, block_size }
 import ./groups { Grouping, Question, Scatter }
 import ./name_groups { NameCheck }
 
-pub const magic = "mend/3\n"
-pub const folder_magic = "tree/1\n"
+pub const magic = "mend/4\n"
+pub const folder_magic = "tree/2\n"
 const summary_size = 40
 pub const header_size = 5
 const crc_size = 4
@@ -29,9 +29,11 @@ pub data FolderHello { names: Summary, digests: Summary }
 // file. `digests` is the check of all of its blocks that can be compared with the master's.
 pub data Holdings { digests: Summary, sizes: List<FileSize?> }
 
-// What the server sends.
+// What the server sends. `due` has its final check, and says of each comparable block whether it's
+// to be sent, as all of the others are.
 pub type Message =
   | question(Question)
+  | due(master: Summary, chosen: List<Bool>)
   | blocks(first: u32, bytes: List<u8>)
   | name_check(NameCheck)
   | names(List<u8>)
@@ -50,6 +52,7 @@ pub table Reason | code: u8 | text: Literal {
 
 table Kind   | code: u8 {
   question   | 'Q'
+  due        | 'D'
   blocks     | 'B'
   name_check | 'C'
   names      | 'N'
@@ -139,6 +142,7 @@ fn decode_summary(bytes: [u8]) -> Summary? {
 pub fn encode(message: Message) -> List<u8> {
   match message {
     :question(question) => frame(:question, encode_question(question))
+    :due(master, chosen) => frame(:due, concat([encode_summary(master), encode_flags(chosen)]))
     :blocks(first, bytes) => frame(:blocks, concat([first.be_bytes(), bytes]))
     :name_check(check) =>
       frame(:name_check, concat([check.seed.be_bytes(), encode_checksums(check.sums)]))
@@ -197,6 +201,7 @@ pub fn decode(bytes: [u8], own_blocks: BlockCount) -> Message fails Malformed {
   kind = Kind.all.first_where(kind => kind.code == bytes[0]) else fail Malformed {}
   match kind {
     :question => :question(decode_question(body, own_blocks) catch _ { fail Malformed {} })
+    :due => decode_due(body, own_blocks) catch _ { fail Malformed {} }
     :blocks => :blocks(body.be32(0) else fail Malformed {}, body[4..])
     :name_check => :name_check(decode_name_check(body) else fail Malformed {})
     :names => :names(body)
@@ -313,6 +318,43 @@ fn read_runs(edit input: Cursor, block_count: BlockCount) -> List<u32> {
     if end > block_count { fail Malformed {} }
     for block in first..end { listed.push(u32(block)) }
   }
+}
+
+fn decode_due(body: [u8], own_blocks: BlockCount) -> Message {
+  var input = cursor.new(body)
+  master = decode_summary(input.bytes(summary_size)) else fail Malformed {}
+  chosen = read_flags(edit input, own_blocks)
+  if not input.is_at_end() { fail Malformed {} }
+  :due(master, chosen)
+}
+
+// Writes their number, and then the runs that are set or a bit for each, whichever is shorter.
+fn encode_flags(flags: [Bool]) -> List<u8> {
+  var listed = List<u32>()
+  for at, is_set in flags {
+    if is_set { listed.push(u32(at)) }
+  }
+
+  var out = List<u8>(), runs = List<u8>()
+  put_number(edit out, flags.size)
+  put_runs(edit runs, listed)
+  if runs.size <= flags.size.ceil_div(8) {
+    concat([out, [0], runs])
+  } else {
+    concat([out, [1], encode_matches(flags)])
+  }
+}
+
+fn read_flags(edit input: Cursor, most: BlockCount) -> List<Bool> {
+  count = read_number(edit input, most)
+  if read_number(edit input, 1) == 1 {
+    return decode_matches(input.bytes(count.ceil_div(8)), count)
+  }
+
+  var flags = List.filled(count, false)
+  for at in read_runs(edit input, count) { flags[Int(at)] = true }
+
+  flags
 }
 
 // The school answers a question with the checksums of each layer in turn, and nothing else.

@@ -62,6 +62,28 @@ test "a check of names reads back, up to the largest" (seed: u64, sum: u32) {
   expect decode(bytes, 0) == :name_check(check)
 }
 
+type Runs = List<(u8, u8)> where it.size <= 20
+
+test "what's due reads back, and takes about a bit for each block at most" (
+  master: Summary,
+  runs: Runs,
+) {
+  longest = each(3, 256)
+  chosen = runs.flat_map(((gap, length)) => {
+    List.filled(Int(gap) % longest, false) + List.filled(Int(length) % longest, true)
+  })
+
+  bytes = encode(:due(master, chosen))
+  expect decode(bytes, chosen.size) == :due(master, chosen)
+  expect bytes.size <= 52 + chosen.size.ceil_div(8) and bytes.size <= 53 + 4 * runs.size
+  if chosen.size > 0 { expect decode(bytes, chosen.size - 1) fails Malformed {} }
+}
+
+test "no flags can make either end panic" (count: u8, rest: List<u8>) {
+  var input = cursor.new(concat([[count, each(u8(0), 1)], rest]))
+  expect (read_flags(edit input, own_blocks) catch _ { return }).size <= own_blocks
+}
+
 test "matches read back" (matched: List<Bool>) {
   expect decode_matches(encode_matches(matched), matched.size) == matched
 }

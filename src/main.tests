@@ -28,6 +28,9 @@ fn library(size: Size) -> List<u8> {
 
 fn summary(file: [u8]) -> Summary { Summary { size: file.size, sha256: sha256.sha256(file) } }
 
+// What the server sends before its first block, if the school has none to compare.
+fn all_due(file: [u8]) -> wire.Message { :due(summary(file), []) }
+
 fn with_server(file: [u8], scene: fn()) { with_server_program(main, file, scene) }
 
 fn with_server_program(server: fn() -> u8, file: [u8], scene: fn()) {
@@ -76,7 +79,7 @@ test "a good copy gets only the final check" {
   file = library(3 * block_size)
   with_server(file, () => {
     whole_file = concat([[0, 0, 0, 0, 0, 0, 0x30, 0], sha256.sha256(file)])
-    reply = write_bytes("school", with_crc(["mend/3\n", whole_file, [0]]), 1s)
+    reply = write_bytes("school", with_crc(["mend/4\n", whole_file, [0]]), 1s)
     expect reply.bytes() == with_crc([['F', 0, 0, 0, 40], whole_file])
     expect reply.is_closed()
   })
@@ -86,6 +89,7 @@ test "an empty copy gets every block, and then the final check" {
   file = library(17 * block_size + 5)
   with_server(file, () => {
     expect write_bytes("school", wire.hello(summary([])), 1s).bytes() == concat([
+      with_crc([['D', 0, 0, 0, 42, 0, 0, 0, 0, 0, 1, 0x10, 5], sha256.sha256(file), [0, 1]]),
       with_crc([['B', 0, 1, 0, 4, 0, 0, 0, 0], file[..16 * block_size]]),
       with_crc([['B', 0, 0, 0x10, 9, 0, 0, 0, 16], file[16 * block_size..]]),
       wire.encode(:finish(summary(file))),
@@ -98,9 +102,10 @@ test "a caller with some other protocol, or an impossible size, is sent nothing"
     huge = with_crc([wire.magic, [u8(0xff); 40], [0]])
     unknown_flag = with_crc([wire.magic, [u8(0); 40], [2]])
     earlier_version = concat([each("mend/1\n", "mend/2\n"), [u8(0); 8], sha256.sha256([])])
+    last_version = with_crc(["mend/3\n", [u8(0); 41]])
     reply = write_bytes(
       "stranger",
-      each(copy "SSH-2.0-OpenSSH\r\n".bytes, earlier_version, huge, unknown_flag),
+      each(copy "SSH-2.0-OpenSSH\r\n".bytes, earlier_version, last_version, huge, unknown_flag),
       1s,
     )
     expect reply.bytes().is_empty() and reply.is_closed()
@@ -228,9 +233,9 @@ test "a change to the last byte of any block of a run stops that run from being 
     since = checkpoint()
     sent = messages(write_bytes("school", wire.hello(summary([])), 1s).bytes())
     if changed < 16 {
-      expect sent == [:stop(:master_failed)]
+      expect sent == [all_due(file), :stop(:master_failed)]
     } else {
-      expect sent == [:blocks(0, file[..16 * block_size]), :stop(:master_failed)]
+      expect sent == [all_due(file), :blocks(0, file[..16 * block_size]), :stop(:master_failed)]
     }
 
     expect since.was_logged("block {changed} has changed")
@@ -539,7 +544,7 @@ fn repair_from_script(bad_copy: [u8], script: [u8], flags: Str = "") -> HostProc
 
 test "damage that was missed, or a wrong block from the server, fails the final check" {
   file = library(2 * block_size)
-  wrong = wire.encode(:blocks(0, damaged(file, [0])[..block_size]))
+  wrong = encoded([all_due(file), :blocks(0, damaged(file, [0])[..block_size])])
   script = concat([each(List<u8>(), wrong), wire.encode(:finish(summary(file)))])
   with_server(file, () => {
     process = repair_from_script(damaged(file, [0]), script)
@@ -574,7 +579,8 @@ test "a garbled block number or size neither overwrites, grows nor cuts the copy
     garbled(:finish(summary(file)), 5, u64(1 << 40).be_bytes()),
   )
   with_server(file, () => {
-    process = repair_from_script(damaged(file, [2]), script, flags: "--shrink")
+    process =
+      repair_from_script(damaged(file, [2]), wire.encode(all_due(file)) + script, flags: "--shrink")
     expect saved_copy("server") == damaged(file, [2])
     expect process.stderr().contains("garbled on the way")
     expect run_repair("server").exit_code == 0 and saved_copy("server") == file
@@ -584,7 +590,7 @@ test "a garbled block number or size neither overwrites, grows nor cuts the copy
 test "whichever byte from the server is garbled, only the messages before it take effect" {
   file = library(2 * block_size + 3)
   bad_copy = concat([damaged(file, [2]), "junk"])
-  last_block = wire.encode(:blocks(2, file[2 * block_size..]))
+  last_block = encoded([all_due(file), :blocks(2, file[2 * block_size..])])
   var script = concat([last_block, wire.encode(:finish(summary(file)))])
   at = each(0..script.size)
   script[at] ^= each(u8(0x01), 0x20)
@@ -619,10 +625,19 @@ test "whichever bit of the hello is flipped, nothing is sent, and the school is 
   })
 }
 
+test "a block isn't written before the server has said what's due, or past the master's end" {
+  file = library(2 * block_size)
+  script = each(encoded([:blocks(0, file)]), encoded([all_due(file), :blocks(1, file)]))
+  with_server(file, () => {
+    expect repair_from_script([], script).stderr().contains("isn't in this protocol")
+    expect saved_copy("server").is_empty()
+  })
+}
+
 test "a download that's cut off keeps its whole blocks, and carries on from there" {
   file = library(5 * block_size)
   script = concat([
-    wire.encode(:blocks(0, file[..3 * block_size])),
+    encoded([all_due(file), :blocks(0, file[..3 * block_size])]),
     wire.encode(:blocks(3, file[3 * block_size..]))[..5000],
   ])
   with_server(file, () => {
@@ -939,6 +954,7 @@ test "a block that failed once isn't taken for good if the server leaves it out"
   file = library(3 * block_size)
   as_read = Summary { ..summary(file[..block_size] + file[2 * block_size..]), size: file.size }
   script = concat([
+    wire.encode(all_due(file)),
     each(List<u8>(), wire.encode(:blocks(0, file[..block_size])), wire.encode(:blocks(1, []))),
     wire.encode(:finish(each(summary(file), as_read))),
   ])
@@ -1016,6 +1032,8 @@ fn contents_of(files: Files) -> Summary {
   )
 }
 
+fn all_due_in(files: Files) -> wire.Message { :due(contents_of(files), []) }
+
 fn digests_of(files: Files) -> Summary {
   catalog.digests_summary(files.flat_map(((_, bytes)) => blocks.block_digests(bytes)))
 }
@@ -1040,8 +1058,12 @@ test "an empty folder gets the names, and then each file's blocks by themselves"
       == [:names(catalog.encode_entries(entries_of(files))), :names_end(names_of(files))]
 
     held = wire.Holdings { digests: digests_of([]), sizes: [none, none, none] }
-    expect messages(write_bytes("school", wire.encode_holdings(held), 1s).bytes())
-      == [:blocks(0, files[1].1), :blocks(1, files[2].1), :finish(contents_of(files))]
+    expect messages(write_bytes("school", wire.encode_holdings(held), 1s).bytes()) == [
+      all_due_in(files),
+      :blocks(0, files[1].1),
+      :blocks(1, files[2].1),
+      :finish(contents_of(files)),
+    ]
   })
 }
 
@@ -1237,7 +1259,8 @@ fn repair_folder_from_script(script: [wire.Message], flags: Str = "") -> HostPro
   process
 }
 
-// The messages that announce some files, whatever their names are.
+// The messages that announce some files and that all their blocks are due, whatever their names
+// are.
 fn announcing(files: Files) -> List<wire.Message> {
   var listing = List<u8>()
   for (name, bytes) in files {
@@ -1245,7 +1268,13 @@ fn announcing(files: Files) -> List<wire.Message> {
     leb128.put(edit listing, u64(bytes.size))
   }
 
-  [:names(listing), :names_end(summary(listing))]
+  final_check = if files.all(file => catalog.FilePath.of(copy file.0.bytes) is not none) {
+    contents_of(files)
+  } else {
+    summary([])
+  }
+
+  [:names(listing), :names_end(summary(listing)), :due(final_check, [])]
 }
 
 test "no name from the server has anything written outside the folder" {
@@ -1277,7 +1306,7 @@ test "a block has to be a whole one of a file that was announced" {
   )
   with_server([], () => {
     put_files(main_host(), "copy", files)
-    process = repair_folder_from_script([:names_end(names_of(files)), stray])
+    process = repair_folder_from_script([:names_end(names_of(files)), all_due_in(files), stray])
     expect process.stderr().contains("garbled") and saved_files("server") == files
   })
 }
@@ -1289,6 +1318,7 @@ test "names that don't add up to the server's check of them have nothing written
     process = repair_folder_from_script([
       announcing(files[2..])[0],
       :names_end(names_of(files)),
+      all_due_in(files),
       :blocks(0, files[2].1),
     ])
     expect process.stderr().contains("garbled") and saved_files("server").is_empty()
@@ -1618,6 +1648,7 @@ test "a folder's block that failed once isn't taken for good if the server leave
     Sectors.spoil_once(sectors_of("é b/c.bin", [1], "server"))
     process = repair_folder_from_script([
       :names_end(names_of(files)),
+      all_due_in(files),
       :blocks(1, files[2].1[..block_size]),
       :finish(contents_of(files)),
     ])
@@ -1919,7 +1950,9 @@ test "only a block that the run hadn't yet received restores the retries" {
   with_server(file, () => {
     write_file("copy", each(List<u8>(), file))
     process = start_relayed("--file copy --retries 2")
-    for script in [first, nothing_new, both, nothing_new, both] { play_server(script) }
+    for script in [first, nothing_new, both, nothing_new, both] {
+      play_server(wire.encode(all_due(file)) + script)
+    }
 
     expect process.wait_for_exit(1s) == 1 and process.stdout() == ""
     expect waits(process.stderr()) == [1, 2, 1, 2]
@@ -1949,7 +1982,7 @@ test "a copy that has grown past a new master is refused, and is cut with --shri
   with_server(file, () => {
     write_file("copy", [])
     process = start_relayed("--file copy --retries 5 {flag}")
-    play_server(wire.encode(:blocks(0, library(3 * block_size))))
+    play_server(encoded([all_due(library(3 * block_size)), :blocks(0, library(3 * block_size))]))
     var carried = Carried {}
     relay(edit carried)
 
@@ -2059,18 +2092,18 @@ test "a folder's garbled final check is tried again, and nothing that arrived is
   })
 }
 
-test "a folder's block is known by its file and place, whatever number it has" {
+test "another master's block is new, but masters that take turns can't keep a run going" {
   files: Files = [("a", library(5)), ("b", library(6))]
   only_b = announcing(files[1..]) + [:blocks(0, files[1].1)]
+  both = announcing(files) + [:blocks(1, files[1].1)]
   with_server([], () => {
     put_files(main_host(), "copy", each(Files(), files[1..]))
     process = start_relayed("--folder copy --retries 2")
-    play_server(encoded(only_b))
-    play_server(encoded(announcing(files) + [:blocks(1, files[1].1)]))
+    for script in [only_b, both, only_b] { play_server(encoded(script)) }
     play_server(encoded(announcing(files) + [:blocks(0, files[0].1)]))
-    for _ in 0..2 { play_server(encoded(announcing(files))) }
+    for script in [only_b, both] { play_server(encoded(script)) }
 
-    expect process.wait_for_exit(1s) == 1 and waits(process.stderr()) == [1, 2, 1, 2]
+    expect process.wait_for_exit(1s) == 1 and waits(process.stderr()) == [1, 1, 2, 1, 2]
     expect saved_files("server") == files
   })
 }

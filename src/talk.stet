@@ -58,13 +58,15 @@ spec fn has_sent_all_it_needs(master: Master) -> Bool {
 spec fn is_true(message: Message, master: Master) -> Bool {
   match message {
     :question(_) => true
+    :due(summary, _) => summary == master.summary
     :name_check(_) | :names(_) => master.library() is not none
     :names_end(names) => master.library() is some(library) and names == library.names
     :blocks(first, bytes) => master.has_blocks(first, (bytes.size + 4095) / 4096, bytes)
     :finish(summary) =>
       summary == master.summary and (is_refused(master) or has_sent_all_it_needs(master))
     :stop(:impossible) => find_damage failed Impossible(_)
-    :stop(:master_failed) | :stop(:busy) =>
+    :stop(:busy) => false  // Only `send_goodbye` says that.
+    :stop(:master_failed) =>
       Master.read_blocks failed _ or Master.confirm_file failed _ or Master.confirm_size failed _
     :stop(:has_folder) => master.library() is not none
     :stop(:has_file) => master.library() is none
@@ -117,6 +119,11 @@ fn repair_file(edit connection: Connection, master: Master, hello: Hello) {
   if hello.summary == master.summary { return send_final_check(edit connection, master) }
 
   wanted = find_file_damage(edit connection, master, hello.summary)
+  comparable_count = blocks.comparable_count(master.summary.size, hello.summary.size)
+  if wanted.has(true) {
+    send_due(edit connection, master, wanted[..comparable_count])
+  }
+
   deliver(edit connection, master, wanted, too_long: [hello.summary.size > master.summary.size])
 }
 
@@ -130,6 +137,9 @@ fn repair_folder(
   held = naming.compare_names(edit connection, library, hello) else return
   comparable = library.catalog.comparable_blocks(held.sizes)
   wanted = find_folder_damage(edit connection, master, comparable, held.digests)
+  if wanted.has(true) {
+    send_due(edit connection, master, comparable.map(block => wanted[Int(block.number)]))
+  }
 
   // The school creates an empty file itself, so it needs those that it lacks too.
   for file, size in held.sizes {
@@ -137,7 +147,7 @@ fn repair_folder(
     count = library.catalog.entries[file].size.ceil_div(block_size)
     if size is none or wanted[first..first + count].has(true) {
       master.confirm_file(file) catch e { return send_master_failure(edit connection, "{e}") }
-      if not tasks.yield_now() { fail EndReason.draining }
+      let_others_run(edit connection)
     }
   }
 
@@ -169,10 +179,16 @@ fn confirm_sizes(edit connection: Connection, master: Master, too_long: [Bool]) 
       return false
     }
 
-    if not tasks.yield_now() { fail EndReason.draining }
+    let_others_run(edit connection)
   }
 
   true
+}
+
+// The server keeps nothing from one connection to the next, so the school is told what the search
+// found before it gets any block.
+fn send_due(edit connection: Connection, master: Master, chosen: [Bool]) {
+  connection.send(wire.encode(:due(master.summary, chosen)))
 }
 
 fn send_final_check(edit connection: Connection, master: Master) {
@@ -284,23 +300,7 @@ fn find_folder_damage(
     is_chosen or all_match(school, compared) returned true or is_cleared_by_school(i, compared)
   }
 
-  spread(chosen, comparable, master.digests.size)
-}
-
-// Goes from the questions' numbers to the master's. A block that couldn't be compared is wanted.
-fn spread(chosen: [Bool], comparable: [Comparable], block_count: Size) -> List<Bool> {
-  require chosen.size == comparable.size
-  proved require are_in_order(comparable)
-  claim result.size == block_count
-  claim every i, block in comparable { result.get(Int(block.number)) == chosen[i] }
-  claim every number, is_wanted in result {
-    is_wanted or any i, block in comparable { block.number == number and not chosen[i] }
-  }
-
-  var wanted = List.filled(block_count, true)
-  for i, block in comparable { wanted[Int(block.number)] = chosen[i] }
-
-  wanted
+  catalog.spread(chosen, comparable, master.digests.size)
 }
 
 // Says whether to replace each of the blocks that both ends have, whose digests here are `ours`.
@@ -465,9 +465,20 @@ fn send_run(edit connection: Connection, master: Master, first: Size, count: Siz
 
 fn send_master_failure(edit connection: Connection, cause: LogLine) {
   // A shutdown cancels a read, which is no fault of the master's.
-  is_shutting_down = tasks.is_canceled()
-  if not is_shutting_down { Log.line("can't use the master file: {cause}") }
-  connection.send(wire.encode(:stop(if is_shutting_down { :busy } else { :master_failed })))
+  if tasks.is_canceled() { end_for_shutdown(edit connection) }
+
+  Log.line("can't use the master file: {cause}")
+  connection.send(wire.encode(:stop(:master_failed)))
+}
+
+fn let_others_run(edit connection: Connection) {
+  if not tasks.yield_now() { end_for_shutdown(edit connection) }
+}
+
+// The listener only sends its goodbye if it knows that no message is half sent.
+fn end_for_shutdown(edit connection: Connection) -> never {
+  connection.mark_idle()
+  fail EndReason.draining
 }
 
 // The listener calls this whenever a connection ends, unless `repair` returned normally.

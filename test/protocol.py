@@ -7,13 +7,14 @@ import hashlib
 import io
 import os
 import random
+import re
 import socket
 import struct
 import subprocess
 import zlib
 
 BLOCK = 4096
-MAGIC = b"mend/3\n"
+MAGIC = b"mend/4\n"
 MASK = (1 << 64) - 1
 PORT = int(os.environ["PORT"])
 rng = random.Random(1)
@@ -85,6 +86,20 @@ def decode_question(body):
     return int.from_bytes(body[:8], "big"), block_count, layers
 
 
+def encode_flags(flags):
+    runs, end = [], 0
+    for run in re.finditer(b"\x01+", bytes(flags)):
+        runs += [len(run[0]), run.start() - end]
+        end = run.end()
+    as_runs = b"".join(map(varint, [*runs, 0]))
+    as_bits = encode_bits(flags)
+    return varint(len(flags)) + (b"\0" + as_runs if len(as_runs) <= len(as_bits) else b"\1" + as_bits)
+
+
+def encode_bits(flags):
+    return sum(bit << at for at, bit in enumerate(flags)).to_bytes((len(flags) + 7) // 8, "little")
+
+
 def summary(file):
     return struct.pack(">Q", len(file)) + hashlib.sha256(file).digest()
 
@@ -106,7 +121,7 @@ def read_frame(stream):
 
 def play_school(copy, master, hello, may_shrink=False):
     """Repairs a copy from the real server. Returns the number of rounds, and the blocks it sent."""
-    repaired, rounds, sent = bytearray(copy), 0, []
+    repaired, rounds, sent, due = bytearray(copy), 0, [], None
     with socket.create_connection(("127.0.0.1", PORT), timeout=60) as link:
         stream = link.makefile("rb")
         link.sendall(with_crc(MAGIC + hello + bytes([may_shrink])))
@@ -115,6 +130,9 @@ def play_school(copy, master, hello, may_shrink=False):
             if letter == b"Q":
                 link.sendall(answer(blocks_of(copy), *decode_question(body)))
                 rounds += 1
+            elif letter == b"D":
+                assert (due, sent) == (None, [])
+                due = body
             elif letter == b"B":
                 first, blocks = int.from_bytes(body[:4], "big"), body[4:]
                 assert 0 < len(blocks) <= 16 * BLOCK
@@ -123,6 +141,8 @@ def play_school(copy, master, hello, may_shrink=False):
             else:
                 assert (letter, body, stream.read()) == (b"F", summary(master), b"")
                 assert repaired == master + copy[len(master) :]
+                chosen = [block in sent for block in range(len(comparable({b"": copy}, {b"": master})))]
+                assert due == (summary(master) + encode_flags(chosen) if sent else None)
                 return rounds, sent
 
 
@@ -148,6 +168,10 @@ def check_server(master):
         # A copy this short has its blocks listed singly, so just the bad and the missing are sent.
         copy = damaged(master, [BLOCK - 1, 7 * BLOCK])[: 200 * BLOCK]
         assert play_school(copy, master, summary(copy)) == (1, [0, 7, *range(200, 1500)])
+
+        # What's due is shorter as bits than as runs.
+        copy = damaged(master, range(0, 200 * BLOCK, 2 * BLOCK))[: 200 * BLOCK]
+        assert play_school(copy, master, summary(copy)) == (1, [*range(0, 200, 2), *range(200, 1500)])
 
         copy = damaged(master, [0, 700 * BLOCK - 1, len(master) - 1])
         play_school(copy, master, summary(copy))
@@ -183,6 +207,7 @@ def check_school(master):
                     link.sendall(frame(b"Q", encode_question(*question)))
                     expected = answer(blocks_of(copy), *question)
                     assert stream.read(len(expected)) == expected
+                link.sendall(frame(b"D", summary(master) + encode_flags([290 <= n < 306 for n in range(1499)])))
                 link.sendall(frame(b"B", struct.pack(">I", 290) + master[290 * BLOCK : 306 * BLOCK]))
                 link.sendall(frame(b"B", struct.pack(">I", 1499) + master[1499 * BLOCK :]))
                 link.sendall(frame(b"F", summary(master)))
@@ -221,7 +246,7 @@ def comparable(copy, master):
 
 
 def folder_hello(copy):
-    return with_crc(b"tree/1\n" + names_check(copy) + digests_check(comparable(copy, copy)))
+    return with_crc(b"tree/2\n" + names_check(copy) + digests_check(comparable(copy, copy)))
 
 
 def name_check(doubts, seed, groups):
@@ -240,7 +265,7 @@ def compare_names(ours, theirs, seed, groups):
     matched = [one == other for one, other in zip(our_sums, their_sums)]
     return (
         struct.pack(f">Q{groups}I", seed, *our_sums),
-        sum(bit << group for group, bit in enumerate(matched)).to_bytes((groups + 7) // 8, "little"),
+        encode_bits(matched),
         [entry for entry in ours if not matched[our_groups[entry]]],
         [entry for entry in theirs if not matched[their_groups[entry]]],
     )
@@ -259,7 +284,7 @@ def write_folder(top, folder):
             file.write(contents)
 
 
-def check_folder_server(master, copy, wanted):
+def check_folder_server(master, copy, due, wanted):
     write_folder(b"master-folder", master)
     command = [os.environ["PROGRAM"], "--listen", f"127.0.0.1:{PORT}", "--master", "master-folder"]
     server = subprocess.Popen(command, stdout=subprocess.PIPE)
@@ -281,6 +306,7 @@ def check_folder_server(master, copy, wanted):
             letter, body = read_frame(stream)
             assert letter == b"Q"
             link.sendall(answer(comparable(copy, master), *decode_question(body)))
+            assert read_frame(stream) == (b"D", due)
             for body in wanted:
                 assert read_frame(stream) == (b"B", body)
             assert read_frame(stream) == (b"F", contents_check(master))
@@ -289,7 +315,7 @@ def check_folder_server(master, copy, wanted):
         server.wait()
 
 
-def check_folder_school(master, copy, wanted):
+def check_folder_school(master, copy, due, wanted):
     write_folder(b"copy-folder", copy)
     with socket.create_server(("127.0.0.1", 0)) as listener:
         listener.settimeout(60)
@@ -316,6 +342,7 @@ def check_folder_school(master, copy, wanted):
                 link.sendall(frame(b"Q", encode_question(*question)))
                 expected = answer(comparable(copy, master), *question)
                 assert stream.read(len(expected)) == expected
+                link.sendall(frame(b"D", due))
                 link.sendall(b"".join(frame(b"B", body) for body in wanted) + frame(b"F", contents_check(master)))
                 assert stream.read() == b""
             assert school.wait(timeout=60) == 0
@@ -337,8 +364,9 @@ def check_folders():
     blocks = [block for path in sorted(master) for block in blocks_of(master[path])]
     runs = [(1, 2), (202, 1), (402, 1), (501, 1)]
     wanted = [struct.pack(">I", first) + b"".join(blocks[first : first + count]) for first, count in runs]
-    check_folder_server(master, copy, wanted)
-    check_folder_school(master, copy, wanted)
+    due = contents_check(master) + encode_flags([block == copy[b"a/250"][:BLOCK] for block in comparable(copy, master)])
+    check_folder_server(master, copy, due, wanted)
+    check_folder_school(master, copy, due, wanted)
 
 
 library = rng.randbytes(1500 * BLOCK - 7)

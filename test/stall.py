@@ -36,7 +36,7 @@ try:
         link.setsockopt(socket.SOL_SOCKET, socket.SO_RCVBUF, 2048)
         link.settimeout(60)
         link.connect(("127.0.0.1", PORT))
-        link.sendall(with_crc(b"mend/3\n" + summary(b"") + b"\0"))
+        link.sendall(with_crc(b"mend/4\n" + summary(b"") + b"\0"))
 
         time.sleep(10)  # By default, the listener waits for 8 seconds at most.
         link.sendall(b"\0")

@@ -15,7 +15,6 @@ pub type Held {
   pub readonly summary: Summary,
   pub readonly digests: List<u64>,
   pub readonly unreplaced: List<Size>,
-  is_received: List<Bool> = [],
 }
   claim every block in @unreplaced { @unreadable.has(block) }
 
@@ -72,25 +71,6 @@ pub fn Held.write(edit self, file: io.File, first: u32, bytes: [u8]) {
   @digests.grow_to(next, blocks.digest([]))
   @digests[Int(first)..next].copy_from(blocks.block_digests(bytes))
   @unreplaced.retain(block => not first <= block < next)
-}
-
-spec fn Held.has_received(self, block: Int) -> Bool { @is_received.get(block) == true }
-
-// Returns how many of these blocks the run hadn't yet received.
-pub fn Held.mark_received(edit self, first: u32, count: Size) -> Size {
-  claim (result > 0)
-    == any block in Int(first)..first + count { not (old self).has_received(block) }
-  claim every block: Int {
-    @has_received(block) == ((old self).has_received(block) or first <= block < first + count)
-  }
-
-  if count == 0 { return 0 }
-
-  @is_received.grow_to(first + count, false)
-  edit marks = @is_received[Int(first)..first + count]
-  new_count = marks.count(was_received => not was_received)
-  marks.fill(true)
-  new_count
 }
 
 // An unreadable block that's still to be replaced, if the master's file has this size. One that's

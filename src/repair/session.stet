@@ -6,6 +6,7 @@ import /share/blocks { BlockCount, Summary, block_size }
 import /share/groups { Question }
 import /share/wire { Message }
 import ./held { Held, forgets_nothing }
+import ./progress { Download, Progress }
 
 // The server may have other schools' answers to work through.
 pub const silence_limit = 10m
@@ -109,10 +110,9 @@ pub fn Link.answer(edit self, question: Question, own_digests: [u64]) {
   @traffic.rounds += 1
 }
 
-// `first` is a block's number in the file that `own` describes.
-pub fn Link.count_blocks(edit self, edit own: Held, first: u32, count: Size) {
+pub fn Link.count_blocks(edit self, edit progress: Progress, first: u32, count: Size) {
   @traffic.blocks += count
-  @traffic.new_blocks += own.mark_received(first, count)
+  @traffic.new_blocks += progress.mark_received(first, count)
 }
 
 pub spec fn has_changed_nothing() -> Bool {
@@ -120,7 +120,13 @@ pub spec fn has_changed_nothing() -> Bool {
 }
 
 // Answers the server's questions and writes its blocks. Returns what the whole file should now be.
-pub fn run(edit link: Link, file: io.File, edit own: Held, may_shrink: Bool) -> Summary {
+pub fn run(
+  edit link: Link,
+  file: io.File,
+  edit own: Held,
+  edit progress: Progress,
+  may_shrink: Bool,
+) -> Summary {
   claim if succeeds {
     last Link.receive returned :finish(master) and result == master
   }
@@ -137,9 +143,16 @@ pub fn run(edit link: Link, file: io.File, edit own: Held, may_shrink: Bool) -> 
 
     match link.receive(own.digests.size) {
       :question(question) => link.answer(question, own.digests)
+      :due(master, chosen) => {
+        var due = chosen
+        due.grow_to(master.size.ceil_div(block_size), true)
+        progress.begin(Download { master, due })
+      }
       :blocks(first, bytes) => {
+        count = bytes.size.ceil_div(block_size)
+        if not progress.has_place_for(first, count) { fail wire.Malformed {} }
         own.write(file, first, bytes)
-        link.count_blocks(edit own, first, bytes.size.ceil_div(block_size))
+        link.count_blocks(edit progress, first, count)
       }
       :name_check(_) | :names(_) | :names_end(_) => fail wire.Malformed {}
       :finish(master) => return master

@@ -6,6 +6,7 @@ import /share/wire
 import ./held { Held, forgets_nothing, is_rewritten }
 import ./outcome { Disturbed, Outcome, StillDamaged, max_unreadable_blocks }
 import ./patience { RetryCount }
+import ./progress { Progress }
 import ./retry
 import ./session { Traffic, has_changed_nothing }
 
@@ -157,10 +158,11 @@ fn talk_to(
   claim if succeeds { forgets_nothing(old own, own, file.name) }
   claim if succeeds { result.traffic.blocks > 0 or has_changed_nothing() }
 
+  var progress = Progress.new()
   (master, traffic) = retry.until_finished(
     server,
     retries,
-    link => session.run(edit link, file, edit own, may_shrink),
+    link => session.run(edit link, file, edit own, edit progress, may_shrink),
   )
   Ending { master, traffic }
 }

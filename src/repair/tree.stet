@@ -8,6 +8,7 @@ import /share/folders { Reading, name_of }
 import /share/wire
 import ./outcome { Disturbed, FileCounts, Outcome, StillDamaged }
 import ./patience { RetryCount }
+import ./progress { Progress }
 import ./retry
 import ./session { Traffic, has_changed_nothing }
 import ./stock { Stock }
@@ -149,10 +150,11 @@ fn talk_to(
 
   claim if succeeds { result.traffic.blocks > 0 or has_changed_nothing() }
 
+  var progress = Progress.new()
   ((entries, master), traffic) = retry.until_finished(
     server,
     retries,
-    link => tree_session.run(edit link, folder, edit own, may_shrink),
+    link => tree_session.run(edit link, folder, edit own, edit progress, may_shrink),
   )
   Ending { entries, master, traffic }
 }

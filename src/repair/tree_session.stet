@@ -2,11 +2,12 @@
 import file_details
 import io
 import /share/blocks { Summary, block_size }
-import /share/catalog { Catalog, Entry, Place }
+import /share/catalog { Catalog, Entry }
 import /share/folders { name_of }
 import /share/name_groups { Doubt }
 import /share/wire { FolderHello, Holdings, Malformed }
 import ./held { Held, forgets_nothing }
+import ./progress { Download, Progress }
 import ./session { Link, Unfinished }
 import ./stock { Stock }
 
@@ -51,6 +52,7 @@ pub fn run(
   edit link: Link,
   folder: io.Folder,
   edit own: Stock,
+  edit progress: Progress,
   may_shrink: Bool,
 ) -> (List<Entry>, Summary) {
   claim if succeeds {
@@ -90,10 +92,14 @@ pub fn run(
 
     match link.receive(digests.size) {
       :question(question) => link.answer(question, digests)
+      :due(master, chosen) => {
+        progress.begin(Download { master, due: spread_due(chosen, own, library) })
+      }
       :blocks(first, bytes) => {
-        place = write_run(folder, edit own, library, first, bytes)
-        edit file = own.held(library.entries[place.file].path) else panic("it was just written")
-        link.count_blocks(edit file, u32(place.block), bytes.size.ceil_div(block_size))
+        count = bytes.size.ceil_div(block_size)
+        if not progress.has_place_for(first, count) { fail Malformed {} }
+        write_run(folder, edit own, library, first, bytes)
+        link.count_blocks(edit progress, first, count)
       }
       :name_check(_) | :names(_) | :names_end(_) => fail Malformed {}
       :finish(master) => {
@@ -146,7 +152,7 @@ fn learn_names(edit link: Link, own: Stock, may_shrink: Bool) -> Catalog {
         if names != own_names { send_holdings(edit link, own, library, listed) }
         return library
       }
-      :question(_) | :blocks(_, _) | :finish(_) => fail Malformed {}
+      :question(_) | :due(_, _) | :blocks(_, _) | :finish(_) => fail Malformed {}
       :stop(reason) => fail Unfinished.stopped(reason)
     }
   }
@@ -190,6 +196,12 @@ fn comparable_digests(own: Stock, entries: [Entry]) -> List<u64> {
   digests
 }
 
+// Says of each of the master's blocks whether it's due, given the first of the comparable ones.
+fn spread_due(chosen: [Bool], own: Stock, library: Catalog) -> List<Bool> {
+  sizes = library.entries.map(entry => own.held(entry.path)?.summary.size)
+  catalog.spread(chosen, library.comparable_blocks(sizes)[..chosen.size], library.block_count)
+}
+
 // The final check isn't enough for a block that couldn't be read, since a weak sector may read well
 // next time. One in a file of the school's own is left alone.
 fn confirm_replaced(own: Stock, entries: [Entry]) {
@@ -203,14 +215,7 @@ fn confirm_replaced(own: Stock, entries: [Entry]) {
   }
 }
 
-// Returns where the blocks belong.
-fn write_run(
-  folder: io.Folder,
-  edit own: Stock,
-  library: Catalog,
-  first: u32,
-  bytes: [u8],
-) -> Place {
+fn write_run(folder: io.Folder, edit own: Stock, library: Catalog, first: u32, bytes: [u8]) {
   claim before io.File.write_at(file, at, written) {
     library.place_of(Int(first)) is some(place)
       and file.name == folder.name_of(name_of(library.entries[place.file].path))
@@ -243,8 +248,6 @@ fn write_run(
     begun.write(file, block, bytes)
     own.add(path, begun)
   }
-
-  place
 }
 
 // Opens a file to change it. Its names are counted each time, since it may gain one during the run.
