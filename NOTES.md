@@ -4,7 +4,7 @@
 None.
 
 ## Rules that must always hold
-A copy is a file or a folder. For a folder, the rules are about the master's files in it, taken together. With `--retries`, a repair may take several connections. Rules 2, 3, 4 and 13 are then about each of them, and the others are about the whole run.
+A copy is a file or a folder. For a folder, the rules are about the master's files in it, taken together. With `--retries`, a repair may take several connections. Rule 13 is then about each of them. Rules 2, 3 and 4 are about each search, which rule 18 limits, and the others are about the whole run.
 
 1. A block of mine is taken for good only if a check that included it matched.
 2. Every check that didn't match has one of its blocks replaced before my repair ends.
@@ -23,9 +23,10 @@ A copy is a file or a folder. For a folder, the rules are about the master's fil
 15. Only trouble with the link, or a busy server, is tried again.
 16. Repairing my folder never changes a file under any other name.
 17. My copy is never cut to a size that the master's file has outgrown.
+18. Once a block has arrived, I'm not searched again or sent that block again, unless the master is different.
 
 ## Other rules
-- A server has one file or one folder, which has to be under 16 TiB, with each file counted in whole blocks. It reads all of it before it listens, and each end keeps 8 bytes in memory for each block. The school keeps 1 more, and another 8 during the final check. The server sets aside 50 more for each block and school, and takes as many schools at once as fit in half of its memory.
+- A server has one file or one folder, which has to be under 16 TiB, with each file counted in whole blocks. It reads all of it before it listens, and each end keeps 8 bytes in memory for each block. The school keeps 2 more, 1 for each other master that it has met, and another 8 during the final check. The server sets aside 50 more for each block and school, and takes as many schools at once as fit in half of its memory.
 - A folder takes more: under 1 KB for each file at each end, if paths are of a usual length. For each school, the server sets aside 74 bytes for each block, 64 for each file, and twice the list of names.
 - The school trusts the server that it names. A server that lists a file of the school's own has it overwritten.
 - A final check that fails starts no download, since the likeliest cause is the school's own disk. The school is told, and can run the repair again.
@@ -45,7 +46,9 @@ A copy is a file or a folder. For a folder, the rules are about the master's fil
 - The server also hangs up on a program that speaks an earlier version of the protocol, so both ends have to be updated together. A school can't tell that from a dropped link, and uses up its retries on it.
 - Any connection that can't be made is tried again, even if the server's name is mistyped or a firewall forbids it.
 - A block is new if this run hasn't yet received it from that master. So a different master's blocks restore the retries, but two masters that take turns can't do so for ever. It only counts once its whole message, of up to 64 KiB, has arrived with the right CRC. Names and questions restore no retries.
-- A retry doesn't read the copy again. It goes by the first reading and by what the run has written since, so a block that couldn't be read stays in doubt until it's replaced. The search for the remaining damage starts afresh.
+- A retry doesn't read the copy again. It goes by the first reading and by what the run has written since, so a block that couldn't be read stays in doubt until it's replaced.
+- The school is told which blocks are due before the first is sent. From then on it isn't searched again, even if no block has arrived yet. Each retry tells the server what's still due, which takes a few bytes for each run of blocks, and at most a bit for each of the master's.
+- A master is different if its final check is. Only the latest search is remembered, so going back to an earlier master starts another.
 - If the server is restarted with another master between two connections, the copy is repaired to the new one. The refusals go by the copy as it is by then, with what the run has added. A file that the run added for the old master is left there, and isn't counted.
 - `blocks replaced` counts a block each time that it's sent, and `bytes received` includes messages that were cut short or garbled.
 - A second repair of the same copy is refused while the first runs or waits. A repair of a file or a subfolder inside a folder isn't kept out by one of that folder.

@@ -1,11 +1,11 @@
 # The protocol
-One TCP connection is one try at a repair, and the server keeps nothing from one to the next. Fixed-size numbers are big-endian, and a *varint* is unsigned LEB128. A file is cut into blocks of 4096 bytes, numbered from 0, and the last may be short. A *summary* is a file's size in 8 bytes, and then its SHA-256. A block that the school's disk can't read is hashed as if it had no bytes, both there and in its digest, so it never matches the master's.
+One TCP connection is one try at a repair. The server keeps nothing from one to the next, so a school that tries again brings a bookmark. Fixed-size numbers are big-endian, and a *varint* is unsigned LEB128. A file is cut into blocks of 4096 bytes, numbered from 0, and the last may be short. A *summary* is a file's size in 8 bytes, and then its SHA-256. A block that the school's disk can't read is hashed as if it had no bytes, both there and in its digest, so it never matches the master's.
 
 *Flags* are a varint that says how many there are, and then whichever of these is shorter, or the first if neither is: a 0 and the runs that are set, as in a layer of singles but without its first 0; or a 1 and a bit for each flag, lowest first and padded to a byte.
 
 The school begins with its *hello*: `mend/4\n`, its copy's summary, a byte that's 1 if the copy may be cut and otherwise 0, and the CRC-32 (as in gzip) of those, in 4 bytes. If the version, that byte or the CRC is wrong, the server hangs up without sending anything. After that the school only answers questions.
 
-A school that tries again describes its copy as it is by then, with the blocks that it has written. If there are any, it doesn't know the file's SHA-256, and sends 32 zeros in its place. Those match no master, so the server searches as it would in a damaged copy.
+A school that tries again describes its copy as it is by then, with the blocks that it has written. If there are any, it doesn't know the file's SHA-256, and sends 32 zeros in its place. Those match no master, so if its bookmark is no use, the server searches as it would in a damaged copy.
 
 Each of the server's messages is a letter, a 4-byte length, a body of that length, and the CRC-32 of all of those. If the CRC is wrong, the school gives up without acting on the message.
 
@@ -65,6 +65,17 @@ Then come `Q`, `D`, `B` and `F`, as for a file, but there's no `Q` if the digest
 - `D` has the contents check, and flags for the comparable blocks, in the same order. All other blocks are due.
 - `B` numbers all of the master's blocks, file after file. Its blocks are whole, and are all of one file, which the school creates if it has to.
 - At `F`, the school also creates the empty files that it lacks, and cuts those that are too long.
+
+## A bookmark
+Once a school has had a `D`, it sends a bookmark before each later hello. That's `back/1\n`, the summary from the latest `D`, the size of the message that follows in 4 bytes, and the CRC-32 of those. The message is framed like the server's, with the letter `D`. It has three sets of flags:
+
+1. One for each of the master's blocks, which is set if that's still due.
+2. One for each of a folder's files, which is set if that's empty and the school lacks it.
+3. One for each of a folder's files, which is set if the school's is too long.
+
+A single file has no flags in the last two. If the summary isn't the master's, the server skips the message, and goes by the hello alone. If the bookmark is garbled, it hangs up.
+
+Otherwise it asks nothing, and sends just the blocks that are due, and `F`. For a folder it begins with `R`, which has no body, and `E`. The school then goes by the names that it has, and sends no holdings.
 
 ## What the server asks
 A school needn't rely on any of this.

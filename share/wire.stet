@@ -1,8 +1,11 @@
 // The protocol's messages as bytes. PROTOCOL.md describes them.
+part bookmark
+
 import crc
 import cursor { Cursor }
 import leb128
 import ./blocks { BlockCount, FileSize, Summary, block_size }
+import ./catalog { Catalog }
 import ./groups { Grouping, Question, Scatter }
 import ./name_groups { NameCheck }
 
@@ -35,6 +38,7 @@ pub type Message =
   | question(Question)
   | due(master: Summary, chosen: List<Bool>)
   | blocks(first: u32, bytes: List<u8>)
+  | resumed
   | name_check(NameCheck)
   | names(List<u8>)
   | names_end(Summary)
@@ -54,6 +58,7 @@ table Kind   | code: u8 {
   question   | 'Q'
   due        | 'D'
   blocks     | 'B'
+  resumed    | 'R'
   name_check | 'C'
   names      | 'N'
   names_end  | 'E'
@@ -144,6 +149,7 @@ pub fn encode(message: Message) -> List<u8> {
     :question(question) => frame(:question, encode_question(question))
     :due(master, chosen) => frame(:due, concat([encode_summary(master), encode_flags(chosen)]))
     :blocks(first, bytes) => frame(:blocks, concat([first.be_bytes(), bytes]))
+    :resumed => frame(:resumed, [])
     :name_check(check) =>
       frame(:name_check, concat([check.seed.be_bytes(), encode_checksums(check.sums)]))
     :names(bytes) => frame(:names, bytes)
@@ -203,6 +209,7 @@ pub fn decode(bytes: [u8], own_blocks: BlockCount) -> Message fails Malformed {
     :question => :question(decode_question(body, own_blocks) catch _ { fail Malformed {} })
     :due => decode_due(body, own_blocks) catch _ { fail Malformed {} }
     :blocks => :blocks(body.be32(0) else fail Malformed {}, body[4..])
+    :resumed => :resumed
     :name_check => :name_check(decode_name_check(body) else fail Malformed {})
     :names => :names(body)
     :names_end => :names_end(decode_summary(body) else fail Malformed {})

@@ -30,6 +30,7 @@ test "no holdings can make the server panic" (summary: Summary, sizes: List<u8>,
 test "a message reads back as it was written" (first: u32, bytes: List<u8>, summary: Summary) {
   message: Message = each(
     :blocks(first, bytes),
+    :resumed,
     :names(bytes),
     :names_end(summary),
     :finish(summary),
@@ -77,6 +78,26 @@ test "what's due reads back, and takes about a bit for each block at most" (
   expect decode(bytes, chosen.size) == :due(master, chosen)
   expect bytes.size <= 52 + chosen.size.ceil_div(8) and bytes.size <= 53 + 4 * runs.size
   if chosen.size > 0 { expect decode(bytes, chosen.size - 1) fails Malformed {} }
+}
+
+test "a bookmark reads back, for just that many blocks and files" (
+  master: Summary,
+  blocks_due: List<Bool>,
+  files: List<(Bool, Bool)>,
+) {
+  due = Due {
+    blocks: blocks_due,
+    missing: files.map(one => one.0),
+    too_long: files.map(one => one.1),
+  }
+
+  bytes = due_bookmark(master, due)
+  rest = bytes[bookmark_size..]
+  expect decode_bookmark(bytes[..bookmark_size]) == Bookmark { check: master, size: u32(rest.size) }
+  expect rest.size <= max_due_size(blocks_due.size, files.size)
+  expect decode_still_due(rest, blocks_due.size, files.size) == due
+  expect decode_still_due(rest, blocks_due.size + 1, files.size) is none
+  expect decode_still_due(rest, blocks_due.size, files.size + 1) is none
 }
 
 test "no flags can make either end panic" (count: u8, rest: List<u8>) {

@@ -1826,7 +1826,7 @@ test "one retry gets a download through any number of drops, and the report has 
     expect process.stderr() == "{ended_early}: trying again in 1 s\n".repeat(drops)
     report = process.stdout()
     expect report.lines().size == 5 and figure(report, "blocks replaced") == 100
-    expect figure(report, "rounds of questions") == drops
+    expect figure(report, "rounds of questions") == 0
     expect_totals(report, carried)
   })
 }
@@ -2596,5 +2596,56 @@ test "wherever a folder's connections drop, no question follows a block, and no 
     put_files(main_host(), "copy", bad_copy)
     expect_no_repeats("--folder copy --shrink", drops)
     expect saved_files("server") == wanted
+  })
+}
+
+test "whichever byte of a bookmark is garbled, the school is neither searched nor sent a block" {
+  file = library(3 * block_size)
+  bookmark = wire.due_bookmark(summary(file), wire.Due { blocks: [false, true, false] })
+  with_server(file, () => {
+    opening = bookmark + hello_for_size(file.size)
+    expect messages(write_bytes("first", opening, 1s).bytes())
+      == [:blocks(1, file.chunk(1, block_size)), :finish(summary(file))]
+
+    for at in 0..bookmark.size {
+      var sent = copy opening
+      sent[at] ^= 1
+      reply = write_bytes("school", sent, 1s)
+      expect reply.bytes().is_empty() and reply.is_closed()
+      close("school")
+    }
+  })
+}
+
+test "a bookmark for a much larger master is passed over, and one that doesn't fit is refused" {
+  file = library(3 * block_size)
+  due = wire.Due { blocks: List.filled_by(each(2, 4, 1_000_000), block => block % 2 == 0) }
+  with_server(file, () => {
+    hello = hello_for_size(file.size)
+    expect messages(write_bytes("first", wire.due_bookmark(summary([]), due) + hello, 1s).bytes())
+      is [:question(_)]
+
+    reply = write_bytes("second", wire.due_bookmark(summary(file), due) + hello, 1s)
+    expect reply.bytes().is_empty() and reply.is_closed()
+  })
+}
+
+test "a master's file that changes during a wait stops the repair, if it's still needed" {
+  files: Files = [("done", library(5)), ("empty", []), ("long", library(17 * block_size))]
+  name = each("done", "empty", "long")
+  with_folder_server(files, () => {
+    put_files(main_host(), "copy", [])
+    process = start_relayed("--folder copy --retries 1")
+    var carried = Carried {}
+    relay(edit carried, 66_000)
+    change_master(each(MasterChange.all), name)
+    relay(edit carried)
+
+    if name == "done" {
+      expect process.wait_for_exit(1s) == 0 and saved_files("server") == files
+    } else {
+      expect process.wait_for_exit(1s) == 1 and process.stderr().contains(master_error)
+      expect saved_files("server") == [files[0], ("long", files[2].1[..16 * block_size])]
+    }
   })
 }

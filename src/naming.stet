@@ -49,6 +49,12 @@ pub fn compare_names(
   Holdings { digests: reply.digests, sizes }
 }
 
+// Tells a school that has all of the names that they're still the master's.
+pub fn confirm_names(edit connection: Connection, library: Library) {
+  connection.send(wire.encode(:resumed))
+  send_names(edit connection, library, [])
+}
+
 fn listing(library: Library, doubts: [Doubt]) -> List<u8> {
   doubts.flat_map(doubt => library.catalog.entries[doubt.file].encode())
 }

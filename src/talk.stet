@@ -6,10 +6,11 @@ import server/listener { Connection, EndReason }
 import /share/blocks { BlockSize, Summary, block_size }
 import /share/catalog { Comparable, are_in_order }
 import /share/groups { Layer, Question, checksum }
-import /share/wire { FolderHello, Hello, Message, checksum_size }
+import /share/wire { Due, FolderHello, Hello, Message, checksum_size }
 import ./master { Library, Master }
 import ./naming
 import ./plan { Planner }
+import ./resume { Start }
 import ./search { Finding, Impossible, Search, compare, has_member }
 
 // A school has to work through all of its digests for each layer before it can answer.
@@ -51,6 +52,9 @@ spec fn is_refused(master: Master) -> Bool {
 spec fn has_sent_all_it_needs(master: Master) -> Bool {
   (any read_hello returned some(:file(hello)) { hello.summary == master.summary })
     or (any find_file_damage returned wanted { send_blocks(_, _, wanted) returned true })
+    or (any resume.read_start returned some(:due(due)) {
+      send_blocks(_, _, due.blocks) returned true
+    })
     or any find_folder_damage returned wanted { send_blocks(_, _, wanted) returned true }
 }
 
@@ -59,7 +63,7 @@ spec fn is_true(message: Message, master: Master) -> Bool {
   match message {
     :question(_) => true
     :due(summary, _) => summary == master.summary
-    :name_check(_) | :names(_) => master.library() is not none
+    :resumed | :name_check(_) | :names(_) => master.library() is not none
     :names_end(names) => master.library() is some(library) and names == library.names
     :blocks(first, bytes) => master.has_blocks(first, (bytes.size + 4095) / 4096, bytes)
     :finish(summary) =>
@@ -74,7 +78,13 @@ spec fn is_true(message: Message, master: Master) -> Bool {
 }
 
 pub fn repair(edit connection: Connection, master: Master) {
-  claim never uses network except [read_hello, naming.compare_names, find_damage, Connection.send]
+  claim never uses network except [
+    resume.read_start,
+    read_hello,
+    naming.compare_names,
+    find_damage,
+    Connection.send,
+  ]
   claim never uses files except [Master.read_blocks, Master.confirm_file, Master.confirm_size]
   claim find_damage.calls.size <= 1 and naming.compare_names.calls.size <= 1
 
@@ -92,24 +102,25 @@ pub fn repair(edit connection: Connection, master: Master) {
   }
 
   connection.mark_idle()
+  start = resume.read_start(edit connection, master) else return
   greeting = read_hello(edit connection) else return
-  repair_copy(edit connection, master, greeting) catch Impossible(_) {
+  repair_copy(edit connection, master, greeting, start) catch Impossible(_) {
     connection.send(wire.encode(:stop(:impossible)))
   }
 }
 
 type Greeting = file(Hello) | folder(FolderHello)
 
-fn repair_copy(edit connection: Connection, master: Master, greeting: Greeting) {
+fn repair_copy(edit connection: Connection, master: Master, greeting: Greeting, start: Start) {
   match (greeting, master.library()) {
-    (:file(hello), none) => repair_file(edit connection, master, hello)
+    (:file(hello), none) => repair_file(edit connection, master, hello, start)
     (:file(_), some(_)) => connection.send(wire.encode(:stop(:has_folder)))
-    (:folder(hello), some(library)) => repair_folder(edit connection, master, library, hello)
+    (:folder(hello), some(library)) => repair_folder(edit connection, master, library, hello, start)
     (:folder(_), none) => connection.send(wire.encode(:stop(:has_file)))
   }
 }
 
-fn repair_file(edit connection: Connection, master: Master, hello: Hello) {
+fn repair_file(edit connection: Connection, master: Master, hello: Hello, start: Start) {
   // The final check tells the school the master's size, and it then refuses the repair itself.
   if hello.summary.size > master.summary.size and not hello.may_shrink {
     return send_final_check(edit connection, master)
@@ -118,13 +129,18 @@ fn repair_file(edit connection: Connection, master: Master, hello: Hello) {
   // If the whole-file check matches already, it clears every block.
   if hello.summary == master.summary { return send_final_check(edit connection, master) }
 
+  too_long = [hello.summary.size > master.summary.size]
+  if start is :due(due) {
+    return deliver(edit connection, master, due.blocks, too_long)
+  }
+
   wanted = find_file_damage(edit connection, master, hello.summary)
   comparable_count = blocks.comparable_count(master.summary.size, hello.summary.size)
   if wanted.has(true) {
     send_due(edit connection, master, wanted[..comparable_count])
   }
 
-  deliver(edit connection, master, wanted, too_long: [hello.summary.size > master.summary.size])
+  deliver(edit connection, master, wanted, too_long)
 }
 
 // A school that refuses the repair hangs up as soon as it has the names.
@@ -133,7 +149,13 @@ fn repair_folder(
   master: Master,
   library: Library,
   hello: FolderHello,
+  start: Start,
 ) {
+  if start is :due(due) {
+    naming.confirm_names(edit connection, library)
+    return deliver_files(edit connection, master, library, due)
+  }
+
   held = naming.compare_names(edit connection, library, hello) else return
   comparable = library.catalog.comparable_blocks(held.sizes)
   wanted = find_folder_damage(edit connection, master, comparable, held.digests)
@@ -141,21 +163,21 @@ fn repair_folder(
     send_due(edit connection, master, comparable.map(block => wanted[Int(block.number)]))
   }
 
+  deliver_files(edit connection, master, library, Due.of(wanted, library.catalog, held.sizes))
+}
+
+fn deliver_files(edit connection: Connection, master: Master, library: Library, due: Due) {
   // The school creates an empty file itself, so it needs those that it lacks too.
-  for file, size in held.sizes {
+  for file, is_missing in due.missing {
     first = library.catalog.first_blocks[file]
     count = library.catalog.entries[file].size.ceil_div(block_size)
-    if size is none or wanted[first..first + count].has(true) {
+    if is_missing or due.blocks[first..first + count].has(true) {
       master.confirm_file(file) catch e { return send_master_failure(edit connection, "{e}") }
       let_others_run(edit connection)
     }
   }
 
-  too_long = List.filled_by(held.sizes.size, file => {
-    held.sizes[file] is some(size) and size > library.catalog.entries[file].size
-  })
-
-  deliver(edit connection, master, wanted, too_long)
+  deliver(edit connection, master, due.blocks, due.too_long)
 }
 
 // Sends the blocks and the final check, at which the school cuts each file that's `too_long`.

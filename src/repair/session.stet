@@ -4,7 +4,7 @@ import io
 import server/listener { Connection }
 import /share/blocks { BlockCount, Summary, block_size }
 import /share/groups { Question }
-import /share/wire { Message }
+import /share/wire { Due, Message }
 import ./held { Held, forgets_nothing }
 import ./progress { Download, Progress }
 
@@ -135,7 +135,8 @@ pub fn run(
   claim link.traffic.blocks > 0 or has_changed_nothing()
   claim forgets_nothing(old own, own, file.name)
 
-  link.send(wire.hello(own.summary, may_shrink))
+  bookmark = progress.download.map(left => wire.due_bookmark(left.master, Due { blocks: left.due }))
+  link.send((bookmark else []) + wire.hello(own.summary, may_shrink))
   loop {
     invariant link.traffic.blocks > 0 or has_changed_nothing()
     invariant link.traffic.blocks >= old link.traffic.blocks
@@ -154,7 +155,7 @@ pub fn run(
         own.write(file, first, bytes)
         link.count_blocks(edit progress, first, count)
       }
-      :name_check(_) | :names(_) | :names_end(_) => fail wire.Malformed {}
+      :resumed | :name_check(_) | :names(_) | :names_end(_) => fail wire.Malformed {}
       :finish(master) => return master
       :stop(reason) => fail Unfinished.stopped(reason)
     }

@@ -3,7 +3,7 @@ import file_details
 import io
 import settings
 import /share/blocks { Summary }
-import /share/catalog { Entry }
+import /share/catalog { Catalog, Entry }
 import /share/folders { Reading, name_of }
 import /share/wire
 import ./outcome { Disturbed, FileCounts, Outcome, StillDamaged }
@@ -150,11 +150,11 @@ fn talk_to(
 
   claim if succeeds { result.traffic.blocks > 0 or has_changed_nothing() }
 
-  var progress = Progress.new()
+  var progress = Progress.new(), known: Catalog? = none
   ((entries, master), traffic) = retry.until_finished(
     server,
     retries,
-    link => tree_session.run(edit link, folder, edit own, edit progress, may_shrink),
+    link => tree_session.run(edit link, folder, edit own, edit progress, edit known, may_shrink),
   )
   Ending { entries, master, traffic }
 }

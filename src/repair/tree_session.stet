@@ -1,11 +1,11 @@
 // The school's side of the conversation about a folder.
 import file_details
 import io
-import /share/blocks { Summary, block_size }
+import /share/blocks { FileSize, Summary, block_size }
 import /share/catalog { Catalog, Entry }
 import /share/folders { name_of }
 import /share/name_groups { Doubt }
-import /share/wire { FolderHello, Holdings, Malformed }
+import /share/wire { Due, FolderHello, Holdings, Malformed }
 import ./held { Held, forgets_nothing }
 import ./progress { Download, Progress }
 import ./session { Link, Unfinished }
@@ -47,12 +47,14 @@ pub spec fn are_all_replaced(own: Stock, entries: [Entry]) -> Bool {
   }
 }
 
-// Returns the master's files, and their final check.
+// Returns the master's files, and their final check. `known` has the files of the master whose
+// download has begun.
 pub fn run(
   edit link: Link,
   folder: io.Folder,
   edit own: Stock,
   edit progress: Progress,
+  edit known: Catalog?,
   may_shrink: Bool,
 ) -> (List<Entry>, Summary) {
   claim if succeeds {
@@ -82,7 +84,7 @@ pub fn run(
   claim forgets_no_block(old own, own, folder)
   claim if succeeds { are_all_replaced(own, result.0) }
 
-  library = learn_names(edit link, own, may_shrink)
+  library = learn_names(edit link, own, bookmark(own, progress, known), known, may_shrink)
   digests = comparable_digests(own, library.entries)
   loop {
     invariant link.traffic.blocks > 0
@@ -94,6 +96,7 @@ pub fn run(
       :question(question) => link.answer(question, digests)
       :due(master, chosen) => {
         progress.begin(Download { master, due: spread_due(chosen, own, library) })
+        known = library
       }
       :blocks(first, bytes) => {
         count = bytes.size.ceil_div(block_size)
@@ -101,7 +104,7 @@ pub fn run(
         write_run(folder, edit own, library, first, bytes)
         link.count_blocks(edit progress, first, count)
       }
-      :name_check(_) | :names(_) | :names_end(_) => fail Malformed {}
+      :resumed | :name_check(_) | :names(_) | :names_end(_) => fail Malformed {}
       :finish(master) => {
         confirm_replaced(own, library.entries)
         return (library.entries, master)
@@ -111,8 +114,20 @@ pub fn run(
   }
 }
 
+fn bookmark(own: Stock, progress: Progress, known: Catalog?) -> List<u8> {
+  library = known else return []
+  left = progress.download else panic("the files are noted when a download begins")
+  wire.due_bookmark(left.master, Due.of(left.due, library, sizes_held(own, library.entries)))
+}
+
 // Returns the master's names and sizes, unless the repair has to be refused because of them.
-fn learn_names(edit link: Link, own: Stock, may_shrink: Bool) -> Catalog {
+fn learn_names(
+  edit link: Link,
+  own: Stock,
+  mark: [u8],
+  known: Catalog?,
+  may_shrink: Bool,
+) -> Catalog {
   claim link.traffic.blocks == old link.traffic.blocks
   claim if succeeds {
     any Stock.check(_, entries, shrink) returned _ {
@@ -127,11 +142,12 @@ fn learn_names(edit link: Link, own: Stock, may_shrink: Bool) -> Catalog {
   own_entries = own.entries()
   own_names = catalog.names_summary(own_entries)
   digests = catalog.digests_summary(comparable_digests(own, own_entries))
-  link.send(wire.folder_hello(FolderHello { names: own_names, digests }))
+  link.send(concat([mark, wire.folder_hello(FolderHello { names: own_names, digests })]))
 
-  var doubts = name_groups.doubt_all(own_entries), listing = List<u8>()
+  var doubts = name_groups.doubt_all(own_entries), listing = List<u8>(), is_resumed = false
   loop {
     match link.receive(0) {
+      :resumed => is_resumed = true
       :name_check(check) => {
         matched = check.compare(doubts)
         name_groups.clear(edit doubts, check.seed, matched)
@@ -141,7 +157,9 @@ fn learn_names(edit link: Link, own: Stock, may_shrink: Bool) -> Catalog {
       :names(bytes) => listing.extend(bytes)
       :names_end(names) => {
         listed = catalog.decode_entries(listing) else fail Malformed {}
-        entries = if names == own_names {
+        entries = if is_resumed {
+          (known else fail Malformed {}).entries
+        } else if names == own_names {
           own_entries
         } else {
           cleared(own_entries, doubts) + listed
@@ -149,7 +167,7 @@ fn learn_names(edit link: Link, own: Stock, may_shrink: Bool) -> Catalog {
 
         library = assemble(entries, names)
         own.check(library.entries, may_shrink)
-        if names != own_names { send_holdings(edit link, own, library, listed) }
+        if not is_resumed and names != own_names { send_holdings(edit link, own, library, listed) }
         return library
       }
       :question(_) | :due(_, _) | :blocks(_, _) | :finish(_) => fail Malformed {}
@@ -180,9 +198,12 @@ fn assemble(take entries: List<Entry>, names: Summary) -> Catalog fails Malforme
 
 fn send_holdings(edit link: Link, own: Stock, library: Catalog, listed: [Entry]) {
   digests = catalog.digests_summary(comparable_digests(own, library.entries))
-  sizes = listed.map(entry => own.held(entry.path)?.summary.size)
-  link.send(wire.encode_holdings(Holdings { digests, sizes }))
+  link.send(wire.encode_holdings(Holdings { digests, sizes: sizes_held(own, listed) }))
   link.traffic.rounds += 1
+}
+
+fn sizes_held(own: Stock, entries: [Entry]) -> List<FileSize?> {
+  entries.map(entry => own.held(entry.path)?.summary.size)
 }
 
 // The digests of the blocks that are the same size as the master's, which the questions are about.
@@ -198,8 +219,8 @@ fn comparable_digests(own: Stock, entries: [Entry]) -> List<u64> {
 
 // Says of each of the master's blocks whether it's due, given the first of the comparable ones.
 fn spread_due(chosen: [Bool], own: Stock, library: Catalog) -> List<Bool> {
-  sizes = library.entries.map(entry => own.held(entry.path)?.summary.size)
-  catalog.spread(chosen, library.comparable_blocks(sizes)[..chosen.size], library.block_count)
+  comparable = library.comparable_blocks(sizes_held(own, library.entries))
+  catalog.spread(chosen, comparable[..chosen.size], library.block_count)
 }
 
 // The final check isn't enough for a block that couldn't be read, since a weak sector may read well

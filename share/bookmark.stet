@@ -1,0 +1,78 @@
+// What a school sends before its hello, to carry on from where its last connection ended.
+part of wire
+
+pub const bookmark_magic = "back/1\n"
+pub const bookmark_size = bookmark_magic.size + summary_size + 4 + crc_size
+
+// `check` says which master this is about, and `size` is that of the message that follows. They
+// have a CRC of their own, so that a garbled bookmark isn't taken for another master's.
+pub data Bookmark { check: Summary, size: u32 }
+
+// What's left of a repair. `blocks` has a flag for each of the master's blocks. The others have one
+// for each of a folder's files, which says if the school is to create it empty, or to cut it.
+pub data Due { blocks: List<Bool>, missing: List<Bool> = [], too_long: List<Bool> = [] }
+
+// `held` has the copy's size for each of the master's files, or none if that's missing.
+pub fn Due.of(take blocks_due: List<Bool>, library: Catalog, held: [FileSize?]) -> Due {
+  require held.size == library.entries.size
+
+  Due {
+    blocks: blocks_due,
+    missing: List.filled_by(
+      held.size,
+      file => held[file] is none and library.entries[file].size == 0,
+    ),
+    too_long: List.filled_by(
+      held.size,
+      file => held[file] is some(size) and size > library.entries[file].size,
+    ),
+  }
+}
+
+fn bookmarked(check: Summary, message: [u8]) -> List<u8> {
+  with_crc(concat([bookmark_magic, encode_summary(check), u32(message.size).be_bytes()])) + message
+}
+
+pub fn decode_bookmark(bytes: [u8]) -> Bookmark? {
+  claim if result is not none { is_intact(bytes) }
+
+  body = try (try without_crc(bytes)).strip_prefix(bookmark_magic)
+  Bookmark {
+    check: try decode_summary(body.first_items(summary_size)),
+    size: try body.be32(summary_size),
+  }
+}
+
+// `master` is the master's final check.
+pub fn due_bookmark(master: Summary, due: Due) -> List<u8> {
+  body = concat([encode_flags(due.blocks), encode_flags(due.missing), encode_flags(due.too_long)])
+  bookmarked(master, frame(:due, body))
+}
+
+// Flags take up to 6 bytes besides a bit for each.
+pub fn max_due_size(block_count: Size, file_count: Size) -> Int {
+  header_size + 3 * 6 + block_count.ceil_div(8) + 2 * file_count.ceil_div(8) + crc_size
+}
+
+pub fn decode_still_due(bytes: [u8], block_count: BlockCount, file_count: BlockCount) -> Due? {
+  claim if result is some(due) {
+    is_intact(bytes)
+      and due.blocks.size == block_count
+      and due.missing.size == file_count
+      and due.too_long.size == file_count
+  }
+
+  var input = cursor.new((try without_crc(bytes))[header_size..])
+  due = Due {
+    blocks: try read_all_flags(edit input, block_count),
+    missing: try read_all_flags(edit input, file_count),
+    too_long: try read_all_flags(edit input, file_count),
+  }
+
+  if input.is_at_end() { due } else { none }
+}
+
+fn read_all_flags(edit input: Cursor, count: BlockCount) -> List<Bool>? {
+  flags = read_flags(edit input, count) catch _ { return none }
+  if flags.size == count { flags } else { none }
+}

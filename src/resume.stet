@@ -1,0 +1,30 @@
+// Reads where a school's last connection ended. The server keeps nothing of that itself, so it
+// makes no difference whether it has been restarted.
+import server/listener { Connection }
+import /share/blocks { block_size }
+import /share/wire { Due }
+import ./master { Master }
+
+pub type Start = afresh | due(Due)
+
+// Returns none if the bookmark is garbled. With no bookmark, or one for another master, the repair
+// starts afresh.
+pub fn read_start(edit connection: Connection, master: Master) -> Start? {
+  if connection.peek(wire.bookmark_magic.size) != wire.bookmark_magic { return :afresh }
+
+  bookmark = try wire.decode_bookmark(connection.read_exact(wire.bookmark_size))
+  size = Int(bookmark.size)
+  if bookmark.check == master.summary { return :due(try read_due(edit connection, master, size)) }
+
+  // It may be about a much larger master, so it isn't held in memory.
+  var left = size
+  while left > 0 { left -= connection.read_some(min(left, block_size)).size }
+
+  :afresh
+}
+
+fn read_due(edit connection: Connection, master: Master, size: Size) -> Due? {
+  file_count = master.library()?.catalog.entries.size else 0
+  if size > wire.max_due_size(master.digests.size, file_count) { return none }
+  wire.decode_still_due(connection.read_exact(size), master.digests.size, file_count)
+}
