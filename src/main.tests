@@ -2649,3 +2649,24 @@ test "a master's file that changes during a wait stops the repair, if it's still
     }
   })
 }
+
+// Their names take three messages and a bit.
+fn long_named_files() -> Files {
+  way = ("d".repeat(249) + "/").repeat(8)
+  List.filled_by(100, i => ("{way}{i.zero_pad(2)}", library(1 + i)))
+}
+
+test "a list of names that no connection could carry arrives in parts, which restore no retries" {
+  files = long_named_files()
+  retries = each(1, 2)
+  with_folder_server(files, () => {
+    put_files(main_host(), "copy", [])
+    process = start_relayed("--folder copy --retries {retries}")
+    var carried = Carried {}
+    for _ in 0..=retries { relay(edit carried, 100_000) }
+
+    expect process.wait_for_exit(5s) == if retries == 1 { 1 } else { 0 }
+    expect waits(process.stderr()) == [1, 2][..retries]
+    expect saved_files("server") == if retries == 1 { [] } else { files }
+  })
+}
