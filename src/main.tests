@@ -2543,11 +2543,11 @@ type DropLimit = Int where 1 <= it <= 40_000
 type Drops = List<Drop> where it.size <= 4
 
 // Sees a repair through these drops, and checks that it never started over.
-fn expect_no_repeats(flags: Str, drops: [Drop]) {
+fn expect_no_repeats(flags: Str, drops: [Drop], scale: Size = 1) {
   var server = OwnServer.new(), carried = Carried {}
   process = start_relayed("{flags} --retries 4")
   for drop in drops {
-    relay(edit carried, drop.limit, garbles_end: true)
+    relay(edit carried, scale * drop.limit, garbles_end: true)
     if drop.restarts_server { server.restart() }
   }
 
@@ -2562,6 +2562,10 @@ fn expect_no_repeats(flags: Str, drops: [Drop]) {
   }
 
   expect figure(process.stdout(), "blocks replaced") == received.size
+
+  listing = carried.arrived.flat_map(message => if message is :names(bytes) { bytes } else { [] })
+  listed = catalog.decode_entries(listing) else panic("the pieces of the list don't fit together")
+  expect Set.of(listed.map(entry => entry.path)).size == listed.size
 }
 
 test "wherever a file's connections drop, no question follows a block, and no block comes twice" (
@@ -2668,5 +2672,32 @@ test "a list of names that no connection could carry arrives in parts, which res
     expect process.wait_for_exit(5s) == if retries == 1 { 1 } else { 0 }
     expect waits(process.stderr()) == [1, 2][..retries]
     expect saved_files("server") == if retries == 1 { [] } else { files }
+  })
+}
+
+// A stretch of 20 of the master's files, which the school has, lacks or partly lacks.
+type Stretch = had | lacked | one_lacked | with_own
+
+test "whichever names the school lacks and wherever connections drop, no name comes twice" (
+  stretches: [Stretch; 5],
+  drops: Drops,
+) {
+  files = long_named_files()
+  var held = Files(), own = Files()
+  for i, stretch in stretches {
+    lacked = match stretch {
+      :had | :with_own => 0
+      :one_lacked => 1
+      :lacked => 20
+    }
+
+    held.extend(files[20 * i + lacked..20 * (i + 1)])
+    if stretch is :with_own { own.push(("own-{i}", library(3))) }
+  }
+
+  with_folder_server(files, () => {
+    put_files(main_host(), "copy", held + own)
+    expect_no_repeats("--folder copy", drops, scale: 5)
+    expect saved_files("server") == files + own
   })
 }
