@@ -49,6 +49,7 @@ A copy is a file or a folder. For a folder, the rules are about the master's fil
 - A retry doesn't read the copy again. It goes by the first reading and by what the run has written since, so a block that couldn't be read stays in doubt until it's replaced.
 - The school is told which blocks are due before the first is sent. From then on it isn't searched again, even if no block has arrived yet. Each retry tells the server what's still due, which takes a few bytes for each run of blocks, and at most a bit for each of the master's.
 - A master is different if its final check is. Only the latest search is remembered, so going back to an earlier master starts another.
+- The names that arrived are kept for as long as the master's names and sizes are the same. They're only sent again if one of the school's answers about names was garbled. The checks of names start again if the link drops before the first piece of the list.
 - If the server is restarted with another master between two connections, the copy is repaired to the new one. The refusals go by the copy as it is by then, with what the run has added. A file that the run added for the old master is left there, and isn't counted.
 - `blocks replaced` counts a block each time that it's sent, and `bytes received` includes messages that were cut short or garbled.
 - A second repair of the same copy is refused while the first runs or waits. A repair of a file or a subfolder inside a folder isn't kept out by one of that folder.

@@ -46,8 +46,9 @@ The school's hello is `tree/2\n`, the names check and the digests check of all t
 | Letter | Body | What the school does |
 |-|-|-|
 | `C` | an 8-byte seed, and a 4-byte checksum for each of 1 to 16,000 groups | Sends a bit for each group, lowest first and padded to a byte, which is 1 if its own checksum is the same. Each end then *clears* its entries in those groups |
-| `N` | up to 65,536 more bytes of the *list*, which is the master's entries that weren't cleared | Keeps them |
+| `N` | the master's names check, and up to 65,496 more bytes of the *list*, which is the master's entries that weren't cleared | Keeps them |
 | `E` | the master's names check | Gives up, unless that's the check of its cleared entries and the list together. It also gives up if it has to refuse the repair. Otherwise it sends its holdings |
+| `R` | nothing | Carries on from its bookmark. Without this, it forgets the names of earlier connections at the first `N` or `E` |
 
 Only the entries that aren't cleared yet take part in a `C`, and there are three of those at most:
 
@@ -67,15 +68,17 @@ Then come `Q`, `D`, `B` and `F`, as for a file, but there's no `Q` if the digest
 - At `F`, the school also creates the empty files that it lacks, and cuts those that are too long.
 
 ## A bookmark
-Once a school has had a `D`, it sends a bookmark before each later hello. That's `back/1\n`, the summary from the latest `D`, the size of the message that follows in 4 bytes, and the CRC-32 of those. The message is framed like the server's, with the letter `D`. It has three sets of flags:
+A school that has learned something on an earlier connection sends a bookmark before its hello. That's `back/1\n`, a summary that says which master it's about, the size of the message that follows in 4 bytes, and the CRC-32 of those. The message is framed like the server's. If the summary isn't the master's, the server skips the message, and goes by the hello alone. Otherwise it hangs up if any of the bookmark is garbled.
+
+**After a `D`,** the summary is the one from that, and the message has the letter `D` and three sets of flags:
 
 1. One for each of the master's blocks, which is set if that's still due.
 2. One for each of a folder's files, which is set if that's empty and the school lacks it.
 3. One for each of a folder's files, which is set if the school's is too long.
 
-A single file has no flags in the last two. If the summary isn't the master's, the server skips the message, and goes by the hello alone. If the bookmark is garbled, it hangs up.
+A single file has no flags in the last two. The server asks nothing, and sends just the blocks that are due, and `F`. For a folder it begins with `R` and `E`, and the school sends no holdings.
 
-Otherwise it asks nothing, and sends just the blocks that are due, and `F`. For a folder it begins with `R`, which has no body, and `E`. The school then goes by the names that it has, and sends no holdings.
+**After an `N` or `E`, but no `D` since,** the summary is the master's names check, and the message has the letter `N`. It has the summary of as much of the list as has arrived, and then, for each `C` that came before that list, its seed and the school's answer as flags. The server works out the list again from those. If that begins with the bytes that the school has, it sends `R`, the rest of the list and `E`. If it doesn't, or the hello has the master's names check, it goes by the hello alone.
 
 ## What the server asks
 A school needn't rely on any of this.

@@ -76,3 +76,37 @@ fn read_all_flags(edit input: Cursor, count: BlockCount) -> List<Bool>? {
   flags = read_flags(edit input, count) catch _ { return none }
   if flags.size == count { flags } else { none }
 }
+
+// `listed` is the summary of as much of the list of names as has arrived, and `answers` are those
+// that the school gave before that list began.
+pub data NamesSoFar { listed: Summary, answers: List<NameAnswer> }
+
+pub const max_names_so_far_size = header_size
+  + summary_size
+  + name_groups.max_checks * (8 + 6 + name_groups.max_groups / 8)
+  + crc_size
+
+// `names` is the master's names check.
+pub fn names_bookmark(names: Summary, so_far: NamesSoFar) -> List<u8> {
+  answers = so_far.answers.flat_map(answer => concat([
+    answer.seed.be_bytes(),
+    encode_flags(answer.matched),
+  ]))
+  bookmarked(names, frame(:names, encode_summary(so_far.listed) + answers))
+}
+
+pub fn decode_names_so_far(bytes: [u8]) -> NamesSoFar? {
+  claim if result is not none { is_intact(bytes) }
+
+  body = (try without_crc(bytes))[header_size..]
+  listed = try decode_summary(body.first_items(summary_size))
+  var input = cursor.new(body[summary_size..]), answers = List<NameAnswer>()
+  while not input.is_at_end() {
+    seed = input.be64() catch _ { return none }
+    matched = read_flags(edit input, name_groups.max_groups) catch _ { return none }
+    if matched.is_empty() or answers.size == name_groups.max_checks { return none }
+    answers.push(NameAnswer { seed, matched })
+  }
+
+  NamesSoFar { listed, answers }
+}

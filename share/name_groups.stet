@@ -7,8 +7,14 @@ import ./catalog { Entry }
 // This many checksums fit in a message, whatever the size of the school's copy.
 pub const max_groups = 16_000
 
+// Listing the names that are still in doubt takes one more round.
+pub const max_checks = 3
+
 // The server's checksum for each group.
 pub data NameCheck { seed: u64, sums: List<u32> } where 1 <= sums.size <= max_groups
+
+// Which groups of a check matched.
+pub data NameAnswer { seed: u64, matched: List<Bool> } where not matched.is_empty()
 
 // A file whose name and size the other end may not have. `file` is its position in this end's list.
 pub data Doubt { file: Size, digest: u64 }
@@ -43,4 +49,11 @@ pub fn NameCheck.compare(self, doubts: [Doubt]) -> List<Bool> {
 
 pub fn clear(edit doubts: List<Doubt>, seed: u64, matched: [Bool]) {
   doubts.retain(doubt => not matched[doubt.group(seed, matched.size)])
+}
+
+// What's still in doubt after some checks that were made earlier.
+pub fn left_by(answers: [NameAnswer], take doubts: List<Doubt>) -> List<Doubt> {
+  for answer in answers { clear(edit doubts, answer.seed, answer.matched) }
+
+  doubts
 }

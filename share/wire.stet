@@ -7,7 +7,7 @@ import leb128
 import ./blocks { BlockCount, FileSize, Summary, block_size }
 import ./catalog { Catalog }
 import ./groups { Grouping, Question, Scatter }
-import ./name_groups { NameCheck }
+import ./name_groups { NameAnswer, NameCheck }
 
 pub const magic = "mend/4\n"
 pub const folder_magic = "tree/2\n"
@@ -18,7 +18,7 @@ pub const hello_size = magic.size + summary_size + 1 + crc_size
 pub const folder_hello_size = folder_magic.size + 2 * summary_size + crc_size
 pub const checksum_size = 4
 pub const max_blocks_per_message = 16
-pub const max_names_size = max_blocks_per_message * block_size
+pub const max_names_size = max_blocks_per_message * block_size - summary_size
 pub const max_layers = 64
 
 // What the school begins with: its copy's summary, and whether the copy may be cut.
@@ -40,7 +40,7 @@ pub type Message =
   | blocks(first: u32, bytes: List<u8>)
   | resumed
   | name_check(NameCheck)
-  | names(List<u8>)
+  | names(check: Summary, bytes: List<u8>)
   | names_end(Summary)
   | finish(Summary)
   | stop(Reason)
@@ -152,7 +152,7 @@ pub fn encode(message: Message) -> List<u8> {
     :resumed => frame(:resumed, [])
     :name_check(check) =>
       frame(:name_check, concat([check.seed.be_bytes(), encode_checksums(check.sums)]))
-    :names(bytes) => frame(:names, bytes)
+    :names(check, bytes) => frame(:names, concat([encode_summary(check), bytes]))
     :names_end(summary) => frame(:names_end, encode_summary(summary))
     :finish(summary) => frame(:finish, encode_summary(summary))
     :stop(reason) => frame(:stop, [reason.code])
@@ -211,7 +211,10 @@ pub fn decode(bytes: [u8], own_blocks: BlockCount) -> Message fails Malformed {
     :blocks => :blocks(body.be32(0) else fail Malformed {}, body[4..])
     :resumed => :resumed
     :name_check => :name_check(decode_name_check(body) else fail Malformed {})
-    :names => :names(body)
+    :names => {
+      check = decode_summary(body.first_items(summary_size)) else fail Malformed {}
+      :names(check, body[summary_size..])
+    }
     :names_end => :names_end(decode_summary(body) else fail Malformed {})
     :holdings => fail Malformed {}
     :finish => :finish(decode_summary(body) else fail Malformed {})

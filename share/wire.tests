@@ -31,7 +31,7 @@ test "a message reads back as it was written" (first: u32, bytes: List<u8>, summ
   message: Message = each(
     :blocks(first, bytes),
     :resumed,
-    :names(bytes),
+    :names(summary, bytes),
     :names_end(summary),
     :finish(summary),
     :stop(each(Reason.all)),
@@ -98,6 +98,29 @@ test "a bookmark reads back, for just that many blocks and files" (
   expect decode_still_due(rest, blocks_due.size, files.size) == due
   expect decode_still_due(rest, blocks_due.size + 1, files.size) is none
   expect decode_still_due(rest, blocks_due.size, files.size + 1) is none
+}
+
+test "a bookmark of names reads back, up to the largest" (listed: Summary, answer: NameAnswer) {
+  largest = NameAnswer {
+    ..answer,
+    matched: List.filled_by(name_groups.max_groups, i => i % 2 == 0),
+  }
+
+  so_far = NamesSoFar { listed, answers: List.filled(each(0, 1, 3, 4), each(answer, largest)) }
+  rest = names_bookmark(listed, so_far)[bookmark_size..]
+  if so_far.answers.size <= 3 {
+    expect decode_names_so_far(rest) == so_far and rest.size <= max_names_so_far_size
+  } else {
+    expect decode_names_so_far(rest) is none
+  }
+}
+
+test "no bookmark of names can make the server panic" (listed: Summary, rest: List<u8>) {
+  _ = decode_names_so_far(frame(:names, concat([
+    each(encode_summary(listed), []),
+    each([u8(0); 8][..], []),
+    rest,
+  ])))
 }
 
 test "no flags can make either end panic" (count: u8, rest: List<u8>) {

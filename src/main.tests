@@ -1054,8 +1054,10 @@ test "a good folder gets only the two checks" {
 test "an empty folder gets the names, and then each file's blocks by themselves" {
   files = few_files()
   with_folder_server(files, () => {
-    expect messages(write_bytes("school", hello_for([]), 1s).bytes())
-      == [:names(catalog.encode_entries(entries_of(files))), :names_end(names_of(files))]
+    expect messages(write_bytes("school", hello_for([]), 1s).bytes()) == [
+      :names(names_of(files), catalog.encode_entries(entries_of(files))),
+      :names_end(names_of(files)),
+    ]
 
     held = wire.Holdings { digests: digests_of([]), sizes: [none, none, none] }
     expect messages(write_bytes("school", wire.encode_holdings(held), 1s).bytes()) == [
@@ -1274,7 +1276,7 @@ fn announcing(files: Files) -> List<wire.Message> {
     summary([])
   }
 
-  [:names(listing), :names_end(summary(listing)), :due(final_check, [])]
+  [:names(summary(listing), listing), :names_end(summary(listing)), :due(final_check, [])]
 }
 
 test "no name from the server has anything written outside the folder" {
@@ -2563,7 +2565,8 @@ fn expect_no_repeats(flags: Str, drops: [Drop], scale: Size = 1) {
 
   expect figure(process.stdout(), "blocks replaced") == received.size
 
-  listing = carried.arrived.flat_map(message => if message is :names(bytes) { bytes } else { [] })
+  listing =
+    carried.arrived.flat_map(message => if message is :names(_, bytes) { bytes } else { [] })
   listed = catalog.decode_entries(listing) else panic("the pieces of the list don't fit together")
   expect Set.of(listed.map(entry => entry.path)).size == listed.size
 }
@@ -2699,5 +2702,41 @@ test "whichever names the school lacks and wherever connections drop, no name co
     put_files(main_host(), "copy", held + own)
     expect_no_repeats("--folder copy", drops, scale: 5)
     expect saved_files("server") == files + own
+  })
+}
+
+test "names that arrived from another master are dropped, wherever the two lists differ" {
+  files = long_named_files()
+  gone = each(0, 20, 99)
+  held = each(Files(), files[50..], files[10..60])
+  with_folder_server(files, () => {
+    put_files(main_host(), "copy", held)
+    var server = OwnServer.new(), carried = Carried {}
+    process = start_relayed("--folder copy --retries 1")
+    relay(edit carried, 75_000)
+    main_host().run_function(() => io.Folder.open_to_edit("library").remove(files[gone].0))
+    server.restart()
+    relay(edit carried)
+
+    expect process.wait_for_exit(5s) == 0
+    expect saved_files("server") == files.filter(file => file != files[gone] or held.has(file))
+  })
+}
+
+test "a list that came of a garbled answer isn't carried on with" {
+  files = shelves()[..40]
+  answer = each(u8(0), 0xff)  // It says that no group matched, or that all did.
+  with_folder_server(files, () => {
+    put_files(main_host(), "copy", files[1..])
+    process = start_relayed("--folder copy --retries 1")
+    check = write_bytes("far", accept_school(), 1s).bytes()
+    garbled_answer = write_bytes("near", check, 1s).bytes().map(_ => answer)
+    _ = write_bytes("near", write_bytes("far", garbled_answer, 1s).bytes(), 100ms)
+    close("far")
+    close("near")
+
+    var carried = Carried {}
+    relay(edit carried)
+    expect process.wait_for_exit(1s) == 0 and saved_files("server") == files
   })
 }

@@ -1,14 +1,13 @@
 // Finds which of a folder's names and sizes differ in a school's copy.
 import server/listener { Connection }
 import /share/blocks { FileSize }
-import /share/name_groups { Doubt, NameCheck }
+import /share/catalog
+import /share/name_groups { Doubt, NameCheck, max_checks }
 import /share/wire { FolderHello, Holdings }
 import ./master { Library }
 import ./plan { round_trip }
+import ./resume { Start }
 import ./talk { answer_timeout }
-
-// Listing the names that are still in doubt takes one more round.
-const max_checks = 3
 
 // A check has up to this many groups for each that mismatched in the one before.
 const groups_per_mismatch = 32
@@ -19,11 +18,12 @@ pub fn compare_names(
   edit connection: Connection,
   library: Library,
   hello: FolderHello,
+  start: Start,
 ) -> Holdings? {
   claim if succeeds and result is some(held) { held.sizes.size == library.catalog.entries.size }
 
   // There are four rounds at most, whatever the school answers.
-  claim never uses network except [ask, send_names, read_holdings]
+  claim never uses network except [ask, send_resumed, send_names, read_holdings]
   claim ask.calls.size <= 3 and read_holdings.calls.size <= 1
 
   entries = library.catalog.entries
@@ -33,6 +33,22 @@ pub fn compare_names(
     return Holdings { digests: hello.digests, sizes }
   }
 
+  (doubts, size_sent) = if list_so_far(library, start) is some(begun) {
+    send_resumed(edit connection)
+    begun
+  } else {
+    (narrow_down(edit connection, library, hello), 0)
+  }
+
+  send_names(edit connection, library, listing(library, doubts)[size_sent..])
+  reply = try read_holdings(edit connection, doubts.size)
+  for i, doubt in doubts { sizes[doubt.file] = reply.sizes[i] }
+
+  Holdings { digests: reply.digests, sizes }
+}
+
+// Returns the files that have to be listed.
+fn narrow_down(edit connection: Connection, library: Library, hello: FolderHello) -> List<Doubt> {
   var doubts = copy library.doubts, narrowing = Narrowing.new(library.names.size, hello.names.size)
   while narrowing.next_group_count(listing(library, doubts).size) is some(groups) {
     seed = u64(Random.below(Int.max_value()))
@@ -42,16 +58,21 @@ pub fn compare_names(
     narrowing.record(matched)
   }
 
-  send_names(edit connection, library, listing(library, doubts))
-  reply = try read_holdings(edit connection, doubts.size)
-  for i, doubt in doubts { sizes[doubt.file] = reply.sizes[i] }
+  doubts
+}
 
-  Holdings { digests: reply.digests, sizes }
+// The files of a list that an earlier connection began, and how many of its bytes the school has.
+// If an answer was garbled on that connection, those may be of some other list, and are no use.
+fn list_so_far(library: Library, start: Start) -> (List<Doubt>, Size)? {
+  :names(so_far) = start else return none
+  doubts = name_groups.left_by(so_far.answers, library.doubts)
+  sent = listing(library, doubts).first_items(so_far.listed.size)
+  if catalog.summary_of(sent) == so_far.listed { (doubts, sent.size) } else { none }
 }
 
 // Tells a school that has all of the names that they're still the master's.
 pub fn confirm_names(edit connection: Connection, library: Library) {
-  connection.send(wire.encode(:resumed))
+  send_resumed(edit connection)
   send_names(edit connection, library, [])
 }
 
@@ -96,9 +117,13 @@ fn ask(edit connection: Connection, check: NameCheck) -> List<Bool> {
   wire.decode_matches(connection.read_exact(check.sums.size.ceil_div(8)), check.sums.size)
 }
 
+fn send_resumed(edit connection: Connection) { connection.send(wire.encode(:resumed)) }
+
 fn send_names(edit connection: Connection, library: Library, bytes: [u8]) {
   connection.read_timeout = answer_timeout + wire.travel_time(bytes.size)
-  for piece in bytes.chunks(wire.max_names_size) { connection.send(wire.encode(:names(piece))) }
+  for piece in bytes.chunks(wire.max_names_size) {
+    connection.send(wire.encode(:names(library.names, piece)))
+  }
 
   connection.send(wire.encode(:names_end(library.names)))
 }

@@ -2,10 +2,10 @@
 // makes no difference whether it has been restarted.
 import server/listener { Connection }
 import /share/blocks { block_size }
-import /share/wire { Due }
+import /share/wire { Due, NamesSoFar }
 import ./master { Master }
 
-pub type Start = afresh | due(Due)
+pub type Start = afresh | names(NamesSoFar) | due(Due)
 
 // Returns none if the bookmark is garbled. With no bookmark, or one for another master, the repair
 // starts afresh.
@@ -15,6 +15,9 @@ pub fn read_start(edit connection: Connection, master: Master) -> Start? {
   bookmark = try wire.decode_bookmark(connection.read_exact(wire.bookmark_size))
   size = Int(bookmark.size)
   if bookmark.check == master.summary { return :due(try read_due(edit connection, master, size)) }
+  if bookmark.check == master.library()?.names {
+    return :names(try read_names(edit connection, size))
+  }
 
   // It may be about a much larger master, so it isn't held in memory.
   var left = size
@@ -27,4 +30,9 @@ fn read_due(edit connection: Connection, master: Master, size: Size) -> Due? {
   file_count = master.library()?.catalog.entries.size else 0
   if size > wire.max_due_size(master.digests.size, file_count) { return none }
   wire.decode_still_due(connection.read_exact(size), master.digests.size, file_count)
+}
+
+fn read_names(edit connection: Connection, size: Size) -> NamesSoFar? {
+  if size > wire.max_names_so_far_size { return none }
+  wire.decode_names_so_far(connection.read_exact(size))
 }

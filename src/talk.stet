@@ -63,8 +63,9 @@ spec fn is_true(message: Message, master: Master) -> Bool {
   match message {
     :question(_) => true
     :due(summary, _) => summary == master.summary
-    :resumed | :name_check(_) | :names(_) => master.library() is not none
-    :names_end(names) => master.library() is some(library) and names == library.names
+    :resumed | :name_check(_) => master.library() is not none
+    :names(names, _) | :names_end(names) =>
+      master.library() is some(library) and names == library.names
     :blocks(first, bytes) => master.has_blocks(first, (bytes.size + 4095) / 4096, bytes)
     :finish(summary) =>
       summary == master.summary and (is_refused(master) or has_sent_all_it_needs(master))
@@ -156,7 +157,7 @@ fn repair_folder(
     return deliver_files(edit connection, master, library, due)
   }
 
-  held = naming.compare_names(edit connection, library, hello) else return
+  held = naming.compare_names(edit connection, library, hello, start) else return
   comparable = library.catalog.comparable_blocks(held.sizes)
   wanted = find_folder_damage(edit connection, master, comparable, held.digests)
   if wanted.has(true) {

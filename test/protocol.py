@@ -299,7 +299,7 @@ def check_folder_server(master, copy, due, wanted):
                 body, bits, ours, theirs = compare_names(ours, theirs, seed, groups)
                 assert message[1] == body
                 link.sendall(bits)
-            assert len(ours) < len(master) / 2 and message == (b"N", b"".join(ours))
+            assert len(ours) < len(master) / 2 and message == (b"N", names_check(master) + b"".join(ours))
             assert read_frame(stream) == (b"E", names_check(master))
             link.sendall(holdings(copy, master, ours))
 
@@ -334,7 +334,8 @@ def check_folder_school(master, copy, due, wanted):
                     assert stream.read(len(bits)) == bits
 
                 listing = b"".join(ours)
-                link.sendall(frame(b"N", listing[:3]) + frame(b"N", listing[3:]) + frame(b"E", names_check(master)))
+                for letter, piece in [(b"N", listing[:3]), (b"N", listing[3:]), (b"E", b"")]:
+                    link.sendall(frame(letter, names_check(master) + piece))
                 expected = holdings(copy, master, ours)
                 assert stream.read(len(expected)) == expected
 

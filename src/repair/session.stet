@@ -155,7 +155,7 @@ pub fn run(
         own.write(file, first, bytes)
         link.count_blocks(edit progress, first, count)
       }
-      :resumed | :name_check(_) | :names(_) | :names_end(_) => fail wire.Malformed {}
+      :resumed | :name_check(_) | :names(_, _) | :names_end(_) => fail wire.Malformed {}
       :finish(master) => return master
       :stop(reason) => fail Unfinished.stopped(reason)
     }

@@ -3,9 +3,10 @@ import file_details
 import io
 import settings
 import /share/blocks { Summary }
-import /share/catalog { Catalog, Entry }
+import /share/catalog { Entry }
 import /share/folders { Reading, name_of }
 import /share/wire
+import ./names { Names }
 import ./outcome { Disturbed, FileCounts, Outcome, StillDamaged }
 import ./patience { RetryCount }
 import ./progress { Progress }
@@ -150,7 +151,7 @@ fn talk_to(
 
   claim if succeeds { result.traffic.blocks > 0 or has_changed_nothing() }
 
-  var progress = Progress.new(), known: Catalog? = none
+  var progress = Progress.new(), known = Names.unknown
   ((entries, master), traffic) = retry.until_finished(
     server,
     retries,

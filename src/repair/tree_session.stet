@@ -4,9 +4,10 @@ import io
 import /share/blocks { FileSize, Summary, block_size }
 import /share/catalog { Catalog, Entry }
 import /share/folders { name_of }
-import /share/name_groups { Doubt }
+import /share/name_groups { NameAnswer }
 import /share/wire { Due, FolderHello, Holdings, Malformed }
 import ./held { Held, forgets_nothing }
+import ./names { Learned, Listing, Names }
 import ./progress { Download, Progress }
 import ./session { Link, Unfinished }
 import ./stock { Stock }
@@ -47,14 +48,13 @@ pub spec fn are_all_replaced(own: Stock, entries: [Entry]) -> Bool {
   }
 }
 
-// Returns the master's files, and their final check. `known` has the files of the master whose
-// download has begun.
+// Returns the master's files, and their final check.
 pub fn run(
   edit link: Link,
   folder: io.Folder,
   edit own: Stock,
   edit progress: Progress,
-  edit known: Catalog?,
+  edit known: Names,
   may_shrink: Bool,
 ) -> (List<Entry>, Summary) {
   claim if succeeds {
@@ -84,7 +84,7 @@ pub fn run(
   claim forgets_no_block(old own, own, folder)
   claim if succeeds { are_all_replaced(own, result.0) }
 
-  library = learn_names(edit link, own, bookmark(own, progress, known), known, may_shrink)
+  library = learn_names(edit link, own, progress, edit known, may_shrink)
   digests = comparable_digests(own, library.entries)
   loop {
     invariant link.traffic.blocks > 0
@@ -96,7 +96,7 @@ pub fn run(
       :question(question) => link.answer(question, digests)
       :due(master, chosen) => {
         progress.begin(Download { master, due: spread_due(chosen, own, library) })
-        known = library
+        known = :settled(library)
       }
       :blocks(first, bytes) => {
         count = bytes.size.ceil_div(block_size)
@@ -104,7 +104,7 @@ pub fn run(
         write_run(folder, edit own, library, first, bytes)
         link.count_blocks(edit progress, first, count)
       }
-      :resumed | :name_check(_) | :names(_) | :names_end(_) => fail Malformed {}
+      :resumed | :name_check(_) | :names(_, _) | :names_end(_) => fail Malformed {}
       :finish(master) => {
         confirm_replaced(own, library.entries)
         return (library.entries, master)
@@ -114,18 +114,23 @@ pub fn run(
   }
 }
 
-fn bookmark(own: Stock, progress: Progress, known: Catalog?) -> List<u8> {
-  library = known else return []
-  left = progress.download else panic("the files are noted when a download begins")
-  wire.due_bookmark(left.master, Due.of(left.due, library, sizes_held(own, library.entries)))
+fn bookmark(own: Stock, progress: Progress, known: Names) -> List<u8> {
+  match known {
+    :unknown => []
+    :arriving(listing) => listing.bookmark()
+    :settled(library) => {
+      left = progress.download else panic("the names are settled when a download begins")
+      wire.due_bookmark(left.master, Due.of(left.due, library, sizes_held(own, library.entries)))
+    }
+  }
 }
 
 // Returns the master's names and sizes, unless the repair has to be refused because of them.
 fn learn_names(
   edit link: Link,
   own: Stock,
-  mark: [u8],
-  known: Catalog?,
+  progress: Progress,
+  edit known: Names,
   may_shrink: Bool,
 ) -> Catalog {
   claim link.traffic.blocks == old link.traffic.blocks
@@ -140,60 +145,50 @@ fn learn_names(
   }
 
   own_entries = own.entries()
-  own_names = catalog.names_summary(own_entries)
-  digests = catalog.digests_summary(comparable_digests(own, own_entries))
-  link.send(concat([mark, wire.folder_hello(FolderHello { names: own_names, digests })]))
+  hello = FolderHello {
+    names: catalog.names_summary(own_entries),
+    digests: catalog.digests_summary(comparable_digests(own, own_entries)),
+  }
 
-  var doubts = name_groups.doubt_all(own_entries), listing = List<u8>(), is_resumed = false
+  link.send(bookmark(own, progress, known) + wire.folder_hello(hello))
+
+  // What's known only counts if the server says that it's carrying on from there.
+  var is_current = false
+  var doubts = name_groups.doubt_all(own_entries), answers = List<NameAnswer>()
   loop {
     match link.receive(0) {
-      :resumed => is_resumed = true
+      :resumed => is_current = true
       :name_check(check) => {
         matched = check.compare(doubts)
         name_groups.clear(edit doubts, check.seed, matched)
         link.send(wire.encode_matches(matched))
         link.traffic.rounds += 1
+        answers.push(NameAnswer { seed: check.seed, matched })
       }
-      :names(bytes) => listing.extend(bytes)
-      :names_end(names) => {
-        listed = catalog.decode_entries(listing) else fail Malformed {}
-        entries = if is_resumed {
-          (known else fail Malformed {}).entries
-        } else if names == own_names {
-          own_entries
+      :names(check, bytes) => {
+        if not is_current { known = :arriving(Listing { check, answers }) }
+        is_current = true
+        if edit known is :arriving(listing) {
+          listing.bytes.extend(bytes)
         } else {
-          cleared(own_entries, doubts) + listed
+          fail Malformed {}
+        }
+      }
+      :names_end(check) => {
+        if not is_current { known = :arriving(Listing { check, answers }) }
+        Learned { library, listed } = known.conclude(own_entries, check) catch e {
+          known = :unknown  // These names would never add up, however often they were resumed.
+          fail e
         }
 
-        library = assemble(entries, names)
         own.check(library.entries, may_shrink)
-        if not is_resumed and names != own_names { send_holdings(edit link, own, library, listed) }
+        if listed is some(entries) { send_holdings(edit link, own, library, entries) }
         return library
       }
       :question(_) | :due(_, _) | :blocks(_, _) | :finish(_) => fail Malformed {}
       :stop(reason) => fail Unfinished.stopped(reason)
     }
   }
-}
-
-fn cleared(entries: [Entry], doubts: [Doubt]) -> List<Entry> {
-  in_doubt = Set.of(doubts.map(doubt => doubt.file))
-  var kept = List<Entry>()
-  for file, entry in entries {
-    if not in_doubt.has(file) { kept.push(entry) }
-  }
-
-  kept
-}
-
-// Blocks are placed by these names and sizes, so they have to be exactly the server's.
-fn assemble(take entries: List<Entry>, names: Summary) -> Catalog fails Malformed {
-  claim if succeeds { catalog.names_summary(result.entries) == names }
-
-  entries.sort_by(entry => entry.path[..])
-  entries.dedup_by(entry => entry.path[..])
-  if catalog.names_summary(entries) != names { fail Malformed {} }
-  Catalog.new(entries) catch _ { fail Malformed {} }
 }
 
 fn send_holdings(edit link: Link, own: Stock, library: Catalog, listed: [Entry]) {

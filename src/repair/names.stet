@@ -1,0 +1,59 @@
+// What the school has learned of the master's names and sizes, which it keeps from one connection
+// to the next.
+import /share/blocks { Summary }
+import /share/catalog { Catalog, Entry }
+import /share/name_groups { NameAnswer }
+import /share/wire { Malformed }
+
+// The names are `settled` once a download has begun, and only then do the school's own change.
+pub type Names = unknown | arriving(Listing) | settled(Catalog)
+
+// `check` is the master's names check, and `bytes` is as much of its list as has come. That has the
+// entries that the school's `answers` didn't clear.
+pub data Listing { check: Summary, answers: List<NameAnswer>, bytes: List<u8> = [] }
+
+pub fn Listing.bookmark(self) -> List<u8> {
+  so_far = wire.NamesSoFar { listed: catalog.summary_of(@bytes), answers: @answers }
+  wire.names_bookmark(@check, so_far)
+}
+
+// `listed` has the files that the server has to be told about, or is none if it awaits no reply.
+pub data Learned { library: Catalog, listed: List<Entry>? = none }
+
+// Works out the master's files, once the server has ended its list with `check`.
+pub fn Names.conclude(self, own_entries: [Entry], check: Summary) -> Learned fails Malformed {
+  claim if succeeds { catalog.names_summary(result.library.entries) == check }
+
+  match self {
+    :unknown => fail Malformed {}
+    :settled(library) => Learned { library: assemble(library.entries, check) }
+    :arriving(_) if catalog.names_summary(own_entries) == check => Learned {
+      library: assemble(own_entries, check),
+    }
+    :arriving(listing) => {
+      listed = catalog.decode_entries(listing.bytes) else fail Malformed {}
+      Learned { library: assemble(cleared(own_entries, listing.answers) + listed, check), listed }
+    }
+  }
+}
+
+fn cleared(entries: [Entry], answers: [NameAnswer]) -> List<Entry> {
+  doubts = name_groups.left_by(answers, name_groups.doubt_all(entries))
+  in_doubt = Set.of(doubts.map(doubt => doubt.file))
+  var kept = List<Entry>()
+  for file, entry in entries {
+    if not in_doubt.has(file) { kept.push(entry) }
+  }
+
+  kept
+}
+
+// Blocks are placed by these names and sizes, so they have to be exactly the server's.
+fn assemble(take entries: List<Entry>, names: Summary) -> Catalog fails Malformed {
+  claim if succeeds { catalog.names_summary(result.entries) == names }
+
+  entries.sort_by(entry => entry.path[..])
+  entries.dedup_by(entry => entry.path[..])
+  if catalog.names_summary(entries) != names { fail Malformed {} }
+  Catalog.new(entries) catch _ { fail Malformed {} }
+}
