@@ -100,6 +100,10 @@ def encode_bits(flags):
     return sum(bit << at for at, bit in enumerate(flags)).to_bytes((len(flags) + 7) // 8, "little")
 
 
+def decode_bits(bits, count):
+    return [int.from_bytes(bits, "little") >> at & 1 for at in range(count)]
+
+
 def summary(file):
     return struct.pack(">Q", len(file)) + hashlib.sha256(file).digest()
 
@@ -117,6 +121,20 @@ def read_frame(stream):
     body = stream.read(length)
     assert stream.read(4) == frame(letter, body)[-4:]
     return letter, body
+
+
+def bookmark(check, letter, body):
+    message = frame(letter, body)
+    return with_crc(b"back/1\n" + check + struct.pack(">I", len(message))) + message
+
+
+def due_bookmark(check, blocks, missing=(), too_long=()):
+    return bookmark(check, b"D", b"".join(map(encode_flags, [blocks, missing, too_long])))
+
+
+def names_bookmark(check, listing, answers):
+    checks = b"".join(struct.pack(">Q", seed) + encode_flags(matched) for seed, matched in answers)
+    return bookmark(check, b"N", summary(listing) + checks)
 
 
 def play_school(copy, master, hello, may_shrink=False):
@@ -180,6 +198,12 @@ def check_server(master):
         copy = master + b"junk"
         assert play_school(copy, master, summary(copy)) == (0, [])
         assert play_school(copy, master, summary(copy), may_shrink=True) == (1, [1499])
+
+        with socket.create_connection(("127.0.0.1", PORT), timeout=60) as link:
+            link.sendall(due_bookmark(summary(master), [n == 7 for n in range(1500)]))
+            link.sendall(with_crc(MAGIC + summary(master)[:8] + bytes(33)))
+            expected = frame(b"B", struct.pack(">I", 7) + blocks_of(master)[7]) + frame(b"F", summary(master))
+            assert link.makefile("rb").read() == expected
     finally:
         server.kill()
         server.wait()
@@ -197,7 +221,7 @@ def check_school(master):
         listener.settimeout(60)
         address = f"127.0.0.1:{listener.getsockname()[1]}"
         command = [os.environ["BIN"] + "/repair", "--server", address, "--file", "copy", "--shrink"]
-        school = subprocess.Popen(command)
+        school = subprocess.Popen([*command, "--retries", "1"])
         try:
             with listener.accept()[0] as link:
                 link.settimeout(60)
@@ -209,6 +233,13 @@ def check_school(master):
                     assert stream.read(len(expected)) == expected
                 link.sendall(frame(b"D", summary(master) + encode_flags([290 <= n < 306 for n in range(1499)])))
                 link.sendall(frame(b"B", struct.pack(">I", 290) + master[290 * BLOCK : 306 * BLOCK]))
+                link.shutdown(socket.SHUT_WR)
+            with listener.accept()[0] as link:
+                link.settimeout(60)
+                stream = link.makefile("rb")
+                expected = due_bookmark(summary(master), [n == 1499 for n in range(1500)])
+                expected += with_crc(MAGIC + summary(copy)[:8] + bytes(32) + b"\x01")
+                assert stream.read(len(expected)) == expected
                 link.sendall(frame(b"B", struct.pack(">I", 1499) + master[1499 * BLOCK :]))
                 link.sendall(frame(b"F", summary(master)))
                 assert stream.read() == b""
@@ -284,6 +315,18 @@ def write_folder(top, folder):
             file.write(contents)
 
 
+def last_bookmark(master):
+    """For the copy in check_folders, once it has all of its blocks but the last."""
+    block_count = sum(len(blocks_of(file)) for file in master.values())
+    missing, too_long = ([path == name for path in sorted(master)] for name in (b"a.empty", b"a/200"))
+    return due_bookmark(contents_check(master), [n == 501 for n in range(block_count)], missing, too_long)
+
+
+def last_messages(master, wanted):
+    messages = [(b"R", b""), (b"E", names_check(master)), (b"B", wanted[-1]), (b"F", contents_check(master))]
+    return b"".join(frame(*message) for message in messages)
+
+
 def check_folder_server(master, copy, due, wanted):
     write_folder(b"master-folder", master)
     command = [os.environ["PROGRAM"], "--listen", f"127.0.0.1:{PORT}", "--master", "master-folder"]
@@ -293,12 +336,13 @@ def check_folder_server(master, copy, due, wanted):
         with socket.create_connection(("127.0.0.1", PORT), timeout=60) as link:
             stream = link.makefile("rb")
             link.sendall(folder_hello(copy))
-            ours, theirs = entries(master), entries(copy)
+            ours, theirs, answers = entries(master), entries(copy), []
             while (message := read_frame(stream))[0] == b"C":
                 seed, groups = int.from_bytes(message[1][:8], "big"), len(message[1]) // 4 - 2
                 body, bits, ours, theirs = compare_names(ours, theirs, seed, groups)
                 assert message[1] == body
                 link.sendall(bits)
+                answers.append((seed, decode_bits(bits, groups)))
             assert len(ours) < len(master) / 2 and message == (b"N", names_check(master) + b"".join(ours))
             assert read_frame(stream) == (b"E", names_check(master))
             link.sendall(holdings(copy, master, ours))
@@ -310,6 +354,16 @@ def check_folder_server(master, copy, due, wanted):
             for body in wanted:
                 assert read_frame(stream) == (b"B", body)
             assert read_frame(stream) == (b"F", contents_check(master))
+
+        with socket.create_connection(("127.0.0.1", PORT), timeout=60) as link:
+            stream, listing = link.makefile("rb"), b"".join(ours)
+            link.sendall(names_bookmark(names_check(master), listing[:3], answers) + folder_hello(copy))
+            for message in [(b"R", b""), (b"N", names_check(master) + listing[3:]), (b"E", names_check(master))]:
+                assert read_frame(stream) == message
+
+        with socket.create_connection(("127.0.0.1", PORT), timeout=60) as link:
+            link.sendall(last_bookmark(master) + folder_hello(copy))
+            assert link.makefile("rb").read() == last_messages(master, wanted)
     finally:
         server.kill()
         server.wait()
@@ -321,21 +375,29 @@ def check_folder_school(master, copy, due, wanted):
         listener.settimeout(60)
         address = f"127.0.0.1:{listener.getsockname()[1]}"
         command = [os.environ["BIN"] + "/repair", "--server", address, "--folder", "copy-folder", "--shrink"]
-        school = subprocess.Popen(command)
+        school = subprocess.Popen([*command, "--retries", "1"])
         try:
             with listener.accept()[0] as link:
                 link.settimeout(60)
                 stream = link.makefile("rb")
                 assert stream.read(91) == folder_hello(copy)
-                ours, theirs = entries(master), entries(copy)
+                ours, theirs, answers = entries(master), entries(copy), []
                 for seed, groups in [(MASK, 13), (7, 40)]:
                     body, bits, ours, theirs = compare_names(ours, theirs, seed, groups)
                     link.sendall(frame(b"C", body))
                     assert stream.read(len(bits)) == bits
+                    answers.append((seed, decode_bits(bits, groups)))
 
                 listing = b"".join(ours)
-                for letter, piece in [(b"N", listing[:3]), (b"N", listing[3:]), (b"E", b"")]:
-                    link.sendall(frame(letter, names_check(master) + piece))
+                link.sendall(frame(b"N", names_check(master) + listing[:3]))
+                link.shutdown(socket.SHUT_WR)
+            with listener.accept()[0] as link:
+                link.settimeout(60)
+                stream = link.makefile("rb")
+                expected = names_bookmark(names_check(master), listing[:3], answers) + folder_hello(copy)
+                assert stream.read(len(expected)) == expected
+                link.sendall(frame(b"R", b"") + frame(b"N", names_check(master) + listing[3:]))
+                link.sendall(frame(b"E", names_check(master)))
                 expected = holdings(copy, master, ours)
                 assert stream.read(len(expected)) == expected
 
@@ -344,7 +406,14 @@ def check_folder_school(master, copy, due, wanted):
                 expected = answer(comparable(copy, master), *question)
                 assert stream.read(len(expected)) == expected
                 link.sendall(frame(b"D", due))
-                link.sendall(b"".join(frame(b"B", body) for body in wanted) + frame(b"F", contents_check(master)))
+                link.sendall(b"".join(frame(b"B", body) for body in wanted[:-1]))
+                link.shutdown(socket.SHUT_WR)
+            with listener.accept()[0] as link:
+                link.settimeout(60)
+                stream = link.makefile("rb")
+                assert stream.read(len(last_bookmark(master))) == last_bookmark(master)
+                assert stream.read(91).startswith(b"tree/2\n")
+                link.sendall(last_messages(master, wanted))
                 assert stream.read() == b""
             assert school.wait(timeout=60) == 0
         finally:
