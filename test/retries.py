@@ -1,105 +1,13 @@
 #!/usr/bin/env python3
 """Runs the built programs with --retries, through a relay that cuts or garbles connections."""
-import contextlib
 import os
 import random
-import socket
-import subprocess
-import threading
 import time
 from pathlib import Path
 
-PORT = int(os.environ["PORT"])
+from relay_helpers import Relay, expect_error, expect_repair, expect_waits, serving
+
 rng = random.Random(1)
-
-
-def start(function, *args):
-    threading.Thread(target=function, args=args, daemon=True).start()
-
-
-@contextlib.contextmanager
-def serving(master):
-    command = [os.environ["PROGRAM"], "--listen", f"127.0.0.1:{PORT}", "--master", master]
-    server = subprocess.Popen(command, stdout=subprocess.PIPE)
-    try:
-        assert server.stdout.readline().startswith(b"listening on")
-        yield
-    finally:
-        server.kill()
-        server.wait()
-
-
-class Relay:
-    """Each of `faults` is for one connection, and is either "garble" or the bytes to cut it after."""
-
-    def __init__(self, *faults, is_listening=True):
-        self.faults, self.connections, self.passed = list(faults), 0, 0
-        self.listener = socket.socket()
-        self.listener.bind(("127.0.0.1", 0))
-        if is_listening:
-            self.listen()
-
-    def listen(self):
-        self.listener.listen()
-        start(self.serve)
-
-    def serve(self):
-        while True:
-            with self.listener.accept()[0] as near, socket.create_connection(("127.0.0.1", PORT)) as far:
-                self.connections += 1
-                start(self.carry_up, near, far)
-                self.carry_down(far.makefile("rb"), near, self.faults.pop(0) if self.faults else None)
-                for end, how in [(near, socket.SHUT_WR), (far, socket.SHUT_RDWR)]:
-                    with contextlib.suppress(OSError):  # That end may have gone already.
-                        end.shutdown(how)
-
-    def carry_up(self, near, far):
-        with contextlib.suppress(OSError):
-            while piece := near.recv(1 << 16):
-                far.sendall(piece)
-
-    def carry_down(self, stream, near, fault):
-        left = fault if isinstance(fault, int) else 1 << 60
-        while left > 0 and (header := stream.read(5)):
-            message = bytearray(header + stream.read(int.from_bytes(header[1:], "big") + 4))
-            if fault == "garble" and header.startswith(b"F"):
-                message[-1] ^= 1
-            piece = message[:left]
-            left -= len(piece)
-            self.passed += len(piece)
-            near.sendall(piece)
-
-    def start_repair(self, *flags, copy=("--file", "copy")):
-        address = f"127.0.0.1:{self.listener.getsockname()[1]}"
-        command = [os.environ["BIN"] + "/repair", "--server", address, *copy, *flags]
-        return subprocess.Popen(command, stdout=subprocess.PIPE, stderr=subprocess.PIPE, text=True)
-
-
-def expect_waits(lines, waits):
-    assert len(lines) == len(waits), lines
-    assert all(line.endswith(f"trying again in {wait} s") for line, wait in zip(lines, waits)), lines
-
-
-def expect_error(process, waits=(), words="", exit_code=1):
-    stdout, stderr = process.communicate(timeout=120)
-    assert (process.returncode, stdout) == (exit_code, "") and words in stderr, stderr
-    assert stderr.count("trying again") == len(waits), stderr
-    if exit_code == 1:
-        # A build for tests follows the error with an indented trace.
-        *lines, error = [line for line in stderr.splitlines() if not line.startswith("  ")]
-        assert error.startswith("error: "), stderr
-        expect_waits(lines, waits)
-
-
-def expect_repair(relay, process, waits):
-    stdout, stderr = process.communicate(timeout=120)
-    assert process.returncode == 0, stderr
-    expect_waits(stderr.splitlines(), waits)
-    verdict, *lines = stdout.splitlines()
-    report = {key: int(value) for key, value in (line.split(": ") for line in lines)}
-    print(report)
-    assert verdict.startswith("the copy is repaired") and report["bytes received"] == relay.passed
-    return report
 
 
 def repair_file(copy, *faults):
