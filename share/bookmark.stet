@@ -15,6 +15,7 @@ pub data Due { blocks: List<Bool>, missing: List<Bool> = [], too_long: List<Bool
 // `held` has the copy's size for each of the master's files, or none if that's missing.
 pub fn Due.of(take blocks_due: List<Bool>, library: Catalog, held: [FileSize?]) -> Due {
   require held.size == library.entries.size
+  claim result.blocks == blocks_due
 
   Due {
     blocks: blocks_due,

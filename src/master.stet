@@ -168,6 +168,17 @@ pub fn Master.confirm_file(self, position: Size) {
 // This goes by the name, since the rest of a half-copied file may arrive as a new one in its place.
 pub fn Master.confirm_size(self, position: Size) {
   claim never uses files except [io.stat, io.Folder.stat]
+  claim if succeeds {
+    match @source {
+      :file(_, path) => any io.stat(asked) returned some(stat) {
+        asked == path and stat.size == @summary.size
+      }
+      :folder(_, library) => library.catalog.entries.get(position) is some(entry)
+        and any io.Folder.stat(_, name) returned some(stat) {
+          name == folders.name_of(entry.path) and stat.size == entry.size
+        }
+    }
+  }
 
   match @source {
     :file(file, path) => if not is_file_of_size(io.stat(path), @summary.size) {

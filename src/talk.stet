@@ -67,14 +67,45 @@ spec fn is_true(message: Message, master: Master) -> Bool {
     :names(names, _) | :names_end(names) =>
       master.library() is some(library) and names == library.names
     :blocks(first, bytes) => master.has_blocks(first, (bytes.size + 4095) / 4096, bytes)
-    :finish(summary) =>
-      summary == master.summary and (is_refused(master) or has_sent_all_it_needs(master))
+    :finish(summary) => summary == master.summary
     :stop(:impossible) => find_damage failed Impossible(_)
     :stop(:busy) => false  // Only `send_goodbye` says that.
     :stop(:master_failed) =>
       Master.read_blocks failed _ or Master.confirm_file failed _ or Master.confirm_size failed _
     :stop(:has_folder) => master.library() is not none
     :stop(:has_file) => master.library() is none
+  }
+}
+
+// Whether a file's size has been confirmed, and was again after any blocks were sent.
+spec fn is_size_confirmed(file: Int) -> Bool {
+  (any Master.confirm_size(_, position) returned _ { position == file })
+    and after send_blocks returned _ {
+      any Master.confirm_size(_, position) returned _ { position == file }
+    }
+}
+
+// Whether that's so of each file that the school has said is longer than the master's.
+spec fn are_cuts_confirmed(master: Master) -> Bool {
+  if master.library() is some(library) {
+    (every naming.compare_names returned reply {
+      every file, entry in library.catalog.entries {
+        if reply is some(held) and held.sizes.get(file) is some(some(size)) and size > entry.size {
+          is_size_confirmed(file)
+        }
+      }
+    })
+      and every resume.read_start returned start {
+        if start is some(:due(due)) {
+          every file, is_too_long in due.too_long { not is_too_long or is_size_confirmed(file) }
+        }
+      }
+  } else {
+    every read_hello returned greeting {
+      if greeting is some(:file(hello)) and hello.may_shrink {
+        hello.summary.size <= master.summary.size or is_size_confirmed(0)
+      }
+    }
   }
 }
 
@@ -99,6 +130,26 @@ pub fn repair(edit connection: Connection, master: Master) {
   claim before Connection.send(_, _) {
     if is_refused(master) {
       last wire.encode(message) returned _ and message is :finish(_)
+    }
+  }
+
+  claim before wire.encode(message) {
+    if message is :finish(_) { is_refused(master) or has_sent_all_it_needs(master) }
+  }
+
+  // A school only cuts its copy at the final check.
+  claim before wire.encode(message) {
+    if message is :finish(_) { are_cuts_confirmed(master) }
+  }
+
+  // A school that says what's still due from this master is asked nothing, and is sent just that.
+  claim before find_damage(_, _, _) { not resume.read_start returned some(:due(_)) }
+  claim before naming.compare_names(_, _, _, _) { not resume.read_start returned some(:due(_)) }
+  claim never uses send_run except [send_blocks]
+  claim send_blocks.calls.size <= 1
+  claim before send_blocks(_, _, wanted) {
+    every resume.read_start returned start {
+      if start is some(:due(due)) { wanted == due.blocks }
     }
   }
 
@@ -195,6 +246,14 @@ fn deliver(edit connection: Connection, master: Master, wanted: [Bool], too_long
 
 // Returns false, once it has told the school why, if the master's file has another size by now.
 fn confirm_sizes(edit connection: Connection, master: Master, too_long: [Bool]) -> Bool {
+  claim if succeeds and result {
+    every file, is_too_long in too_long {
+      if is_too_long {
+        any Master.confirm_size(_, position) returned _ { position == file }
+      }
+    }
+  }
+
   for file, is_too_long in too_long {
     if not is_too_long { continue }
     master.confirm_size(file) catch e {
@@ -361,7 +420,10 @@ fn find_damage(edit connection: Connection, ours: [u64], sizes: [BlockSize]) -> 
 fn ask(edit connection: Connection, question: Question, digests: [u64], edit search: Search) {
   // It sends and reads just the bytes that `wire.round_size` counts.
   claim Connection.send.calls.size <= 1
-  claim before Connection.send(_, bytes) { bytes == wire.encode(:question(question)) }
+  claim before Connection.send(_, bytes) {
+    last wire.encode(asked) returned encoded and bytes == encoded and asked == :question(question)
+  }
+
   claim if succeeds {
     connection.consumed.size
       == old connection.consumed.size + 4 * question.groupings.sum(grouping => grouping.checks())
@@ -453,6 +515,12 @@ fn send_blocks(edit connection: Connection, master: Master, wanted: [Bool]) -> B
         any send_run(_, _, from, size) returned true { from <= block < from + size }
       }
     }
+  }
+
+  // No other block is sent, and none twice.
+  claim before send_run(_, _, first, count) {
+    (every block in first..first + count { wanted.get(block) == true })
+      and every send_run(_, _, from, size) returned _ { from + size <= first }
   }
 
   var next = 0

@@ -98,6 +98,8 @@ pub fn Link.receive(edit self, own_blocks: BlockCount) -> Message {
     }
   }
 
+  claim if succeeds { last wire.decode returned message and result == message }
+
   header = @read(wire.header_size)
   wire.decode(concat([header, @read(wire.size_after(header, own_blocks))]), own_blocks)
 }
