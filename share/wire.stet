@@ -75,7 +75,8 @@ Malformed is Shown {
   }
 }
 
-// The school's first message. It has a CRC, since everything past the size in it is downloaded.
+// What the school sends first, unless it has a bookmark. It has a CRC, since everything past the
+// size in it is downloaded.
 pub fn hello(copy_summary: Summary, may_shrink: Bool = false) -> List<u8> {
   flag: u8 = if may_shrink { 1 } else { 0 }
   with_crc(concat([magic, encode_summary(copy_summary), [flag]]))

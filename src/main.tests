@@ -2475,7 +2475,7 @@ test "whatever a master folder has, some file is served and the rest is owned up
   })
 }
 
-// The next tests are about carrying on after a drop. test/retries.py has the ticket's cases.
+// The next tests are about carrying on after a drop. test/drops.py has the ticket's cases.
 
 // Restarting the scene's own server would end the school too, so these tests start their own.
 type OwnServer { process: HostProcess }

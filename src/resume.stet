@@ -10,13 +10,18 @@ pub type Start = afresh | names(NamesSoFar) | due(Due)
 // Returns none if the bookmark is garbled. With no bookmark, or one for another master, the repair
 // starts afresh.
 pub fn read_start(edit connection: Connection, master: Master) -> Start? {
-  // A bookmark is gone by exactly when it has this master's final check.
+  // The school's blocks are taken from its bookmark exactly when that has this master's final
+  // check.
   claim if succeeds and result is some(start) {
     (start is :due(_))
       == any wire.decode_bookmark returned some(bookmark) { bookmark.check == master.summary }
   }
 
   claim if succeeds and result is some(:due(due)) { wire.decode_still_due returned some(due) }
+  claim if succeeds and result is some(:names(so_far)) {
+    wire.decode_names_so_far returned some(so_far)
+  }
+
   claim never uses network except [Connection.peek, Connection.read_exact, Connection.read_some]
 
   if connection.peek(wire.bookmark_magic.size) != wire.bookmark_magic { return :afresh }
