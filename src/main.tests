@@ -2333,6 +2333,17 @@ test "a copy isn't cut if the master grows while the school waits to try again" 
   })
 }
 
+test "a file isn't cut if the master's folder has been replaced by one where it's longer" {
+  file = library(50_000)
+  with_book(:in_folder, file[..20_480], file, () => {
+    main_host().run_function(() => io.rename("library", "earlier"))
+    put_files(main_host(), "library", [("book", file)])
+    result = run_command("--server server:8090 --folder copy --shrink", program: "repair")
+    expect result.exit_code == 1 and result.stderr.contains(master_error)
+    expect Shape.in_folder.saved() == file
+  })
+}
+
 // Carries the school's next connection. Before each of the server's turns, it lets the server get
 // as far as it can, and calls `meanwhile` with the number of that turn.
 fn relay_by_turns(meanwhile: fn(Size)) {

@@ -6,10 +6,15 @@ import /share/folders { Reading }
 import /share/name_groups { Doubt }
 
 // `summary` is the final check. A folder's `digests` are those of each of its files in turn.
-pub type Master { source: Source, pub readonly summary: Summary, pub readonly digests: List<u64> }
+pub type Master {
+  path: Path,
+  source: Source,
+  pub readonly summary: Summary,
+  pub readonly digests: List<u64>,
+}
 
 // It stays open, so a running server still has its blocks if a new one is put in its place.
-type Source = file(io.File, Path) | folder(io.Folder, Library)
+type Source = file(io.File) | folder(io.Folder, Library)
 
 // What a folder held at startup. There's one of `files` for each of the catalog's entries, and
 // `names` is the check of their names and sizes. Each school's checks of those begin with `doubts`.
@@ -45,14 +50,14 @@ NoFiles is Shown {
 }
 
 pub fn open(path: Path) -> Master {
-  if io.stat(path)?.kind == :folder { return open_folder(io.Folder.open_to_read(path)) }
+  if io.stat(path)?.kind == :folder { return open_folder(path, io.Folder.open_to_read(path)) }
 
   file = io.open(path)
   index = blocks.index(file)
-  Master { source: :file(file, path), summary: index.summary, digests: index.digests }
+  Master { path, source: :file(file), summary: index.summary, digests: index.digests }
 }
 
-fn open_folder(take folder: io.Folder) -> Master {
+fn open_folder(master_path: Path, take folder: io.Folder) -> Master {
   // Only the folder's own methods reach a file, and they follow no link.
   claim never uses files except [
     io.Folder.walk,
@@ -85,7 +90,7 @@ fn open_folder(take folder: io.Folder) -> Master {
   }
 
   warn_of_left_out(everything)
-  Master { source: :folder(folder, library), summary, digests }
+  Master { path: master_path, source: :folder(folder, library), summary, digests }
 }
 
 type Listing = Map<catalog.FilePath, io.Stat>
@@ -131,7 +136,7 @@ pub fn Master.read_blocks(self, first: Size, count: Size) -> List<u8> {
   digests = @digests[first..first + count]
   size = min(count * block_size, @bytes_left(first))
   match @source {
-    :file(file, _) => read_unchanged(file, first, size, digests)
+    :file(file) => read_unchanged(file, first, size, digests)
     :folder(folder, library) => {
       place = library.catalog.place_of(first) else panic("the catalog has every block")
       file = folder.open(folders.name_of(library.catalog.entries[place.file].path))
@@ -165,13 +170,14 @@ pub fn Master.confirm_file(self, position: Size) {
 
 // Fails unless a file still has its size from startup. A single file's position is 0.
 //
-// This goes by the name, since the rest of a half-copied file may arrive as a new one in its place.
+// This goes by the name, since the rest of a half-copied master may arrive as a new one in its
+// place.
 pub fn Master.confirm_size(self, position: Size) {
-  claim never uses files except [io.stat, io.Folder.stat]
+  claim never uses files except [io.stat, io.Folder.open_to_read, io.Folder.stat]
   claim if succeeds {
     match @source {
-      :file(_, path) => any io.stat(asked) returned some(stat) {
-        asked == path and stat.size == @summary.size
+      :file(_) => any io.stat(asked) returned some(stat) {
+        asked == @path and stat.size == @summary.size
       }
       :folder(_, library) => library.catalog.entries.get(position) is some(entry)
         and any io.Folder.stat(_, name) returned some(stat) {
@@ -181,13 +187,13 @@ pub fn Master.confirm_size(self, position: Size) {
   }
 
   match @source {
-    :file(file, path) => if not is_file_of_size(io.stat(path), @summary.size) {
+    :file(file) => if not is_file_of_size(io.stat(@path), @summary.size) {
       fail FileChanged { file: file.name }
     }
     :folder(folder, library) => {
       entry = library.catalog.entries[position]
       name = folders.name_of(entry.path)
-      if not is_file_of_size(folder.stat(name), entry.size) {
+      if not is_file_of_size(io.Folder.open_to_read(@path).stat(name), entry.size) {
         fail FileChanged { file: folder.name_of(name) }
       }
     }
