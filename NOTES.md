@@ -1,7 +1,8 @@
 # Notes
 
 ## Open questions
-None.
+- Is it enough that the server confirms a size just before its final check (rule 17)? On a slow link, the last blocks can take minutes to arrive after that. A later look would cost each `--shrink` another round trip, and would still miss growth just after the cut.
+- Should names restore the retries after all? A list that takes more connections than `--retries` allows still fails, with advice to run the repair again, and a new run starts the list again.
 
 ## Rules that must always hold
 A copy is a file or a folder. For a folder, the rules are about the master's files in it, taken together. With `--retries`, a repair may take several connections. Rule 13 is then about each of them. Rules 2, 3 and 4 are about each search, which rule 18 limits, and the others are about the whole run.
@@ -40,7 +41,7 @@ A copy is a file or a folder. For a folder, the rules are about the master's fil
 - If the master changes while the server reads it at startup, the server exits with 1. It goes by each file's size and time, so it misses a change that keeps both. It also exits with 1 if any file or subfolder of the master can't be read.
 - If a block that's due to be sent has changed in the master, that repair stops, and the server logs it.
 - A repair needs a file of the master's folder if the school lacks it, or is due any of its blocks. If one of those has vanished, or has a new size or time and other bytes, the repair stops before any block is sent. One that was only touched, or was put back as it was, is still served. Files that are added after startup aren't.
-- If a file is to be cut, the server looks at its own file's size before the first block, and again just before the final check. Growth after that, while the last messages cross the link, is missed. It goes by the name, so a file that has shrunk, vanished or been replaced by one of another size stops the repair too. Without a cut, a single master that's replaced is still served as it was.
+- If a file is to be cut, the server looks at its own file's size before the first block, and again just before the final check. Growth after that, while the last messages cross the link, is missed. It goes by the name, so a file that has shrunk, vanished or been replaced by one of another size stops the repair too. Without a cut, a master that's replaced whole is still served as it was.
 - A message that's garbled on the way to the school ends that connection. A retry, or the next run, keeps the blocks that came before it.
 - A hello that's garbled gets no question and no block. The server hangs up, so to the school it's a connection that ended early.
 - The server also hangs up on a program that speaks an earlier version of the protocol, so both ends have to be updated together. A school can't tell that from a dropped link, and uses up its retries on it.
