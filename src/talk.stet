@@ -145,6 +145,7 @@ pub fn repair(edit connection: Connection, master: Master) {
   // A school that says what's still due from this master is asked nothing, and is sent just that.
   claim before find_damage(_, _, _) { not resume.read_start returned some(:due(_)) }
   claim before naming.compare_names(_, _, _, _) { not resume.read_start returned some(:due(_)) }
+  claim never uses Master.read_blocks except [send_run]
   claim never uses send_run except [send_blocks]
   claim send_blocks.calls.size <= 1
   claim before send_blocks(_, _, wanted) {
