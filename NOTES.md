@@ -1,9 +1,5 @@
 # Notes
 
-## Open questions
-- Is it enough that the server confirms a size just before its final check (rule 17)? On a slow link, the last blocks can take minutes to arrive after that. A later look would cost each `--shrink` another round trip, and would still miss growth just after the cut.
-- Should names restore the retries after all? A list that takes more connections than `--retries` allows still fails, with advice to run the repair again, and a new run starts the list again.
-
 ## Rules that must always hold
 A copy is a file or a folder. For a folder, the rules are about the master's files in it, taken together. With `--retries`, a repair may take several connections. Rule 13 is then about each of them. Rules 2, 3 and 4 are about each search, which rule 18 limits, and the others are about the whole run.
 
