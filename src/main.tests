@@ -5,7 +5,6 @@ import cursor
 import file_details
 import io
 import leb128
-import random
 import sha256
 import sim
 import system { FsError, OpenFile }
@@ -17,14 +16,14 @@ import /share/blocks { Summary, block_size }
 import /share/catalog { Entry }
 import /share/groups { Grouping, Question, Scatter }
 import /share/wire
-import ./repair/main as school
+import /src/repair/main as school
+import ./scenes/helpers/samples {
+  BlockState, BlockStates, DrawnFolder, FileState, FileStates, Files, SizeKind, damaged,
+  draw_folder, draw_shelf, few_files, full_size, many_blocks, numbers_of, random_bytes, shelves,
+  size_of, two_books,
+}
 
 with scenarios, Sectors = BadSectors {}
-
-fn library(size: Size) -> List<u8> {
-  var rng = random.new(size)
-  rng.bytes(size)
-}
 
 fn summary(file: [u8]) -> Summary { Summary { size: file.size, sha256: sha256.sha256(file) } }
 
@@ -41,12 +40,6 @@ fn with_server_program(server: fn() -> u8, file: [u8], scene: fn()) {
     other_programs: _ => with Disk = WornDisk {} { school.main() },
     scene,
   )
-}
-
-fn damaged(file: [u8], bad_blocks: [Int]) -> List<u8> {
-  var bytes = copy file
-  for block in bad_blocks { bytes[block * block_size] ^= 1 }
-  bytes
 }
 
 fn run_repair(machine: Str = "school", flags: Str = "") -> CommandResult {
@@ -76,7 +69,7 @@ fn with_crc(parts: [[u8]]) -> List<u8> {
 }
 
 test "a good copy gets only the final check" {
-  file = library(3 * block_size)
+  file = random_bytes(3 * block_size)
   with_server(file, () => {
     whole_file = concat([[0, 0, 0, 0, 0, 0, 0x30, 0], sha256.sha256(file)])
     reply = write_bytes("school", with_crc(["mend/4\n", whole_file, [0]]), 1s)
@@ -86,7 +79,7 @@ test "a good copy gets only the final check" {
 }
 
 test "an empty copy gets every block, and then the final check" {
-  file = library(17 * block_size + 5)
+  file = random_bytes(17 * block_size + 5)
   with_server(file, () => {
     expect write_bytes("school", wire.hello(summary([])), 1s).bytes() == concat([
       with_crc([['D', 0, 0, 0, 42, 0, 0, 0, 0, 0, 1, 0x10, 5], sha256.sha256(file), [0, 1]]),
@@ -98,7 +91,7 @@ test "an empty copy gets every block, and then the final check" {
 }
 
 test "a caller with some other protocol, or an impossible size, is sent nothing" {
-  with_server(library(10), () => {
+  with_server(random_bytes(10), () => {
     huge = with_crc([wire.magic, [u8(0xff); 40], [0]])
     unknown_flag = with_crc([wire.magic, [u8(0); 40], [2]])
     earlier_version = concat([each("mend/1\n", "mend/2\n"), [u8(0); 8], sha256.sha256([])])
@@ -113,7 +106,7 @@ test "a caller with some other protocol, or an impossible size, is sent nothing"
 }
 
 test "a hello whose size is garbled to 0 doesn't start a download" {
-  file = library(16 * block_size)
+  file = random_bytes(16 * block_size)
   with_server(file, () => {
     var hello = wire.hello(summary(damaged(file, [1])))
     hello[wire.magic.size + 5] ^= 1
@@ -123,7 +116,7 @@ test "a hello whose size is garbled to 0 doesn't start a download" {
 }
 
 test "a shutdown doesn't wait for a silent caller, and tells it that the server is busy" {
-  with_server(library(10), () => {
+  with_server(random_bytes(10), () => {
     _ = write_bytes("school", [], 1s)
     since = checkpoint()
     send_sigterm()
@@ -147,7 +140,7 @@ fn server_for_one_school() -> u8 {
 }
 
 test "a school that finds the server full is told to try later, and then can" {
-  file = library(3 * block_size)
+  file = random_bytes(3 * block_size)
   with_server_program(server_for_one_school, file, () => {
     expect messages(write_bytes("first", hello_for_size(file.size), 1s).bytes()) is [:question(_)]
     host("school").write_file("copy", damaged(file, [1]))
@@ -162,7 +155,7 @@ test "a school that finds the server full is told to try later, and then can" {
 }
 
 test "a shutdown that interrupts a read of the master doesn't blame the master" {
-  file = library(3 * block_size)
+  file = random_bytes(3 * block_size)
   with_server(file, () => {
     host("school").write_file("copy", damaged(file, [1]))
     set_disk_fault(:stalled("library"))
@@ -182,7 +175,7 @@ test "a shutdown that interrupts a read of the master doesn't blame the master" 
 
 test "a copy of any size becomes the master" {
   sizes = [0, 1, block_size, 3 * block_size - 1, 3 * block_size + 1]
-  longest = library(3 * block_size + 1)
+  longest = random_bytes(3 * block_size + 1)
   file = longest[..sizes[each(0..5)]]
   with_server(file, () => {
     for size in sizes {
@@ -192,7 +185,7 @@ test "a copy of any size becomes the master" {
 }
 
 test "a good copy costs about a hundred bytes" {
-  file = library(5 * block_size)
+  file = random_bytes(5 * block_size)
   with_server(file, () => {
     expect repair(file, file).lines() == [
       "the copy is already good",
@@ -205,7 +198,7 @@ test "a good copy costs about a hundred bytes" {
 }
 
 test "a master that has gone bad isn't passed on" {
-  file = library(5 * block_size)
+  file = random_bytes(5 * block_size)
   with_server(file, () => {
     host("school").write_file("copy", damaged(file, [2]))
     main_host().run_function(() => {
@@ -224,7 +217,7 @@ test "a master that has gone bad isn't passed on" {
 }
 
 test "a change to the last byte of any block of a run stops that run from being sent" {
-  file = library(18 * block_size - 9)
+  file = random_bytes(18 * block_size - 9)
   changed = each(0..18)
   with_server(file, () => {
     at = min((changed + 1) * block_size, file.size) - 1
@@ -247,7 +240,7 @@ fn is_called_good(file: [u8], caller: Str) -> Bool {
 }
 
 test "a master that's rewritten during startup isn't served as half old and half new" {
-  earlier = library(257 * block_size)  // This takes two reads.
+  earlier = random_bytes(257 * block_size)  // This takes two reads.
   later = damaged(earlier, [0, 256])
   operation = each(1..=9)
   scenarios.run(main, autostart: false, files: [("library", earlier)], () => {
@@ -276,15 +269,15 @@ test "a master that's rewritten during startup isn't served as half old and half
 }
 
 test "a new master that's put in the old one's place doesn't disturb a running server" {
-  file = library(3 * block_size)
+  file = random_bytes(3 * block_size)
   with_server(file, () => {
-    main_host().run_function(() => io.save("library", library(5)))
+    main_host().run_function(() => io.save("library", random_bytes(5)))
     _ = repair(damaged(file, [1]), file)
   })
 }
 
 test "a mistyped name doesn't start a download" {
-  with_server(library(10), () => {
+  with_server(random_bytes(10), () => {
     expect run_repair().exit_code == 1
     expect host("school").read_file("copy") is none
   })
@@ -295,11 +288,8 @@ fn figure(report: Str, name: Str) -> Int {
   (digits else panic("the report lacks {name}")).to_int() else panic("it isn't a number")
 }
 
-// This is just over the size at which a full list stops being the cheapest opening.
-const many_blocks = 1200
-
 test "a few bad blocks are repaired for far less than a list of checksums" {
-  file = library(many_blocks * block_size - 7)
+  file = random_bytes(many_blocks * block_size - 7)
   with_server(file, () => {
     report = repair(damaged(file, [0, 500, many_blocks - 1]), file)
     expect figure(report, "blocks replaced") == 3 and figure(report, "rounds of questions") == 2
@@ -309,7 +299,7 @@ test "a few bad blocks are repaired for far less than a list of checksums" {
 }
 
 test "a copy that's cut short or too long gets only what it lacks" {
-  file = library(8 * block_size)
+  file = random_bytes(8 * block_size)
   with_server(file, () => {
     expect figure(repair(file[..5 * block_size + 9], file), "blocks replaced") == 3
     expect figure(repair(concat([file, "junk"]), file, flags: "--shrink"), "blocks replaced") == 0
@@ -317,11 +307,8 @@ test "a copy that's cut short or too long gets only what it lacks" {
   })
 }
 
-// The size of the library in the ticket's cases, which is 64 MiB.
-const full_size = 16_384 * block_size
-
 test "a half-copied or empty master doesn't cut a copy, or change it at all" {
-  file = library(full_size)
+  file = random_bytes(full_size)
   master_size = each(full_size / 2, 0)
   with_server(file[..master_size], () => {
     host("school").write_file("copy", damaged(file, [5]))
@@ -333,7 +320,7 @@ test "a half-copied or empty master doesn't cut a copy, or change it at all" {
 }
 
 test "a copy that's one byte too long is refused, and is cut with --shrink" {
-  file = library(full_size)
+  file = random_bytes(full_size)
   too_long = concat([file, "x"])
   with_server(file, () => {
     host("school").write_file("copy", too_long)
@@ -344,7 +331,7 @@ test "a copy that's one byte too long is refused, and is cut with --shrink" {
 }
 
 test "a copy that's too long, and mayn't be cut, is sent the final check and nothing else" {
-  file = library(3 * block_size)
+  file = random_bytes(3 * block_size)
   with_server(file, () => {
     reply = write_bytes("school", hello_for_size(file.size + 1), 1s)
     expect messages(reply.bytes()) == [:finish(summary(file))] and reply.is_closed()
@@ -352,7 +339,7 @@ test "a copy that's too long, and mayn't be cut, is sent the final check and not
 }
 
 test "--shrink does nothing for a copy that isn't longer" {
-  file = library(3 * block_size)
+  file = random_bytes(3 * block_size)
   with_server(file, () => {
     for bad_copy in [copy file, damaged(file, [1]), copy file[..block_size + 9]] {
       expect repair(bad_copy, file, flags: "--shrink") == repair(bad_copy, file)
@@ -361,7 +348,7 @@ test "--shrink does nothing for a copy that isn't longer" {
 }
 
 test "a copy that's all bad is downloaded" {
-  file = library(many_blocks * block_size)
+  file = random_bytes(many_blocks * block_size)
   with_server(file, () => {
     report = repair(List.filled(file.size, u8(0)), file)
     expect figure(report, "blocks replaced") == many_blocks
@@ -370,7 +357,7 @@ test "a copy that's all bad is downloaded" {
 }
 
 test "schools that repair at once each get their own blocks" {
-  file = library(6 * block_size)
+  file = random_bytes(6 * block_size)
   with_server(file, () => {
     bad: List<List<Int>> = [[0], [1, 5], [2, 3, 4]]
     reports = simulate(only: [], () => {
@@ -404,7 +391,7 @@ fn whole_messages(bytes: [u8]) -> (List<wire.Message>, Size) {
 fn hello_for_size(size: Size) -> List<u8> { wire.hello(Summary { size, sha256: [0; 32] }) }
 
 test "answers that no copy could give are refused, and no block is sent" {
-  file = library(many_blocks * block_size)
+  file = random_bytes(many_blocks * block_size)
   with_server(file, () => {
     [:question(survey)] =
       messages(write_bytes("liar", hello_for_size(file.size), 1s).bytes()) else panic("no survey")
@@ -419,7 +406,7 @@ test "answers that no copy could give are refused, and no block is sent" {
 }
 
 test "one garbled checksum doesn't have most of a good copy sent again" {
-  file = library(many_blocks * block_size)
+  file = random_bytes(many_blocks * block_size)
   with_server(file, () => {
     [:question(survey)] =
       messages(write_bytes("school", hello_for_size(file.size), 1s).bytes()) else panic("no survey")
@@ -435,7 +422,7 @@ test "one garbled checksum doesn't have most of a good copy sent again" {
 }
 
 test "a school that never answers is dropped, and holds up nobody" {
-  file = library(6 * block_size)
+  file = random_bytes(6 * block_size)
   with_server(file, () => {
     expect messages(write_bytes("silent", hello_for_size(file.size), 1s).bytes()) is [:question(_)]
     _ = repair(damaged(file, [3]), file)
@@ -448,7 +435,7 @@ test "a school that never answers is dropped, and holds up nobody" {
 // Behind a tunnel, the server may only see a school's reading in steps of 360 KB. At 16 kbit/s,
 // those are three minutes apart.
 test "a school on a slow link isn't cut off in the middle of its download" {
-  file = library(100 * block_size)
+  file = random_bytes(100 * block_size)
   with_server(file, () => {
     expect write_bytes("school", wire.hello(summary([])), 0s).bytes().is_empty()
     wait(3m)
@@ -457,7 +444,7 @@ test "a school on a slow link isn't cut off in the middle of its download" {
 }
 
 test "a school that stops reading has a quarter of an hour to carry on, and is then dropped" {
-  file = library(100 * block_size)
+  file = random_bytes(100 * block_size)
   (pause, is_dropped) = each((6m, false), (14m, false), (16m, true))
   with_server(file, () => {
     expect write_bytes("school", wire.hello(summary([])), 0s).bytes().is_empty()
@@ -468,7 +455,7 @@ test "a school that stops reading has a quarter of an hour to carry on, and is t
 }
 
 test "a school's ten minutes only start once its answer could have crossed a link of 8 kbit/s" {
-  file = library(1000 * block_size)
+  file = random_bytes(1000 * block_size)
   layer: Grouping = :scattered(Scatter { groups: 1000, asked: 1000 })
   question = Question { seed: 0, block_count: 1000, groupings: List.filled(each(1, 10, 64), layer) }
   with_server([], () => {
@@ -484,7 +471,7 @@ test "a school's ten minutes only start once its answer could have crossed a lin
 }
 
 test "whatever fails, no good block is spoiled, and a second repair finishes the job" {
-  file = library(4 * block_size)
+  file = random_bytes(4 * block_size)
   bad_copy = each(copy damaged(file, [1])[..3 * block_size], concat([damaged(file, [1]), "junk"]))
   with_server(file, () => {
     host("school").write_file("copy", bad_copy)
@@ -505,7 +492,7 @@ test "whatever fails, no good block is spoiled, and a second repair finishes the
 }
 
 test "a copy that's reported as good is still good after a power cut" {
-  file = library(3 * block_size)
+  file = random_bytes(3 * block_size)
   with_server(file, () => {
     bad_copy = each(damaged(file, [1]), concat([file, "junk"]), copy file[..9])
     _ = repair(bad_copy, file, flags: shrink_if_longer(bad_copy, file))
@@ -516,7 +503,7 @@ test "a copy that's reported as good is still good after a power cut" {
 }
 
 test "a copy that's good already is saved too, in case an earlier repair was killed" {
-  file = library(3 * block_size)
+  file = random_bytes(3 * block_size)
   with_server(file, () => {
     machine = host("school")
     machine.write_file("copy", damaged(file, [1]))
@@ -543,7 +530,7 @@ fn repair_from_script(bad_copy: [u8], script: [u8], flags: Str = "") -> HostProc
 }
 
 test "damage that was missed, or a wrong block from the server, fails the final check" {
-  file = library(2 * block_size)
+  file = random_bytes(2 * block_size)
   wrong = encoded([all_due(file), :blocks(0, damaged(file, [0])[..block_size])])
   script = concat([each(List<u8>(), wrong), wire.encode(:finish(summary(file)))])
   with_server(file, () => {
@@ -553,7 +540,7 @@ test "damage that was missed, or a wrong block from the server, fails the final 
 }
 
 test "a final check for a shorter file takes no byte from the copy, even if it's right" {
-  file = library(2 * block_size + 3)
+  file = random_bytes(2 * block_size + 3)
   size = each(0, 1, block_size, 2 * block_size, file.size - 1)
   with_server(file, () => {
     process = repair_from_script(file, wire.encode(:finish(summary(file[..size]))))
@@ -570,7 +557,7 @@ fn garbled(message: wire.Message, at: Size, bytes: [u8]) -> List<u8> {
 }
 
 test "a garbled block number or size neither overwrites, grows nor cuts the copy" {
-  file = library(5 * block_size)
+  file = random_bytes(5 * block_size)
   repair_block: wire.Message = :blocks(2, file.chunk(2, block_size))
   script = each(
     garbled(repair_block, 5, u32(3).be_bytes()),
@@ -588,7 +575,7 @@ test "a garbled block number or size neither overwrites, grows nor cuts the copy
 }
 
 test "whichever byte from the server is garbled, only the messages before it take effect" {
-  file = library(2 * block_size + 3)
+  file = random_bytes(2 * block_size + 3)
   bad_copy = concat([damaged(file, [2]), "junk"])
   last_block = encoded([all_due(file), :blocks(2, file[2 * block_size..])])
   var script = concat([last_block, wire.encode(:finish(summary(file)))])
@@ -602,7 +589,7 @@ test "whichever byte from the server is garbled, only the messages before it tak
 }
 
 test "whichever bit of the hello is flipped, nothing is sent, and the school is told to try again" {
-  file = library(16 * block_size)
+  file = random_bytes(16 * block_size)
   bad_copy = damaged(file, [1])
   with_server(file, () => {
     write_file("copy", bad_copy)
@@ -626,7 +613,7 @@ test "whichever bit of the hello is flipped, nothing is sent, and the school is 
 }
 
 test "a block isn't written before the server has said what's due, or past the master's end" {
-  file = library(2 * block_size)
+  file = random_bytes(2 * block_size)
   script = each(encoded([:blocks(0, file)]), encoded([all_due(file), :blocks(1, file)]))
   with_server(file, () => {
     expect repair_from_script([], script).stderr().contains("isn't in this protocol")
@@ -635,7 +622,7 @@ test "a block isn't written before the server has said what's due, or past the m
 }
 
 test "a download that's cut off keeps its whole blocks, and carries on from there" {
-  file = library(5 * block_size)
+  file = random_bytes(5 * block_size)
   script = concat([
     encoded([all_due(file), :blocks(0, file[..3 * block_size])]),
     wire.encode(:blocks(3, file[3 * block_size..]))[..5000],
@@ -648,7 +635,7 @@ test "a download that's cut off keeps its whole blocks, and carries on from ther
 }
 
 test "a second repair of the same copy is refused while the first runs" {
-  with_server(library(10), () => {
+  with_server(random_bytes(10), () => {
     write_file("copy", "bad")
     listen_at("script", 9000)
     _ = start_command("--server 127.0.0.1:9000 --file copy", program: "repair")
@@ -659,7 +646,7 @@ test "a second repair of the same copy is refused while the first runs" {
 }
 
 test "a disk that fails to save is reported, and the repair works after a restart" {
-  file = library(3 * block_size)
+  file = random_bytes(3 * block_size)
   with_server(file, () => {
     machine = host("school")
     machine.write_file("copy", damaged(file, [1]))
@@ -675,7 +662,7 @@ test "a disk that fails to save is reported, and the repair works after a restar
 }
 
 test "a good copy that's cut short while the school waits for the server isn't called good" {
-  file = library(3 * block_size)
+  file = random_bytes(3 * block_size)
   with_server(file, () => {
     write_file("copy", file)
     listen_at("script", 9000)
@@ -702,7 +689,7 @@ fn meddle_with_copy(meddling: Meddling, file: [u8]) {
 }
 
 test "whenever another program spoils the copy during a repair, it isn't called good" {
-  file = library(3 * block_size)
+  file = random_bytes(3 * block_size)
   bad_blocks: List<Int> = each([], [1])
   meddling = each(Meddling.all)
   with_server(file, () => {
@@ -819,7 +806,7 @@ const disk_warning = "the disk may be failing"
 const bad_disk_error = "the disk can't be read and should be replaced"
 
 test "a bad sector is mended along with other damage, and the disk is reported just that once" {
-  file = library(full_size)
+  file = random_bytes(full_size)
   with_server(file, () => {
     host("school").write_file("copy", damaged(file, [9000]))
     Sectors.spoil([1220])
@@ -835,15 +822,6 @@ test "a bad sector is mended along with other damage, and the disk is reported j
   })
 }
 
-type BlockState = good | changed | unreadable | weak
-
-// The copy is short enough for each of its blocks to be checked singly, so no good one is sent.
-type BlockStates = List<BlockState> where it.size <= 12
-
-fn numbers_of(states: [BlockState], wanted: [BlockState]) -> List<Int> {
-  List.filled_by(states.size, block => block).filter(block => wanted.has(states[block]))
-}
-
 test "whatever a bad sector holds and wherever it is, just the bad blocks are written" (
   first: BlockState,
   middle: BlockStates,
@@ -853,7 +831,7 @@ test "whatever a bad sector holds and wherever it is, just the bad blocks are wr
 ) {
   states = [first] + middle + [last]
   size = states.size * block_size - if has_short_end { 7 } else { 0 }
-  file = if is_blank { List.filled(size, u8(0)) } else { library(size) }
+  file = if is_blank { List.filled(size, u8(0)) } else { random_bytes(size) }
   with_server(file, () => {
     host("school").write_file("copy", damaged(file, numbers_of(states, [:changed])))
     Sectors.spoil(numbers_of(states, [:unreadable]))
@@ -886,7 +864,7 @@ test "a bad sector in a file of zeros is written, and fails the repair if it sti
 }
 
 test "4,096 unreadable blocks are mended" {
-  file = library(full_size)
+  file = random_bytes(full_size)
   numbers = List.filled_by(4096, i => 100 + i)
   with_server(file, () => {
     host("school").write_file("copy", file)
@@ -899,12 +877,12 @@ test "4,096 unreadable blocks are mended" {
 
 test "4,097 unreadable blocks end the repair before it connects" {
   with_server([], () => {
-    write_file("copy", library(full_size))
+    write_file("copy", random_bytes(full_size))
     Sectors.spoil(List.filled_by(4097, i => 100 + i))
     listen_at("script", 9000)
     result = run_command("--server 127.0.0.1:9000 --file copy --shrink", program: "repair")
     expect (result.exit_code, result.stdout) == (1, "") and result.stderr.contains(bad_disk_error)
-    expect Sectors.blocks_written().is_empty() and saved_copy("server") == library(full_size)
+    expect Sectors.blocks_written().is_empty() and saved_copy("server") == random_bytes(full_size)
 
     heard = write_bytes("script", [], 1s)
     expect heard.bytes().is_empty() and not heard.is_closed()
@@ -912,7 +890,7 @@ test "4,097 unreadable blocks end the repair before it connects" {
 }
 
 test "a read that fails in some other way isn't taken for a bad sector" {
-  file = library(3 * block_size)
+  file = random_bytes(3 * block_size)
   with_server(file, () => {
     host("school").write_file("copy", damaged(file, [2]))
     Sectors.ruin(1, each(FsError.denied, :busy, :invalid))
@@ -927,16 +905,21 @@ fn server_on_bad_disk() -> u8 {
 }
 
 test "a master with a bad sector isn't served" {
-  scenarios.run(server_on_bad_disk, autostart: false, files: [("library", library(9000))], () => {
-    Sectors.spoil([1])
-    result = run_command("--listen 0.0.0.0:8090 --master library")
-    expect (result.exit_code, result.stdout) == (1, "")
-    expect result.stderr.contains("the system reported an error")
-  })
+  scenarios.run(
+    server_on_bad_disk,
+    autostart: false,
+    files: [("library", random_bytes(9000))],
+    () => {
+      Sectors.spoil([1])
+      result = run_command("--listen 0.0.0.0:8090 --master library")
+      expect (result.exit_code, result.stdout) == (1, "")
+      expect result.stderr.contains("the system reported an error")
+    },
+  )
 }
 
 test "a bad sector that the master ends in is mended when the copy is cut, and so is one past it" {
-  longer = library(5 * block_size)
+  longer = random_bytes(5 * block_size)
   file = longer[..2 * block_size + each(1, block_size - 1, block_size)]
   with_server(file, () => {
     host("school").write_file("copy", longer)
@@ -951,7 +934,7 @@ test "a bad sector that the master ends in is mended when the copy is cut, and s
 
 // An honest server leaves one out only if a check matches by chance.
 test "a block that failed once isn't taken for good if the server leaves it out" {
-  file = library(3 * block_size)
+  file = random_bytes(3 * block_size)
   as_read = Summary { ..summary(file[..block_size] + file[2 * block_size..]), size: file.size }
   script = concat([
     wire.encode(all_due(file)),
@@ -970,9 +953,6 @@ test "a block that failed once isn't taken for good if the server leaves it out"
     expect process.stderr().contains("block 1 couldn't be read, and wasn't replaced")
   })
 }
-
-// The next tests are about a library that's a folder.
-type Files = List<(Text, List<u8>)>
 
 fn put_files(machine: scenarios.TestHost, top: Path, files: Files) {
   machine.run_function(() => {
@@ -1004,15 +984,11 @@ fn with_folder_server(files: Files, add_more: fn() = add_nothing, scene: fn()) {
 
 fn add_nothing() {}
 
-fn few_files() -> Files {
-  [(".hidden/empty", []), ("a.txt", library(5)), ("é b/c.bin", library(block_size + 1))]
-}
-
 test "a school with a file is told that the server has a folder" {
   with_folder_server(few_files(), () => {
-    host("school").write_file("copy", library(5))
+    host("school").write_file("copy", random_bytes(5))
     result = run_repair(flags: each("", "--shrink"))
-    expect (result.exit_code, result.stdout) == (1, "") and saved_copy() == library(5)
+    expect (result.exit_code, result.stdout) == (1, "") and saved_copy() == random_bytes(5)
     expect result.stderr.contains("the server has a folder")
   })
 }
@@ -1138,7 +1114,7 @@ test "a school gives a file or a folder, and the folder has to exist" {
 }
 
 test "a school with a folder is told that the server has a file" {
-  with_server(library(5), () => {
+  with_server(random_bytes(5), () => {
     put_files(host("school"), "copy", few_files())
     result = run_folder_repair(each("", "--shrink"))
     expect (result.exit_code, result.stdout) == (1, "") and saved_files() == few_files()
@@ -1170,18 +1146,6 @@ test "an empty folder gets just the regular files, and an empty file is added li
       expect figure(second, "blocks replaced") == 0 and file_counts(second) == (0, 1, 0)
     },
   )
-}
-
-// The ticket's library, with fewer files in each subfolder. test/folders.py has all of it.
-fn shelves() -> Files {
-  var rng = random.new(1), files = Files()
-  for shelf in 0..200 {
-    for number in 100 * shelf..100 * shelf + 2 {
-      files.push(("s{shelf.zero_pad(3)}/f{number.zero_pad(5)}.bin", rng.bytes(8192)))
-    }
-  }
-
-  files
 }
 
 fn spoil(name: Str, at: Size = 0) {
@@ -1304,7 +1268,7 @@ test "a block has to be a whole one of a file that was announced" {
     :blocks(0, []),
     :blocks(0, "1234"),
     :blocks(0, "123456"),
-    :blocks(1, library(2 * block_size)),
+    :blocks(1, random_bytes(2 * block_size)),
   )
   with_server([], () => {
     put_files(main_host(), "copy", files)
@@ -1369,48 +1333,14 @@ test "a good file that can only be read isn't written to, though its blocks are 
   })
 }
 
-type FileState = same | changed | shorter | longer | missing | own
-type SizeKind = empty | tiny | one_block | ragged
-type FileStates = List<(FileState, SizeKind)> where it.size <= 10
-
-table size_of(kind: SizeKind) -> Size {
-  :empty     => 0
-  :tiny      => 3
-  :one_block => 4096
-  :ragged    => 9000
-}
-
-// What the school has of a file.
-fn as_held(bytes: [u8], state: FileState) -> List<u8>? {
-  match state {
-    :same | :own => bytes
-    :changed => bytes.map(byte => ~byte)
-    :shorter => bytes[..bytes.size / 2]
-    :longer => concat([bytes, "x"])
-    :missing => none
-  }
-}
-
 test "whatever state each file is in, the folder ends up with the master's and its own" (
   states: FileStates,
 ) {
-  var master_files = Files(), bad_copy = Files(), wanted = Files()
-  var repaired = 0, added = 0, extra = 0
-  for i, (state, kind) in states {
-    name = ["a.b", "a/b", "a/c/d", "b"][i / 3] + "{i}"
-    bytes = copy library(9000 + i)[..size_of(kind)]
-    wanted.push((name, bytes))
-    if state is not :own { master_files.push((name, bytes)) }
-
-    held = as_held(bytes, state) else {
-      added += 1
-      continue
-    }
-
-    bad_copy.push((name, held))
-    if held != bytes { repaired += 1 }
-    if state is :own { extra += 1 }
-  }
+  DrawnFolder { master_files, bad_copy, mended } =
+    draw_folder(states, i => ["a.b", "a/b", "a/c/d", "b"][i / 3] + "{i}")
+  repaired = bad_copy.count(file => not mended.has(file))
+  added = states.count(((state, _)) => state is :missing)
+  extra = states.count(((state, _)) => state is :own)
 
   if master_files.is_empty() { return }  // The server refuses such a folder.
   with_folder_server(master_files, () => {
@@ -1418,7 +1348,7 @@ test "whatever state each file is in, the folder ends up with the master's and i
     if states.any(((state, _)) => state is :longer) { expect_refusal("", ["--shrink"]) }
 
     report = repair_folder("--shrink")
-    expect saved_files() == wanted and file_counts(report) == (repaired, added, extra)
+    expect saved_files() == mended and file_counts(report) == (repaired, added, extra)
     expect report.starts_with("the copy is already good") == (repaired + added == 0)
   })
 }
@@ -1433,7 +1363,10 @@ test "a folder that's reported as good is still good after a power cut, new name
   files = few_files()[..2] + shelves()[..each(2, 40)]
   has_mount = each(false, true)
   with_folder_server(files, () => {
-    put_files(host("school"), "copy", [("a.txt", library(each(3, 9))), ("s000/f00000.bin", [])])
+    put_files(host("school"), "copy", [
+      ("a.txt", random_bytes(each(3, 9))),
+      ("s000/f00000.bin", []),
+    ])
     if has_mount { host("school").edit_disk(disk => disk.mount("copy/s000")) }
 
     _ = repair_folder("--shrink")
@@ -1469,8 +1402,8 @@ test "a disk that fails to save a folder is reported" {
 }
 
 test "whatever fails, no good file is spoiled, and a second repair finishes the folder" {
-  files = few_files() + [("ü", library(2 * block_size))]
-  own: Files = [("ü.own", library(7))]
+  files = few_files() + [("ü", random_bytes(2 * block_size))]
+  own: Files = [("ü.own", random_bytes(7))]
   with_folder_server(files, () => {
     put_files(host("school"), "copy", [files[1], ("ü", damaged(files[3].1, [1]) + [0])] + own)
     result = simulate(() => run_folder_repair("--shrink"))
@@ -1528,7 +1461,7 @@ fn meddle_with_folder(meddling: FolderMeddling) {
   on_school(() => match meddling {
     :overwrite => io.open_to_write("copy/a").write_at(0, "bad")
     :cut => io.open_to_write("copy/a").resize(2)
-    :replace => io.save("copy/a", library(6)[..5])
+    :replace => io.save("copy/a", random_bytes(6)[..5])
     :remove => io.remove("copy/a")
     :swap_folder => {
       io.rename("copy", "moved")
@@ -1539,14 +1472,14 @@ fn meddle_with_folder(meddling: FolderMeddling) {
 }
 
 test "a folder isn't called good if another program spoils it, and the school's own files are free" {
-  files: Files = [("a", library(5))]
-  held = each(library(5), damaged(library(5), [0]))
+  files: Files = [("a", random_bytes(5))]
+  held = each(random_bytes(5), damaged(random_bytes(5), [0]))
   meddling = each(FolderMeddling.all)
   with_folder_server(files, () => {
     var operation = 1, missed = List<Int>()
     loop {
       on_school(() => io.remove_tree("moved"))
-      put_files(host("school"), "copy", [("a", held), ("own", library(7))])
+      put_files(host("school"), "copy", [("a", held), ("own", random_bytes(7))])
       (result, meddled) = sim.pause_at_file_operation(
         operation,
         1m,
@@ -1575,7 +1508,7 @@ fn sectors_of(name: Str, numbers: [Int], machine: Str = "school") -> List<Int> {
 test "a folder's bad sectors are mended, and a subfolder that may not be opened is passed over" {
   files = shelves()
   with_folder_server(files, () => {
-    put_files(host("school"), "copy", files + [("lost+found/x", library(3))])
+    put_files(host("school"), "copy", files + [("lost+found/x", random_bytes(3))])
     on_school(() => file_details.chmod("copy/lost+found", 0))
     bad = sectors_of("s001/f00100.bin", [0]) + sectors_of("s002/f00200.bin", [1])
     Sectors.spoil(bad)
@@ -1592,7 +1525,7 @@ test "a folder's bad sectors are mended, and a subfolder that may not be opened 
 test "a file that may not be opened is the school's own, unless the master has it" {
   files = few_files()
   with_folder_server(files, () => {
-    put_files(host("school"), "copy", files + [("own", library(3))])
+    put_files(host("school"), "copy", files + [("own", random_bytes(3))])
     on_school(() => file_details.chmod("copy/own", 0))
     expect file_counts(repair_folder()) == (0, 0, 1)
 
@@ -1609,10 +1542,10 @@ test "a file that may not be opened is the school's own, unless the master has i
 }
 
 test "the school's own files count toward the 4,096 unreadable blocks, and are left as they are" {
-  files: Files = [("a", library(block_size)), ("z", library(block_size))]
+  files: Files = [("a", random_bytes(block_size)), ("z", random_bytes(block_size))]
   own_bad_blocks = each(4094, 4095)
   with_folder_server(files, () => {
-    put_files(host("school"), "copy", files + [("own", library(4095 * block_size))])
+    put_files(host("school"), "copy", files + [("own", random_bytes(4095 * block_size))])
     mendable = sectors_of("a", [0]) + sectors_of("z", [0])
     Sectors.spoil(mendable + sectors_of("own", List.filled_by(own_bad_blocks, block => block)))
     result = run_folder_repair()
@@ -1627,8 +1560,8 @@ test "the school's own files count toward the 4,096 unreadable blocks, and are l
 }
 
 test "a bad sector that one of the master's files ends in is mended, unless it stays bad" {
-  longer = library(4 * block_size)
-  files: Files = [("a", library(3)), ("b", longer[..block_size + 1])]
+  longer = random_bytes(4 * block_size)
+  files: Files = [("a", random_bytes(3)), ("b", longer[..block_size + 1])]
   stays_bad = each(false, true)
   with_folder_server(files, () => {
     put_files(host("school"), "copy", [files[0], ("b", longer)])
@@ -1679,7 +1612,7 @@ fn change_master(change: MasterChange, name: Str) {
 }
 
 test "a master's file that changes or vanishes stops a repair that needs it, and no other" {
-  files: Files = [("a", library(5)), ("empty", []), ("long", library(block_size + 1))]
+  files: Files = [("a", random_bytes(5)), ("empty", []), ("long", random_bytes(block_size + 1))]
   position = each(1, 2)
   (name, bytes) = files[position]
   with_folder_server(files, () => {
@@ -1710,8 +1643,8 @@ test "a master's file that changes or vanishes stops a repair that needs it, and
 }
 
 test "a folder that changes during startup isn't served as half old and half new" {
-  earlier: Files = [("a", library(5)), ("b", library(6))]
-  later: Files = [("a", damaged(library(5), [0])), ("b", damaged(library(6), [0]))]
+  earlier: Files = [("a", random_bytes(5)), ("b", random_bytes(6))]
+  later: Files = [("a", damaged(random_bytes(5), [0])), ("b", damaged(random_bytes(6), [0]))]
   operation = each(1..=30)
   scenarios.run(main, autostart: false, () => {
     put_files(main_host(), "library", earlier)
@@ -1803,7 +1736,7 @@ fn expect_totals(report: Str, carried: Carried) {
 const ended_early = `the connection ended early ("the peer closed the session")`
 
 test "without retries, a dropped connection ends the run" {
-  with_server(library(40 * block_size), () => {
+  with_server(random_bytes(40 * block_size), () => {
     write_file("copy", [])
     process = start_relayed("--file copy {each("", "--retries 0")}")
     var carried = Carried {}
@@ -1814,7 +1747,7 @@ test "without retries, a dropped connection ends the run" {
 }
 
 test "one retry gets a download through any number of drops, and the report has the totals" {
-  file = library(100 * block_size - 7)
+  file = random_bytes(100 * block_size - 7)
   drops = each(1, 2, 3)
   limit = each(70_000, 2 * 65_549 - 1)
   with_server(file, () => {
@@ -1853,7 +1786,7 @@ test "if nothing listens, the waits double until the retries run out, and the co
 }
 
 test "a garbled final check is tried again, and the copy is still reported as it was found" {
-  file = library(3 * block_size)
+  file = random_bytes(3 * block_size)
   is_good = each(false, true)
   with_server(file, () => {
     write_file("copy", if is_good { file } else { damaged(file, [1]) })
@@ -1884,7 +1817,7 @@ test "the number of retries is from 0 to 100" {
 fn stop(reason: wire.Reason) -> List<u8> { wire.encode(:stop(reason)) }
 
 test "each kind of trouble with the link is tried again, and so is a busy server" {
-  file = library(3 * block_size)
+  file = random_bytes(3 * block_size)
   (script, cause) = each(
     (List<u8>(), ended_early),
     (copy stop(:busy)[..7], ended_early),
@@ -1919,7 +1852,7 @@ test "a silent server is hung up on before the wait, and the run ends with its l
 }
 
 test "any other failure ends the run at once, as it does without retries" {
-  file = library(2 * block_size)
+  file = random_bytes(2 * block_size)
   script = each(
     stop(:master_failed),
     stop(:has_folder),
@@ -1935,7 +1868,7 @@ test "any other failure ends the run at once, as it does without retries" {
 }
 
 test "a disk that fails during the download isn't tried again" {
-  file = library(3 * block_size)
+  file = random_bytes(3 * block_size)
   with_server(file, () => {
     host("school").write_file("copy", [])
     host("school").set_disk_fault(each(scenarios.DiskFault.full, :error))
@@ -1945,7 +1878,7 @@ test "a disk that fails during the download isn't tried again" {
 }
 
 test "only a block that the run hadn't yet received restores the retries" {
-  file = library(3 * block_size)
+  file = random_bytes(3 * block_size)
   first = wire.encode(:blocks(0, file[..block_size]))
   both = wire.encode(:blocks(0, file[..2 * block_size]))
   nothing_new = each(first, wire.encode(:blocks(2, [])), copy both[..both.size - 1])
@@ -1962,7 +1895,7 @@ test "only a block that the run hadn't yet received restores the retries" {
 }
 
 test "a block that failed once is still replaced after a drop, and is reported once" {
-  file = library(40 * block_size)
+  file = random_bytes(40 * block_size)
   with_server(file, () => {
     write_file("copy", file)
     Sectors.spoil_once([1, 30])
@@ -1979,18 +1912,21 @@ test "a block that failed once is still replaced after a drop, and is reported o
 }
 
 test "a copy that has grown past a new master is refused, and is cut with --shrink" {
-  file = library(block_size + 5)
+  file = random_bytes(block_size + 5)
   flag = each("", "--shrink")
   with_server(file, () => {
     write_file("copy", [])
     process = start_relayed("--file copy --retries 5 {flag}")
-    play_server(encoded([all_due(library(3 * block_size)), :blocks(0, library(3 * block_size))]))
+    play_server(encoded([
+      all_due(random_bytes(3 * block_size)),
+      :blocks(0, random_bytes(3 * block_size)),
+    ]))
     var carried = Carried {}
     relay(edit carried)
 
     if flag == "" {
       expect process.wait_for_exit(1s) == 1 and process.stderr().contains("has 12288 bytes")
-      expect saved_copy("server") == library(3 * block_size)
+      expect saved_copy("server") == random_bytes(3 * block_size)
     } else {
       expect process.wait_for_exit(1s) == 0 and saved_copy("server") == file
     }
@@ -1998,7 +1934,7 @@ test "a copy that has grown past a new master is refused, and is cut with --shri
 }
 
 test "a copy that another program spoils during a wait isn't called good" {
-  file = library(3 * block_size)
+  file = random_bytes(3 * block_size)
   with_server(file, () => {
     write_file("copy", each(file, damaged(file, [1])))
     process = start_relayed("--file copy --retries 5")
@@ -2011,7 +1947,7 @@ test "a copy that another program spoils during a wait isn't called good" {
 }
 
 test "whatever fails, a run with retries spoils no good block, and only succeeds with a good copy" {
-  file = library(4 * block_size)
+  file = random_bytes(4 * block_size)
   with_server(file, () => {
     host("school").write_file("copy", damaged(file, [1])[..3 * block_size])
     result = simulate(() => run_repair(flags: "--retries 3"))
@@ -2026,7 +1962,7 @@ test "whatever fails, a run with retries spoils no good block, and only succeeds
 }
 
 test "schools that find the server full take their turns by themselves" {
-  file = library(6 * block_size)
+  file = random_bytes(6 * block_size)
   with_server_program(server_for_one_school, file, () => {
     expect messages(write_bytes("first", hello_for_size(file.size), 1s).bytes()) is [:question(_)]
     for i in 0..3 { host("school-{i}").write_file("copy", damaged(file, [i])) }
@@ -2048,14 +1984,14 @@ test "schools that find the server full take their turns by themselves" {
 
 test "wherever a folder's connection drops, its files are counted as the run first found them" {
   files: Files = [
-    ("a/new", library(17 * block_size + 1)),
+    ("a/new", random_bytes(17 * block_size + 1)),
     ("a/new and empty", []),
-    ("damaged", library(2 * block_size)),
-    ("good", library(block_size)),
-    ("long", library(block_size + 9)),
-    ("short", library(3 * block_size)),
+    ("damaged", random_bytes(2 * block_size)),
+    ("good", random_bytes(block_size)),
+    ("long", random_bytes(block_size + 9)),
+    ("short", random_bytes(3 * block_size)),
   ]
-  own: Files = [("the school's", library(7))]
+  own: Files = [("the school's", random_bytes(7))]
   held: Files = [
     ("damaged", damaged(files[2].1, [1])),
     files[3],
@@ -2095,7 +2031,7 @@ test "a folder's garbled final check is tried again, and nothing that arrived is
 }
 
 test "another master's block is new, but masters that take turns can't keep a run going" {
-  files: Files = [("a", library(5)), ("b", library(6))]
+  files: Files = [("a", random_bytes(5)), ("b", random_bytes(6))]
   only_b = announcing(files[1..]) + [:blocks(0, files[1].1)]
   both = announcing(files) + [:blocks(1, files[1].1)]
   with_server([], () => {
@@ -2129,8 +2065,8 @@ test "a folder's block that failed once is still replaced after a drop, and is r
 }
 
 test "a folder's refusal isn't tried again, and goes by what the run has added" {
-  files: Files = [("a", library(5)), ("b", library(6))]
-  added: Files = [each(("b", library(7)), ("b/c", library(7)))]
+  files: Files = [("a", random_bytes(5)), ("b", random_bytes(6))]
+  added: Files = [each(("b", random_bytes(7)), ("b/c", random_bytes(7)))]
   with_folder_server(files, () => {
     put_files(main_host(), "copy", [])
     process = start_relayed("--folder copy --retries 5")
@@ -2148,7 +2084,7 @@ fn time_of(path: Path) -> system.FileTime? {
 }
 
 test "whatever fails, a run with retries spoils no good file, and only succeeds with a good folder" {
-  files = few_files() + [("ü", library(2 * block_size))]
+  files = few_files() + [("ü", random_bytes(2 * block_size))]
   with_folder_server(files, () => {
     put_files(host("school"), "copy", [files[1], ("ü", damaged(files[3].1, [1]))])
     as_found = time_of("copy/a.txt")
@@ -2169,9 +2105,6 @@ test "whatever fails, a run with retries spoils no good file, and only succeeds 
   })
 }
 
-// The next tests are about a school's files that have more than one name.
-fn two_books() -> Files { [("a", library(9000)), ("b", copy library(9001)[..9000])] }
-
 fn link(from: Path, at: Path) { on_school(() => file_details.make_hard_link(from, at)) }
 
 fn expect_hard_link_error(result: CommandResult, name: Str) {
@@ -2181,7 +2114,8 @@ fn expect_hard_link_error(result: CommandResult, name: Str) {
 
 test "a file with other names is neither written to nor cut, until it's a plain copy" {
   files = two_books()
-  (mine, flags) = each((copy library(9002)[..9000], ""), (files[0].1 + [1, 2, 3, 4], "--shrink"))
+  (mine, flags) =
+    each((copy random_bytes(9002)[..9000], ""), (files[0].1 + [1, 2, 3, 4], "--shrink"))
   with_folder_server(files, () => {
     put_files(host("school"), "copy", [("a", mine), files[1]])
     link("copy/a", "copy/mine")
@@ -2225,18 +2159,13 @@ test "whichever files have other names, those keep their bytes, and only a bad o
   states: LinkedFiles,
   is_linked_late: Bool,
 ) {
-  var master_files: Files = [("first", library(5))], bad_copy = Files()
+  DrawnFolder { master_files, bad_copy, mended } = draw_shelf(states.map(one => (one.0, one.1)))
   var links = List<(Text, Text, List<u8>)>(), in_the_way = List<Text>()
-  for i, (state, kind, other) in states {
-    name = "shelf/{i}"
-    bytes = copy library(9000 + i)[..size_of(kind)]
-    if state is not :own { master_files.push((name, bytes)) }
-    held = as_held(bytes, state) else continue
-    bad_copy.push((name, held))
+  for i, (_, _, other) in states {
     if other is :no_other { continue }
-
-    links.push((name, if other is :inside { "copy/mine-{i}" } else { "outside-{i}" }, held))
-    if held != bytes { in_the_way.push(name) }
+    (name, bytes) = bad_copy.first_where(file => file.0 == "shelf/{i}") else continue
+    links.push((name, if other is :inside { "copy/mine-{i}" } else { "outside-{i}" }, bytes))
+    if not mended.has((name, bytes)) { in_the_way.push(name) }
   }
 
   with_folder_server(master_files, () => {
@@ -2296,7 +2225,7 @@ fn Shape.append_to_master(self, bytes: [u8]) {
 const master_error = "the server's own file has changed"
 
 test "a whole copy isn't cut to the part of the master that the server started on" {
-  file = library(50_000)
+  file = random_bytes(50_000)
   shape = each(Shape.all)
   start = each(20_480, 20_000, 0)
   with_book(shape, file[..start], file, () => {
@@ -2314,7 +2243,7 @@ test "a whole copy isn't cut to the part of the master that the server started o
 }
 
 test "a copy isn't cut if the master grows while the school waits to try again" {
-  file = library(1_000_000)
+  file = random_bytes(1_000_000)
   shape = each(Shape.all)
   has_grown = each(false, true)
   with_book(shape, file, List.filled(2_000_000, u8(0)), () => {
@@ -2334,7 +2263,7 @@ test "a copy isn't cut if the master grows while the school waits to try again" 
 }
 
 test "a file isn't cut if the master's folder has been replaced by one where it's longer" {
-  file = library(50_000)
+  file = random_bytes(50_000)
   with_book(:in_folder, file[..20_480], file, () => {
     main_host().run_function(() => io.rename("library", "earlier"))
     put_files(main_host(), "library", [("book", file)])
@@ -2378,7 +2307,7 @@ fn Shape.change_master(self, change: SizeChange, file: [u8]) {
 }
 
 test "however and whenever the master changes, a copy is only cut to a size that it still has" {
-  file = library(100 * block_size)
+  file = random_bytes(100 * block_size)
   shape = each(Shape.all)
   change = each(SizeChange.all)
 
@@ -2509,7 +2438,7 @@ fn OwnServer.restart(edit self) {
 }
 
 test "a copy that's all bad gets new blocks on each connection, and is only searched once" {
-  file = library(many_blocks * block_size)
+  file = random_bytes(many_blocks * block_size)
   shape = each(Shape.all)
   with_book(shape, file, List.filled(file.size, u8(0)), () => {
     var server = OwnServer.new()
@@ -2529,7 +2458,7 @@ test "a copy that's all bad gets new blocks on each connection, and is only sear
 }
 
 test "a server that's restarted on another master of the same size gives the school that one" {
-  file = library(100 * block_size)
+  file = random_bytes(100 * block_size)
   other = file.map(byte => ~byte)
   shape = each(Shape.all)
   with_book(shape, file, List.filled(file.size, u8(0)), () => {
@@ -2587,7 +2516,7 @@ test "wherever a file's connections drop, no question follows a block, and no bl
   missing: SizeKind,
   drops: Drops,
 ) {
-  file = library(states.size * block_size + size_of(missing))
+  file = random_bytes(states.size * block_size + size_of(missing))
   with_server(file, () => {
     write_file("copy", damaged(file, numbers_of(states, [:changed]))[..states.size * block_size])
     Sectors.spoil(numbers_of(states, [:unreadable]))
@@ -2601,24 +2530,16 @@ test "wherever a folder's connections drop, no question follows a block, and no 
   states: FileStates,
   drops: Drops,
 ) {
-  var master_files: Files = [("first", library(5))], bad_copy = Files(), wanted = copy master_files
-  for i, (state, kind) in states {
-    name = "shelf/{i}"
-    bytes = copy library(9000 + i)[..size_of(kind)]
-    wanted.push((name, bytes))
-    if state is not :own { master_files.push((name, bytes)) }
-    if as_held(bytes, state) is some(held) { bad_copy.push((name, held)) }
-  }
-
+  DrawnFolder { master_files, bad_copy, mended } = draw_shelf(states)
   with_folder_server(master_files, () => {
     put_files(main_host(), "copy", bad_copy)
     expect_no_repeats("--folder copy --shrink", drops)
-    expect saved_files("server") == wanted
+    expect saved_files("server") == mended
   })
 }
 
 test "whichever byte of a bookmark is garbled, the school is neither searched nor sent a block" {
-  file = library(3 * block_size)
+  file = random_bytes(3 * block_size)
   bookmark = wire.due_bookmark(summary(file), wire.Due { blocks: [false, true, false] })
   with_server(file, () => {
     opening = bookmark + hello_for_size(file.size)
@@ -2636,7 +2557,7 @@ test "whichever byte of a bookmark is garbled, the school is neither searched no
 }
 
 test "a bookmark for a much larger master is passed over, and one that doesn't fit is refused" {
-  file = library(3 * block_size)
+  file = random_bytes(3 * block_size)
   due = wire.Due { blocks: List.filled_by(each(2, 4, 1_000_000), block => block % 2 == 0) }
   with_server(file, () => {
     hello = hello_for_size(file.size)
@@ -2649,7 +2570,7 @@ test "a bookmark for a much larger master is passed over, and one that doesn't f
 }
 
 test "a master's file that changes during a wait stops the repair, if it's still needed" {
-  files: Files = [("done", library(5)), ("empty", []), ("long", library(17 * block_size))]
+  files: Files = [("done", random_bytes(5)), ("empty", []), ("long", random_bytes(17 * block_size))]
   name = each("done", "empty", "long")
   with_folder_server(files, () => {
     put_files(main_host(), "copy", [])
@@ -2671,7 +2592,7 @@ test "a master's file that changes during a wait stops the repair, if it's still
 // Their names take three messages and a bit.
 fn long_named_files() -> Files {
   way = ("d".repeat(249) + "/").repeat(8)
-  List.filled_by(100, i => ("{way}{i.zero_pad(2)}", library(1 + i)))
+  List.filled_by(100, i => ("{way}{i.zero_pad(2)}", random_bytes(1 + i)))
 }
 
 test "a list of names that no connection could carry arrives in parts, which restore no retries" {
@@ -2706,7 +2627,7 @@ test "whichever names the school lacks and wherever connections drop, no name co
     }
 
     held.extend(files[20 * i + lacked..20 * (i + 1)])
-    if stretch is :with_own { own.push(("own-{i}", library(3))) }
+    if stretch is :with_own { own.push(("own-{i}", random_bytes(3))) }
   }
 
   with_folder_server(files, () => {
