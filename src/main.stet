@@ -14,7 +14,7 @@ data Options is cli.Cli {
 }
 
 // The exit code is 2 for a bad option, and 1 for any other failure.
-fn main() {
+pub fn main() {
   Options { listen: address, master: file } = cli.read<Options>("server")
   good_copy = master.open(file.path())
   has_listened = listener.serve(

@@ -7,7 +7,7 @@ import io
 import leb128
 import sha256
 import sim
-import system { FsError, OpenFile }
+import system { FsError }
 import server/scenarios {
   CommandResult, HostProcess, checkpoint, close, host, listen_at, main_host, run_command,
   send_sigterm, set_disk_fault, start_command, wait, write_bytes, write_bytes_until, write_file,
@@ -16,9 +16,17 @@ import /share/blocks { Summary, block_size }
 import /share/catalog { Entry }
 import /share/groups { Grouping, Question, Scatter }
 import /share/wire
-import /src/repair/main as school
+import ./scenes/helpers/bad_sectors {
+  BadSectors, Sectors, WornDisk, bad_disk_error, disk_warning, sectors_of,
+}
+import ./scenes/helpers/programs {
+  Shape, cut_power, expect_refusal, expect_repair, figure, file_counts, master_error, on_school,
+  put_files, repair_file, run_repair, saved_book, saved_copy, saved_files, server_arguments,
+  shrink_if_longer, spoil, start_relayed, waits, with_book, with_folder_server, with_no_server_yet,
+  with_server, with_server_program,
+}
 import ./scenes/helpers/samples {
-  BlockState, BlockStates, DrawnFolder, FileState, FileStates, Files, SizeKind, damaged,
+  BlockState, BlockStates, DrawnFolder, FileState, FileStates, Files, SizeKind, book, damaged,
   draw_folder, draw_shelf, few_files, full_size, many_blocks, numbers_of, random_bytes, shelves,
   size_of, two_books,
 }
@@ -29,39 +37,6 @@ fn summary(file: [u8]) -> Summary { Summary { size: file.size, sha256: sha256.sh
 
 // What the server sends before its first block, if the school has none to compare.
 fn all_due(file: [u8]) -> wire.Message { :due(summary(file), []) }
-
-fn with_server(file: [u8], scene: fn()) { with_server_program(main, file, scene) }
-
-fn with_server_program(server: fn() -> u8, file: [u8], scene: fn()) {
-  scenarios.run(
-    server,
-    settings: ["--listen", "0.0.0.0:8090", "--master", "library"],
-    files: [("library", file)],
-    other_programs: _ => with Disk = WornDisk {} { school.main() },
-    scene,
-  )
-}
-
-fn run_repair(machine: Str = "school", flags: Str = "") -> CommandResult {
-  host(machine).run_command("--server server:8090 --file copy {flags}", program: "repair")
-}
-
-fn saved_copy(machine: Str = "school") -> List<u8> {
-  host(machine).read_file_bytes("copy") else panic("the copy is gone")
-}
-
-// Repairs a copy, which has to end up the same as `file`, and returns what the program printed.
-fn repair(bad_copy: [u8], file: [u8], machine: Str = "school", flags: Str = "") -> Text {
-  host(machine).write_file("copy", bad_copy)
-  result = run_repair(machine, flags)
-  expect (result.exit_code, result.stderr) == (0, "")
-  expect saved_copy(machine) == file
-  result.stdout
-}
-
-fn shrink_if_longer(bad_copy: [u8], file: [u8]) -> Text {
-  if bad_copy.size > file.size { "--shrink" } else { "" }
-}
 
 fn with_crc(parts: [[u8]]) -> List<u8> {
   bytes = concat(parts)
@@ -144,13 +119,13 @@ test "a school that finds the server full is told to try later, and then can" {
   with_server_program(server_for_one_school, file, () => {
     expect messages(write_bytes("first", hello_for_size(file.size), 1s).bytes()) is [:question(_)]
     host("school").write_file("copy", damaged(file, [1]))
-    result = run_repair()
+    result = run_repair(:single)
     expect result.exit_code == 1
       and result.stderr.contains("the server is busy, so try again later")
     expect saved_copy() == damaged(file, [1])
 
     close("first")
-    expect run_repair().exit_code == 0 and saved_copy() == file
+    expect run_repair(:single).exit_code == 0 and saved_copy() == file
   })
 }
 
@@ -161,7 +136,7 @@ test "a shutdown that interrupts a read of the master doesn't blame the master" 
     set_disk_fault(:stalled("library"))
     since = checkpoint()
     (result, _) = tasks.all(
-      () => run_repair(),
+      () => run_repair(:single),
       () => {
         wait(1s)
         send_sigterm()
@@ -179,7 +154,7 @@ test "a copy of any size becomes the master" {
   file = longest[..sizes[each(0..5)]]
   with_server(file, () => {
     for size in sizes {
-      _ = repair(longest[..size], file, flags: shrink_if_longer(longest[..size], file))
+      _ = repair_file(longest[..size], file, flags: shrink_if_longer(longest[..size], file))
     }
   })
 }
@@ -187,7 +162,7 @@ test "a copy of any size becomes the master" {
 test "a good copy costs about a hundred bytes" {
   file = random_bytes(5 * block_size)
   with_server(file, () => {
-    expect repair(file, file).lines() == [
+    expect repair_file(file, file).lines() == [
       "the copy is already good",
       "blocks replaced: 0",
       "rounds of questions: 0",
@@ -210,7 +185,7 @@ test "a master that has gone bad isn't passed on" {
       }
     })
 
-    result = run_repair()
+    result = run_repair(:single)
     expect result.exit_code == 1 and result.stderr.contains("the server's own file has changed")
     expect saved_copy() == damaged(file, [2])
   })
@@ -250,7 +225,7 @@ test "a master that's rewritten during startup isn't served as half old and half
       operation,
       1m,
       () => {
-        process = start_command("--listen 0.0.0.0:8090 --master library")
+        process = start_command(server_arguments)
         wait(1s)
         process
       },
@@ -272,26 +247,21 @@ test "a new master that's put in the old one's place doesn't disturb a running s
   file = random_bytes(3 * block_size)
   with_server(file, () => {
     main_host().run_function(() => io.save("library", random_bytes(5)))
-    _ = repair(damaged(file, [1]), file)
+    _ = repair_file(damaged(file, [1]), file)
   })
 }
 
 test "a mistyped name doesn't start a download" {
   with_server(random_bytes(10), () => {
-    expect run_repair().exit_code == 1
+    expect run_repair(:single).exit_code == 1
     expect host("school").read_file("copy") is none
   })
-}
-
-fn figure(report: Str, name: Str) -> Int {
-  digits = report.lines().filter_map(line => line.strip_prefix("{name}: ")).first()
-  (digits else panic("the report lacks {name}")).to_int() else panic("it isn't a number")
 }
 
 test "a few bad blocks are repaired for far less than a list of checksums" {
   file = random_bytes(many_blocks * block_size - 7)
   with_server(file, () => {
-    report = repair(damaged(file, [0, 500, many_blocks - 1]), file)
+    report = repair_file(damaged(file, [0, 500, many_blocks - 1]), file)
     expect figure(report, "blocks replaced") == 3 and figure(report, "rounds of questions") == 2
     expect figure(report, "bytes sent") < 800
     expect figure(report, "bytes received") < 3 * block_size + 300
@@ -301,9 +271,10 @@ test "a few bad blocks are repaired for far less than a list of checksums" {
 test "a copy that's cut short or too long gets only what it lacks" {
   file = random_bytes(8 * block_size)
   with_server(file, () => {
-    expect figure(repair(file[..5 * block_size + 9], file), "blocks replaced") == 3
-    expect figure(repair(concat([file, "junk"]), file, flags: "--shrink"), "blocks replaced") == 0
-    expect figure(repair(damaged(file, [1])[..7 * block_size], file), "blocks replaced") == 2
+    expect figure(repair_file(file[..5 * block_size + 9], file), "blocks replaced") == 3
+    expect figure(repair_file(concat([file, "junk"]), file, flags: "--shrink"), "blocks replaced")
+      == 0
+    expect figure(repair_file(damaged(file, [1])[..7 * block_size], file), "blocks replaced") == 2
   })
 }
 
@@ -312,7 +283,7 @@ test "a half-copied or empty master doesn't cut a copy, or change it at all" {
   master_size = each(full_size / 2, 0)
   with_server(file[..master_size], () => {
     host("school").write_file("copy", damaged(file, [5]))
-    result = run_repair()
+    result = run_repair(:single)
     expect (result.exit_code, result.stdout) == (1, "")
     expect ["67108864", " {master_size}", "--shrink"].all(word => result.stderr.contains(word))
     expect saved_copy() == damaged(file, [5])
@@ -324,9 +295,9 @@ test "a copy that's one byte too long is refused, and is cut with --shrink" {
   too_long = concat([file, "x"])
   with_server(file, () => {
     host("school").write_file("copy", too_long)
-    expect run_repair().exit_code == 1 and saved_copy() == too_long
-    expect figure(repair(too_long, file, flags: "--shrink"), "blocks replaced") == 0
-    expect run_repair(flags: "--shrink").stdout.starts_with("the copy is already good")
+    expect run_repair(:single).exit_code == 1 and saved_copy() == too_long
+    expect figure(repair_file(too_long, file, flags: "--shrink"), "blocks replaced") == 0
+    expect run_repair(:single, "--shrink").stdout.starts_with("the copy is already good")
   })
 }
 
@@ -342,7 +313,7 @@ test "--shrink does nothing for a copy that isn't longer" {
   file = random_bytes(3 * block_size)
   with_server(file, () => {
     for bad_copy in [copy file, damaged(file, [1]), copy file[..block_size + 9]] {
-      expect repair(bad_copy, file, flags: "--shrink") == repair(bad_copy, file)
+      expect repair_file(bad_copy, file, flags: "--shrink") == repair_file(bad_copy, file)
     }
   })
 }
@@ -350,7 +321,7 @@ test "--shrink does nothing for a copy that isn't longer" {
 test "a copy that's all bad is downloaded" {
   file = random_bytes(many_blocks * block_size)
   with_server(file, () => {
-    report = repair(List.filled(file.size, u8(0)), file)
+    report = repair_file(List.filled(file.size, u8(0)), file)
     expect figure(report, "blocks replaced") == many_blocks
     expect figure(report, "rounds of questions") == 2
   })
@@ -361,7 +332,7 @@ test "schools that repair at once each get their own blocks" {
   with_server(file, () => {
     bad: List<List<Int>> = [[0], [1, 5], [2, 3, 4]]
     reports = simulate(only: [], () => {
-      tasks.map_index(3, i => repair(damaged(file, bad[i]), file, "school-{i}"))
+      tasks.map_index(3, i => repair_file(damaged(file, bad[i]), file, machine: "school-{i}"))
     })
 
     expect reports.map(report => figure(report, "blocks replaced")) == [1, 2, 3]
@@ -425,7 +396,7 @@ test "a school that never answers is dropped, and holds up nobody" {
   file = random_bytes(6 * block_size)
   with_server(file, () => {
     expect messages(write_bytes("silent", hello_for_size(file.size), 1s).bytes()) is [:question(_)]
-    _ = repair(damaged(file, [3]), file)
+    _ = repair_file(damaged(file, [3]), file)
 
     expect not write_bytes("silent", [], 4m).is_closed()
     expect write_bytes("silent", [], 2m).is_closed()
@@ -461,7 +432,7 @@ test "a school's ten minutes only start once its answer could have crossed a lin
   with_server([], () => {
     write_file("copy", file)
     listen_at("script", 9000)
-    process = start_command("--server 127.0.0.1:9000 --file copy", program: "repair")
+    process = start_relayed(:single)
     expect write_bytes("script", [], 5s).bytes() == wire.hello(summary(file))
 
     answer = write_bytes("script", wire.encode(:question(question)), 1s).bytes()
@@ -476,9 +447,8 @@ test "whatever fails, no good block is spoiled, and a second repair finishes the
   with_server(file, () => {
     host("school").write_file("copy", bad_copy)
     flags = shrink_if_longer(bad_copy, file)
-    result = simulate(() => run_repair(flags: flags))
-    host("school").power_loss()
-    host("school").start()
+    result = simulate(() => run_repair(:single, flags))
+    cut_power()
 
     saved = saved_copy()
     if result.exit_code == 0 { expect saved == file }
@@ -486,7 +456,7 @@ test "whatever fails, no good block is spoiled, and a second repair finishes the
       expect saved.chunk(block, block_size) == file.chunk(block, block_size)
     }
 
-    expect run_repair(flags: flags).exit_code == 0
+    expect run_repair(:single, flags).exit_code == 0
     expect saved_copy() == file
   })
 }
@@ -495,9 +465,8 @@ test "a copy that's reported as good is still good after a power cut" {
   file = random_bytes(3 * block_size)
   with_server(file, () => {
     bad_copy = each(damaged(file, [1]), concat([file, "junk"]), copy file[..9])
-    _ = repair(bad_copy, file, flags: shrink_if_longer(bad_copy, file))
-    host("school").power_loss()
-    host("school").start()
+    _ = repair_file(bad_copy, file, flags: shrink_if_longer(bad_copy, file))
+    cut_power()
     expect saved_copy() == file
   })
 }
@@ -508,10 +477,9 @@ test "a copy that's good already is saved too, in case an earlier repair was kil
     machine = host("school")
     machine.write_file("copy", damaged(file, [1]))
     machine.run_function(() => io.open_to_write("copy").write_at(0, file))
-    expect run_repair().stdout.starts_with("the copy is already good")
+    expect run_repair(:single).stdout.starts_with("the copy is already good")
 
-    machine.power_loss()
-    machine.start()
+    cut_power()
     expect saved_copy() == file
   })
 }
@@ -520,7 +488,7 @@ test "a copy that's good already is saved too, in case an earlier repair was kil
 fn repair_from_script(bad_copy: [u8], script: [u8], flags: Str = "") -> HostProcess {
   write_file("copy", bad_copy)
   listen_at("script", 9000)
-  process = start_command("--server 127.0.0.1:9000 --file copy {flags}", program: "repair")
+  process = start_relayed(:single, flags)
   expect write_bytes("script", [], 1s).bytes() == wire.hello(summary(bad_copy), flags == "--shrink")
   _ = write_bytes("script", script, 1s)
   close("script")
@@ -570,7 +538,7 @@ test "a garbled block number or size neither overwrites, grows nor cuts the copy
       repair_from_script(damaged(file, [2]), wire.encode(all_due(file)) + script, flags: "--shrink")
     expect saved_copy("server") == damaged(file, [2])
     expect process.stderr().contains("garbled on the way")
-    expect run_repair("server").exit_code == 0 and saved_copy("server") == file
+    expect run_repair(:single, machine: "server").exit_code == 0 and saved_copy("server") == file
   })
 }
 
@@ -595,7 +563,7 @@ test "whichever bit of the hello is flipped, nothing is sent, and the school is 
     write_file("copy", bad_copy)
     for bit in 0..8 * wire.hello(summary(bad_copy)).size {
       listen_at("near", 9000)
-      process = start_command("--server 127.0.0.1:9000 --file copy", program: "repair")
+      process = start_relayed(:single)
       var hello = copy write_bytes("near", [], 1s).bytes()
       hello[bit / 8] ^= u8(1 << (bit % 8))
       reply = write_bytes("far", hello, 1s)
@@ -608,7 +576,7 @@ test "whichever bit of the hello is flipped, nothing is sent, and the school is 
       expect saved_copy("server") == bad_copy
     }
 
-    expect run_repair("server").exit_code == 0 and saved_copy("server") == file
+    expect run_repair(:single, machine: "server").exit_code == 0 and saved_copy("server") == file
   })
 }
 
@@ -630,7 +598,7 @@ test "a download that's cut off keeps its whole blocks, and carries on from ther
   with_server(file, () => {
     expect repair_from_script([], script).stderr().contains("the connection ended early")
     expect saved_copy("server") == file[..3 * block_size]
-    expect figure(run_repair("server").stdout, "blocks replaced") == 2
+    expect figure(run_repair(:single, machine: "server").stdout, "blocks replaced") == 2
   })
 }
 
@@ -638,9 +606,9 @@ test "a second repair of the same copy is refused while the first runs" {
   with_server(random_bytes(10), () => {
     write_file("copy", "bad")
     listen_at("script", 9000)
-    _ = start_command("--server 127.0.0.1:9000 --file copy", program: "repair")
+    _ = start_relayed(:single)
     _ = write_bytes("script", [], 1s)
-    expect run_repair("server").exit_code == 1
+    expect run_repair(:single, machine: "server").exit_code == 1
     expect saved_copy("server") == "bad"
   })
 }
@@ -651,13 +619,12 @@ test "a disk that fails to save is reported, and the repair works after a restar
     machine = host("school")
     machine.write_file("copy", damaged(file, [1]))
     machine.set_disk_fault(:error)
-    result = run_repair()
+    result = run_repair(:single)
     expect result.exit_code == 1 and result.stderr.contains("restart this machine")
 
     machine.set_disk_fault(:ok)
-    machine.power_loss()
-    machine.start()
-    expect run_repair().exit_code == 0 and saved_copy() == file
+    cut_power()
+    expect run_repair(:single).exit_code == 0 and saved_copy() == file
   })
 }
 
@@ -666,7 +633,7 @@ test "a good copy that's cut short while the school waits for the server isn't c
   with_server(file, () => {
     write_file("copy", file)
     listen_at("script", 9000)
-    process = start_command("--server 127.0.0.1:9000 --file copy", program: "repair")
+    process = start_relayed(:single)
     expect write_bytes("script", [], 1s).bytes() == wire.hello(summary(file))
 
     main_host().run_function(() => io.open_to_write("copy").resize(5))
@@ -699,7 +666,7 @@ test "whenever another program spoils the copy during a repair, it isn't called 
       (result, meddled) = sim.pause_at_file_operation(
         operation,
         1m,
-        () => run_repair(),
+        () => run_repair(:single),
         _ => meddle_with_copy(meddling, file),
       )
       if meddled is none { break }
@@ -712,111 +679,18 @@ test "whenever another program spoils the copy during a repair, it isn't called 
   })
 }
 
-shared port Sectors = BadSectors {
-  spoil,
-  spoil_once,
-  ruin,
-  read_error,
-  note_write,
-  blocks_written,
-  place,
-  starts,
-}
-
-// The blocks of a file that can't be read. Each reads again once all of it is written.
-// A weak one only fails once, and a ruined one always does, with its own error.
-// In a folder, a file is first given a place of its own on the disk.
-type BadSectors {
-  bad: Set<Int> = Set(),
-  weak: Set<Int> = Set(),
-  ruined: Map<Int, FsError> = Map(),
-  written: List<Int> = [],
-  start_by_inode: Map<Int, Int> = Map(),
-}
-
-fn BadSectors.spoil(edit self, numbers: [Int]) { @bad.extend(numbers) }
-
-fn BadSectors.spoil_once(edit self, numbers: [Int]) { @weak.extend(numbers) }
-
-fn BadSectors.ruin(edit self, block: Int, reason: FsError) { @ruined[block] = reason }
-
-fn BadSectors.read_error(edit self, at: Int, size: Size) -> FsError? {
-  for block in at / block_size..(at + size).ceil_div(block_size) {
-    if @ruined.get(block) is some(reason) { return reason }
-    if @bad.has(block) or @weak.swap_remove(block) { return :other }
-  }
-
-  none
-}
-
-fn BadSectors.note_write(edit self, at: Int, size: Size, file_size: Int) {
-  for block in at / block_size..(at + size).ceil_div(block_size) {
-    @written.push(block)
-    if at + size >= min((block + 1) * block_size, file_size) { @bad.swap_remove(block) }
-  }
-}
-
-fn BadSectors.blocks_written(self) -> List<Int> { @written }
-
-// Returns the number of the file's first block.
-fn BadSectors.place(edit self, inode: Int) -> Int {
-  next = 10_000 * (@start_by_inode.size + 1)
-  @start_by_inode.get_or_insert(inode, next)
-}
-
-fn BadSectors.starts(self) -> Map<Int, Int> { @start_by_inode }
-
-fn start_of(file: OpenFile) -> Int {
-  starts = Sectors.starts()
-  if starts.is_empty() { return 0 }
-  :ok(stat) = Disk.stat_file(file) else return 0
-  (starts.get(stat.inode) else 0) * block_size
-}
-
-// The simulated disk has no bad sectors, so a program reaches it through this.
-type WornDisk {}
-
-WornDisk is Disk {
-  forward open, open_like, open_to_change, open_above, save_target, draft, draft_in_turn, draft_like
-  forward create_to_replace, publish, copy_range, sync, sync_yielding, resize, reserve, size
-  forward truncate_and_reopen, stat_file, lock, is_locked, sync_parent, unlink, keep_open
-  forward free_space, close, real_path
-
-  fn read_at(self, f: OpenFile, at: Int, edit into: [u8]) -> Disk.read_at {
-    if Sectors.read_error(start_of(f) + at, into.size) is some(reason) { return :failed(reason) }
-    Disk.read_at(f, at, edit into)
-  }
-
-  fn read_at_yielding(self, f: OpenFile, at: Int, edit into: [u8]) -> Disk.read_at_yielding {
-    if Sectors.read_error(start_of(f) + at, into.size) is some(reason) { return :failed(reason) }
-    Disk.read_at_yielding(f, at, edit into)
-  }
-
-  fn write_at(self, f: OpenFile, at: Int, data: [u8]) -> Disk.write_at {
-    result = Disk.write_at(f, at, data)
-    if result is :done and Disk.size(f) is :ok(size) {
-      Sectors.note_write(start_of(f) + at, data.size, start_of(f) + size)
-    }
-
-    result
-  }
-}
-
-const disk_warning = "the disk may be failing"
-const bad_disk_error = "the disk can't be read and should be replaced"
-
 test "a bad sector is mended along with other damage, and the disk is reported just that once" {
   file = random_bytes(full_size)
   with_server(file, () => {
     host("school").write_file("copy", damaged(file, [9000]))
     Sectors.spoil([1220])
-    first = run_repair()
+    first = run_repair(:single)
     expect first.exit_code == 0 and saved_copy() == file
     expect first.stdout.ends_with("\nunreadable blocks: 1\n")
       and first.stderr.contains(disk_warning)
     expect figure(first.stdout, "bytes received") < 30_000
 
-    second = run_repair()
+    second = run_repair(:single)
     expect second.stdout.starts_with("the copy is already good")
     expect not second.stdout.contains("unreadable") and second.stderr == ""
   })
@@ -836,7 +710,7 @@ test "whatever a bad sector holds and wherever it is, just the bad blocks are wr
     host("school").write_file("copy", damaged(file, numbers_of(states, [:changed])))
     Sectors.spoil(numbers_of(states, [:unreadable]))
     Sectors.spoil_once(numbers_of(states, [:weak]))
-    result = run_repair()
+    result = run_repair(:single)
     expect result.exit_code == 0 and saved_copy() == file
     expect Sectors.blocks_written() == numbers_of(states, [:changed, :unreadable, :weak])
 
@@ -853,7 +727,7 @@ test "a bad sector in a file of zeros is written, and fails the repair if it sti
   with_server(file, () => {
     host("school").write_file("copy", file)
     if stays_bad { Sectors.ruin(7, :other) } else { Sectors.spoil([7]) }
-    result = run_repair()
+    result = run_repair(:single)
     expect Sectors.blocks_written().has(7) and result.stderr.contains(disk_warning)
     if stays_bad {
       expect (result.exit_code, result.stdout) == (1, "") and result.stderr.contains(bad_disk_error)
@@ -869,7 +743,7 @@ test "4,096 unreadable blocks are mended" {
   with_server(file, () => {
     host("school").write_file("copy", file)
     Sectors.spoil(numbers)
-    result = run_repair()
+    result = run_repair(:single)
     expect result.exit_code == 0 and result.stdout.ends_with("\nunreadable blocks: 4096\n")
     expect Sectors.blocks_written() == numbers and saved_copy() == file
   })
@@ -894,7 +768,7 @@ test "a read that fails in some other way isn't taken for a bad sector" {
   with_server(file, () => {
     host("school").write_file("copy", damaged(file, [2]))
     Sectors.ruin(1, each(FsError.denied, :busy, :invalid))
-    result = run_repair()
+    result = run_repair(:single)
     expect (result.exit_code, result.stdout) == (1, "") and not result.stderr.contains("the disk")
     expect saved_copy() == damaged(file, [2])
   })
@@ -911,7 +785,7 @@ test "a master with a bad sector isn't served" {
     files: [("library", random_bytes(9000))],
     () => {
       Sectors.spoil([1])
-      result = run_command("--listen 0.0.0.0:8090 --master library")
+      result = run_command(server_arguments)
       expect (result.exit_code, result.stdout) == (1, "")
       expect result.stderr.contains("the system reported an error")
     },
@@ -924,9 +798,9 @@ test "a bad sector that the master ends in is mended when the copy is cut, and s
   with_server(file, () => {
     host("school").write_file("copy", longer)
     Sectors.spoil([2, 3])
-    expect run_repair().stderr.contains("--shrink") and Sectors.blocks_written().is_empty()
+    expect run_repair(:single).stderr.contains("--shrink") and Sectors.blocks_written().is_empty()
 
-    result = run_repair(flags: "--shrink")
+    result = run_repair(:single, "--shrink")
     expect result.exit_code == 0 and result.stdout.ends_with("\nunreadable blocks: 2\n")
     expect Sectors.blocks_written() == [2] and saved_copy() == file
   })
@@ -945,7 +819,7 @@ test "a block that failed once isn't taken for good if the server leaves it out"
     write_file("copy", file)
     Sectors.spoil_once([1])
     listen_at("script", 9000)
-    process = start_command("--server 127.0.0.1:9000 --file copy", program: "repair")
+    process = start_relayed(:single)
     expect write_bytes("script", [], 1s).bytes() == wire.hello(as_read)
 
     _ = write_bytes("script", script, 1s)
@@ -954,40 +828,10 @@ test "a block that failed once isn't taken for good if the server leaves it out"
   })
 }
 
-fn put_files(machine: scenarios.TestHost, top: Path, files: Files) {
-  machine.run_function(() => {
-    folder = io.Folder.open_or_create(top)
-    for (name, bytes) in files {
-      if name.cut_last('/') is (parent, some(_)) { folder.make_folders(parent, durable: false) }
-      folder.open_to_write(name, durable: false).write_at(0, bytes)
-    }
-
-    folder.sync_tree()
-  })
-}
-
-fn with_folder_server(files: Files, add_more: fn() = add_nothing, scene: fn()) {
-  scenarios.run(
-    main,
-    autostart: false,
-    settings: ["--listen", "0.0.0.0:8090", "--master", "library"],
-    other_programs: _ => with Disk = WornDisk {} { school.main() },
-    () => {
-      put_files(main_host(), "library", files)
-      main_host().run_function(add_more)
-      scenarios.start([])
-      wait(1m)  // Each file takes a few simulated milliseconds to read.
-      scene()
-    },
-  )
-}
-
-fn add_nothing() {}
-
 test "a school with a file is told that the server has a folder" {
   with_folder_server(few_files(), () => {
     host("school").write_file("copy", random_bytes(5))
-    result = run_repair(flags: each("", "--shrink"))
+    result = run_repair(:single, each("", "--shrink"))
     expect (result.exit_code, result.stdout) == (1, "") and saved_copy() == random_bytes(5)
     expect result.stderr.contains("the server has a folder")
   })
@@ -1061,37 +905,11 @@ test "whichever byte of a folder's hello or holdings is garbled, no block is sen
   })
 }
 
-fn run_folder_repair(flags: Str = "", machine: Str = "school") -> CommandResult {
-  host(machine).run_command("--server server:8090 --folder copy {flags}", program: "repair")
-}
-
-// The regular files below a folder, in order.
-fn saved_files(machine: Str = "school", top: Path = "copy") -> Files {
-  host(machine).run_function(() => {
-    folder = io.Folder.open_to_read(top)
-    found = folder.walk(enter: _ => true, on_failure: (_, _) => {})
-    found.filter(one => one.stat.kind is :file).map(one => (one.name, folder.read(one.name)))
-  })
-}
-
-fn on_school(work: fn()) { host("school").run_function(work) }
-
-fn repair_folder(flags: Str = "", machine: Str = "school") -> Text {
-  result = run_folder_repair(flags, machine)
-  expect (result.exit_code, result.stderr) == (0, "")
-  result.stdout
-}
-
-// How many files were repaired, added and extra.
-fn file_counts(report: Str) -> (Int, Int, Int) {
-  (figure(report, "files repaired"), figure(report, "files added"), figure(report, "extra files"))
-}
-
 test "a good folder costs no question, and under 200 bytes" {
   files = each(few_files(), few_files()[..1])
   with_folder_server(files, () => {
     put_files(host("school"), "copy", files)
-    expect repair_folder().lines() == [
+    expect expect_repair(:folder).lines() == [
       "the copy is already good",
       "blocks replaced: 0",
       "rounds of questions: 0",
@@ -1106,9 +924,9 @@ test "a good folder costs no question, and under 200 bytes" {
 
 test "a school gives a file or a folder, and the folder has to exist" {
   with_folder_server(few_files(), () => {
-    expect run_folder_repair("--file copy").exit_code == 2
+    expect run_repair(:folder, "--file copy").exit_code == 2
     expect host("school").run_command("--server server:8090", program: "repair").exit_code == 2
-    expect run_folder_repair().exit_code == 1
+    expect run_repair(:folder).exit_code == 1
     on_school(() => { expect not io.exists("copy") })
   })
 }
@@ -1116,7 +934,7 @@ test "a school gives a file or a folder, and the folder has to exist" {
 test "a school with a folder is told that the server has a file" {
   with_server(random_bytes(5), () => {
     put_files(host("school"), "copy", few_files())
-    result = run_folder_repair(each("", "--shrink"))
+    result = run_repair(:folder, each("", "--shrink"))
     expect (result.exit_code, result.stdout) == (1, "") and saved_files() == few_files()
     expect result.stderr.contains("the server has a single file")
   })
@@ -1135,29 +953,17 @@ test "an empty folder gets just the regular files, and an empty file is added li
     () => add_other_things(),
     () => {
       put_files(host("school"), "copy", [])
-      first = repair_folder()
+      first = expect_repair(:folder)
       expect figure(first, "blocks replaced") == 3 and file_counts(first) == (0, 3, 0)
       expect saved_files() == few_files()
       on_school(() => { expect io.list_names("copy") == [".hidden", "a.txt", "é b"] })
 
       on_school(() => io.remove("copy/.hidden/empty"))
-      second = repair_folder()
+      second = expect_repair(:folder)
       expect second.starts_with("the copy is repaired") and saved_files() == few_files()
       expect figure(second, "blocks replaced") == 0 and file_counts(second) == (0, 1, 0)
     },
   )
-}
-
-fn spoil(name: Str, at: Size = 0) {
-  file = io.Folder.open_to_edit("copy").open_to_write(name, create: false)
-  file.write_at(at, [~file.read_all()[at]])
-}
-
-fn expect_refusal(flags: Str, words: [Str]) {
-  before = saved_files()
-  result = run_folder_repair(flags)
-  expect (result.exit_code, result.stdout) == (1, "") and saved_files() == before
-  for word in words { expect result.stderr.contains(word) }
 }
 
 test "missing, short and damaged files are mended, and the school's own is left alone" {
@@ -1171,11 +977,11 @@ test "missing, short and damaged files are mended, and the school's own is left 
       spoil("s150/f15000.bin")
     })
 
-    first = repair_folder()
+    first = expect_repair(:folder)
     expect file_counts(first) == (2, 1, 1) and figure(first, "blocks replaced") == 4
     expect saved_files() == own + files
 
-    second = repair_folder("--shrink")
+    second = expect_repair(:folder, "--shrink")
     expect second.starts_with("the copy is already good") and file_counts(second) == (0, 0, 1)
     expect saved_files() == own + files
     expect figure(second, "bytes received") < names_of(files).size / 8
@@ -1192,7 +998,7 @@ test "a file that's too long has the whole folder refused, and is cut with --shr
     })
 
     expect_refusal("", ["s000/f00001.bin", "8193", "8192", "--shrink"])
-    expect file_counts(repair_folder("--shrink")) == (2, 1, 0) and saved_files() == files
+    expect file_counts(expect_repair(:folder, "--shrink")) == (2, 1, 0) and saved_files() == files
   })
 }
 
@@ -1217,7 +1023,7 @@ fn encoded(script: [wire.Message]) -> List<u8> { script.flat_map(message => wire
 // Runs the school's program on the folder `copy`, against a server that sends these and hangs up.
 fn repair_folder_from_script(script: [wire.Message], flags: Str = "") -> HostProcess {
   listen_at("script", 9000)
-  process = start_command("--server 127.0.0.1:9000 --folder copy {flags}", program: "repair")
+  process = start_relayed(:folder, flags)
   _ = write_bytes("script", [], 1s)
   _ = write_bytes("script", encoded(script), 1s)
   close("script")
@@ -1297,7 +1103,7 @@ test "a garbled answer about names either costs a few more of them, or ends the 
   with_folder_server(files, () => {
     put_files(main_host(), "copy", files[1..])
     listen_at("near", 9000)
-    process = start_command("--server 127.0.0.1:9000 --folder copy", program: "repair")
+    process = start_relayed(:folder)
     check = write_bytes("far", write_bytes("near", [], 5s).bytes(), 1s).bytes()
     var sent = write_bytes("near", check, 1s).bytes().map(_ => answer)
     for _ in 0..2 {
@@ -1327,7 +1133,7 @@ test "a good file that can only be read isn't written to, though its blocks are 
       spoil("a.txt")
     })
 
-    report = repair_folder()
+    report = expect_repair(:folder)
     expect figure(report, "blocks replaced") == 3 and file_counts(report) == (1, 0, 0)
     expect saved_files() == files
   })
@@ -1347,15 +1153,10 @@ test "whatever state each file is in, the folder ends up with the master's and i
     put_files(host("school"), "copy", bad_copy)
     if states.any(((state, _)) => state is :longer) { expect_refusal("", ["--shrink"]) }
 
-    report = repair_folder("--shrink")
+    report = expect_repair(:folder, "--shrink")
     expect saved_files() == mended and file_counts(report) == (repaired, added, extra)
     expect report.starts_with("the copy is already good") == (repaired + added == 0)
   })
-}
-
-fn cut_power() {
-  host("school").power_loss()
-  host("school").start()
 }
 
 test "a folder that's reported as good is still good after a power cut, new names and all" {
@@ -1369,7 +1170,7 @@ test "a folder that's reported as good is still good after a power cut, new name
     ])
     if has_mount { host("school").edit_disk(disk => disk.mount("copy/s000")) }
 
-    _ = repair_folder("--shrink")
+    _ = expect_repair(:folder, "--shrink")
     cut_power()
     expect saved_files() == files
   })
@@ -1384,7 +1185,7 @@ test "a folder that's good already is saved too, in case an earlier repair was k
       io.create_new("copy/é b/c.bin", replacing: none).add(files[2].1)
     })
 
-    expect repair_folder().starts_with("the copy is already good")
+    expect expect_repair(:folder).starts_with("the copy is already good")
     cut_power()
     expect saved_files() == files
   })
@@ -1395,7 +1196,7 @@ test "a disk that fails to save a folder is reported" {
   with_folder_server(files, () => {
     put_files(host("school"), "copy", files[each(0, 1)..])
     host("school").edit_disk(disk => { disk.syncs_before_failure = 0 })
-    result = run_folder_repair()
+    result = run_repair(:folder)
     expect (result.exit_code, result.stdout) == (1, "")
       and result.stderr.contains("restart this machine")
   })
@@ -1406,7 +1207,7 @@ test "whatever fails, no good file is spoiled, and a second repair finishes the 
   own: Files = [("ü.own", random_bytes(7))]
   with_folder_server(files, () => {
     put_files(host("school"), "copy", [files[1], ("ü", damaged(files[3].1, [1]) + [0])] + own)
-    result = simulate(() => run_folder_repair("--shrink"))
+    result = simulate(() => run_repair(:folder, "--shrink"))
     cut_power()
     wait(1m)  // The server may be starting again.
 
@@ -1415,7 +1216,7 @@ test "whatever fails, no good file is spoiled, and a second repair finishes the 
     expect saved.has(files[1]) and saved.has(own[0])
     expect saved.any(((name, bytes)) => name == "ü" and bytes.starts_with(files[3].1[..block_size]))
 
-    expect run_folder_repair("--shrink").exit_code == 0 and saved_files() == files + own
+    expect run_repair(:folder, "--shrink").exit_code == 0 and saved_files() == files + own
   })
 }
 
@@ -1426,7 +1227,7 @@ test "a folder's download that's cut off keeps what arrived, and carries on from
     script = announcing(files) + [:blocks(0, files[1].1), :blocks(1, files[2].1[..block_size])]
     expect repair_folder_from_script(script).stderr().contains("the connection ended early")
 
-    report = repair_folder(machine: "server")
+    report = expect_repair(:folder, machine: "server")
     expect figure(report, "blocks replaced") == 1 and file_counts(report) == (1, 1, 0)
     expect saved_files("server") == files
   })
@@ -1436,9 +1237,10 @@ test "a second repair of the same folder is refused while the first runs" {
   with_folder_server(few_files(), () => {
     put_files(main_host(), "copy", [])
     listen_at("script", 9000)
-    _ = start_command("--server 127.0.0.1:9000 --folder copy", program: "repair")
+    _ = start_relayed(:folder)
     _ = write_bytes("script", [], 1s)
-    expect run_folder_repair(machine: "server").exit_code == 1 and saved_files("server").is_empty()
+    expect run_repair(:folder, machine: "server").exit_code == 1
+      and saved_files("server").is_empty()
   })
 }
 
@@ -1447,8 +1249,10 @@ test "schools that repair their folders at once each get their own files" {
   with_folder_server(files, () => {
     for i in 0..3 { put_files(host("school-{i}"), "copy", files[i + 1..]) }
 
-    reports =
-      simulate(only: [], () => tasks.map_index(3, i => repair_folder(machine: "school-{i}")))
+    reports = simulate(
+      only: [],
+      () => tasks.map_index(3, i => expect_repair(:folder, machine: "school-{i}")),
+    )
     expect reports.map(report => file_counts(report)) == [(0, 1, 0), (0, 2, 0), (0, 3, 0)]
     for i in 0..3 { expect saved_files("school-{i}") == files }
   })
@@ -1483,7 +1287,7 @@ test "a folder isn't called good if another program spoils it, and the school's 
       (result, meddled) = sim.pause_at_file_operation(
         operation,
         1m,
-        () => run_folder_repair(),
+        () => run_repair(:folder),
         _ => meddle_with_folder(meddling),
       )
       if meddled is none { break }
@@ -1498,13 +1302,6 @@ test "a folder isn't called good if another program spoils it, and the school's 
   })
 }
 
-// Where some blocks of a file in the copy are on the disk.
-fn sectors_of(name: Str, numbers: [Int], machine: Str = "school") -> List<Int> {
-  stat = host(machine).run_function(() => io.Folder.open_to_read("copy").stat(name))
-  start = Sectors.place(stat?.inode else panic("there's no {name}"))
-  numbers.map(block => start + block)
-}
-
 test "a folder's bad sectors are mended, and a subfolder that may not be opened is passed over" {
   files = shelves()
   with_folder_server(files, () => {
@@ -1513,12 +1310,12 @@ test "a folder's bad sectors are mended, and a subfolder that may not be opened 
     bad = sectors_of("s001/f00100.bin", [0]) + sectors_of("s002/f00200.bin", [1])
     Sectors.spoil(bad)
 
-    first = run_folder_repair()
+    first = run_repair(:folder)
     expect first.exit_code == 0 and first.stderr.contains(disk_warning)
     expect first.stdout.lines()[5..]
       == ["files repaired: 2", "files added: 0", "extra files: 0", "unreadable blocks: 2"]
     expect Sectors.blocks_written() == bad and saved_files() == files
-    expect figure(repair_folder(), "rounds of questions") == 0
+    expect figure(expect_repair(:folder), "rounds of questions") == 0
   })
 }
 
@@ -1527,7 +1324,7 @@ test "a file that may not be opened is the school's own, unless the master has i
   with_folder_server(files, () => {
     put_files(host("school"), "copy", files + [("own", random_bytes(3))])
     on_school(() => file_details.chmod("copy/own", 0))
-    expect file_counts(repair_folder()) == (0, 0, 1)
+    expect file_counts(expect_repair(:folder)) == (0, 0, 1)
 
     name = each("a.txt", "é b")
     on_school(() => {
@@ -1535,7 +1332,7 @@ test "a file that may not be opened is the school's own, unless the master has i
       file_details.chmod("copy/{name}", 0)
     })
 
-    result = run_folder_repair()
+    result = run_repair(:folder)
     expect (result.exit_code, result.stdout) == (1, "") and result.stderr.contains(name)
     on_school(() => { expect not io.exists("copy/.hidden/empty") })
   })
@@ -1548,7 +1345,7 @@ test "the school's own files count toward the 4,096 unreadable blocks, and are l
     put_files(host("school"), "copy", files + [("own", random_bytes(4095 * block_size))])
     mendable = sectors_of("a", [0]) + sectors_of("z", [0])
     Sectors.spoil(mendable + sectors_of("own", List.filled_by(own_bad_blocks, block => block)))
-    result = run_folder_repair()
+    result = run_repair(:folder)
     if own_bad_blocks == 4095 {
       expect (result.exit_code, result.stdout) == (1, "") and result.stderr.contains(bad_disk_error)
       expect Sectors.blocks_written().is_empty()
@@ -1569,7 +1366,7 @@ test "a bad sector that one of the master's files ends in is mended, unless it s
     Sectors.spoil(bad)
     if stays_bad { Sectors.ruin(bad[0], :other) }
 
-    result = run_folder_repair("--shrink")
+    result = run_repair(:folder, "--shrink")
     expect result.exit_code == if stays_bad { 1 } else { 0 }
     expect result.stderr.contains(bad_disk_error) == stays_bad
     expect Sectors.blocks_written() == [bad[0]] and saved_files() == files
@@ -1618,7 +1415,7 @@ test "a master's file that changes or vanishes stops a repair that needs it, and
   with_folder_server(files, () => {
     change_master(each(MasterChange.all), name)
     put_files(host("other"), "copy", files[1..])
-    expect file_counts(repair_folder(machine: "other")) == (0, 1, 0)
+    expect file_counts(expect_repair(:folder, machine: "other")) == (0, 1, 0)
 
     // The long file only lacks its last block, which is still the same in the master.
     held: Files = if name == "long" {
@@ -1629,7 +1426,7 @@ test "a master's file that changes or vanishes stops a repair that needs it, and
 
     put_files(host("school"), "copy", held)
     since = checkpoint()
-    result = run_folder_repair()
+    result = run_repair(:folder)
     expect result.exit_code == 1 and result.stderr.contains("the server's own file has changed")
     expect saved_files() == held and since.was_logged("library/{name}")
 
@@ -1638,7 +1435,7 @@ test "a master's file that changes or vanishes stops a repair that needs it, and
       io.save("library/{name}", bytes)
     })
 
-    expect run_folder_repair().exit_code == 0 and saved_files() == files
+    expect run_repair(:folder).exit_code == 0 and saved_files() == files
   })
 }
 
@@ -1653,7 +1450,7 @@ test "a folder that changes during startup isn't served as half old and half new
       operation,
       1m,
       () => {
-        process = start_command("--listen 0.0.0.0:8090 --master library")
+        process = start_command(server_arguments)
         wait(5s)
         process
       },
@@ -1672,12 +1469,6 @@ test "a folder that changes during startup isn't served as half old and half new
       expect server.wait_for_exit(1s) == 1 and server.stderr().contains("changed")
     }
   })
-}
-
-// The next tests are about trying again. The school is on the server's machine, so that
-// the test can stand between the two. test/retries.py has the ticket's cases at their full size.
-fn start_relayed(flags: Str) -> HostProcess {
-  start_command("--server 127.0.0.1:9000 {flags}", program: "repair")
 }
 
 // Takes the school's next connection, and returns its hello.
@@ -1721,13 +1512,6 @@ fn relay(edit carried: Carried, limit: Size = 1 << 40, garbles_end: Bool = false
   close("near")
 }
 
-// The seconds that each line about trying again gives.
-fn waits(stderr: Str) -> List<Int> {
-  stderr.lines().filter_map(
-    line => (try (try line.cut_text(": trying again in ").1).strip_suffix(" s")).to_int()
-  )
-}
-
 fn expect_totals(report: Str, carried: Carried) {
   expect (figure(report, "bytes sent"), figure(report, "bytes received"))
     == (carried.up, carried.down)
@@ -1738,7 +1522,7 @@ const ended_early = `the connection ended early ("the peer closed the session")`
 test "without retries, a dropped connection ends the run" {
   with_server(random_bytes(40 * block_size), () => {
     write_file("copy", [])
-    process = start_relayed("--file copy {each("", "--retries 0")}")
+    process = start_relayed(:single, each("", "--retries 0"))
     var carried = Carried {}
     relay(edit carried, 100_000)
     expect process.wait_for_exit(1s) == 1 and process.stdout() == ""
@@ -1752,7 +1536,7 @@ test "one retry gets a download through any number of drops, and the report has 
   limit = each(70_000, 2 * 65_549 - 1)
   with_server(file, () => {
     write_file("copy", [])
-    process = start_relayed("--file copy --retries 1")
+    process = start_relayed(:single, "--retries 1")
     var carried = Carried {}
     for _ in 0..drops { relay(edit carried, limit) }
     relay(edit carried)
@@ -1769,9 +1553,9 @@ test "one retry gets a download through any number of drops, and the report has 
 test "if nothing listens, the waits double until the retries run out, and the copy stays locked" {
   with_server([], () => {
     write_file("copy", [])
-    process = start_relayed("--file copy --retries 3")
+    process = start_relayed(:single, "--retries 3")
     wait(2s)
-    second = start_relayed("--file copy --retries 3")
+    second = start_relayed(:single, "--retries 3")
     expect second.wait_for_exit(100ms) == 1 and not second.stderr().contains("trying again")
 
     expect process.wait_for_exit(4800ms) is none
@@ -1790,7 +1574,7 @@ test "a garbled final check is tried again, and the copy is still reported as it
   is_good = each(false, true)
   with_server(file, () => {
     write_file("copy", if is_good { file } else { damaged(file, [1]) })
-    process = start_relayed("--file copy --retries 1")
+    process = start_relayed(:single, "--retries 1")
     var carried = Carried {}
     relay(edit carried, garbles_end: true)
     relay(edit carried)
@@ -1807,10 +1591,10 @@ test "the number of retries is from 0 to 100" {
   with_server([], () => {
     host("school").write_file("copy", [])
     for count in ["101", "-1", "x", "1.5"] {
-      expect run_repair(flags: "--retries {count}").exit_code == 2
+      expect run_repair(:single, "--retries {count}").exit_code == 2
     }
 
-    expect run_repair(flags: "--retries 100").exit_code == 0
+    expect run_repair(:single, "--retries 100").exit_code == 0
   })
 }
 
@@ -1827,7 +1611,7 @@ test "each kind of trouble with the link is tried again, and so is a busy server
   )
   with_server(file, () => {
     write_file("copy", damaged(file, [1]))
-    process = start_relayed("--file copy --retries 1")
+    process = start_relayed(:single, "--retries 1")
     play_server(script)
     var carried = Carried {}
     relay(edit carried)
@@ -1839,7 +1623,7 @@ test "each kind of trouble with the link is tried again, and so is a busy server
 test "a silent server is hung up on before the wait, and the run ends with its last error" {
   with_server([], () => {
     write_file("copy", [])
-    process = start_relayed("--file copy --retries 1")
+    process = start_relayed(:single, "--retries 1")
     _ = accept_school()
     expect not write_bytes("near", [], 10m - 1s).is_closed() and process.stderr() == ""
     expect write_bytes("near", [], 1s).is_closed() and waits(process.stderr()) == [1]
@@ -1872,7 +1656,7 @@ test "a disk that fails during the download isn't tried again" {
   with_server(file, () => {
     host("school").write_file("copy", [])
     host("school").set_disk_fault(each(scenarios.DiskFault.full, :error))
-    result = run_repair(flags: "--retries 5")
+    result = run_repair(:single, "--retries 5")
     expect result.exit_code == 1 and not result.stderr.contains("trying again")
   })
 }
@@ -1884,7 +1668,7 @@ test "only a block that the run hadn't yet received restores the retries" {
   nothing_new = each(first, wire.encode(:blocks(2, [])), copy both[..both.size - 1])
   with_server(file, () => {
     write_file("copy", each(List<u8>(), file))
-    process = start_relayed("--file copy --retries 2")
+    process = start_relayed(:single, "--retries 2")
     for script in [first, nothing_new, both, nothing_new, both] {
       play_server(wire.encode(all_due(file)) + script)
     }
@@ -1899,7 +1683,7 @@ test "a block that failed once is still replaced after a drop, and is reported o
   with_server(file, () => {
     write_file("copy", file)
     Sectors.spoil_once([1, 30])
-    process = start_relayed("--file copy --retries 1")
+    process = start_relayed(:single, "--retries 1")
     var carried = Carried {}
     relay(edit carried, each(1, 5000))
     relay(edit carried)
@@ -1916,7 +1700,7 @@ test "a copy that has grown past a new master is refused, and is cut with --shri
   flag = each("", "--shrink")
   with_server(file, () => {
     write_file("copy", [])
-    process = start_relayed("--file copy --retries 5 {flag}")
+    process = start_relayed(:single, "--retries 5 {flag}")
     play_server(encoded([
       all_due(random_bytes(3 * block_size)),
       :blocks(0, random_bytes(3 * block_size)),
@@ -1937,7 +1721,7 @@ test "a copy that another program spoils during a wait isn't called good" {
   file = random_bytes(3 * block_size)
   with_server(file, () => {
     write_file("copy", each(file, damaged(file, [1])))
-    process = start_relayed("--file copy --retries 5")
+    process = start_relayed(:single, "--retries 5")
     play_server([])
     main_host().run_function(() => io.open_to_write("copy").write_at(0, [~file[0]]))
     var carried = Carried {}
@@ -1950,7 +1734,7 @@ test "whatever fails, a run with retries spoils no good block, and only succeeds
   file = random_bytes(4 * block_size)
   with_server(file, () => {
     host("school").write_file("copy", damaged(file, [1])[..3 * block_size])
-    result = simulate(() => run_repair(flags: "--retries 3"))
+    result = simulate(() => run_repair(:single, "--retries 3"))
     cut_power()
 
     saved = saved_copy()
@@ -1968,7 +1752,7 @@ test "schools that find the server full take their turns by themselves" {
     for i in 0..3 { host("school-{i}").write_file("copy", damaged(file, [i])) }
 
     (results, _) = tasks.all(
-      () => tasks.map_index(3, i => run_repair("school-{i}", "--retries 10")),
+      () => tasks.map_index(3, i => run_repair(:single, "--retries 10", "school-{i}")),
       () => {
         wait(2s)
         close("first")
@@ -2001,7 +1785,7 @@ test "wherever a folder's connection drops, its files are counted as the run fir
   limit = each(1, 100, 1000, 66_500, 70_500, 75_000, 80_000)
   with_folder_server(files, () => {
     put_files(main_host(), "copy", held + own)
-    process = start_relayed("--folder copy --shrink --retries 1")
+    process = start_relayed(:folder, "--shrink --retries 1")
     var carried = Carried {}
     relay(edit carried, limit)
     relay(edit carried)
@@ -2017,7 +1801,7 @@ test "a folder's garbled final check is tried again, and nothing that arrived is
   missing = each(0, 2)
   with_folder_server(files, () => {
     put_files(main_host(), "copy", files[missing..])
-    process = start_relayed("--folder copy --retries 1")
+    process = start_relayed(:folder, "--retries 1")
     var carried = Carried {}
     relay(edit carried, garbles_end: true)
     relay(edit carried)
@@ -2036,7 +1820,7 @@ test "another master's block is new, but masters that take turns can't keep a ru
   both = announcing(files) + [:blocks(1, files[1].1)]
   with_server([], () => {
     put_files(main_host(), "copy", each(Files(), files[1..]))
-    process = start_relayed("--folder copy --retries 2")
+    process = start_relayed(:folder, "--retries 2")
     for script in [only_b, both, only_b] { play_server(encoded(script)) }
     play_server(encoded(announcing(files) + [:blocks(0, files[0].1)]))
     for script in [only_b, both] { play_server(encoded(script)) }
@@ -2052,7 +1836,7 @@ test "a folder's block that failed once is still replaced after a drop, and is r
     put_files(main_host(), "copy", files)
     weak = sectors_of(files[0].0, [1], "server") + sectors_of(files[3].0, [0], "server")
     Sectors.spoil_once(weak)
-    process = start_relayed("--folder copy --retries 1")
+    process = start_relayed(:folder, "--retries 1")
     var carried = Carried {}
     relay(edit carried, each(1, 5000))
     relay(edit carried)
@@ -2069,7 +1853,7 @@ test "a folder's refusal isn't tried again, and goes by what the run has added" 
   added: Files = [each(("b", random_bytes(7)), ("b/c", random_bytes(7)))]
   with_folder_server(files, () => {
     put_files(main_host(), "copy", [])
-    process = start_relayed("--folder copy --retries 5")
+    process = start_relayed(:folder, "--retries 5")
     play_server(encoded(announcing(added) + [:blocks(0, added[0].1)]))
     var carried = Carried {}
     relay(edit carried)
@@ -2089,7 +1873,7 @@ test "whatever fails, a run with retries spoils no good file, and only succeeds 
     put_files(host("school"), "copy", [files[1], ("ü", damaged(files[3].1, [1]))])
     as_found = time_of("copy/a.txt")
     wait(1s)
-    result = simulate(() => run_folder_repair("--retries 3"))
+    result = simulate(() => run_repair(:folder, "--retries 3"))
     cut_power()
 
     saved = saved_files()
@@ -2120,12 +1904,12 @@ test "a file with other names is neither written to nor cut, until it's a plain 
     put_files(host("school"), "copy", [("a", mine), files[1]])
     link("copy/a", "copy/mine")
     link("copy/a", "outside")
-    expect_hard_link_error(run_folder_repair("--retries 3 {flags}"), "a")
+    expect_hard_link_error(run_repair(:folder, "--retries 3 {flags}"), "a")
     expect saved_files() == [("a", mine), files[1], ("mine", mine)]
     on_school(() => { expect io.read("outside") == mine })
 
     on_school(() => io.save("copy/a", mine))
-    expect file_counts(repair_folder(flags)) == (1, 0, 1)
+    expect file_counts(expect_repair(:folder, flags)) == (1, 0, 1)
     expect saved_files() == files + [("mine", mine)]
   })
 }
@@ -2136,7 +1920,7 @@ test "a good file isn't spoiled through another of the master's names" {
     put_files(host("school"), "copy", files[..1])
     link("copy/a", "copy/b")
     on_school(() => file_details.chmod("copy/b", each(0o644, 0o444)))
-    expect_hard_link_error(run_folder_repair(), "b")
+    expect_hard_link_error(run_repair(:folder), "b")
     expect saved_files() == [files[0], ("b", files[0].1)]
   })
 }
@@ -2147,7 +1931,7 @@ test "a linked file that's good stops nothing" {
     put_files(host("school"), "copy", files)
     link("copy/a", "copy/mine")
     on_school(() => spoil("b", 8999))
-    expect file_counts(repair_folder()) == (1, 0, 1)
+    expect file_counts(expect_repair(:folder)) == (1, 0, 1)
     expect saved_files() == files + [("mine", files[0].1)]
   })
 }
@@ -2171,7 +1955,7 @@ test "whichever files have other names, those keep their bytes, and only a bad o
   with_folder_server(master_files, () => {
     put_files(main_host(), "copy", bad_copy)
     if not is_linked_late { make_links(links) }
-    process = start_relayed("--folder copy --shrink --retries 1")
+    process = start_relayed(:folder, "--shrink --retries 1")
     _ = accept_school()
     if is_linked_late { make_links(links) }
     close("near")
@@ -2194,51 +1978,24 @@ fn make_links(links: [(Text, Text, List<u8>)]) {
   )
 }
 
-// The next tests are about a master whose size changes after startup.
-table Shape | flag: Str       | master: Str    | school: Str {
-  single    | "--file copy"   | "library"      | "copy"
-  in_folder | "--folder copy" | "library/book" | "copy/book"
+fn append_to_master(shape: Shape, bytes: [u8]) {
+  main_host().run_function(() => io.Folder.open_to_edit(".").open_to_write(shape.master).add(bytes))
 }
-
-// Serves a file by itself or in a folder, to a school on the server's machine that has `held`.
-fn with_book(shape: Shape, file: [u8], held: [u8], scene: fn()) {
-  match shape {
-    :single => with_server(file, () => {
-      write_file("copy", held)
-      scene()
-    })
-    :in_folder => with_folder_server([("book", file)], () => {
-      put_files(main_host(), "copy", [("book", held)])
-      scene()
-    })
-  }
-}
-
-fn Shape.saved(self) -> List<u8> {
-  main_host().run_function(() => io.Folder.open_to_read(".").read(@school))
-}
-
-fn Shape.append_to_master(self, bytes: [u8]) {
-  main_host().run_function(() => io.Folder.open_to_edit(".").open_to_write(@master).add(bytes))
-}
-
-const master_error = "the server's own file has changed"
 
 test "a whole copy isn't cut to the part of the master that the server started on" {
   file = random_bytes(50_000)
   shape = each(Shape.all)
   start = each(20_480, 20_000, 0)
   with_book(shape, file[..start], file, () => {
-    shape.append_to_master(file[start..])
+    append_to_master(shape, file[start..])
     since = checkpoint()
-    command = "--server server:8090 {shape.flag} --shrink"
-    result = run_command(command, program: "repair")
+    result = run_repair(shape, "--shrink", "server")
     expect (result.exit_code, result.stdout) == (1, "") and result.stderr.contains(master_error)
-    expect shape.saved() == file and since.was_logged(shape.master)
+    expect saved_book(shape) == file and since.was_logged(shape.master)
 
     scenarios.start([])
     wait(1s)
-    expect run_command(command, program: "repair").stdout.starts_with("the copy is already good")
+    expect run_repair(shape, "--shrink", "server").stdout.starts_with("the copy is already good")
   })
 }
 
@@ -2247,29 +2004,29 @@ test "a copy isn't cut if the master grows while the school waits to try again" 
   shape = each(Shape.all)
   has_grown = each(false, true)
   with_book(shape, file, List.filled(2_000_000, u8(0)), () => {
-    process = start_relayed("{shape.flag} --shrink --retries 1")
+    process = start_relayed(shape, "--shrink --retries 1")
     var carried = Carried {}
     relay(edit carried, 300_000)
-    if has_grown { shape.append_to_master("x") }
+    if has_grown { append_to_master(shape, "x") }
     relay(edit carried)
 
     if has_grown {
       expect process.wait_for_exit(1s) == 1 and process.stderr().contains(master_error)
-      expect shape.saved().size == 2_000_000
+      expect saved_book(shape).size == 2_000_000
     } else {
-      expect process.wait_for_exit(1s) == 0 and shape.saved() == file
+      expect process.wait_for_exit(1s) == 0 and saved_book(shape) == file
     }
   })
 }
 
 test "a file isn't cut if the master's folder has been replaced by one where it's longer" {
   file = random_bytes(50_000)
-  with_book(:in_folder, file[..20_480], file, () => {
+  with_book(:folder, file[..20_480], file, () => {
     main_host().run_function(() => io.rename("library", "earlier"))
     put_files(main_host(), "library", [("book", file)])
-    result = run_command("--server server:8090 --folder copy --shrink", program: "repair")
+    result = run_repair(:folder, "--shrink", "server")
     expect result.exit_code == 1 and result.stderr.contains(master_error)
-    expect Shape.in_folder.saved() == file
+    expect saved_book(:folder) == file
   })
 }
 
@@ -2293,15 +2050,15 @@ fn relay_by_turns(meanwhile: fn(Size)) {
 
 type SizeChange = grown | last_byte_lost | replaced_by_longer | put_back | removed
 
-fn Shape.change_master(self, change: SizeChange, file: [u8]) {
+fn change_size(shape: Shape, change: SizeChange, file: [u8]) {
   main_host().run_function(() => {
     top = io.Folder.open_to_edit(".")
     match change {
-      :grown => top.open_to_write(@master).add("x")
-      :last_byte_lost => top.open_to_write(@master).resize(file.size - 1)
-      :replaced_by_longer => top.save(@master, concat([file, "x"]))
-      :put_back => top.save(@master, file)
-      :removed => top.remove(@master)
+      :grown => top.open_to_write(shape.master).add("x")
+      :last_byte_lost => top.open_to_write(shape.master).resize(file.size - 1)
+      :replaced_by_longer => top.save(shape.master, concat([file, "x"]))
+      :put_back => top.save(shape.master, file)
+      :removed => top.remove(shape.master)
     }
   })
 }
@@ -2315,14 +2072,14 @@ test "however and whenever the master changes, a copy is only cut to a size that
   moment = each(0..if shape is :single { 2 } else { 3 })
   held = List.filled(99 * block_size, u8(0)) + file[99 * block_size..] + [1, 2, 3]
   with_book(shape, file, held, () => {
-    process = start_relayed("{shape.flag} --shrink")
-    relay_by_turns(turn => if turn == moment { shape.change_master(change, file) })
+    process = start_relayed(shape, "--shrink")
+    relay_by_turns(turn => if turn == moment { change_size(shape, change, file) })
 
     if change is :put_back {
-      expect process.wait_for_exit(1s) == 0 and shape.saved() == file
+      expect process.wait_for_exit(1s) == 0 and saved_book(shape) == file
     } else {
       expect process.wait_for_exit(1s) == 1 and process.stderr().contains(master_error)
-      expect shape.saved().size == held.size
+      expect saved_book(shape).size == held.size
     }
   })
 }
@@ -2332,17 +2089,12 @@ type Thing = book | empty_book | shelf | symlink | pipe
 
 // Starts the server on a folder that has just these.
 fn with_things(things: [(Text, Thing)], scene: fn(HostProcess)) {
-  scenarios.run(
-    main,
-    autostart: false,
-    other_programs: _ => with Disk = WornDisk {} { school.main() },
-    () => {
-      main_host().run_function(() => make_things(things))
-      server = start_command("--listen 0.0.0.0:8090 --master library")
-      wait(1s)
-      scene(server)
-    },
-  )
+  with_no_server_yet(() => {
+    main_host().run_function(() => make_things(things))
+    server = start_command(server_arguments)
+    wait(1s)
+    scene(server)
+  })
 }
 
 fn make_things(things: [(Text, Thing)]) {
@@ -2386,7 +2138,7 @@ test "the server says what it leaves out of its folder" {
       and line.contains(" 2 ")
       and line.contains("d/link")
     put_files(host("school"), "copy", [])
-    _ = repair_folder()
+    _ = expect_repair(:folder)
     expect saved_files() == [("a", copy "a book".bytes)]
   })
 }
@@ -2426,7 +2178,7 @@ fn OwnServer.new() -> OwnServer {
 }
 
 fn start_server() -> HostProcess {
-  process = start_command("--listen 0.0.0.0:8090 --master library")
+  process = start_command(server_arguments)
   while process.stdout() == "" { expect process.wait_for_exit(10ms) is none }
   process
 }
@@ -2442,7 +2194,7 @@ test "a copy that's all bad gets new blocks on each connection, and is only sear
   shape = each(Shape.all)
   with_book(shape, file, List.filled(file.size, u8(0)), () => {
     var server = OwnServer.new()
-    process = start_relayed("{shape.flag} --retries 1")
+    process = start_relayed(shape, "--retries 1")
     var carried = Carried {}
     for drop in 0..4 {
       relay(edit carried, 300_000)
@@ -2450,7 +2202,7 @@ test "a copy that's all bad gets new blocks on each connection, and is only sear
     }
 
     relay(edit carried)
-    expect process.wait_for_exit(1s) == 0 and shape.saved() == file
+    expect process.wait_for_exit(1s) == 0 and saved_book(shape) == file
     expect figure(process.stdout(), "blocks replaced") == many_blocks
     expect figure(process.stdout(), "rounds of questions") == 2
     expect_totals(process.stdout(), carried)
@@ -2463,18 +2215,18 @@ test "a server that's restarted on another master of the same size gives the sch
   shape = each(Shape.all)
   with_book(shape, file, List.filled(file.size, u8(0)), () => {
     var server = OwnServer.new()
-    process = start_relayed("{shape.flag} --retries 1")
+    process = start_relayed(shape, "--retries 1")
     var carried = Carried {}
     for drop in 0..4 {
       relay(edit carried, 70_000)
       if drop == 1 {
-        shape.change_master(:put_back, other)
+        change_size(shape, :put_back, other)
         server.restart()
       }
     }
 
     relay(edit carried)
-    expect process.wait_for_exit(1s) == 0 and shape.saved() == other
+    expect process.wait_for_exit(1s) == 0 and saved_book(shape) == other
     expect figure(process.stdout(), "blocks replaced") == 32 + 100
   })
 }
@@ -2485,9 +2237,9 @@ type DropLimit = Int where 1 <= it <= 40_000
 type Drops = List<Drop> where it.size <= 4
 
 // Sees a repair through these drops, and checks that it never started over.
-fn expect_no_repeats(flags: Str, drops: [Drop], scale: Size = 1) {
+fn expect_no_repeats(shape: Shape, drops: [Drop], flags: Str = "", scale: Size = 1) {
   var server = OwnServer.new(), carried = Carried {}
-  process = start_relayed("{flags} --retries 4")
+  process = start_relayed(shape, "{flags} --retries 4")
   for drop in drops {
     relay(edit carried, scale * drop.limit, garbles_end: true)
     if drop.restarts_server { server.restart() }
@@ -2521,7 +2273,7 @@ test "wherever a file's connections drop, no question follows a block, and no bl
     write_file("copy", damaged(file, numbers_of(states, [:changed]))[..states.size * block_size])
     Sectors.spoil(numbers_of(states, [:unreadable]))
     Sectors.spoil_once(numbers_of(states, [:weak]))
-    expect_no_repeats("--file copy", drops)
+    expect_no_repeats(:single, drops)
     expect saved_copy("server") == file
   })
 }
@@ -2533,7 +2285,7 @@ test "wherever a folder's connections drop, no question follows a block, and no 
   DrawnFolder { master_files, bad_copy, mended } = draw_shelf(states)
   with_folder_server(master_files, () => {
     put_files(main_host(), "copy", bad_copy)
-    expect_no_repeats("--folder copy --shrink", drops)
+    expect_no_repeats(:folder, drops, "--shrink")
     expect saved_files("server") == mended
   })
 }
@@ -2574,7 +2326,7 @@ test "a master's file that changes during a wait stops the repair, if it's still
   name = each("done", "empty", "long")
   with_folder_server(files, () => {
     put_files(main_host(), "copy", [])
-    process = start_relayed("--folder copy --retries 1")
+    process = start_relayed(:folder, "--retries 1")
     var carried = Carried {}
     relay(edit carried, 66_000)
     change_master(each(MasterChange.all), name)
@@ -2600,7 +2352,7 @@ test "a list of names that no connection could carry arrives in parts, which res
   retries = each(1, 2)
   with_folder_server(files, () => {
     put_files(main_host(), "copy", [])
-    process = start_relayed("--folder copy --retries {retries}")
+    process = start_relayed(:folder, "--retries {retries}")
     var carried = Carried {}
     for _ in 0..=retries { relay(edit carried, 100_000) }
 
@@ -2632,7 +2384,7 @@ test "whichever names the school lacks and wherever connections drop, no name co
 
   with_folder_server(files, () => {
     put_files(main_host(), "copy", held + own)
-    expect_no_repeats("--folder copy", drops, scale: 5)
+    expect_no_repeats(:folder, drops, scale: 5)
     expect saved_files("server") == files + own
   })
 }
@@ -2644,7 +2396,7 @@ test "names that arrived from another master are dropped, wherever the two lists
   with_folder_server(files, () => {
     put_files(main_host(), "copy", held)
     var server = OwnServer.new(), carried = Carried {}
-    process = start_relayed("--folder copy --retries 1")
+    process = start_relayed(:folder, "--retries 1")
     relay(edit carried, 75_000)
     main_host().run_function(() => io.Folder.open_to_edit("library").remove(files[gone].0))
     server.restart()
@@ -2660,7 +2412,7 @@ test "a list that came of a garbled answer isn't carried on with" {
   answer = each(u8(0), 0xff)  // It says that no group matched, or that all did.
   with_folder_server(files, () => {
     put_files(main_host(), "copy", files[1..])
-    process = start_relayed("--folder copy --retries 1")
+    process = start_relayed(:folder, "--retries 1")
     check = write_bytes("far", accept_school(), 1s).bytes()
     garbled_answer = write_bytes("near", check, 1s).bytes().map(_ => answer)
     _ = write_bytes("near", write_bytes("far", garbled_answer, 1s).bytes(), 100ms)

@@ -23,6 +23,9 @@ pub const full_size = 16_384 * block_size
 // Each file's path and bytes, in the order of their paths.
 pub type Files = List<(Text, List<u8>)>
 
+// A library of one file, which can be served by itself or in a folder.
+pub fn book(bytes: [u8]) -> Files { [("book", copy bytes)] }
+
 pub fn few_files() -> Files {
   [(".hidden/empty", []), ("a.txt", random_bytes(5)), ("é b/c.bin", random_bytes(block_size + 1))]
 }
