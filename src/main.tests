@@ -1,29 +1,35 @@
 // These tests run the real server on a simulated network, disk and clock. Some play the school's
 // part byte by byte, and the others run its real program on another machine.
 import crc
-import cursor
 import file_details
 import io
-import leb128
 import sha256
 import sim
 import system { FsError }
 import server/scenarios {
   CommandResult, HostProcess, checkpoint, close, host, listen_at, main_host, run_command,
-  send_sigterm, set_disk_fault, start_command, wait, write_bytes, write_bytes_until, write_file,
+  send_sigterm, set_disk_fault, start_command, wait, write_bytes, write_file,
 }
 import /share/blocks { Summary, block_size }
-import /share/catalog { Entry }
+import /share/catalog
 import /share/groups { Grouping, Question, Scatter }
 import /share/wire
 import ./scenes/helpers/bad_sectors {
   BadSectors, Sectors, WornDisk, bad_disk_error, disk_warning, sectors_of,
+}
+import ./scenes/helpers/messages {
+  all_due, all_due_in, announcing, contents_of, digests_of, encoded, entries_of, garbled, hello_for,
+  hello_for_size, messages, names_of, summary,
 }
 import ./scenes/helpers/programs {
   Shape, cut_power, expect_refusal, expect_repair, figure, file_counts, master_error, on_school,
   put_files, repair_file, run_repair, saved_book, saved_copy, saved_files, server_arguments,
   shrink_if_longer, spoil, start_relayed, waits, with_book, with_folder_server, with_no_server_yet,
   with_server, with_server_program,
+}
+import ./scenes/helpers/relay {
+  Carried, accept_school, ended_early, expect_totals, greet_school, play_server, relay,
+  relay_by_turns, repair_from_script,
 }
 import ./scenes/helpers/samples {
   BlockState, BlockStates, DrawnFolder, FileState, FileStates, Files, SizeKind, book, damaged,
@@ -32,11 +38,6 @@ import ./scenes/helpers/samples {
 }
 
 with scenarios, Sectors = BadSectors {}
-
-fn summary(file: [u8]) -> Summary { Summary { size: file.size, sha256: sha256.sha256(file) } }
-
-// What the server sends before its first block, if the school has none to compare.
-fn all_due(file: [u8]) -> wire.Message { :due(summary(file), []) }
 
 fn with_crc(parts: [[u8]]) -> List<u8> {
   bytes = concat(parts)
@@ -339,28 +340,6 @@ test "schools that repair at once each get their own blocks" {
   })
 }
 
-// Splits up what the server sent, which has to be whole messages.
-fn messages(bytes: [u8]) -> List<wire.Message> {
-  (found, size) = whole_messages(bytes)
-  expect size == bytes.size
-  found
-}
-
-// The messages before the first that's cut short or garbled, and their size.
-fn whole_messages(bytes: [u8]) -> (List<wire.Message>, Size) {
-  var found = List<wire.Message>(), at = 0
-  while bytes.slice(at, at + wire.header_size) is some(header) {
-    end = at + header.size + wire.size_after(header, many_blocks)
-    whole = bytes.slice(at, end) else break
-    found.push(wire.decode(whole, many_blocks) catch _ { break })
-    at = end
-  }
-
-  (found, at)
-}
-
-fn hello_for_size(size: Size) -> List<u8> { wire.hello(Summary { size, sha256: [0; 32] }) }
-
 test "answers that no copy could give are refused, and no block is sent" {
   file = random_bytes(many_blocks * block_size)
   with_server(file, () => {
@@ -431,11 +410,11 @@ test "a school's ten minutes only start once its answer could have crossed a lin
   question = Question { seed: 0, block_count: 1000, groupings: List.filled(each(1, 10, 64), layer) }
   with_server([], () => {
     write_file("copy", file)
-    listen_at("script", 9000)
+    listen_at("near", 9000)
     process = start_relayed(:single)
-    expect write_bytes("script", [], 5s).bytes() == wire.hello(summary(file))
+    expect write_bytes("near", [], 5s).bytes() == wire.hello(summary(file))
 
-    answer = write_bytes("script", wire.encode(:question(question)), 1s).bytes()
+    answer = write_bytes("near", wire.encode(:question(question)), 1s).bytes()
     expect process.wait_for_exit(10m + 1s * answer.size / 1000 - 2s) is none
     expect process.wait_for_exit(4s) == 1
   })
@@ -484,26 +463,13 @@ test "a copy that's good already is saved too, in case an earlier repair was kil
   })
 }
 
-// Runs the school's program against a server that sends these bytes and hangs up.
-fn repair_from_script(bad_copy: [u8], script: [u8], flags: Str = "") -> HostProcess {
-  write_file("copy", bad_copy)
-  listen_at("script", 9000)
-  process = start_relayed(:single, flags)
-  expect write_bytes("script", [], 1s).bytes() == wire.hello(summary(bad_copy), flags == "--shrink")
-  _ = write_bytes("script", script, 1s)
-  close("script")
-  expect process.wait_for_exit(1s) == 1
-  expect process.stdout() == ""
-  process
-}
-
 test "damage that was missed, or a wrong block from the server, fails the final check" {
   file = random_bytes(2 * block_size)
   wrong = encoded([all_due(file), :blocks(0, damaged(file, [0])[..block_size])])
   script = concat([each(List<u8>(), wrong), wire.encode(:finish(summary(file)))])
   with_server(file, () => {
-    process = repair_from_script(damaged(file, [0]), script)
-    expect process.stderr().contains("failed the whole-file check")
+    write_file("copy", damaged(file, [0]))
+    expect repair_from_script(:single, script).contains("failed the whole-file check")
   })
 }
 
@@ -511,17 +477,11 @@ test "a final check for a shorter file takes no byte from the copy, even if it's
   file = random_bytes(2 * block_size + 3)
   size = each(0, 1, block_size, 2 * block_size, file.size - 1)
   with_server(file, () => {
-    process = repair_from_script(file, wire.encode(:finish(summary(file[..size]))))
-    expect process.stderr().contains("--shrink")
+    write_file("copy", file)
+    expect repair_from_script(:single, wire.encode(:finish(summary(file[..size]))))
+      .contains("--shrink")
     expect saved_copy("server") == file
   })
-}
-
-// Overwrites some bytes of a message.
-fn garbled(message: wire.Message, at: Size, bytes: [u8]) -> List<u8> {
-  var sent = wire.encode(message)
-  sent[at..at + bytes.size].copy_from(bytes)
-  sent
 }
 
 test "a garbled block number or size neither overwrites, grows nor cuts the copy" {
@@ -534,10 +494,10 @@ test "a garbled block number or size neither overwrites, grows nor cuts the copy
     garbled(:finish(summary(file)), 5, u64(1 << 40).be_bytes()),
   )
   with_server(file, () => {
-    process =
-      repair_from_script(damaged(file, [2]), wire.encode(all_due(file)) + script, flags: "--shrink")
+    write_file("copy", damaged(file, [2]))
+    error = repair_from_script(:single, wire.encode(all_due(file)) + script, "--shrink")
     expect saved_copy("server") == damaged(file, [2])
-    expect process.stderr().contains("garbled on the way")
+    expect error.contains("garbled on the way")
     expect run_repair(:single, machine: "server").exit_code == 0 and saved_copy("server") == file
   })
 }
@@ -550,7 +510,8 @@ test "whichever byte from the server is garbled, only the messages before it tak
   at = each(0..script.size)
   script[at] ^= each(u8(0x01), 0x20)
   with_server(file, () => {
-    _ = repair_from_script(bad_copy, script, flags: "--shrink")
+    write_file("copy", bad_copy)
+    _ = repair_from_script(:single, script, "--shrink")
     expect saved_copy("server")
       == if at < last_block.size { bad_copy } else { concat([file, "junk"]) }
   })
@@ -584,7 +545,8 @@ test "a block isn't written before the server has said what's due, or past the m
   file = random_bytes(2 * block_size)
   script = each(encoded([:blocks(0, file)]), encoded([all_due(file), :blocks(1, file)]))
   with_server(file, () => {
-    expect repair_from_script([], script).stderr().contains("isn't in this protocol")
+    write_file("copy", [])
+    expect repair_from_script(:single, script).contains("isn't in this protocol")
     expect saved_copy("server").is_empty()
   })
 }
@@ -596,7 +558,8 @@ test "a download that's cut off keeps its whole blocks, and carries on from ther
     wire.encode(:blocks(3, file[3 * block_size..]))[..5000],
   ])
   with_server(file, () => {
-    expect repair_from_script([], script).stderr().contains("the connection ended early")
+    write_file("copy", [])
+    expect repair_from_script(:single, script).contains("the connection ended early")
     expect saved_copy("server") == file[..3 * block_size]
     expect figure(run_repair(:single, machine: "server").stdout, "blocks replaced") == 2
   })
@@ -605,9 +568,7 @@ test "a download that's cut off keeps its whole blocks, and carries on from ther
 test "a second repair of the same copy is refused while the first runs" {
   with_server(random_bytes(10), () => {
     write_file("copy", "bad")
-    listen_at("script", 9000)
-    _ = start_relayed(:single)
-    _ = write_bytes("script", [], 1s)
+    _school = greet_school(:single)
     expect run_repair(:single, machine: "server").exit_code == 1
     expect saved_copy("server") == "bad"
   })
@@ -632,12 +593,11 @@ test "a good copy that's cut short while the school waits for the server isn't c
   file = random_bytes(3 * block_size)
   with_server(file, () => {
     write_file("copy", file)
-    listen_at("script", 9000)
-    process = start_relayed(:single)
-    expect write_bytes("script", [], 1s).bytes() == wire.hello(summary(file))
+    (process, hello) = greet_school(:single)
+    expect hello == wire.hello(summary(file))
 
     main_host().run_function(() => io.open_to_write("copy").resize(5))
-    _ = write_bytes("script", wire.encode(:finish(summary(file))), 1s)
+    _ = write_bytes("near", wire.encode(:finish(summary(file))), 1s)
     expect process.wait_for_exit(1s) == 1 and process.stdout() == ""
     expect process.stderr().contains("another program changed the copy")
   })
@@ -753,12 +713,12 @@ test "4,097 unreadable blocks end the repair before it connects" {
   with_server([], () => {
     write_file("copy", random_bytes(full_size))
     Sectors.spoil(List.filled_by(4097, i => 100 + i))
-    listen_at("script", 9000)
+    listen_at("near", 9000)
     result = run_command("--server 127.0.0.1:9000 --file copy --shrink", program: "repair")
     expect (result.exit_code, result.stdout) == (1, "") and result.stderr.contains(bad_disk_error)
     expect Sectors.blocks_written().is_empty() and saved_copy("server") == random_bytes(full_size)
 
-    heard = write_bytes("script", [], 1s)
+    heard = write_bytes("near", [], 1s)
     expect heard.bytes().is_empty() and not heard.is_closed()
   })
 }
@@ -818,11 +778,10 @@ test "a block that failed once isn't taken for good if the server leaves it out"
   with_server(file, () => {
     write_file("copy", file)
     Sectors.spoil_once([1])
-    listen_at("script", 9000)
-    process = start_relayed(:single)
-    expect write_bytes("script", [], 1s).bytes() == wire.hello(as_read)
+    (process, hello) = greet_school(:single)
+    expect hello == wire.hello(as_read)
 
-    _ = write_bytes("script", script, 1s)
+    _ = write_bytes("near", script, 1s)
     expect process.wait_for_exit(1s) == 1 and process.stdout() == ""
     expect process.stderr().contains("block 1 couldn't be read, and wasn't replaced")
   })
@@ -835,31 +794,6 @@ test "a school with a file is told that the server has a folder" {
     expect (result.exit_code, result.stdout) == (1, "") and saved_copy() == random_bytes(5)
     expect result.stderr.contains("the server has a folder")
   })
-}
-
-fn entries_of(files: Files) -> List<Entry> {
-  files.map(((name, bytes)) => Entry { path: copy name.bytes, size: bytes.size })
-}
-
-fn names_of(files: Files) -> Summary { catalog.names_summary(entries_of(files)) }
-
-fn contents_of(files: Files) -> Summary {
-  entries = entries_of(files)
-  summary(
-    List
-      .filled_by(files.size, i => concat([entries[i].encode(), sha256.sha256(files[i].1)]))
-      .flatten()
-  )
-}
-
-fn all_due_in(files: Files) -> wire.Message { :due(contents_of(files), []) }
-
-fn digests_of(files: Files) -> Summary {
-  catalog.digests_summary(files.flat_map(((_, bytes)) => blocks.block_digests(bytes)))
-}
-
-fn hello_for(files: Files) -> List<u8> {
-  wire.folder_hello(wire.FolderHello { names: names_of(files), digests: digests_of(files) })
 }
 
 test "a good folder gets only the two checks" {
@@ -1018,37 +952,6 @@ test "a link on the way to a file has the whole folder refused" {
   })
 }
 
-fn encoded(script: [wire.Message]) -> List<u8> { script.flat_map(message => wire.encode(message)) }
-
-// Runs the school's program on the folder `copy`, against a server that sends these and hangs up.
-fn repair_folder_from_script(script: [wire.Message], flags: Str = "") -> HostProcess {
-  listen_at("script", 9000)
-  process = start_relayed(:folder, flags)
-  _ = write_bytes("script", [], 1s)
-  _ = write_bytes("script", encoded(script), 1s)
-  close("script")
-  expect process.wait_for_exit(1s) == 1 and process.stdout() == ""
-  process
-}
-
-// The messages that announce some files and that all their blocks are due, whatever their names
-// are.
-fn announcing(files: Files) -> List<wire.Message> {
-  var listing = List<u8>()
-  for (name, bytes) in files {
-    cursor.put_length_prefixed(edit listing, name)
-    leb128.put(edit listing, u64(bytes.size))
-  }
-
-  final_check = if files.all(file => catalog.FilePath.of(copy file.0.bytes) is not none) {
-    contents_of(files)
-  } else {
-    summary([])
-  }
-
-  [:names(summary(listing), listing), :names_end(summary(listing)), :due(final_check, [])]
-}
-
 test "no name from the server has anything written outside the folder" {
   name = each("../x", "/here/x", "s007/x", "a/../../x", "../outside/x", "link", "", ".")
   bytes = each(copy "evil".bytes, [])
@@ -1062,7 +965,8 @@ test "no name from the server has anything written outside the folder" {
 
     before = saved_files("server", ".")
     script = announcing([(name, bytes)]) + [:blocks(0, bytes), :finish(summary([]))]
-    _ = repair_folder_from_script(script.filter(message => message != :blocks(0, [])), "--shrink")
+    sent = encoded(script.filter(message => message != :blocks(0, [])))
+    _ = repair_from_script(:folder, sent, "--shrink")
     expect saved_files("server", ".") == before
   })
 }
@@ -1078,8 +982,9 @@ test "a block has to be a whole one of a file that was announced" {
   )
   with_server([], () => {
     put_files(main_host(), "copy", files)
-    process = repair_folder_from_script([:names_end(names_of(files)), all_due_in(files), stray])
-    expect process.stderr().contains("garbled") and saved_files("server") == files
+    script = encoded([:names_end(names_of(files)), all_due_in(files), stray])
+    expect repair_from_script(:folder, script).contains("garbled")
+      and saved_files("server") == files
   })
 }
 
@@ -1087,13 +992,14 @@ test "names that don't add up to the server's check of them have nothing written
   files = few_files()
   with_server([], () => {
     put_files(main_host(), "copy", [])
-    process = repair_folder_from_script([
+    script = encoded([
       announcing(files[2..])[0],
       :names_end(names_of(files)),
       all_due_in(files),
       :blocks(0, files[2].1),
     ])
-    expect process.stderr().contains("garbled") and saved_files("server").is_empty()
+    expect repair_from_script(:folder, script).contains("garbled")
+      and saved_files("server").is_empty()
   })
 }
 
@@ -1120,7 +1026,8 @@ test "a file that the server leaves out, or gets wrong, fails the final check" {
   blocks_sent: List<wire.Message> = each([], [:blocks(0, "wrong")])
   with_server([], () => {
     put_files(main_host(), "copy", [files[0], files[2]])
-    _ = repair_folder_from_script(announcing(files) + blocks_sent + [:finish(contents_of(files))])
+    script = announcing(files) + blocks_sent + [:finish(contents_of(files))]
+    _ = repair_from_script(:folder, encoded(script))
   })
 }
 
@@ -1225,7 +1132,7 @@ test "a folder's download that's cut off keeps what arrived, and carries on from
   with_folder_server(files, () => {
     put_files(main_host(), "copy", [])
     script = announcing(files) + [:blocks(0, files[1].1), :blocks(1, files[2].1[..block_size])]
-    expect repair_folder_from_script(script).stderr().contains("the connection ended early")
+    expect repair_from_script(:folder, encoded(script)).contains("the connection ended early")
 
     report = expect_repair(:folder, machine: "server")
     expect figure(report, "blocks replaced") == 1 and file_counts(report) == (1, 1, 0)
@@ -1236,9 +1143,7 @@ test "a folder's download that's cut off keeps what arrived, and carries on from
 test "a second repair of the same folder is refused while the first runs" {
   with_folder_server(few_files(), () => {
     put_files(main_host(), "copy", [])
-    listen_at("script", 9000)
-    _ = start_relayed(:folder)
-    _ = write_bytes("script", [], 1s)
+    _school = greet_school(:folder)
     expect run_repair(:folder, machine: "server").exit_code == 1
       and saved_files("server").is_empty()
   })
@@ -1378,13 +1283,13 @@ test "a folder's block that failed once isn't taken for good if the server leave
   with_server([], () => {
     put_files(main_host(), "copy", files)
     Sectors.spoil_once(sectors_of("é b/c.bin", [1], "server"))
-    process = repair_folder_from_script([
+    script = encoded([
       :names_end(names_of(files)),
       all_due_in(files),
       :blocks(1, files[2].1[..block_size]),
       :finish(contents_of(files)),
     ])
-    expect process.stderr()
+    expect repair_from_script(:folder, script)
       .contains("block 1 of \"é b/c.bin\" couldn't be read, and wasn't replaced")
   })
 }
@@ -1470,54 +1375,6 @@ test "a folder that changes during startup isn't served as half old and half new
     }
   })
 }
-
-// Takes the school's next connection, and returns its hello.
-fn accept_school() -> List<u8> {
-  listen_at("near", 9000)
-  hello = write_bytes_until("near", [], 2m, reply => not reply.bytes().is_empty()).bytes()
-  expect not hello.is_empty()
-  hello
-}
-
-// Answers the school's next connection with these bytes, and hangs up.
-fn play_server(script: [u8]) {
-  _ = accept_school()
-  _ = write_bytes("near", script, 100ms)
-  close("near")
-}
-
-// `arrived` has the whole messages that the school got.
-data Carried { up: Size = 0, down: Size = 0, arrived: List<wire.Message> = [] }
-
-// Carries the school's next connection, up to `limit` bytes of what the server sends.
-fn relay(edit carried: Carried, limit: Size = 1 << 40, garbles_end: Bool = false) {
-  var upward = accept_school(), left = limit, passed = List<u8>()
-  loop {
-    reply = write_bytes("far", upward, 1s)
-    var downward = copy reply.bytes().first_items(left)
-    if garbles_end and reply.is_closed() { downward[downward.size - 1] ^= 1 }
-    carried.up += upward.size
-    carried.down += downward.size
-    left -= downward.size
-    passed.extend(downward)
-
-    is_over = reply.is_closed() or left == 0
-    answer = write_bytes("near", downward, if is_over { 100ms } else { 1s })
-    if is_over or answer.is_closed() { break }
-    upward = answer.bytes()
-  }
-
-  carried.arrived.append(whole_messages(passed).0)
-  close("far")
-  close("near")
-}
-
-fn expect_totals(report: Str, carried: Carried) {
-  expect (figure(report, "bytes sent"), figure(report, "bytes received"))
-    == (carried.up, carried.down)
-}
-
-const ended_early = `the connection ended early ("the peer closed the session")`
 
 test "without retries, a dropped connection ends the run" {
   with_server(random_bytes(40 * block_size), () => {
@@ -1645,8 +1502,9 @@ test "any other failure ends the run at once, as it does without retries" {
     wire.encode(:finish(summary(damaged(file, [0])))),
   )
   with_server([], () => {
-    error = repair_from_script(file, script).stderr()
-    expect repair_from_script(file, script, "--retries 5").stderr() == error
+    write_file("copy", file)
+    error = repair_from_script(:single, script)
+    expect repair_from_script(:single, script, "--retries 5") == error
     expect error.lines().size == 1
   })
 }
@@ -2028,24 +1886,6 @@ test "a file isn't cut if the master's folder has been replaced by one where it'
     expect result.exit_code == 1 and result.stderr.contains(master_error)
     expect saved_book(:folder) == file
   })
-}
-
-// Carries the school's next connection. Before each of the server's turns, it lets the server get
-// as far as it can, and calls `meanwhile` with the number of that turn.
-fn relay_by_turns(meanwhile: fn(Size)) {
-  var upward = accept_school(), turn = 0
-  loop {
-    expect write_bytes("far", upward, 0s).bytes().is_empty()
-    wait(1s)
-    meanwhile(turn)
-    reply = write_bytes("far", [], 1s)
-    upward = write_bytes("near", reply.bytes(), 1s).bytes()
-    turn += 1
-    if reply.is_closed() { break }
-  }
-
-  close("far")
-  close("near")
 }
 
 type SizeChange = grown | last_byte_lost | replaced_by_longer | put_back | removed
