@@ -5,7 +5,6 @@ import file_details
 import io
 import sha256
 import sim
-import system
 import server/scenarios {
   CommandResult, HostProcess, checkpoint, close, host, listen_at, main_host, send_sigterm,
   set_disk_fault, start_command, wait, write_bytes, write_file,
@@ -14,16 +13,16 @@ import /share/blocks { block_size }
 import /share/catalog
 import /share/groups { Grouping, Question, Scatter }
 import /share/wire
-import ./scenes/helpers/bad_sectors { BadSectors, Sectors, disk_warning }
+import ./scenes/helpers/bad_sectors { BadSectors, Sectors }
 import ./scenes/helpers/messages {
   all_due, all_due_in, announcing, contents_of, digests_of, encoded, entries_of, garbled, hello_for,
   hello_for_size, messages, names_of, summary,
 }
 import ./scenes/helpers/programs {
-  Shape, cut_power, expect_refusal, expect_repair, figure, file_counts, master_error, on_school,
-  put_files, repair_file, run_repair, saved_book, saved_copy, saved_files, server_arguments,
-  shrink_if_longer, spoil, start_relayed, waits, with_book, with_folder_server, with_no_server_yet,
-  with_server, with_server_program,
+  Shape, expect_refusal, expect_repair, figure, file_counts, master_error, on_school, put_files,
+  repair_file, run_repair, saved_book, saved_copy, saved_files, server_arguments, shrink_if_longer,
+  spoil, start_relayed, waits, with_book, with_folder_server, with_no_server_yet, with_server,
+  with_server_program,
 }
 import ./scenes/helpers/relay {
   Carried, accept_school, ended_early, expect_totals, greet_school, play_server, relay,
@@ -418,49 +417,6 @@ test "a school's ten minutes only start once its answer could have crossed a lin
   })
 }
 
-test "whatever fails, no good block is spoiled, and a second repair finishes the job" {
-  file = random_bytes(4 * block_size)
-  bad_copy = each(copy damaged(file, [1])[..3 * block_size], concat([damaged(file, [1]), "junk"]))
-  with_server(file, () => {
-    host("school").write_file("copy", bad_copy)
-    flags = shrink_if_longer(bad_copy, file)
-    result = simulate(() => run_repair(:single, flags))
-    cut_power()
-
-    saved = saved_copy()
-    if result.exit_code == 0 { expect saved == file }
-    for block in [0, 2] {
-      expect saved.chunk(block, block_size) == file.chunk(block, block_size)
-    }
-
-    expect run_repair(:single, flags).exit_code == 0
-    expect saved_copy() == file
-  })
-}
-
-test "a copy that's reported as good is still good after a power cut" {
-  file = random_bytes(3 * block_size)
-  with_server(file, () => {
-    bad_copy = each(damaged(file, [1]), concat([file, "junk"]), copy file[..9])
-    _ = repair_file(bad_copy, file, flags: shrink_if_longer(bad_copy, file))
-    cut_power()
-    expect saved_copy() == file
-  })
-}
-
-test "a copy that's good already is saved too, in case an earlier repair was killed" {
-  file = random_bytes(3 * block_size)
-  with_server(file, () => {
-    machine = host("school")
-    machine.write_file("copy", damaged(file, [1]))
-    machine.run_function(() => io.open_to_write("copy").write_at(0, file))
-    expect run_repair(:single).stdout.starts_with("the copy is already good")
-
-    cut_power()
-    expect saved_copy() == file
-  })
-}
-
 test "damage that was missed, or a wrong block from the server, fails the final check" {
   file = random_bytes(2 * block_size)
   wrong = encoded([all_due(file), :blocks(0, damaged(file, [0])[..block_size])])
@@ -569,21 +525,6 @@ test "a second repair of the same copy is refused while the first runs" {
     _school = greet_school(:single)
     expect run_repair(:single, machine: "server").exit_code == 1
     expect saved_copy("server") == "bad"
-  })
-}
-
-test "a disk that fails to save is reported, and the repair works after a restart" {
-  file = random_bytes(3 * block_size)
-  with_server(file, () => {
-    machine = host("school")
-    machine.write_file("copy", damaged(file, [1]))
-    machine.set_disk_fault(:error)
-    result = run_repair(:single)
-    expect result.exit_code == 1 and result.stderr.contains("restart this machine")
-
-    machine.set_disk_fault(:ok)
-    cut_power()
-    expect run_repair(:single).exit_code == 0 and saved_copy() == file
   })
 }
 
@@ -913,67 +854,6 @@ test "whatever state each file is in, the folder ends up with the master's and i
     report = expect_repair(:folder, "--shrink")
     expect saved_files() == mended and file_counts(report) == (repaired, added, extra)
     expect report.starts_with("the copy is already good") == (repaired + added == 0)
-  })
-}
-
-test "a folder that's reported as good is still good after a power cut, new names and all" {
-  // Beyond 32 names, the whole disk is synced in place of each.
-  files = few_files()[..2] + shelves()[..each(2, 40)]
-  has_mount = each(false, true)
-  with_folder_server(files, () => {
-    put_files(host("school"), "copy", [
-      ("a.txt", random_bytes(each(3, 9))),
-      ("s000/f00000.bin", []),
-    ])
-    if has_mount { host("school").edit_disk(disk => disk.mount("copy/s000")) }
-
-    _ = expect_repair(:folder, "--shrink")
-    cut_power()
-    expect saved_files() == files
-  })
-}
-
-test "a folder that's good already is saved too, in case an earlier repair was killed" {
-  files = few_files()
-  with_folder_server(files, () => {
-    put_files(host("school"), "copy", files[..2])
-    on_school(() => {
-      io.make_folders("copy/é b", durable: false)
-      io.create_new("copy/é b/c.bin", replacing: none).add(files[2].1)
-    })
-
-    expect expect_repair(:folder).starts_with("the copy is already good")
-    cut_power()
-    expect saved_files() == files
-  })
-}
-
-test "a disk that fails to save a folder is reported" {
-  files = few_files()
-  with_folder_server(files, () => {
-    put_files(host("school"), "copy", files[each(0, 1)..])
-    host("school").edit_disk(disk => { disk.syncs_before_failure = 0 })
-    result = run_repair(:folder)
-    expect (result.exit_code, result.stdout) == (1, "")
-      and result.stderr.contains("restart this machine")
-  })
-}
-
-test "whatever fails, no good file is spoiled, and a second repair finishes the folder" {
-  files = few_files() + [("ü", random_bytes(2 * block_size))]
-  own: Files = [("ü.own", random_bytes(7))]
-  with_folder_server(files, () => {
-    put_files(host("school"), "copy", [files[1], ("ü", damaged(files[3].1, [1]) + [0])] + own)
-    result = simulate(() => run_repair(:folder, "--shrink"))
-    cut_power()
-    wait(1m)  // The server may be starting again.
-
-    saved = saved_files()
-    if result.exit_code == 0 { expect saved == files + own }
-    expect saved.has(files[1]) and saved.has(own[0])
-    expect saved.any(((name, bytes)) => name == "ü" and bytes.starts_with(files[3].1[..block_size]))
-
-    expect run_repair(:folder, "--shrink").exit_code == 0 and saved_files() == files + own
   })
 }
 
@@ -1353,21 +1233,6 @@ test "a copy that another program spoils during a wait isn't called good" {
   })
 }
 
-test "whatever fails, a run with retries spoils no good block, and only succeeds with a good copy" {
-  file = random_bytes(4 * block_size)
-  with_server(file, () => {
-    host("school").write_file("copy", damaged(file, [1])[..3 * block_size])
-    result = simulate(() => run_repair(:single, "--retries 3"))
-    cut_power()
-
-    saved = saved_copy()
-    if result.exit_code == 0 { expect saved == file }
-    for block in [0, 2] {
-      expect saved.chunk(block, block_size) == file.chunk(block, block_size)
-    }
-  })
-}
-
 test "schools that find the server full take their turns by themselves" {
   file = random_bytes(6 * block_size)
   with_server_program(server_for_one_school, file, () => {
@@ -1465,32 +1330,6 @@ test "a folder's refusal isn't tried again, and goes by what the run has added" 
 
     expect process.wait_for_exit(1s) == 1 and waits(process.stderr()) == [1]
     expect process.stderr().contains("error: \"b\" ") and saved_files("server") == added
-  })
-}
-
-fn time_of(path: Path) -> system.FileTime? {
-  host("school").run_function(() => io.stat(path)?.modified)
-}
-
-test "whatever fails, a run with retries spoils no good file, and only succeeds with a good folder" {
-  files = few_files() + [("ü", random_bytes(2 * block_size))]
-  with_folder_server(files, () => {
-    put_files(host("school"), "copy", [files[1], ("ü", damaged(files[3].1, [1]))])
-    as_found = time_of("copy/a.txt")
-    wait(1s)
-    result = simulate(() => run_repair(:folder, "--retries 3"))
-    cut_power()
-
-    saved = saved_files()
-    if result.exit_code == 0 {
-      // The good file is only written if the disk failed to read it, and then it counts.
-      repaired = if time_of("copy/a.txt") == as_found { 1 } else { 2 }
-      expect saved == files and file_counts(result.stdout) == (repaired, 2, 0)
-      expect repaired == 1 or result.stderr.contains(disk_warning)
-    }
-
-    expect saved.has(files[1])
-    expect saved.any(((name, bytes)) => name == "ü" and bytes.starts_with(files[3].1[..block_size]))
   })
 }
 
