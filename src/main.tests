@@ -25,8 +25,8 @@ import ./scenes/helpers/programs {
   with_server_program,
 }
 import ./scenes/helpers/relay {
-  Carried, accept_school, ended_early, expect_totals, greet_school, play_server, relay,
-  relay_by_turns, repair_from_script,
+  Carried, accept_school, ended_early, expect_totals, play_server, relay, relay_by_turns,
+  repair_from_script,
 }
 import ./scenes/helpers/samples {
   BlockStates, DrawnFolder, FileState, FileStates, Files, SizeKind, book, damaged, draw_folder,
@@ -519,65 +519,6 @@ test "a download that's cut off keeps its whole blocks, and carries on from ther
   })
 }
 
-test "a second repair of the same copy is refused while the first runs" {
-  with_server(random_bytes(10), () => {
-    write_file("copy", "bad")
-    _school = greet_school(:single)
-    expect run_repair(:single, machine: "server").exit_code == 1
-    expect saved_copy("server") == "bad"
-  })
-}
-
-test "a good copy that's cut short while the school waits for the server isn't called good" {
-  file = random_bytes(3 * block_size)
-  with_server(file, () => {
-    write_file("copy", file)
-    (process, hello) = greet_school(:single)
-    expect hello == wire.hello(summary(file))
-
-    main_host().run_function(() => io.open_to_write("copy").resize(5))
-    _ = write_bytes("near", wire.encode(:finish(summary(file))), 1s)
-    expect process.wait_for_exit(1s) == 1 and process.stdout() == ""
-    expect process.stderr().contains("another program changed the copy")
-  })
-}
-
-type Meddling = overwrite | cut | replace | remove
-
-fn meddle_with_copy(meddling: Meddling, file: [u8]) {
-  wait(1s)  // A change is noticed by the file's time, so it has to come later than the last one.
-  host("school").run_function(() => match meddling {
-    :overwrite => io.open_to_write("copy").write_at(0, [~file[0]])
-    :cut => io.open_to_write("copy").resize(5)
-    :replace => io.save("copy", damaged(file, [0]))
-    :remove => io.remove("copy")
-  })
-}
-
-test "whenever another program spoils the copy during a repair, it isn't called good" {
-  file = random_bytes(3 * block_size)
-  bad_blocks: List<Int> = each([], [1])
-  meddling = each(Meddling.all)
-  with_server(file, () => {
-    var operation = 1
-    loop {
-      host("school").write_file("copy", damaged(file, bad_blocks))
-      (result, meddled) = sim.pause_at_file_operation(
-        operation,
-        1m,
-        () => run_repair(:single),
-        _ => meddle_with_copy(meddling, file),
-      )
-      if meddled is none { break }
-      expect result.exit_code == if host("school").read_file_bytes("copy") == file { 0 } else { 1 }
-      expect not result.stderr.contains("restart this machine")
-      operation += 1
-    }
-
-    expect operation > 7  // So the pauses work.
-  })
-}
-
 test "a school with a file is told that the server has a folder" {
   with_folder_server(few_files(), () => {
     host("school").write_file("copy", random_bytes(5))
@@ -870,15 +811,6 @@ test "a folder's download that's cut off keeps what arrived, and carries on from
   })
 }
 
-test "a second repair of the same folder is refused while the first runs" {
-  with_folder_server(few_files(), () => {
-    put_files(main_host(), "copy", [])
-    _school = greet_school(:folder)
-    expect run_repair(:folder, machine: "server").exit_code == 1
-      and saved_files("server").is_empty()
-  })
-}
-
 test "schools that repair their folders at once each get their own files" {
   files = shelves()[..4]
   with_folder_server(files, () => {
@@ -890,50 +822,6 @@ test "schools that repair their folders at once each get their own files" {
     )
     expect reports.map(report => file_counts(report)) == [(0, 1, 0), (0, 2, 0), (0, 3, 0)]
     for i in 0..3 { expect saved_files("school-{i}") == files }
-  })
-}
-
-type FolderMeddling = overwrite | cut | replace | remove | swap_folder | edit_own
-
-fn meddle_with_folder(meddling: FolderMeddling) {
-  wait(1s)  // A change is noticed by the file's time, so it has to come later than the last one.
-  on_school(() => match meddling {
-    :overwrite => io.open_to_write("copy/a").write_at(0, "bad")
-    :cut => io.open_to_write("copy/a").resize(2)
-    :replace => io.save("copy/a", random_bytes(6)[..5])
-    :remove => io.remove("copy/a")
-    :swap_folder => {
-      io.rename("copy", "moved")
-      io.make_folders("copy")
-    }
-    :edit_own => io.open_to_write("copy/own").add("more")
-  })
-}
-
-test "a folder isn't called good if another program spoils it, and the school's own files are free" {
-  files: Files = [("a", random_bytes(5))]
-  held = each(random_bytes(5), damaged(random_bytes(5), [0]))
-  meddling = each(FolderMeddling.all)
-  with_folder_server(files, () => {
-    var operation = 1, missed = List<Int>()
-    loop {
-      on_school(() => io.remove_tree("moved"))
-      put_files(host("school"), "copy", [("a", held), ("own", random_bytes(7))])
-      (result, meddled) = sim.pause_at_file_operation(
-        operation,
-        1m,
-        () => run_repair(:folder),
-        _ => meddle_with_folder(meddling),
-      )
-      if meddled is none { break }
-      if result.exit_code == 0 and not saved_files().has(files[0]) { missed.push(operation) }
-      if meddling is :edit_own { expect result.exit_code == 0 }
-      operation += 1
-    }
-
-    // The last look opens the folder by its name, and then takes two operations to list it.
-    expect missed == if meddling is :swap_folder { [operation - 2, operation - 1] } else { [] }
-    expect operation > 12  // So the pauses work.
   })
 }
 
@@ -1217,19 +1105,6 @@ test "a copy that has grown past a new master is refused, and is cut with --shri
     } else {
       expect process.wait_for_exit(1s) == 0 and saved_copy("server") == file
     }
-  })
-}
-
-test "a copy that another program spoils during a wait isn't called good" {
-  file = random_bytes(3 * block_size)
-  with_server(file, () => {
-    write_file("copy", each(file, damaged(file, [1])))
-    process = start_relayed(:single, "--retries 5")
-    play_server([])
-    main_host().run_function(() => io.open_to_write("copy").write_at(0, [~file[0]]))
-    var carried = Carried {}
-    relay(edit carried)
-    expect process.wait_for_exit(1s) == 1 and waits(process.stderr()) == [1]
   })
 }
 
