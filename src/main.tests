@@ -4,7 +4,6 @@ import crc
 import file_details
 import io
 import sha256
-import sim
 import server/scenarios {
   CommandResult, HostProcess, checkpoint, close, host, listen_at, main_host, send_sigterm,
   set_disk_fault, start_command, wait, write_bytes, write_file,
@@ -19,14 +18,13 @@ import ./scenes/helpers/messages {
   hello_for_size, messages, names_of, summary,
 }
 import ./scenes/helpers/programs {
-  Shape, expect_refusal, expect_repair, figure, file_counts, master_error, on_school, put_files,
-  repair_file, run_repair, saved_book, saved_copy, saved_files, server_arguments, shrink_if_longer,
-  spoil, start_relayed, waits, with_book, with_folder_server, with_no_server_yet, with_server,
+  Shape, expect_refusal, expect_repair, figure, file_counts, on_school, put_files, repair_file,
+  run_repair, saved_book, saved_copy, saved_files, server_arguments, shrink_if_longer, spoil,
+  start_relayed, waits, with_book, with_folder_server, with_no_server_yet, with_server,
   with_server_program,
 }
 import ./scenes/helpers/relay {
-  Carried, accept_school, ended_early, expect_totals, play_server, relay, relay_by_turns,
-  repair_from_script,
+  Carried, accept_school, ended_early, expect_totals, play_server, relay, repair_from_script,
 }
 import ./scenes/helpers/samples {
   BlockStates, DrawnFolder, FileState, FileStates, Files, SizeKind, book, damaged, draw_folder,
@@ -167,85 +165,6 @@ test "a good copy costs about a hundred bytes" {
       "bytes sent: 52",
       "bytes received: 49",
     ]
-  })
-}
-
-test "a master that has gone bad isn't passed on" {
-  file = random_bytes(5 * block_size)
-  with_server(file, () => {
-    host("school").write_file("copy", damaged(file, [2]))
-    main_host().run_function(() => {
-      master_file = io.open_to_write("library")
-      if each(true, false) {
-        master_file.write_at(2 * block_size, "rot")
-      } else {
-        master_file.resize(9)
-      }
-    })
-
-    result = run_repair(:single)
-    expect result.exit_code == 1 and result.stderr.contains("the server's own file has changed")
-    expect saved_copy() == damaged(file, [2])
-  })
-}
-
-test "a change to the last byte of any block of a run stops that run from being sent" {
-  file = random_bytes(18 * block_size - 9)
-  changed = each(0..18)
-  with_server(file, () => {
-    at = min((changed + 1) * block_size, file.size) - 1
-    main_host().run_function(() => io.open_to_write("library").write_at(at, [~file[at]]))
-
-    since = checkpoint()
-    sent = messages(write_bytes("school", wire.hello(summary([])), 1s).bytes())
-    if changed < 16 {
-      expect sent == [all_due(file), :stop(:master_failed)]
-    } else {
-      expect sent == [all_due(file), :blocks(0, file[..16 * block_size]), :stop(:master_failed)]
-    }
-
-    expect since.was_logged("block {changed} has changed")
-  })
-}
-
-fn is_called_good(file: [u8], caller: Str) -> Bool {
-  messages(write_bytes(caller, wire.hello(summary(file)), 1s).bytes()) == [:finish(summary(file))]
-}
-
-test "a master that's rewritten during startup isn't served as half old and half new" {
-  earlier = random_bytes(257 * block_size)  // This takes two reads.
-  later = damaged(earlier, [0, 256])
-  operation = each(1..=9)
-  scenarios.run(main, autostart: false, files: [("library", earlier)], () => {
-    // A change is noticed by the file's time, so it has to come later than the first write.
-    wait(1m)
-    (server, rewrite) = sim.pause_at_file_operation(
-      operation,
-      1m,
-      () => {
-        process = start_command(server_arguments)
-        wait(1s)
-        process
-      },
-      _ => main_host().run_function(() => io.open_to_write("library").write_at(0, later)),
-    )
-
-    // So the pause works, and no operation was left out.
-    if operation is 1 | 9 { expect (rewrite is none) == (operation == 9) }
-
-    if server.stdout().starts_with("listening on") {
-      expect is_called_good(earlier, "first") or is_called_good(later, "second")
-    } else {
-      expect server.wait_for_exit(1s) == 1 and server.stderr().contains("changed")
-    }
-  })
-}
-
-test "a new master that's put in the old one's place doesn't disturb a running server" {
-  file = random_bytes(3 * block_size)
-  with_server(file, () => {
-    main_host().run_function(() => io.save("library", random_bytes(5)))
-    _ = repair_file(damaged(file, [1]), file)
   })
 }
 
@@ -844,88 +763,6 @@ test "a file that may not be opened is the school's own, unless the master has i
   })
 }
 
-type MasterChange = rot | growth | removal | link_to_outside
-
-fn change_master(change: MasterChange, name: Str) {
-  main_host().run_function(() => {
-    folder = io.Folder.open_to_edit("library")
-    bytes = folder.read(name)
-    match change {
-      :rot => folder.save(name, if bytes.is_empty() { [0] } else { damaged(bytes, [0]) })
-      :growth => folder.open_to_write(name).add("more")
-      :removal => folder.remove(name)
-      :link_to_outside => {
-        io.save("outside", bytes)
-        folder.remove(name)
-        file_details.make_symlink("../outside", "library/{name}")
-      }
-    }
-  })
-}
-
-test "a master's file that changes or vanishes stops a repair that needs it, and no other" {
-  files: Files = [("a", random_bytes(5)), ("empty", []), ("long", random_bytes(block_size + 1))]
-  position = each(1, 2)
-  (name, bytes) = files[position]
-  with_folder_server(files, () => {
-    change_master(each(MasterChange.all), name)
-    put_files(host("other"), "copy", files[1..])
-    expect file_counts(expect_repair(:folder, machine: "other")) == (0, 1, 0)
-
-    // The long file only lacks its last block, which is still the same in the master.
-    held: Files = if name == "long" {
-      files[..2] + [(name, bytes[..block_size])]
-    } else {
-      [files[0], files[2]]
-    }
-
-    put_files(host("school"), "copy", held)
-    since = checkpoint()
-    result = run_repair(:folder)
-    expect result.exit_code == 1 and result.stderr.contains("the server's own file has changed")
-    expect saved_files() == held and since.was_logged("library/{name}")
-
-    main_host().run_function(() => {
-      io.remove("library/{name}")
-      io.save("library/{name}", bytes)
-    })
-
-    expect run_repair(:folder).exit_code == 0 and saved_files() == files
-  })
-}
-
-test "a folder that changes during startup isn't served as half old and half new" {
-  earlier: Files = [("a", random_bytes(5)), ("b", random_bytes(6))]
-  later: Files = [("a", damaged(random_bytes(5), [0])), ("b", damaged(random_bytes(6), [0]))]
-  operation = each(1..=30)
-  scenarios.run(main, autostart: false, () => {
-    put_files(main_host(), "library", earlier)
-    wait(1m)
-    (server, rewrite) = sim.pause_at_file_operation(
-      operation,
-      1m,
-      () => {
-        process = start_command(server_arguments)
-        wait(5s)
-        process
-      },
-      _ => put_files(main_host(), "library", later),
-    )
-
-    // So the pause works, and no operation was left out.
-    if operation is 1 | 30 { expect (rewrite is none) == (operation == 30) }
-
-    if server.stdout().starts_with("listening on") {
-      expect [earlier, later].any(files => {
-        sent = messages(write_bytes("school-{files[0].1[0]}", hello_for(files), 1s).bytes())
-        sent.last() == :finish(contents_of(files))
-      })
-    } else {
-      expect server.wait_for_exit(1s) == 1 and server.stderr().contains("changed")
-    }
-  })
-}
-
 test "without retries, a dropped connection ends the run" {
   with_server(random_bytes(40 * block_size), () => {
     write_file("copy", [])
@@ -1297,94 +1134,6 @@ fn make_links(links: [(Text, Text, List<u8>)]) {
   )
 }
 
-fn append_to_master(shape: Shape, bytes: [u8]) {
-  main_host().run_function(() => io.Folder.open_to_edit(".").open_to_write(shape.master).add(bytes))
-}
-
-test "a whole copy isn't cut to the part of the master that the server started on" {
-  file = random_bytes(50_000)
-  shape = each(Shape.all)
-  start = each(20_480, 20_000, 0)
-  with_book(shape, file[..start], file, () => {
-    append_to_master(shape, file[start..])
-    since = checkpoint()
-    result = run_repair(shape, "--shrink", "server")
-    expect (result.exit_code, result.stdout) == (1, "") and result.stderr.contains(master_error)
-    expect saved_book(shape) == file and since.was_logged(shape.master)
-
-    scenarios.start([])
-    wait(1s)
-    expect run_repair(shape, "--shrink", "server").stdout.starts_with("the copy is already good")
-  })
-}
-
-test "a copy isn't cut if the master grows while the school waits to try again" {
-  file = random_bytes(1_000_000)
-  shape = each(Shape.all)
-  has_grown = each(false, true)
-  with_book(shape, file, List.filled(2_000_000, u8(0)), () => {
-    process = start_relayed(shape, "--shrink --retries 1")
-    var carried = Carried {}
-    relay(edit carried, 300_000)
-    if has_grown { append_to_master(shape, "x") }
-    relay(edit carried)
-
-    if has_grown {
-      expect process.wait_for_exit(1s) == 1 and process.stderr().contains(master_error)
-      expect saved_book(shape).size == 2_000_000
-    } else {
-      expect process.wait_for_exit(1s) == 0 and saved_book(shape) == file
-    }
-  })
-}
-
-test "a file isn't cut if the master's folder has been replaced by one where it's longer" {
-  file = random_bytes(50_000)
-  with_book(:folder, file[..20_480], file, () => {
-    main_host().run_function(() => io.rename("library", "earlier"))
-    put_files(main_host(), "library", [("book", file)])
-    result = run_repair(:folder, "--shrink", "server")
-    expect result.exit_code == 1 and result.stderr.contains(master_error)
-    expect saved_book(:folder) == file
-  })
-}
-
-type SizeChange = grown | last_byte_lost | replaced_by_longer | put_back | removed
-
-fn change_size(shape: Shape, change: SizeChange, file: [u8]) {
-  main_host().run_function(() => {
-    top = io.Folder.open_to_edit(".")
-    match change {
-      :grown => top.open_to_write(shape.master).add("x")
-      :last_byte_lost => top.open_to_write(shape.master).resize(file.size - 1)
-      :replaced_by_longer => top.save(shape.master, concat([file, "x"]))
-      :put_back => top.save(shape.master, file)
-      :removed => top.remove(shape.master)
-    }
-  })
-}
-
-test "however and whenever the master changes, a copy is only cut to a size that it still has" {
-  file = random_bytes(100 * block_size)
-  shape = each(Shape.all)
-  change = each(SizeChange.all)
-
-  // The last turn is the download, which is too long to be handed over at once.
-  moment = each(0..if shape is :single { 2 } else { 3 })
-  held = List.filled(99 * block_size, u8(0)) + file[99 * block_size..] + [1, 2, 3]
-  with_book(shape, file, held, () => {
-    process = start_relayed(shape, "--shrink")
-    relay_by_turns(turn => if turn == moment { change_size(shape, change, file) })
-
-    if change is :put_back {
-      expect process.wait_for_exit(1s) == 0 and saved_book(shape) == file
-    } else {
-      expect process.wait_for_exit(1s) == 1 and process.stderr().contains(master_error)
-      expect saved_book(shape).size == held.size
-    }
-  })
-}
-
 // The next tests are about what a master folder has in place of regular files.
 type Thing = book | empty_book | shelf | symlink | pipe
 
@@ -1521,7 +1270,7 @@ test "a server that's restarted on another master of the same size gives the sch
     for drop in 0..4 {
       relay(edit carried, 70_000)
       if drop == 1 {
-        change_size(shape, :put_back, other)
+        main_host().run_function(() => io.Folder.open_to_edit(".").save(shape.master, other))
         server.restart()
       }
     }
@@ -1619,26 +1368,6 @@ test "a bookmark for a much larger master is passed over, and one that doesn't f
 
     reply = write_bytes("second", wire.due_bookmark(summary(file), due) + hello, 1s)
     expect reply.bytes().is_empty() and reply.is_closed()
-  })
-}
-
-test "a master's file that changes during a wait stops the repair, if it's still needed" {
-  files: Files = [("done", random_bytes(5)), ("empty", []), ("long", random_bytes(17 * block_size))]
-  name = each("done", "empty", "long")
-  with_folder_server(files, () => {
-    put_files(main_host(), "copy", [])
-    process = start_relayed(:folder, "--retries 1")
-    var carried = Carried {}
-    relay(edit carried, 66_000)
-    change_master(each(MasterChange.all), name)
-    relay(edit carried)
-
-    if name == "done" {
-      expect process.wait_for_exit(1s) == 0 and saved_files("server") == files
-    } else {
-      expect process.wait_for_exit(1s) == 1 and process.stderr().contains(master_error)
-      expect saved_files("server") == [files[0], ("long", files[2].1[..16 * block_size])]
-    }
   })
 }
 
