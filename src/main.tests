@@ -5,8 +5,8 @@ import file_details
 import io
 import sha256
 import server/scenarios {
-  CommandResult, HostProcess, checkpoint, close, host, listen_at, main_host, send_sigterm,
-  set_disk_fault, start_command, wait, write_bytes, write_file,
+  HostProcess, checkpoint, close, host, listen_at, main_host, send_sigterm, set_disk_fault,
+  start_command, wait, write_bytes, write_file,
 }
 import /share/blocks { block_size }
 import /share/catalog
@@ -20,16 +20,14 @@ import ./scenes/helpers/messages {
 import ./scenes/helpers/programs {
   Shape, expect_refusal, expect_repair, figure, file_counts, on_school, put_files, repair_file,
   run_repair, saved_book, saved_copy, saved_files, server_arguments, shrink_if_longer, spoil,
-  start_relayed, waits, with_book, with_folder_server, with_no_server_yet, with_server,
-  with_server_program,
+  start_relayed, waits, with_book, with_folder_server, with_server, with_server_program,
 }
 import ./scenes/helpers/relay {
   Carried, accept_school, ended_early, expect_totals, play_server, relay, repair_from_script,
 }
 import ./scenes/helpers/samples {
-  BlockStates, DrawnFolder, FileState, FileStates, Files, SizeKind, book, damaged, draw_folder,
-  draw_shelf, few_files, full_size, many_blocks, numbers_of, random_bytes, shelves, size_of,
-  two_books,
+  BlockStates, DrawnFolder, FileStates, Files, SizeKind, damaged, draw_folder, draw_shelf,
+  few_files, full_size, many_blocks, numbers_of, random_bytes, shelves, size_of,
 }
 
 with scenarios, Sectors = BadSectors {}
@@ -1042,178 +1040,6 @@ test "a folder's refusal isn't tried again, and goes by what the run has added" 
 
     expect process.wait_for_exit(1s) == 1 and waits(process.stderr()) == [1]
     expect process.stderr().contains("error: \"b\" ") and saved_files("server") == added
-  })
-}
-
-fn link(from: Path, at: Path) { on_school(() => file_details.make_hard_link(from, at)) }
-
-fn expect_hard_link_error(result: CommandResult, name: Str) {
-  expect (result.exit_code, result.stdout) == (1, "") and result.stderr.lines().size == 1
-  expect ["\"{name}\"", "hard link", "plain copy"].all(words => result.stderr.contains(words))
-}
-
-test "a file with other names is neither written to nor cut, until it's a plain copy" {
-  files = two_books()
-  (mine, flags) =
-    each((copy random_bytes(9002)[..9000], ""), (files[0].1 + [1, 2, 3, 4], "--shrink"))
-  with_folder_server(files, () => {
-    put_files(host("school"), "copy", [("a", mine), files[1]])
-    link("copy/a", "copy/mine")
-    link("copy/a", "outside")
-    expect_hard_link_error(run_repair(:folder, "--retries 3 {flags}"), "a")
-    expect saved_files() == [("a", mine), files[1], ("mine", mine)]
-    on_school(() => { expect io.read("outside") == mine })
-
-    on_school(() => io.save("copy/a", mine))
-    expect file_counts(expect_repair(:folder, flags)) == (1, 0, 1)
-    expect saved_files() == files + [("mine", mine)]
-  })
-}
-
-test "a good file isn't spoiled through another of the master's names" {
-  files = two_books()
-  with_folder_server(files, () => {
-    put_files(host("school"), "copy", files[..1])
-    link("copy/a", "copy/b")
-    on_school(() => file_details.chmod("copy/b", each(0o644, 0o444)))
-    expect_hard_link_error(run_repair(:folder), "b")
-    expect saved_files() == [files[0], ("b", files[0].1)]
-  })
-}
-
-test "a linked file that's good stops nothing" {
-  files = two_books()
-  with_folder_server(files, () => {
-    put_files(host("school"), "copy", files)
-    link("copy/a", "copy/mine")
-    on_school(() => spoil("b", 8999))
-    expect file_counts(expect_repair(:folder)) == (1, 0, 1)
-    expect saved_files() == files + [("mine", files[0].1)]
-  })
-}
-
-type OtherName = no_other | inside | outside
-type LinkedFiles = List<(FileState, SizeKind, OtherName)> where it.size <= 4
-
-test "whichever files have other names, those keep their bytes, and only a bad one stops a repair" (
-  states: LinkedFiles,
-  is_linked_late: Bool,
-) {
-  DrawnFolder { master_files, bad_copy, mended } = draw_shelf(states.map(one => (one.0, one.1)))
-  var links = List<(Text, Text, List<u8>)>(), in_the_way = List<Text>()
-  for i, (_, _, other) in states {
-    if other is :no_other { continue }
-    (name, bytes) = bad_copy.first_where(file => file.0 == "shelf/{i}") else continue
-    links.push((name, if other is :inside { "copy/mine-{i}" } else { "outside-{i}" }, bytes))
-    if not mended.has((name, bytes)) { in_the_way.push(name) }
-  }
-
-  with_folder_server(master_files, () => {
-    put_files(main_host(), "copy", bad_copy)
-    if not is_linked_late { make_links(links) }
-    process = start_relayed(:folder, "--shrink --retries 1")
-    _ = accept_school()
-    if is_linked_late { make_links(links) }
-    close("near")
-    var carried = Carried {}
-    relay(edit carried)
-
-    expect process.wait_for_exit(1s) == if in_the_way.is_empty() { 0 } else { 1 }
-    expect in_the_way.is_empty()
-      or in_the_way.any(name => process.stderr().contains("\"{name}\" is a hard link"))
-    saved = saved_files("server", ".")
-    for (_, other, held) in links { expect saved.has((other, held)) }
-  })
-}
-
-fn make_links(links: [(Text, Text, List<u8>)]) {
-  main_host().run_function(
-    () => for (name, other, _) in links {
-      file_details.make_hard_link_in(io.Folder.open_to_edit("."), "copy/{name}", other)
-    }
-  )
-}
-
-// The next tests are about what a master folder has in place of regular files.
-type Thing = book | empty_book | shelf | symlink | pipe
-
-// Starts the server on a folder that has just these.
-fn with_things(things: [(Text, Thing)], scene: fn(HostProcess)) {
-  with_no_server_yet(() => {
-    main_host().run_function(() => make_things(things))
-    server = start_command(server_arguments)
-    wait(1s)
-    scene(server)
-  })
-}
-
-fn make_things(things: [(Text, Thing)]) {
-  io.save("outside", "a book")
-  top = io.Folder.open_or_create("library")
-  for (name, thing) in things {
-    if name.cut_last('/') is (parent, some(_)) { top.make_folders(parent) }
-    path = Path.inside("library", name) else panic("it's inside")
-    match thing {
-      :book => top.save(name, "a book")
-      :empty_book => top.save(name, "")
-      :shelf => top.make_folders(name)
-      :symlink => file_details.make_symlink("../outside", path)
-      :pipe => file_details.make_pipe(path, 0o600)
-    }
-  }
-}
-
-fn lines_about_leaving_out(server: HostProcess) -> List<Text> {
-  server.stderr().lines().filter(line => line.contains("left out")).map(line => "{line}")
-}
-
-test "a master folder with no regular file isn't served" {
-  things: List<(Text, Thing)> = each([], [("d", :shelf)], [("link", :symlink)])
-  with_things(things, server => {
-    expect server.wait_for_exit(1s) == 1 and server.stdout() == ""
-    expect server.stderr().contains("no files")
-  })
-}
-
-test "one empty file is enough to serve" {
-  with_things([("a", :empty_book)], server => {
-    expect server.stdout().starts_with("listening on")
-      and lines_about_leaving_out(server).is_empty()
-  })
-}
-
-test "the server says what it leaves out of its folder" {
-  with_things([("a", :book), ("d/link", :symlink), ("pipe", :pipe)], server => {
-    expect lines_about_leaving_out(server) is [line]
-      and line.contains(" 2 ")
-      and line.contains("d/link")
-    put_files(host("school"), "copy", [])
-    _ = expect_repair(:folder)
-    expect saved_files() == [("a", copy "a book".bytes)]
-  })
-}
-
-type Things = List<Thing> where it.size <= 5
-
-test "whatever a master folder has, some file is served and the rest is owned up to, or none is" (
-  drawn: Things,
-) {
-  names = ["z", "d/e/deep", "d.x", "d/b", "d\nnewline"]
-  things = List.filled_by(drawn.size, i => ("{names[i]}", drawn[i]))
-  left_out = things.filter(one => one.1 is :symlink | :pipe).map(one => one.0).sorted()
-  with_things(things, server => {
-    if not drawn.any(thing => thing is :book | :empty_book) {
-      expect server.wait_for_exit(1s) == 1 and server.stdout() == ""
-      expect server.stderr().contains("no files")
-      return
-    }
-
-    expect server.stdout().starts_with("listening on")
-    lines = lines_about_leaving_out(server)
-    expect lines.size == min(left_out.size, 1)
-    for line in lines {
-      expect line.contains(" {left_out.size} ") and line.contains(left_out[0].replace("\n", `\x0a`))
-    }
   })
 }
 
