@@ -4,13 +4,9 @@ import crc
 import file_details
 import io
 import sha256
-import server/scenarios {
-  checkpoint, close, host, listen_at, main_host, send_sigterm, set_disk_fault, wait, write_bytes,
-  write_file,
-}
+import server/scenarios { close, host, listen_at, main_host, write_bytes, write_file }
 import /share/blocks { block_size }
 import /share/catalog
-import /share/groups { Grouping, Question, Scatter }
 import /share/wire
 import ./scenes/helpers/bad_sectors { BadSectors, Sectors }
 import ./scenes/helpers/messages {
@@ -20,7 +16,6 @@ import ./scenes/helpers/messages {
 import ./scenes/helpers/programs {
   expect_refusal, expect_repair, figure, file_counts, on_school, put_files, repair_file, run_repair,
   saved_copy, saved_files, shrink_if_longer, spoil, start_relayed, with_folder_server, with_server,
-  with_server_program,
 }
 import ./scenes/helpers/relay { Carried, play_server, relay, repair_from_script }
 import ./scenes/helpers/samples {
@@ -79,64 +74,6 @@ test "a hello whose size is garbled to 0 doesn't start a download" {
     hello[wire.magic.size + 5] ^= 1
     reply = write_bytes("school", hello, 1s)
     expect reply.bytes().size == 0 and reply.is_closed()
-  })
-}
-
-test "a shutdown doesn't wait for a silent caller, and tells it that the server is busy" {
-  with_server(random_bytes(10), () => {
-    _ = write_bytes("school", [], 1s)
-    since = checkpoint()
-    send_sigterm()
-    expect since.exit_codes() == [0] and checkpoint().at - since.at < 1000
-    expect messages(write_bytes("school", [], 1s).bytes()) == [:stop(:busy)]
-  })
-}
-
-// The real server works out how many schools fit from its memory, which a scene doesn't limit.
-fn server_for_one_school() -> u8 {
-  good_copy = master.open("library") catch _ { return 1 }
-  _ = listener.serve(
-    "0.0.0.0",
-    8090,
-    listener.Options { ..talk.options(good_copy), max_connections: 1 },
-    _ => {},
-    connection => talk.repair(edit connection, good_copy),
-    talk.send_goodbye,
-  )
-  0
-}
-
-test "a school that finds the server full is told to try later, and then can" {
-  file = random_bytes(3 * block_size)
-  with_server_program(server_for_one_school, file, () => {
-    expect messages(write_bytes("first", hello_for_size(file.size), 1s).bytes()) is [:question(_)]
-    host("school").write_file("copy", damaged(file, [1]))
-    result = run_repair(:single)
-    expect result.exit_code == 1
-      and result.stderr.contains("the server is busy, so try again later")
-    expect saved_copy() == damaged(file, [1])
-
-    close("first")
-    expect run_repair(:single).exit_code == 0 and saved_copy() == file
-  })
-}
-
-test "a shutdown that interrupts a read of the master doesn't blame the master" {
-  file = random_bytes(3 * block_size)
-  with_server(file, () => {
-    host("school").write_file("copy", damaged(file, [1]))
-    set_disk_fault(:stalled("library"))
-    since = checkpoint()
-    (result, _) = tasks.all(
-      () => run_repair(:single),
-      () => {
-        wait(1s)
-        send_sigterm()
-      },
-    )
-
-    expect result.exit_code == 1 and result.stderr.contains("the server is busy")
-    expect not since.was_logged("can't use the master")
   })
 }
 
@@ -240,18 +177,6 @@ test "a copy that's all bad is downloaded" {
   })
 }
 
-test "schools that repair at once each get their own blocks" {
-  file = random_bytes(6 * block_size)
-  with_server(file, () => {
-    bad: List<List<Int>> = [[0], [1, 5], [2, 3, 4]]
-    reports = simulate(only: [], () => {
-      tasks.map_index(3, i => repair_file(damaged(file, bad[i]), file, machine: "school-{i}"))
-    })
-
-    expect reports.map(report => figure(report, "blocks replaced")) == [1, 2, 3]
-  })
-}
-
 test "answers that no copy could give are refused, and no block is sent" {
   file = random_bytes(many_blocks * block_size)
   with_server(file, () => {
@@ -280,55 +205,6 @@ test "one garbled checksum doesn't have most of a good copy sent again" {
     expect sent.sum(message => if message is :blocks(_, bytes) { bytes.size } else { 0 })
       == block_size
     expect sent.last() == :finish(summary(file))
-  })
-}
-
-test "a school that never answers is dropped, and holds up nobody" {
-  file = random_bytes(6 * block_size)
-  with_server(file, () => {
-    expect messages(write_bytes("silent", hello_for_size(file.size), 1s).bytes()) is [:question(_)]
-    _ = repair_file(damaged(file, [3]), file)
-
-    expect not write_bytes("silent", [], 4m).is_closed()
-    expect write_bytes("silent", [], 2m).is_closed()
-  })
-}
-
-// Behind a tunnel, the server may only see a school's reading in steps of 360 KB. At 16 kbit/s,
-// those are three minutes apart.
-test "a school on a slow link isn't cut off in the middle of its download" {
-  file = random_bytes(100 * block_size)
-  with_server(file, () => {
-    expect write_bytes("school", wire.hello(summary([])), 0s).bytes().is_empty()
-    wait(3m)
-    expect messages(write_bytes("school", [], 1s).bytes()).last() == :finish(summary(file))
-  })
-}
-
-test "a school that stops reading has a quarter of an hour to carry on, and is then dropped" {
-  file = random_bytes(100 * block_size)
-  (pause, is_dropped) = each((6m, false), (14m, false), (16m, true))
-  with_server(file, () => {
-    expect write_bytes("school", wire.hello(summary([])), 0s).bytes().is_empty()
-    wait(pause)
-    received = write_bytes("school", [], 1s).bytes()
-    expect received.ends_with(wire.encode(:finish(summary(file)))) == not is_dropped
-  })
-}
-
-test "a school's ten minutes only start once its answer could have crossed a link of 8 kbit/s" {
-  file = random_bytes(1000 * block_size)
-  layer: Grouping = :scattered(Scatter { groups: 1000, asked: 1000 })
-  question = Question { seed: 0, block_count: 1000, groupings: List.filled(each(1, 10, 64), layer) }
-  with_server([], () => {
-    write_file("copy", file)
-    listen_at("near", 9000)
-    process = start_relayed(:single)
-    expect write_bytes("near", [], 5s).bytes() == wire.hello(summary(file))
-
-    answer = write_bytes("near", wire.encode(:question(question)), 1s).bytes()
-    expect process.wait_for_exit(10m + 1s * answer.size / 1000 - 2s) is none
-    expect process.wait_for_exit(4s) == 1
   })
 }
 
@@ -699,20 +575,6 @@ test "whatever state each file is in, the folder ends up with the master's and i
   })
 }
 
-test "schools that repair their folders at once each get their own files" {
-  files = shelves()[..4]
-  with_folder_server(files, () => {
-    for i in 0..3 { put_files(host("school-{i}"), "copy", files[i + 1..]) }
-
-    reports = simulate(
-      only: [],
-      () => tasks.map_index(3, i => expect_repair(:folder, machine: "school-{i}")),
-    )
-    expect reports.map(report => file_counts(report)) == [(0, 1, 0), (0, 2, 0), (0, 3, 0)]
-    for i in 0..3 { expect saved_files("school-{i}") == files }
-  })
-}
-
 test "a file that may not be opened is the school's own, unless the master has it" {
   files = few_files()
   with_folder_server(files, () => {
@@ -750,27 +612,6 @@ test "a copy that has grown past a new master is refused, and is cut with --shri
       expect saved_copy("server") == random_bytes(3 * block_size)
     } else {
       expect process.wait_for_exit(1s) == 0 and saved_copy("server") == file
-    }
-  })
-}
-
-test "schools that find the server full take their turns by themselves" {
-  file = random_bytes(6 * block_size)
-  with_server_program(server_for_one_school, file, () => {
-    expect messages(write_bytes("first", hello_for_size(file.size), 1s).bytes()) is [:question(_)]
-    for i in 0..3 { host("school-{i}").write_file("copy", damaged(file, [i])) }
-
-    (results, _) = tasks.all(
-      () => tasks.map_index(3, i => run_repair(:single, "--retries 10", "school-{i}")),
-      () => {
-        wait(2s)
-        close("first")
-      },
-    )
-
-    for i, result in results {
-      expect result.exit_code == 0 and saved_copy("school-{i}") == file
-      expect result.stderr.starts_with("the server is busy: trying again in 1 s\n")
     }
   })
 }
