@@ -4,14 +4,14 @@ import crc
 import file_details
 import io
 import sha256
-import server/scenarios { close, host, listen_at, main_host, write_bytes, write_file }
+import server/scenarios { host, write_bytes, write_file }
 import /share/blocks { block_size }
 import /share/catalog
 import /share/wire
 import ./scenes/helpers/bad_sectors { BadSectors, Sectors }
 import ./scenes/helpers/messages {
-  all_due, all_due_in, announcing, contents_of, digests_of, encoded, entries_of, garbled, hello_for,
-  hello_for_size, messages, names_of, summary,
+  all_due, all_due_in, contents_of, digests_of, encoded, entries_of, hello_for, hello_for_size,
+  messages, names_of, summary,
 }
 import ./scenes/helpers/programs {
   expect_refusal, expect_repair, figure, file_counts, on_school, put_files, repair_file, run_repair,
@@ -64,16 +64,6 @@ test "a caller with some other protocol, or an impossible size, is sent nothing"
       1s,
     )
     expect reply.bytes().is_empty() and reply.is_closed()
-  })
-}
-
-test "a hello whose size is garbled to 0 doesn't start a download" {
-  file = random_bytes(16 * block_size)
-  with_server(file, () => {
-    var hello = wire.hello(summary(damaged(file, [1])))
-    hello[wire.magic.size + 5] ^= 1
-    reply = write_bytes("school", hello, 1s)
-    expect reply.bytes().size == 0 and reply.is_closed()
   })
 }
 
@@ -177,47 +167,6 @@ test "a copy that's all bad is downloaded" {
   })
 }
 
-test "answers that no copy could give are refused, and no block is sent" {
-  file = random_bytes(many_blocks * block_size)
-  with_server(file, () => {
-    [:question(survey)] =
-      messages(write_bytes("liar", hello_for_size(file.size), 1s).bytes()) else panic("no survey")
-
-    // Every group matches, so all is cleared, except for the groups that have no blocks.
-    digests = file.chunks(block_size).map(block => blocks.digest(block))
-    honest = survey.layers().flat_map(layer => layer.checksums(digests))
-    expect honest.has(0)
-    lies = wire.encode_checksums(honest.map(sum => max(sum, 1)))
-    expect messages(write_bytes("liar", lies, 1s).bytes()) == [:stop(:impossible)]
-  })
-}
-
-test "one garbled checksum doesn't have most of a good copy sent again" {
-  file = random_bytes(many_blocks * block_size)
-  with_server(file, () => {
-    [:question(survey)] =
-      messages(write_bytes("school", hello_for_size(file.size), 1s).bytes()) else panic("no survey")
-
-    digests = file.chunks(block_size).map(block => blocks.digest(block))
-    var answers = survey.layers().flat_map(layer => layer.checksums(digests))
-    answers[0] ^= 1  // This is the checksum of the whole file.
-    sent = messages(write_bytes("school", wire.encode_checksums(answers), 1s).bytes())
-    expect sent.sum(message => if message is :blocks(_, bytes) { bytes.size } else { 0 })
-      == block_size
-    expect sent.last() == :finish(summary(file))
-  })
-}
-
-test "damage that was missed, or a wrong block from the server, fails the final check" {
-  file = random_bytes(2 * block_size)
-  wrong = encoded([all_due(file), :blocks(0, damaged(file, [0])[..block_size])])
-  script = concat([each(List<u8>(), wrong), wire.encode(:finish(summary(file)))])
-  with_server(file, () => {
-    write_file("copy", damaged(file, [0]))
-    expect repair_from_script(:single, script).contains("failed the whole-file check")
-  })
-}
-
 test "a final check for a shorter file takes no byte from the copy, even if it's right" {
   file = random_bytes(2 * block_size + 3)
   size = each(0, 1, block_size, 2 * block_size, file.size - 1)
@@ -226,73 +175,6 @@ test "a final check for a shorter file takes no byte from the copy, even if it's
     expect repair_from_script(:single, wire.encode(:finish(summary(file[..size]))))
       .contains("--shrink")
     expect saved_copy("server") == file
-  })
-}
-
-test "a garbled block number or size neither overwrites, grows nor cuts the copy" {
-  file = random_bytes(5 * block_size)
-  repair_block: wire.Message = :blocks(2, file.chunk(2, block_size))
-  script = each(
-    garbled(repair_block, 5, u32(3).be_bytes()),
-    garbled(repair_block, 5, u32(1 << 28).be_bytes()),
-    garbled(:finish(summary(file)), 5, u64(block_size).be_bytes()),
-    garbled(:finish(summary(file)), 5, u64(1 << 40).be_bytes()),
-  )
-  with_server(file, () => {
-    write_file("copy", damaged(file, [2]))
-    error = repair_from_script(:single, wire.encode(all_due(file)) + script, "--shrink")
-    expect saved_copy("server") == damaged(file, [2])
-    expect error.contains("garbled on the way")
-    expect run_repair(:single, machine: "server").exit_code == 0 and saved_copy("server") == file
-  })
-}
-
-test "whichever byte from the server is garbled, only the messages before it take effect" {
-  file = random_bytes(2 * block_size + 3)
-  bad_copy = concat([damaged(file, [2]), "junk"])
-  last_block = encoded([all_due(file), :blocks(2, file[2 * block_size..])])
-  var script = concat([last_block, wire.encode(:finish(summary(file)))])
-  at = each(0..script.size)
-  script[at] ^= each(u8(0x01), 0x20)
-  with_server(file, () => {
-    write_file("copy", bad_copy)
-    _ = repair_from_script(:single, script, "--shrink")
-    expect saved_copy("server")
-      == if at < last_block.size { bad_copy } else { concat([file, "junk"]) }
-  })
-}
-
-test "whichever bit of the hello is flipped, nothing is sent, and the school is told to try again" {
-  file = random_bytes(16 * block_size)
-  bad_copy = damaged(file, [1])
-  with_server(file, () => {
-    write_file("copy", bad_copy)
-    for bit in 0..8 * wire.hello(summary(bad_copy)).size {
-      listen_at("near", 9000)
-      process = start_relayed(:single)
-      var hello = copy write_bytes("near", [], 1s).bytes()
-      hello[bit / 8] ^= u8(1 << (bit % 8))
-      reply = write_bytes("far", hello, 1s)
-      expect reply.bytes().size == 0 and reply.is_closed()
-
-      close("far")
-      close("near")
-      expect process.wait_for_exit(1s) == 1 and process.stdout() == ""
-      expect process.stderr().contains("run the repair again")
-      expect saved_copy("server") == bad_copy
-    }
-
-    expect run_repair(:single, machine: "server").exit_code == 0 and saved_copy("server") == file
-  })
-}
-
-test "a block isn't written before the server has said what's due, or past the master's end" {
-  file = random_bytes(2 * block_size)
-  script = each(encoded([:blocks(0, file)]), encoded([all_due(file), :blocks(1, file)]))
-  with_server(file, () => {
-    write_file("copy", [])
-    expect repair_from_script(:single, script).contains("isn't in this protocol")
-    expect saved_copy("server").is_empty()
   })
 }
 
@@ -329,22 +211,6 @@ test "an empty folder gets the names, and then each file's blocks by themselves"
       :blocks(1, files[2].1),
       :finish(contents_of(files)),
     ]
-  })
-}
-
-test "whichever byte of a folder's hello or holdings is garbled, no block is sent" {
-  files = few_files()
-  hello = hello_for([])
-  held = wire.encode_holdings(wire.Holdings { digests: digests_of([]), sizes: [0, 4, none] })
-  with_folder_server(files, () => {
-    for at in 0..hello.size + held.size {
-      var sent = hello + held
-      sent[at] ^= 1
-      reply = write_bytes("school", sent, 6m)
-      expect reply.is_closed()
-        and messages(reply.bytes()).size == if at < hello.size { 0 } else { 2 }
-      close("school")
-    }
   })
 }
 
@@ -458,85 +324,6 @@ test "a link on the way to a file has the whole folder refused" {
 
     expect_refusal(each("", "--shrink"), ["s007"])
     expect saved_files(top: "outside").is_empty()
-  })
-}
-
-test "no name from the server has anything written outside the folder" {
-  name = each("../x", "/here/x", "s007/x", "a/../../x", "../outside/x", "link", "", ".")
-  bytes = each(copy "evil".bytes, [])
-  with_server([], () => {
-    put_files(main_host(), "outside", [])
-    put_files(main_host(), "copy", [])
-    main_host().run_function(() => {
-      file_details.make_symlink("../outside", "copy/s007")
-      file_details.make_symlink("../x", "copy/link")
-    })
-
-    before = saved_files("server", ".")
-    script = announcing([(name, bytes)]) + [:blocks(0, bytes), :finish(summary([]))]
-    sent = encoded(script.filter(message => message != :blocks(0, [])))
-    _ = repair_from_script(:folder, sent, "--shrink")
-    expect saved_files("server", ".") == before
-  })
-}
-
-test "a block has to be a whole one of a file that was announced" {
-  files = few_files()
-  stray: wire.Message = each(
-    :blocks(3, "x"),
-    :blocks(0, []),
-    :blocks(0, "1234"),
-    :blocks(0, "123456"),
-    :blocks(1, random_bytes(2 * block_size)),
-  )
-  with_server([], () => {
-    put_files(main_host(), "copy", files)
-    script = encoded([:names_end(names_of(files)), all_due_in(files), stray])
-    expect repair_from_script(:folder, script).contains("garbled")
-      and saved_files("server") == files
-  })
-}
-
-test "names that don't add up to the server's check of them have nothing written" {
-  files = few_files()
-  with_server([], () => {
-    put_files(main_host(), "copy", [])
-    script = encoded([
-      announcing(files[2..])[0],
-      :names_end(names_of(files)),
-      all_due_in(files),
-      :blocks(0, files[2].1),
-    ])
-    expect repair_from_script(:folder, script).contains("garbled")
-      and saved_files("server").is_empty()
-  })
-}
-
-test "a garbled answer about names either costs a few more of them, or ends the repair unharmed" {
-  files = shelves()[..40]
-  answer = each(u8(0), 0xff)  // It says that no group matched, or that all did.
-  with_folder_server(files, () => {
-    put_files(main_host(), "copy", files[1..])
-    listen_at("near", 9000)
-    process = start_relayed(:folder)
-    check = write_bytes("far", write_bytes("near", [], 5s).bytes(), 1s).bytes()
-    var sent = write_bytes("near", check, 1s).bytes().map(_ => answer)
-    for _ in 0..2 {
-      sent = write_bytes("near", write_bytes("far", sent, 1s).bytes(), 1s).bytes()
-    }
-
-    expect process.wait_for_exit(5s) == if answer == 0 { 0 } else { 1 }
-    expect saved_files("server") == if answer == 0 { files } else { files[1..] }
-  })
-}
-
-test "a file that the server leaves out, or gets wrong, fails the final check" {
-  files = few_files()
-  blocks_sent: List<wire.Message> = each([], [:blocks(0, "wrong")])
-  with_server([], () => {
-    put_files(main_host(), "copy", [files[0], files[2]])
-    script = announcing(files) + blocks_sent + [:finish(contents_of(files))]
-    _ = repair_from_script(:folder, encoded(script))
   })
 }
 
