@@ -1,10 +1,11 @@
-// Bytes that are changed on the way, in either direction.
+// Bytes that are changed on the way, in either direction, or that are in some other protocol.
+import sha256
 import server/scenarios { close, listen_at, main_host, write_bytes, write_file }
 import /share/blocks { block_size }
 import /share/wire
 import ./helpers/bad_sectors { BadSectors, Sectors }
 import ./helpers/messages {
-  all_due, digests_of, encoded, garbled, hello_for, hello_for_size, messages, summary,
+  all_due, digests_of, encoded, garbled, hello_for, hello_for_size, messages, summary, with_crc,
 }
 import ./helpers/programs {
   put_files, run_repair, saved_copy, saved_files, start_relayed, with_folder_server, with_server,
@@ -13,6 +14,21 @@ import ./helpers/relay { repair_from_script }
 import ./helpers/samples { damaged, few_files, many_blocks, random_bytes, shelves }
 
 with scenarios, Sectors = BadSectors {}
+
+test "a caller with some other protocol, or an impossible size, is sent nothing" {
+  with_server(random_bytes(10), () => {
+    huge = with_crc([wire.magic, [u8(0xff); 40], [0]])
+    unknown_flag = with_crc([wire.magic, [u8(0); 40], [2]])
+    earlier_version = concat([each("mend/1\n", "mend/2\n"), [u8(0); 8], sha256.sha256([])])
+    last_version = with_crc(["mend/3\n", [u8(0); 41]])
+    reply = write_bytes(
+      "stranger",
+      each(copy "SSH-2.0-OpenSSH\r\n".bytes, earlier_version, last_version, huge, unknown_flag),
+      1s,
+    )
+    expect reply.bytes().is_empty() and reply.is_closed()
+  })
+}
 
 test "a hello whose size is garbled to 0 doesn't start a download" {
   file = random_bytes(16 * block_size)

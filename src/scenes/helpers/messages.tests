@@ -1,4 +1,5 @@
 // What the two ends send each other, for scenes that play one of them byte by byte.
+import crc
 import cursor
 import leb128
 import sha256
@@ -86,4 +87,9 @@ pub fn whole_messages(bytes: [u8]) -> (List<wire.Message>, Size) {
   }
 
   (found, at)
+}
+
+pub fn with_crc(parts: [[u8]]) -> List<u8> {
+  bytes = concat(parts)
+  concat([bytes, crc.crc32(0, bytes).be_bytes()])
 }

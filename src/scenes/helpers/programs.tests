@@ -159,10 +159,10 @@ pub fn shrink_if_longer(bad_copy: [u8], file: [u8]) -> Text {
   if bad_copy.size > file.size { "--shrink" } else { "" }
 }
 
-pub fn expect_refusal(flags: Str, words: [Str]) {
-  before = saved_files()
-  result = run_repair(:folder, flags)
-  expect (result.exit_code, result.stdout) == (1, "") and saved_files() == before
+pub fn expect_refusal(shape: Shape, flags: Str, words: [Str]) {
+  before = saved_library(shape)
+  result = run_repair(shape, flags)
+  expect (result.exit_code, result.stdout) == (1, "") and saved_library(shape) == before
   for word in words { expect result.stderr.contains(word) }
 }
 
