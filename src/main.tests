@@ -110,5 +110,3 @@ test "whatever state each file is in, the folder ends up with the master's and i
     expect report.starts_with("the copy is already good") == (repaired + added == 0)
   })
 }
-
-// The next tests are about carrying on after a drop. test/drops.py has the ticket's cases.

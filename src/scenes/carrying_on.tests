@@ -1,23 +1,21 @@
 // Carrying on after a drop, with no block, question or name sent again. test/drops.py and
 // test/many_names.py do so at full size.
 import io
-import server/scenarios {
-  HostProcess, close, main_host, send_sigterm, start_command, write_bytes, write_file,
-}
+import server/scenarios { close, main_host, write_bytes, write_file }
 import /share/blocks { block_size }
 import /share/catalog
 import /share/wire
 import ./helpers/bad_sectors { BadSectors, Sectors }
 import ./helpers/messages { all_due, announcing, encoded, hello_for_size, messages, summary }
 import ./helpers/programs {
-  Shape, expect_repair, figure, file_counts, put_copy, put_files, saved_book, saved_copy,
-  saved_files, saved_library, server_arguments, start_relayed, waits, with_book, with_folder_server,
-  with_master, with_server,
+  OwnServer, Shape, expect_repair, figure, file_counts, put_copy, put_files, saved_book, saved_copy,
+  saved_files, saved_library, start_relayed, waits, with_book, with_folder_server, with_master,
+  with_server,
 }
 import ./helpers/relay { Carried, accept_school, expect_totals, relay, repair_from_script }
 import ./helpers/samples {
   BlockStates, DrawnFolder, FileStates, Files, SizeKind, book, damaged, draw_shelf, few_files,
-  many_blocks, numbers_of, random_bytes, shelves, size_of,
+  many_blocks, numbers_of, random_bytes, shelves, size_of, two_books,
 }
 
 with scenarios, Sectors = BadSectors {}
@@ -50,26 +48,6 @@ test "a download that's cut off keeps its whole blocks, and the next run carries
     expect saved_library(shape, "server") == files
     if shape is :folder { expect file_counts(report) == (1, 1, 0) }
   })
-}
-
-// Restarting the scene's own server would end the school too, so these tests start their own.
-type OwnServer { process: HostProcess }
-
-fn OwnServer.new() -> OwnServer {
-  send_sigterm()
-  OwnServer { process: start_server() }
-}
-
-fn start_server() -> HostProcess {
-  process = start_command(server_arguments)
-  while process.stdout() == "" { expect process.wait_for_exit(10ms) is none }
-  process
-}
-
-fn OwnServer.restart(edit self) {
-  @process.signal(:term)
-  expect @process.wait_for_exit(1s) == 0
-  @process = start_server()
 }
 
 test "a copy that's all bad gets new blocks on each connection, and is only searched once" {
@@ -111,6 +89,23 @@ test "a server that's restarted on another master of the same size gives the sch
     relay(edit carried)
     expect process.wait_for_exit(1s) == 0 and saved_book(shape) == other
     expect figure(process.stdout(), "blocks replaced") == 32 + 100
+  })
+}
+
+test "a file that the run added for an earlier master is left there, and isn't counted" {
+  files = two_books()
+  with_folder_server(files, () => {
+    put_copy(:folder, [], "server")
+    var server = OwnServer.new(), carried = Carried {}
+    process = start_relayed(:folder, "--retries 1")
+    relay(edit carried, 12_000)
+    main_host().run_function(() => io.remove("library/a"))
+    server.restart()
+    relay(edit carried)
+
+    expect process.wait_for_exit(1s) == 0 and saved_files("server") == files
+    expect figure(process.stdout(), "blocks replaced") == 6
+    expect file_counts(process.stdout()) == (0, 1, 0)
   })
 }
 

@@ -4,11 +4,13 @@ import io
 import server/scenarios { CommandResult, close, host, main_host }
 import ./helpers/bad_sectors { BadSectors, Sectors }
 import ./helpers/programs {
-  expect_repair, file_counts, on_school, put_files, run_repair, saved_files, spoil, start_relayed,
-  with_folder_server,
+  expect_repair, figure, file_counts, on_school, put_copy, put_files, run_repair, saved_copy,
+  saved_files, spoil, start_relayed, with_folder_server, with_server,
 }
 import ./helpers/relay { Carried, accept_school, relay }
-import ./helpers/samples { DrawnFolder, FileState, SizeKind, draw_shelf, random_bytes, two_books }
+import ./helpers/samples {
+  DrawnFolder, FileState, SizeKind, draw_shelf, other_book, random_bytes, two_books,
+}
 
 with scenarios, Sectors = BadSectors {}
 
@@ -21,8 +23,7 @@ fn expect_hard_link_error(result: CommandResult, name: Str) {
 
 test "a file with other names is neither written to nor cut, until it's a plain copy" {
   files = two_books()
-  (mine, flags) =
-    each((copy random_bytes(9002)[..9000], ""), (files[0].1 + [1, 2, 3, 4], "--shrink"))
+  (mine, flags) = each((other_book(), ""), (files[0].1 + [1, 2, 3, 4], "--shrink"))
   with_folder_server(files, () => {
     put_files(host("school"), "copy", [("a", mine), files[1]])
     link("copy/a", "copy/mine")
@@ -57,6 +58,37 @@ test "a linked file that's good stops nothing" {
     expect file_counts(expect_repair(:folder)) == (1, 0, 1)
     expect saved_files() == files + [("mine", files[0].1)]
   })
+}
+
+test "a single file is mended under all of its names" {
+  file = random_bytes(9000)
+  with_server(file, () => {
+    host("school").write_file("copy", other_book())
+    link("copy", "other")
+    expect run_repair(:single).exit_code == 0
+    on_school(() => { expect io.read("copy") == file and io.read("other") == file })
+  })
+}
+
+test "the master's linked files are sent as two, and stop a school that has them linked and bad" {
+  file = random_bytes(9000)
+  with_folder_server(
+    [("a", file)],
+    () => file_details.make_hard_link("library/a", "library/b"),
+    () => {
+      put_copy(:folder, [], "empty")
+      report = expect_repair(:folder, machine: "empty")
+      expect figure(report, "blocks replaced") == 6 and file_counts(report) == (0, 2, 0)
+      expect saved_files("empty") == [("a", file), ("b", file)]
+      host("empty").run_function(() => { expect not io.is_same_file("copy/a", "copy/b") })
+
+      put_copy(:folder, [("a", other_book())])
+      link("copy/a", "copy/b")
+      result = run_repair(:folder)
+      expect result.exit_code == 1 and result.stderr.contains(`"a" is a hard link`)
+      expect saved_files() == [("a", other_book()), ("b", other_book())]
+    },
+  )
 }
 
 type OtherName = no_other | inside | outside

@@ -8,12 +8,12 @@ import /share/wire
 import ./helpers/bad_sectors { BadSectors, Sectors }
 import ./helpers/messages { all_due, contents_of, hello_for, messages, names_of, summary }
 import ./helpers/programs {
-  Shape, expect_repair, file_counts, master_error, put_files, repair_file, run_repair, saved_book,
-  saved_copy, saved_files, server_arguments, start_relayed, with_book, with_folder_server,
-  with_no_server_yet, with_server,
+  OwnServer, Shape, expect_repair, file_counts, master_error, put_copy, put_files, repair_file,
+  run_repair, saved_book, saved_copy, saved_files, server_arguments, start_relayed, with_book,
+  with_folder_server, with_no_server_yet, with_server,
 }
 import ./helpers/relay { Carried, relay, relay_by_turns }
-import ./helpers/samples { Files, book, damaged, random_bytes }
+import ./helpers/samples { Files, book, damaged, random_bytes, two_books }
 
 with scenarios, Sectors = BadSectors {}
 
@@ -159,6 +159,20 @@ test "a new master that's put in the old one's place doesn't disturb a running s
   })
 }
 
+test "a file that's added to the master's folder is only served after a restart" {
+  files = two_books()
+  with_folder_server(files[..1], () => {
+    var server = OwnServer.new()
+    put_files(main_host(), "library", files[1..])
+    put_copy(:folder, [])
+    _ = expect_repair(:folder)
+    expect saved_files() == files[..1]
+
+    server.restart()
+    expect file_counts(expect_repair(:folder)) == (0, 1, 0) and saved_files() == files
+  })
+}
+
 test "a master's file that changes or vanishes stops a repair that needs it, and no other" {
   files: Files = [("a", random_bytes(5)), ("empty", []), ("long", random_bytes(block_size + 1))]
   position = each(1, 2)
@@ -224,6 +238,18 @@ test "a whole copy isn't cut to the part of the master that the server started o
     scenarios.start([])
     wait(1s)
     expect run_repair(shape, "--shrink", "server").stdout.starts_with("the copy is already good")
+  })
+}
+
+test "a copy isn't cut by the one byte that the master has gained since startup" {
+  shape = each(Shape.all)
+  file = random_bytes(9000)
+  grown = concat([file, "x"])
+  with_book(shape, file, grown, () => {
+    change_master(:grown, shape.master)
+    result = run_repair(shape, "--shrink", "server")
+    expect result.exit_code == 1 and result.stderr.contains(master_error)
+    expect saved_book(shape) == grown
   })
 }
 

@@ -1,7 +1,7 @@
 // What the server makes of the things in its folder when it starts.
 import file_details
 import io
-import server/scenarios { HostProcess, host, main_host, start_command, wait }
+import server/scenarios { HostProcess, host, main_host, run_command, start_command, wait }
 import ./helpers/bad_sectors { BadSectors, Sectors }
 import ./helpers/programs {
   expect_repair, put_files, saved_files, server_arguments, with_no_server_yet,
@@ -47,6 +47,20 @@ test "a master folder with no regular file isn't served" {
   with_things(things, server => {
     expect server.wait_for_exit(1s) == 1 and server.stdout() == ""
     expect server.stderr().contains("no files")
+  })
+}
+
+test "a master folder isn't served if a file or a subfolder in it may not be opened" {
+  name = each("d/b", "d")
+  with_no_server_yet(() => {
+    main_host().run_function(() => {
+      make_things([("a", :book), ("d/b", :book)])
+      file_details.chmod(Path.inside("library", name) else panic("it's inside"), 0)
+    })
+
+    result = run_command(server_arguments)
+    expect (result.exit_code, result.stdout) == (1, "")
+    expect result.stderr.contains("library/{name}\"") and result.stderr.contains("access is denied")
   })
 }
 

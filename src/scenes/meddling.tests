@@ -7,11 +7,11 @@ import /share/wire
 import ./helpers/bad_sectors { BadSectors, Sectors }
 import ./helpers/messages { summary }
 import ./helpers/programs {
-  Shape, on_school, put_copy, run_repair, saved_library, start_relayed, waits, with_master,
-  with_server,
+  Shape, on_school, put_copy, run_repair, saved_files, saved_library, start_relayed, waits,
+  with_folder_server, with_master, with_server,
 }
 import ./helpers/relay { Carried, greet_school, play_server, relay }
-import ./helpers/samples { Files, book, damaged, few_files, random_bytes }
+import ./helpers/samples { Files, book, damaged, few_files, random_bytes, two_books }
 
 with scenarios, Sectors = BadSectors {}
 
@@ -54,6 +54,22 @@ test "a copy that another program spoils during a wait isn't called good" {
     var carried = Carried {}
     relay(edit carried)
     expect process.wait_for_exit(1s) == 1 and waits(process.stderr()) == [1]
+  })
+}
+
+test "a missing file isn't created over one that has appeared during a wait" {
+  good = two_books()[0]
+  with_folder_server([good, ("b", each(two_books()[1].1, []))], () => {
+    put_copy(:folder, [good], "server")
+    process = start_relayed(:folder, "--shrink --retries 3")
+    play_server([])
+    write_file("copy/b", "mine")
+    var carried = Carried {}
+    relay(edit carried)
+
+    expect process.wait_for_exit(1s) == 1 and process.stderr().count("trying again") == 1
+    expect process.stderr().contains("copy/b") and process.stderr().contains("already exists")
+    expect saved_files("server") == [good, ("b", copy "mine".bytes)]
   })
 }
 

@@ -77,6 +77,25 @@ test "if nothing listens, the waits double until the retries run out, and the co
   })
 }
 
+test "each wait lasts as long as its line says, and none is over a minute" {
+  seconds: List<Int> = [1, 2, 4, 8, 16, 32, 60, 60]
+  with_server([], () => {
+    write_file("copy", [])
+    process = start_relayed(:single, "--retries 8")
+
+    // The run is looked at just after each wait begins, and again just before it ends.
+    wait(250ms)
+    for i, length in seconds {
+      expect waits(process.stderr()) == seconds[..i + 1]
+      expect process.wait_for_exit(1s * length - 500ms) is none
+      expect waits(process.stderr()) == seconds[..i + 1]
+      wait(500ms)
+    }
+
+    expect process.wait_for_exit(1s) == 1 and waits(process.stderr()) == seconds
+  })
+}
+
 fn stop(reason: wire.Reason) -> List<u8> { wire.encode(:stop(reason)) }
 
 test "each kind of trouble with the link is tried again, and so is a busy server" {

@@ -1,7 +1,9 @@
 // Starts the two programs, and looks at what they leave behind. The master is always named
 // `library`, and the school's copy `copy`.
 import io
-import server/scenarios { CommandResult, HostProcess, host, main_host, start_command, wait }
+import server/scenarios {
+  CommandResult, HostProcess, host, main_host, send_sigterm, start_command, wait,
+}
 import /src/main as server_program
 import /src/repair/main as school
 import ./bad_sectors { WornDisk }
@@ -184,3 +186,23 @@ pub fn waits(stderr: Str) -> List<Int> {
 }
 
 pub const master_error = "the server's own file has changed"
+
+// Restarting the scene's own server would end the school too, so this runs in its place.
+pub type OwnServer { process: HostProcess }
+
+pub fn OwnServer.new() -> OwnServer {
+  send_sigterm()
+  OwnServer { process: start_server() }
+}
+
+fn start_server() -> HostProcess {
+  process = start_command(server_arguments)
+  while process.stdout() == "" { expect process.wait_for_exit(10ms) is none }
+  process
+}
+
+pub fn OwnServer.restart(edit self) {
+  @process.signal(:term)
+  expect @process.wait_for_exit(1s) == 0
+  @process = start_server()
+}

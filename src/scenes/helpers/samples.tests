@@ -34,6 +34,9 @@ pub fn two_books() -> Files {
   [("a", random_bytes(9000)), ("b", copy random_bytes(9001)[..9000])]
 }
 
+// Bytes of the same size as each of `two_books`, which are like neither.
+pub fn other_book() -> List<u8> { random_bytes(9002)[..9000] }
+
 // The library of test/folders.py, with fewer files in each subfolder.
 pub fn shelves() -> Files {
   var rng = random.new(1), files = Files()
