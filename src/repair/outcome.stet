@@ -1,6 +1,7 @@
 // How a repair ends, whether the copy is a file or a folder.
 import io
 import /share/blocks
+import /share/folders { name_of }
 import ./session { Traffic }
 
 // A disk with more bad blocks than this isn't worth repairing a copy on.
@@ -21,6 +22,21 @@ pub data StillDamaged {}
 StillDamaged is Shown {
   fn text(self) -> LogLine {
     "the copy failed the whole-file check: run the repair again, and if it still fails, test the disk"
+  }
+}
+
+// `path` says which of a folder's files has the block, and `block` is its number in that file.
+pub data NotReplaced { path: List<u8>? = none, block: Size }
+
+NotReplaced is Shown {
+  fn text(self) -> LogLine {
+    place: LogLine = if @path is some(path) {
+      "block {@block} of {name_of(path)}"
+    } else {
+      "block {@block}"
+    }
+
+    "{place} couldn't be read, and wasn't replaced: run the repair again"
   }
 }
 

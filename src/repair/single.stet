@@ -4,11 +4,12 @@ import settings
 import /share/blocks { Summary }
 import /share/wire
 import ./held { Held, forgets_nothing, is_rewritten }
-import ./outcome { Disturbed, Outcome, StillDamaged, max_unreadable_blocks }
+import ./outcome { Disturbed, NotReplaced, Outcome, StillDamaged, max_unreadable_blocks }
 import ./patience { RetryCount }
 import ./progress { Progress }
 import ./retry
 import ./session { Traffic, has_changed_nothing }
+import ./single_session
 
 // `master` is what the whole file should now be.
 data Ending { master: Summary, traffic: Traffic }
@@ -18,14 +19,6 @@ data TooLong { copy_size: Size, master_size: Size }
 TooLong is Shown {
   fn text(self) -> LogLine {
     "the copy has {@copy_size} bytes, and the server's file only {@master_size}: if that's the right file, and all of it, add --shrink to cut the copy"
-  }
-}
-
-data NotReplaced { block: Size }
-
-NotReplaced is Shown {
-  fn text(self) -> LogLine {
-    "block {@block} couldn't be read, and wasn't replaced: run the repair again"
   }
 }
 
@@ -162,7 +155,7 @@ fn talk_to(
   (master, traffic) = retry.until_finished(
     server,
     retries,
-    link => session.run(edit link, file, edit own, edit progress, may_shrink),
+    link => single_session.run(edit link, file, edit own, edit progress, may_shrink),
   )
   Ending { master, traffic }
 }

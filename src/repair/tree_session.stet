@@ -1,4 +1,4 @@
-// The school's side of the conversation about a folder.
+// The school's side of one connection, for a folder.
 import file_details
 import io
 import /share/blocks { FileSize, Summary, block_size }
@@ -8,18 +8,10 @@ import /share/name_groups { NameAnswer }
 import /share/wire { Due, FolderHello, Holdings, Malformed }
 import ./held { Held, forgets_nothing }
 import ./names { Learned, Listing, Names }
+import ./outcome { NotReplaced }
 import ./progress { Download, Progress }
 import ./session { Link, Unfinished }
 import ./stock { Stock }
-
-// `block` is its number in that file.
-data NotReplaced { path: List<u8>, block: Size }
-
-NotReplaced is Shown {
-  fn text(self) -> LogLine {
-    "block {@block} of {name_of(@path)} couldn't be read, and wasn't replaced: run the repair again"
-  }
-}
 
 data HardLink { path: List<u8> }
 
