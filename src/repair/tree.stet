@@ -13,7 +13,8 @@ import ./progress { Progress }
 import ./retry
 import ./session { Traffic, has_changed_nothing }
 import ./stock { Stock }
-import ./tree_session { are_all_replaced, forgets_no_block }
+import ./tree_edits { forgets_no_block, settle_sizes }
+import ./tree_session { are_all_replaced }
 
 // `entries` are the master's files, and `master` is their final check.
 data Ending { entries: List<Entry>, master: Summary, traffic: Traffic }
@@ -162,24 +163,6 @@ fn talk_to(
 
 fn passes_final_check(files: [Reading], entries: [Entry], master: Summary) -> Bool {
   files.map(file => file.entry) == entries and folders.contents_summary(files) == master
-}
-
-// Does what no block could: cuts the files that are too long, and creates the empty ones.
-fn settle_sizes(folder: io.Folder, own: Stock, entries: [Entry], may_shrink: Bool) {
-  claim before io.File.resize(_, size) {
-    last tree_session.reopen(_, path) returned _
-      and any entry in entries { entry.path == path and size == entry.size }
-  }
-
-  for entry in entries {
-    if own.held(entry.path) is some(file) {
-      if may_shrink and file.summary.size > entry.size {
-        tree_session.reopen(folder, entry.path).resize(entry.size)
-      }
-    } else if entry.size == 0 {
-      _ = tree_session.create(folder, entry.path)
-    }
-  }
 }
 
 fn save(folder: io.Folder, entries: [Entry]) {

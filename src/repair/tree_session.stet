@@ -1,35 +1,15 @@
 // The school's side of one connection, for a folder.
-import file_details
 import io
 import /share/blocks { FileSize, Summary, block_size }
 import /share/catalog { Catalog, Entry }
-import /share/folders { name_of }
 import /share/name_groups { NameAnswer }
 import /share/wire { Due, FolderHello, Holdings, Malformed }
-import ./held { Held, forgets_nothing }
 import ./names { Learned, Listing, Names }
 import ./outcome { NotReplaced }
 import ./progress { Download, Progress }
 import ./session { Link, Unfinished }
 import ./stock { Stock }
-
-data HardLink { path: List<u8> }
-
-HardLink is Shown {
-  fn text(self) -> LogLine {
-    "{name_of(@path)} is a hard link, so mending it would change its other names too: put a plain copy in its place"
-  }
-}
-
-// Whether each file's unreadable blocks are still to be replaced, unless they've been written over.
-pub spec fn forgets_no_block(was: Stock, now: Stock, folder: io.Folder) -> Bool {
-  every path: List<u8> {
-    if was.held(path) is some(earlier) {
-      now.held(path) is some(later)
-        and forgets_nothing(earlier, later, folder.name_of(name_of(path)))
-    }
-  }
-}
+import ./tree_edits { forgets_no_block, write_run }
 
 // Whether none of the master's blocks is still to be replaced.
 pub spec fn are_all_replaced(own: Stock, entries: [Entry]) -> Bool {
@@ -221,62 +201,4 @@ fn confirm_replaced(own: Stock, entries: [Entry]) {
       fail NotReplaced { path: entry.path, block }
     }
   }
-}
-
-fn write_run(folder: io.Folder, edit own: Stock, library: Catalog, first: u32, bytes: [u8]) {
-  claim before io.File.write_at(file, at, written) {
-    library.place_of(Int(first)) is some(place)
-      and file.name == folder.name_of(name_of(library.entries[place.file].path))
-      and at == 4096 * place.block
-      and bytes.size <= place.bytes_left
-      and written.starts_with(bytes)
-      and (written.size == bytes.size
-        or (old own).held(library.entries[place.file].path) is some(was)
-          and was.unreadable.has((at + bytes.size) / 4096)
-          and at + written.size <= min(4096 * ((at + bytes.size) / 4096 + 1), was.found_size))
-  }
-
-  claim if succeeds { bytes.size > 0 }
-  claim forgets_no_block(old own, own, folder)
-
-  place = library.place_of(Int(first)) else fail Malformed {}
-  count = bytes.size.ceil_div(block_size)
-  if count == 0 or bytes.size != min(count * block_size, place.bytes_left) { fail Malformed {} }
-
-  path = library.entries[place.file].path
-  block = u32(place.block)
-  if edit own.held(path) is some(held) {
-    // Good blocks are sometimes sent to save a round. They mustn't need a good file to be writable.
-    if held.digests.slice(place.block, place.block + count) != blocks.block_digests(bytes) {
-      held.write(reopen(folder, path), block, bytes)
-    }
-  } else {
-    file = create(folder, path)
-    var begun = Held.empty()
-    begun.write(file, block, bytes)
-    own.add(path, begun)
-  }
-}
-
-// Opens a file to change it. Its names are counted each time, since it may gain one during the run.
-pub fn reopen(folder: io.Folder, path: [u8]) -> io.File {
-  file = folder.open_to_write(name_of(path), create: false) catch error {
-    // A link is often read-only, and making it writable wouldn't help.
-    if error.reason is :denied { confirm_one_name(folder.open(name_of(path)), path) }
-    fail error
-  }
-
-  confirm_one_name(file, path)
-  file
-}
-
-fn confirm_one_name(file: io.File, path: [u8]) {
-  if file_details.metadata_of(file).links > 1 { fail HardLink { path } }
-}
-
-// This fails if the name is taken by now, as it is by another spelling on a disk that ignores case.
-// Nothing is synced until the end.
-pub fn create(folder: io.Folder, path: [u8]) -> io.File {
-  if path.find_last('/') is some(end) { folder.make_folders(name_of(path[..end]), durable: false) }
-  folder.create_new(name_of(path), replacing: none)
 }
