@@ -20,10 +20,23 @@ pub fn Listing.bookmark(self) -> List<u8> {
 // `listed` has the files that the server has to be told about, or is none if it awaits no reply.
 pub data Learned { library: Catalog, listed: List<Entry>? = none }
 
-// Works out the master's files, once the server has ended its list with `check`.
-pub fn Names.conclude(self, own_entries: [Entry], check: Summary) -> Learned fails Malformed {
+// Takes in the next piece of the list.
+pub fn Names.extend(edit self, bytes: [u8]) fails Malformed {
+  if edit self is :arriving(listing) { listing.bytes.extend(bytes) } else { fail Malformed {} }
+}
+
+// Works out the master's files, once the server has ended its list with `check`. Names that don't
+// add up are forgotten, since they never would, however often they were resumed.
+pub fn Names.conclude(edit self, own_entries: [Entry], check: Summary) -> Learned fails Malformed {
   claim if succeeds { catalog.names_summary(result.library.entries) == check }
 
+  @add_up(own_entries, check) catch e {
+    self = :unknown
+    fail e
+  }
+}
+
+fn Names.add_up(self, own_entries: [Entry], check: Summary) -> Learned fails Malformed {
   match self {
     :unknown => fail Malformed {}
     :settled(library) => Learned { library: assemble(library.entries, check) }

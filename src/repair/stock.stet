@@ -96,6 +96,22 @@ pub fn Stock.held(self, path: [u8]) -> edit Held? {
   if edit @items.get(path) is some(:file(own)) { own } else { none }
 }
 
+// The copy's size for each of these files, or none if it lacks that one.
+pub fn Stock.sizes_of(self, entries: [Entry]) -> List<FileSize?> {
+  entries.map(entry => @held(entry.path)?.summary.size)
+}
+
+// The digests of the blocks that are the same size as the master's, which the questions are about.
+pub fn Stock.comparable_digests(self, entries: [Entry]) -> List<u64> {
+  var digests = List<u64>()
+  for entry in entries {
+    file = @held(entry.path) else continue
+    digests.extend(file.digests[..blocks.comparable_count(entry.size, file.summary.size)])
+  }
+
+  digests
+}
+
 pub data Refusal { path: List<u8>, cause: Cause }
 
 pub type Cause =

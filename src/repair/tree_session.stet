@@ -2,7 +2,6 @@
 import io
 import /share/blocks { FileSize, Summary, block_size }
 import /share/catalog { Catalog, Entry }
-import /share/name_groups { NameAnswer }
 import /share/wire { Due, FolderHello, Holdings, Malformed }
 import ./names { Learned, Listing, Names }
 import ./outcome { NotReplaced }
@@ -10,6 +9,7 @@ import ./progress { Download, Progress }
 import ./session { Link, Unfinished }
 import ./stock { Stock }
 import ./tree_edits { forgets_no_block, write_run }
+import ./tree_names { learn_names }
 
 // Whether none of the master's blocks is still to be replaced.
 pub spec fn are_all_replaced(own: Stock, entries: [Entry]) -> Bool {
@@ -56,8 +56,8 @@ pub fn run(
   claim forgets_no_block(old own, own, folder)
   claim if succeeds { are_all_replaced(own, result.0) }
 
-  library = learn_names(edit link, own, progress, edit known, may_shrink)
-  digests = comparable_digests(own, library.entries)
+  library = learn_names(edit link, own, bookmark(own, progress, known), edit known, may_shrink)
+  digests = own.comparable_digests(library.entries)
   loop {
     invariant link.traffic.blocks > 0
       or (io.File.write_at never called and io.Folder.create_new never called)
@@ -92,101 +92,14 @@ fn bookmark(own: Stock, progress: Progress, known: Names) -> List<u8> {
     :arriving(listing) => listing.bookmark()
     :settled(library) => {
       left = progress.download else panic("the names are settled when a download begins")
-      wire.due_bookmark(left.master, Due.of(left.due, library, sizes_held(own, library.entries)))
+      wire.due_bookmark(left.master, Due.of(left.due, library, own.sizes_of(library.entries)))
     }
   }
-}
-
-// Returns the master's names and sizes, unless the repair has to be refused because of them.
-fn learn_names(
-  edit link: Link,
-  own: Stock,
-  progress: Progress,
-  edit known: Names,
-  may_shrink: Bool,
-) -> Catalog {
-  claim link.traffic.blocks == old link.traffic.blocks
-  claim if succeeds {
-    any Stock.check(_, entries, shrink) returned _ {
-      entries == result.entries and shrink == may_shrink
-    }
-  }
-
-  claim if succeeds {
-    last Link.receive returned :names_end(names) and catalog.names_summary(result.entries) == names
-  }
-
-  own_entries = own.entries()
-  hello = FolderHello {
-    names: catalog.names_summary(own_entries),
-    digests: catalog.digests_summary(comparable_digests(own, own_entries)),
-  }
-
-  link.send(bookmark(own, progress, known) + wire.folder_hello(hello))
-
-  // What's known only counts if the server says that it's carrying on from there.
-  var is_current = false
-  var doubts = name_groups.doubt_all(own_entries), answers = List<NameAnswer>()
-  loop {
-    match link.receive(0) {
-      :resumed => is_current = true
-      :name_check(check) => {
-        matched = check.compare(doubts)
-        name_groups.clear(edit doubts, check.seed, matched)
-        link.send(wire.encode_matches(matched))
-        link.traffic.rounds += 1
-        answers.push(NameAnswer { seed: check.seed, matched })
-      }
-      :names(check, bytes) => {
-        if not is_current { known = :arriving(Listing { check, answers }) }
-        is_current = true
-        if edit known is :arriving(listing) {
-          listing.bytes.extend(bytes)
-        } else {
-          fail Malformed {}
-        }
-      }
-      :names_end(check) => {
-        if not is_current { known = :arriving(Listing { check, answers }) }
-        Learned { library, listed } = known.conclude(own_entries, check) catch e {
-          known = :unknown  // These names would never add up, however often they were resumed.
-          fail e
-        }
-
-        own.check(library.entries, may_shrink)
-        if listed is some(entries) { send_holdings(edit link, own, library, entries) }
-        return library
-      }
-      :question(_) | :due(_, _) | :blocks(_, _) | :finish(_) => fail Malformed {}
-      :stop(reason) => fail Unfinished.stopped(reason)
-    }
-  }
-}
-
-fn send_holdings(edit link: Link, own: Stock, library: Catalog, listed: [Entry]) {
-  digests = catalog.digests_summary(comparable_digests(own, library.entries))
-  link.send(wire.encode_holdings(Holdings { digests, sizes: sizes_held(own, listed) }))
-  link.traffic.rounds += 1
-}
-
-fn sizes_held(own: Stock, entries: [Entry]) -> List<FileSize?> {
-  entries.map(entry => own.held(entry.path)?.summary.size)
-}
-
-// The digests of the blocks that are the same size as the master's, which the questions are about.
-fn comparable_digests(own: Stock, entries: [Entry]) -> List<u64> {
-  var digests = List<u64>()
-  for entry in entries {
-    file = own.held(entry.path) else continue
-    digests.extend(file.digests[..blocks.comparable_count(entry.size, file.summary.size)])
-  }
-
-  digests
 }
 
 // Says of each of the master's blocks whether it's due, given the first of the comparable ones.
 fn spread_due(chosen: [Bool], own: Stock, library: Catalog) -> List<Bool> {
-  comparable = library.comparable_blocks(sizes_held(own, library.entries))
+  comparable = library.comparable_blocks(own.sizes_of(library.entries))
   catalog.spread(chosen, comparable[..chosen.size], library.block_count)
 }
 
