@@ -5,6 +5,7 @@ import /share/wire { Due }
 import ./held { Held, forgets_nothing }
 import ./progress { Download, Progress }
 import ./session { Link, Unfinished, has_changed_nothing }
+import ./transfer
 
 // Answers the server's questions and writes its blocks. Returns what the whole file should now be.
 pub fn run(
@@ -24,27 +25,18 @@ pub fn run(
 
   bookmark = progress.download.map(left => wire.due_bookmark(left.master, Due { blocks: left.due }))
   link.send((bookmark else []) + wire.hello(own.summary, may_shrink))
-  loop {
-    invariant link.traffic.blocks > 0 or has_changed_nothing()
-    invariant link.traffic.blocks >= old link.traffic.blocks
-    invariant forgets_nothing(old own, own, file.name)
+  transfer.run(
+    edit link,
+    edit progress,
+    edit own,
+    digests_of: now => now.digests,
+    spread: (_, master, chosen) => spread_due(chosen, master),
+    write: (edit now, first, bytes) => now.write(file, first, bytes),
+  )
+}
 
-    match link.receive(own.digests.size) {
-      :question(question) => link.answer(question, own.digests)
-      :due(master, chosen) => {
-        var due = chosen
-        due.grow_to(master.size.ceil_div(block_size), true)
-        progress.begin(Download { master, due })
-      }
-      :blocks(first, bytes) => {
-        count = bytes.size.ceil_div(block_size)
-        if not progress.has_place_for(first, count) { fail wire.Malformed {} }
-        own.write(file, first, bytes)
-        link.count_blocks(edit progress, first, count)
-      }
-      :resumed | :name_check(_) | :names(_, _) | :names_end(_) => fail wire.Malformed {}
-      :finish(master) => return master
-      :stop(reason) => fail Unfinished.stopped(reason)
-    }
-  }
+fn spread_due(chosen: [Bool], master: Summary) -> List<Bool> {
+  var due = copy chosen
+  due.grow_to(master.size.ceil_div(block_size), true)
+  due
 }

@@ -43,6 +43,8 @@ pub fn learn_names(
   }
 
   loop {
+    invariant last Link.receive returned latest and message == latest
+
     match message {
       :resumed => {}
       :names(_, bytes) => known.extend(bytes)
@@ -66,6 +68,9 @@ fn answer_checks(
   edit doubts: List<Doubt>,
   edit answers: List<NameAnswer>,
 ) -> Message {
+  claim link.traffic.blocks == old link.traffic.blocks
+  claim if succeeds { last Link.receive returned message and result == message }
+
   loop {
     message = link.receive(0)
     :name_check(check) = message else return message

@@ -8,6 +8,7 @@ import ./outcome { NotReplaced }
 import ./progress { Download, Progress }
 import ./session { Link, Unfinished }
 import ./stock { Stock }
+import ./transfer
 import ./tree_edits { forgets_no_block, write_run }
 import ./tree_names { learn_names }
 
@@ -57,33 +58,33 @@ pub fn run(
   claim if succeeds { are_all_replaced(own, result.0) }
 
   library = learn_names(edit link, own, bookmark(own, progress, known), edit known, may_shrink)
-  digests = own.comparable_digests(library.entries)
-  loop {
-    invariant link.traffic.blocks > 0
-      or (io.File.write_at never called and io.Folder.create_new never called)
-    invariant link.traffic.blocks >= old link.traffic.blocks
-    invariant forgets_no_block(old own, own, folder)
+  master = transfer_blocks(edit link, folder, edit own, edit progress, edit known, library)
+  confirm_replaced(own, library.entries)
+  (library.entries, master)
+}
 
-    match link.receive(digests.size) {
-      :question(question) => link.answer(question, digests)
-      :due(master, chosen) => {
-        progress.begin(Download { master, due: spread_due(chosen, own, library) })
-        known = :settled(library)
-      }
-      :blocks(first, bytes) => {
-        count = bytes.size.ceil_div(block_size)
-        if not progress.has_place_for(first, count) { fail Malformed {} }
-        write_run(folder, edit own, library, first, bytes)
-        link.count_blocks(edit progress, first, count)
-      }
-      :resumed | :name_check(_) | :names(_, _) | :names_end(_) => fail Malformed {}
-      :finish(master) => {
-        confirm_replaced(own, library.entries)
-        return (library.entries, master)
-      }
-      :stop(reason) => fail Unfinished.stopped(reason)
-    }
-  }
+fn transfer_blocks(
+  edit link: Link,
+  folder: io.Folder,
+  edit own: Stock,
+  edit progress: Progress,
+  edit known: Names,
+  library: Catalog,
+) -> Summary {
+  claim forgets_no_block(old own, own, folder)
+
+  digests = own.comparable_digests(library.entries)
+  transfer.run(
+    edit link,
+    edit progress,
+    edit own,
+    digests_of: _ => digests,
+    spread: (now, _, chosen) => {
+      known = :settled(library)
+      spread_due(chosen, now, library)
+    },
+    write: (edit now, first, bytes) => write_run(folder, edit now, library, first, bytes),
+  )
 }
 
 fn bookmark(own: Stock, progress: Progress, known: Names) -> List<u8> {
