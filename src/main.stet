@@ -4,6 +4,7 @@ import cli
 import net
 import tasks
 import server/listener
+import ./listening
 import ./master
 import ./talk
 
@@ -20,10 +21,10 @@ pub fn main() {
   has_listened = listener.serve(
     address.host,
     address.port,
-    talk.options(good_copy),
+    listening.options(good_copy),
     port => Console.line("listening on {address.line_with_port(port)}"),
     connection => talk.repair(edit connection, good_copy),
-    talk.send_goodbye,
+    listening.send_goodbye,
   )
   if not has_listened { tasks.quit(1) }
 }

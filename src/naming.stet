@@ -7,7 +7,7 @@ import /share/wire { FolderHello, Holdings }
 import ./master { Library }
 import ./plan { round_trip }
 import ./resume { Start }
-import ./talk { answer_timeout }
+import ./timeouts { allow_for_answer }
 
 // A check has up to this many groups for each that mismatched in the one before.
 const groups_per_mismatch = 32
@@ -112,7 +112,7 @@ fn Narrowing.next_group_count(self, list_size: Size) -> Size? {
 // Says of each group whether it matched.
 fn ask(edit connection: Connection, check: NameCheck) -> List<Bool> {
   message = wire.encode(:name_check(check))
-  connection.read_timeout = answer_timeout + wire.travel_time(message.size)
+  allow_for_answer(edit connection, message.size)
   connection.send(message)
   wire.decode_matches(connection.read_exact(check.sums.size.ceil_div(8)), check.sums.size)
 }
@@ -120,7 +120,7 @@ fn ask(edit connection: Connection, check: NameCheck) -> List<Bool> {
 fn send_resumed(edit connection: Connection) { connection.send(wire.encode(:resumed)) }
 
 fn send_names(edit connection: Connection, library: Library, bytes: [u8]) {
-  connection.read_timeout = answer_timeout + wire.travel_time(bytes.size)
+  allow_for_answer(edit connection, bytes.size)
   for piece in bytes.chunks(wire.max_names_size) {
     connection.send(wire.encode(:names(library.names, piece)))
   }

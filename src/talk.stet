@@ -1,46 +1,19 @@
 // One school's repair, from its hello to the final check.
 import cores
-import net
 import tasks
 import server/listener { Connection, EndReason }
 import /share/blocks { BlockSize, Summary, block_size }
 import /share/catalog { Comparable, are_in_order }
 import /share/groups { Layer, Question, checksum }
 import /share/wire { Due, FolderHello, Hello, Message, checksum_size }
+import ./hellos { Greeting, read_hello }
+import ./listening { end_for_shutdown, let_others_run }
 import ./master { Library, Master }
 import ./naming
 import ./plan { Planner }
 import ./resume { Start }
 import ./search { Finding, Impossible, Search, compare, has_member }
-
-// A school has to work through all of its digests for each layer before it can answer.
-pub const answer_timeout = 5m
-
-// The system may only report a school's reading in steps of 360 KB, which are six minutes apart on
-// the slowest link.
-const download_timeout = 15m
-
-// A session's memory and work grow with the number of blocks, and are greatest when each is listed.
-pub fn options(master: Master) -> listener.Options {
-  // A download may stall for fifteen minutes, before or after its last block is handed over.
-  claim result.write_timeout >= 15m and result.close_wait >= 15m
-
-  block_count = master.digests.size
-  var memory = (256 << 10) + 50 * block_count
-  if master.library() is some(library) {
-    memory += 24 * block_count + 64 * library.catalog.entries.size + 2 * library.names.size
-  }
-
-  listener.Options {
-    write_timeout: download_timeout,
-    // Once the socket is closed, the system soon gives up on the last blocks that it still holds.
-    close_wait: download_timeout,
-    shutdown_timeout: 4s,
-    files_per_connection: if master.library() is none { 0 } else { 1 },
-    memory_per_connection: memory,
-    limits: tasks.Limits { cpu: :per_slice(10s + 2us * block_count) },
-  }
-}
+import ./timeouts { allow_for_answer }
 
 // Whether the school's copy is longer than the master, and mayn't be cut.
 spec fn is_refused(master: Master) -> Bool {
@@ -161,8 +134,6 @@ pub fn repair(edit connection: Connection, master: Master) {
     connection.send(wire.encode(:stop(:impossible)))
   }
 }
-
-type Greeting = file(Hello) | folder(FolderHello)
 
 fn repair_copy(edit connection: Connection, master: Master, greeting: Greeting, start: Start) {
   match (greeting, master.library()) {
@@ -448,7 +419,7 @@ fn ask(edit connection: Connection, question: Question, digests: [u64], edit sea
   }
 
   message = wire.encode(:question(question))
-  connection.read_timeout = answer_timeout + wire.travel_time(message.size)
+  allow_for_answer(edit connection, message.size)
   connection.send(message)
   for i, layer in question.layers() {
     invariant connection.consumed.size
@@ -489,23 +460,6 @@ fn read_answers(edit connection: Connection, layer: Layer) -> List<u32> {
   }
 
   wire.decode_checksums(connection.read_exact(layer.grouping.checks() * checksum_size))
-}
-
-fn read_hello(edit connection: Connection) -> Greeting? {
-  // All that was read is under the CRC, so `wire.garbling_shows` applies to it.
-  claim if succeeds and result is not none {
-    wire.is_intact(connection.consumed[old connection.consumed.size..])
-  }
-
-  // A caller with some other protocol may never send as much as a hello.
-  magic = connection.peek(wire.magic.size)
-  if magic == wire.magic {
-    :file(try wire.decode_hello(connection.read_exact(wire.hello_size)))
-  } else if magic == wire.folder_magic {
-    :folder(try wire.decode_folder_hello(connection.read_exact(wire.folder_hello_size)))
-  } else {
-    none
-  }
 }
 
 // Returns false, once it has told the school why, if the master couldn't supply a block.
@@ -561,26 +515,4 @@ fn send_master_failure(edit connection: Connection, cause: LogLine) {
 
   Log.line("can't use the master file: {cause}")
   connection.send(wire.encode(:stop(:master_failed)))
-}
-
-fn let_others_run(edit connection: Connection) {
-  if not tasks.yield_now() { end_for_shutdown(edit connection) }
-}
-
-// The listener only sends its goodbye if it knows that no message is half sent.
-fn end_for_shutdown(edit connection: Connection) -> never {
-  connection.mark_idle()
-  fail EndReason.draining
-}
-
-// The listener calls this whenever a connection ends, unless `repair` returned normally.
-pub fn send_goodbye(socket: net.Conn, reason: EndReason) {
-  // A school that's turned away is told that the server is busy, and is never blamed.
-  claim (Net.write called) == (reason is :full | :draining)
-  claim before Net.write(_, bytes) { bytes == wire.encode(:stop(:busy)) }
-
-  match reason {
-    :full | :draining => _ = Net.write(socket, wire.encode(:stop(:busy)))
-    :idle | :too_long | :stopped(_) | :closed | :aborted => {}
-  }
 }

@@ -3,6 +3,7 @@ import tasks
 import server/listener
 import server/scenarios { checkpoint, close, host, send_sigterm, set_disk_fault, wait, write_bytes }
 import /share/blocks { block_size }
+import /src/listening
 import /src/master
 import /src/talk
 import ./helpers/bad_sectors { BadSectors, Sectors }
@@ -49,10 +50,10 @@ fn server_for_one_school() -> u8 {
   _ = listener.serve(
     "0.0.0.0",
     8090,
-    listener.Options { ..talk.options(good_copy), max_connections: 1 },
+    listener.Options { ..listening.options(good_copy), max_connections: 1 },
     _ => {},
     connection => talk.repair(edit connection, good_copy),
-    talk.send_goodbye,
+    listening.send_goodbye,
   )
   0
 }
