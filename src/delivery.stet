@@ -1,0 +1,121 @@
+// Sends a school the blocks that are due, and the final check, unless the master has changed.
+import tasks
+import server/listener { Connection }
+import /share/blocks { block_size }
+import /share/wire { Due }
+import ./listening { end_for_shutdown, let_others_run }
+import ./master { Library, Master }
+
+// The server keeps nothing from one connection to the next, so the school is told what the search
+// found before it gets any block.
+pub fn send_due(edit connection: Connection, master: Master, chosen: [Bool]) {
+  connection.send(wire.encode(:due(master.summary, chosen)))
+}
+
+pub fn deliver_files(edit connection: Connection, master: Master, library: Library, due: Due) {
+  // The school creates an empty file itself, so it needs those that it lacks too.
+  for file, is_missing in due.missing {
+    first = library.catalog.first_blocks[file]
+    count = library.catalog.entries[file].size.ceil_div(block_size)
+    if is_missing or due.blocks[first..first + count].has(true) {
+      master.confirm_file(file) catch e { return send_master_failure(edit connection, "{e}") }
+      let_others_run(edit connection)
+    }
+  }
+
+  deliver(edit connection, master, due.blocks, due.too_long)
+}
+
+// Sends the blocks and the final check, at which the school cuts each file that's `too_long`.
+//
+// The sizes are confirmed first so that a repair that can't end changes nothing, and again because
+// a download can take days.
+pub fn deliver(edit connection: Connection, master: Master, wanted: [Bool], too_long: [Bool]) {
+  if confirm_sizes(edit connection, master, too_long)
+      and send_blocks(edit connection, master, wanted)
+      and confirm_sizes(edit connection, master, too_long) {
+    send_final_check(edit connection, master)
+  }
+}
+
+// Returns false, once it has told the school why, if the master's file has another size by now.
+fn confirm_sizes(edit connection: Connection, master: Master, too_long: [Bool]) -> Bool {
+  claim if succeeds and result {
+    every file, is_too_long in too_long {
+      if is_too_long {
+        any Master.confirm_size(_, position) returned _ { position == file }
+      }
+    }
+  }
+
+  for file, is_too_long in too_long {
+    if not is_too_long { continue }
+    master.confirm_size(file) catch e {
+      send_master_failure(edit connection, "{e}")
+      return false
+    }
+
+    let_others_run(edit connection)
+  }
+
+  true
+}
+
+// Returns false, once it has told the school why, if the master couldn't supply a block.
+fn send_blocks(edit connection: Connection, master: Master, wanted: [Bool]) -> Bool {
+  claim if succeeds and result {
+    every block, is_wanted in wanted {
+      if is_wanted {
+        any send_run(_, _, from, size) returned true { from <= block < from + size }
+      }
+    }
+  }
+
+  // No other block is sent, and none twice.
+  claim before send_run(_, _, first, count) {
+    (every block in first..first + count { wanted.get(block) == true })
+      and every send_run(_, _, from, size) returned _ { from + size <= first }
+  }
+
+  var next = 0
+  while wanted[next..].find(true) is some(gap) {
+    first = next + gap
+    left_in_file = master.bytes_left(first).ceil_div(block_size)
+    run = wanted[first..].first_items(min(wire.max_blocks_per_message, left_in_file))
+    count = run.find(false) else run.size
+    if not send_run(edit connection, master, first, count) { return false }
+    next = first + count
+  }
+
+  true
+}
+
+fn send_run(edit connection: Connection, master: Master, first: Size, count: Size) -> Bool {
+  claim if succeeds and result {
+    last wire.encode(message) returned encoded
+      and message is :blocks(from, bytes)
+      and from == first
+      and master.has_blocks(first, count, bytes)
+      and Connection.send(_, encoded) returned _
+  }
+
+  bytes = master.read_blocks(first, count) catch e {
+    send_master_failure(edit connection, "{e}")
+    return false
+  }
+
+  connection.send(wire.encode(:blocks(u32(first), bytes)))
+  true
+}
+
+pub fn send_final_check(edit connection: Connection, master: Master) {
+  connection.send(wire.encode(:finish(master.summary)))
+}
+
+fn send_master_failure(edit connection: Connection, cause: LogLine) {
+  // A shutdown cancels a read, which is no fault of the master's.
+  if tasks.is_canceled() { end_for_shutdown(edit connection) }
+
+  Log.line("can't use the master file: {cause}")
+  connection.send(wire.encode(:stop(:master_failed)))
+}
