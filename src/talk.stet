@@ -1,21 +1,16 @@
 // One school's repair, from its hello to the final check.
 part talk_spec
 
-import tasks
-import server/listener { Connection, EndReason }
-import /share/blocks { BlockSize, Summary, block_size }
-import /share/groups { Layer, Question, checksum }
-import /share/wire { Due, FolderHello, Hello, Message, checksum_size }
+import server/listener { Connection }
+import /share/blocks
+import /share/wire { Due, FolderHello, Hello, Message }
 import ./damage { find_file_damage, find_folder_damage }
 import ./delivery { deliver, deliver_files, send_due, send_final_check }
 import ./hellos { Greeting, read_hello }
-import ./listening { end_for_shutdown, let_others_run }
 import ./master { Library, Master }
 import ./naming
-import ./plan { Planner }
 import ./resume { Start }
-import ./search { Finding, Impossible, Search, compare, has_member }
-import ./timeouts { allow_for_answer }
+import ./search { Impossible }
 
 pub fn repair(edit connection: Connection, master: Master) {
   claim never uses network except [

@@ -3,10 +3,10 @@
 import error
 import io
 import server/listener { Connection }
-import /share/blocks { BlockCount, Summary, block_size }
+import /share/blocks { BlockCount }
 import /share/groups { Question }
-import /share/wire { Due, Message }
-import ./progress { Download, Progress }
+import /share/wire { Message }
+import ./progress { Progress }
 
 // The server may have other schools' answers to work through.
 pub const silence_limit = 10m

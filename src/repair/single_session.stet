@@ -3,8 +3,8 @@ import io
 import /share/blocks { Summary, block_size }
 import /share/wire { Due }
 import ./held { Held, forgets_nothing }
-import ./progress { Download, Progress }
-import ./session { Link, Unfinished, has_changed_nothing }
+import ./progress { Progress }
+import ./session { Link, has_changed_nothing }
 import ./transfer
 
 // Answers the server's questions and writes its blocks. Returns what the whole file should now be.

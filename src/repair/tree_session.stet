@@ -1,11 +1,11 @@
 // The school's side of one connection, for a folder.
 import io
-import /share/blocks { FileSize, Summary, block_size }
+import /share/blocks { Summary }
 import /share/catalog { Catalog, Entry }
-import /share/wire { Due, FolderHello, Holdings, Malformed }
-import ./names { Learned, Listing, Names }
+import /share/wire { Due, Malformed }
+import ./names { Names }
 import ./outcome { NotReplaced }
-import ./progress { Download, Progress }
+import ./progress { Progress }
 import ./session { Link, Unfinished }
 import ./stock { Stock }
 import ./transfer
