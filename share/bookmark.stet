@@ -8,17 +8,22 @@ pub const bookmark_size = bookmark_magic.size + summary_size + 4 + crc_size
 // have a CRC of their own, so that a garbled bookmark isn't taken for another master's.
 pub data Bookmark { check: Summary, size: u32 }
 
-// What's left of a repair. `blocks` has a flag for each of the master's blocks. The others have one
-// for each of a folder's files, which says if the school is to create it empty, or to cut it.
-pub data Due { blocks: List<Bool>, missing: List<Bool> = [], too_long: List<Bool> = [] }
+// What's still to come from one master. `master` is its final check, and `blocks` has a flag for
+// each of its blocks.
+//
+// Flags like those are always named `blocks_due`. Flags for just the comparable blocks, which are
+// the ones that a search is about, are named `comparable_due`.
+pub data Due { master: Summary, blocks: List<Bool> }
+
+// What a folder needs at the end, since no block brings it. Each of the master's files has a flag
+// for whether the school is to create it empty, and one for whether it's to cut it.
+pub data SizeFixes { missing: List<Bool> = [], too_long: List<Bool> = [] }
 
 // `held` has the copy's size for each of the master's files, or none if that's missing.
-pub fn Due.of(take blocks_due: List<Bool>, library: Catalog, held: [FileSize?]) -> Due {
+pub fn SizeFixes.of(library: Catalog, held: [FileSize?]) -> SizeFixes {
   require held.size == library.entries.size
-  claim result.blocks == blocks_due
 
-  Due {
-    blocks: blocks_due,
+  SizeFixes {
     missing: List.filled_by(
       held.size,
       file => held[file] is none and library.entries[file].size == 0,
@@ -44,10 +49,11 @@ pub fn decode_bookmark(bytes: [u8]) -> Bookmark? {
   }
 }
 
-// `master` is the master's final check.
-pub fn due_bookmark(master: Summary, due: Due) -> List<u8> {
-  body = concat([encode_flags(due.blocks), encode_flags(due.missing), encode_flags(due.too_long)])
-  bookmarked(master, frame(:due, body))
+// Only a folder has `fixes`.
+pub fn due_bookmark(due: Due, fixes: SizeFixes = SizeFixes {}) -> List<u8> {
+  body =
+    concat([encode_flags(due.blocks), encode_flags(fixes.missing), encode_flags(fixes.too_long)])
+  bookmarked(due.master, frame(:due, body))
 }
 
 // Flags take up to 6 bytes besides a bit for each.
@@ -55,22 +61,28 @@ pub fn max_due_size(block_count: Size, file_count: Size) -> Int {
   header_size + 3 * 6 + block_count.ceil_div(8) + 2 * file_count.ceil_div(8) + crc_size
 }
 
-pub fn decode_still_due(bytes: [u8], block_count: BlockCount, file_count: BlockCount) -> Due? {
-  claim if result is some(due) {
+// `master` is the check that the bookmark began with.
+pub fn decode_still_due(
+  bytes: [u8],
+  master: Summary,
+  block_count: BlockCount,
+  file_count: BlockCount,
+) -> (Due, SizeFixes)? {
+  claim if result is some((due, fixes)) {
     is_intact(bytes)
       and due.blocks.size == block_count
-      and due.missing.size == file_count
-      and due.too_long.size == file_count
+      and fixes.missing.size == file_count
+      and fixes.too_long.size == file_count
   }
 
   var input = cursor.new((try without_crc(bytes))[header_size..])
-  due = Due {
-    blocks: try read_all_flags(edit input, block_count),
+  due = Due { master, blocks: try read_all_flags(edit input, block_count) }
+  fixes = SizeFixes {
     missing: try read_all_flags(edit input, file_count),
     too_long: try read_all_flags(edit input, file_count),
   }
 
-  if input.is_at_end() { due } else { none }
+  if input.is_at_end() { (due, fixes) } else { none }
 }
 
 fn read_all_flags(edit input: Cursor, count: BlockCount) -> List<Bool>? {

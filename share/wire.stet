@@ -32,8 +32,8 @@ pub data FolderHello { names: Summary, digests: Summary }
 // file. `digests` is the check of all of its blocks that can be compared with the master's.
 pub data Holdings { digests: Summary, sizes: List<FileSize?> }
 
-// What the server sends. `due` has its final check, and says of each comparable block whether it's
-// to be sent, as all of the others are.
+// What the server sends. `due` announces a `Due`, and leaves out the flags of the blocks that
+// couldn't be compared, since all of those are due.
 pub type Message =
   | question(Question)
   | due(master: Summary, chosen: List<Bool>)

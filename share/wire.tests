@@ -85,19 +85,15 @@ test "a bookmark reads back, for just that many blocks and files" (
   blocks_due: List<Bool>,
   files: List<(Bool, Bool)>,
 ) {
-  due = Due {
-    blocks: blocks_due,
-    missing: files.map(one => one.0),
-    too_long: files.map(one => one.1),
-  }
-
-  bytes = due_bookmark(master, due)
+  due = Due { master, blocks: blocks_due }
+  fixes = SizeFixes { missing: files.map(one => one.0), too_long: files.map(one => one.1) }
+  bytes = due_bookmark(due, fixes)
   rest = bytes[bookmark_size..]
   expect decode_bookmark(bytes[..bookmark_size]) == Bookmark { check: master, size: u32(rest.size) }
   expect rest.size <= max_due_size(blocks_due.size, files.size)
-  expect decode_still_due(rest, blocks_due.size, files.size) == due
-  expect decode_still_due(rest, blocks_due.size + 1, files.size) is none
-  expect decode_still_due(rest, blocks_due.size, files.size + 1) is none
+  expect decode_still_due(rest, master, blocks_due.size, files.size) == (due, fixes)
+  expect decode_still_due(rest, master, blocks_due.size + 1, files.size) is none
+  expect decode_still_due(rest, master, blocks_due.size, files.size + 1) is none
 }
 
 test "a bookmark of names reads back, up to the largest" (listed: Summary, answer: NameAnswer) {

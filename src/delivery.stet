@@ -2,7 +2,7 @@
 import tasks
 import server/listener { Connection }
 import /share/blocks { block_size }
-import /share/wire { Due }
+import /share/wire { SizeFixes }
 import ./listening { end_for_shutdown, let_others_run }
 import ./master { Library, Master }
 
@@ -12,18 +12,24 @@ pub fn send_due(edit connection: Connection, master: Master, chosen: [Bool]) {
   connection.send(wire.encode(:due(master.summary, chosen)))
 }
 
-pub fn deliver_files(edit connection: Connection, master: Master, library: Library, due: Due) {
+pub fn deliver_files(
+  edit connection: Connection,
+  master: Master,
+  library: Library,
+  wanted: [Bool],
+  fixes: SizeFixes,
+) {
   // The school creates an empty file itself, so it needs those that it lacks too.
-  for file, is_missing in due.missing {
+  for file, is_missing in fixes.missing {
     first = library.catalog.first_blocks[file]
     count = library.catalog.entries[file].size.ceil_div(block_size)
-    if is_missing or due.blocks[first..first + count].has(true) {
+    if is_missing or wanted[first..first + count].has(true) {
       master.confirm_file(file) catch e { return send_master_failure(edit connection, "{e}") }
       let_others_run(edit connection)
     }
   }
 
-  deliver(edit connection, master, due.blocks, due.too_long)
+  deliver(edit connection, master, wanted, fixes.too_long)
 }
 
 // Sends the blocks and the final check, at which the school cuts each file that's `too_long`.

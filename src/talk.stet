@@ -3,7 +3,7 @@ part talk_spec
 
 import server/listener { Connection }
 import /share/blocks
-import /share/wire { Due, FolderHello, Hello, Message }
+import /share/wire { FolderHello, Hello, Message, SizeFixes }
 import ./damage { find_file_damage, find_folder_damage }
 import ./delivery { deliver, deliver_files, send_due, send_final_check }
 import ./hellos { Greeting, read_hello }
@@ -46,14 +46,14 @@ pub fn repair(edit connection: Connection, master: Master) {
   }
 
   // A school that says what's still due from this master is asked nothing, and is sent just that.
-  claim before damage.find_damage(_, _, _) { not resume.read_start returned some(:due(_)) }
-  claim before naming.compare_names(_, _, _, _) { not resume.read_start returned some(:due(_)) }
+  claim before damage.find_damage(_, _, _) { not resume.read_start returned some(:due(_, _)) }
+  claim before naming.compare_names(_, _, _, _) { not resume.read_start returned some(:due(_, _)) }
   claim never uses Master.read_blocks except [delivery.send_run]
   claim never uses delivery.send_run except [delivery.send_blocks]
   claim delivery.send_blocks.calls.size <= 1
   claim before delivery.send_blocks(_, _, wanted) {
     every resume.read_start returned start {
-      if start is some(:due(due)) { wanted == due.blocks }
+      if start is some(:due(due, _)) { wanted == due.blocks }
     }
   }
 
@@ -84,7 +84,7 @@ fn repair_file(edit connection: Connection, master: Master, hello: Hello, start:
   if hello.summary == master.summary { return send_final_check(edit connection, master) }
 
   too_long = [hello.summary.size > master.summary.size]
-  if start is :due(due) {
+  if start is :due(due, _) {
     return deliver(edit connection, master, due.blocks, too_long)
   }
 
@@ -105,9 +105,9 @@ fn repair_folder(
   hello: FolderHello,
   start: Start,
 ) {
-  if start is :due(due) {
+  if start is :due(due, fixes) {
     naming.confirm_names(edit connection, library)
-    return deliver_files(edit connection, master, library, due)
+    return deliver_files(edit connection, master, library, due.blocks, fixes)
   }
 
   held = naming.compare_names(edit connection, library, hello, start) else return
@@ -117,5 +117,5 @@ fn repair_folder(
     send_due(edit connection, master, comparable.map(block => wanted[Int(block.number)]))
   }
 
-  deliver_files(edit connection, master, library, Due.of(wanted, library.catalog, held.sizes))
+  deliver_files(edit connection, master, library, wanted, SizeFixes.of(library.catalog, held.sizes))
 }

@@ -11,7 +11,7 @@ spec fn is_refused(master: Master) -> Bool {
 spec fn has_sent_all_it_needs(master: Master) -> Bool {
   (any read_hello returned some(:file(hello)) { hello.summary == master.summary })
     or (any find_file_damage returned wanted { delivery.send_blocks(_, _, wanted) returned true })
-    or (any resume.read_start returned some(:due(due)) {
+    or (any resume.read_start returned some(:due(due, _)) {
       delivery.send_blocks(_, _, due.blocks) returned true
     })
     or any find_folder_damage returned wanted { delivery.send_blocks(_, _, wanted) returned true }
@@ -55,8 +55,8 @@ spec fn are_cuts_confirmed(master: Master) -> Bool {
       }
     })
       and every resume.read_start returned start {
-        if start is some(:due(due)) {
-          every file, is_too_long in due.too_long { not is_too_long or is_size_confirmed(file) }
+        if start is some(:due(_, fixes)) {
+          every file, is_too_long in fixes.too_long { not is_too_long or is_size_confirmed(file) }
         }
       }
   } else {

@@ -1,7 +1,7 @@
 // The school's side of one connection, for a single file.
 import io
 import /share/blocks { Summary, block_size }
-import /share/wire { Due }
+import /share/wire
 import ./held { Held, forgets_nothing }
 import ./progress { Progress }
 import ./session { Link, has_changed_nothing }
@@ -23,7 +23,7 @@ pub fn run(
   claim link.traffic.blocks > 0 or has_changed_nothing()
   claim forgets_nothing(old own, own, file.name)
 
-  bookmark = progress.download.map(left => wire.due_bookmark(left.master, Due { blocks: left.due }))
+  bookmark = progress.due.map(due => wire.due_bookmark(due))
   link.send((bookmark else []) + wire.hello(own.summary, may_shrink))
   transfer.run(
     edit link,

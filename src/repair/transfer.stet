@@ -1,8 +1,8 @@
 // The part of a connection that's about blocks, which is the same for a file and a folder.
 import io
 import /share/blocks { Summary, block_size }
-import /share/wire { Malformed }
-import ./progress { Download, Progress }
+import /share/wire { Due, Malformed }
+import ./progress { Progress }
 import ./session { Link, Unfinished }
 
 // Answers the server's questions and writes its blocks, until it sends its final check.
@@ -24,7 +24,7 @@ pub fn run<Own, E>(
 
     match link.receive(digests_of(own).size) {
       :question(question) => link.answer(question, digests_of(own))
-      :due(master, chosen) => progress.begin(Download { master, due: spread(own, master, chosen) })
+      :due(master, chosen) => progress.begin(Due { master, blocks: spread(own, master, chosen) })
       :blocks(first, bytes) => {
         count = bytes.size.ceil_div(block_size)
         if not progress.has_place_for(first, count) { fail Malformed {} }

@@ -2,7 +2,7 @@
 import io
 import /share/blocks { Summary }
 import /share/catalog { Catalog, Entry }
-import /share/wire { Due, Malformed }
+import /share/wire { Malformed, SizeFixes }
 import ./names { Names }
 import ./outcome { NotReplaced }
 import ./progress { Progress }
@@ -92,8 +92,8 @@ fn bookmark(own: Stock, progress: Progress, known: Names) -> List<u8> {
     :unknown => []
     :arriving(listing) => listing.bookmark()
     :settled(library) => {
-      left = progress.download else panic("the names are settled when a download begins")
-      wire.due_bookmark(left.master, Due.of(left.due, library, own.sizes_of(library.entries)))
+      due = progress.due else panic("the names are settled when a download begins")
+      wire.due_bookmark(due, SizeFixes.of(library, own.sizes_of(library.entries)))
     }
   }
 }

@@ -170,7 +170,7 @@ test "wherever a folder's connections drop, no question follows a block, and no 
 
 test "whichever byte of a bookmark is garbled, the school is neither searched nor sent a block" {
   file = random_bytes(3 * block_size)
-  bookmark = wire.due_bookmark(summary(file), wire.Due { blocks: [false, true, false] })
+  bookmark = wire.due_bookmark(wire.Due { master: summary(file), blocks: [false, true, false] })
   with_server(file, () => {
     opening = bookmark + hello_for_size(file.size)
     expect messages(write_bytes("first", opening, 1s).bytes())
@@ -188,13 +188,14 @@ test "whichever byte of a bookmark is garbled, the school is neither searched no
 
 test "a bookmark for a much larger master is passed over, and one that doesn't fit is refused" {
   file = random_bytes(3 * block_size)
-  due = wire.Due { blocks: List.filled_by(each(2, 4, 1_000_000), block => block % 2 == 0) }
+  blocks_due = List.filled_by(each(2, 4, 1_000_000), block => block % 2 == 0)
+  for_another = wire.due_bookmark(wire.Due { master: summary([]), blocks: blocks_due })
+  for_this = wire.due_bookmark(wire.Due { master: summary(file), blocks: blocks_due })
   with_server(file, () => {
     hello = hello_for_size(file.size)
-    expect messages(write_bytes("first", wire.due_bookmark(summary([]), due) + hello, 1s).bytes())
-      is [:question(_)]
+    expect messages(write_bytes("first", for_another + hello, 1s).bytes()) is [:question(_)]
 
-    reply = write_bytes("second", wire.due_bookmark(summary(file), due) + hello, 1s)
+    reply = write_bytes("second", for_this + hello, 1s)
     expect reply.bytes().is_empty() and reply.is_closed()
   })
 }
