@@ -12,7 +12,16 @@ pub fn send_due(edit connection: Connection, master: Master, chosen: [Bool]) {
   connection.send(wire.encode(:due(master.summary, chosen)))
 }
 
-pub fn deliver_files(
+pub fn deliver_file(
+  edit connection: Connection,
+  master: Master,
+  wanted: [Bool],
+  is_too_long: Bool,
+) {
+  deliver(edit connection, master, wanted, if is_too_long { :single_file } else { :nothing })
+}
+
+pub fn deliver_folder(
   edit connection: Connection,
   master: Master,
   library: Library,
@@ -29,34 +38,55 @@ pub fn deliver_files(
     }
   }
 
-  deliver(edit connection, master, wanted, fixes.too_long)
+  deliver(edit connection, master, wanted, :files(fixes.too_long))
 }
 
-// Sends the blocks and the final check, at which the school cuts each file that's `too_long`.
-//
+// What the school will cut when it gets the final check. A folder has a flag for each file.
+type Cuts = nothing | single_file | files(too_long: [Bool])
+
 // The sizes are confirmed first so that a repair that can't end changes nothing, and again because
 // a download can take days.
-pub fn deliver(edit connection: Connection, master: Master, wanted: [Bool], too_long: [Bool]) {
-  if confirm_sizes(edit connection, master, too_long)
+fn deliver(edit connection: Connection, master: Master, wanted: [Bool], cuts: Cuts) {
+  if confirm_cuts(edit connection, master, cuts)
       and send_blocks(edit connection, master, wanted)
-      and confirm_sizes(edit connection, master, too_long) {
+      and confirm_cuts(edit connection, master, cuts) {
     send_final_check(edit connection, master)
   }
 }
 
 // Returns false, once it has told the school why, if the master's file has another size by now.
-fn confirm_sizes(edit connection: Connection, master: Master, too_long: [Bool]) -> Bool {
+fn confirm_cuts(edit connection: Connection, master: Master, cuts: Cuts) -> Bool {
+  match cuts {
+    :nothing => true
+    :single_file => confirm_single_size(edit connection, master)
+    :files(too_long) => confirm_file_sizes(edit connection, master, too_long)
+  }
+}
+
+fn confirm_single_size(edit connection: Connection, master: Master) -> Bool {
+  claim if succeeds and result { Master.confirm_single_size returned _ }
+
+  master.confirm_single_size() catch e {
+    send_master_failure(edit connection, "{e}")
+    return false
+  }
+
+  let_others_run(edit connection)
+  true
+}
+
+fn confirm_file_sizes(edit connection: Connection, master: Master, too_long: [Bool]) -> Bool {
   claim if succeeds and result {
     every file, is_too_long in too_long {
       if is_too_long {
-        any Master.confirm_size(_, position) returned _ { position == file }
+        any Master.confirm_file_size(_, position) returned _ { position == file }
       }
     }
   }
 
   for file, is_too_long in too_long {
     if not is_too_long { continue }
-    master.confirm_size(file) catch e {
+    master.confirm_file_size(file) catch e {
       send_master_failure(edit connection, "{e}")
       return false
     }

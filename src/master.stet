@@ -168,35 +168,36 @@ pub fn Master.confirm_file(self, position: Size) {
   }
 }
 
-// Fails unless a file still has its size from startup. A single file's position is 0.
+// Fails unless a single file still has its size from startup.
 //
 // This goes by the name, since the rest of a half-copied master may arrive as a new one in its
 // place.
-pub fn Master.confirm_size(self, position: Size) {
-  claim never uses files except [io.stat, io.Folder.open_to_read, io.Folder.stat]
+pub fn Master.confirm_single_size(self) {
+  claim never uses files except [io.stat]
   claim if succeeds {
-    match @source {
-      :file(_) => any io.stat(asked) returned some(stat) {
-        asked == @path and stat.size == @summary.size
-      }
-      :folder(_, library) => library.catalog.entries.get(position) is some(entry)
-        and any io.Folder.stat(_, name) returned some(stat) {
-          name == folders.name_of(entry.path) and stat.size == entry.size
-        }
-    }
+    any io.stat(asked) returned some(stat) { asked == @path and stat.size == @summary.size }
   }
 
-  match @source {
-    :file(file) => if not is_file_of_size(io.stat(@path), @summary.size) {
-      fail FileChanged { file: file.name }
-    }
-    :folder(folder, library) => {
-      entry = library.catalog.entries[position]
-      name = folders.name_of(entry.path)
-      if not is_file_of_size(io.Folder.open_to_read(@path).stat(name), entry.size) {
-        fail FileChanged { file: folder.name_of(name) }
+  :file(file) = @source else panic("a folder has no one size")
+  if not is_file_of_size(io.stat(@path), @summary.size) { fail FileChanged { file: file.name } }
+}
+
+// The same for one of a folder's files, which goes by the folder's name too.
+pub fn Master.confirm_file_size(self, position: Size) {
+  claim never uses files except [io.Folder.open_to_read, io.Folder.stat]
+  claim if succeeds {
+    @library() is some(library)
+      and library.catalog.entries.get(position) is some(entry)
+      and any io.Folder.stat(_, name) returned some(stat) {
+        name == folders.name_of(entry.path) and stat.size == entry.size
       }
-    }
+  }
+
+  :folder(folder, library) = @source else panic("only a folder has files")
+  entry = library.catalog.entries[position]
+  name = folders.name_of(entry.path)
+  if not is_file_of_size(io.Folder.open_to_read(@path).stat(name), entry.size) {
+    fail FileChanged { file: folder.name_of(name) }
   }
 }
 

@@ -5,7 +5,7 @@ import server/listener { Connection }
 import /share/blocks
 import /share/wire { FolderHello, Hello, Message, SizeFixes }
 import ./damage { find_file_damage, find_folder_damage }
-import ./delivery { deliver, deliver_files, send_due, send_final_check }
+import ./delivery { deliver_file, deliver_folder, send_due, send_final_check }
 import ./hellos { Greeting, read_hello }
 import ./master { Library, Master }
 import ./naming
@@ -20,7 +20,12 @@ pub fn repair(edit connection: Connection, master: Master) {
     damage.find_damage,
     Connection.send,
   ]
-  claim never uses files except [Master.read_blocks, Master.confirm_file, Master.confirm_size]
+  claim never uses files except [
+    Master.read_blocks,
+    Master.confirm_file,
+    Master.confirm_single_size,
+    Master.confirm_file_size,
+  ]
   claim damage.find_damage.calls.size <= 1 and naming.compare_names.calls.size <= 1
 
   // Nothing at all is sent until a hello has been accepted.
@@ -76,16 +81,14 @@ fn repair_copy(edit connection: Connection, master: Master, greeting: Greeting, 
 
 fn repair_file(edit connection: Connection, master: Master, hello: Hello, start: Start) {
   // The final check tells the school the master's size, and it then refuses the repair itself.
-  if hello.summary.size > master.summary.size and not hello.may_shrink {
-    return send_final_check(edit connection, master)
-  }
+  is_too_long = hello.summary.size > master.summary.size
+  if is_too_long and not hello.may_shrink { return send_final_check(edit connection, master) }
 
   // If the whole-file check matches already, it clears every block.
   if hello.summary == master.summary { return send_final_check(edit connection, master) }
 
-  too_long = [hello.summary.size > master.summary.size]
   if start is :due(due, _) {
-    return deliver(edit connection, master, due.blocks, too_long)
+    return deliver_file(edit connection, master, due.blocks, is_too_long)
   }
 
   wanted = find_file_damage(edit connection, master, hello.summary)
@@ -94,7 +97,7 @@ fn repair_file(edit connection: Connection, master: Master, hello: Hello, start:
     send_due(edit connection, master, wanted[..comparable_count])
   }
 
-  deliver(edit connection, master, wanted, too_long)
+  deliver_file(edit connection, master, wanted, is_too_long)
 }
 
 // A school that refuses the repair hangs up as soon as it has the names.
@@ -107,7 +110,7 @@ fn repair_folder(
 ) {
   if start is :due(due, fixes) {
     naming.confirm_names(edit connection, library)
-    return deliver_files(edit connection, master, library, due.blocks, fixes)
+    return deliver_folder(edit connection, master, library, due.blocks, fixes)
   }
 
   held = naming.compare_names(edit connection, library, hello, start) else return
@@ -117,5 +120,11 @@ fn repair_folder(
     send_due(edit connection, master, comparable.map(block => wanted[Int(block.number)]))
   }
 
-  deliver_files(edit connection, master, library, wanted, SizeFixes.of(library.catalog, held.sizes))
+  deliver_folder(
+    edit connection,
+    master,
+    library,
+    wanted,
+    SizeFixes.of(library.catalog, held.sizes),
+  )
 }

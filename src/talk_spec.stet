@@ -29,18 +29,26 @@ spec fn is_true(message: Message, master: Master) -> Bool {
     :finish(summary) => summary == master.summary
     :stop(:impossible) => damage.find_damage failed Impossible(_)
     :stop(:busy) => false  // Only `listening.send_goodbye` says that.
-    :stop(:master_failed) =>
-      Master.read_blocks failed _ or Master.confirm_file failed _ or Master.confirm_size failed _
+    :stop(:master_failed) => Master.read_blocks failed _
+      or Master.confirm_file failed _
+      or Master.confirm_single_size failed _
+      or Master.confirm_file_size failed _
     :stop(:has_folder) => master.library() is not none
     :stop(:has_file) => master.library() is none
   }
 }
 
-// Whether a file's size has been confirmed, and was again after any blocks were sent.
-spec fn is_size_confirmed(file: Int) -> Bool {
-  (any Master.confirm_size(_, position) returned _ { position == file })
+// Whether a single file's size has been confirmed, and was again after any blocks were sent.
+spec fn is_single_size_confirmed() -> Bool {
+  Master.confirm_single_size returned _
+    and after delivery.send_blocks returned _ { Master.confirm_single_size returned _ }
+}
+
+// The same for one of a folder's files.
+spec fn is_file_size_confirmed(file: Int) -> Bool {
+  (any Master.confirm_file_size(_, position) returned _ { position == file })
     and after delivery.send_blocks returned _ {
-      any Master.confirm_size(_, position) returned _ { position == file }
+      any Master.confirm_file_size(_, position) returned _ { position == file }
     }
 }
 
@@ -50,19 +58,21 @@ spec fn are_cuts_confirmed(master: Master) -> Bool {
     (every naming.compare_names returned reply {
       every file, entry in library.catalog.entries {
         if reply is some(held) and held.sizes.get(file) is some(some(size)) and size > entry.size {
-          is_size_confirmed(file)
+          is_file_size_confirmed(file)
         }
       }
     })
       and every resume.read_start returned start {
         if start is some(:due(_, fixes)) {
-          every file, is_too_long in fixes.too_long { not is_too_long or is_size_confirmed(file) }
+          every file, is_too_long in fixes.too_long {
+            not is_too_long or is_file_size_confirmed(file)
+          }
         }
       }
   } else {
     every read_hello returned greeting {
       if greeting is some(:file(hello)) and hello.may_shrink {
-        hello.summary.size <= master.summary.size or is_size_confirmed(0)
+        hello.summary.size <= master.summary.size or is_single_size_confirmed()
       }
     }
   }
