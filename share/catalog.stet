@@ -128,18 +128,18 @@ pub fn Catalog.comparable_blocks(self, held: [FileSize?]) -> List<Comparable> {
   comparable
 }
 
-// Goes from the questions' numbers to the master's. A block that couldn't be compared is wanted.
-pub fn spread(chosen: [Bool], comparable: [Comparable], block_count: Size) -> List<Bool> {
-  require chosen.size == comparable.size
+// Goes from the questions' numbers to the master's. A block that couldn't be compared is due.
+pub fn spread(comparable_due: [Bool], comparable: [Comparable], block_count: Size) -> List<Bool> {
+  require comparable_due.size == comparable.size
   proved require are_in_order(comparable)
   claim result.size == block_count
-  claim every i, block in comparable { result.get(Int(block.number)) == chosen[i] }
-  claim every number, is_wanted in result {
-    is_wanted or any i, block in comparable { block.number == number and not chosen[i] }
+  claim every i, block in comparable { result.get(Int(block.number)) == comparable_due[i] }
+  claim every number, is_due in result {
+    is_due or any i, block in comparable { block.number == number and not comparable_due[i] }
   }
 
-  var wanted = List.filled(block_count, true)
-  for i, block in comparable { wanted[Int(block.number)] = chosen[i] }
+  var blocks_due = List.filled(block_count, true)
+  for i, block in comparable { blocks_due[Int(block.number)] = comparable_due[i] }
 
-  wanted
+  blocks_due
 }

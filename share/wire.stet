@@ -36,7 +36,7 @@ pub data Holdings { digests: Summary, sizes: List<FileSize?> }
 // couldn't be compared, since all of those are due.
 pub type Message =
   | question(Question)
-  | due(master: Summary, chosen: List<Bool>)
+  | due(master: Summary, comparable_due: List<Bool>)
   | blocks(first: u32, bytes: List<u8>)
   | resumed
   | name_check(NameCheck)
@@ -148,7 +148,8 @@ fn decode_summary(bytes: [u8]) -> Summary? {
 pub fn encode(message: Message) -> List<u8> {
   match message {
     :question(question) => frame(:question, encode_question(question))
-    :due(master, chosen) => frame(:due, concat([encode_summary(master), encode_flags(chosen)]))
+    :due(master, comparable_due) =>
+      frame(:due, concat([encode_summary(master), encode_flags(comparable_due)]))
     :blocks(first, bytes) => frame(:blocks, concat([first.be_bytes(), bytes]))
     :resumed => frame(:resumed, [])
     :name_check(check) =>
@@ -334,9 +335,9 @@ fn read_runs(edit input: Cursor, block_count: BlockCount) -> List<u32> {
 fn decode_due(body: [u8], own_blocks: BlockCount) -> Message {
   var input = cursor.new(body)
   master = decode_summary(input.bytes(summary_size)) else fail Malformed {}
-  chosen = read_flags(edit input, own_blocks)
+  comparable_due = read_flags(edit input, own_blocks)
   if not input.is_at_end() { fail Malformed {} }
-  :due(master, chosen)
+  :due(master, comparable_due)
 }
 
 // Writes their number, and then the runs that are set or a bit for each, whichever is shorter.

@@ -70,14 +70,16 @@ test "what's due reads back, and takes about a bit for each block at most" (
   runs: Runs,
 ) {
   longest = each(3, 256)
-  chosen = runs.flat_map(((gap, length)) => {
+  comparable_due = runs.flat_map(((gap, length)) => {
     List.filled(Int(gap) % longest, false) + List.filled(Int(length) % longest, true)
   })
 
-  bytes = encode(:due(master, chosen))
-  expect decode(bytes, chosen.size) == :due(master, chosen)
-  expect bytes.size <= 52 + chosen.size.ceil_div(8) and bytes.size <= 53 + 4 * runs.size
-  if chosen.size > 0 { expect decode(bytes, chosen.size - 1) fails Malformed {} }
+  bytes = encode(:due(master, comparable_due))
+  expect decode(bytes, comparable_due.size) == :due(master, comparable_due)
+  expect bytes.size <= 52 + comparable_due.size.ceil_div(8) and bytes.size <= 53 + 4 * runs.size
+  if comparable_due.size > 0 {
+    expect decode(bytes, comparable_due.size - 1) fails Malformed {}
+  }
 }
 
 test "a bookmark reads back, for just that many blocks and files" (

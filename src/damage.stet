@@ -21,18 +21,18 @@ pub fn find_file_damage(
   spec ours = master.digests[..blocks.comparable_count(master.summary.size, school.size)]
   claim if succeeds { result.size == master.digests.size }
   claim if succeeds {
-    every block, is_wanted in result { is_wanted or is_cleared_by_school(block, ours) }
+    every block, is_due in result { is_due or is_cleared_by_school(block, ours) }
   }
 
   claim if succeeds { explains_every_answer(result[..ours.size], ours) }
   claim if succeeds {
-    any Search.replacements returned chosen { result.starts_with(chosen) }
+    any Search.replacements returned comparable_due { result.starts_with(comparable_due) }
   }
 
   digests = master.digests[..blocks.comparable_count(master.summary.size, school.size)]
-  var wanted = find_damage(edit connection, digests, List.filled(digests.size, block_size))
-  wanted.grow_to(master.digests.size, true)
-  wanted
+  var blocks_due = find_damage(edit connection, digests, List.filled(digests.size, block_size))
+  blocks_due.grow_to(master.digests.size, true)
+  blocks_due
 }
 
 // The same for a folder, where the questions number the comparable blocks from 0. `school` is its
@@ -47,8 +47,8 @@ pub fn find_folder_damage(
   spec compared = comparable.map(block => master.digests.get(Int(block.number)) else 0)
   claim if succeeds { result.size == master.digests.size }
   claim if succeeds {
-    every number, is_wanted in result {
-      is_wanted or any i, block in comparable {
+    every number, is_due in result {
+      is_due or any i, block in comparable {
         block.number == number
           and (all_match(school, compared) returned true or is_cleared_by_school(i, compared))
       }
@@ -56,8 +56,8 @@ pub fn find_folder_damage(
   }
 
   claim if succeeds {
-    every find_damage returned chosen {
-      every i, block in comparable { result.get(Int(block.number)) == chosen.get(i) }
+    every find_damage returned comparable_due {
+      every i, block in comparable { result.get(Int(block.number)) == comparable_due.get(i) }
     }
   }
 
@@ -66,18 +66,18 @@ pub fn find_folder_damage(
   }
 
   digests = comparable.map(block => master.digests[Int(block.number)])
-  chosen = if all_match(school, digests) {
+  comparable_due = if all_match(school, digests) {
     List.filled(digests.size, false)
   } else {
     find_damage(edit connection, digests, comparable.map(block => block.size))
   }
 
   prove digests == compared
-  prove every i, is_chosen in chosen {
-    is_chosen or all_match(school, compared) returned true or is_cleared_by_school(i, compared)
+  prove every i, is_due in comparable_due {
+    is_due or all_match(school, compared) returned true or is_cleared_by_school(i, compared)
   }
 
-  catalog.spread(chosen, comparable, master.digests.size)
+  catalog.spread(comparable_due, comparable, master.digests.size)
 }
 
 // Whether the school's one check of all of these blocks is the master's.
@@ -91,12 +91,12 @@ fn all_match(school: Summary, ours: [u64]) -> Bool {
 fn find_damage(edit connection: Connection, ours: [u64], sizes: [BlockSize]) -> List<Bool> {
   claim if succeeds { result.size == ours.size }
   claim if succeeds {
-    every block, is_wanted in result { is_wanted or is_cleared_by_school(block, ours) }
+    every block, is_due in result { is_due or is_cleared_by_school(block, ours) }
   }
 
   claim if succeeds { explains_every_answer(result, ours) }
   claim if succeeds {
-    any Search.replacements returned chosen { result == chosen }
+    any Search.replacements returned comparable_due { result == comparable_due }
   }
 
   claim never uses network except [ask]

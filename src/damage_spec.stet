@@ -10,11 +10,11 @@ spec fn is_cleared_by_school(block: Size, ours: [u64]) -> Bool {
   }
 }
 
-// Whether each answer that isn't the master's checksum has a wanted block in its group.
-spec fn explains_every_answer(wanted: [Bool], ours: [u64]) -> Bool {
+// Whether each answer that isn't the master's checksum has a block that's due in its group.
+spec fn explains_every_answer(comparable_due: [Bool], ours: [u64]) -> Bool {
   every read_answers(_, layer) returned answers {
     every group, answer in answers {
-      answer == checksum(layer, group, ours, ours.size) or has_member(layer, group, wanted)
+      answer == checksum(layer, group, ours, ours.size) or has_member(layer, group, comparable_due)
     }
   }
 }

@@ -8,37 +8,37 @@ import ./master { Library, Master }
 
 // The server keeps nothing from one connection to the next, so the school is told what the search
 // found before it gets any block.
-pub fn send_due(edit connection: Connection, master: Master, chosen: [Bool]) {
-  connection.send(wire.encode(:due(master.summary, chosen)))
+pub fn send_due(edit connection: Connection, master: Master, comparable_due: [Bool]) {
+  connection.send(wire.encode(:due(master.summary, comparable_due)))
 }
 
 pub fn deliver_file(
   edit connection: Connection,
   master: Master,
-  wanted: [Bool],
+  blocks_due: [Bool],
   is_too_long: Bool,
 ) {
-  deliver(edit connection, master, wanted, if is_too_long { :single_file } else { :nothing })
+  deliver(edit connection, master, blocks_due, if is_too_long { :single_file } else { :nothing })
 }
 
 pub fn deliver_folder(
   edit connection: Connection,
   master: Master,
   library: Library,
-  wanted: [Bool],
+  blocks_due: [Bool],
   fixes: SizeFixes,
 ) {
   // The school creates an empty file itself, so it needs those that it lacks too.
   for file, is_missing in fixes.missing {
     first = library.catalog.first_blocks[file]
     count = library.catalog.entries[file].size.ceil_div(block_size)
-    if is_missing or wanted[first..first + count].has(true) {
+    if is_missing or blocks_due[first..first + count].has(true) {
       master.confirm_file(file) catch e { return send_master_failure(edit connection, "{e}") }
       let_others_run(edit connection)
     }
   }
 
-  deliver(edit connection, master, wanted, :files(fixes.too_long))
+  deliver(edit connection, master, blocks_due, :files(fixes.too_long))
 }
 
 // What the school will cut when it gets the final check. A folder has a flag for each file.
@@ -46,9 +46,9 @@ type Cuts = nothing | single_file | files(too_long: [Bool])
 
 // The sizes are confirmed first so that a repair that can't end changes nothing, and again because
 // a download can take days.
-fn deliver(edit connection: Connection, master: Master, wanted: [Bool], cuts: Cuts) {
+fn deliver(edit connection: Connection, master: Master, blocks_due: [Bool], cuts: Cuts) {
   if confirm_cuts(edit connection, master, cuts)
-      and send_blocks(edit connection, master, wanted)
+      and send_blocks(edit connection, master, blocks_due)
       and confirm_cuts(edit connection, master, cuts) {
     send_final_check(edit connection, master)
   }
@@ -98,10 +98,10 @@ fn confirm_file_sizes(edit connection: Connection, master: Master, too_long: [Bo
 }
 
 // Returns false, once it has told the school why, if the master couldn't supply a block.
-fn send_blocks(edit connection: Connection, master: Master, wanted: [Bool]) -> Bool {
+fn send_blocks(edit connection: Connection, master: Master, blocks_due: [Bool]) -> Bool {
   claim if succeeds and result {
-    every block, is_wanted in wanted {
-      if is_wanted {
+    every block, is_due in blocks_due {
+      if is_due {
         any send_run(_, _, from, size) returned true { from <= block < from + size }
       }
     }
@@ -109,15 +109,15 @@ fn send_blocks(edit connection: Connection, master: Master, wanted: [Bool]) -> B
 
   // No other block is sent, and none twice.
   claim before send_run(_, _, first, count) {
-    (every block in first..first + count { wanted.get(block) == true })
+    (every block in first..first + count { blocks_due.get(block) == true })
       and every send_run(_, _, from, size) returned _ { from + size <= first }
   }
 
   var next = 0
-  while wanted[next..].find(true) is some(gap) {
+  while blocks_due[next..].find(true) is some(gap) {
     first = next + gap
     left_in_file = master.bytes_left(first).ceil_div(block_size)
-    run = wanted[first..].first_items(min(wire.max_blocks_per_message, left_in_file))
+    run = blocks_due[first..].first_items(min(wire.max_blocks_per_message, left_in_file))
     count = run.find(false) else run.size
     if not send_run(edit connection, master, first, count) { return false }
     next = first + count

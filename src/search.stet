@@ -1,4 +1,5 @@
 // What the answers so far say about a school's copy, and which blocks to replace because of them.
+// Only the comparable blocks take part, and they're numbered from 0.
 import /share/blocks { BlockCount, max_blocks }
 import /share/groups { Layer, checksum }
 
@@ -65,17 +66,19 @@ pub fn Search.suspects(self) -> List<u32> {
 // A group with no blocks in it mismatched, which no copy could cause.
 pub data Impossible {}
 
-pub spec fn has_member(layer: Layer, group: Int, chosen: [Bool]) -> Bool {
-  any block in 0..chosen.size { chosen[block] and layer.group_of(block) == group }
+pub spec fn has_member(layer: Layer, group: Int, flags: [Bool]) -> Bool {
+  any block in 0..flags.size { flags[block] and layer.group_of(block) == group }
 }
 
 spec fn is_empty_group(layer: Layer, group: Int, block_count: Size) -> Bool {
   every block in 0..block_count { layer.group_of(block) != group }
 }
 
-// Whether every group that mismatched includes one of the `wanted` blocks.
-pub spec fn is_explained(finding: Finding, wanted: [Bool]) -> Bool {
-  every group, matched in finding.matched { matched or has_member(finding.layer, group, wanted) }
+// Whether every group that mismatched includes a block that's due.
+pub spec fn is_explained(finding: Finding, comparable_due: [Bool]) -> Bool {
+  every group, matched in finding.matched {
+    matched or has_member(finding.layer, group, comparable_due)
+  }
 }
 
 // How many groups mismatched, though they include no suspect.
@@ -124,22 +127,22 @@ pub fn Search.replacements(self) -> List<Bool> fails Impossible {
 
   votes =
     List<Size>.filled_by(suspects.size, block => @findings.count(finding => finding.clears(block)))
-  var wanted = copy suspects
-  for finding in @findings { finding.explain(suspects, votes, edit wanted) }
+  var comparable_due = copy suspects
+  for finding in @findings { finding.explain(suspects, votes, edit comparable_due) }
 
-  wanted
+  comparable_due
 }
 
-// Says of each group whether it mismatched and yet includes no wanted block.
-fn Finding.unexplained(self, wanted: [Bool]) -> List<Bool> {
+// Says of each group whether it mismatched and yet includes no block that's due.
+fn Finding.unexplained(self, comparable_due: [Bool]) -> List<Bool> {
   claim result.size == @matched.size
   claim every group, is_open in result {
-    is_open == not (@matched[group] or has_member(@layer, group, wanted))
+    is_open == not (@matched[group] or has_member(@layer, group, comparable_due))
   }
 
   var open = @matched.map(matched => not matched)
-  for block, is_wanted in wanted {
-    if is_wanted and @layer.group_of(block) is some(group) { open[group] = false }
+  for block, is_due in comparable_due {
+    if is_due and @layer.group_of(block) is some(group) { open[group] = false }
   }
 
   open
@@ -166,21 +169,30 @@ fn Finding.weakest_members(self, votes: [Size]) -> List<Size?> {
   weakest
 }
 
-fn Finding.explain(self, suspects: [Bool], votes: [Size], edit wanted: [Bool]) fails Impossible {
-  require votes.size == wanted.size, suspects.size == wanted.size
+fn Finding.explain(self, suspects: [Bool], votes: [Size], edit comparable_due: [Bool])
+    fails Impossible {
+  require votes.size == comparable_due.size, suspects.size == comparable_due.size
   proved require every block, is_suspect in suspects {
-    if is_suspect { wanted[block] }
+    if is_suspect { comparable_due[block] }
   }
 
-  claim every block, was_wanted in old wanted {
-    if was_wanted { wanted[block] }
+  claim every block, was_due in old comparable_due {
+    if was_due { comparable_due[block] }
   }
 
-  claim if succeeds { is_explained(self, wanted) } else { is_impossible(self, wanted.size) }
-  claim count_true(wanted) <= count_true(old wanted) + contradictions(self, suspects)
+  claim if succeeds {
+    is_explained(self, comparable_due)
+  } else {
+    is_impossible(self, comparable_due.size)
+  }
+
+  claim count_true(comparable_due)
+    <= count_true(old comparable_due) + contradictions(self, suspects)
 
   weakest = @weakest_members(votes)
   for group, is_open in @unexplained(suspects) {
-    if is_open { wanted[weakest[group] else fail Impossible {}] = true }
+    if is_open {
+      comparable_due[weakest[group] else fail Impossible {}] = true
+    }
   }
 }

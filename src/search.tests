@@ -19,8 +19,8 @@ fn Search.ask(edit self, layer: Layer, theirs: [u64]) {
 }
 
 fn Search.replaced(self) -> List<Int> {
-  wanted = @replacements()
-  List.filled_by(block_count, block => block).filter(block => wanted[block])
+  comparable_due = @replacements()
+  List.filled_by(block_count, block => block).filter(block => comparable_due[block])
 }
 
 // Asks enough to clear every good block, if there are few bad ones.

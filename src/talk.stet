@@ -56,9 +56,9 @@ pub fn repair(edit connection: Connection, master: Master) {
   claim never uses Master.read_blocks except [delivery.send_run]
   claim never uses delivery.send_run except [delivery.send_blocks]
   claim delivery.send_blocks.calls.size <= 1
-  claim before delivery.send_blocks(_, _, wanted) {
+  claim before delivery.send_blocks(_, _, blocks_due) {
     every resume.read_start returned start {
-      if start is some(:due(due, _)) { wanted == due.blocks }
+      if start is some(:due(due, _)) { blocks_due == due.blocks }
     }
   }
 
@@ -91,13 +91,13 @@ fn repair_file(edit connection: Connection, master: Master, hello: Hello, start:
     return deliver_file(edit connection, master, due.blocks, is_too_long)
   }
 
-  wanted = find_file_damage(edit connection, master, hello.summary)
+  blocks_due = find_file_damage(edit connection, master, hello.summary)
   comparable_count = blocks.comparable_count(master.summary.size, hello.summary.size)
-  if wanted.has(true) {
-    send_due(edit connection, master, wanted[..comparable_count])
+  if blocks_due.has(true) {
+    send_due(edit connection, master, blocks_due[..comparable_count])
   }
 
-  deliver_file(edit connection, master, wanted, is_too_long)
+  deliver_file(edit connection, master, blocks_due, is_too_long)
 }
 
 // A school that refuses the repair hangs up as soon as it has the names.
@@ -115,16 +115,11 @@ fn repair_folder(
 
   held = naming.compare_names(edit connection, library, hello, start) else return
   comparable = library.catalog.comparable_blocks(held.sizes)
-  wanted = find_folder_damage(edit connection, master, comparable, held.digests)
-  if wanted.has(true) {
-    send_due(edit connection, master, comparable.map(block => wanted[Int(block.number)]))
+  blocks_due = find_folder_damage(edit connection, master, comparable, held.digests)
+  if blocks_due.has(true) {
+    send_due(edit connection, master, comparable.map(block => blocks_due[Int(block.number)]))
   }
 
-  deliver_folder(
-    edit connection,
-    master,
-    library,
-    wanted,
-    SizeFixes.of(library.catalog, held.sizes),
-  )
+  fixes = SizeFixes.of(library.catalog, held.sizes)
+  deliver_folder(edit connection, master, library, blocks_due, fixes)
 }

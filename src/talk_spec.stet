@@ -10,11 +10,15 @@ spec fn is_refused(master: Master) -> Bool {
 
 spec fn has_sent_all_it_needs(master: Master) -> Bool {
   (any read_hello returned some(:file(hello)) { hello.summary == master.summary })
-    or (any find_file_damage returned wanted { delivery.send_blocks(_, _, wanted) returned true })
+    or (any find_file_damage returned blocks_due {
+      delivery.send_blocks(_, _, blocks_due) returned true
+    })
     or (any resume.read_start returned some(:due(due, _)) {
       delivery.send_blocks(_, _, due.blocks) returned true
     })
-    or any find_folder_damage returned wanted { delivery.send_blocks(_, _, wanted) returned true }
+    or any find_folder_damage returned blocks_due {
+      delivery.send_blocks(_, _, blocks_due) returned true
+    }
 }
 
 // Whether a message is true, and so can't harm a copy or blame the wrong party.

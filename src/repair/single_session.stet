@@ -30,13 +30,14 @@ pub fn run(
     edit progress,
     edit own,
     digests_of: now => now.digests,
-    spread: (_, master, chosen) => spread_due(chosen, master),
+    spread: (_, master, comparable_due) => spread_due(comparable_due, master),
     write: (edit now, first, bytes) => now.write(file, first, bytes),
   )
 }
 
-fn spread_due(chosen: [Bool], master: Summary) -> List<Bool> {
-  var due = copy chosen
-  due.grow_to(master.size.ceil_div(block_size), true)
-  due
+// A file's comparable blocks are its first, and all of the rest are due.
+fn spread_due(comparable_due: [Bool], master: Summary) -> List<Bool> {
+  var blocks_due = copy comparable_due
+  blocks_due.grow_to(master.size.ceil_div(block_size), true)
+  blocks_due
 }

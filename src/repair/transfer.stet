@@ -24,7 +24,8 @@ pub fn run<Own, E>(
 
     match link.receive(digests_of(own).size) {
       :question(question) => link.answer(question, digests_of(own))
-      :due(master, chosen) => progress.begin(Due { master, blocks: spread(own, master, chosen) })
+      :due(master, comparable_due) =>
+        progress.begin(Due { master, blocks: spread(own, master, comparable_due) })
       :blocks(first, bytes) => {
         count = bytes.size.ceil_div(block_size)
         if not progress.has_place_for(first, count) { fail Malformed {} }

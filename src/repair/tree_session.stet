@@ -79,9 +79,9 @@ fn transfer_blocks(
     edit progress,
     edit own,
     digests_of: _ => digests,
-    spread: (now, _, chosen) => {
+    spread: (now, _, comparable_due) => {
       known = :settled(library)
-      spread_due(chosen, now, library)
+      spread_due(comparable_due, now, library)
     },
     write: (edit now, first, bytes) => write_run(folder, edit now, library, first, bytes),
   )
@@ -99,9 +99,9 @@ fn bookmark(own: Stock, progress: Progress, known: Names) -> List<u8> {
 }
 
 // Says of each of the master's blocks whether it's due, given the first of the comparable ones.
-fn spread_due(chosen: [Bool], own: Stock, library: Catalog) -> List<Bool> {
+fn spread_due(comparable_due: [Bool], own: Stock, library: Catalog) -> List<Bool> {
   comparable = library.comparable_blocks(own.sizes_of(library.entries))
-  catalog.spread(chosen, comparable[..chosen.size], library.block_count)
+  catalog.spread(comparable_due, comparable[..comparable_due.size], library.block_count)
 }
 
 // The final check isn't enough for a block that couldn't be read, since a weak sector may read well
