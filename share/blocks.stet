@@ -9,7 +9,8 @@ pub type BlockCount = Int where 0 <= it <= max_blocks
 pub type BlockSize = u16 where it <= block_size
 pub type FileSize = Int where 0 <= it <= max_blocks * block_size
 
-// The whole-file check.
+// The size and SHA-256 of some bytes. A single file's is its final check. A folder has one for its
+// names, one for its blocks' digests, and one for its contents, which is its final check.
 pub data Summary { size: FileSize, sha256: [u8; 32] }
 
 // A file's summary, and a digest of each of its blocks. The digests never cross the link.

@@ -19,18 +19,18 @@ pub data Due { master: Summary, blocks: List<Bool> }
 // for whether the school is to create it empty, and one for whether it's to cut it.
 pub data SizeFixes { missing: List<Bool> = [], too_long: List<Bool> = [] }
 
-// `held` has the copy's size for each of the master's files, or none if that's missing.
-pub fn SizeFixes.of(library: Catalog, held: [FileSize?]) -> SizeFixes {
-  require held.size == library.entries.size
+// `copy_sizes` has the copy's size for each of the master's files, or none if that's missing.
+pub fn SizeFixes.of(master_files: Catalog, copy_sizes: [FileSize?]) -> SizeFixes {
+  require copy_sizes.size == master_files.entries.size
 
   SizeFixes {
     missing: List.filled_by(
-      held.size,
-      file => held[file] is none and library.entries[file].size == 0,
+      copy_sizes.size,
+      file => copy_sizes[file] is none and master_files.entries[file].size == 0,
     ),
     too_long: List.filled_by(
-      held.size,
-      file => held[file] is some(size) and size > library.entries[file].size,
+      copy_sizes.size,
+      file => copy_sizes[file] is some(size) and size > master_files.entries[file].size,
     ),
   }
 }

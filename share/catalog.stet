@@ -104,9 +104,9 @@ pub spec fn are_in_order(comparable: [Comparable]) -> Bool {
 }
 
 // The blocks that are the same size in a school's copy, which are the ones that questions are
-// about. `held` has the copy's size for each file, or none if that's missing.
-pub fn Catalog.comparable_blocks(self, held: [FileSize?]) -> List<Comparable> {
-  require held.size == @entries.size
+// about. `copy_sizes` has the copy's size for each file, or none if that's missing.
+pub fn Catalog.comparable_blocks(self, copy_sizes: [FileSize?]) -> List<Comparable> {
+  require copy_sizes.size == @entries.size
   claim are_in_order(result)
 
   // Each is weighed at its real size.
@@ -119,7 +119,7 @@ pub fn Catalog.comparable_blocks(self, held: [FileSize?]) -> List<Comparable> {
 
   var comparable = List<Comparable>()
   for file, entry in @entries {
-    for block in 0..blocks.comparable_count(entry.size, held[file] else continue) {
+    for block in 0..blocks.comparable_count(entry.size, copy_sizes[file] else continue) {
       size = min(entry.size - block * block_size, block_size)
       comparable.push(Comparable { number: u32(@first_blocks[file] + block), size: u16(size) })
     }

@@ -22,16 +22,17 @@ expect decode_entries([1, 'a']) is none
 expect decode_entries([1, 'a', 0x80, 0x80, 0x80, 0x80, 0x80, 0x80, 4]) is none  // 16 TiB
 
 test "each file has its own blocks, in order" (sizes: List<u16>) {
-  library = Catalog.new(sizes.map(size => entry("a", Int(size))))
+  master_files = Catalog.new(sizes.map(size => entry("a", Int(size))))
   var number = 0
   for file, size in sizes {
     for at in 0..Int(size) by 4096 {
-      expect library.place_of(number) == Place { file, block: at / 4096, bytes_left: size - at }
+      expect master_files.place_of(number)
+        == Place { file, block: at / 4096, bytes_left: size - at }
       number += 1
     }
   }
 
-  expect library.block_count == number and library.place_of(number) is none
+  expect master_files.block_count == number and master_files.place_of(number) is none
 }
 
 test "a folder may have as many blocks as a file" {
@@ -41,8 +42,9 @@ test "a folder may have as many blocks as a file" {
 }
 
 test "a file that's missing or the wrong size leaves the others' blocks to be compared" {
-  library = Catalog.new(["a", "b", "c", "d"].map(path => entry(path, block_size + 5)))
-  comparable = library.comparable_blocks([none, block_size + 4, block_size + 5, 9 * block_size])
+  master_files = Catalog.new(["a", "b", "c", "d"].map(path => entry(path, block_size + 5)))
+  comparable =
+    master_files.comparable_blocks([none, block_size + 4, block_size + 5, 9 * block_size])
   expect comparable.map(block => (block.number, block.size))
     == [(2, 4096), (4, 4096), (5, 5), (6, 4096)]
 }

@@ -8,12 +8,11 @@ import ./catalog { Entry, FilePath }
 // A path as `io.Folder` takes it.
 pub fn name_of(path: [u8]) -> Text { system.decode_file_name(path) }
 
-// Everything below the folder, in the byte order of its paths. A subfolder that can't be listed is
-// passed to `on_failure`.
-pub fn list<E>(
-  folder: io.Folder,
-  on_failure: fn([u8], io.Error) fails E | io.Error,
-) -> Map<FilePath, io.Stat> {
+// Everything below a folder, in the byte order of its paths.
+pub type Listing = Map<FilePath, io.Stat>
+
+// A subfolder that can't be listed is passed to `on_failure`.
+pub fn list<E>(folder: io.Folder, on_failure: fn([u8], io.Error) fails E | io.Error) -> Listing {
   found = folder.walk(
     enter: _ => true,
     on_failure: (name, error) => on_failure(system.raw_name_bytes(name), error),

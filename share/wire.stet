@@ -106,9 +106,9 @@ pub fn decode_folder_hello(bytes: [u8]) -> FolderHello? {
 }
 
 // These have a CRC for the same reason as the hello.
-pub fn encode_holdings(held: Holdings) -> List<u8> {
-  var body = encode_summary(held.digests)
-  for size in held.sizes { put_number(edit body, size.map(bytes => bytes + 1) else 0) }
+pub fn encode_holdings(holdings: Holdings) -> List<u8> {
+  var body = encode_summary(holdings.digests)
+  for size in holdings.sizes { put_number(edit body, size.map(bytes => bytes + 1) else 0) }
 
   frame(:holdings, body)
 }
@@ -121,7 +121,7 @@ pub fn holdings_size(header: [u8], file_count: Size) -> Size? {
 }
 
 pub fn decode_holdings(bytes: [u8], file_count: Size) -> Holdings? {
-  claim if result is some(held) { is_intact(bytes) and held.sizes.size == file_count }
+  claim if result is some(holdings) { is_intact(bytes) and holdings.sizes.size == file_count }
 
   body = (try without_crc(bytes))[header_size..]
   digests = try decode_summary(body.first_items(summary_size))
@@ -353,20 +353,33 @@ fn encode_flags(flags: [Bool]) -> List<u8> {
   if runs.size <= flags.size.ceil_div(8) {
     concat([out, [0], runs])
   } else {
-    concat([out, [1], encode_matches(flags)])
+    concat([out, [1], pack_bits(flags)])
   }
 }
 
 fn read_flags(edit input: Cursor, most: BlockCount) -> List<Bool> {
   count = read_number(edit input, most)
-  if read_number(edit input, 1) == 1 {
-    return decode_matches(input.bytes(count.ceil_div(8)), count)
-  }
+  if read_number(edit input, 1) == 1 { return unpack_bits(input.bytes(count.ceil_div(8)), count) }
 
   var flags = List.filled(count, false)
   for at in read_runs(edit input, count) { flags[Int(at)] = true }
 
   flags
+}
+
+// A bit for each flag, lowest first and padded to a byte. The school answers a check of names with
+// just these, for whether each group matched.
+pub fn pack_bits(flags: [Bool]) -> List<u8> {
+  var bytes = List.filled(flags.size.ceil_div(8), u8(0))
+  for at, is_set in flags {
+    if is_set { bytes[at / 8] |= u8(1 << (at % 8)) }
+  }
+
+  bytes
+}
+
+pub fn unpack_bits(bytes: [u8], count: Size) -> List<Bool> {
+  List.filled_by(count, at => ((bytes[at / 8] >> (at % 8)) & 1) == 1)
 }
 
 // The school answers a question with the checksums of each layer in turn, and nothing else.
@@ -390,20 +403,6 @@ fn decode_name_check(body: [u8]) -> NameCheck? {
   sums = decode_checksums(body[8..])
   if body.size % checksum_size != 0 or not 1 <= sums.size <= name_groups.max_groups { return none }
   NameCheck { seed, sums }
-}
-
-// The school answers a check of names with a bit for each group, which is set if that matched.
-pub fn encode_matches(matched: [Bool]) -> List<u8> {
-  var bytes = List.filled(matched.size.ceil_div(8), u8(0))
-  for group, is_same in matched {
-    if is_same { bytes[group / 8] |= u8(1 << (group % 8)) }
-  }
-
-  bytes
-}
-
-pub fn decode_matches(bytes: [u8], groups: Size) -> List<Bool> {
-  List.filled_by(groups, group => ((bytes[group / 8] >> (group % 8)) & 1) == 1)
 }
 
 // How long some bytes take to cross the slowest link that's allowed for, which is 8 kbit/s. A

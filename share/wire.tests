@@ -15,16 +15,18 @@ test "a folder's hello reads back as it was written" (sent: FolderHello) {
   expect bytes.size == folder_hello_size and decode_folder_hello(bytes) == sent
 }
 
-test "holdings read back as they were written, for just that many files" (held: Holdings) {
-  bytes = encode_holdings(held)
-  expect holdings_size(bytes[..header_size], held.sizes.size) == bytes.size
-  expect decode_holdings(bytes, held.sizes.size) == held
-  expect decode_holdings(bytes, held.sizes.size + 1) is none
+test "holdings read back as they were written, for just that many files" (holdings: Holdings) {
+  bytes = encode_holdings(holdings)
+  expect holdings_size(bytes[..header_size], holdings.sizes.size) == bytes.size
+  expect decode_holdings(bytes, holdings.sizes.size) == holdings
+  expect decode_holdings(bytes, holdings.sizes.size + 1) is none
 }
 
 test "no holdings can make the server panic" (summary: Summary, sizes: List<u8>, file_count: u8) {
   bytes = frame(:holdings, concat([each(encode_summary(summary), []), sizes]))
-  if decode_holdings(bytes, Int(file_count)) is some(held) { expect held.sizes.size == file_count }
+  if decode_holdings(bytes, Int(file_count)) is some(holdings) {
+    expect holdings.sizes.size == file_count
+  }
 }
 
 test "a message reads back as it was written" (first: u32, bytes: List<u8>, summary: Summary) {
@@ -126,8 +128,8 @@ test "no flags can make either end panic" (count: u8, rest: List<u8>) {
   expect (read_flags(edit input, own_blocks) catch _ { return }).size <= own_blocks
 }
 
-test "matches read back" (matched: List<Bool>) {
-  expect decode_matches(encode_matches(matched), matched.size) == matched
+test "packed bits read back" (flags: List<Bool>) {
+  expect unpack_bits(pack_bits(flags), flags.size) == flags
 }
 
 test "checksums read back" (sums: List<u32>) {

@@ -2,7 +2,7 @@
 import io
 import /share/blocks { Summary, are_digests_of, block_size }
 import /share/catalog { Catalog }
-import /share/folders { Reading }
+import /share/folders { Listing, Reading }
 import /share/name_groups { Doubt }
 
 // `summary` is the final check. A folder's `digests` are those of each of its files in turn.
@@ -92,8 +92,6 @@ fn open_folder(master_path: Path, take folder: io.Folder) -> Master {
   warn_of_left_out(everything)
   Master { path: master_path, source: :folder(folder, library), summary, digests }
 }
-
-type Listing = Map<catalog.FilePath, io.Stat>
 
 fn list_all(folder: io.Folder) -> Listing { folders.list(folder, (_, error) => fail error) }
 

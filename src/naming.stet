@@ -20,7 +20,9 @@ pub fn compare_names(
   hello: FolderHello,
   start: Start,
 ) -> Holdings? {
-  claim if succeeds and result is some(held) { held.sizes.size == library.catalog.entries.size }
+  claim if succeeds and result is some(holdings) {
+    holdings.sizes.size == library.catalog.entries.size
+  }
 
   // There are four rounds at most, whatever the school answers.
   claim never uses network except [ask, send_resumed, send_names, read_holdings]
@@ -40,7 +42,7 @@ pub fn compare_names(
     (narrow_down(edit connection, library, hello), 0)
   }
 
-  send_names(edit connection, library, listing(library, doubts)[size_sent..])
+  send_names(edit connection, library, name_list(library, doubts)[size_sent..])
   reply = try read_holdings(edit connection, doubts.size)
   for i, doubt in doubts { sizes[doubt.file] = reply.sizes[i] }
 
@@ -50,7 +52,7 @@ pub fn compare_names(
 // Returns the files that have to be listed.
 fn narrow_down(edit connection: Connection, library: Library, hello: FolderHello) -> List<Doubt> {
   var doubts = copy library.doubts, narrowing = Narrowing.new(library.names.size, hello.names.size)
-  while narrowing.next_group_count(listing(library, doubts).size) is some(groups) {
+  while narrowing.next_group_count(name_list(library, doubts).size) is some(groups) {
     seed = u64(Random.below(Int.max_value()))
     matched =
       ask(edit connection, NameCheck { seed, sums: name_groups.checksums(doubts, seed, groups) })
@@ -66,7 +68,7 @@ fn narrow_down(edit connection: Connection, library: Library, hello: FolderHello
 fn list_so_far(library: Library, start: Start) -> (List<Doubt>, Size)? {
   :names(so_far) = start else return none
   doubts = name_groups.left_by(so_far.answers, library.doubts)
-  sent = listing(library, doubts).first_items(so_far.listed.size)
+  sent = name_list(library, doubts).first_items(so_far.listed.size)
   if catalog.summary_of(sent) == so_far.listed { (doubts, sent.size) } else { none }
 }
 
@@ -76,7 +78,7 @@ pub fn confirm_names(edit connection: Connection, library: Library) {
   send_names(edit connection, library, [])
 }
 
-fn listing(library: Library, doubts: [Doubt]) -> List<u8> {
+fn name_list(library: Library, doubts: [Doubt]) -> List<u8> {
   doubts.flat_map(doubt => library.catalog.entries[doubt.file].encode())
 }
 
@@ -84,7 +86,7 @@ fn listing(library: Library, doubts: [Doubt]) -> List<u8> {
 // lacks so many names that checks wouldn't pay.
 type Narrowing { checks: Size = 0, differences: Size? }
 
-// The sizes are those of the two ends' whole listings.
+// The sizes are those of the two ends' whole lists of names.
 fn Narrowing.new(master_size: Size, copy_size: Size) -> Narrowing {
   Narrowing { differences: if 2 * copy_size < master_size { none } else { 2 } }
 }
@@ -114,7 +116,7 @@ fn ask(edit connection: Connection, check: NameCheck) -> List<Bool> {
   message = wire.encode(:name_check(check))
   allow_for_answer(edit connection, message.size)
   connection.send(message)
-  wire.decode_matches(connection.read_exact(check.sums.size.ceil_div(8)), check.sums.size)
+  wire.unpack_bits(connection.read_exact(check.sums.size.ceil_div(8)), check.sums.size)
 }
 
 fn send_resumed(edit connection: Connection) { connection.send(wire.encode(:resumed)) }
@@ -129,8 +131,8 @@ fn send_names(edit connection: Connection, library: Library, bytes: [u8]) {
 }
 
 fn read_holdings(edit connection: Connection, file_count: Size) -> Holdings? {
-  claim if succeeds and result is some(held) {
-    held.sizes.size == file_count
+  claim if succeeds and result is some(holdings) {
+    holdings.sizes.size == file_count
       and wire.is_intact(connection.consumed[old connection.consumed.size..])
   }
 

@@ -15,7 +15,7 @@ fn narrow(count: Size, missing: Size, extra: Size, seed: Int = 0) -> Outcome {
     check_seed = rng.next()
     check = NameCheck { seed: check_seed, sums: name_groups.checksums(ours, check_seed, groups) }
     matched = check.compare(theirs)
-    bytes += wire.encode(:name_check(check)).size + wire.encode_matches(matched).size
+    bytes += wire.encode(:name_check(check)).size + wire.pack_bits(matched).size
     name_groups.clear(edit ours, check_seed, matched)
     name_groups.clear(edit theirs, check_seed, matched)
     narrowing.record(matched)

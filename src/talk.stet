@@ -113,13 +113,13 @@ fn repair_folder(
     return deliver_folder(edit connection, master, library, due.blocks, fixes)
   }
 
-  held = naming.compare_names(edit connection, library, hello, start) else return
-  comparable = library.catalog.comparable_blocks(held.sizes)
-  blocks_due = find_folder_damage(edit connection, master, comparable, held.digests)
+  holdings = naming.compare_names(edit connection, library, hello, start) else return
+  comparable = library.catalog.comparable_blocks(holdings.sizes)
+  blocks_due = find_folder_damage(edit connection, master, comparable, holdings.digests)
   if blocks_due.has(true) {
     send_due(edit connection, master, comparable.map(block => blocks_due[Int(block.number)]))
   }
 
-  fixes = SizeFixes.of(library.catalog, held.sizes)
+  fixes = SizeFixes.of(library.catalog, holdings.sizes)
   deliver_folder(edit connection, master, library, blocks_due, fixes)
 }

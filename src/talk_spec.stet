@@ -61,7 +61,9 @@ spec fn are_cuts_confirmed(master: Master) -> Bool {
   if master.library() is some(library) {
     (every naming.compare_names returned reply {
       every file, entry in library.catalog.entries {
-        if reply is some(held) and held.sizes.get(file) is some(some(size)) and size > entry.size {
+        if reply is some(holdings)
+            and holdings.sizes.get(file) is some(some(size))
+            and size > entry.size {
           is_file_size_confirmed(file)
         }
       }

@@ -99,15 +99,15 @@ fn mend(
   unreadable_blocks = index.unreadable.size
   outcome.warn_of_unreadable(unreadable_blocks)
 
-  var own = Held.new(index)
-  Ending { master, traffic } = talk_to(server, retries, file, edit own, may_shrink)
-  is_too_long = own.summary.size > master.size
+  var held = Held.new(index)
+  Ending { master, traffic } = talk_to(server, retries, file, edit held, may_shrink)
+  is_too_long = held.summary.size > master.size
   if is_too_long and not may_shrink {
-    fail TooLong { copy_size: own.summary.size, master_size: master.size }
+    fail TooLong { copy_size: held.summary.size, master_size: master.size }
   }
 
   // The final check isn't enough for such a block, since a weak sector may read well next time.
-  if own.first_unreplaced(master.size) is some(block) { fail NotReplaced { block } }
+  if held.first_unreplaced(master.size) is some(block) { fail NotReplaced { block } }
 
   if found == master and traffic.blocks == 0 {
     save(file)  // An earlier repair may have been killed just before it did this.
@@ -141,21 +141,21 @@ fn talk_to(
   server: settings.Peer,
   retries: RetryCount,
   file: io.File,
-  edit own: Held,
+  edit held: Held,
   may_shrink: Bool,
 ) -> Ending {
   claim if succeeds {
     last wire.decode returned :finish(master) and result.master == master
   }
 
-  claim if succeeds { forgets_nothing(old own, own, file.name) }
+  claim if succeeds { forgets_nothing(old held, held, file.name) }
   claim if succeeds { result.traffic.blocks > 0 or has_changed_nothing() }
 
   var progress = Progress.new()
   (master, traffic) = retry.until_finished(
     server,
     retries,
-    link => single_session.run(edit link, file, edit own, edit progress, may_shrink),
+    link => single_session.run(edit link, file, edit held, edit progress, may_shrink),
   )
   Ending { master, traffic }
 }

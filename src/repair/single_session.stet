@@ -11,7 +11,7 @@ import ./transfer
 pub fn run(
   edit link: Link,
   file: io.File,
-  edit own: Held,
+  edit held: Held,
   edit progress: Progress,
   may_shrink: Bool,
 ) -> Summary {
@@ -21,14 +21,14 @@ pub fn run(
 
   claim link.traffic.blocks >= old link.traffic.blocks
   claim link.traffic.blocks > 0 or has_changed_nothing()
-  claim forgets_nothing(old own, own, file.name)
+  claim forgets_nothing(old held, held, file.name)
 
   bookmark = progress.due.map(due => wire.due_bookmark(due))
-  link.send((bookmark else []) + wire.hello(own.summary, may_shrink))
+  link.send((bookmark else []) + wire.hello(held.summary, may_shrink))
   transfer.run(
     edit link,
     edit progress,
-    edit own,
+    edit held,
     digests_of: now => now.digests,
     spread: (_, master, comparable_due) => spread_due(comparable_due, master),
     write: (edit now, first, bytes) => now.write(file, first, bytes),

@@ -36,7 +36,7 @@ pub fn scan(folder: io.Folder) -> Stock {
       :link | :pipe | :socket | :char_device | :block_device | :unknown => :special
     }
 
-    if item is :file(own) { unreadable_blocks += own.unreadable.size }
+    if item is :file(held) { unreadable_blocks += held.unreadable.size }
     items[path] = item
   }
 
@@ -78,7 +78,7 @@ pub fn Stock.add(edit self, path: FilePath, take begun: Held) {
 // paths.
 pub fn Stock.entries(self) -> List<Entry> {
   var found = @items.filter_map((path, item) => {
-    if item is :file(own) { Entry { path, size: own.summary.size } } else { none }
+    if item is :file(held) { Entry { path, size: held.summary.size } } else { none }
   })
 
   found.sort_by(entry => entry.path[..])
@@ -93,7 +93,7 @@ pub fn Stock.readings_of(self, master: [Entry]) -> List<Reading> {
 pub fn Stock.reading(self, path: [u8]) -> read Reading? { @readings.get(path) }
 
 pub fn Stock.held(self, path: [u8]) -> edit Held? {
-  if edit @items.get(path) is some(:file(own)) { own } else { none }
+  if edit @items.get(path) is some(:file(held)) { held } else { none }
 }
 
 // The copy's size for each of these files, or none if it lacks that one.
@@ -105,8 +105,8 @@ pub fn Stock.sizes_of(self, entries: [Entry]) -> List<FileSize?> {
 pub fn Stock.comparable_digests(self, entries: [Entry]) -> List<u64> {
   var digests = List<u64>()
   for entry in entries {
-    file = @held(entry.path) else continue
-    digests.extend(file.digests[..blocks.comparable_count(entry.size, file.summary.size)])
+    held = @held(entry.path) else continue
+    digests.extend(held.digests[..blocks.comparable_count(entry.size, held.summary.size)])
   }
 
   digests
@@ -140,7 +140,7 @@ pub spec fn Stock.has_room_for(self, entry: Entry, may_shrink: Bool) -> Bool {
   })
     and match @items.get(entry.path) {
       none => true
-      some(:file(own)) => may_shrink or own.summary.size <= entry.size
+      some(:file(held)) => may_shrink or held.summary.size <= entry.size
       some(_) => false
     }
 }
@@ -176,8 +176,8 @@ fn folder_refusal(item: read Item?) -> Cause? {
 
 fn file_refusal(item: read Item?, master_size: FileSize, may_shrink: Bool) -> Cause? {
   match try item {
-    :file(own) if own.summary.size > master_size and not may_shrink =>
-      :too_long(own.summary.size, master_size)
+    :file(held) if held.summary.size > master_size and not may_shrink =>
+      :too_long(held.summary.size, master_size)
     :file(_) => none
     :unread_file(error) => :unusable(error)
     :folder | :unlisted_folder(_) | :special => :not_file

@@ -27,15 +27,21 @@ pub spec fn forgets_no_block(was: Stock, now: Stock, folder: io.Folder) -> Bool 
 }
 
 // Writes the blocks of one message, and creates their file if the school lacks it.
-pub fn write_run(folder: io.Folder, edit own: Stock, library: Catalog, first: u32, bytes: [u8]) {
+pub fn write_run(
+  folder: io.Folder,
+  edit own: Stock,
+  master_files: Catalog,
+  first: u32,
+  bytes: [u8],
+) {
   claim before io.File.write_at(file, at, written) {
-    library.place_of(Int(first)) is some(place)
-      and file.name == folder.name_of(name_of(library.entries[place.file].path))
+    master_files.place_of(Int(first)) is some(place)
+      and file.name == folder.name_of(name_of(master_files.entries[place.file].path))
       and at == 4096 * place.block
       and bytes.size <= place.bytes_left
       and written.starts_with(bytes)
       and (written.size == bytes.size
-        or (old own).held(library.entries[place.file].path) is some(was)
+        or (old own).held(master_files.entries[place.file].path) is some(was)
           and was.unreadable.has((at + bytes.size) / 4096)
           and at + written.size <= min(4096 * ((at + bytes.size) / 4096 + 1), was.found_size))
   }
@@ -43,11 +49,11 @@ pub fn write_run(folder: io.Folder, edit own: Stock, library: Catalog, first: u3
   claim if succeeds { bytes.size > 0 }
   claim forgets_no_block(old own, own, folder)
 
-  place = library.place_of(Int(first)) else fail Malformed {}
+  place = master_files.place_of(Int(first)) else fail Malformed {}
   count = bytes.size.ceil_div(block_size)
   if count == 0 or bytes.size != min(count * block_size, place.bytes_left) { fail Malformed {} }
 
-  path = library.entries[place.file].path
+  path = master_files.entries[place.file].path
   block = u32(place.block)
   if edit own.held(path) is some(held) {
     // Good blocks are sometimes sent to save a round. They mustn't need a good file to be writable.
@@ -70,8 +76,8 @@ pub fn settle_sizes(folder: io.Folder, own: Stock, entries: [Entry], may_shrink:
   }
 
   for entry in entries {
-    if own.held(entry.path) is some(file) {
-      if may_shrink and file.summary.size > entry.size {
+    if own.held(entry.path) is some(held) {
+      if may_shrink and held.summary.size > entry.size {
         reopen(folder, entry.path).resize(entry.size)
       }
     } else if entry.size == 0 {

@@ -2,7 +2,7 @@
 import /share/catalog { Catalog, Entry }
 import /share/name_groups { Doubt, NameAnswer }
 import /share/wire { FolderHello, Holdings, Malformed, Message }
-import ./names { Learned, Listing, Names }
+import ./names { Learned, NameList, Names }
 import ./session { Link, Unfinished }
 import ./stock { Stock }
 
@@ -39,7 +39,7 @@ pub fn learn_names(
   // The names from earlier connections only count if the server says `:resumed` before its list.
   // A list that comes first is a new one.
   if message is :names(check, _) | :names_end(check) {
-    known = :arriving(Listing { check, answers })
+    known = :arriving(NameList { check, answers })
   }
 
   loop {
@@ -49,10 +49,10 @@ pub fn learn_names(
       :resumed => {}
       :names(_, bytes) => known.extend(bytes)
       :names_end(check) => {
-        Learned { library, listed } = known.conclude(own_entries, check)
-        own.check(library.entries, may_shrink)
-        if listed is some(entries) { send_holdings(edit link, own, library, entries) }
-        return library
+        Learned { master_files, listed } = known.conclude(own_entries, check)
+        own.check(master_files.entries, may_shrink)
+        if listed is some(entries) { send_holdings(edit link, own, master_files, entries) }
+        return master_files
       }
       :name_check(_) | :question(_) | :due(_, _) | :blocks(_, _) | :finish(_) => fail Malformed {}
       :stop(reason) => fail Unfinished.stopped(reason)
@@ -76,14 +76,14 @@ fn answer_checks(
     :name_check(check) = message else return message
     matched = check.compare(doubts)
     name_groups.clear(edit doubts, check.seed, matched)
-    link.send(wire.encode_matches(matched))
+    link.send(wire.pack_bits(matched))
     link.traffic.rounds += 1
     answers.push(NameAnswer { seed: check.seed, matched })
   }
 }
 
-fn send_holdings(edit link: Link, own: Stock, library: Catalog, listed: [Entry]) {
-  digests = catalog.digests_summary(own.comparable_digests(library.entries))
+fn send_holdings(edit link: Link, own: Stock, master_files: Catalog, listed: [Entry]) {
+  digests = catalog.digests_summary(own.comparable_digests(master_files.entries))
   link.send(wire.encode_holdings(Holdings { digests, sizes: own.sizes_of(listed) }))
   link.traffic.rounds += 1
 }

@@ -135,9 +135,9 @@ fn expect_no_repeats(shape: Shape, drops: [Drop], flags: Str = "", scale: Size =
 
   expect figure(process.stdout(), "blocks replaced") == received.size
 
-  listing =
+  name_list =
     carried.arrived.flat_map(message => if message is :names(_, bytes) { bytes } else { [] })
-  listed = catalog.decode_entries(listing) else panic("the pieces of the list don't fit together")
+  listed = catalog.decode_entries(name_list) else panic("the pieces of the list don't fit together")
   expect Set.of(listed.map(entry => entry.path)).size == listed.size
 }
 

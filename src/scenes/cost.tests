@@ -55,8 +55,8 @@ test "an empty folder gets the names, and then each file's blocks by themselves"
       :names_end(names_of(files)),
     ]
 
-    held = wire.Holdings { digests: digests_of([]), sizes: [none, none, none] }
-    expect messages(write_bytes("school", wire.encode_holdings(held), 1s).bytes()) == [
+    holdings = wire.Holdings { digests: digests_of([]), sizes: [none, none, none] }
+    expect messages(write_bytes("school", wire.encode_holdings(holdings), 1s).bytes()) == [
       all_due_in(files),
       :blocks(0, files[1].1),
       :blocks(1, files[2].1),

@@ -67,10 +67,10 @@ test "whichever bit of the hello is flipped, nothing is sent, and the school is 
 test "whichever byte of a folder's hello or holdings is garbled, no block is sent" {
   files = few_files()
   hello = hello_for([])
-  held = wire.encode_holdings(wire.Holdings { digests: digests_of([]), sizes: [0, 4, none] })
+  holdings = wire.encode_holdings(wire.Holdings { digests: digests_of([]), sizes: [0, 4, none] })
   with_folder_server(files, () => {
-    for at in 0..hello.size + held.size {
-      var sent = hello + held
+    for at in 0..hello.size + holdings.size {
+      var sent = hello + holdings
       sent[at] ^= 1
       reply = write_bytes("school", sent, 6m)
       expect reply.is_closed()

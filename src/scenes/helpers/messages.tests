@@ -43,10 +43,10 @@ pub fn hello_for(files: Files) -> List<u8> {
 // The messages that announce some files and that all their blocks are due, whatever their names
 // are.
 pub fn announcing(files: Files) -> List<wire.Message> {
-  var listing = List<u8>()
+  var name_list = List<u8>()
   for (name, bytes) in files {
-    cursor.put_length_prefixed(edit listing, name)
-    leb128.put(edit listing, u64(bytes.size))
+    cursor.put_length_prefixed(edit name_list, name)
+    leb128.put(edit name_list, u64(bytes.size))
   }
 
   final_check = if files.all(file => catalog.FilePath.of(copy file.0.bytes) is not none) {
@@ -55,7 +55,7 @@ pub fn announcing(files: Files) -> List<wire.Message> {
     summary([])
   }
 
-  [:names(summary(listing), listing), :names_end(summary(listing)), :due(final_check, [])]
+  [:names(summary(name_list), name_list), :names_end(summary(name_list)), :due(final_check, [])]
 }
 
 pub fn encoded(script: [wire.Message]) -> List<u8> {
