@@ -3,10 +3,8 @@
 import contextlib
 from pathlib import Path
 
-from folder_helpers import rng, write_files
-from relay_helpers import Relay, expect_repair, serving
-
-BLOCK = 4096
+from helpers import BLOCK, rng, serving, write_files
+from relay import Relay
 
 
 def repair(master, copy, limit, restart_on=None):
@@ -16,7 +14,7 @@ def repair(master, copy, limit, restart_on=None):
         server.enter_context(serving(master))
         if restart_on:
             relay.before_connection[2] = lambda: (server.close(), server.enter_context(serving(restart_on)))
-        report = expect_repair(relay, relay.start_repair("--retries", "1", copy=copy), [1] * 4)
+        report = relay.expect_repair(relay.start_repair(*copy, "--retries", "1"), [1] * 4)
     assert restart_on == "other/book" or len(set(relay.blocks)) == len(relay.blocks)
     return report
 

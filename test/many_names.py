@@ -2,15 +2,15 @@
 """Downloads a folder whose list of names is longer than any one connection lasts."""
 import os
 
-from folder_helpers import read_files, rng, write_files
-from relay_helpers import Relay, expect_repair, serving
+from helpers import read_files, rng, serving, write_files
+from relay import Relay
 
 articles = {f"s{n // 100:03}/article-{n:05}": rng.randbytes(200) for n in range(20_000)}
 write_files("articles", articles)
 os.mkdir("empty")
 with serving("articles"):
     relay = Relay(*[300_000] * 100)
-    report = expect_repair(relay, relay.start_repair("--retries", "3", copy=("--folder", "empty")), [1] * 15)
+    report = relay.expect_repair(relay.start_repair("--folder", "empty", "--retries", "3"), [1] * 15)
     assert read_files("empty") == articles
     assert (report["blocks replaced"], report["files added"]) == (20_000, 20_000)
     assert report["bytes received"] <= 5_200_000

@@ -1,19 +1,19 @@
 #!/usr/bin/env python3
 """Runs the built programs with --retries, through a relay that cuts or garbles connections."""
 import os
-import random
 import time
 from pathlib import Path
 
-from relay_helpers import Relay, expect_error, expect_repair, expect_waits, serving
+from helpers import expect_error, expect_waits, read_files, rng, serving, write_files
+from relay import Relay
 
-rng = random.Random(1)
+COPY = ("--file", "copy")
 
 
 def repair_file(copy, *faults):
     Path("copy").write_bytes(copy)
     relay = Relay(*faults)
-    report = expect_repair(relay, relay.start_repair("--retries", "1"), [1] * len(faults))
+    report = relay.expect_repair(relay.start_repair(*COPY, "--retries", "1"), [1] * len(faults))
     assert Path("copy").read_bytes() == master
     return report
 
@@ -23,7 +23,7 @@ Path("master").write_bytes(master)
 with serving("master"):
     for flags in [(), ("--retries", "0")]:
         Path("copy").write_bytes(b"")
-        expect_error(Relay(30_000_000).start_repair(*flags), words="ended early")
+        expect_error(Relay(30_000_000).start_repair(*COPY, *flags), "ended early")
     report = repair_file(b"", 30_000_000)
     assert report["blocks replaced"] == 16384 and 67_108_864 <= report["bytes received"] <= 68_000_000
 
@@ -32,17 +32,17 @@ with serving("master"):
     # Nothing listens.
     Path("copy").write_bytes(b"")
     relay, started = Relay(is_listening=False), time.monotonic()
-    first = relay.start_repair("--retries", "3")
+    first = relay.start_repair(*COPY, "--retries", "3")
     time.sleep(2)
-    expect_error(relay.start_repair("--retries", "3"))
-    expect_error(first, waits=[1, 2, 4], words="refused")
+    expect_error(relay.start_repair(*COPY, "--retries", "3"))
+    expect_error(first, "refused", waits=[1, 2, 4])
     assert 7 <= time.monotonic() - started < 12
 
     # It begins to listen during the second wait.
-    first = relay.start_repair("--retries", "3")
+    first = relay.start_repair(*COPY, "--retries", "3")
     expect_waits([os.read(first.stderr.fileno(), 1000).decode().strip() for _ in range(2)], [1, 2])
     relay.listen()
-    expect_repair(relay, first, [])
+    relay.expect_repair(first, [])
     assert Path("copy").read_bytes() == master
 
     damaged = bytearray(master)
@@ -51,19 +51,17 @@ with serving("master"):
 
     Path("copy").write_bytes(master + b"x")
     relay = Relay()
-    expect_error(relay.start_repair("--retries", "5"), words="--shrink")
+    expect_error(relay.start_repair(*COPY, "--retries", "5"), "--shrink")
     for count in ["101", "-1", "x"]:
-        expect_error(relay.start_repair("--retries", count), exit_code=2)
+        expect_error(relay.start_repair(*COPY, "--retries", count), exit_code=2)
     assert relay.connections == 1
 
 library = {f"f{n:02}": rng.randbytes(8192) for n in range(100)}
-os.mkdir("library")
+write_files("library", library)
 os.mkdir("folder")
-for name, contents in library.items():
-    Path("library", name).write_bytes(contents)
 with serving("library"):
     relay = Relay(400_000)
-    report = expect_repair(relay, relay.start_repair("--retries", "1", copy=("--folder", "folder")), [1])
-    assert {path.name: path.read_bytes() for path in Path("folder").iterdir()} == library
+    report = relay.expect_repair(relay.start_repair("--folder", "folder", "--retries", "1"), [1])
+    assert read_files("folder") == library
     assert report["blocks replaced"] == 200
     assert (report["files repaired"], report["files added"], report["extra files"]) == (0, 100, 0)

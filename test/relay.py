@@ -1,27 +1,13 @@
-"""What retries.py and drops.py share: a relay that cuts or garbles connections."""
+"""A relay between a school and the server, which cuts or garbles connections."""
 import contextlib
-import os
 import socket
-import subprocess
 import threading
 
-PORT = int(os.environ["PORT"])
+from helpers import PORT, expect_success, start_repair
 
 
 def start(function, *args):
     threading.Thread(target=function, args=args, daemon=True).start()
-
-
-@contextlib.contextmanager
-def serving(master):
-    command = [os.environ["PROGRAM"], "--listen", f"127.0.0.1:{PORT}", "--master", master]
-    server = subprocess.Popen(command, stdout=subprocess.PIPE)
-    try:
-        assert server.stdout.readline().startswith(b"listening on")
-        yield
-    finally:
-        server.kill()
-        server.wait()
 
 
 class Relay:
@@ -71,34 +57,10 @@ class Relay:
                 self.blocks += range(first, first + (len(message) - 13 + 4095) // 4096)
             near.sendall(piece)
 
-    def start_repair(self, *flags, copy=("--file", "copy")):
-        address = f"127.0.0.1:{self.listener.getsockname()[1]}"
-        command = [os.environ["BIN"] + "/repair", "--server", address, *copy, *flags]
-        return subprocess.Popen(command, stdout=subprocess.PIPE, stderr=subprocess.PIPE, text=True)
+    def start_repair(self, *arguments):
+        return start_repair(*arguments, port=self.listener.getsockname()[1])
 
-
-def expect_waits(lines, waits):
-    assert len(lines) == len(waits), lines
-    assert all(line.endswith(f"trying again in {wait} s") for line, wait in zip(lines, waits)), lines
-
-
-def expect_error(process, waits=(), words="", exit_code=1):
-    stdout, stderr = process.communicate(timeout=120)
-    assert (process.returncode, stdout) == (exit_code, "") and words in stderr, stderr
-    assert stderr.count("trying again") == len(waits), stderr
-    if exit_code == 1:
-        # A build for tests follows the error with an indented trace.
-        *lines, error = [line for line in stderr.splitlines() if not line.startswith("  ")]
-        assert error.startswith("error: "), stderr
-        expect_waits(lines, waits)
-
-
-def expect_repair(relay, process, waits):
-    stdout, stderr = process.communicate(timeout=120)
-    assert process.returncode == 0, stderr
-    expect_waits(stderr.splitlines(), waits)
-    verdict, *lines = stdout.splitlines()
-    report = {key: int(value) for key, value in (line.split(": ") for line in lines)}
-    print(report)
-    assert verdict.startswith("the copy is repaired") and report["bytes received"] == relay.passed
-    return report
+    def expect_repair(self, process, waits):
+        report = expect_success(process, waits)
+        assert report["verdict"].startswith("the copy is repaired") and report["bytes received"] == self.passed
+        return report
