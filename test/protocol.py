@@ -6,18 +6,15 @@ The two programs share their checksums and their wire format, so they'd agree on
 import hashlib
 import io
 import os
-import random
 import re
 import socket
 import struct
-import subprocess
 import zlib
 
-BLOCK = 4096
+from helpers import BLOCK, PORT, expect_success, rng, serving, start_repair
+
 MAGIC = b"mend/4\n"
 MASK = (1 << 64) - 1
-PORT = int(os.environ["PORT"])
-rng = random.Random(1)
 
 
 def mix(n):
@@ -174,11 +171,7 @@ def damaged(file, offsets):
 def check_server(master):
     with open("master", "wb") as file:
         file.write(master)
-    command = [os.environ["PROGRAM"], "--listen", f"127.0.0.1:{PORT}", "--master", "master"]
-    server = subprocess.Popen(command, stdout=subprocess.PIPE)
-    try:
-        assert server.stdout.readline().startswith(b"listening on")
-
+    with serving("master"):
         # A good copy is questioned if its hello has some other hash. Any checksum of the survey
         # that differed from ours would have to be explained by a block.
         assert play_school(master, master, summary(master)[:8] + bytes(32)) == (1, [])
@@ -204,9 +197,6 @@ def check_server(master):
             link.sendall(with_crc(MAGIC + summary(master)[:8] + bytes(33)))
             expected = frame(b"B", struct.pack(">I", 7) + blocks_of(master)[7]) + frame(b"F", summary(master))
             assert link.makefile("rb").read() == expected
-    finally:
-        server.kill()
-        server.wait()
 
 
 def check_school(master):
@@ -219,9 +209,7 @@ def check_school(master):
     ]
     with socket.create_server(("127.0.0.1", 0)) as listener:
         listener.settimeout(60)
-        address = f"127.0.0.1:{listener.getsockname()[1]}"
-        command = [os.environ["BIN"] + "/repair", "--server", address, "--file", "copy", "--shrink"]
-        school = subprocess.Popen([*command, "--retries", "1"])
+        school = start_repair("--file", "copy", "--shrink", "--retries", "1", port=listener.getsockname()[1])
         try:
             with listener.accept()[0] as link:
                 link.settimeout(60)
@@ -243,7 +231,7 @@ def check_school(master):
                 link.sendall(frame(b"B", struct.pack(">I", 1499) + master[1499 * BLOCK :]))
                 link.sendall(frame(b"F", summary(master)))
                 assert stream.read() == b""
-            assert school.wait(timeout=60) == 0
+            expect_success(school, waits=[1], timeout=60)
         finally:
             school.kill()
     with open("copy", "rb") as file:
@@ -329,10 +317,7 @@ def last_messages(master, wanted):
 
 def check_folder_server(master, copy, due, wanted):
     write_folder(b"master-folder", master)
-    command = [os.environ["PROGRAM"], "--listen", f"127.0.0.1:{PORT}", "--master", "master-folder"]
-    server = subprocess.Popen(command, stdout=subprocess.PIPE)
-    try:
-        assert server.stdout.readline().startswith(b"listening on")
+    with serving("master-folder"):
         with socket.create_connection(("127.0.0.1", PORT), timeout=60) as link:
             stream = link.makefile("rb")
             link.sendall(folder_hello(copy))
@@ -364,18 +349,13 @@ def check_folder_server(master, copy, due, wanted):
         with socket.create_connection(("127.0.0.1", PORT), timeout=60) as link:
             link.sendall(last_bookmark(master) + folder_hello(copy))
             assert link.makefile("rb").read() == last_messages(master, wanted)
-    finally:
-        server.kill()
-        server.wait()
 
 
 def check_folder_school(master, copy, due, wanted):
     write_folder(b"copy-folder", copy)
     with socket.create_server(("127.0.0.1", 0)) as listener:
         listener.settimeout(60)
-        address = f"127.0.0.1:{listener.getsockname()[1]}"
-        command = [os.environ["BIN"] + "/repair", "--server", address, "--folder", "copy-folder", "--shrink"]
-        school = subprocess.Popen([*command, "--retries", "1"])
+        school = start_repair("--folder", "copy-folder", "--shrink", "--retries", "1", port=listener.getsockname()[1])
         try:
             with listener.accept()[0] as link:
                 link.settimeout(60)
@@ -415,7 +395,7 @@ def check_folder_school(master, copy, due, wanted):
                 assert stream.read(91).startswith(b"tree/2\n")
                 link.sendall(last_messages(master, wanted))
                 assert stream.read() == b""
-            assert school.wait(timeout=60) == 0
+            expect_success(school, waits=[1, 1], timeout=60)
         finally:
             school.kill()
     for path, contents in {**copy, **master}.items():
@@ -439,7 +419,8 @@ def check_folders():
     check_folder_school(master, copy, due, wanted)
 
 
-library = rng.randbytes(1500 * BLOCK - 7)
-check_server(library)
-check_school(library)
-check_folders()
+if __name__ == "__main__":
+    library = rng.randbytes(1500 * BLOCK - 7)
+    check_server(library)
+    check_school(library)
+    check_folders()

@@ -1,15 +1,12 @@
 #!/usr/bin/env python3
-"""Runs the built server and the school's program over real sockets, on a 256 MiB file."""
+"""Repairs five copies of a 256 MiB file at once, with more and more damage, and checks what each costs."""
 import filecmp
 import os
-import random
 import shutil
-import subprocess
 
-BLOCK = 4096
+from helpers import BLOCK, expect_success, rng, serving, start_repair, stop_server
+
 BLOCKS = 65536
-ADDRESS = "127.0.0.1:" + os.environ["PORT"]
-rng = random.Random(1)
 
 
 def write_noise(name):
@@ -26,32 +23,20 @@ def write_damaged(name, count):
             file.write(rng.randbytes(16))
 
 
-def start_repair(name):
-    command = [os.environ["BIN"] + "/repair", "--server", ADDRESS, "--file", name]
-    return subprocess.Popen(command, stdout=subprocess.PIPE, text=True)
-
-
 def check_repair(name, process, damaged, most_rounds, most_overhead):
     """The overhead is every byte on the link but the bad blocks' own, so it counts needless ones."""
-    output = process.communicate(timeout=120)[0]
-    assert process.returncode == 0, name
+    report = expect_success(process)
     assert filecmp.cmp("master", name, shallow=False), name
     os.remove(name)
 
-    report = {key: int(value) for key, value in (line.split(": ") for line in output.splitlines()[1:])}
     overhead = report["bytes sent"] + report["bytes received"] - damaged * BLOCK
-    print(name, report, "overhead:", overhead)
+    print(name, "overhead:", overhead)
     assert report["rounds of questions"] <= most_rounds, name
     assert overhead <= most_overhead, name
 
 
 write_noise("master")
-server = subprocess.Popen(
-    [os.environ["PROGRAM"], "--listen", ADDRESS, "--master", "master"], stdout=subprocess.PIPE
-)
-try:
-    assert server.stdout.readline().startswith(b"listening on")
-
+with serving("master") as server:
     # The server's groups are random, so the limits leave room for bad luck. A full list of
     # checksums would be 262,144 bytes.
     cases = [
@@ -65,11 +50,8 @@ try:
         write_damaged(name, damaged)
     write_noise("all")
 
-    repairs = [start_repair(case[0]) for case in cases]
+    repairs = [start_repair("--file", case[0]) for case in cases]
     for process, (name, *limits) in zip(repairs, cases):
         check_repair(name, process, *limits)
 
-    server.terminate()
-    assert server.wait(timeout=10) == 0
-finally:
-    server.kill()
+    stop_server(server)
